@@ -1,0 +1,49 @@
+// A patent filing, as a docket records it.
+import time { Date }
+
+// A live filing still has work or fees ahead of it, so it ought to have a deadline.
+pub table Status | label: Str  | is_live: Bool {
+  granted        | "Granted"   | true
+  pending        | "Pending"   | true
+  expired        | "Expired"   | false
+  abandoned      | "Abandoned" | false
+  refused        | "Refused"   | false
+}
+
+// An office's two-letter code, such as "JP". "EP" and "WO" count as countries here.
+pub type Country = Text
+
+// An application number. Its `id` is the same however it's spaced or punctuated.
+pub data Number { id: Text, written: Text, country: Country }
+
+// `due` is none where the record names an action and gives no date.
+pub data Deadline { action: Text, due: Date? }
+
+pub data Filing {
+  number: Number,
+  title: Text,
+  client: Text,
+  kind: Text,
+  status: Status,
+  filed: Date,
+  // The earlier applications that this one links to. They needn't be in the records.
+  earlier: List<Number>,
+  deadlines: List<Deadline>,
+}
+
+// Reads a number that begins with its country's code or "PCT", such as "US 17/204,118".
+pub fn Number.parse(text: Str) -> Number? {
+  var id = ""
+  for letter in text.upper_ascii().bytes {
+    if letter is 'A'..='Z' | '0'..='9' { id.push(letter) }
+  }
+
+  if id.bytes is not ['A'..='Z', 'A'..='Z', ..] { return none }
+  if not id.bytes.any(letter => letter.is_digit()) { return none }
+  country: Country = if id.starts_with("PCT") { "WO" } else { id.first_bytes(2) }
+  Number { id, written: text.trim(), country }
+}
+
+pub fn Filing.id(self) -> Str { @number.id }
+
+pub fn Filing.country(self) -> Str { @number.country }

@@ -1,0 +1,13 @@
+test "a number is the same however it's spelled" {
+  spelling = each("US 17/204,118", "us17204118", " US-17 204.118 ", "US\u{a0}17–204118")
+  expect Number.parse(spelling)?.id == "US17204118"
+  expect Number.parse(spelling)?.country == "US"
+}
+
+test "an international application belongs to WO" {
+  expect Number.parse("PCT/JP2024/001234")?.country == "WO"
+}
+
+test "a number needs a country and a digit" {
+  expect Number.parse(each("", "17/204,118", "U1", "none", "日本 2024")) is none
+}

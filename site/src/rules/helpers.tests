@@ -1,0 +1,31 @@
+// Short ways to write filings in tests.
+import time { Date }
+import ./filing { Deadline, Filing, Number, Status }
+
+pub fn day(text: Str) -> Date { Date.parse(text) else panic("that's a date") }
+
+pub fn due(date: Str) -> Deadline { Deadline { action: "Fee", due: day(date) } }
+
+pub const undated = Deadline { action: "Reply", due: none }
+
+fn number(text: Str) -> Number { Number.parse(text) else panic("that's a number") }
+
+pub fn row(
+  written: Str,
+  status: Status = :pending,
+  earlier: [Str] = [],
+  deadlines: List<Deadline> = [],
+  filed: Str = "2024-01-01",
+  client: Str = "Acme",
+) -> Filing {
+  Filing {
+    number: number(written),
+    title: "Invention {written}",
+    client,
+    kind: "",
+    status,
+    filed: day(filed),
+    earlier: earlier.map(number),
+    deadlines,
+  }
+}

@@ -1,0 +1,62 @@
+// A docket may list a filing more than once. Here its rows become one filing.
+import ./filing { Filing }
+
+// Returns the filings by their ids. The last row for a filing gives its status and other details,
+// and the links and deadlines of all its rows are kept.
+pub fn merge_rows(rows: [Filing]) -> Map<Text, Filing> {
+  claim every id, filing in result { filing.id() == id }
+
+  // Nothing that was recorded is lost.
+  claim every row in rows {
+    result.get(row.id()) is some(filing) and includes(filing, row)
+  }
+
+  // Nothing is made up.
+  claim every _, filing in result { is_recorded(filing, rows) }
+
+  var filings = Map<Text, Filing>()
+  for at, row in rows {
+    invariant every done in rows[..at] {
+      filings.get(done.id()) is some(filing) and includes(filing, done)
+    }
+
+    invariant every id, filing in filings { filing.id() == id and is_recorded(filing, rows) }
+
+    filings[row.id()] = updated(filings.get(row.id()) else bare(row), row)
+  }
+
+  filings
+}
+
+pub spec fn includes(filing: Filing, row: Filing) -> Bool {
+  row.deadlines.all(deadline => filing.deadlines.has(deadline))
+    and row.earlier.all(number => filing.earlier.any(kept => kept.id == number.id))
+}
+
+// Whether a filing's status, deadlines and links are each in one of its own rows.
+pub spec fn is_recorded(filing: Filing, rows: [Filing]) -> Bool {
+  rows.any(row => row.number == filing.number and row.status == filing.status)
+    and filing.deadlines.all(
+      it => rows.any(row => row.id() == filing.id() and row.deadlines.has(it))
+    )
+    and filing.earlier.all(it => rows.any(row => row.id() == filing.id() and row.earlier.has(it)))
+}
+
+fn bare(row: Filing) -> Filing { Filing { ..row, earlier: [], deadlines: [] } }
+
+fn updated(known: Filing, row: Filing) -> Filing {
+  claim includes(result, known) and includes(result, row)
+  claim every it in result.deadlines { known.deadlines.has(it) or row.deadlines.has(it) }
+  claim every it in result.earlier { known.earlier.has(it) or row.earlier.has(it) }
+
+  var earlier = known.earlier, deadlines = known.deadlines
+  for number in row.earlier {
+    if not earlier.any(kept => kept.id == number.id) { earlier.push(number) }
+  }
+
+  for deadline in row.deadlines {
+    if not deadlines.has(deadline) { deadlines.push(deadline) }
+  }
+
+  Filing { ..row, earlier, deadlines }
+}

@@ -1,0 +1,16 @@
+import ./helpers { due, row, undated }
+
+test "two rows for one filing become one, with the later status and all that both recorded" {
+  merged = merge_rows([
+    row("US 1", earlier: ["GB 1"], deadlines: [due("2027-02-01"), undated]),
+    row("JP 1"),
+    row("us-1", status: :granted, earlier: ["gb1", "GB 2"], deadlines: [due("2027-02-01")]),
+  ])
+  expect merged.keys() == ["US1", "JP1"]
+  found = merged.values()[0]
+  expect found.status == :granted
+  expect found.earlier.map(number => number.written) == ["GB 1", "GB 2"]
+  expect found.deadlines == [due("2027-02-01"), undated]
+}
+
+expect merge_rows([]).size == 0
