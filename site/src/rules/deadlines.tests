@@ -1,0 +1,29 @@
+import ./filing { Status }
+import ./helpers { day, due, row, undated }
+
+test "a window runs from today to its last day" {
+  today = day("2027-01-08")
+  expect Timing.next_30.has(day(each("2027-01-08", "2027-02-07")), today)
+  expect not Timing.next_30.has(day(each("2027-01-07", "2027-02-08", "9999-12-31")), today)
+  expect Timing.overdue.has(day("2027-01-07"), today) and not Timing.overdue.has(today, today)
+}
+
+test "a live filing with no deadline is flagged, and a closed one isn't" {
+  expect lacks_deadline(row("US 1", status: each(Status.granted, :pending)))
+  expect not lacks_deadline(row("US 1", status: each(Status.expired, :abandoned, :refused)))
+}
+
+test "an action with no date is flagged, even beside one that has a date" {
+  expect lacks_deadline(row("US 1", deadlines: [due("2027-02-01"), undated]))
+  expect not lacks_deadline(row("US 1", deadlines: [due("2027-02-01")]))
+}
+
+test "the calendar has the dated deadlines in order" {
+  dues = calendar([
+    row("US 1", deadlines: [due("2027-05-01"), undated]),
+    row("JP 1"),
+    row("EP 1", deadlines: [due("2027-05-01"), due("2026-12-01")]),
+  ])
+  expect dues.map(it => "{it.number.id} {it.date}")
+    == ["EP1 2026-12-01", "US1 2027-05-01", "EP1 2027-05-01"]
+}
