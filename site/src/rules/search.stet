@@ -1,0 +1,77 @@
+// A whole search, and the families that answer it.
+import time { Date }
+import ./condition { Condition }
+import ./deadlines { Timing, lacks_deadline }
+import ./family { Family }
+import ./filing { Filing }
+
+// An empty `client` stands for every client.
+pub data Search { conditions: List<Condition> = [], timing: Timing = :whenever, client: Text = "" }
+
+pub data Answer {
+  matches: List<Family>,
+  // Only the deadline filter leaves these out, and a deadline of theirs is missing.
+  unsure: List<Family>,
+  // These fail just one of several conditions.
+  near_misses: List<Family>,
+}
+
+pub fn Search.answer(self, families: [Family], today: Date) -> Answer {
+  claim result.matches
+    == families.filter(family => is_wanted(self, family) and @timing.is_met(family.filings, today))
+
+  // A missing deadline never makes a family vanish from a search by deadline.
+  claim every family in families {
+    if is_wanted(self, family) and family.filings.any(lacks_deadline) {
+      result.matches.has(family) or result.unsure.has(family)
+    }
+  }
+
+  claim every family in result.matches {
+    not result.unsure.has(family) and not result.near_misses.has(family)
+  }
+
+  Answer {
+    matches: families.filter(family => @matches(family, today)),
+    unsure: families.filter(family => @is_unsure_of(family, today)),
+    near_misses: families.filter(family => @nearly_matches(family, today)),
+  }
+}
+
+// Whether a family meets every part of the search but its timing.
+spec fn is_wanted(search: Search, family: Family) -> Bool {
+  (search.client == "" or any filing in family.filings { filing.client == search.client })
+    and every condition in search.conditions { condition.is_met(family.filings) }
+}
+
+pub fn Search.matches(self, family: Family, today: Date) -> Bool {
+  @is_for_client(family) and @unmet(family).is_empty() and @timing.is_met(family.filings, today)
+}
+
+fn Search.is_unsure_of(self, family: Family, today: Date) -> Bool {
+  if @timing.is_met(family.filings, today) { return false }
+  @is_for_client(family) and @unmet(family).is_empty() and family.filings.any(lacks_deadline)
+}
+
+fn Search.nearly_matches(self, family: Family, today: Date) -> Bool {
+  if @asked().size < 2 { return false }
+  @is_for_client(family) and @unmet(family).size == 1 and @timing.is_met(family.filings, today)
+}
+
+pub fn Search.is_for_client(self, family: Family) -> Bool {
+  @client.is_empty() or family.filings.any(filing => filing.client == @client)
+}
+
+// The conditions that have something ticked.
+pub fn Search.asked(self) -> List<Condition> {
+  @conditions.filter(condition => not condition.is_blank())
+}
+
+pub fn Search.unmet(self, family: Family) -> List<Condition> {
+  @conditions.filter(condition => not condition.is_met(family.filings))
+}
+
+// Whether the filing is one of those by which its family meets some part of the search.
+pub fn Search.highlights(self, filing: Filing, family: Family, today: Date) -> Bool {
+  @timing.is_met_by(filing, today) or @conditions.any(it => it.is_met_by(filing, family.filings))
+}
