@@ -1,0 +1,113 @@
+// Reads a docket, which is a CSV file with a row for each filing.
+import csv
+import time { Date }
+import unicode
+import ./filing { Deadline, Filing, Number, Status }
+
+pub const sample: Str = embed "sample.csv"
+
+// The sample's deadlines are counted from the day of its records, so that it never goes stale.
+pub const sample_date = Date { year: 2027, month: 1, day: 8 }
+
+const columns: List<Text> = [
+  "number", "title", "client", "kind", "status", "filed", "earlier", "deadlines",
+]
+
+pub data Unreadable { why: Text }
+
+// One bad row refuses the whole docket, since skipping it could show a gap where there's a filing.
+pub fn read_docket(text: Str) -> List<Filing> fails Unreadable {
+  rows = read_rows(text) catch csv.ParseError(problem) {
+    fail Unreadable { why: "That isn't valid CSV ({problem})." }
+  }
+
+  if rows.is_empty() { fail Unreadable { why: "It has no filings." } }
+  rows
+}
+
+fn read_rows(text: Str) -> List<Filing> {
+  // Only the header can be trusted to show the separator, since cells have semicolons of their own.
+  var reader = csv.named_reader(text, csv.guess_separator(text.cut('\n').0))
+  reader.rename_columns(name => name.trim().lower_ascii())
+  if columns.first_where(name => not reader.names.has(name)) is some(name) {
+    fail Unreadable { why: "It has no “{name}” column." }
+  }
+
+  var rows = List<Filing>()
+  while reader.next() {
+    if reader.row.all(it => it.is_blank()) { continue }
+    row = read_row(reader) catch problem {
+      fail Unreadable { why: "Row {reader.row_number}: {problem.why}" }
+    }
+
+    rows.push(row)
+  }
+
+  rows
+}
+
+fn read_row(reader: csv.Reader) -> Filing {
+  number = read_number(cell(reader, "number"))
+  (title, client) = (cell(reader, "title"), cell(reader, "client"))
+  Filing {
+    number,
+    title: if title.is_empty() { number.written } else { title },
+    client: if client.is_empty() { "No client" } else { client },
+    kind: cell(reader, "kind"),
+    status: read_status(cell(reader, "status")),
+    filed: read_date(cell(reader, "filed")),
+    earlier: parts(cell(reader, "earlier")).map(part => read_number(part)),
+    deadlines: parts(cell(reader, "deadlines")).map(part => read_deadline(part)),
+  }
+}
+
+fn cell(reader: csv.Reader, name: Str) -> Text {
+  unicode.trim(reader.get(name) else panic("the header has every column"))
+}
+
+fn parts(text: Str) -> List<Text> {
+  var found = List<Text>()
+  for part in text.split(';') {
+    found.extend(part.lines().map(line => "{unicode.trim(line)}"))
+  }
+
+  found.filter(part => not part.is_empty())
+}
+
+fn read_number(text: Str) -> Number {
+  // Two numbers that were read as one would link to nothing, and split their family.
+  if has_second_country(text) {
+    fail Unreadable { why: "“{text}” looks like two numbers. Put a semicolon between them." }
+  }
+
+  Number.parse(text) else fail Unreadable {
+    why: "“{text}” isn't a number that begins with its country, as US 17/204,118 does.",
+  }
+}
+
+// Whether a second code and serial follow the first. "1234/DEL/2015" has only a year there.
+fn has_second_country(text: Str) -> Bool {
+  bytes = text.upper_ascii().into_bytes()
+  tail = bytes[(bytes.find_where(it => it.is_digit()) else return false)..]
+  rest = tail[(tail.find_where(it => it is 'A'..='Z') else return false)..]
+  rest is [_, 'A'..='Z', ..] and rest.count(it => it.is_digit()) > 4
+}
+
+fn read_status(text: Str) -> Status {
+  Status.from_name(text.lower_ascii())
+    else fail Unreadable { why: "“{text}” isn't granted, pending, expired, abandoned or refused." }
+}
+
+fn read_date(text: Str) -> Date {
+  Date.parse(text) else fail Unreadable { why: "“{text}” isn't a date such as 2027-03-01." }
+}
+
+// Reads "Renewal fee @ 2027-03-01", or either half of it.
+fn read_deadline(text: Str) -> Deadline {
+  (before, after) = if Date.parse(text) is none { text.cut_last('@') } else { ("", some(text)) }
+  date = (after else "").trim()
+  Deadline {
+    action: if before.is_blank() { "Deadline" } else { before.trim() },
+    due: if date.is_empty() { none } else { read_date(date) },
+  }
+}

@@ -1,0 +1,66 @@
+import ./family { all_filings, families_of }
+import ./helpers { day, due, undated }
+
+const header = "Number,Title,Client,Kind,Status,Filed,Earlier,Deadlines\n"
+
+fn refusal(text: Str) -> Text {
+  _ = read_docket(text) catch problem { return problem.why }
+  "accepted"
+}
+
+test "a row has lists of links and deadlines" {
+  rows = read_docket(
+    header
+      + `jp 5,Sail,Acme,Divisional, Granted ,2020-02-03,"US 1,2; IN 1234/DEL/2015;",Fee @ 2027-03-01; Reply; 2028-01-01`
+      + "\n,,,,,,,\n"
+  )
+  expect rows.size == 1
+  expect rows[0].country() == "JP"
+    and rows[0].status == :granted
+    and rows[0].filed == day("2020-02-03")
+  expect rows[0].earlier.map(number => number.id) == ["US12", "IN1234DEL2015"]
+  expect rows[0].deadlines
+    == [due("2027-03-01"), undated, Deadline { action: "Deadline", due: day("2028-01-01") }]
+}
+
+test "a spreadsheet's semicolons and byte-order mark are read" {
+  rows = read_docket("\u{feff}{header.replace(",", ";")}US 1;;;;pending;2020-01-01;;\r\n")
+  expect rows.map(row => "{row.title}, {row.client}") == ["US 1, No client"]
+}
+
+test "a mistake is refused, with its row" {
+  (line, why) = each(
+    (
+      "17/204,,,,pending,2020-01-01,,",
+      "“17/204” isn't a number that begins with its country, as US 17/204,118 does.",
+    ),
+    (
+      "US 2,,,,allowed,2020-01-01,,",
+      "“allowed” isn't granted, pending, expired, abandoned or refused.",
+    ),
+    ("US 2,,,,pending,1/2/20,,", "“1/2/20” isn't a date such as 2027-03-01."),
+    (
+      "US 2,,,,pending,2020-01-01,,Fee @ 2027-02-30",
+      "“2027-02-30” isn't a date such as 2027-03-01.",
+    ),
+    (
+      `US 2,,,,pending,2020-01-01,"GB 12345, JP 67890",`,
+      "“GB 12345, JP 67890” looks like two numbers. Put a semicolon between them.",
+    ),
+  )
+  expect refusal("{header}US 1,,,,pending,2020-01-01,,\n{line}") == "Row 3: {why}"
+}
+
+test "a file that isn't a docket is refused" {
+  expect refusal(header) == "It has no filings."
+  expect refusal("Number,Title\nUS 1,Sail") == "It has no “client” column."
+  expect refusal(header + `"US 1`).starts_with("That isn't valid CSV")
+  expect refusal("") != "accepted"
+}
+
+test "the sample has 32 inventions, and repeats three of its rows" {
+  rows = read_docket(sample)
+  families = families_of(rows)
+  expect families.size == 32 and all_filings(families).size == rows.size - 3
+  expect families.all(family => family.filings.all(filing => filing.title == family.title()))
+}
