@@ -1,4 +1,5 @@
 // A condition on what some, all or none of a family's filings have done.
+import ./countries { in_order }
 import ./filing { Country, Filing, Status }
 
 // `some` and `none` are reserved words, so the cases have longer names.
@@ -17,6 +18,18 @@ pub data Condition {
 
 // A condition with nothing ticked is still being written, so it rules nothing out.
 pub fn Condition.is_blank(self) -> Bool { @countries.is_empty() and @statuses.is_empty() }
+
+pub fn Condition.with_country(self, country: Str, is_ticked: Bool) -> Condition {
+  var ticked = @countries.filter(other => other != country)
+  if is_ticked { ticked.push(country) }
+  Condition { ..self, countries: in_order(ticked) }
+}
+
+pub fn Condition.with_status(self, status: Status, is_ticked: Bool) -> Condition {
+  statuses =
+    Status.all.filter(other => if other == status { is_ticked } else { @statuses.has(other) })
+  Condition { ..self, statuses }
+}
 
 pub fn Condition.covers(self, filing: Filing) -> Bool {
   claim result

@@ -1,0 +1,42 @@
+// Conditions as they're written in the page's address, such as "some.US.granted_none.JP".
+import ./condition { Condition, Quantifier }
+import ./filing { Status }
+
+pub fn write_conditions(conditions: [Condition]) -> Text {
+  conditions.map(write_condition).join("_")
+}
+
+// Returns none if any part can't be read, since dropping a part would change the question.
+pub fn read_conditions(text: Str) -> List<Condition>? {
+  var conditions = List<Condition>()
+  for part in text.split('_') {
+    if not part.is_empty() { conditions.push(try read_condition(part)) }
+  }
+
+  conditions
+}
+
+fn write_condition(condition: Condition) -> Text {
+  var text = condition.quantifier.label.lower_ascii()
+  for country in condition.countries { text.add(".{country}") }
+  for status in condition.statuses { text.add(".{status.name}") }
+  text
+}
+
+fn read_condition(text: Str) -> Condition? {
+  words = text.split('.').list()
+  first = try words.first()
+  var condition = Condition {
+    quantifier: try Quantifier.all.first_where(it => it.label.lower_ascii() == first),
+  }
+
+  for word in words[1..] {
+    if word.bytes is ['A'..='Z', 'A'..='Z'] {
+      condition = condition.with_country(word, true)
+    } else {
+      condition = condition.with_status(try Status.from_name(word), true)
+    }
+  }
+
+  condition
+}

@@ -1,0 +1,24 @@
+type Place = us | ep | jp | za
+
+test "conditions read back as they were written" (
+  ticks: List<(Quantifier, List<(Place, Bool)>, List<(Status, Bool)>)>,
+) {
+  var conditions = List<Condition>()
+  for (quantifier, places, statuses) in ticks {
+    var condition = Condition { quantifier }
+    for (place, is_ticked) in places {
+      condition = condition.with_country(place.name.upper_ascii(), is_ticked)
+    }
+
+    for (status, is_ticked) in statuses { condition = condition.with_status(status, is_ticked) }
+    conditions.push(condition)
+  }
+
+  expect read_conditions(write_conditions(conditions)) == conditions
+}
+
+test "a damaged address is refused whole" {
+  expect read_conditions(each("some.US.grant", "some.US_no", "US", "some.")) is none
+}
+
+expect read_conditions("some.JP.US.JP") == read_conditions("some.US.JP")

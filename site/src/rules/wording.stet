@@ -1,0 +1,57 @@
+// Puts a search into a clerk's words.
+import time { Date }
+import ./condition { Condition }
+import ./countries
+import ./deadlines { Timing }
+import ./filing { Country }
+import ./search { Search }
+
+// A phrase for each part of the search.
+pub fn question(search: Search) -> List<Text> {
+  var phrases = search.asked().map(condition_phrase)
+  if search.timing != :whenever { phrases.push(timing_phrase(search.timing)) }
+  if phrases.is_empty() { ["Every family"] } else { phrases }
+}
+
+pub fn condition_phrase(condition: Condition) -> Text {
+  status = series(condition.statuses.map(it => "{it.name}"), "or")
+  (either, all) = (places(condition.countries, "or"), places(condition.countries, "and"))
+  match (condition.quantifier, status != "", either != "") {
+    (_, false, false) => "Tick a country or a status"
+    (:some_of, true, true) => "{capitalized(status)} in {either}"
+    (:some_of, true, false) => "{capitalized(status)} somewhere"
+    (:some_of, false, true) => "Filed in {either}"
+    (:all_of, true, true) => "Filed in {all}, with every filing there {status}"
+    (:all_of, true, false) => "Every filing {status}"
+    (:all_of, false, true) => "Filed in {all}"
+    (:none_of, true, true) => "Nothing {status} in {either}"
+    (:none_of, true, false) => "Nothing {status}"
+    (:none_of, false, true) => "Missing from {all}"
+  }
+}
+
+pub fn timing_phrase(timing: Timing) -> Text {
+  if timing == :missing { "A deadline is missing" } else { timing.label }
+}
+
+pub fn places(codes: [Country], conjunction: Str) -> Text {
+  series(codes.map(code => countries.name(code)), conjunction)
+}
+
+pub fn time_left(date: Date, today: Date) -> Text {
+  days: Int = time.days_between(today, date)
+  if days == 0 { return "today" }
+  span = days.abs().with_noun("day", "days")
+  if days < 0 { "{span} overdue" } else { "in {span}" }
+}
+
+fn series(items: [Text], conjunction: Str) -> Text {
+  if items.size < 2 { return items.join("") }
+  last = items.size - 1
+  "{items[..last].join(", ")} {conjunction} {items[last]}"
+}
+
+fn capitalized(word: Str) -> Text {
+  initial = word.first_bytes(1)
+  "{initial.upper_ascii()}{word.strip_prefix(initial) else word}"
+}
