@@ -1,6 +1,14 @@
 // Conditions as they're written in the page's address, such as "some.US.granted_none.JP".
 import ./condition { Condition, Quantifier }
+import ./deadlines { Timing }
 import ./filing { Status }
+import ./search { Search }
+
+pub const opening_question = "some.US.granted_some.EP.pending_none.JP"
+
+pub fn read_search(conditions: Str, timing: Timing, client: Str) -> Search? {
+  Search { conditions: try read_conditions(conditions), timing, client }
+}
 
 pub fn write_conditions(conditions: [Condition]) -> Text {
   conditions.map(write_condition).join("_")

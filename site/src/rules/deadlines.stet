@@ -63,6 +63,14 @@ pub fn Timing.is_met(self, filings: [Filing], today: Date) -> Bool {
   self == :whenever or filings.any(filing => @is_met_by(filing, today))
 }
 
+// The deadline to show for a family: the earliest that was asked for, or else the earliest of all.
+pub fn Timing.first_due(self, filings: [Filing], today: Date) -> Due? {
+  claim if result is some(due) { filings.any(filing => records(filing, due)) }
+
+  dues = calendar(filings)
+  dues.get(dues.find_where(due => @has(due.date, today)) else 0)
+}
+
 // Every dated deadline of these filings, the earliest first.
 pub fn calendar(filings: [Filing]) -> List<Due> {
   claim every due in result { filings.any(filing => records(filing, due)) }

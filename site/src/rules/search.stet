@@ -1,9 +1,10 @@
 // A whole search, and the families that answer it.
 import time { Date }
 import ./condition { Condition }
+import ./countries
 import ./deadlines { Timing, lacks_deadline }
 import ./family { Family }
-import ./filing { Filing }
+import ./filing { Country, Filing }
 
 // An empty `client` stands for every client.
 pub data Search { conditions: List<Condition> = [], timing: Timing = :whenever, client: Text = "" }
@@ -74,4 +75,14 @@ pub fn Search.unmet(self, family: Family) -> List<Condition> {
 // Whether the filing is one of those by which its family meets some part of the search.
 pub fn Search.highlights(self, filing: Filing, family: Family, today: Date) -> Bool {
   @timing.is_met_by(filing, today) or @conditions.any(it => it.is_met_by(filing, family.filings))
+}
+
+// Whether the search asks for none of something in a country where the family has nothing at all.
+pub fn Search.finds_gap(self, family: Family, country: Str) -> Bool {
+  @conditions.any(it => it.quantifier == :none_of and it.unfiled(family.filings).has(country))
+}
+
+// The given countries and those that the search names, which a link may have brought.
+pub fn Search.countries_with(self, others: [Country]) -> List<Country> {
+  countries.in_order(@conditions.flat_map(condition => condition.countries) + others)
 }

@@ -1,0 +1,96 @@
+// A table of families, with a column for each country and a mark for each filing.
+import fields
+import markup
+import time { Date }
+import extra/data_table { Column }
+import ../portfolio
+import ../rules/countries
+import ../rules/deadlines { Timing, lacks_deadline }
+import ../rules/family { Family }
+import ../rules/search { Search }
+import ../rules/wording
+import ./marks { DueDate, Flag, Gap, Mark }
+
+// What the table sorts by. `position` is the family's place in the list that it was given.
+pub data Line { position: Int, id: Text, title: Text, due: Date? }
+pub Line is fields.Fields
+
+pub view Coverage(families: List<Family>, search: Search, label: Str) {
+  live lines =
+    List.filled_by(families.size, at => line_for(at, families[at], search, portfolio.today))
+  live columns = columns_for(search.countries_with(portfolio.country_codes))
+  live table = data_table.table(@lines, line => line.id, @columns, default_sort: "due")
+
+  <data_table.Table table={@table} label={label} cards={false} class="coverage sheet pin-first">
+    view cell(line, field) {
+      shown = families.get(line.position) else return
+      match field {
+        "title" => <Name family={shown} search={search}/>
+        "due" => <NextDeadline family={shown} timing={search.timing}/>
+        else => <Place family={shown} country={field} search={search}/>
+      }
+    }
+  </data_table.Table>
+  if families.size > data_table.Query {}.page_size {
+    <data_table.Footer table={@table} label="Pages of {label}"/>
+  }
+}
+
+fn line_for(position: Int, family: Family, search: Search, today: Date) -> Line {
+  due = search.timing.first_due(family.filings, today)?.date
+  Line { position, id: family.id(), title: family.title(), due }
+}
+
+fn columns_for(codes: [Text]) -> List<Column> {
+  var columns: List<Column> = [data_table.column("title", "Invention", cell_class: "wrap")]
+  for code in codes { columns.push(data_table.column(code, code, has_data: false)) }
+  columns.push(data_table.column("due", "Deadline"))
+  columns
+}
+
+view Name(family: Family, search: Search) {
+  <div class="name">
+    <span class="title">{family.title()}</span>
+    <small>
+      "{family.clients().join(", ")} · {family.filings.size.with_noun("filing", "filings")}"
+    </small>
+    for i, condition in search.unmet(family) key i {
+      <small class="unmet">"Fails “{wording.condition_phrase(condition)}”"</small>
+    }
+  </div>
+}
+
+view Place(family: Family, country: Str, search: Search) {
+  <div class="place" data-country={markup.attribute_text(country)}>
+    for filing in family.filings if filing.country() == country key filing.number.id {
+      words = "{filing.number.written}, {filing.status.name}"
+      is_lit = search.highlights(filing, family, portfolio.today)
+      <Mark status={filing.status} is_lit={is_lit} role="img" aria-label={words} title={words}/>
+    }
+    if search.finds_gap(family, country) {
+      words = "Nothing filed in {countries.name(country)}"
+      <Gap role="img" aria-label={words} title={words}/>
+    }
+  </div>
+}
+
+view NextDeadline(family: Family, timing: Timing) {
+  live first = timing.first_due(family.filings, portfolio.today)
+  live missing = family.filings.count(lacks_deadline)
+
+  <div class="next">
+    if @first is some(due) {
+      <DueDate date={due.date}/>
+      <small>"{due.number.country} · {due.action}"</small>
+      // A search for what's coming mustn't hide what's already late.
+      if due.date >= portfolio.today and Timing.overdue.is_met(family.filings, portfolio.today) {
+        <span class="badge danger">"Another is overdue"</span>
+      }
+    } else if @missing == 0 {
+      <small>"No live filings"</small>
+    }
+    if @missing > 0 {
+      <Flag>"Missing for {@missing.with_noun("filing", "filings")}"</Flag>
+    }
+  </div>
+}

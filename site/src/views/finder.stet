@@ -1,0 +1,74 @@
+// The first screen: a search, and the families that answer it.
+import ../portfolio
+import ../rules/address { opening_question, read_search }
+import ../rules/deadlines { Timing }
+import ../rules/search { Search }
+import ../rules/wording
+import ./coverage { Coverage }
+import ./frame { DeadEnd, Frame }
+import ./marks { Legend }
+
+view Finder(
+  edit ask: Text = opening_question,
+  edit due: Timing = :whenever,
+  edit client: Text = "",
+) at "/" in Frame {
+  <title>"Patent Families With Gaps"</title>
+  <main class="screen">
+    if read_search(@ask, @due, @client) is some(asked) {
+      <Results search={asked}/>
+    } else {
+      <DeadEnd why="The search in this link can't be read."/>
+    }
+  </main>
+}
+
+view Results(search: Search) {
+  live answer = search.answer(portfolio.families, portfolio.today)
+  live searched = portfolio.families.count(family => search.is_for_client(family))
+  live filing_count = @answer.matches.sum(family => family.filings.size)
+
+  <div class="sections">
+    <section id="matches" class="stack">
+      <header>
+        <h1>
+          for i, phrase in wording.question(search) key i { <span>{phrase}</span> " " }
+        </h1>
+        <p id="count" role="status">
+          <strong>"{@answer.matches.size} of {@searched.with_noun("family", "families")}"</strong>
+          ", with {@filing_count.with_noun("filing", "filings")}"
+        </p>
+      </header>
+      if @answer.matches.is_empty() {
+        <p class="empty sheet">"No family meets all of that. Try taking a condition away."</p>
+      } else {
+        <Coverage families={@answer.matches} search={search} label="Matching families"/>
+      }
+      <Legend/>
+    </section>
+    if not @answer.unsure.is_empty() {
+      <section id="unsure" class="stack">
+        <hgroup>
+          <h2>"Can't be ruled out ({@answer.unsure.size})"</h2>
+          <p>
+            "No recorded date fits, but a deadline is missing from the records. Check these before you answer."
+          </p>
+        </hgroup>
+        <Coverage
+          families={@answer.unsure}
+          search={search}
+          label="Families that can't be ruled out"
+        />
+      </section>
+    }
+    if not @answer.near_misses.is_empty() {
+      <section id="near-misses" class="stack">
+        <hgroup>
+          <h2>"One condition away ({@answer.near_misses.size})"</h2>
+          <p>"These aren't matches. Each meets every condition but one."</p>
+        </hgroup>
+        <Coverage families={@answer.near_misses} search={search} label="Near misses"/>
+      </section>
+    }
+  </div>
+}

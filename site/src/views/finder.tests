@@ -1,0 +1,51 @@
+// The answers here were worked out from sample.csv, without the page's code.
+import test_tabs { css, open_tab }
+
+with test_tabs
+
+test "the first screen answers a client's question, the most urgent family first" {
+  tab = open_tab("/")
+  expect tab.texts(css("h1 span"))
+    == ["Granted in the US", "Pending in Europe", "Missing from Japan"]
+  expect tab.texts(css("#count")) == ["7 of 32 families, with 46 filings"]
+  expect tab.texts(css("#matches .title")) == [
+    "Bubble curtain for quiet pile driving",
+    "Microneedle patch with dose indicator",
+    "Self-feathering tidal turbine blade",
+    "Laser weeder with crop recognition",
+    "Sand battery with helical heat exchanger",
+    "Soft gripper for ripe stone fruit",
+    "Vaccine carrier cooled by evaporation",
+  ]
+  expect tab.texts(css("#matches .due"))[..2]
+    == ["Dec 30, 2026 (9 days overdue)", "Jan 20, 2027 (in 12 days)"]
+}
+
+test "a row has a mark for each filing, under its country, and lights those that meet the search" {
+  tab = open_tab("/")
+  turbine = "#matches tbody tr:nth-of-type(3)"
+  expect tab.count(css("{turbine} .mark")) == 9 and tab.count(css("{turbine} .lit")) == 3
+  expect tab.count(css("{turbine} [data-country=US] .is-granted.lit")) == 1
+  expect tab.count(css("{turbine} [data-country=EP] .is-pending.lit")) == 2
+
+  // China has two rows for one filing, and the later says that it's granted.
+  expect tab.attribute(css("{turbine} [data-country=CN] .mark"), "title")
+    == "CN 202280096828, granted"
+  expect tab.attribute(css("{turbine} .gap"), "title") == "Nothing filed in Japan"
+  expect tab.texts(css("{turbine} .badge")) == ["Missing for 1 filing"]
+}
+
+test "a near miss says which condition it fails" {
+  tab = open_tab("/")
+  reasons = tab.texts(css("#near-misses .unmet"))
+  expect tab.texts(css("#near-misses h2")) == ["One condition away (11)"]
+  expect reasons.count(it => it == "Fails “Missing from Japan”") == 3
+  expect reasons.count(it => it == "Fails “Pending in Europe”") == 6
+  expect reasons.count(it => it == "Fails “Granted in the US”") == 2
+}
+
+test "a search that nothing meets says so" {
+  tab = open_tab("/?ask=some.JP_none.JP")
+  expect tab.texts(css("#count")) == ["0 of 32 families, with 0 filings"]
+  expect tab.is_visible("No family meets all of that. Try taking a condition away.")
+}

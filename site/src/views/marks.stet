@@ -1,0 +1,36 @@
+// The small signs that stand for filings, gaps and deadlines on every screen.
+import icons { Icon }
+import locale
+import time { Date }
+import ../portfolio
+import ../rules/filing { Status }
+import ../rules/wording
+
+// Each status has a shape of its own, so that none is told by its color alone.
+pub view Mark(status: Status, is_lit: Bool = false, ...span) {
+  <span class="mark is-{status.name}" class.lit={is_lit} ...></span>
+}
+
+pub view Gap(...span) {<span class="gap" ...></span>}
+
+pub view StatusLabel(status: Status) {
+  <span class="labeled"><Mark status={status}/>{status.label}</span>
+}
+
+pub view Legend() {
+  <div class="legend">
+    for status in Status.all { <StatusLabel status={status}/> }
+    <span class="labeled"><span class="swatch"></span>"Meets the search"</span>
+    <span class="labeled"><Gap/>"The gap you asked for"</span>
+  </div>
+}
+
+pub view DueDate(date: Date) {
+  <span class="due" class.late={date < portfolio.today}>
+    "{locale.date(date)} " <small>"({wording.time_left(date, portfolio.today)})"</small>
+  </span>
+}
+
+pub view Flag(children: view()) {
+  <span class="badge warning"><Icon name={icons.flag}/>children()</span>
+}
