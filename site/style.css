@@ -14,13 +14,14 @@
 
 body { background: var(--paper); print-color-adjust: exact; }
 h1 { font-size: clamp(1.5rem, 2.3vw, 2rem); font-weight: 600; letter-spacing: -0.01em; line-height: 1.25; }
-h2 { font-size: 1.25rem; font-weight: 600; }
+h2 { font: 600 1.3rem var(--font-heading); }
+.shell > header { padding-inline: max(clamp(1rem, 2.2vw, 2rem), 50% - 44rem); }
 .brand { font-family: var(--font-heading); font-size: 1.15rem; }
 
 .screen { width: 100%; max-width: 92rem; margin-inline: auto; padding: clamp(1rem, 2.2vw, 2rem); }
 .sections { display: grid; grid-template-columns: minmax(0, 1fr); gap: 1.75rem; align-content: start; }
 .eyebrow { color: var(--muted-foreground); font: 600 0.72rem var(--font-sans); letter-spacing: 0.08em; text-transform: uppercase; }
-.sheet { background: var(--card); border: 1px solid var(--border); border-radius: 10px; }
+.sheet { margin-inline: 0; background: var(--card); border: 1px solid var(--border); border-radius: 10px; }
 
 .is-granted { --status: light-dark(#17754a, #5fd39a); }
 .is-pending { --status: light-dark(#2160c4, #86b4ff); }

@@ -3,14 +3,14 @@ import time { Date }
 import ./filing { Filing, Number }
 
 // A way to narrow a search by its deadlines.
-pub table Timing | label: Str                 | days: Int? {
-  whenever       | "Any, or none"             | none
-  next_30        | "Due in the next 30 days"  | 30
-  next_60        | "Due in the next 60 days"  | 60
-  next_90        | "Due in the next 90 days"  | 90
-  next_180       | "Due in the next 180 days" | 180
-  overdue        | "Overdue"                  | none
-  missing        | "Missing from the records" | none
+pub table Timing | label: Str      | days: Int? {
+  whenever       | "Any or none"   | none
+  next_30        | "Next 30 days"  | 30
+  next_60        | "Next 60 days"  | 60
+  next_90        | "Next 90 days"  | 90
+  next_180       | "Next 180 days" | 180
+  overdue        | "Overdue"       | none
+  missing        | "Missing"       | none
 }
 
 // A deadline that has a date, and the filing that it belongs to.

@@ -100,11 +100,13 @@ pub fn Family.title(self) -> Str { @first().title }
 pub fn Family.has(self, id: Str) -> Bool { @filings.any(filing => filing.id() == id) }
 
 // A jointly owned invention has more than one client.
-pub fn Family.clients(self) -> List<Text> {
+pub fn Family.clients(self) -> List<Text> { clients_of(@filings) }
+
+pub fn clients_of(filings: [Filing]) -> List<Text> {
   var clients = List<Text>()
-  for filing in @filings {
+  for filing in filings {
     if not clients.has(filing.client) { clients.push(filing.client) }
   }
 
-  clients
+  clients.sorted()
 }

@@ -31,7 +31,12 @@ pub fn condition_phrase(condition: Condition) -> Text {
 }
 
 pub fn timing_phrase(timing: Timing) -> Text {
-  if timing == :missing { "A deadline is missing" } else { timing.label }
+  match timing {
+    :whenever => "Any deadline or none"
+    :missing => "A deadline is missing"
+    :overdue => "A deadline is overdue"
+    else => "Due in the {timing.label.lower_ascii()}"
+  }
 }
 
 pub fn places(codes: [Country], conjunction: Str) -> Text {

@@ -3,3 +3,17 @@ h1 span:not(:last-of-type)::after { content: "\a0·"; margin-inline: 0.15em; col
 #count { margin-top: 0.25rem; color: var(--muted-foreground); font-size: 1rem; }
 #count strong { color: var(--foreground); }
 #unsure h2 { color: var(--warning); }
+
+.finder { display: grid; grid-template: "form examples" auto "form results" 1fr / 20.5rem minmax(0, 1fr); gap: 1rem 2rem; align-items: start; }
+.finder > :global(aside) { grid-area: form; }
+.finder > .sections { grid-area: results; }
+.toggle { grid-area: toggle; display: none; }
+
+@media (max-width: 62rem), print {
+  .finder { display: flex; flex-direction: column; align-items: stretch; }
+}
+
+@media screen and (max-width: 62rem) {
+  .toggle { display: inline-flex; }
+  .finder:not(.is-editing) > :global(aside) { display: none; }
+}

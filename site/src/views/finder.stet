@@ -1,22 +1,38 @@
 // The first screen: a search, and the families that answer it.
 import ../portfolio
-import ../rules/address { opening_question, read_search }
+import ../rules/address { opening_question, read_search, write_conditions }
 import ../rules/deadlines { Timing }
 import ../rules/search { Search }
 import ../rules/wording
 import ./coverage { Coverage }
+import ./examples { Examples }
 import ./frame { DeadEnd, Frame }
 import ./marks { Legend }
+import ./search_form { SearchForm }
 
 view Finder(
   edit ask: Text = opening_question,
   edit due: Timing = :whenever,
   edit client: Text = "",
 ) at "/" in Frame {
+  // On a narrow screen, the form is folded away until it's wanted.
+  var is_editing = false
+
+  fn revise(revised: Search) {
+    (@ask, @due, @client) = (write_conditions(revised.conditions), revised.timing, revised.client)
+  }
+
   <title>"Patent Families With Gaps"</title>
   <main class="screen">
     if read_search(@ask, @due, @client) is some(asked) {
-      <Results search={asked}/>
+      <div class="finder" class.is-editing={@is_editing}>
+        <Examples search={asked} on.revise={revise(value)}/>
+        <button class="toggle" aria-expanded={@is_editing} on.click={@is_editing = not @is_editing}>
+          if @is_editing { "Hide the search" } else { "Change the search" }
+        </button>
+        <SearchForm search={asked} on.revise={revise(value)}/>
+        <Results search={asked}/>
+      </div>
     } else {
       <DeadEnd why="The search in this link can't be read."/>
     }

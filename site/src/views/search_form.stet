@@ -1,0 +1,142 @@
+// Where the clerk ticks countries and statuses. It keeps nothing, and reports each new search.
+import icons { Icon }
+import ../portfolio
+import ../rules/condition { Condition, Quantifier }
+import ../rules/countries
+import ../rules/deadlines { Timing }
+import ../rules/filing { Status }
+import ../rules/search { Search }
+import ../rules/wording
+
+pub view SearchForm(search: Search, on.revise: Search) {
+  fn add_condition() {
+    on.revise(Search { ..search, conditions: search.conditions + [Condition {}] })
+  }
+
+  fn replace_condition(at: Int, revised: Condition?) {
+    var conditions = search.conditions
+    if revised is some(kept) { conditions[at] = kept } else { _ = conditions.remove(at) }
+    on.revise(Search { ..search, conditions })
+  }
+
+  <aside class="stack" aria-label="Search" tabindex="-1">
+    <div class="pair">
+      <ClientField client={search.client} on.pick={on.revise(Search { ..search, client: value })}/>
+      <label>
+        "Deadlines"
+        <select value={search.timing} on.change={on.revise(Search { ..search, timing: value })}>
+          for timing in Timing.all { <option value={timing.name}>{timing.label}</option> }
+        </select>
+      </label>
+    </div>
+    for at, ticked in search.conditions key at {
+      <ConditionCard
+        number={at + 1}
+        condition={ticked}
+        search={search}
+        on.revise={replace_condition(at, value)}
+        on.remove={replace_condition(at, none)}
+      />
+    }
+    <div class="row">
+      <button disabled={search.conditions.any(it => it.is_blank())} on.click={add_condition()}>
+        <Icon name={icons.plus}/>"Add a condition"
+      </button>
+      <button class="ghost end" disabled={search == Search {}} on.click={on.revise(Search {})}>
+        "Clear all"
+      </button>
+    </div>
+  </aside>
+}
+
+view ClientField(client: Text, on.pick: Text) {
+  <label>
+    "Client"
+    <select value={client} on.change={on.pick(value)}>
+      <option value="">"All clients"</option>
+      for name in portfolio.clients { <option value={name}>{name}</option> }
+      // A link may name a client from other records.
+      if client != "" and not portfolio.clients.has(client) {
+        <option value={client}>{client}</option>
+      }
+    </select>
+  </label>
+}
+
+view ConditionCard(
+  number: Int,
+  condition: Condition,
+  search: Search,
+  on.revise: Condition,
+  on.remove,
+) {
+  live count =
+    portfolio.families.count(it => search.is_for_client(it) and condition.is_met(it.filings))
+
+  <div
+    id="condition-{number}"
+    class="condition sheet {condition.quantifier.name}"
+    role="group"
+    aria-label="Condition {number}"
+  >
+    <div class="row">
+      <div class="segmented" role="group" aria-label="How many filings">
+        for quantifier in Quantifier.all {
+          <button
+            class="small"
+            aria-pressed={quantifier == condition.quantifier}
+            on.click={on.revise(Condition { ..condition, quantifier })}
+          >
+            {quantifier.label}
+          </button>
+        }
+      </div>
+      <span class="muted">"of its filings"</span>
+      <button
+        class="ghost icon small end"
+        aria-label="Remove condition {number}"
+        on.click={on.remove()}
+      >
+        <Icon name={icons.x}/>
+      </button>
+    </div>
+    <Ticks lead="in" label="Countries">
+      for code in search.countries_with(portfolio.country_codes) {
+        <Tick
+          class="code"
+          label={code}
+          title={countries.name(code)}
+          is_ticked={condition.countries.has(code)}
+          on.tick={on.revise(condition.with_country(code, value))}
+        />
+      }
+    </Ticks>
+    <Ticks lead="are" label="Statuses">
+      for status in Status.all {
+        <Tick
+          label={status.label}
+          is_ticked={condition.statuses.has(status)}
+          on.tick={on.revise(condition.with_status(status, value))}
+        />
+      }
+    </Ticks>
+    <p class="reading">
+      <span>{wording.condition_phrase(condition)}</span>
+      if not condition.is_blank() { <small>{@count.with_noun("family", "families")}</small> }
+    </p>
+  </div>
+}
+
+view Ticks(lead: Str, label: Str, children: view()) {
+  <div class="ticks" role="group" aria-label={label}>
+    <span class="muted">{lead}</span>
+    <div>children()</div>
+  </div>
+}
+
+view Tick(label: Str, is_ticked: Bool, on.tick: Bool, ...label) {
+  <label class="tick" ...>
+    <input type="checkbox" checked={is_ticked} on.change={on.tick(checked)}/>
+    {label}
+  </label>
+}

@@ -1,0 +1,81 @@
+import test_tabs { BrowserTab, css, open_tab }
+
+with test_tabs
+
+fn tick(tab: BrowserTab, condition: Int, label: Str) {
+  tab.click(css("#condition-{condition} :is(label, button)", text: label))
+}
+
+fn found(tab: BrowserTab) -> Text { tab.texts(css("#count strong")).join("") }
+
+test "a search is built from nothing, and outlasts a reload" {
+  tab = open_tab("/")
+  tab.click("Clear all")
+  tab.reload()
+  expect tab.texts(css("#count")) == ["32 of 32 families, with 168 filings"]
+  tab.click("Add a condition")
+  expect found(tab) == "32 of 32 families" and tab.is_disabled("Add a condition")
+  tick(tab, 1, "JP")
+  expect found(tab) == "11 of 32 families"
+  tick(tab, 1, "Granted")
+  expect found(tab) == "6 of 32 families"
+  tick(tab, 1, "All")
+  expect found(tab) == "5 of 32 families"
+  tick(tab, 1, "None")
+  tab.reload()
+  expect found(tab) == "26 of 32 families" and tab.texts(css("h1")) == ["Nothing granted in Japan"]
+  tick(tab, 1, "Granted")
+  expect found(tab) == "21 of 32 families"
+}
+
+test "removing the middle condition leaves the others as they were" {
+  tab = open_tab("/")
+  expect tab.texts(css(".reading small")) == ["19 families", "15 families", "21 families"]
+  tab.click("Remove condition 2")
+  expect tab.texts(css(".tick:has(:checked)")) == ["US", "Granted", "JP"]
+  expect found(tab) == "13 of 32 families"
+}
+
+test "narrowing by deadline sets aside the families that have one missing" {
+  tab = open_tab("/")
+  tab.type("Deadlines", "Next 30 days")
+  expect tab.texts(css("#matches .due small")) == ["(in 12 days)", "(in 19 days)", "(in 29 days)"]
+  expect tab.texts(css("#unsure .title"))
+    == ["Soft gripper for ripe stone fruit", "Vaccine carrier cooled by evaporation"]
+  tab.type("Deadlines", "Next 180 days")
+  expect found(tab) == "6 of 32 families" and tab.is_visible("(in 105 days)")
+  expect tab.texts(css("#matches .danger")) == ["Another is overdue"]
+  tab.type("Deadlines", "Missing")
+  expect found(tab) == "4 of 32 families" and tab.count(css("#unsure")) == 0
+}
+
+test "a client's search counts only that client's families" {
+  tab = open_tab("/")
+  tab.type("Client", "Kiln & Coil")
+  tab.reload()
+  expect tab.texts(css("#count")) == ["1 of 6 families, with 4 filings"]
+  expect tab.texts(css(".reading small")) == ["4 families", "4 families", "4 families"]
+}
+
+test "an example replaces the question, and keeps the client" {
+  tab = open_tab("/?client=Halyard+Marine&due=next_30")
+  tab.click("Nothing left alive")
+  expect tab.texts(css("#matches .title")) == ["Wave-powered desalination buoy"]
+}
+
+test "every example finds something in the sample" {
+  tab = open_tab("/")
+  for label in tab.texts(css(".examples button")) {
+    tab.click(label)
+    expect tab.count(css("#matches .title")) > 0
+      and tab.texts(css(".examples [aria-pressed=true]")) == [label]
+  }
+}
+
+test "a link's country and client can be seen and undone, though the records have neither" {
+  tab = open_tab("/?ask=some.BR&client=Nobody")
+  expect tab.value("Client") == "Nobody"
+  tab.type("Client", "All clients")
+  tick(tab, 1, "BR")
+  expect found(tab) == "32 of 32 families"
+}
