@@ -1,6 +1,6 @@
 // Gathers a docket's rows into families.
 import ./chains { Link, are_joined }
-import ./filing { Filing }
+import ./filing { Filing, Number }
 import ./kinship { Kinship }
 import ./merging { merge_rows }
 
@@ -98,6 +98,12 @@ pub fn Family.id(self) -> Str { @first().id() }
 pub fn Family.title(self) -> Str { @first().title }
 
 pub fn Family.has(self, id: Str) -> Bool { @filings.any(filing => filing.id() == id) }
+
+// The applications that the family links to, and that have no row of their own.
+pub fn Family.unrecorded(self) -> List<Number> {
+  linked = @filings.flat_map(filing => filing.earlier).filter(number => not @has(number.id))
+  Map.of(linked, number => (number.id, number)).values()
+}
 
 // A jointly owned invention has more than one client.
 pub fn Family.clients(self) -> List<Text> { clients_of(@filings) }

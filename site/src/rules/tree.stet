@@ -25,13 +25,8 @@ pub fn Tree.columns(self) -> Int { (@nodes.map(node => node.column).max() else 0
 pub fn Tree.rows(self) -> Int { (@nodes.map(node => node.row).max() else 0) + 1 }
 
 fn nodes_of(family: Family) -> List<Node> {
-  var nodes = Map<Text, Node>()
-  for filing in family.filings { nodes[filing.id()] = Node { number: filing.number, filing } }
-  for number in family.filings.flat_map(filing => filing.earlier) {
-    if not nodes.has(number.id) { nodes[number.id] = Node { number, filing: none } }
-  }
-
-  nodes.values()
+  recorded = family.filings.map(filing => Node { number: filing.number, filing })
+  recorded + family.unrecorded().map(number => Node { number, filing: none })
 }
 
 fn edges_of(nodes: [Node]) -> List<Edge> {

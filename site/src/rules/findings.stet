@@ -1,0 +1,86 @@
+// Says how a family answers each part of a search, and by which filings.
+import time { Date }
+import ./condition { Condition }
+import ./countries
+import ./deadlines { Timing }
+import ./family { Family }
+import ./filing { Filing }
+import ./search { Search }
+import ./wording { places }
+
+pub data Finding { asked: Text, is_met: Bool, evidence: List<Text>, cautions: List<Text> = [] }
+
+pub fn findings_for(family: Family, search: Search, today: Date) -> List<Finding> {
+  var found = search.asked().map(condition => condition_finding(condition, family))
+  if search.timing != :whenever {
+    found.push(timing_finding(search.timing, family.filings, today))
+  }
+
+  found
+}
+
+fn condition_finding(condition: Condition, family: Family) -> Finding {
+  is_met = condition.is_met(family.filings)
+  is_gap = is_met and condition.quantifier == :none_of
+  Finding {
+    asked: wording.condition_phrase(condition),
+    is_met,
+    evidence: evidence_for(condition, family.filings),
+    cautions: if is_gap { cautions_for(condition, family) } else { [] },
+  }
+}
+
+// The filings that settle the condition either way, and the empty countries where those matter.
+fn evidence_for(condition: Condition, filings: [Filing]) -> List<Text> {
+  fitting = condition.fitting(filings)
+  falls_short = condition.quantifier == :all_of and not condition.is_met(filings)
+  if not fitting.is_empty() and not falls_short { return fitting.map(cite) }
+
+  var evidence = condition.exceptions(filings).map(cite)
+  unfiled = condition.unfiled(filings)
+  if not unfiled.is_empty() {
+    evidence.push("No filing on record in {places(unfiled, "or")}")
+  }
+
+  evidence
+}
+
+fn cite(filing: Filing) -> Text { "{filing.number.written} ({filing.status.name})" }
+
+// A gap in the records may not be a gap in the client's protection.
+fn cautions_for(gap: Condition, family: Family) -> List<Text> {
+  var cautions = family.filings.filter_map(filing => wider_reach(filing, gap))
+  for number in family.unrecorded() {
+    if gap.countries.has(number.country) {
+      cautions.push("{number.written} is linked to, but isn't in the records.")
+    }
+  }
+
+  cautions
+}
+
+fn wider_reach(filing: Filing, gap: Condition) -> Text? {
+  number = filing.number.written
+  if filing.country() == "WO" and filing.status == :pending {
+    reached = gap.countries.filter(country => country != "WO")
+    if not reached.is_empty() {
+      return "{number} is pending, and may yet reach {places(reached, "and")}."
+    }
+  }
+
+  if filing.country() == "EP" and filing.status.is_live {
+    covered = gap.countries.filter(country => countries.is_under_ep(country))
+    if not covered.is_empty() { return "{number} may cover {places(covered, "and")}." }
+  }
+
+  none
+}
+
+fn timing_finding(timing: Timing, filings: [Filing], today: Date) -> Finding {
+  numbers = filings.filter(it => timing.is_met_by(it, today)).map(it => it.number.written)
+  Finding {
+    asked: wording.timing_phrase(timing),
+    is_met: timing.is_met(filings, today),
+    evidence: if numbers.is_empty() { ["Not according to the records"] } else { numbers },
+  }
+}

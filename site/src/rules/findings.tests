@@ -1,0 +1,33 @@
+import ./address { read_search }
+import ./family { families_of }
+import ./helpers { day, due, row }
+
+fn explained(conditions: Str, timing: Timing = :whenever) -> Text {
+  families = families_of([
+    row("PCT 1", earlier: ["FR 7"]),
+    row("US 1", status: :granted, earlier: ["PCT 1"], deadlines: [due("2027-01-09")]),
+    row("US 2", status: :refused, earlier: ["US 1"]),
+    row("EP 1", status: :granted, earlier: ["PCT 1"]),
+  ])
+  search = read_search(conditions, timing, "") else panic("that's a search")
+  finding = findings_for(families[0], search, day("2027-01-08"))[0]
+  "{finding.is_met}: {(finding.evidence + finding.cautions).join(" | ")}"
+}
+
+test "a finding names the filings that settle it" {
+  expect explained("some.US.granted") == "true: US 1 (granted)"
+  expect explained("some.EP.JP.pending") == "false: EP 1 (granted) | No filing on record in Japan"
+  expect explained("all.EP.granted") == "true: EP 1 (granted)"
+  expect explained("all.US.granted") == "false: US 2 (refused)"
+  expect explained("all.EP.JP.granted") == "false: No filing on record in Japan"
+  expect explained("none.US.JP.refused") == "false: US 2 (refused)"
+  expect explained("", timing: :next_30) == "true: US 1"
+  expect explained("", timing: :overdue) == "false: Not according to the records"
+}
+
+test "a gap comes with a caution where another application may fill it" {
+  expect explained("none.JP")
+    == "true: No filing on record in Japan | PCT 1 is pending, and may yet reach Japan."
+  expect explained("none.FR")
+    .ends_with("EP 1 may cover France. | FR 7 is linked to, but isn't in the records.")
+}
