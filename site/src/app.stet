@@ -1,4 +1,5 @@
 import calls { CallError }
+import ./views/family_screen
 import ./views/finder
 import ./views/frame { DeadEnd, Frame }
 

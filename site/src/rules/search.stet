@@ -77,6 +77,10 @@ pub fn Search.highlights(self, filing: Filing, family: Family, today: Date) -> B
   @timing.is_met_by(filing, today) or @conditions.any(it => it.is_met_by(filing, family.filings))
 }
 
+pub fn Search.highlighted_ids(self, family: Family, today: Date) -> List<Text> {
+  family.filings.filter(it => @highlights(it, family, today)).map(it => it.number.id)
+}
+
 // Whether the search asks for none of something in a country where the family has nothing at all.
 pub fn Search.finds_gap(self, family: Family, country: Str) -> Bool {
   @conditions.any(it => it.quantifier == :none_of and it.unfiled(family.filings).has(country))

@@ -3,6 +3,7 @@ import time { Date }
 import ./condition { Condition }
 import ./countries
 import ./deadlines { Timing }
+import ./family { Family }
 import ./filing { Country }
 import ./search { Search }
 
@@ -37,6 +38,10 @@ pub fn timing_phrase(timing: Timing) -> Text {
     :overdue => "A deadline is overdue"
     else => "Due in the {timing.label.lower_ascii()}"
   }
+}
+
+pub fn byline(family: Family) -> Text {
+  "{family.clients().join(", ")} · {family.filings.size.with_noun("filing", "filings")}"
 }
 
 pub fn places(codes: [Country], conjunction: Str) -> Text {

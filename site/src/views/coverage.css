@@ -10,7 +10,8 @@
 .coverage :global(th:last-child) { width: 13rem; }
 
 .name, .next { display: grid; gap: 0.1rem; justify-items: start; padding-block: 0.2rem; }
-.title { color: var(--foreground); font-weight: 600; }
+.title { color: var(--primary-text); font-weight: 600; text-decoration: none; }
+.title:hover { text-decoration: underline; }
 small { color: var(--muted-foreground); }
 .place { display: flex; flex-wrap: wrap; justify-content: center; gap: 1px; }
 .unmet { color: var(--destructive); }

@@ -1,6 +1,7 @@
 // A table of families, with a column for each country and a mark for each filing.
 import fields
 import markup
+import router
 import time { Date }
 import extra/data_table { Column }
 import ../portfolio
@@ -50,10 +51,10 @@ fn columns_for(codes: [Text]) -> List<Column> {
 
 view Name(family: Family, search: Search) {
   <div class="name">
-    <span class="title">{family.title()}</span>
-    <small>
-      "{family.clients().join(", ")} · {family.filings.size.with_noun("filing", "filings")}"
-    </small>
+    <a class="title" href={router.with_current_query("/families/{family.id()}")}>
+      {family.title()}
+    </a>
+    <small>{wording.byline(family)}</small>
     for i, condition in search.unmet(family) key i {
       <small class="unmet">"Fails “{wording.condition_phrase(condition)}”"</small>
     }

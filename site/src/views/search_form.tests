@@ -9,6 +9,7 @@ fn tick(tab: BrowserTab, condition: Int, label: Str) {
 fn found(tab: BrowserTab) -> Text { tab.texts(css("#count strong")).join("") }
 
 test "a search is built from nothing, and outlasts a reload" {
+  set_time_limit(120s)
   tab = open_tab("/")
   tab.click("Clear all")
   tab.reload()

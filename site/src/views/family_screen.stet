@@ -1,0 +1,61 @@
+// One family, opened from a search.
+import icons { Icon }
+import router
+import ../portfolio
+import ../rules/address { opening_question, read_search }
+import ../rules/deadlines { Timing }
+import ../rules/family { Family }
+import ../rules/findings { findings_for }
+import ../rules/search { Search }
+import ../rules/wording
+import ./family_tree { FamilyTree }
+import ./filing_table { FilingTable }
+import ./findings_list { Findings }
+import ./frame { DeadEnd, Frame }
+
+// Any member's id opens the family, so a link still works once an earlier filing is recorded.
+view FamilyScreen(
+  id: Text,
+  ask: Text = opening_question,
+  due: Timing = :whenever,
+) at "/families/{id}" in Frame {
+  live found = portfolio.families.first_where(it => it.has(id))
+
+  <title>{@found?.title() else "No such family"}</title>
+  <main class="screen">
+    match (@found, read_search(ask, due, "")) {
+      (some(opened), some(asked)) => <Details family={opened} search={asked}/>
+      (none, _) => <DeadEnd why="That filing isn't in these records."/>
+      (_, none) => <DeadEnd why="The search in this link can't be read."/>
+    }
+  </main>
+}
+
+view Details(family: Family, search: Search) {
+  live lit = search.highlighted_ids(family, portfolio.today)
+
+  <div class="sections">
+    <header>
+      <a class="back" href={router.with_current_query("/")}>
+        <Icon name={icons.arrow_left}/>"Back to the search"
+      </a>
+      <div class="row">
+        <hgroup>
+          <h1>{family.title()}</h1>
+          <p>{wording.byline(family)}</p>
+        </hgroup>
+      </div>
+    </header>
+    <Findings found={findings_for(family, search, portfolio.today)}/>
+    <section class="stack">
+      <FamilyTree family={family} lit={@lit} timing={search.timing}/>
+      <p class="muted">
+        "Each line leads from an earlier application, on the left, to a filing that links to it. Those in yellow meet a part of the search."
+      </p>
+    </section>
+    <section class="stack">
+      <h2>"Filings"</h2>
+      <FilingTable filings={family.filings} lit={@lit}/>
+    </section>
+  </div>
+}

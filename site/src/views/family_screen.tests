@@ -1,0 +1,50 @@
+import test_tabs { css, open_tab }
+
+with test_tabs
+
+test "a result opens into its tree, with the filings that met the search highlighted" {
+  tab = open_tab("/")
+  tab.click("Self-feathering tidal turbine blade")
+  expect tab.is_visible("Halyard Marine · 9 filings")
+  expect tab.count(css(".node")) == 9 and tab.count(css("tbody tr")) == 9
+  expect tab.texts(css(".node.lit .serial")) == ["EP 22803850.7", "US 18/651,929", "EP 23715700.7"]
+  expect tab.texts(css(".node.lit .when"))
+    == ["Due Feb 24, 2027", "Due Jan 27, 2027", "Due Jul 23, 2027"]
+  expect tab.count(css("mark")) == 3
+  expect tab.texts(css(".node:has(.flag) .serial")) == ["KR 2022-7023120"]
+  expect tab.texts(css(".deadlines .badge")) == ["No deadline recorded"]
+  expect tab.texts(css(".findings p")) == [
+    "US 18/651,929 (granted)",
+    "EP 22803850.7 (pending)",
+    "EP 23715700.7 (pending)",
+    "No filing on record in Japan",
+  ]
+}
+
+test "the search comes along to a family, and back again" {
+  tab = open_tab("/?ask=some.CA.pending&due=next_90")
+  tab.click("Sand battery with helical heat exchanger")
+  expect tab.texts(css(".node.lit .serial")) == ["EP 22857623.1", "CA 3,116,383"]
+  expect tab.texts(css(".unrecorded .serial")) == ["FI 20215947"]
+  expect tab.is_visible("Kiln & Coil · 4 filings")
+  tab.click("Back to the search")
+  expect tab.texts(css("h1 span")) == ["Pending in Canada", "Due in the next 90 days"]
+}
+
+test "a line runs from an earlier application's card to that of the filing which links to it" {
+  tab = open_tab("/families/DE102022129220")
+  expect tab.attribute(css("g:has(> .unrecorded)"), "transform") == "translate(24 116)"
+  expect tab.attribute(css(".board svg > g:nth-of-type(4)"), "transform") == "translate(288 300)"
+  expect tab.attribute(css(".tie:last-of-type"), "d") == "M236 152 c26 0 26 184 52 184"
+}
+
+test "a near miss shows what stands in its way" {
+  tab = open_tab("/")
+  tab.click("Dissolving stent of magnesium braid")
+  expect tab.texts(css(".unmet strong")) == ["Not met: Missing from Japan"]
+  expect tab.has_text(css(".unmet p"), "(abandoned)")
+}
+
+test "a link to a filing that isn't recorded says so" {
+  expect open_tab("/families/FI20215947").is_visible("That filing isn't in these records.")
+}

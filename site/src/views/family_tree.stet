@@ -1,0 +1,100 @@
+// Draws a family, with the filings that meet the search highlighted.
+import locale
+import extra/zoomable { Zoomable }
+import ../portfolio
+import ../rules/deadlines { Timing, lacks_deadline }
+import ../rules/family { Family }
+import ../rules/filing { Filing }
+import ../rules/tree { Node, Tree }
+
+const card_width = 212
+const card_height = 72
+const column_gap = 52
+const row_gap = 20
+const margin = 24
+
+// `lit` has the ids of the filings to highlight, and `timing` picks the deadline that a card shows.
+pub view FamilyTree(family: Family, lit: List<Text>, timing: Timing = :whenever) {
+  live layout = Tree(family)
+  live width = left(@layout.columns()) - column_gap + margin
+  live height = top(@layout.rows()) - row_gap + margin
+
+  <Zoomable label="Family tree" class="sheet board">
+    <svg
+      viewBox="0 0 {@width} {@height}"
+      style.max-height="{@height * 11 / 10}px"
+      role="img"
+      aria-label="The family's links, which the table below lists too"
+    >
+      for i, edge in @layout.edges key i {
+        <path class="tie" d={route(@layout.nodes[edge.earlier], @layout.nodes[edge.later])}/>
+      }
+      for node in @layout.nodes key node.number.id {
+        <g transform="translate({left(node.column)} {top(node.row)})">
+          if node.filing is some(recorded) {
+            <Card filing={recorded} timing={timing} is_lit={lit.has(node.number.id)}/>
+          } else {
+            <g class="node unrecorded">
+              <rect width={card_width} height={card_height} rx="8"/>
+              <text class="serial" x="14" y="32">{shortened(node.number.written, 22)}</text>
+              <text x="14" y="50">"Not in the records"</text>
+            </g>
+          }
+        </g>
+      }
+    </svg>
+  </Zoomable>
+}
+
+view Card(filing: Filing, timing: Timing, is_lit: Bool) {
+  <g
+    class="node is-{filing.status.name}"
+    class.lit={is_lit}
+    class.closed={not filing.status.is_live}
+  >
+    <rect width={card_width} height={card_height} rx="8"/>
+    <path class="stripe" d="M0 12 V{card_height - 12}"/>
+    <text class="serial" x="14" y="22">{shortened(filing.number.written, 22)}</text>
+    <text x="14" y="41">
+      <tspan class="standing">{filing.status.label}</tspan>
+      if filing.kind != "" { " · {shortened(filing.kind, 20)}" }
+    </text>
+    if timing.first_due([filing], portfolio.today) is some(due) {
+      is_late = due.date < portfolio.today
+      <text class="when" class.late={is_late} x="14" y="59">
+        "{if is_late { "Was due" } else { "Due" }} {locale.date(due.date)}"
+      </text>
+    } else {
+      <text class="when" x="14" y="59">"Filed {locale.date(filing.filed)}"</text>
+    }
+    if lacks_deadline(filing) {
+      <g class="flag" transform="translate({card_width - 112} {card_height - 8})">
+        <rect width="104" height="16" rx="8"/>
+        <text x="52" y="12">"Deadline missing"</text>
+      </g>
+    }
+  </g>
+}
+
+fn left(column: Int) -> Int { margin + column * (card_width + column_gap) }
+
+fn top(row: Int) -> Int { margin + row * (card_height + row_gap) }
+
+// A link that skips a column runs between two rows, so that it never seems to end at another card.
+fn route(from: Node, to: Node) -> Text {
+  (start_x, start_y) = (left(from.column) + card_width, top(from.row) + card_height / 2)
+  (turn_x, end_y) = (left(to.column) - column_gap, top(to.row) + card_height / 2)
+  if turn_x == start_x { return "M{start_x} {start_y} {bend(end_y - start_y)}" }
+  lane = top(to.row) - row_gap / 2
+  "M{start_x} {start_y} {bend(lane - start_y)} H{turn_x} {bend(end_y - lane)}"
+}
+
+// A curve across the gap between two columns.
+fn bend(drop: Int) -> Text {
+  "c{column_gap / 2} 0 {column_gap / 2} {drop} {column_gap} {drop}"
+}
+
+// Text in an SVG doesn't wrap, so it has to be cut to fit its card.
+fn shortened(text: Str, most: Size) -> Text {
+  if text.size <= most { text } else { "{text.first_bytes(most)}…" }
+}

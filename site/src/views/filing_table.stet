@@ -1,0 +1,89 @@
+// A table of filings, with all that's recorded about each.
+import fields
+import locale
+import time { Date }
+import extra/data_table { Column }
+import ../rules/deadlines { lacks_deadline }
+import ../rules/filing { Filing }
+import ./marks { DueDate, Flag, StatusLabel }
+
+// What the table sorts and searches. `position` is the filing's place in the list that it was
+// given.
+pub data Line { position: Int, id: Text, number: Text, kind: Text, status: Text, filed: Date }
+pub Line is fields.Fields
+
+// `lit` has the ids of the filings to highlight.
+pub view FilingTable(filings: List<Filing>, lit: List<Text>) {
+  live lines = lines_for(filings)
+  live columns = family_columns()
+  live table = data_table.table(@lines, line => line.id, @columns, default_sort: "filed")
+
+  <data_table.Table table={@table} label="Filings" class="filings sheet">
+    view cell(line, field) {
+      shown = filings.get(line.position) else return
+      <Cell
+        filing={shown}
+        field={field}
+        plain={@table.cell_text(line, field)}
+        is_lit={lit.has(line.id)}
+      />
+    }
+  </data_table.Table>
+  if filings.size > data_table.Query {}.page_size { <data_table.Footer table={@table}/> }
+}
+
+fn lines_for(filings: [Filing]) -> List<Line> {
+  List.filled_by(filings.size, position => {
+    it = filings[position]
+    Line {
+      position,
+      id: it.id(),
+      number: it.number.written,
+      kind: it.kind,
+      status: it.status.label,
+      filed: it.filed,
+    }
+  })
+}
+
+fn family_columns() -> List<Column> {
+  [
+    data_table.column("number", "Number", also_shows: ["id"]),
+    data_table.column("kind", "Kind"),
+    data_table.column("status", "Status", filter: true),
+    data_table.column("filed", "Filed"),
+    data_table.column("earlier", "Links to", has_data: false),
+    data_table.column("deadlines", "Recorded deadlines", cell_class: "wrap", has_data: false),
+  ]
+}
+
+view Cell(filing: Filing, field: Str, plain: Str, is_lit: Bool = false) {
+  match field {
+    "number" if is_lit => <mark>{plain}<span class="sr-only">" meets the search"</span></mark>
+    "filed" => "{locale.date(filing.filed)}"
+    "status" => <StatusLabel status={filing.status}/>
+    "earlier" => <div>
+      for number in filing.earlier key number.id { <div>{number.written}</div> }
+    </div>
+    "deadlines" => <Deadlines filing={filing}/>
+    else => "{plain}"
+  }
+}
+
+pub view Deadlines(filing: Filing) {
+  <div class="deadlines">
+    for i, deadline in filing.deadlines key i {
+      <div>
+        "{deadline.action}: "
+        if deadline.due is some(date) {
+          <DueDate date={date}/>
+        } else {
+          <Flag>"No date recorded"</Flag>
+        }
+      </div>
+    }
+    if filing.deadlines.is_empty() and lacks_deadline(filing) {
+      <Flag>"No deadline recorded"</Flag>
+    }
+  </div>
+}
