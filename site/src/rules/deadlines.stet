@@ -1,4 +1,5 @@
 // Deadlines are only ever read from the records. Nothing here works one out from a filing date.
+import json { Json }
 import time { Date }
 import ./filing { Filing, Number }
 
@@ -12,6 +13,8 @@ pub table Timing | label: Str      | days: Int? {
   overdue        | "Overdue"       | none
   missing        | "Missing"       | none
 }
+
+pub Timing is Json
 
 // A deadline that has a date, and the filing that it belongs to.
 pub data Due { number: Number, action: Text, date: Date }

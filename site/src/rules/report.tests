@@ -1,0 +1,45 @@
+import ./family { families_of }
+import ./helpers { day, due, row, undated }
+import ./picks { Pick, entries_for }
+
+// One family is picked from two searches, which share a condition.
+fn picked() -> List<Entry> {
+  families = families_of([
+    row("US 1", status: :granted, deadlines: [
+      due("2027-01-07"), due("2027-01-10"), due("2028-01-01"),
+    ]),
+    row("EP 1", earlier: ["US 1"], deadlines: [due("2027-02-01"), undated]),
+    row("CN 1", status: :refused, earlier: ["US 1"]),
+    row("US 2"),
+  ])
+  picks = [
+    Pick { filing: "US1", conditions: "some.US.granted_none.DE", timing: :whenever },
+    Pick { filing: "EP1", conditions: "some.US.granted_some.JP", timing: :next_30 },
+    Pick { filing: "GB9", conditions: "", timing: :whenever },
+  ]
+  entries_for(picks, families, day("2027-01-08"))
+}
+
+test "the text has each finding once, the deadlines that matter, and the missing ones" {
+  expect as_text("Acme", picked(), day("2027-01-08")).lines() == [
+    "Patent families for Acme, as of 2027-01-08",
+    "",
+    "1. Invention US 1 (3 filings)",
+    "   Granted in the US: US 1 (granted).",
+    "   Missing from Germany: No filing on record in Germany. EP 1 may cover Germany.",
+    "   Not met: Filed in Japan: No filing on record in Japan.",
+    "   Due in the next 30 days: US 1; EP 1.",
+    "   Fee for US 1: 2027-01-07 (1 day overdue)",
+    "   Fee for US 1: 2027-01-10 (in 2 days)",
+    "   Fee for EP 1: 2027-02-01 (in 24 days)",
+    "   Deadline missing for EP 1",
+  ]
+}
+
+test "the spreadsheet has a row for each filing" {
+  rows = csv.rows(as_csv(picked()), ',')
+  expect rows[1..].map(it => "{it[1]} {it[5]} {it[7]}")
+    == ["US 1 Yes No", "EP 1 Yes Yes", "CN 1 No No"]
+  expect rows[2][..7].join("|")
+    == "Invention US 1|EP 1|EP|Pending|2024-01-01|Yes|Fee: 2027-02-01; Reply: no date recorded"
+}
