@@ -30,4 +30,5 @@ h2 { font: 600 1.3rem var(--font-heading); }
 
 @media print {
   body { background: none; }
+  .screen-only, .board button { display: none !important; }
 }

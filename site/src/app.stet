@@ -2,6 +2,7 @@ import calls { CallError }
 import ./views/family_screen
 import ./views/finder
 import ./views/frame { DeadEnd, Frame }
+import ./views/list_screen
 
 view Lost(error: CallError) at else in Frame {
   <main class="screen"><DeadEnd why={error.message}/></main>

@@ -4,6 +4,7 @@ import markup
 import router
 import time { Date }
 import extra/data_table { Column }
+import ../client_list
 import ../portfolio
 import ../rules/countries
 import ../rules/deadlines { Timing, lacks_deadline }
@@ -51,6 +52,13 @@ fn columns_for(codes: [Text]) -> List<Column> {
 
 view Name(family: Family, search: Search) {
   <div class="name">
+    <input
+      type="checkbox"
+      aria-label="List {family.title()}"
+      title="Put it on the client list"
+      checked={client_list.has(family, search)}
+      on.change={client_list.set_picked([family], search, checked)}
+    />
     <a class="title" href={router.with_current_query("/families/{family.id()}")}>
       {family.title()}
     </a>

@@ -1,6 +1,7 @@
 // One family, opened from a search.
 import icons { Icon }
 import router
+import ../client_list
 import ../portfolio
 import ../rules/address { opening_question, read_search }
 import ../rules/deadlines { Timing }
@@ -32,6 +33,7 @@ view FamilyScreen(
 }
 
 view Details(family: Family, search: Search) {
+  live is_listed = client_list.has(family, search)
   live lit = search.highlighted_ids(family, portfolio.today)
 
   <div class="sections">
@@ -44,6 +46,17 @@ view Details(family: Family, search: Search) {
           <h1>{family.title()}</h1>
           <p>{wording.byline(family)}</p>
         </hgroup>
+        <button
+          class="end screen-only"
+          class.primary={not @is_listed}
+          on.click={client_list.set_picked([family], search, not @is_listed)}
+        >
+          if @is_listed {
+            <Icon name={icons.check}/> "On the client list"
+          } else {
+            "Add to the client list"
+          }
+        </button>
       </div>
     </header>
     <Findings found={findings_for(family, search, portfolio.today)}/>

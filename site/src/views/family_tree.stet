@@ -24,7 +24,7 @@ pub view FamilyTree(family: Family, lit: List<Text>, timing: Timing = :whenever)
       viewBox="0 0 {@width} {@height}"
       style.max-height="{@height * 11 / 10}px"
       role="img"
-      aria-label="The family's links, which the table below lists too"
+      aria-label="The links between the filings for {family.title()}"
     >
       for i, edge in @layout.edges key i {
         <path class="tie" d={route(@layout.nodes[edge.earlier], @layout.nodes[edge.later])}/>

@@ -1,4 +1,5 @@
 // The first screen: a search, and the families that answer it.
+import ../client_list
 import ../portfolio
 import ../rules/address { opening_question, read_search, write_conditions }
 import ../rules/deadlines { Timing }
@@ -9,6 +10,7 @@ import ./examples { Examples }
 import ./frame { DeadEnd, Frame }
 import ./marks { Legend }
 import ./search_form { SearchForm }
+import ../rules/family { Family }
 
 view Finder(
   edit ask: Text = opening_question,
@@ -54,6 +56,7 @@ view Results(search: Search) {
           <strong>"{@answer.matches.size} of {@searched.with_noun("family", "families")}"</strong>
           ", with {@filing_count.with_noun("filing", "filings")}"
         </p>
+        if not @answer.matches.is_empty() { <AddAll families={@answer.matches} search={search}/> }
       </header>
       if @answer.matches.is_empty() {
         <p class="empty sheet">"No family meets all of that. Try taking a condition away."</p>
@@ -87,4 +90,16 @@ view Results(search: Search) {
       </section>
     }
   </div>
+}
+
+view AddAll(families: List<Family>, search: Search) {
+  live is_done = families.all(family => client_list.has(family, search))
+
+  <button
+    class="primary screen-only"
+    disabled={@is_done}
+    on.click={client_list.set_picked(families, search, true)}
+  >
+    if @is_done { "All are on the client list" } else { "Add all to the client list" }
+  </button>
 }

@@ -1,12 +1,37 @@
-// The bar that's above every screen.
+// The bar that's above every screen. Its links carry the search along.
 import icons { Icon }
+import locale
+import router
+import widgets/toasts
+import ../client_list
+import ../portfolio
 
 pub view Frame(children: view()) {
+  live section: Text = router.segments().first() else ""
+  live listed = client_list.entries.size
+
   <div class="shell">
-    <header>
+    <header class="screen-only">
       <a class="brand" href="/"><Icon name={icons.network}/>"Patent Families With Gaps"</a>
+      <nav>
+        <a
+          href={router.with_current_query("/")}
+          aria-current={if @section is "" | "families" { "page" }}
+        >
+          <Icon name={icons.search}/>"Finder"
+        </a>
+        <a
+          href={router.with_current_query("/list")}
+          aria-current={if @section == "list" { "page" }}
+        >
+          <Icon name={icons.clipboard_list}/>"Client list"
+          if @listed > 0 { <span class="badge primary">"{@listed}"</span> }
+        </a>
+      </nav>
+      <small class="muted wide-only">"Made-up filings, as of {locale.date(portfolio.today)}"</small>
     </header>
     children()
+    <toasts.ToastList/>
   </div>
 }
 

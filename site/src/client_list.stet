@@ -1,0 +1,44 @@
+// The picks, which this browser keeps.
+import json { Json }
+import storage
+import widgets/toasts
+import ./portfolio
+import ./rules/family { Family }
+import ./rules/picks { Pick, entries_for }
+import ./rules/search { Search }
+
+data Saved { picks: List<Pick> = [] }
+Saved is Json
+
+live saved = storage.slot("client-list", Saved {})
+
+pub live entries = entries_for(@saved.value.picks, portfolio.families, portfolio.today)
+
+pub fn has(family: Family, search: Search) -> Bool {
+  @saved.value.picks.any(pick => pick.is_for(family, search))
+}
+
+pub fn set_picked(families: [Family], search: Search, is_picked: Bool) {
+  @saved.change(it => {
+    for family in families {
+      it.picks.retain(pick => not pick.is_for(family, search))
+      if is_picked { it.picks.push(Pick(family, search)) }
+    }
+  })
+}
+
+// Undo puts back just these picks, so it leaves alone whatever has been done since.
+pub action remove(families: List<Family>) {
+  overlap if running
+
+  removed = @saved.change(it => {
+    going = it.picks.filter(pick => families.any(family => family.has(pick.filing)))
+    it.picks.retain(pick => not going.has(pick))
+    going
+  })
+
+  notice = "Removed {families.size.with_noun("family", "families")} from the list."
+  if await toasts.show_with_button(notice, "Undo") {
+    @saved.change(it => it.picks = it.picks.filter(pick => not removed.has(pick)) + removed)
+  }
+}

@@ -1,0 +1,123 @@
+// The picked families, on a sheet for each client, so that none is sent another's inventions.
+import browser
+import icons { Icon }
+import locale
+import router
+import widgets/tabs
+import widgets/toasts
+import ../client_list
+import ../portfolio
+import ../rules/picks { Entry }
+import ../rules/report
+import ./family_tree { FamilyTree }
+import ./findings_list { Findings }
+import ./frame { Frame }
+import ./marks { DueDate, Flag }
+
+view ListScreen(client: Text = "") at "/list" in Frame {
+  var chosen: Text = client
+  live clients = portfolio.clients.filter(name => not entries_of(name).is_empty())
+
+  <title>"Client list"</title>
+  <main class="screen sections" tabindex="-1">
+    if @clients.get(@clients.find(@chosen) else 0) is some(shown) {
+      <tabs.Tabs
+        id="clients"
+        class="screen-only"
+        aria-label="Clients"
+        items={@clients}
+        selected={shown}
+        on.select={@chosen = value}
+      >
+        view label(name) { "{name} ({entries_of(name).size})" }
+      </tabs.Tabs>
+      <tabs.Panel id="clients"><Letter client={shown} entries={entries_of(shown)}/></tabs.Panel>
+    } else {
+      <div class="empty sheet">
+        <h1>"Nothing is on the list yet"</h1>
+        <p>
+          "Tick families in the finder, and they're written up here, on a sheet for each client."
+        </p>
+        <a class="button primary" href={router.with_current_query("/")}>"Find families"</a>
+      </div>
+    }
+  </main>
+}
+
+fn entries_of(client: Text) -> List<Entry> {
+  client_list.entries.filter(entry => entry.family.clients().has(client))
+}
+
+action copy_text(text: Text) {
+  skip if running
+
+  if await Clipboard.write(text) {
+    toasts.show("Copied, and ready to paste.", kind: :success)
+  } else {
+    toasts.show("This browser wouldn't copy it. Try Download or Print.", kind: :error)
+  }
+}
+
+view Letter(client: Text, entries: List<Entry>) {
+  var has_trees = true
+
+  <div class="sections">
+    <div class="row screen-only">
+      <button
+        class="primary"
+        on.click={copy_text(report.as_text(client, entries, portfolio.today))}
+      >
+        <Icon name={icons.clipboard}/>"Copy as text"
+      </button>
+      <button
+        class="ghost"
+        on.click={Files.download(File([report.as_csv(entries)], "{client} {portfolio.today}.csv"))}
+      >
+        <Icon name={icons.download}/>"Download CSV"
+      </button>
+      <button class="ghost" on.click={Window.print()}><Icon name={icons.printer}/>"Print"</button>
+      <label class="end">
+        <input type="checkbox" role="switch" checked={edit @has_trees}/>"Show trees"
+      </label>
+      <button class="ghost" on.click={client_list.remove(entries.map(it => it.family))}>
+        "Empty this sheet"
+      </button>
+    </div>
+    <div class="letter sheet">
+      <hgroup>
+        <h1>"Patent families for {client}"</h1>
+        <p>
+          "{entries.size.with_noun("family", "families")}, as of {locale.date(portfolio.today)}. Deadlines are as recorded, and none is estimated."
+        </p>
+      </hgroup>
+      for index, listed in entries key listed.family.first().number.id {
+        <Item number={index + 1} entry={listed} has_tree={@has_trees}/>
+      }
+    </div>
+  </div>
+}
+
+view Item(number: Int, entry: Entry, has_tree: Bool) {
+  <article class="stack">
+    <header>
+      <h2>"{number}. {entry.family.title()}"</h2>
+      <button
+        class="ghost small screen-only"
+        aria-label="Remove {entry.family.title()}"
+        on.click={client_list.remove([entry.family])}
+      >
+        "Remove"
+      </button>
+    </header>
+    <Findings found={entry.findings}/>
+    if has_tree { <FamilyTree family={entry.family} lit={entry.lit}/> }
+    <ul class="dues">
+      for i, due in entry.dues key i {
+        <li>"{due.action} for {due.number.written}: " <DueDate date={due.date}/></li>
+      }
+      for it in entry.undated key it.id {
+        <li><Flag>"Deadline missing for {it.written}"</Flag></li>
+      }
+    </ul>
+  </article>
+}

@@ -1,0 +1,71 @@
+import test_tabs { css, open_tab }
+
+with test_tabs
+
+const list_link = `nav a[href^="/list"]`
+
+test "each client's sheet has only that client's families, on screen, copied and downloaded" {
+  set_time_limit(120s)
+  tab = open_tab("/")
+  tab.click("Add all to the client list")
+  expect tab.is_disabled("All are on the client list") and tab.texts(css("nav .badge")) == ["7"]
+  tab.click(css(list_link))
+  expect tab.texts(css("[role=tab]"))
+    == ["Halyard Marine (2)", "Kiln & Coil (1)", "Meridian Medical (2)", "Orchard Robotics (2)"]
+  expect tab.texts(css("article h2"))
+    == ["1. Self-feathering tidal turbine blade", "2. Bubble curtain for quiet pile driving"]
+  expect tab.texts(css("article:first-of-type .dues li")) == [
+    "Maintenance fee for US 18/651,929: Jan 27, 2027 (in 19 days)",
+    "Deadline missing for KR 2022-7023120",
+  ]
+  expect tab.count(css(".node.lit")) == 5
+  tab.click("Show trees")
+  expect tab.count(css(".node")) == 0
+
+  tab.click("Kiln & Coil (1)")
+  tab.click("Copy as text")
+  expect (tab.copied() else "").lines() == [
+    "Patent families for Kiln & Coil, as of 2027-01-08",
+    "",
+    "1. Sand battery with helical heat exchanger (4 filings)",
+    "   Granted in the US: US 18/631,868 (granted).",
+    "   Pending in Europe: EP 22857623.1 (pending).",
+    "   Missing from Japan: No filing on record in Japan.",
+    "   Reply to examiner for EP 22857623.1: 2027-03-24 (in 75 days)",
+  ]
+  tab.click("Download CSV")
+  expect tab.downloads().map(file => "{file.name}: {file.text().lines().size}")
+    == ["Kiln & Coil 2027-01-08.csv: 5"]
+}
+
+test "a pick keeps its question, and a family that's picked twice is listed once" {
+  tab = open_tab("/?ask=some.CA.pending")
+  tab.click("List Sand battery with helical heat exchanger")
+  tab.visit("/families/DE102022129220?ask=none.JP")
+  tab.click("Add to the client list")
+  tab.visit("/list")
+  expect tab.count(css("article")) == 1
+  expect tab.texts(css(".findings strong")) == ["Pending in Canada", "Missing from Japan"]
+}
+
+test "a second click takes a pick back" {
+  tab = open_tab("/")
+  tab.click("List Sand battery with helical heat exchanger")
+  tab.click("Sand battery with helical heat exchanger")
+  tab.click("On the client list")
+  tab.click(css(list_link))
+  expect tab.is_visible("Nothing is on the list yet")
+}
+
+test "undo brings a sheet back, and keeps what another tab picked meanwhile" {
+  (first, second) = (open_tab("/"), open_tab("/"))
+  first.click("List Bubble curtain for quiet pile driving")
+  first.click(css(list_link))
+  first.click("Empty this sheet")
+  expect not second.is_checked("List Bubble curtain for quiet pile driving")
+  second.click("List Self-feathering tidal turbine blade")
+  first.click("Undo")
+  expect first.count(css("article")) == 2
+  first.click("Remove Self-feathering tidal turbine blade")
+  expect first.texts(css("article h2")) == ["1. Bubble curtain for quiet pile driving"]
+}
