@@ -3,6 +3,7 @@ import ./views/family_screen
 import ./views/finder
 import ./views/frame { DeadEnd, Frame }
 import ./views/list_screen
+import ./views/records_screen
 
 view Lost(error: CallError) at else in Frame {
   <main class="screen"><DeadEnd why={error.message}/></main>

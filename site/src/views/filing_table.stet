@@ -1,6 +1,7 @@
 // A table of filings, with all that's recorded about each.
 import fields
 import locale
+import router
 import time { Date }
 import extra/data_table { Column }
 import ../rules/deadlines { lacks_deadline }
@@ -9,7 +10,17 @@ import ./marks { DueDate, Flag, StatusLabel }
 
 // What the table sorts and searches. `position` is the filing's place in the list that it was
 // given.
-pub data Line { position: Int, id: Text, number: Text, kind: Text, status: Text, filed: Date }
+pub data Line {
+  position: Int,
+  id: Text,
+  number: Text,
+  title: Text,
+  client: Text,
+  kind: Text,
+  status: Text,
+  filed: Date,
+}
+
 pub Line is fields.Fields
 
 // `lit` has the ids of the filings to highlight.
@@ -32,6 +43,20 @@ pub view FilingTable(filings: List<Filing>, lit: List<Text>) {
   if filings.size > data_table.Query {}.page_size { <data_table.Footer table={@table}/> }
 }
 
+// The same for a whole docket, with a search box and a link to each filing's family.
+pub view DocketTable(filings: List<Filing>) {
+  live lines = lines_for(filings)
+  live columns = docket_columns()
+  live table = data_table.table(@lines, line => line.id, @columns, default_sort: "-filed")
+
+  <data_table.DataTable table={@table} label="Filings" class="filings sheet">
+    view cell(line, field) {
+      shown = filings.get(line.position) else return
+      <Cell filing={shown} field={field} plain={@table.cell_text(line, field)}/>
+    }
+  </data_table.DataTable>
+}
+
 fn lines_for(filings: [Filing]) -> List<Line> {
   List.filled_by(filings.size, position => {
     it = filings[position]
@@ -39,6 +64,8 @@ fn lines_for(filings: [Filing]) -> List<Line> {
       position,
       id: it.id(),
       number: it.number.written,
+      title: it.title,
+      client: it.client,
       kind: it.kind,
       status: it.status.label,
       filed: it.filed,
@@ -57,9 +84,17 @@ fn family_columns() -> List<Column> {
   ]
 }
 
+fn docket_columns() -> List<Column> {
+  var columns = family_columns().filter(column => column.field != "kind")
+  columns.insert(1, data_table.column("title", "Invention", cell_class: "wrap"))
+  columns.insert(2, data_table.column("client", "Client", filter: true))
+  columns
+}
+
 view Cell(filing: Filing, field: Str, plain: Str, is_lit: Bool = false) {
   match field {
     "number" if is_lit => <mark>{plain}<span class="sr-only">" meets the search"</span></mark>
+    "title" => <a href={router.with_current_query("/families/{filing.id()}")}>{plain}</a>
     "filed" => "{locale.date(filing.filed)}"
     "status" => <StatusLabel status={filing.status}/>
     "earlier" => <div>
@@ -70,7 +105,7 @@ view Cell(filing: Filing, field: Str, plain: Str, is_lit: Bool = false) {
   }
 }
 
-pub view Deadlines(filing: Filing) {
+view Deadlines(filing: Filing) {
   <div class="deadlines">
     for i, deadline in filing.deadlines key i {
       <div>

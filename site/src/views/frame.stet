@@ -27,9 +27,22 @@ pub view Frame(children: view()) {
           <Icon name={icons.clipboard_list}/>"Client list"
           if @listed > 0 { <span class="badge primary">"{@listed}"</span> }
         </a>
+        <a
+          href={router.with_current_query("/records")}
+          aria-current={if @section == "records" { "page" }}
+        >
+          <Icon name={icons.archive}/>"Records"
+        </a>
       </nav>
-      <small class="muted wide-only">"Made-up filings, as of {locale.date(portfolio.today)}"</small>
+      <small class="muted wide-only">
+        "{portfolio.source}, as of {locale.date(portfolio.today)}"
+      </small>
     </header>
+    if portfolio.has_lost_docket {
+      <p class="alert warning" role="alert">
+        "Your saved docket can't be read, so these are the made-up filings. Open yours again under Records."
+      </p>
+    }
     children()
     <toasts.ToastList/>
   </div>

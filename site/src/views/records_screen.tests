@@ -1,0 +1,58 @@
+import test_tabs { BrowserTab, css, open_tab, role, wait }
+import time
+
+with test_tabs
+
+fn open_docket(tab: BrowserTab, rows: Str) {
+  text = "Number,Title,Client,Kind,Status,Filed,Earlier,Deadlines\n{rows}"
+  tab.add_file("mine.csv", "text/csv", text.bytes)
+  tab.type(css("input[type=file]"), "mine.csv")
+}
+
+fn tally(tab: BrowserTab) -> Text { tab.texts(css(".stats dd")).join(" ") }
+
+test "the records are tallied, and a filing's number leads to its family" {
+  tab = open_tab("/records")
+  expect tally(tab) == "171 168 32 7 2"
+  tab.type(css("input[type=search]"), "us18631868")
+  expect tab.count(css("tbody a")) == 1
+  tab.click(css("tbody a"))
+  expect tab.texts(css("h1")) == ["Sand battery with helical heat exchanger"]
+}
+
+test "a docket with a mistake changes nothing, and opens once it's mended" {
+  tab = open_tab("/records")
+  open_docket(tab, "US 1,Sail,Acme,,grnted,2020-01-01,,")
+  expect tab.has_text(css("p.alert"), "mine.csv wasn't opened. Row 2: “grnted” isn't")
+  expect tally(tab) == "171 168 32 7 2"
+  open_docket(tab, "US 1,Sail,Acme,,granted,2020-01-01,,\nEP 2,Sail,Acme,,pending,2021-01-01,US 1,")
+  expect tally(tab) == "2 2 1 2 0" and tab.count(css("p.alert")) == 0
+  tab.visit("/")
+  expect tab.texts(css("#count")) == ["1 of 1 family, with 2 filings"]
+}
+
+test "the sample's picks are put aside while another docket is open" {
+  tab = open_tab("/")
+  tab.click("Add all to the client list")
+  tab.click(role(:link, "Records"))
+  open_docket(tab, "US 1,Sail,Acme,,granted,2020-01-01,,")
+  expect tab.count(css("nav .badge")) == 0
+  tab.click("Go back to the sample")
+  expect tab.texts(css("nav .badge")) == ["7"]
+}
+
+test "a clerk's own deadline falls overdue while the page is open" {
+  set_time_limit(120s)
+  tab = open_tab("/records")
+  open_docket(tab, "US 1,Sail,Acme,,granted,2020-01-01,,Fee @ {time.date(Clock.now())}")
+  tab.visit("/?ask=")
+  expect tab.texts(css(".due small")) == ["(today)"]
+  wait(24h)
+  expect tab.texts(css(".due small")) == ["(1 day overdue)"]
+}
+
+test "a saved docket that can't be read isn't silently replaced by the sample" {
+  tab = open_tab("/")
+  tab.store(:local, "docket", each("garbage", `{"name":"a.csv","text":"x"}`))
+  expect tab.has_text(css("p.alert"), "Your saved docket can't be read")
+}
