@@ -29,6 +29,6 @@ h2 { font: 600 1.3rem var(--font-heading); }
 .is-refused { --status: light-dark(#b3261e, #ff8f85); }
 
 @media print {
-  body { background: none; }
+  body { background: white; }
   .screen-only, .board button { display: none !important; }
 }

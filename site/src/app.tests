@@ -8,3 +8,19 @@ test "an address that leads nowhere offers a new search" {
   tab.click("Start a new search")
   expect tab.count(css("#matches table")) == 1
 }
+
+test "every screen fits a phone" {
+  set_time_limit(120s)
+  tab = open_tab("/")
+  tab.resize(390, 800)
+  expect not tab.is_visible("Add a condition")
+  tab.click("Change the search")
+  expect tab.is_visible("Add a condition")
+  expect not tab.overflows_horizontally(css("html"))
+  expect not tab.overflows_horizontally(css("#matches .coverage"))
+  tab.click("Add all to the client list")
+  for address in ["/families/US63986673", "/list", "/records"] {
+    tab.visit(address)
+    expect not tab.overflows_horizontally(css("html"))
+  }
+}

@@ -16,5 +16,14 @@
 .title:hover { text-decoration: underline; }
 small { color: var(--muted-foreground); }
 .place { display: flex; flex-wrap: wrap; justify-content: center; gap: 1px; }
-.place:has(> :nth-child(2)) { min-width: 2.9rem; }
 .unmet { color: var(--destructive); }
+
+/* On a phone each row folds into three lines, so that its gaps and its deadline stay in view. */
+@media screen and (max-width: 50rem) {
+  .coverage :global(:is(table, thead, tbody)) { display: block; min-width: 0 !important; }
+  .coverage :global(tr) { display: flex; flex-wrap: wrap; border-bottom: 1px solid var(--border); }
+  .coverage :global(tr > :is(th, td):nth-child(n)) { position: static; flex: 1; width: auto; min-width: 1.6rem; height: auto; border: none; box-shadow: none; }
+  .coverage :global(tr > td:is(:first-child, :last-child)) { flex-basis: 100%; max-width: none; }
+  .coverage :global(th:not(:first-child, :last-child)) { display: none; }
+  .place::before { content: attr(data-country); flex-basis: 100%; color: var(--muted-foreground); font-size: 0.7rem; }
+}

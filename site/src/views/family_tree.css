@@ -2,7 +2,7 @@
 .board :global(.zoomable-frame) { background: none; }
 
 /* The padding keeps the zoom buttons off the last card. */
-svg { display: block; box-sizing: content-box; width: 100%; min-height: 12rem; padding-bottom: 1.75rem; }
+svg { display: block; box-sizing: content-box; width: 100%; padding-block: 0.5rem 2.5rem; }
 
 .tie { fill: none; stroke: var(--input); stroke-width: 1.5; }
 .node > rect { fill: var(--card); stroke: var(--input); }

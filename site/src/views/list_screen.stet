@@ -88,6 +88,7 @@ view Letter(client: Text, entries: List<Entry>) {
         <h1>"Patent families for {client}"</h1>
         <p>
           "{entries.size.with_noun("family", "families")}, as of {locale.date(portfolio.today)}. Deadlines are as recorded, and none is estimated."
+          if portfolio.is_sample { " The filings are made up." }
         </p>
       </hgroup>
       for index, listed in entries key listed.family.first().number.id {
