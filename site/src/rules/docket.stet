@@ -104,7 +104,7 @@ fn read_date(text: Str) -> Date {
 
 // Reads "Renewal fee @ 2027-03-01", or either half of it.
 fn read_deadline(text: Str) -> Deadline {
-  (before, after) = if Date.parse(text) is none { text.cut_last('@') } else { ("", some(text)) }
+  (before, after) = if Date.parse(text) is none { text.cut('@') } else { ("", some(text)) }
   date = (after else "").trim()
   Deadline {
     action: if before.is_blank() { "Deadline" } else { before.trim() },

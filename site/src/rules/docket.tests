@@ -64,3 +64,8 @@ test "the sample has 32 inventions, and repeats three of its rows" {
   expect families.size == 32 and all_filings(families).size == rows.size - 3
   expect families.all(family => family.filings.all(filing => filing.title == family.title()))
 }
+
+test "two deadlines with a comma between them aren't read as one" {
+  expect refusal("{header}US 1,,,,pending,2020-01-01,," + `"Fee @ 2027-01-09, Reply @ 2027-06-01"`)
+    .starts_with("Row 2:")
+}

@@ -33,12 +33,16 @@ pub data Filing {
 
 // Reads a number that begins with its country's code or "PCT", such as "US 17/204,118".
 pub fn Number.parse(text: Str) -> Number? {
+  // "Japan 2024-1" is refused, or it would be filed under "JA" and leave a false gap in Japan.
+  upper = text.trim().upper_ascii()
+  code_size = upper.bytes.find_where(letter => letter is not 'A'..='Z')
+  if code_size != 2 and not upper.starts_with("PCT") { return none }
+
   var id = ""
-  for letter in text.upper_ascii().bytes {
+  for letter in upper.bytes {
     if letter is 'A'..='Z' | '0'..='9' { id.push(letter) }
   }
 
-  if id.bytes is not ['A'..='Z', 'A'..='Z', ..] { return none }
   if not id.bytes.any(letter => letter.is_digit()) { return none }
   country: Country = if id.starts_with("PCT") { "WO" } else { id.first_bytes(2) }
   Number { id, written: text.trim(), country }

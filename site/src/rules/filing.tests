@@ -9,5 +9,5 @@ test "an international application belongs to WO" {
 }
 
 test "a number needs a country and a digit" {
-  expect Number.parse(each("", "17/204,118", "U1", "none", "日本 2024")) is none
+  expect Number.parse(each("", "17/204,118", "U1", "none", "Japan 2024-1", "日本 2024")) is none
 }
