@@ -33,7 +33,7 @@ pub view Coverage(families: List<Family>, search: Search, label: Str) {
       }
     }
   </data_table.Table>
-  if families.size > data_table.Query {}.page_size {
+  if @table.page_count > 1 or families.size > data_table.Query {}.page_size {
     <data_table.Footer table={@table} label="Pages of {label}"/>
   }
 }

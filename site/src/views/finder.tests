@@ -49,3 +49,14 @@ test "a search that nothing meets says so" {
   expect tab.texts(css("#count")) == ["0 of 32 families, with 0 filings"]
   expect tab.is_visible("No family meets all of that. Try taking a condition away.")
 }
+
+test "the paging buttons stay for as long as a match is on another page" {
+  tab = open_tab("/?ask=")
+  tab.type("Rows per page", "10")
+  tab.type("Deadlines", "Next 60 days")
+  expect tab.texts(css("#count strong")) == ["11 of 32 families"]
+  tab.click("Next page")
+  expect tab.texts(css("#matches .title")) == ["Mooring line that reports its own strain"]
+  tab.type("Deadlines", "Overdue")
+  expect tab.count(css("#matches .title")) == 2
+}
