@@ -19,13 +19,13 @@ pub data Condition {
 // A condition with nothing ticked is still being written, so it rules nothing out.
 pub fn Condition.is_blank(self) -> Bool { @countries.is_empty() and @statuses.is_empty() }
 
-pub fn Condition.with_country(self, country: Str, is_ticked: Bool) -> Condition {
+pub fn Condition.with_country(take self, country: Str, is_ticked: Bool) -> Condition {
   var ticked = @countries.filter(other => other != country)
   if is_ticked { ticked.push(country) }
   Condition { ..self, countries: in_order(ticked) }
 }
 
-pub fn Condition.with_status(self, status: Status, is_ticked: Bool) -> Condition {
+pub fn Condition.with_status(take self, status: Status, is_ticked: Bool) -> Condition {
   statuses =
     Status.all.filter(other => if other == status { is_ticked } else { @statuses.has(other) })
   Condition { ..self, statuses }
