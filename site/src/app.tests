@@ -24,3 +24,9 @@ test "every screen fits a phone" {
     expect not tab.overflows_horizontally(css("html"))
   }
 }
+
+test "random use breaks nothing" {
+  set_time_limit(180s)
+  tab = open_tab(each("/", "/families/US63346876"))
+  tab.run_random_steps(40)
+}

@@ -1,4 +1,6 @@
+import ./condition { Quantifier }
 import ./family { families_of }
+import ./filing { Status }
 import ./helpers { day, due, row }
 
 fn families() -> List<Family> {
@@ -48,4 +50,53 @@ test "a filing is highlighted for a condition or for a deadline" {
   (timing, expected) = each((Timing.whenever, 2), (Timing.next_30, 3))
   (search, first) = (Search { ..question, timing }, families()[0])
   expect first.filings.count(it => search.highlights(it, first, day("2027-01-08"))) == expected
+}
+
+// There are only six applications, so that rows often repeat one and links often meet.
+type Serial = Int where 0 <= it < 6
+data Recorded { serial: Serial, earlier: Serial?, status: Status }
+
+fn id_of(serial: Serial) -> Text { "{if serial % 2 == 0 { "US" } else { "JP" }}{serial}" }
+
+// A slow model of a family, which takes in its neighbors over and over.
+fn relatives(start: Serial, records: [Recorded]) -> Set<Serial> {
+  var reached = Set<Serial>()
+  reached.add(start)
+  for _ in 0..6 {
+    for record in records {
+      earlier = record.earlier else continue
+      if reached.has(earlier) { reached.add(record.serial) }
+      if reached.has(record.serial) { reached.add(earlier) }
+    }
+  }
+
+  reached
+}
+
+test "a search of raw rows agrees with a slow model" (
+  records: List<Recorded>,
+  quantifier: Quantifier,
+  status: Status,
+) {
+  rows = records.map(it => row(id_of(it.serial), status: it.status, earlier: [
+    id_of(it.earlier else it.serial),
+  ]))
+  search = Search { conditions: [Condition { quantifier, countries: ["US"], statuses: [status] }] }
+  matches = search.answer(families_of(rows), day("2027-01-08")).matches
+  for record in records {
+    related = relatives(record.serial, records)
+    in_us = Map
+      .of(
+        records.filter(it => related.has(it.serial) and it.serial % 2 == 0),
+        it => (it.serial, it.status),
+      )
+      .values()
+    is_expected = match quantifier {
+      :some_of => in_us.has(status)
+      :none_of => not in_us.has(status)
+      :all_of => in_us.size > 0 and in_us.all(it => it == status)
+    }
+
+    expect matches.count(family => family.has(id_of(record.serial))) == Int(is_expected)
+  }
 }

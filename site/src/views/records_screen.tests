@@ -56,3 +56,25 @@ test "a saved docket that can't be read isn't silently replaced by the sample" {
   tab.store(:local, "docket", each("garbage", `{"name":"a.csv","text":"x"}`))
   expect tab.has_text(css("p.alert"), "Your saved docket can't be read")
 }
+
+test "a docket of 5,000 filings is searched and listed" {
+  set_time_limit(180s)
+  var rows = ""
+  for n in 0..1000 {
+    details = "Invention {n},Client {n % 40},"
+    rows.add("US {n},{details},granted,2020-01-01,,Fee @ 2030-01-01\n")
+    for country in ["EP", "CN", "KR", if n % 4 == 0 { "JP" } else { "AU" }] {
+      rows.add("{country} {n},{details},pending,2021-01-01,US {n},Reply @ 2029-01-01\n")
+    }
+  }
+
+  tab = open_tab("/records")
+  open_docket(tab, rows)
+  expect tally(tab) == "5,000 5,000 1,000 0 0"
+  tab.click(role(:link, "Finder"))
+  expect tab.texts(css("#count strong")) == ["750 of 1,000 families"]
+  tab.click("Add all to the client list")
+  expect tab.texts(css("nav .badge")) == ["750"]
+  tab.click(css(`nav a[href^="/list"]`))
+  expect tab.count(css("article")) == 25
+}
