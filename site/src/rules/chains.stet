@@ -76,6 +76,5 @@ pub proof fn chains_connect(links: [Link], a: Str, b: Str, c: Str) {
     }
   } by {
     steps_add_up(links, a, b, c, first.links, second.links)
-    chain_joins(links, a, c, Length { links: first.links + second.links })
   }
 }

@@ -17,11 +17,10 @@ pub fn Kinship.new(links: [Link]) -> Kinship {
   }
 
   var kinship = Kinship {}
-  prove every a: Text { are_joined(links, a, a) } by {
-    chains.chain_joins(links, a, a, Length { links: 0 })
-  }
+  prove every a: Text { are_joined(links, a, a) }
 
   for at, link in links {
+    // Each link so far has both ends in one group, and no group has two that a chain doesn't join.
     invariant keeps_together(kinship, links[..at]) and has_no_strangers(kinship, links)
 
     spec before = kinship
@@ -103,9 +102,7 @@ proof fn join_adds_no_strangers(before: Kinship, after: Kinship, links: [Link], 
     }
   } by {
     chains.chains_connect(links, x, link.later, link.earlier)
-    chains.chains_connect(links, x, link.earlier, y)
     chains.chains_connect(links, x, link.earlier, link.later)
-    chains.chains_connect(links, x, link.later, y)
   }
 }
 
