@@ -17,7 +17,11 @@ pub data Condition {
 }
 
 // A condition with nothing ticked is still being written, so it rules nothing out.
-pub fn Condition.is_blank(self) -> Bool { @countries.is_empty() and @statuses.is_empty() }
+pub fn Condition.is_blank(self) -> Bool {
+  claim result == (@countries.size + @statuses.size == 0)
+
+  @countries.is_empty() and @statuses.is_empty()
+}
 
 pub fn Condition.with_country(take self, country: Str, is_ticked: Bool) -> Condition {
   var ticked = @countries.filter(other => other != country)

@@ -83,6 +83,11 @@ pub fn Search.highlighted_ids(self, family: Family, today: Date) -> List<Text> {
 
 // Whether the search asks for none of something in a country where the family has nothing at all.
 pub fn Search.finds_gap(self, family: Family, country: Str) -> Bool {
+  // A gap is never shown where the family has a filing.
+  claim if result {
+    every filing in family.filings { filing.number.country != country }
+  }
+
   @conditions.any(it => it.quantifier == :none_of and it.unfiled(family.filings).has(country))
 }
 
