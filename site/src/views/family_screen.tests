@@ -48,3 +48,18 @@ test "a near miss shows what stands in its way" {
 test "a link to a filing that isn't recorded says so" {
   expect open_tab("/families/FI20215947").is_visible("That filing isn't in these records.")
 }
+
+test "a link that skips a generation runs between the cards, and is in the table" {
+  tab = open_tab("/families/US19227964")
+  expect tab.attribute(css(".tie:last-of-type"), "d")
+    == "M236 244 c26 0 26 138 52 138 H764 c26 0 26 46 52 46"
+  expect tab.texts(css("tbody tr:last-of-type td:nth-of-type(5) div > div"))
+    == ["US 18/787,967", "US 63/346,876"]
+  expect tab.texts(css(".deadlines .badge")) == ["No date recorded"]
+}
+
+test "a gap that a pending international application may fill has a caution" {
+  tab = open_tab("/?ask=none.JP")
+  tab.click("Kelp-seeding drone boat")
+  expect tab.texts(css(".caution")) == ["PCT/US2025/033564 is pending, and may yet reach Japan."]
+}

@@ -69,3 +69,13 @@ test "undo brings a sheet back, and keeps what another tab picked meanwhile" {
   first.click("Remove Self-feathering tidal turbine blade")
   expect first.texts(css("article h2")) == ["1. Bubble curtain for quiet pile driving"]
 }
+
+test "a tick belongs to the question that it was made under" {
+  tab = open_tab("/")
+  box = "List Sand battery with helical heat exchanger"
+  tab.click(box)
+  tab.click("Add a condition")
+  expect tab.is_checked(box)
+  tab.type("Deadlines", "Next 90 days")
+  expect not tab.is_checked(box)
+}
