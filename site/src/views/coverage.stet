@@ -55,7 +55,7 @@ view Name(family: Family, search: Search) {
     <input
       type="checkbox"
       aria-label="List {family.title()}"
-      title="Put it on the client list"
+      data-tip="Put it on the client list"
       checked={client_list.has(family, search)}
       on.change={client_list.set_picked([family], search, checked)}
     />
@@ -74,11 +74,11 @@ view Place(family: Family, country: Str, search: Search) {
     for filing in family.filings if filing.country() == country key filing.number.id {
       words = "{filing.number.written}, {filing.status.name}"
       is_lit = search.highlights(filing, family, portfolio.today)
-      <Mark status={filing.status} is_lit={is_lit} role="img" aria-label={words} title={words}/>
+      <Mark status={filing.status} is_lit={is_lit} role="img" aria-label={words} data-tip={words}/>
     }
     if search.finds_gap(family, country) {
       words = "Nothing filed in {countries.name(country)}"
-      <Gap role="img" aria-label={words} title={words}/>
+      <Gap role="img" aria-label={words} data-tip={words}/>
     }
   </div>
 }

@@ -1,5 +1,5 @@
 // The answers here were worked out from sample.csv, without the page's code.
-import test_tabs { css, open_tab }
+import test_tabs { css, open_tab, wait }
 
 with test_tabs
 
@@ -29,9 +29,9 @@ test "a row has a mark for each filing, under its country, and lights those that
   expect tab.count(css("{turbine} [data-country=EP] .is-pending.lit")) == 2
 
   // China has two rows for one filing, and the later says that it's granted.
-  expect tab.attribute(css("{turbine} [data-country=CN] .mark"), "title")
+  expect tab.attribute(css("{turbine} [data-country=CN] .mark"), "data-tip")
     == "CN 202280096828, granted"
-  expect tab.attribute(css("{turbine} .gap"), "title") == "Nothing filed in Japan"
+  expect tab.attribute(css("{turbine} .gap"), "data-tip") == "Nothing filed in Japan"
   expect tab.texts(css("{turbine} .badge")) == ["Missing for 1 filing"]
 }
 
@@ -59,4 +59,11 @@ test "the paging buttons stay for as long as a match is on another page" {
   expect tab.texts(css("#matches .title")) == ["Mooring line that reports its own strain"]
   tab.type("Deadlines", "Overdue")
   expect tab.count(css("#matches .title")) == 2
+}
+
+test "resting on a mark names its filing" {
+  tab = open_tab("/")
+  tab.hover(css("#matches tbody tr:first-of-type [data-country=EP] .mark"))
+  wait(1s)
+  expect tab.texts(css("[role=tooltip]")) == ["EP 24849395.5, pending"]
 }

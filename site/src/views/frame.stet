@@ -3,6 +3,7 @@ import icons { Icon }
 import locale
 import router
 import widgets/toasts
+import widgets/tooltips
 import ../client_list
 import ../portfolio
 
@@ -45,6 +46,7 @@ pub view Frame(children: view()) {
     }
     children()
     <toasts.ToastList/>
+    <tooltips.Tooltips/>
   </div>
 }
 

@@ -105,7 +105,7 @@ view ConditionCard(
         <Tick
           class="code"
           label={code}
-          title={countries.name(code)}
+          data-tip={countries.name(code)}
           is_ticked={condition.countries.has(code)}
           on.tick={on.revise(condition.with_country(code, value))}
         />
