@@ -46,6 +46,8 @@ spec fn is_wanted(search: Search, family: Family) -> Bool {
 }
 
 pub fn Search.matches(self, family: Family, today: Date) -> Bool {
+  claim result == (is_wanted(self, family) and @timing.is_met(family.filings, today))
+
   @is_for_client(family) and @unmet(family).is_empty() and @timing.is_met(family.filings, today)
 }
 
