@@ -14,6 +14,13 @@ pub fn merge_rows(rows: [Filing]) -> Map<Text, Filing> {
   // Nothing is made up.
   claim every _, filing in result { is_recorded(filing, rows) }
 
+  // A filing's status, client and other details are those of its last row.
+  claim every at in 0..rows.size {
+    if is_last_row(rows, at) {
+      result.get(rows[at].id()) is some(filing) and has_details_of(filing, rows[at])
+    }
+  }
+
   var filings = Map<Text, Filing>()
   for at, row in rows {
     invariant every done in rows[..at] {
@@ -40,6 +47,15 @@ pub spec fn is_recorded(filing: Filing, rows: [Filing]) -> Bool {
       it => rows.any(row => row.id() == filing.id() and row.deadlines.has(it))
     )
     and filing.earlier.all(it => rows.any(row => row.id() == filing.id() and row.earlier.has(it)))
+}
+
+spec fn is_last_row(rows: [Filing], at: Int) -> Bool {
+  0 <= at < rows.size and every later in at + 1..rows.size { rows[later].id() != rows[at].id() }
+}
+
+// Whether the two agree in everything but their links and deadlines.
+spec fn has_details_of(filing: Filing, row: Filing) -> Bool {
+  filing == Filing { ..row, earlier: filing.earlier, deadlines: filing.deadlines }
 }
 
 fn bare(row: Filing) -> Filing { Filing { ..row, earlier: [], deadlines: [] } }

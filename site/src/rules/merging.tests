@@ -13,4 +13,10 @@ test "two rows for one filing become one, with the later status and all that bot
   expect found.deadlines == [due("2027-02-01"), undated]
 }
 
+test "a filing that changed hands belongs to the client in its last row" {
+  last = row("us-1", status: :abandoned, filed: "2023-01-01", client: "Brill")
+  rows = [row("US 1", client: "Acme"), row("US 1", status: :granted, client: "Cole"), last]
+  expect merge_rows(rows).values() == [last]
+}
+
 expect merge_rows([]).size == 0
