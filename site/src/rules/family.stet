@@ -12,7 +12,9 @@ pub fn families_of(rows: [Filing]) -> List<Family> {
   claim every i in 0..result.size {
     every j in 0..result.size {
       every a in result[i].filings {
-        every b in result[j].filings { (i == j) == are_joined(links_of(rows), a.id(), b.id()) }
+        every b in result[j].filings {
+          (i == j) == are_joined(recorded_links(rows), a.id(), b.id())
+        }
       }
     }
   }
@@ -32,7 +34,13 @@ pub fn all_filings(families: [Family]) -> List<Filing> {
   families.flat_map(family => family.filings)
 }
 
+// The claim about families is stated with this, so that it assumes nothing of `links_of`.
+spec fn recorded_links(rows: [Filing]) -> [Link] {
+  rows.flat_map(row => row.earlier.map(it => Link { later: row.number.id, earlier: it.id }))
+}
+
 fn links_of(rows: [Filing]) -> List<Link> {
+  claim result == recorded_links(rows)
   claim every row in rows {
     every number in row.earlier { result.has(Link { later: row.id(), earlier: number.id }) }
   }
