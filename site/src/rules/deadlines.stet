@@ -50,6 +50,12 @@ pub fn Timing.has(self, date: Date, today: Date) -> Bool {
 }
 
 pub fn Timing.is_met_by(self, filing: Filing, today: Date) -> Bool {
+  claim result == match self {
+    :whenever => false
+    :missing => lacks_deadline(filing)
+    else => any deadline in filing.deadlines { deadline.due is some(date) and @has(date, today) }
+  }
+
   if self == :missing { return lacks_deadline(filing) }
   filing.deadlines.any(deadline => deadline.due is some(date) and @has(date, today))
 }

@@ -21,6 +21,14 @@ pub fn Search.answer(self, families: [Family], today: Date) -> Answer {
   claim result.matches
     == families.filter(family => is_wanted(self, family) and @timing.is_met(family.filings, today))
 
+  claim result.unsure == families.filter(family => cannot_be_ruled_out(self, family, today))
+  claim result.near_misses == families.filter(family => is_one_condition_away(self, family, today))
+
+  // A client's search shows no family that's only another's, under any heading.
+  claim every family in result.matches + result.unsure + result.near_misses {
+    is_within_client(self, family)
+  }
+
   // A missing deadline never makes a family vanish from a search by deadline.
   claim every family in families {
     if is_wanted(self, family) and family.filings.any(lacks_deadline) {
@@ -41,8 +49,25 @@ pub fn Search.answer(self, families: [Family], today: Date) -> Answer {
 
 // Whether a family meets every part of the search but its timing.
 spec fn is_wanted(search: Search, family: Family) -> Bool {
-  (search.client == "" or any filing in family.filings { filing.client == search.client })
+  is_within_client(search, family)
     and every condition in search.conditions { condition.is_met(family.filings) }
+}
+
+spec fn is_within_client(search: Search, family: Family) -> Bool {
+  search.client == "" or any filing in family.filings { filing.client == search.client }
+}
+
+spec fn cannot_be_ruled_out(search: Search, family: Family, today: Date) -> Bool {
+  is_wanted(search, family)
+    and not search.timing.is_met(family.filings, today)
+    and family.filings.any(lacks_deadline)
+}
+
+spec fn is_one_condition_away(search: Search, family: Family, today: Date) -> Bool {
+  is_within_client(search, family)
+    and search.timing.is_met(family.filings, today)
+    and search.conditions.count(it => not it.is_blank()) >= 2
+    and search.conditions.count(it => not it.is_met(family.filings)) == 1
 }
 
 pub fn Search.matches(self, family: Family, today: Date) -> Bool {
@@ -52,11 +77,15 @@ pub fn Search.matches(self, family: Family, today: Date) -> Bool {
 }
 
 fn Search.is_unsure_of(self, family: Family, today: Date) -> Bool {
+  claim result == cannot_be_ruled_out(self, family, today)
+
   if @timing.is_met(family.filings, today) { return false }
   @is_for_client(family) and @unmet(family).is_empty() and family.filings.any(lacks_deadline)
 }
 
 fn Search.nearly_matches(self, family: Family, today: Date) -> Bool {
+  claim result == is_one_condition_away(self, family, today)
+
   if @asked().size < 2 { return false }
   @is_for_client(family) and @unmet(family).size == 1 and @timing.is_met(family.filings, today)
 }
@@ -76,15 +105,55 @@ pub fn Search.unmet(self, family: Family) -> List<Condition> {
 
 // Whether the filing is one of those by which its family meets some part of the search.
 pub fn Search.highlights(self, filing: Filing, family: Family, today: Date) -> Bool {
+  claim if family.filings.has(filing) { result == satisfies(self, filing, family, today) }
+
   @timing.is_met_by(filing, today) or @conditions.any(it => it.is_met_by(filing, family.filings))
 }
 
 pub fn Search.highlighted_ids(self, family: Family, today: Date) -> List<Text> {
+  claim result
+    == family.filings.filter(it => satisfies(self, it, family, today)).map(it => it.number.id)
+
+  // A match is never left unexplained: each Some or All lights a filing that fits it.
+  claim if @matches(family, today) {
+    every condition in @conditions {
+      if not condition.is_blank() and condition.quantifier != :none_of {
+        any filing in family.filings { fits(filing, condition) and result.has(filing.number.id) }
+      }
+    }
+  }
+
+  // So does a deadline filter.
+  claim if @matches(family, today) and @timing != :whenever {
+    any filing in family.filings {
+      @timing.is_met_by(filing, today) and result.has(filing.number.id)
+    }
+  }
+
   family.filings.filter(it => @highlights(it, family, today)).map(it => it.number.id)
+}
+
+// Whether the filing meets the deadline filter, or fits a Some or an All that its family meets.
+pub spec fn satisfies(search: Search, filing: Filing, family: Family, today: Date) -> Bool {
+  search.timing.is_met_by(filing, today) or any condition in search.conditions {
+    not condition.is_blank()
+      and condition.quantifier != :none_of
+      and condition.is_met(family.filings)
+      and fits(filing, condition)
+  }
+}
+
+spec fn fits(filing: Filing, condition: Condition) -> Bool {
+  (condition.countries.size == 0 or condition.countries.has(filing.number.country))
+    and (condition.statuses.size == 0 or condition.statuses.has(filing.status))
 }
 
 // Whether the search asks for none of something in a country where the family has nothing at all.
 pub fn Search.finds_gap(self, family: Family, country: Str) -> Bool {
+  claim result
+    == (@conditions.any(it => it.quantifier == :none_of and it.countries.has(country))
+      and family.filings.all(filing => filing.number.country != country))
+
   // A gap is never shown where the family has a filing.
   claim if result {
     every filing in family.filings { filing.number.country != country }

@@ -1,3 +1,4 @@
+import ./address { read_search }
 import ./condition { Quantifier }
 import ./family { families_of }
 import ./filing { Status }
@@ -44,6 +45,28 @@ test "any member's deadline counts, and a missing one is set aside" {
 test "a jointly owned family is found for each of its clients" {
   expect answered(Search { ..question, client: "Brill" }) == ["US2", "", ""]
   expect answered(Search { ..question, client: "Acme" }) == ["US1 US2", "", "US3"]
+}
+
+test "another client's family isn't among those that can't be ruled out" {
+  expect answered(Search { timing: :next_30 }) == ["US1", "US2 US4", ""]
+  expect answered(Search { timing: :next_30, client: "Brill" }) == ["", "US2", ""]
+}
+
+test "a blank condition doesn't make a near miss of a family that fails the only other" {
+  expect answered(Search { conditions: [Condition { countries: ["CN"] }, Condition {}] })
+    == ["US1", "", ""]
+}
+
+test "only a condition that the family meets lights a filing, and None lights nothing" {
+  (conditions, timing, lit) = each(
+    ("some.US.EP.pending", Timing.whenever, "EP2"),
+    ("all.US.EP", Timing.whenever, "US2 EP2"),
+    ("all.US.EP.granted", Timing.whenever, ""),
+    ("none.US_none.JP_some", Timing.whenever, ""),
+    ("", Timing.missing, "US2"),
+  )
+  search = read_search(conditions, timing, "") else panic("that's a search")
+  expect search.highlighted_ids(families()[1], day("2027-01-08")).join(" ") == lit
 }
 
 test "a filing is highlighted for a condition or for a deadline" {
