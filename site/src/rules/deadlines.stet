@@ -75,9 +75,25 @@ pub fn Timing.is_met(self, filings: [Filing], today: Date) -> Bool {
 // The deadline to show for a family: the earliest that was asked for, or else the earliest of all.
 pub fn Timing.first_due(self, filings: [Filing], today: Date) -> Due? {
   claim if result is some(due) { filings.any(filing => records(filing, due)) }
+  claim (result is none) == filings.all(filing => filing.deadlines.all(it => it.due is none))
+
+  // No recorded date is a better one to show.
+  claim every filing in filings {
+    every deadline in filing.deadlines {
+      if deadline.due is some(date) {
+        result is some(shown) and goes_before(self, shown.date, date, today)
+      }
+    }
+  }
 
   dues = calendar(filings)
   dues.get(dues.find_where(due => @has(due.date, today)) else 0)
+}
+
+// A date that was asked for goes before one that wasn't. Otherwise the earlier does.
+spec fn goes_before(timing: Timing, date: Date, other: Date, today: Date) -> Bool {
+  is_asked = timing.has(date, today)
+  if is_asked == timing.has(other, today) { date <= other } else { is_asked }
 }
 
 // Every dated deadline of these filings, the earliest first.

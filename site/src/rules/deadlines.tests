@@ -27,3 +27,18 @@ test "the calendar has the dated deadlines in order" {
   expect dues.map(it => "{it.number.id} {it.date}")
     == ["EP1 2026-12-01", "US1 2027-05-01", "EP1 2027-05-01"]
 }
+
+test "the deadline shown is the earliest that was asked for, or else the earliest of all" {
+  filings = [
+    row("US 1", deadlines: [due("9999-12-31"), undated, due("2027-03-01")]),
+    row("EP 1", deadlines: [due("2027-01-07"), due("2027-02-20"), due("2026-12-01")]),
+  ]
+  (timing, shown) = each(
+    (Timing.next_60, "2027-02-20"),
+    (Timing.next_30, "2026-12-01"),
+    (Timing.overdue, "2026-12-01"),
+    (Timing.whenever, "2026-12-01"),
+  )
+  expect timing.first_due(filings, day("2027-01-08"))?.date == day(shown)
+  expect timing.first_due([row("JP 1", deadlines: [undated])], day("2027-01-08")) is none
+}
