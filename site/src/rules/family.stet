@@ -117,6 +117,8 @@ pub fn Family.unrecorded(self) -> List<Number> {
 pub fn Family.clients(self) -> List<Text> { clients_of(@filings) }
 
 pub fn clients_of(filings: [Filing]) -> List<Text> {
+  claim every client: Text { result.has(client) == filings.any(it => it.client == client) }
+
   var clients = List<Text>()
   for filing in filings {
     if not clients.has(filing.client) { clients.push(filing.client) }

@@ -3,7 +3,7 @@ import json { Json }
 import time { Date }
 import ./address { read_search, write_conditions }
 import ./deadlines { Due, Timing, calendar, lacks_deadline }
-import ./family { Family }
+import ./family { Family, clients_of }
 import ./filing { Number }
 import ./findings { Finding, findings_for }
 import ./search { Search }
@@ -64,4 +64,25 @@ fn entry_for(family: Family, searches: [Search], today: Date) -> Entry {
 fn worth_telling(dues: [Due], searches: [Search], today: Date) -> List<Due> {
   next = dues.first_where(due => due.date >= today)?.date else today
   dues.filter(due => due.date <= next or searches.any(it => it.timing.has(due.date, today)))
+}
+
+// The clients who get a sheet.
+pub fn addressees(entries: [Entry]) -> List<Text> {
+  claim every client: Text {
+    result.has(client) == entries.any(entry => is_owner(client, entry.family))
+  }
+
+  clients_of(entries.flat_map(entry => entry.family.filings))
+}
+
+// What goes on one client's sheet.
+pub fn entries_of(client: Text, entries: [Entry]) -> List<Entry> {
+  // A family goes, whole, to each of its owners, and to nobody else.
+  claim result == entries.filter(entry => is_owner(client, entry.family))
+
+  entries.filter(entry => entry.family.clients().has(client))
+}
+
+spec fn is_owner(client: Str, family: Family) -> Bool {
+  any filing in family.filings { filing.client == client }
 }

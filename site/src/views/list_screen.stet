@@ -7,7 +7,7 @@ import widgets/tabs
 import widgets/toasts
 import ../client_list
 import ../portfolio
-import ../rules/picks { Entry }
+import ../rules/picks { Entry, addressees, entries_of }
 import ../rules/report
 import ./family_tree { FamilyTree }
 import ./findings_list { Findings }
@@ -16,7 +16,7 @@ import ./marks { DueDate, Flag }
 
 view ListScreen(client: Text = "") at "/list" in Frame {
   var chosen: Text = client
-  live clients = portfolio.clients.filter(name => not entries_of(name).is_empty())
+  live clients = addressees(client_list.entries)
 
   <title>"Client list"</title>
   <main class="screen sections" tabindex="-1">
@@ -29,9 +29,11 @@ view ListScreen(client: Text = "") at "/list" in Frame {
         selected={shown}
         on.select={@chosen = value}
       >
-        view label(name) { "{name} ({entries_of(name).size})" }
+        view label(name) { "{name} ({entries_of(name, client_list.entries).size})" }
       </tabs.Tabs>
-      <tabs.Panel id="clients"><Letter client={shown} entries={entries_of(shown)}/></tabs.Panel>
+      <tabs.Panel id="clients">
+        <Letter client={shown} entries={entries_of(shown, client_list.entries)}/>
+      </tabs.Panel>
     } else {
       <div class="empty sheet">
         <h1>"Nothing is on the list yet"</h1>
@@ -42,10 +44,6 @@ view ListScreen(client: Text = "") at "/list" in Frame {
       </div>
     }
   </main>
-}
-
-fn entries_of(client: Text) -> List<Entry> {
-  client_list.entries.filter(entry => entry.family.clients().has(client))
 }
 
 action copy_text(text: Text) {

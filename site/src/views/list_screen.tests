@@ -1,4 +1,6 @@
+import csv
 import test_tabs { css, open_tab }
+import ./helpers { open_docket }
 
 with test_tabs
 
@@ -78,4 +80,32 @@ test "a tick belongs to the question that it was made under" {
   expect tab.is_checked(box)
   tab.type("Deadlines", "Next 90 days")
   expect not tab.is_checked(box)
+}
+
+test "a jointly owned family goes whole to each owner, and a sold one only to its buyer" {
+  set_time_limit(120s)
+  tab = open_tab("/records")
+  open_docket(tab, """
+    US 1,Sail,Acme,,granted,2020-01-01,,Fee @ 2021-01-01; Tax @ 2022-01-01
+    EP 1,Sail,Brill,,pending,2020-06-01,US 1,
+    US 2,Keel,Acme,,expired,2021-01-01,,
+    US 3,Mast,Acme,,expired,2022-01-01,,
+    US 3,Mast,Cole,,expired,2022-01-01,,
+    """)
+  tab.visit("/?ask=")
+  tab.click("Add all to the client list")
+  tab.click(css(list_link))
+  expect tab.texts(css("[role=tab]")) == ["Acme (2)", "Brill (1)", "Cole (1)"]
+  expect tab.texts(css("article h2")) == ["1. Sail", "2. Keel"]
+
+  tab.click("Brill (1)")
+  expect tab.texts(css("h1")) == ["Patent families for Brill"]
+  expect tab.texts(css(".node .serial")) == ["US 1", "EP 1"]
+  expect tab.texts(css(".dues li")).map(line => "{line.cut('(').0.trim()}")
+    == ["Fee for US 1: Jan 1, 2021", "Tax for US 1: Jan 1, 2022", "Deadline missing for EP 1"]
+  tab.click("Download CSV")
+  expect csv.rows(tab.downloads()[0].text(), ',')[1..].map(cells => cells.join(",")) == [
+    "Sail,US 1,US,Granted,2020-01-01,No,Fee: 2021-01-01; Tax: 2022-01-01,No,",
+    "Sail,EP 1,EP,Pending,2020-06-01,No,,Yes,",
+  ]
 }

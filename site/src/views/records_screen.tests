@@ -1,13 +1,8 @@
 import test_tabs { BrowserTab, css, open_tab, role, wait }
 import time
+import ./helpers { open_docket }
 
 with test_tabs
-
-fn open_docket(tab: BrowserTab, rows: Str) {
-  text = "Number,Title,Client,Kind,Status,Filed,Earlier,Deadlines\n{rows}"
-  tab.add_file("mine.csv", "text/csv", text.bytes)
-  tab.type(css("input[type=file]"), "mine.csv")
-}
 
 fn tally(tab: BrowserTab) -> Text { tab.texts(css(".stats dd")).join(" ") }
 
