@@ -121,7 +121,7 @@ pub fn calendar(filings: [Filing]) -> List<Due> {
   dues
 }
 
-spec fn records(filing: Filing, due: Due) -> Bool {
+pub spec fn records(filing: Filing, due: Due) -> Bool {
   filing.number == due.number
     and filing.deadlines.any(it => it.action == due.action and it.due == due.date)
 }

@@ -2,9 +2,9 @@
 import json { Json }
 import time { Date }
 import ./address { read_search, write_conditions }
-import ./deadlines { Due, Timing, calendar, lacks_deadline }
+import ./deadlines { Due, Timing, calendar, lacks_deadline, records }
 import ./family { Family, clients_of }
-import ./filing { Number }
+import ./filing { Filing, Number }
 import ./findings { Finding, findings_for }
 import ./search { Search }
 
@@ -31,8 +31,11 @@ pub data Entry {
   undated: List<Number>,
 }
 
-// A family is listed once, however many searches it was picked from.
 pub fn entries_for(picks: [Pick], families: [Family], today: Date) -> List<Entry> {
+  // A picked family is listed once, however many searches it was picked from, and no other is.
+  claim result.map(entry => entry.family) == families.filter(family => is_picked(family, picks))
+  claim every entry in result { tells_deadlines(entry, today) }
+
   var entries = List<Entry>()
   for family in families {
     own = picks.filter(pick => family.has(pick.filing))
@@ -45,7 +48,35 @@ pub fn entries_for(picks: [Pick], families: [Family], today: Date) -> List<Entry
   entries
 }
 
+spec fn is_picked(family: Family, picks: [Pick]) -> Bool {
+  any pick in picks {
+    family.filings.any(filing => filing.number.id == pick.filing)
+  }
+}
+
+// Whether the entry has every missing, overdue and next deadline, and only dates on record.
+spec fn tells_deadlines(entry: Entry, today: Date) -> Bool {
+  filings = entry.family.filings
+  entry.undated == filings.filter(lacks_deadline).map(filing => filing.number)
+    and entry.dues.all(due => filings.any(filing => records(filing, due)))
+    and every filing in filings {
+      every deadline in filing.deadlines {
+        if deadline.due is some(date) and (date < today or is_next(date, filings, today)) {
+          entry.dues.has(Due { number: filing.number, action: deadline.action, date })
+        }
+      }
+    }
+}
+
+spec fn is_next(date: Date, filings: [Filing], today: Date) -> Bool {
+  today <= date and every filing in filings {
+    not filing.deadlines.any(it => it.due is some(other) and today <= other and other < date)
+  }
+}
+
 fn entry_for(family: Family, searches: [Search], today: Date) -> Entry {
+  claim result.family == family and tells_deadlines(result, today)
+
   var findings = List<Finding>()
   for finding in searches.flat_map(search => findings_for(family, search, today)) {
     if not findings.has(finding) { findings.push(finding) }
@@ -62,7 +93,19 @@ fn entry_for(family: Family, searches: [Search], today: Date) -> Entry {
 
 // A client hears of what's overdue, what's next, and whatever else a search asked about.
 fn worth_telling(dues: [Due], searches: [Search], today: Date) -> List<Due> {
+  proved require every i in 1..dues.size { dues[i - 1].date <= dues[i].date }
+  claim every due in result { dues.has(due) }
+  claim every due in dues {
+    result.has(due)
+      == (not dues.any(other => today <= other.date and other.date < due.date)
+        or searches.any(it => it.timing.has(due.date, today)))
+  }
+
   next = dues.first_where(due => due.date >= today)?.date else today
+  prove every due in dues {
+    (due.date <= next) == not dues.any(other => today <= other.date and other.date < due.date)
+  }
+
   dues.filter(due => due.date <= next or searches.any(it => it.timing.has(due.date, today)))
 }
 

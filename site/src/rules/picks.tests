@@ -1,0 +1,54 @@
+import ./family { families_of }
+import ./helpers { day, due, row, undated }
+
+fn families() -> List<Family> {
+  families_of([
+    row("US 1", status: :granted, deadlines: [
+      due("9999-12-31"),
+      due("2027-01-10"),
+      due("2026-01-01"),
+      undated,
+    ]),
+    row("EP 1", earlier: ["US 1"], deadlines: [due("2027-01-10"), due("2027-02-01")]),
+    row("CN 1", status: :abandoned, earlier: ["US 1"], deadlines: [due("2027-01-07")]),
+    row("KR 1", earlier: ["US 1"]),
+    row("US 2"),
+  ])
+}
+
+fn picked(filing: Str, conditions: Str = "", timing: Timing = :whenever) -> Pick {
+  Pick { filing, conditions, timing }
+}
+
+test "a client hears of every overdue and missing deadline, and of all that tie for next" {
+  (today, timing, count) = each(
+    ("2027-01-08", Timing.whenever, 4),
+    ("2027-01-10", Timing.whenever, 4),
+    ("2027-01-08", Timing.next_30, 5),
+    ("2027-02-02", Timing.missing, 6),
+  )
+  recorded: List<Text> = [
+    "US1 2026-01-01", "CN1 2027-01-07", "US1 2027-01-10", "EP1 2027-01-10", "EP1 2027-02-01",
+    "US1 9999-12-31",
+  ]
+  entry = entries_for([picked("EP1", timing: timing)], families(), day(today))[0]
+  expect entry.dues.map(it => "{it.number.id} {it.date}") == recorded[..count]
+  expect entry.undated.map(it => it.id) == ["US1", "KR1"]
+}
+
+test "an entry answers each of its own family's picks, and no other's" {
+  picks = [
+    picked("US1", conditions: "some.CN"),
+    picked("US2", conditions: "some.US"),
+    picked("KR1", conditions: "some.EP"),
+  ]
+  entries = entries_for(picks, families(), day("2027-01-08"))
+  expect entries.map(it => it.lit.join(" ")) == ["CN1 EP1", "US2"]
+  expect entries.map(it => it.findings.map(finding => finding.asked).join(", "))
+    == ["Filed in China, Filed in Europe", "Filed in the US"]
+}
+
+test "a pick whose question can't be read still lists its family's deadlines" {
+  entries = entries_for([picked("US1", conditions: "garbage")], families(), day("2027-01-08"))
+  expect entries.map(it => "{it.findings.size} {it.dues.size} {it.undated.size}") == ["0 4 2"]
+}
