@@ -1,29 +1,43 @@
 // A client's list as text for an e-mail, and as a spreadsheet.
 import csv
 import time { Date }
-import ./deadlines { lacks_deadline }
-import ./filing { Deadline, Filing }
+import ./deadlines { Due, lacks_deadline }
+import ./filing { Deadline, Filing, Number }
 import ./findings { Finding }
 import ./picks { Entry }
 import ./wording
 
 pub fn as_text(client: Str, entries: [Entry], today: Date) -> Text {
-  var text = "Patent families for {client}, as of {today}\n"
+  "{text_lines(client, entries, today).join("\n")}\n"
+}
+
+fn text_lines(client: Str, entries: [Entry], today: Date) -> List<Text> {
+  // No deadline is lost on the way from an entry to the e-mail.
+  claim every entry in entries { names_deadlines(result, entry, today) }
+
+  var lines: List<Text> = ["Patent families for {client}, as of {today}"]
   for index, entry in entries {
     size = entry.family.filings.size.with_noun("filing", "filings")
-    text.add("\n{index + 1}. {entry.family.title()} ({size})\n")
-    for finding in entry.findings { text.add("   {sentence(finding)}\n") }
-    for due in entry.dues {
-      text.add(
-        "   {due.action} for {due.number.written}: {due.date} ({wording.time_left(due.date, today)})\n"
-      )
-    }
-
-    for number in entry.undated { text.add("   Deadline missing for {number.written}\n") }
+    lines.push("")
+    lines.push("{index + 1}. {entry.family.title()} ({size})")
+    for finding in entry.findings { lines.push("   {sentence(finding)}") }
+    for due in entry.dues { lines.push(due_line(due, today)) }
+    for number in entry.undated { lines.push(missing_line(number)) }
   }
 
-  text
+  lines
 }
+
+spec fn names_deadlines(lines: [Text], entry: Entry, today: Date) -> Bool {
+  entry.dues.all(due => lines.has(due_line(due, today)))
+    and entry.undated.all(number => lines.has(missing_line(number)))
+}
+
+fn due_line(due: Due, today: Date) -> Text {
+  "   {due.action} for {due.number.written}: {due.date} ({wording.time_left(due.date, today)})"
+}
+
+fn missing_line(number: Number) -> Text { "   Deadline missing for {number.written}" }
 
 const header: List<Text> = [
   "Invention",

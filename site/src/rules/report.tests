@@ -43,3 +43,27 @@ test "the spreadsheet has a row for each filing" {
   expect rows[2][..7].join("|")
     == "Invention US 1|EP 1|EP|Pending|2024-01-01|Yes|Fee: 2027-02-01; Reply: no date recorded"
 }
+
+test "both exports have every family, each with its own deadlines" {
+  families = families_of([
+    row("US 1", deadlines: [due("2027-01-01")]),
+    row("US 2"),
+    row("EP 2", earlier: ["US 2"], deadlines: [undated, due("2027-01-06")]),
+  ])
+  picks = families.map(it => Pick { filing: it.id(), conditions: "", timing: :whenever })
+  entries = entries_for(picks, families, day("2027-01-08"))
+  expect as_text("Acme", entries, day("2027-01-08")).lines()[2..] == [
+    "1. Invention US 1 (1 filing)",
+    "   Fee for US 1: 2027-01-01 (7 days overdue)",
+    "",
+    "2. Invention US 2 (2 filings)",
+    "   Fee for EP 2: 2027-01-06 (2 days overdue)",
+    "   Deadline missing for US 2",
+    "   Deadline missing for EP 2",
+  ]
+  expect csv.rows(as_csv(entries), ',')[1..].map(it => "{it[0]}|{it[1]}|{it[6]}|{it[7]}") == [
+    "Invention US 1|US 1|Fee: 2027-01-01|No",
+    "Invention US 2|US 2||Yes",
+    "Invention US 2|EP 2|Reply: no date recorded; Fee: 2027-01-06|Yes",
+  ]
+}
