@@ -1,5 +1,6 @@
 // A patent filing, as a docket records it.
 import time { Date }
+import unicode
 
 // A live filing still has work or fees ahead of it, so it ought to have a deadline.
 pub table Status | label: Str  | is_live: Bool {
@@ -38,9 +39,14 @@ pub fn Number.parse(text: Str) -> Number? {
   code_size = upper.bytes.find_where(letter => letter is not 'A'..='Z')
   if code_size != 2 and not upper.starts_with("PCT") { return none }
 
+  // Full-width digits count too, or numbers that differ only in those would be one filing.
   var id = ""
-  for letter in upper.bytes {
-    if letter is 'A'..='Z' | '0'..='9' { id.push(letter) }
+  for letter in upper.chars {
+    if letter is 'A'..='Z' | '0'..='9' {
+      id.push_char(letter)
+    } else if unicode.digit_value(letter) is some(digit) {
+      id.add("{digit}")
+    }
   }
 
   if not id.bytes.any(letter => letter.is_digit()) { return none }

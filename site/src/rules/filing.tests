@@ -11,3 +11,12 @@ test "an international application belongs to WO" {
 test "a number needs a country and a digit" {
   expect Number.parse(each("", "17/204,118", "U1", "none", "Japan 2024-1", "日本 2024")) is none
 }
+
+test "full-width digits are read, so two such numbers aren't one filing" {
+  expect Number.parse("JP 2024-００１")?.id == "JP2024001"
+  expect Number.parse("JP 2024-００２")?.id == "JP2024002"
+}
+
+test "a number's letters and leading zeros are part of it" {
+  expect Number.parse("MX/a/2020/001234")?.id == "MXA2020001234"
+}
