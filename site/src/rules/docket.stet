@@ -76,7 +76,7 @@ fn parts(text: Str) -> List<Text> {
 
 fn read_number(text: Str) -> Number {
   // Two numbers that were read as one would link to nothing, and split their family.
-  if has_second_country(text) {
+  if has_second_country(text) or has_second_serial(text) {
     fail Unreadable { why: "“{text}” looks like two numbers. Put a semicolon between them." }
   }
 
@@ -89,9 +89,21 @@ fn read_number(text: Str) -> Number {
 fn has_second_country(text: Str) -> Bool {
   bytes = text.upper_ascii().into_bytes()
   tail = bytes[(bytes.find_where(it => it.is_digit()) else return false)..]
-  rest = tail[(tail.find_where(it => it is 'A'..='Z') else return false)..]
-  rest is [_, 'A'..='Z', ..] and rest.count(it => it.is_digit()) > 4
+
+  // A single letter isn't a code. It may end the first number, as in "CN 201880015200.X".
+  for at in 0..tail.size {
+    if tail[at..] is ['A'..='Z', 'A'..='Z', ..] { return has_serial(tail[at..]) }
+  }
+
+  false
 }
+
+// In "US 17/204,118, 17/204,119", the second number leaves out its country.
+fn has_second_serial(text: Str) -> Bool {
+  text.split_text(", ").count(part => has_serial(part)) > 1
+}
+
+fn has_serial(bytes: [u8]) -> Bool { bytes.count(it => it.is_digit()) > 4 }
 
 fn read_status(text: Str) -> Status {
   Status.from_name(text.lower_ascii())
@@ -105,6 +117,10 @@ fn read_date(text: Str) -> Date {
 // Reads "Renewal fee @ 2027-03-01", or either half of it.
 fn read_deadline(text: Str) -> Deadline {
   (before, after) = if Date.parse(text) is none { text.cut('@') } else { ("", some(text)) }
+  if Date.parse(before.cut(',').0.trim()) is not none {
+    fail Unreadable { why: "“{text}” looks like two deadlines. Put a semicolon between them." }
+  }
+
   date = (after else "").trim()
   Deadline {
     action: if before.is_blank() { "Deadline" } else { before.trim() },

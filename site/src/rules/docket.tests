@@ -69,3 +69,24 @@ test "two deadlines with a comma between them aren't read as one" {
   expect refusal("{header}US 1,,,,pending,2020-01-01,," + `"Fee @ 2027-01-09, Reply @ 2027-06-01"`)
     .starts_with("Row 2:")
 }
+
+test "a bare date isn't swallowed by the action that follows it" {
+  both = "2027-01-09, Reply @ 2027-06-01"
+  expect refusal("{header}US 1,,,,pending,2020-01-01,,\"{both}\"")
+    == "Row 2: “{both}” looks like two deadlines. Put a semicolon between them."
+}
+
+test "two links with a comma between them aren't read as one, which would split a family" {
+  both = each(
+    "CN 201880015200.X,JP 2016-534651",
+    "EP 1234567 A1, US 17/204,118",
+    "US 17/204,118, 17/204,119",
+  )
+  expect refusal("{header}US 1,,,,pending,2020-01-01,\"{both}\",")
+    == "Row 2: “{both}” looks like two numbers. Put a semicolon between them."
+}
+
+test "one number with letters or commas in it isn't taken for two" {
+  one = each("IT MI2010A001234", "IN 1234/DELNP/2015", "CN 201880015200.X", "US 17/204, 118")
+  expect refusal("{header}US 1,,,,pending,2020-01-01,\"{one}\",") == "accepted"
+}
