@@ -90,3 +90,49 @@ test "one number with letters or commas in it isn't taken for two" {
   one = each("IT MI2010A001234", "IN 1234/DELNP/2015", "CN 201880015200.X", "US 17/204, 118")
   expect refusal("{header}US 1,,,,pending,2020-01-01,\"{one}\",") == "accepted"
 }
+
+// There are few numbers, so that rows often repeat one.
+type Serial = Int where 0 <= it < 6
+data Written { serial: Serial, status: Status, filed: u16, earlier: List<Serial>, dues: List<u16?> }
+
+fn date_after(days: u16) -> Date {
+  day("1990-01-01").plus_days(days) else panic("that's a date")
+}
+
+fn number_of(serial: Serial) -> Number {
+  Number { id: "US17{serial}", written: "US 17,{serial}", country: "US" }
+}
+
+test "every row reads back as it was written, in order, with no deadline added or lost" (
+  first: Written,
+  others: List<Written>,
+) {
+  var text: Text = header, expected = List<Filing>()
+  for at, it in [first] + others {
+    filing = Filing {
+      number: number_of(it.serial),
+      title: "Sail {at}",
+      client: "Müller, Kiln & {at}",
+      kind: "Kind {at}",
+      status: it.status,
+      filed: date_after(it.filed),
+      earlier: it.earlier.map(number_of),
+      deadlines: it.dues.map(days => Deadline { action: "Fee, late", due: days.map(date_after) }),
+    }
+
+    cells: List<Text> = [
+      filing.number.written,
+      filing.title,
+      filing.client,
+      filing.kind,
+      it.status.label,
+      "{filing.filed}",
+      filing.earlier.map(number => number.written).join("; "),
+      it.dues.map(days => days.map(n => "Fee, late @ {date_after(n)}") else "Fee, late").join("\n"),
+    ]
+    text.add("{cells.map(value => "\"{value}\"").join(",")}\r\n")
+    expected.push(filing)
+  }
+
+  expect read_docket(text) == expected
+}
