@@ -11,6 +11,15 @@ import ./wording { places }
 pub data Finding { asked: Text, is_met: Bool, evidence: List<Text>, cautions: List<Text> = [] }
 
 pub fn findings_for(family: Family, search: Search, today: Date) -> List<Finding> {
+  spec asked = search.conditions.filter(condition => not condition.is_blank())
+
+  // Each part of the search gets a finding, and the verdict is the finder's own.
+  claim result.size == asked.size + Int(search.timing != :whenever)
+  claim every at in 0..asked.size { result[at].is_met == asked[at].is_met(family.filings) }
+  claim if search.timing != :whenever {
+    result[asked.size].is_met == search.timing.is_met(family.filings, today)
+  }
+
   var found = search.asked().map(condition => condition_finding(condition, family))
   if search.timing != :whenever {
     found.push(timing_finding(search.timing, family.filings, today))
