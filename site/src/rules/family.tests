@@ -35,4 +35,9 @@ test "the same digits in two countries are two filings" {
   expect grouped([row("US 1"), row("JP 1")]) == ["US1", "JP1"]
 }
 
+test "a link that's spelled differently from its row isn't called unrecorded" {
+  families = families_of([row("US 1"), row("EP 1", earlier: ["us-1", "FR 7"])])
+  expect families[0].unrecorded().map(number => number.id) == ["FR7"]
+}
+
 expect grouped([]).is_empty()

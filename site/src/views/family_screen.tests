@@ -1,4 +1,5 @@
 import test_tabs { css, open_tab }
+import ./helpers { open_mixed_deadlines }
 
 with test_tabs
 
@@ -62,4 +63,15 @@ test "a gap that a pending international application may fill has a caution" {
   tab = open_tab("/?ask=none.JP")
   tab.click("Kelp-seeding drone boat")
   expect tab.texts(css(".caution")) == ["PCT/US2025/033564 is pending, and may yet reach Japan."]
+}
+
+test "a card shows the deadline that was asked for, and flags an undated one beside a dated" {
+  tab = open_mixed_deadlines("/families/EP1?ask=&due=next_30")
+  expect tab.texts(css(".node .serial")) == ["US 1", "EP 1"]
+  expect tab.texts(css(".node.lit .serial")) == ["US 1"]
+  expect tab.count(css(".node .late")) == 0
+  expect tab.texts(css(".node:has(.flag) .serial")) == ["EP 1"]
+  expect tab.texts(css(".deadlines small")) == ["(5 days overdue)", "(in 20 days)", "(in 99 days)"]
+  tab.visit("/families/EP1?ask=")
+  expect tab.texts(css(".node:has(.late) .serial")) == ["US 1"]
 }

@@ -1,5 +1,6 @@
-// The answers here were worked out from sample.csv, without the page's code.
+// The answers here were worked out from the records, without the page's code.
 import test_tabs { css, open_tab, wait }
+import ./helpers { open_mixed_deadlines }
 
 with test_tabs
 
@@ -66,4 +67,21 @@ test "resting on a mark names its filing" {
   tab.hover(css("#matches tbody tr:first-of-type [data-country=EP] .mark"))
   wait(1s)
   expect tab.texts(css("[role=tooltip]")) == ["EP 24849395.5, pending"]
+}
+
+test "a search by deadline sorts by the date that it found, and lights that filing" {
+  tab = open_mixed_deadlines("/?ask=&due=next_30")
+  expect tab.texts(css("#matches .title")) == ["Keel", "Sail"]
+  expect tab.texts(css("#matches .due small")) == ["(in 10 days)", "(in 20 days)"]
+  expect tab.count(css("#matches .lit")) == 2
+  expect tab.count(css("#matches [data-country=US] .lit")) == 2
+}
+
+test "a family with no date at all is flagged, and is set aside only for its own client" {
+  tab = open_mixed_deadlines("/?ask=&due=next_30")
+  expect tab.texts(css("#unsure .title")) == ["Mast"]
+  expect tab.texts(css("#unsure .next")) == ["Missing for 1 filing"]
+  tab.type("Client", "Brill")
+  expect tab.texts(css(".name .title")) == ["Sail"]
+  expect tab.texts(css(".name small")) == ["Acme, Brill · 2 filings"]
 }

@@ -1,9 +1,25 @@
 // Steps that several screens' tests share.
-import test_tabs { BrowserTab, css }
+import test_tabs { BrowserTab, css, open_tab }
+import time
 
 // The tab has to be on the records screen.
 pub fn open_docket(tab: BrowserTab, rows: Str) {
   text = "Number,Title,Client,Kind,Status,Filed,Earlier,Deadlines\n{rows}"
   tab.add_file("mine.csv", "text/csv", text.bytes)
   tab.type(css("input[type=file]"), "mine.csv")
+}
+
+fn in_days(days: Int) -> Text { "{time.date(Clock.now() + 24h * days)}" }
+
+// Sail has an overdue, a coming and an undated deadline, Keel a sooner one, and Mast none at all.
+pub fn open_mixed_deadlines(address: Str) -> BrowserTab {
+  tab = open_tab("/records")
+  open_docket(tab, """
+    US 1,Sail,Acme,,granted,2020-01-01,,Fee @ {in_days(-5)}; Tax @ {in_days(20)}
+    EP 1,Sail,Brill,,pending,2020-06-01,us-1,Fee @ {in_days(99)}; Reply
+    US 2,Keel,Acme,,granted,2021-01-01,,Fee @ {in_days(10)}
+    US 3,Mast,Cole,,granted,2022-01-01,,
+    """)
+  tab.visit(address)
+  tab
 }
