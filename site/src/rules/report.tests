@@ -42,6 +42,11 @@ test "the spreadsheet has a row for each filing" {
     == ["US 1 Yes No", "EP 1 Yes Yes", "CN 1 No No"]
   expect rows[2][..7].join("|")
     == "Invention US 1|EP 1|EP|Pending|2024-01-01|Yes|Fee: 2027-02-01; Reply: no date recorded"
+  expect rows[2][8]
+    == "Granted in the US: US 1 (granted). "
+      + "Missing from Germany: No filing on record in Germany. EP 1 may cover Germany. "
+      + "Not met: Filed in Japan: No filing on record in Japan. "
+      + "Due in the next 30 days: US 1; EP 1."
 }
 
 test "both exports have every family, each with its own deadlines" {

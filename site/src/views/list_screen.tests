@@ -1,6 +1,6 @@
 import csv
 import test_tabs { css, open_tab }
-import ./helpers { open_docket }
+import ./helpers { open_docket, open_mixed_deadlines }
 
 with test_tabs
 
@@ -108,4 +108,40 @@ test "a jointly owned family goes whole to each owner, and a sold one only to it
     "Sail,US 1,US,Granted,2020-01-01,No,Fee: 2021-01-01; Tax: 2022-01-01,No,",
     "Sail,EP 1,EP,Pending,2020-06-01,No,,Yes,",
   ]
+}
+
+test "taking back one question's tick leaves the family's other picks" {
+  tab = open_mixed_deadlines("/?ask=some.EP")
+  tab.click("List Sail")
+  tab.visit("/?ask=none.JP")
+  tab.click("List Sail")
+  tab.click("List Sail")
+  tab.click(css(list_link))
+  expect tab.texts(css(".findings strong")) == ["Filed in Europe"]
+}
+
+test "adding all takes only the matches, and emptying a sheet takes only its families" {
+  tab = open_mixed_deadlines("/?ask=&due=next_30")
+  tab.click("Add all to the client list")
+  tab.click(css(list_link))
+  expect tab.texts(css("[role=tab]")) == ["Acme (2)", "Brill (1)"]
+  tab.click("Brill (1)")
+  tab.click("Empty this sheet")
+  expect tab.texts(css("article h2")) == ["1. Keel"]
+}
+
+test "a pick stays ticked, and can be removed, once an earlier filing is recorded" {
+  set_time_limit(120s)
+  later = "EP 1,Sail,Acme,,pending,2021-01-01,US 1,"
+  tab = open_tab("/records")
+  open_docket(tab, later)
+  tab.visit("/?ask=")
+  tab.click("List Sail")
+  tab.visit("/records")
+  open_docket(tab, "{later}\nUS 1,Sail,Acme,,granted,2020-01-01,,")
+  tab.visit("/?ask=")
+  expect tab.is_checked("List Sail")
+  tab.click(css(list_link))
+  tab.click("Remove Sail")
+  expect tab.is_visible("Nothing is on the list yet")
 }
