@@ -23,29 +23,44 @@ Serve site/dist at the top of a site that answers unknown paths with index.html.
 - **Missing from** a country means that no filing there is on record, not even an abandoned one. To find where nothing is alive, tick None with Granted and Pending.
 - EP and WO count as countries. A European grant isn't taken to be a German one.
 - An application that's linked to but has no row joins a family and is drawn, but isn't counted or searched.
-- If a filing has several rows, the last gives its status, and the links and deadlines of all are kept.
+- If a filing has several rows, the last gives its status, client and other details, even where its cell is blank. The links and deadlines of all are kept.
 - A deadline is **missing** if a granted or pending filing has none, or if an action has no date.
 - The deadline filter can be met by any member of the family. A window has both today and its last day in it, and overdue deadlines are a choice of their own.
 - The sample counts from January 8, 2027, the date of its records. Your own docket counts from today.
-- A family whose filings name several clients goes, whole, on the sheet of each.
+- A family whose filings name several clients goes, whole, on the sheet of each. Removing it from one sheet removes it from all. Two spellings of a client's name are two clients.
+- One bad row refuses a whole docket. That includes two links or deadlines with a comma in place of a semicolon, wherever the page can tell.
 
 ## The rules, and what's proved
 
-These are proved for any rows, in site/src/rules.
+These are proved for any rows, in site/src/rules. The proofs begin once the CSV has been read into rows, and end at the values that the screens are given. Each is about calls that return: none shows that the code always finishes, or never panics. Indexes, sums and a few "can't happen" cases are checked at run time.
 
 | Rule | Where |
 |-|-|
-| Two filings are in one family exactly when a chain of links joins them, in either direction. | family, kinship, chains |
+| Two filings are in one family exactly when a chain of the rows' links joins them, in either direction. | family, kinship, chains |
 | Each filing is in exactly one family, once, however many rows repeat it. | family |
-| Merging a filing's rows loses no link or deadline, and makes up no link, deadline or status. | merging |
+| Merging a filing's rows loses no link or deadline, and makes none up. Its status, client and other details are its last row's. | merging |
 | A condition's country and status are met by the same filing, and Some, All and None mean what's said above. | condition |
-| The matches are exactly the families that meet the client, every condition and the deadline filter. | search |
-| A gap is never found in a country where the family has a filing. | search |
-| Only a recorded date can meet a deadline window, or be chosen as a family's deadline. | deadlines |
+| The matches are exactly the families that meet the client, every condition and the deadline filter. The near misses are exactly those that fail just one of several conditions. | search |
+| "Can't be ruled out" has exactly the families that fail only the deadline filter and have a deadline missing. So a missing deadline never makes a family vanish from a search by deadline. | search |
+| A search for one client finds only families in which that client has a filing, under any of those three headings. | search |
+| A filing is highlighted exactly when it meets the deadline filter, or fits a Some or an All that its family meets. In a match, each Some, All and deadline filter highlights at least one. | search |
+| A gap is found exactly where a None names a country in which the family has no filing. | search |
+| Each part of a search gets a finding, which counts as met exactly when that part is. | findings |
+| Only a recorded date can meet a deadline window. | deadlines |
+| A family's deadline is its earliest recorded date that the filter asks for, or else its earliest of all. It has none only if no date is recorded. | deadlines |
 | A filing is flagged exactly when a deadline of its is missing. | deadlines |
-| A missing deadline never makes a family vanish from a search by deadline. It's a match, or is set aside as "Can't be ruled out". | search |
+| The client list has each picked family once, and no other. | picks |
+| A listed family comes with every overdue deadline, all those on its next date, and every filing whose deadline is missing. It has no date that isn't recorded. | picks |
+| Each client with a filing in a listed family gets a sheet, which has exactly the listed families in which that client has one. | picks |
+| The copied text has a line for each deadline on the sheet, dated or missing. What those lines say, and their order, is only tested. | report |
 
-The rest is only tested: reading the CSV, telling that two spellings are one number, which row's status wins, the search in the address, which filings are highlighted, the near misses, the wording and cautions, the tree's layout, the client list and its exports, and all that the screens draw. The tests compare searches with a slow model, read the screens back, and open a docket of 5,000 filings.
+The rest is only tested:
+
+- **Before the proofs:** reading the CSV, telling that two spellings are one number, and today's date. Generated dockets are read back.
+- **Between them:** the search in the address, and saving, unticking and removing picks. A pick's question is saved as text, so it's only tested that a sheet has that question's findings, highlights and later deadlines.
+- **After them:** the wording, evidence and cautions, applications that have no row, the tree's layout, the downloaded CSV, and all that the screens draw, including that they pass the right family, search and client to the rules.
+
+The tests also compare searches with a slow model, read the screens back, and open a docket of 5,000 filings.
 
 ## The code
 
