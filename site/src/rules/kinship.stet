@@ -17,6 +17,8 @@ pub fn Kinship.new(links: [Link]) -> Kinship {
   }
 
   var kinship = Kinship {}
+
+  // At first each application is alone in its group, joined to itself by an empty chain.
   prove every a: Text { are_joined(links, a, a) }
 
   for at, link in links {

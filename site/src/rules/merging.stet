@@ -5,6 +5,9 @@ import ./filing { Filing }
 // and the links and deadlines of all its rows are kept.
 pub fn merge_rows(rows: [Filing]) -> Map<Text, Filing> {
   claim every id, filing in result { filing.id() == id }
+  claim every row in rows {
+    result.values().count(filing => filing.id() == row.id()) == 1
+  }
 
   // Nothing that was recorded is lost.
   claim every row in rows {
