@@ -1,6 +1,6 @@
 // The answers here were worked out from the records, without the page's code.
 import test_tabs { css, open_tab, wait }
-import ./helpers { open_mixed_deadlines }
+import ./helpers { open_docket, open_mixed_deadlines }
 
 with test_tabs
 
@@ -84,4 +84,14 @@ test "a family with no date at all is flagged, and is set aside only for its own
   tab.type("Client", "Brill")
   expect tab.texts(css(".name .title")) == ["Sail"]
   expect tab.texts(css(".name small")) == ["Acme, Brill · 2 filings"]
+}
+
+test "a second row with blank cells leaves a filing with its client and title" {
+  tab = open_tab("/records")
+  open_docket(tab, """
+    US 1,Sail,Acme,,granted,2020-01-01,,Fee @ 2021-01-01
+    US 1,,,,granted,2020-01-01,,Tax @ 2022-01-01
+    """)
+  tab.visit("/?ask=&due=overdue&client=Acme")
+  expect tab.texts(css("#matches .title")) == ["Sail"]
 }
