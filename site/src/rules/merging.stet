@@ -24,6 +24,15 @@ pub fn merge_rows(rows: [Filing]) -> Map<Text, Filing> {
     }
   }
 
+  // A filing is never taken from a client unless one of its rows names another.
+  claim every row in rows {
+    if row.client != "" {
+      result.get(row.id()) is some(filing)
+        and filing.client != ""
+        and rows.any(it => it.id() == row.id() and it.client == filing.client)
+    }
+  }
+
   var filings = Map<Text, Filing>()
   for at, row in rows {
     invariant every done in rows[..at] {
