@@ -23,7 +23,7 @@ Serve site/dist at the top of a site that answers unknown paths with index.html.
 - **Missing from** a country means that no filing there is on record, not even an abandoned one. To find where nothing is alive, tick None with Granted and Pending.
 - EP and WO count as countries. A European grant isn't taken to be a German one.
 - An application that's linked to but has no row joins a family and is drawn, but isn't counted or searched.
-- If a filing has several rows, the last gives its status, client and other details, even where its cell is blank. The links and deadlines of all are kept.
+- If a filing has several rows, the last gives its status, client and other details, but a blank cell erases nothing. The links and deadlines of all are kept.
 - A deadline is **missing** if a granted or pending filing has none, or if an action has no date.
 - The deadline filter can be met by any member of the family. A window has both today and its last day in it, and overdue deadlines are a choice of their own.
 - The sample counts from January 8, 2027, the date of its records. Your own docket counts from today.
@@ -38,7 +38,7 @@ These are proved for any rows, in site/src/rules. The proofs begin once the CSV 
 |-|-|
 | Two filings are in one family exactly when a chain of the rows' links joins them, in either direction. | family, kinship, chains |
 | Each filing is in exactly one family, once, however many rows repeat it. | family |
-| Merging a filing's rows loses no link or deadline, and makes none up. Its status, client and other details are its last row's. | merging |
+| Merging a filing's rows loses no link or deadline, and makes none up. Its status and date are its last row's, and its title, client and kind each come from the last row that has one. | merging |
 | A condition's country and status are met by the same filing, and Some, All and None mean what's said above. | condition |
 | The matches are exactly the families that meet the client, every condition and the deadline filter. The near misses are exactly those that fail just one of several conditions. | search |
 | "Can't be ruled out" has exactly the families that fail only the deadline filter and have a deadline missing. So a missing deadline never makes a family vanish from a search by deadline. | search |

@@ -47,12 +47,10 @@ fn read_rows(text: Str) -> List<Filing> {
 }
 
 fn read_row(reader: csv.Reader) -> Filing {
-  number = read_number(cell(reader, "number"))
-  (title, client) = (cell(reader, "title"), cell(reader, "client"))
   Filing {
-    number,
-    title: if title.is_empty() { number.written } else { title },
-    client: if client.is_empty() { "No client" } else { client },
+    number: read_number(cell(reader, "number")),
+    title: cell(reader, "title"),
+    client: cell(reader, "client"),
     kind: cell(reader, "kind"),
     status: read_status(cell(reader, "status")),
     filed: read_date(cell(reader, "filed")),

@@ -25,7 +25,7 @@ test "a row has lists of links and deadlines" {
 
 test "a spreadsheet's semicolons and byte-order mark are read" {
   rows = read_docket("\u{feff}{header.replace(",", ";")}US 1;;;;pending;2020-01-01;;\r\n")
-  expect rows.map(row => "{row.title}, {row.client}") == ["US 1, No client"]
+  expect all_filings(families_of(rows)).map(it => "{it.title}, {it.client}") == ["US 1, No client"]
 }
 
 test "a mistake is refused, with its row" {

@@ -1,8 +1,13 @@
 // A docket may list a filing more than once. Here its rows become one filing.
 import ./filing { Filing }
 
+const no_client = "No client"
+
+// The cells that a row may leave blank.
+spec type Detail = title | client | kind
+
 // Returns the filings by their ids. The last row for a filing gives its status and other details,
-// and the links and deadlines of all its rows are kept.
+// but a blank cell erases nothing. The links and deadlines of all its rows are kept.
 pub fn merge_rows(rows: [Filing]) -> Map<Text, Filing> {
   claim every id, filing in result { filing.id() == id }
   claim every row in rows {
@@ -17,11 +22,26 @@ pub fn merge_rows(rows: [Filing]) -> Map<Text, Filing> {
   // Nothing is made up.
   claim every _, filing in result { is_recorded(filing, rows) }
 
-  // A filing's status, client and other details are those of its last row.
+  // A filing's number, status and date are those of its last row.
   claim every at in 0..rows.size {
     if is_last_row(rows, at) {
-      result.get(rows[at].id()) is some(filing) and has_details_of(filing, rows[at])
+      result.get(rows[at].id()) is some(filing) and has_standing_of(filing, rows[at])
     }
+  }
+
+  // Its title, client and kind each come from the last row that has one.
+  claim every which: Detail {
+    every at in 0..rows.size {
+      if is_last_to_give(rows, at, which) {
+        result.get(rows[at].id()) is some(filing)
+          and detail(filing, which) == detail(rows[at], which)
+      }
+    }
+  }
+
+  // No client is given a filing whose rows don't name it.
+  claim every id, filing in result {
+    filing.client == no_client or rows.any(it => it.id() == id and it.client == filing.client)
   }
 
   // A filing is never taken from a client unless one of its rows names another.
@@ -65,12 +85,28 @@ spec fn is_last_row(rows: [Filing], at: Int) -> Bool {
   0 <= at < rows.size and every later in at + 1..rows.size { rows[later].id() != rows[at].id() }
 }
 
-// Whether the two agree in everything but their links and deadlines.
-spec fn has_details_of(filing: Filing, row: Filing) -> Bool {
-  filing == Filing { ..row, earlier: filing.earlier, deadlines: filing.deadlines }
+spec fn has_standing_of(filing: Filing, row: Filing) -> Bool {
+  filing.number == row.number and filing.status == row.status and filing.filed == row.filed
 }
 
-fn bare(row: Filing) -> Filing { Filing { ..row, earlier: [], deadlines: [] } }
+spec fn detail(filing: Filing, which: Detail) -> Text {
+  match which {
+    :title => filing.title
+    :client => filing.client
+    :kind => filing.kind
+  }
+}
+
+spec fn is_last_to_give(rows: [Filing], at: Int, which: Detail) -> Bool {
+  0 <= at < rows.size and detail(rows[at], which) != "" and every later in at + 1..rows.size {
+    rows[later].id() != rows[at].id() or detail(rows[later], which) == ""
+  }
+}
+
+// What a filing starts from, and keeps wherever all its rows are blank.
+fn bare(row: Filing) -> Filing {
+  Filing { ..row, title: row.number.written, client: no_client, earlier: [], deadlines: [] }
+}
 
 fn updated(known: Filing, row: Filing) -> Filing {
   claim includes(result, known) and includes(result, row)
@@ -86,5 +122,16 @@ fn updated(known: Filing, row: Filing) -> Filing {
     if not deadlines.has(deadline) { deadlines.push(deadline) }
   }
 
-  Filing { ..row, earlier, deadlines }
+  Filing {
+    ..row,
+    title: latest(known.title, row.title),
+    client: latest(known.client, row.client),
+    kind: latest(known.kind, row.kind),
+    earlier,
+    deadlines,
+  }
+}
+
+fn latest(known: Text, cell: Text) -> Text {
+  if cell == "" { known } else { cell }
 }

@@ -19,4 +19,12 @@ test "a filing that changed hands belongs to the client in its last row" {
   expect merge_rows(rows).values() == [last]
 }
 
+test "a blank cell erases nothing, and stays blank only if every row's is" {
+  full = Filing { ..row("US 1"), kind: "Divisional" }
+  blank = Filing { ..full, title: "", client: "", kind: "" }
+  expect merge_rows(each([full, blank], [blank, full])).values() == [full]
+  expect merge_rows([blank, blank]).values()
+    == [Filing { ..blank, title: "US 1", client: "No client" }]
+}
+
 expect merge_rows([]).size == 0
