@@ -95,3 +95,14 @@ test "a second row with blank cells leaves a filing with its client and title" {
   tab.visit("/?ask=&due=overdue&client=Acme")
   expect tab.texts(css("#matches .title")) == ["Sail"]
 }
+
+test "a client's search finds its filings, though one has its name in capitals" {
+  tab = open_tab("/records")
+  open_docket(tab, """
+    US 1,Sail,Acme Ltd,,granted,2020-01-01,,Fee @ 2021-01-01
+    US 2,Keel,ACME LTD,,granted,2020-01-01,,Fee @ 2022-01-01
+    US 3,Mast,Acme  Ltd,,granted,2020-01-01,,Fee @ 2023-01-01
+    """)
+  tab.visit("/?ask=&due=overdue&client=Acme+Ltd")
+  expect tab.texts(css("#matches .title")) == ["Sail", "Keel", "Mast"]
+}
