@@ -136,3 +136,36 @@ test "every row reads back as it was written, in order, with no deadline added o
 
   expect read_docket(text) == expected
 }
+
+// These differ by a letter, an accent or a space, so they may well be different clients.
+table Firm | name: Str {
+  muller   | "Müller Kiln"
+  plain    | "Muller Kiln"
+  kilns    | "Müller Kilns"
+  joined   | "MüllerKiln"
+}
+
+data Typed { firm: Firm, is_capitals: Bool, is_decomposed: Bool, space: Space }
+
+table Space | text: Str {
+  single    | " "
+  doubled   | "  "
+  no_break  | "\u{a0}"
+  new_line  | "\n"
+}
+
+fn Typed.text(self) -> Text {
+  spaced = @firm.name.replace(" ", @space.text)
+  cased = if @is_capitals { unicode.upper(spaced) } else { spaced }
+  if @is_decomposed { unicode.nfd(cased) } else { cased }
+}
+
+test "two rows have one client exactly when they name one firm, however it's typed" (
+  a: Typed,
+  b: Typed,
+) {
+  rows = read_docket(
+    "{header}US 1,,\"{a.text()}\",,pending,2020-01-01,,\nUS 2,,\"{b.text()}\",,pending,2020-01-01,,"
+  )
+  expect (rows[0].client == rows[1].client) == (a.firm == b.firm)
+}
