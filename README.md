@@ -27,7 +27,8 @@ Serve site/dist at the top of a site that answers unknown paths with index.html.
 - A deadline is **missing** if a granted or pending filing has none, or if an action has no date.
 - The deadline filter can be met by any member of the family. A window has both today and its last day in it, and overdue deadlines are a choice of their own.
 - The sample counts from January 8, 2027, the date of its records. Your own docket counts from today.
-- A family whose filings name several clients goes, whole, on the sheet of each. Removing it from one sheet removes it from all. Two spellings of a client's name are two clients.
+- A family whose filings name several clients goes, whole, on the sheet of each. Removing it from one sheet removes it from all.
+- Names that differ only in capitals or spacing are one client. Any other difference, even a full stop, makes two.
 - One bad row refuses a whole docket. That includes two links or deadlines with a comma in place of a semicolon, wherever the page can tell.
 
 ## The rules, and what's proved
@@ -56,7 +57,7 @@ These are proved for any rows, in site/src/rules. The proofs begin once the CSV 
 
 The rest is only tested:
 
-- **Before the proofs:** reading the CSV, telling that two spellings are one number, and today's date. Generated dockets are read back.
+- **Before the proofs:** reading the CSV, telling that two spellings are one number or one client, and today's date. Generated dockets are read back.
 - **Between them:** the search in the address, and saving, unticking and removing picks. A pick's question is saved as text, so it's only tested that a sheet has that question's findings, highlights and later deadlines.
 - **After them:** the wording, evidence and cautions, applications that have no row, the tree's layout, the downloaded CSV, and all that the screens draw, including that they pass the right family, search and client to the rules.
 

@@ -17,12 +17,22 @@ pub data Unreadable { why: Text }
 
 // One bad row refuses the whole docket, since skipping it could show a gap where there's a filing.
 pub fn read_docket(text: Str) -> List<Filing> fails Unreadable {
-  rows = read_rows(text) catch csv.ParseError(problem) {
+  var rows = read_rows(text) catch csv.ParseError(problem) {
     fail Unreadable { why: "That isn't valid CSV ({problem})." }
   }
 
   if rows.is_empty() { fail Unreadable { why: "It has no filings." } }
+  unify_clients(edit rows)
   rows
+}
+
+// Names that differ only in capitals or spacing are one client, spelled as in its first row.
+fn unify_clients(edit rows: List<Filing>) {
+  var spellings = Map<Text, Text>()
+  for edit row in rows {
+    name = unicode.words(row.client).join(" ")
+    row.client = spellings.get_or_insert(unicode.name_key(name), name)
+  }
 }
 
 fn read_rows(text: Str) -> List<Filing> {
