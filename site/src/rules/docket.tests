@@ -169,3 +169,17 @@ test "two rows have one client exactly when they name one firm, however it's typ
   )
   expect (rows[0].client == rows[1].client) == (a.firm == b.firm)
 }
+
+test "a link that nearly names a row is refused, since it would split the family" {
+  (recorded, link) = each(
+    ("US 17/204,118", "US 17/204,118,17/204,119"),
+    ("US 17/204,118", "US 63/000,001 & 17/204,118"),
+    ("US 17/204,118", "US 17/204,118 (provisional)"),
+    ("JP 2", "GB 1, JP 2"),
+    ("EP 16735723.3", "EP 16735723"),
+    ("KR 2022-7023120", "KR 10-2022-7023120"),
+  )
+  expect refusal(
+    "{header}\"{recorded}\",,,,granted,2020-01-01,,\nJP 9,,,,pending,2021-01-01,\"{link}\","
+  ).starts_with("The link “{link}” has no row, but looks like “{recorded}”.")
+}
