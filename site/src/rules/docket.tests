@@ -183,3 +183,59 @@ test "a link that nearly names a row is refused, since it would split the family
     "{header}\"{recorded}\",,,,granted,2020-01-01,,\nJP 9,,,,pending,2021-01-01,\"{link}\","
   ).starts_with("The link “{link}” has no row, but looks like “{recorded}”.")
 }
+
+table Application | written: Str {
+  american        | "US 17/204,118"
+  european        | "EP 16735723.3"
+  international   | "PCT/JP2020/012345"
+  japanese        | "JP 2020-012345"
+  mexican         | "MX/a/2020/001234"
+}
+
+table Joint | between: Str {
+  space     | " "
+  comma     | ","
+  slash     | " / "
+  wide      | "；"
+  word      | " or "
+}
+
+table Extra | beside: Str {
+  note      | "(parent)"
+  kind_code | "A1"
+  serial    | "63/000,001"
+  number    | "GB 7"
+}
+
+// JP 9 links to `link`. The parent has a row, or else is only what CN 8 links to.
+fn docket_linking(link: Str, parent: Application, has_row: Bool) -> Text {
+  first = if has_row {
+    "\"{parent.written}\",,,,granted,2020-01-01,,"
+  } else {
+    "CN 8,,,,granted,2020-01-01,\"{parent.written}\","
+  }
+
+  "{header}{first}\nJP 9,,,,pending,2021-01-01,\"{link}\","
+}
+
+test "whatever is typed beside a link, its family is whole or the docket is refused" (
+  parent: Application,
+  joint: Joint,
+  extra: Extra,
+  is_first: Bool,
+  has_row: Bool,
+) {
+  parts = [parent.written, extra.beside]
+  link = (if is_first { parts[..] } else { parts.reversed()[..] }).join(joint.between)
+  rows = read_docket(docket_linking(link, parent, has_row)) catch _ { return }
+  expect families_of(rows).size == 1
+}
+
+test "a link is never refused for being another application's" (
+  parent: Application,
+  linked: Application,
+  has_row: Bool,
+) {
+  rows = read_docket(docket_linking(linked.written, parent, has_row))
+  expect families_of(rows).size == if linked == parent { 1 } else { 2 }
+}
