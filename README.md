@@ -29,7 +29,7 @@ Serve site/dist at the top of a site that answers unknown paths with index.html.
 - The sample counts from January 8, 2027, the date of its records. Your own docket counts from today.
 - A family whose filings name several clients goes, whole, on the sheet of each. Removing it from one sheet removes it from all.
 - Names that differ only in capitals or spacing are one client. Any other difference, even a full stop, makes two.
-- One bad row refuses a whole docket. That includes two links or deadlines with a comma in place of a semicolon, wherever the page can tell.
+- One bad row refuses a whole docket. That includes two links or deadlines with a comma in place of a semicolon, wherever the page can tell. It also includes a link that has no row but nearly names another number, as when a note follows it or its check digit is left off.
 
 ## The rules, and what's proved
 

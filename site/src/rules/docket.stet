@@ -3,6 +3,7 @@ import csv
 import time { Date }
 import unicode
 import ./filing { Deadline, Filing, Number, Status }
+import ./lookalikes { doubtful_link }
 
 pub const sample: Str = embed "sample.csv"
 
@@ -22,6 +23,14 @@ pub fn read_docket(text: Str) -> List<Filing> fails Unreadable {
   }
 
   if rows.is_empty() { fail Unreadable { why: "It has no filings." } }
+  if doubtful_link(rows) is some((link, other)) {
+    fail Unreadable {
+      why: "The link “{link.written}” has no row, but looks like “{other.written}”. "
+        + "Write a number the same way each time, with semicolons between links. "
+        + "If it's another application, give it a row.",
+    }
+  }
+
   unify_clients(edit rows)
   rows
 }

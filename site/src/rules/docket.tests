@@ -227,8 +227,8 @@ test "whatever is typed beside a link, its family is whole or the docket is refu
 ) {
   parts = [parent.written, extra.beside]
   link = (if is_first { parts[..] } else { parts.reversed()[..] }).join(joint.between)
-  rows = read_docket(docket_linking(link, parent, has_row)) catch _ { return }
-  expect families_of(rows).size == 1
+  text = docket_linking(link, parent, has_row)
+  expect refusal(text) != "accepted" or families_of(read_docket(text)).size == 1
 }
 
 test "a link is never refused for being another application's" (

@@ -39,19 +39,28 @@ pub fn Number.parse(text: Str) -> Number? {
   code_size = upper.bytes.find_where(letter => letter is not 'A'..='Z')
   if code_size != 2 and not upper.starts_with("PCT") { return none }
 
-  // Full-width digits count too, or numbers that differ only in those would be one filing.
-  var id = ""
-  for letter in upper.chars {
-    if letter is 'A'..='Z' | '0'..='9' {
-      id.push_char(letter)
-    } else if unicode.digit_value(letter) is some(digit) {
-      id.add("{digit}")
-    }
-  }
-
+  id = groups_in(text).join("")
   if not id.bytes.any(letter => letter.is_digit()) { return none }
   country: Country = if id.starts_with("PCT") { "WO" } else { id.first_bytes(2) }
   Number { id, written: text.trim(), country }
+}
+
+// The runs of letters and of digits in a number, such as "US", "17", "204" and "118".
+pub fn groups_in(text: Str) -> List<Text> {
+  // Full-width digits count too, or numbers that differ only in those would be one filing.
+  var spaced = "", was_digit = false
+  for letter in text.upper_ascii().chars {
+    digit = unicode.digit_value(letter)
+    if (digit is not none) != was_digit { spaced.add(" ") }
+    was_digit = digit is not none
+    if digit is some(value) {
+      spaced.add("{value}")
+    } else {
+      spaced.push_char(if letter is 'A'..='Z' { letter } else { ' ' })
+    }
+  }
+
+  unicode.words(spaced).map(group => "{group}")
 }
 
 pub fn Filing.id(self) -> Str { @number.id }

@@ -1,0 +1,46 @@
+// Compares a docket's numbers with each other, to find mistakes that no one row would show.
+import ./filing { Filing, Number, groups_in }
+
+// Returns a link that has no row, and another number that it holds or is a part of. Those are very
+// likely one application, and reading them as two would split its family.
+pub fn doubtful_link(rows: [Filing]) -> (Number, Number)? {
+  recorded = Map.of(rows, row => (row.number.id, row.number))
+  links = rows.flat_map(row => row.earlier).filter(link => not recorded.has(link.id))
+  unrecorded = Map.of(links, link => (link.id, link))
+  for link in links {
+    for id in ids_within(link) {
+      if recorded.get(id) is some(other) { return (link, other) }
+      if unrecorded.get(id) is some(other) { return (link, other) }
+    }
+  }
+
+  for row in rows {
+    for id in ids_within(row.number) {
+      if unrecorded.get(id) is some(link) { return (link, row.number) }
+    }
+  }
+
+  none
+}
+
+// The other ids that neighboring groups of a number make, with and without its country before them.
+fn ids_within(number: Number) -> List<Text> {
+  groups = groups_in(number.written)
+
+  // The office in "PCT/JP2020/012345" is part of its prefix, since JP 2020-012345 is unrelated.
+  first_digits = groups.find_where(group => group[0].is_digit()) else panic("a number has a digit")
+  prefix_size = if number.id.starts_with("PCT") { first_digits } else { 1 }
+  prefix = groups[..prefix_size].join("")
+
+  var ids = List<Text>()
+  for start in prefix_size..groups.size {
+    var part = ""
+    for group in groups[start..] {
+      part.add(group)
+      ids.push("{prefix}{part}")
+      ids.push(part)
+    }
+  }
+
+  ids.filter(id => id != number.id)
+}
