@@ -239,3 +239,10 @@ test "a link is never refused for being another application's" (
   rows = read_docket(docket_linking(linked.written, parent, has_row))
   expect families_of(rows).size == if linked == parent { 1 } else { 2 }
 }
+
+test "a Japanese patent and a utility model with the same digits aren't read as one filing" {
+  (patent, model) = ("JP 特願2024-001234", "JP 実願2024-001234")
+  expect refusal(
+    "{header}{patent},,Acme,,granted,2024-01-01,,\n{model},,Brill,,pending,2024-01-01,,"
+  ).starts_with("“{patent}” and “{model}” would be read as one number.")
+}

@@ -20,3 +20,7 @@ test "full-width digits are read, so two such numbers aren't one filing" {
 test "a number's letters and leading zeros are part of it" {
   expect Number.parse("MX/a/2020/001234")?.id == "MXA2020001234"
 }
+
+test "full-width letters are read, so a utility model isn't taken for a patent" {
+  expect Number.parse(each("JP 2024-001Ｕ", "JP 2024-001ｕ"))?.id == "JP2024001U"
+}
