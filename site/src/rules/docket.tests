@@ -246,3 +246,41 @@ test "a Japanese patent and a utility model with the same digits aren't read as 
     "{header}{patent},,Acme,,granted,2024-01-01,,\n{model},,Brill,,pending,2024-01-01,,"
   ).starts_with("“{patent}” and “{model}” would be read as one number.")
 }
+
+// Each of these names a different series of applications.
+table Series    | letters: Str {
+  patent        | "特願"
+  utility_model | "実願"
+  korean_design | "디자인"
+  cyrillic      | "у"
+  latin         | "A"
+  full_width    | "Ｕ"
+}
+
+data Spelling { series: Series, serial: Serial, is_spaced: Bool, has_suffix: Bool }
+
+// "号" means "number", and is often left off.
+fn Spelling.text(self) -> Text {
+  "JP {@series.letters}{if @is_spaced { " " } else { "" }}{@serial}{if @has_suffix { "号" } else { "" }}"
+}
+
+test "two spellings of a number are one filing, and two numbers never are" (
+  a: Spelling,
+  b: Spelling,
+  is_link: Bool,
+) {
+  second = if is_link {
+    "CN 8,,,,pending,2020-01-01,{b.text()},"
+  } else {
+    "{b.text()},,,,pending,2020-01-01,,"
+  }
+
+  text = "{header}{a.text()},,,,pending,2020-01-01,,\n{second}"
+  if a.series == b.series and a.serial == b.serial {
+    expect families_of(read_docket(text)).size == 1
+  } else if a.serial == b.serial {
+    expect refusal(text) != "accepted" or families_of(read_docket(text)).size == 2
+  } else {
+    expect families_of(read_docket(text)).size == 2
+  }
+}
