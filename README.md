@@ -23,6 +23,7 @@ Serve site/dist at the top of a site that answers unknown paths with index.html.
 - **Missing from** a country means that no filing there is on record, not even an abandoned one. To find where nothing is alive, tick None with Granted and Pending.
 - EP and WO count as countries. A European grant isn't taken to be a German one.
 - An application that's linked to but has no row joins a family and is drawn, but isn't counted or searched.
+- A number is known by its digits and Latin letters, so “JP 特願2024-1” is “JP 2024-1”. A docket that also has “JP 実願2024-1” is refused until a Latin letter tells them apart.
 - If a filing has several rows, the last gives its status, client and other details, but a blank cell erases nothing. The links and deadlines of all are kept.
 - A deadline is **missing** if a granted or pending filing has none, or if an action has no date.
 - The deadline filter can be met by any member of the family. A window has both today and its last day in it, and overdue deadlines are a choice of their own.

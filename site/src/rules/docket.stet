@@ -3,7 +3,7 @@ import csv
 import time { Date }
 import unicode
 import ./filing { Deadline, Filing, Number, Status }
-import ./lookalikes { doubtful_link }
+import ./lookalikes { clash, doubtful_link }
 
 pub const sample: Str = embed "sample.csv"
 
@@ -23,6 +23,19 @@ pub fn read_docket(text: Str) -> List<Filing> fails Unreadable {
   }
 
   if rows.is_empty() { fail Unreadable { why: "It has no filings." } }
+  check_numbers(rows)
+  unify_clients(edit rows)
+  rows
+}
+
+fn check_numbers(rows: [Filing]) {
+  if clash(rows) is some((first, second)) {
+    fail Unreadable {
+      why: "“{first.written}” and “{second.written}” would be read as one number. "
+        + "If they're two applications, add a Latin letter to one, such as U for a utility model.",
+    }
+  }
+
   if doubtful_link(rows) is some((link, other)) {
     fail Unreadable {
       why: "The link “{link.written}” has no row, but looks like “{other.written}”. "
@@ -30,9 +43,6 @@ pub fn read_docket(text: Str) -> List<Filing> fails Unreadable {
         + "If it's another application, give it a row.",
     }
   }
-
-  unify_clients(edit rows)
-  rows
 }
 
 // Names that differ only in capitals or spacing are one client, spelled as in its first row.

@@ -47,9 +47,8 @@ pub fn Number.parse(text: Str) -> Number? {
 
 // The runs of letters and of digits in a number, such as "US", "17", "204" and "118".
 pub fn groups_in(text: Str) -> List<Text> {
-  // Full-width digits count too, or numbers that differ only in those would be one filing.
   var spaced = "", was_digit = false
-  for letter in text.upper_ascii().chars {
+  for letter in narrowed(text).upper_ascii().chars {
     digit = unicode.digit_value(letter)
     if (digit is not none) != was_digit { spaced.add(" ") }
     was_digit = digit is not none
@@ -61,6 +60,29 @@ pub fn groups_in(text: Str) -> List<Text> {
   }
 
   unicode.words(spaced).map(group => "{group}")
+}
+
+// The letters that the id leaves out, such as "特願", since one clerk writes them and another
+// doesn't.
+pub fn Number.unread_letters(self) -> Text {
+  var letters = ""
+  for letter in narrowed(@written).upper_ascii().chars {
+    if letter is not 'A'..='Z' and unicode.is_letter(letter) { letters.push_char(letter) }
+  }
+
+  unicode.lower(letters)
+}
+
+// Full-width letters count as plain ones, or numbers that differ only in those would be one filing.
+fn narrowed(text: Str) -> Text {
+  if text.size == text.char_count() { return text }
+  var plain = ""
+  for letter in text.chars {
+    is_wide = letter is 'Ａ'..='Ｚ' | 'ａ'..='ｚ'
+    if is_wide { plain.add(unicode.nfkc("{letter}")) } else { plain.push_char(letter) }
+  }
+
+  plain
 }
 
 pub fn Filing.id(self) -> Str { @number.id }

@@ -1,6 +1,21 @@
 // Compares a docket's numbers with each other, to find mistakes that no one row would show.
 import ./filing { Filing, Number, groups_in }
 
+// Returns two numbers that share an id, though their other letters disagree. Reading those as one
+// would lose a filing, or join two families.
+pub fn clash(rows: [Filing]) -> (Number, Number)? {
+  var fullest = Map<Text, Number>()
+  for number in rows.flat_map(row => [row.number] + row.earlier) {
+    edit known = fullest.get_or_insert(number.id, number)
+    (letters, known_letters) = (number.unread_letters(), known.unread_letters())
+    if known_letters.contains(letters) { continue }
+    if not letters.contains(known_letters) { return (known, number) }
+    known = number
+  }
+
+  none
+}
+
 // Returns a link that has no row, and another number that it holds or is a part of. Those are very
 // likely one application, and reading them as two would split its family.
 pub fn doubtful_link(rows: [Filing]) -> (Number, Number)? {
