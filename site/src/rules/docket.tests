@@ -284,3 +284,9 @@ test "two spellings of a number are one filing, and two numbers never are" (
     expect families_of(read_docket(text)).size == 2
   }
 }
+
+test "a date that's written without its @ isn't lost in the next deadline's action" {
+  both = "Fee 2027-01-09, Reply @ 2027-06-01"
+  expect refusal("{header}US 1,,,,pending,2020-01-01,,\"{both}\"")
+    == "Row 2: “{both}” looks like two deadlines. Put a semicolon between them."
+}
