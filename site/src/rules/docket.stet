@@ -144,7 +144,7 @@ fn read_date(text: Str) -> Date {
 // Reads "Renewal fee @ 2027-03-01", or either half of it.
 fn read_deadline(text: Str) -> Deadline {
   (before, after) = if Date.parse(text) is none { text.cut('@') } else { ("", some(text)) }
-  if Date.parse(before.cut(',').0.trim()) is not none {
+  if holds_deadline(before) {
     fail Unreadable { why: "“{text}” looks like two deadlines. Put a semicolon between them." }
   }
 
@@ -153,4 +153,20 @@ fn read_deadline(text: Str) -> Deadline {
     action: if before.is_blank() { "Deadline" } else { before.trim() },
     due: if date.is_empty() { none } else { read_date(date) },
   }
+}
+
+const date_size = "2027-03-01".size
+const list_marks: List<Text> = [",", "/", "&", "|", "+", "\r", "，", "、", "；"]
+
+// An action may mention a date. But if that's all it has, or a list goes on from there, the date is
+// a deadline of its own.
+fn holds_deadline(action: Str) -> Bool {
+  if Date.parse(action.trim()) is not none { return true }
+  for end in date_size..=action.size {
+    if Date.parse(action.bytes[end - date_size..end]) is not none {
+      return list_marks.any(mark => action.bytes[end..].contains(mark))
+    }
+  }
+
+  false
 }
