@@ -106,3 +106,14 @@ test "a client's search finds its filings, though one has its name in capitals" 
   tab.visit("/?ask=&due=overdue&client=Acme+Ltd")
   expect tab.texts(css("#matches .title")) == ["Sail", "Keel", "Mast"]
 }
+
+test "a filing that's numbered UK isn't missing from the UK" {
+  tab = open_tab("/records")
+  open_docket(tab, """
+    UK 2016437.3,Sail,Acme,,granted,2020-01-01,,
+    GB 2019711.4,Keel,Acme,,granted,2020-01-01,,
+    US 1,Mast,Acme,,granted,2020-01-01,,
+    """)
+  tab.visit(each("/?ask=none.GB", "/?ask=none.UK"))
+  expect tab.texts(css("#matches .title")) == ["Mast"]
+}
