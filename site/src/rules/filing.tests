@@ -24,3 +24,24 @@ test "a number's letters and leading zeros are part of it" {
 test "full-width letters are read, so a utility model isn't taken for a patent" {
   expect Number.parse(each("JP 2024-001Ｕ", "JP 2024-001ｕ"))?.id == "JP2024001U"
 }
+
+test "what people write for a country is filed under that country, or else refused" {
+  (written, country) = each(
+    ("UK", "GB"),
+    ("EU", "EP"),
+    ("JA", "JP"),
+    ("SP", "ES"),
+    ("KO", "KR"),
+    ("SW", "SE"),
+    ("EL", "GR"),
+    ("PO", "PL"),
+    ("TU", "TR"),
+    ("IC", "IS"),
+  )
+  expect (Number.parse("{written} 2024-1")?.country else country) == country
+}
+
+test "any real office is read, even a regional or a former one" {
+  code = each("AD", "GB", "HK", "TW", "ZW", "AP", "EA", "EP", "GC", "OA", "WO", "DD", "SU")
+  expect Number.parse("{code} 2024-1")?.country == code
+}
