@@ -21,7 +21,7 @@ Serve site/dist at the top of a site that answers unknown paths with index.html.
 - **All** means that every filing in the ticked countries has a ticked status, *and* that each of those countries has a filing. So "all granted in Japan" isn't true of a family that never filed there.
 - Ticking no countries means any country, and likewise for statuses. A condition with nothing ticked is ignored.
 - **Missing from** a country means that no filing there is on record, not even an abandoned one. To find where nothing is alive, tick None with Granted and Pending.
-- EP and WO count as countries. A European grant isn't taken to be a German one.
+- EP and WO count as countries. A European grant isn't taken to be a German one. UK is read as GB, and a code that's no country's, such as EU, is refused.
 - An application that's linked to but has no row joins a family and is drawn, but isn't counted or searched.
 - A number is known by its digits and Latin letters, so “JP 特願2024-1” is “JP 2024-1”. A docket that also has “JP 実願2024-1” is refused until a Latin letter tells them apart.
 - If a filing has several rows, the last gives its status, client and other details, but a blank cell erases nothing. The links and deadlines of all are kept.

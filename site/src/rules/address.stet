@@ -1,5 +1,6 @@
 // Conditions as they're written in the page's address, such as "some.US.granted_none.JP".
 import ./condition { Condition, Quantifier }
+import ./countries
 import ./deadlines { Timing }
 import ./filing { Status }
 import ./search { Search }
@@ -39,8 +40,8 @@ fn read_condition(text: Str) -> Condition? {
   }
 
   for word in words[1..] {
-    if word.bytes is ['A'..='Z', 'A'..='Z'] {
-      condition = condition.with_country(word, true)
+    if countries.from_code(word) is some(country) {
+      condition = condition.with_country(country, true)
     } else {
       condition = condition.with_status(try Status.from_name(word), true)
     }

@@ -18,7 +18,7 @@ test "conditions read back as they were written" (
 }
 
 test "a damaged address is refused whole" {
-  expect read_conditions(each("some.US.grant", "some.US_no", "US", "some.")) is none
+  expect read_conditions(each("some.US.grant", "some.US_no", "US", "some.", "none.EU")) is none
 }
 
 expect read_conditions("some.JP.US.JP") == read_conditions("some.US.JP")

@@ -1,6 +1,26 @@
-// The offices that the page knows by name. Any other is shown by its code.
+// What the page knows about countries and their patent offices.
 import ./filing { Country }
 
+// ISO 3166's codes, and then a line of regional offices, Kosovo and former states.
+const codes = """
+  AD AE AF AG AI AL AM AO AQ AR AS AT AU AW AX AZ BA BB BD BE BF BG BH BI BJ BL BM BN BO BQ BR BS
+  BT BV BW BY BZ CA CC CD CF CG CH CI CK CL CM CN CO CR CU CV CW CX CY CZ DE DJ DK DM DO DZ EC EE
+  EG EH ER ES ET FI FJ FK FM FO FR GA GB GD GE GF GG GH GI GL GM GN GP GQ GR GS GT GU GW GY HK HM
+  HN HR HT HU ID IE IL IM IN IO IQ IR IS IT JE JM JO JP KE KG KH KI KM KN KP KR KW KY KZ LA LB LC
+  LI LK LR LS LT LU LV LY MA MC MD ME MF MG MH MK ML MM MN MO MP MQ MR MS MT MU MV MW MX MY MZ NA
+  NC NE NF NG NI NL NO NP NR NU NZ OM PA PE PF PG PH PK PL PM PN PR PS PT PW PY QA RE RO RS RU RW
+  SA SB SC SD SE SG SH SI SJ SK SL SM SN SO SR SS ST SV SX SY SZ TC TD TF TG TH TJ TK TL TM TN TO
+  TR TT TV TW TZ UA UG UM US UY UZ VA VC VE VG VI VN VU WF WS YE YT ZA ZM ZW
+  AP BX EA EM EP GC IB OA WO XK XN XV CS DD SU YU
+  """
+
+// A mistaken code mustn't become a country of its own, which would leave a gap in the one meant.
+pub fn from_code(code: Str) -> Country? {
+  if code == "UK" { return "GB" }
+  if code.bytes is ['A'..='Z', 'A'..='Z'] and codes.contains(code) { code } else { none }
+}
+
+// The offices that the page knows by name. Any other is shown by its code.
 table Office    | code: Str | phrase: Str       | is_under_ep: Bool {
   international | "WO"      | "the PCT"         | false
   united_states | "US"      | "the US"          | false

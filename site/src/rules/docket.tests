@@ -178,6 +178,7 @@ test "a link that nearly names a row is refused, since it would split the family
     ("US 17/204,118", "US 17/204,118 (provisional)"),
     ("JP 2", "GB 1, JP 2"),
     ("EP 16735723.3", "EP 16735723"),
+    ("GB 2016437.3", "UK 2016437"),
     ("KR 2022-7023120", "KR 10-2022-7023120"),
   )
   expect refusal(

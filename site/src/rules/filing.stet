@@ -1,6 +1,7 @@
 // A patent filing, as a docket records it.
 import time { Date }
 import unicode
+import ./countries
 
 // A live filing still has work or fees ahead of it, so it ought to have a deadline.
 pub table Status | label: Str  | is_live: Bool {
@@ -41,8 +42,11 @@ pub fn Number.parse(text: Str) -> Number? {
 
   id = groups_in(text).join("")
   if not id.bytes.any(letter => letter.is_digit()) { return none }
-  country: Country = if id.starts_with("PCT") { "WO" } else { id.first_bytes(2) }
-  Number { id, written: text.trim(), country }
+  if id.starts_with("PCT") { return Number { id, written: text.trim(), country: "WO" } }
+
+  code = id.first_bytes(2)
+  country = try countries.from_code(code)
+  Number { id: "{country}{try id.strip_prefix(code)}", written: text.trim(), country }
 }
 
 // The runs of letters and of digits in a number, such as "US", "17", "204" and "118".

@@ -44,8 +44,11 @@ fn ids_within(number: Number) -> List<Text> {
 
   // The office in "PCT/JP2020/012345" is part of its prefix, since JP 2020-012345 is unrelated.
   first_digits = groups.find_where(group => group[0].is_digit()) else panic("a number has a digit")
-  prefix_size = if number.id.starts_with("PCT") { first_digits } else { 1 }
-  prefix = groups[..prefix_size].join("")
+  (prefix, prefix_size) = if number.id.starts_with("PCT") {
+    (groups[..first_digits].join(""), first_digits)
+  } else {
+    (number.country, 1)
+  }
 
   var ids = List<Text>()
   for start in prefix_size..groups.size {
