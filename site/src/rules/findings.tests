@@ -31,3 +31,11 @@ test "a gap comes with a caution where another application may fill it" {
   expect explained("none.FR")
     .ends_with("EP 1 may cover France. | FR 7 is linked to, but isn't in the records.")
 }
+
+test "a European patent may cover Austria, though the page has no name for it" {
+  expect explained("none.AT").ends_with("EP 1 may cover AT.")
+}
+
+test "a client isn't told that a PCT application may reach Taiwan" {
+  expect explained("none.TW") == "true: No filing on record in TW"
+}
