@@ -39,3 +39,20 @@ test "a European patent may cover Austria, though the page has no name for it" {
 test "a client isn't told that a PCT application may reach Taiwan" {
   expect explained("none.TW") == "true: No filing on record in TW"
 }
+
+const european_union =
+  "AT BE BG HR CY CZ DK EE FI FR DE GR HU IE IT LV LT LU MT NL PL PT RO SK SI ES SE"
+
+test "both a European and a PCT application may fill a gap in the EU or next to it" {
+  for code in "{european_union} CH GB IS NO RS TR".split(' ') {
+    said = explained("none.{code}")
+    expect said.contains("EP 1 may cover") and said.contains("PCT 1 is pending")
+  }
+}
+
+test "a caution names only the countries that its application can reach" {
+  (code, is_pct) = each(("AR", false), ("TW", false), ("RU", true), ("SG", true), ("ZA", true))
+  said = explained("none.DE.{code}")
+  expect said.contains("EP 1 may cover Germany.")
+  expect said.contains("may yet reach Germany{if is_pct { " and {code}" } else { "" }}.")
+}
