@@ -17,31 +17,31 @@ const codes = """
 // A mistaken code mustn't become a country of its own, which would leave a gap in the one meant.
 pub fn from_code(code: Str) -> Country? {
   if code == "UK" { return "GB" }
-  if code.bytes is ['A'..='Z', 'A'..='Z'] and codes.contains(code) { code } else { none }
+  if lists(codes, code) { code } else { none }
 }
 
 // The offices that the page knows by name. Any other is shown by its code.
-table Office    | code: Str | phrase: Str       | is_under_ep: Bool {
-  international | "WO"      | "the PCT"         | false
-  united_states | "US"      | "the US"          | false
-  canada        | "CA"      | "Canada"          | false
-  mexico        | "MX"      | "Mexico"          | false
-  brazil        | "BR"      | "Brazil"          | false
-  europe        | "EP"      | "Europe"          | false
-  britain       | "GB"      | "the UK"          | true
-  germany       | "DE"      | "Germany"         | true
-  france        | "FR"      | "France"          | true
-  italy         | "IT"      | "Italy"           | true
-  spain         | "ES"      | "Spain"           | true
-  netherlands   | "NL"      | "the Netherlands" | true
-  switzerland   | "CH"      | "Switzerland"     | true
-  sweden        | "SE"      | "Sweden"          | true
-  finland       | "FI"      | "Finland"         | true
-  japan         | "JP"      | "Japan"           | false
-  china         | "CN"      | "China"           | false
-  korea         | "KR"      | "South Korea"     | false
-  india         | "IN"      | "India"           | false
-  australia     | "AU"      | "Australia"       | false
+table Office    | code: Str | phrase: Str {
+  international | "WO"      | "the PCT"
+  united_states | "US"      | "the US"
+  canada        | "CA"      | "Canada"
+  mexico        | "MX"      | "Mexico"
+  brazil        | "BR"      | "Brazil"
+  europe        | "EP"      | "Europe"
+  britain       | "GB"      | "the UK"
+  germany       | "DE"      | "Germany"
+  france        | "FR"      | "France"
+  italy         | "IT"      | "Italy"
+  spain         | "ES"      | "Spain"
+  netherlands   | "NL"      | "the Netherlands"
+  switzerland   | "CH"      | "Switzerland"
+  sweden        | "SE"      | "Sweden"
+  finland       | "FI"      | "Finland"
+  japan         | "JP"      | "Japan"
+  china         | "CN"      | "China"
+  korea         | "KR"      | "South Korea"
+  india         | "IN"      | "India"
+  australia     | "AU"      | "Australia"
 }
 
 fn office(country: Str) -> Office? { Office.all.first_where(it => it.code == country) }
@@ -49,8 +49,25 @@ fn office(country: Str) -> Office? { Office.all.first_where(it => it.code == cou
 // A country's name as it goes in a sentence, such as "the US".
 pub fn name(country: Str) -> Text { office(country)?.phrase else country }
 
+// The European Patent Convention's members, and then a line of states that accept its patents.
+const under_ep = """
+  AL AT BE BG CH CY CZ DE DK EE ES FI FR GB GR HR HU IE IS IT LI LT LU LV MC MD ME MK MT NL NO PL
+  PT RO RS SE SI SK SM TR
+  BA GE KH LA MA TN
+  """
+
+// The larger markets that haven't joined the PCT.
+const outside_pct = "AR BD BO PK PY TW VE"
+
 // Whether a European patent can take effect in the country.
-pub fn is_under_ep(country: Str) -> Bool { office(country)?.is_under_ep else false }
+pub fn is_under_ep(country: Str) -> Bool { lists(under_ep, country) }
+
+// Whether a PCT application can lead to a filing in the country.
+pub fn is_under_pct(country: Str) -> Bool { country != "WO" and not lists(outside_pct, country) }
+
+fn lists(list: Str, code: Str) -> Bool {
+  code.bytes is ['A'..='Z', 'A'..='Z'] and list.contains(code)
+}
 
 // Each country once, with neighbors side by side and those that have no name last.
 pub fn in_order(countries: [Country]) -> List<Country> {

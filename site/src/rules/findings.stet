@@ -71,7 +71,7 @@ fn cautions_for(gap: Condition, family: Family) -> List<Text> {
 fn wider_reach(filing: Filing, gap: Condition) -> Text? {
   number = filing.number.written
   if filing.country() == "WO" and filing.status == :pending {
-    reached = gap.countries.filter(country => country != "WO")
+    reached = gap.countries.filter(country => countries.is_under_pct(country))
     if not reached.is_empty() {
       return "{number} is pending, and may yet reach {places(reached, "and")}."
     }
