@@ -263,7 +263,8 @@ data Spelling { series: Series, serial: Serial, is_spaced: Bool, has_suffix: Boo
 
 // "号" means "number", and is often left off.
 fn Spelling.text(self) -> Text {
-  "JP {@series.letters}{if @is_spaced { " " } else { "" }}{@serial}{if @has_suffix { "号" } else { "" }}"
+  (space, suffix) = (if @is_spaced { " " } else { "" }, if @has_suffix { "号" } else { "" })
+  "JP {@series.letters}{space}{@serial}{suffix}"
 }
 
 test "two spellings of a number are one filing, and two numbers never are" (

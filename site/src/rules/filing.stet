@@ -35,7 +35,7 @@ pub data Filing {
 
 // Reads a number that begins with its country's code or "PCT", such as "US 17/204,118".
 pub fn Number.parse(text: Str) -> Number? {
-  // "Japan 2024-1" is refused, or it would be filed under "JA" and leave a false gap in Japan.
+  // "Germany 2024-1" is refused, or it would be filed under Georgia's code and leave a false gap.
   upper = text.trim().upper_ascii()
   code_size = upper.bytes.find_where(letter => letter is not 'A'..='Z')
   if code_size != 2 and not upper.starts_with("PCT") { return none }
@@ -46,7 +46,8 @@ pub fn Number.parse(text: Str) -> Number? {
 
   code = id.first_bytes(2)
   country = try countries.from_code(code)
-  Number { id: "{country}{try id.strip_prefix(code)}", written: text.trim(), country }
+  serial = id.strip_prefix(code) else panic("the id begins with its code")
+  Number { id: "{country}{serial}", written: text.trim(), country }
 }
 
 // The runs of letters and of digits in a number, such as "US", "17", "204" and "118".

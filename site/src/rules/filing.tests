@@ -41,6 +41,8 @@ test "what people write for a country is filed under that country, or else refus
   expect (Number.parse("{written} 2024-1")?.country else country) == country
 }
 
+expect Number.parse("Germany 2024-1") is none
+
 test "any real office is read, even a regional or a former one" {
   code = each("AD", "GB", "HK", "TW", "ZW", "AP", "EA", "EP", "GC", "OA", "WO", "DD", "SU")
   expect Number.parse("{code} 2024-1")?.country == code
