@@ -9,12 +9,24 @@ Which inventions are granted in one country, pending in another and missing from
 
 Serve site/dist at the top of a site that answers unknown paths with index.html.
 
+## Questions for the owner
+
+Each of these can mislead a clerk or a client, and the brief doesn't settle it.
+
+1. **Should a sheet be checked before it shows another client's filings?** One link, even a mistyped one, puts the whole family on both clients' sheets, and the sheet doesn't say that it's shared. Removing it from one sheet removes it from both. The alternative is a list for each client, with a warning on shared families.
+2. **Should rows that contradict each other be refused?** The last row wins, so a docket that's sorted newest first gives old statuses, and a mistyped number merges two inventions. The page can't tell that from an update or a sale.
+3. **Should the finder show what puts a gap in doubt?** It draws a plain gap, even where the family links to an application in that country that has no row. Cautions appear only on the family's page and the sheet. A link such as "PCT/US19/26513" for "PCT/US2019/026513" still splits a family, and the other half gets no caution.
+4. **Should near spellings be queried?** Rows for "EP 16735723.3" and "EP 16735723" are two filings, and "Acme Ltd" and "Acme Ltd." are two clients. "JP 実願2024-1" and a bare "JP 2024-1" are one filing.
+5. **Does a past deadline count as having one?** A filing that's now granted, and has only its old reply date, shows as overdue and isn't flagged as missing its renewal. An abandoned filing's old date is overdue too. "Translate, Reply @ 2030-01-01" is one dated action, so it isn't flagged either.
+6. **Should every country have a tick?** Only those in the records or the address do, so "missing from Brazil" can't be ticked if nothing at all was filed there.
+7. **Are the treaty lists right?** The cautions rely on two in site/src/rules/countries.stet, which need checking against the EPO's and WIPO's. The list of states outside the PCT has only the larger ones, and other regional patents, such as the Eurasian, give no caution.
+
 ## Using it
 
 - **Finder.** Tick countries and statuses, and mark each condition Some, All or None. Narrow by client or by deadline. Each result has a mark for every filing, and a dashed box for each gap that you asked for. Families that fail just one condition are listed apart. The search is in the address, so you can bookmark it.
 - **A family.** Click a title for its tree, with the filings that met the search in yellow. A gap gets a caution if a pending PCT application or a live European one may fill it.
 - **Client list.** Tick results, and they're written up on a sheet for each client, to copy, download or print. A tick belongs to the question that you asked, so one family can be listed with several answers.
-- **Records.** Look up any filing, or open a CSV docket of your own. That and the client list stay in the browser.
+- **Records.** Look up any filing, or open a CSV docket of your own. That and the client list stay in the browser. Opening another docket, or going back to the sample, discards the page's copy of yours, with no Undo.
 
 ## What the brief left open
 
@@ -43,7 +55,7 @@ These are proved for any rows, in site/src/rules. The proofs begin once the CSV 
 | Merging a filing's rows loses no link or deadline, and makes none up. Its status and date are its last row's, and its title, client and kind each come from the last row that has one. | merging |
 | A condition's country and status are met by the same filing, and Some, All and None mean what's said above. | condition |
 | The matches are exactly the families that meet the client, every condition and the deadline filter. The near misses are exactly those that fail just one of several conditions. | search |
-| "Can't be ruled out" has exactly the families that fail only the deadline filter and have a deadline missing. So a missing deadline never makes a family vanish from a search by deadline. | search |
+| "Can't be ruled out" has exactly the families that fail only the deadline filter and have a deadline missing. So a family that meets every condition never vanishes because its deadline is missing. A near miss can. | search |
 | A search for one client finds only families in which that client has a filing, under any of those three headings. | search |
 | A filing is highlighted exactly when it meets the deadline filter, or fits a Some or an All that its family meets. In a match, each Some, All and deadline filter highlights at least one. | search |
 | A gap is found exactly where a None names a country in which the family has no filing. | search |
@@ -58,8 +70,8 @@ These are proved for any rows, in site/src/rules. The proofs begin once the CSV 
 
 The rest is only tested:
 
-- **Before the proofs:** reading the CSV, telling that two spellings are one number or one client, and today's date. Generated dockets are read back.
-- **Between them:** the search in the address, and saving, unticking and removing picks. A pick's question is saved as text, so it's only tested that a sheet has that question's findings, highlights and later deadlines.
+- **Before the proofs:** reading the CSV, a number's country, telling that two spellings are one number or one client, and today's date. Generated dockets are read back.
+- **Between them:** the title and kind of a filing whose rows have none, the search in the address, and saving, unticking and removing picks. A pick's question is saved as text, so it's only tested that a sheet has that question's findings, highlights and later deadlines.
 - **After them:** the wording, evidence and cautions, applications that have no row, the tree's layout, the downloaded CSV, and all that the screens draw, including that they pass the right family, search and client to the rules.
 
 The tests also compare searches with a slow model, read the screens back, and open a docket of 5,000 filings.
@@ -72,4 +84,4 @@ The page uses Stet's look, data_table, zoomable, tabs, toasts, tooltips, uploads
 
 - **tree_view,** since a filing can have several parents, and an outline allows one.
 - **MultiSelect,** since a dozen countries are quicker to tick when they're all in view.
-- **panes,** since the search form needs only one width, and **dialog,** since removals have Undo.
+- **panes,** since the search form needs only one width, and **dialog,** since removals from the list have Undo.
