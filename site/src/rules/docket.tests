@@ -339,3 +339,21 @@ test "an action may mention a date of its own" {
   rows = read_docket("{header}US 1,,,,pending,2020-01-01,,\"{action} @ 2027-01-01\"")
   expect rows[0].deadlines == [Deadline { action, due: day("2027-01-01") }]
 }
+
+test "a link to a PCT number's short form finds the row that has its long form" {
+  text = header + """
+    PCT/US2019/026513,,Acme,,pending,2020-01-01,,
+    "US 17/204,118",,Acme,,granted,2020-01-01,PCT/US2019/026513,
+    JP 2020-555001,,Acme,,pending,2020-01-01,PCT/US19/26513,
+    """
+  repeats = each(
+    "",
+    "\nPCT/US19/26513,,Acme,,pending,2020-01-01,,\nPCT/US2019/26513,,Acme,,pending,2020-01-01,,",
+  )
+  families = families_of(read_docket(text + repeats))
+  expect families.map(it => it.filings.map(filing => filing.country()).join(" ")) == ["WO US JP"]
+  expect families[0].unrecorded().is_empty()
+
+  other_year = "\nPCT/US2018/026513,,Acme,,pending,2020-01-01,,"
+  expect families_of(read_docket(text + repeats + other_year)).map(it => it.filings.size) == [3, 1]
+}

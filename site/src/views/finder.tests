@@ -117,3 +117,14 @@ test "a filing that's numbered UK isn't missing from the UK" {
   tab.visit(each("/?ask=none.GB", "/?ask=none.UK"))
   expect tab.texts(css("#matches .title")) == ["Mast"]
 }
+
+test "a family isn't missing from Japan because the link from there has a short PCT number" {
+  tab = open_tab("/records")
+  open_docket(tab, """
+    PCT/US2019/026513,Sail,Acme,,pending,2020-01-01,,
+    "US 17/204,118",Sail,Acme,,granted,2020-01-01,PCT/US2019/026513,
+    JP 2020-555001,Sail,Acme,,pending,2020-01-01,PCT/US19/26513,
+    """)
+  tab.visit("/?ask=none.JP")
+  expect tab.texts(css("#count strong")) == ["0 of 1 family"]
+}
