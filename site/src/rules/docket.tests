@@ -357,3 +357,72 @@ test "a link to a PCT number's short form finds the row that has its long form" 
   other_year = "\nPCT/US2018/026513,,Acme,,pending,2020-01-01,,"
   expect families_of(read_docket(text + repeats + other_year)).map(it => it.filings.size) == [3, 1]
 }
+
+// The years lie on both sides of 2000, and the serials differ only at one end.
+table PctYear    | digits: Str {
+  first          | "1978"
+  late           | "1999"
+  turn           | "2000"
+  like_a_century | "2019"
+  next           | "2020"
+}
+
+table PctSerial | digits: Str {
+  low           | "000513"
+  plain         | "026513"
+  beside        | "026514"
+  high          | "126513"
+}
+
+type PctOffice = us | cn
+data Pct { office: PctOffice, year: PctYear, serial: PctSerial }
+data PctForm { has_century: Bool, has_zero: Bool, has_slashes: Bool }
+
+fn Pct.text(self, form: PctForm) -> Text {
+  year = if form.has_century { @year.digits } else { "{@year.digits.bytes[2..].utf8_lossy()}" }
+  serial = if form.has_zero {
+    @serial.digits
+  } else {
+    @serial.digits.strip_prefix("0") else @serial.digits
+  }
+
+  slash = if form.has_slashes { "/" } else { "" }
+  "PCT{slash}{@office.name.upper_ascii()}{year}{slash}{serial}"
+}
+
+test "two PCT numbers are one exactly when their office, year and serial are, in any form" (
+  a: Pct,
+  drawn: Pct,
+  forms: (PctForm, PctForm),
+  is_link: Bool,
+) {
+  for b in [
+    a,
+    Pct { ..a, office: drawn.office },
+    Pct { ..a, year: drawn.year },
+    Pct { ..a, serial: drawn.serial },
+  ] {
+    second = if is_link {
+      "JP 9,,,,pending,2020-01-01,{b.text(forms.1)},"
+    } else {
+      "{b.text(forms.1)},,,,pending,2020-01-01,,"
+    }
+
+    rows = read_docket("{header}{a.text(forms.0)},,,,pending,2020-01-01,,\n{second}")
+    expect families_of(rows).size == if a == b { 1 } else { 2 }
+  }
+}
+
+test "whatever is typed beside a PCT link in any form, its family is whole or it's refused" (
+  parent: Pct,
+  forms: (PctForm, PctForm),
+  joint: Joint,
+  extra: Extra,
+  is_first: Bool,
+) {
+  parts: List<Text> = [parent.text(forms.1), extra.beside]
+  link = (if is_first { parts[..] } else { parts.reversed()[..] }).join(joint.between)
+  text =
+    "{header}{parent.text(forms.0)},,,,pending,2020-01-01,,\nJP 9,,,,pending,2021-01-01,\"{link}\","
+  expect refusal(text) != "accepted" or families_of(read_docket(text)).size == 1
+}
