@@ -4,13 +4,21 @@ import storage
 import widgets/toasts
 import ./portfolio
 import ./rules/family { Family }
+import ./rules/filing { full_id }
 import ./rules/picks { Pick, entries_for }
 import ./rules/search { Search }
 
 data Saved { picks: List<Pick> = [] }
 Saved is Json
 
-live saved = storage.slot("client-list", Saved {})
+live saved = storage.slot("client-list", Saved {}, from_text: read_saved)
+
+// A pick may have been saved under a PCT number's short form.
+fn read_saved(text: Str) -> Saved? {
+  var list = try json.try_decode<Saved>(text)
+  for edit pick in list.picks { pick.filing = full_id(pick.filing) }
+  list
+}
 
 pub live entries = entries_for(@saved.value.picks, portfolio.families, portfolio.today)
 

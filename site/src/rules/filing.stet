@@ -40,7 +40,7 @@ pub fn Number.parse(text: Str) -> Number? {
   code_size = upper.bytes.find_where(letter => letter is not 'A'..='Z')
   if code_size != 2 and not upper.starts_with("PCT") { return none }
 
-  id = groups_in(text).join("")
+  id = full_id(groups_in(text).join(""))
   if not id.bytes.any(letter => letter.is_digit()) { return none }
   if id.starts_with("PCT") { return Number { id, written: text.trim(), country: "WO" } }
 
@@ -48,6 +48,23 @@ pub fn Number.parse(text: Str) -> Number? {
   country = try countries.from_code(code)
   serial = id.strip_prefix(code) else panic("the id begins with its code")
   Number { id: "{country}{serial}", written: text.trim(), country }
+}
+
+// The first PCT applications were filed in 1978.
+const first_pct_year = "78"
+
+// Offices write a PCT number's year with two digits or four, and its serial with five or six. This
+// gives the longest form, and leaves any other id as it is.
+pub fn full_id(id: Str) -> Text {
+  if id.bytes is not ['P', 'C', 'T', 'A'..='Z', 'A'..='Z', ..] { return id }
+  prefix = id.first_bytes(5)
+  digits = id.strip_prefix(prefix) else panic("the id begins with its prefix")
+  if not (7 <= digits.size <= 10 and digits.bytes.all(it => it.is_digit())) { return id }
+
+  year = digits.first_bytes(if digits.size <= 8 { 2 } else { 4 })
+  serial = digits.strip_prefix(year) else panic("the digits begin with the year")
+  century = if year.size == 4 { "" } else if year < first_pct_year { "20" } else { "19" }
+  "{prefix}{century}{year}{serial.pad_start(6, fill: '0')}"
 }
 
 // The runs of letters and of digits in a number, such as "US", "17", "204" and "118".

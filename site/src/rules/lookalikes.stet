@@ -1,5 +1,5 @@
 // Compares a docket's numbers with each other, to find mistakes that no one row would show.
-import ./filing { Filing, Number, groups_in }
+import ./filing { Filing, Number, full_id, groups_in }
 
 // Returns two numbers that share an id, though their other letters disagree. Reading those as one
 // would lose a filing, or join two families.
@@ -60,5 +60,5 @@ fn ids_within(number: Number) -> List<Text> {
     }
   }
 
-  ids.filter(id => id != number.id)
+  ids.map(id => full_id(id)).filter(id => id != number.id)
 }

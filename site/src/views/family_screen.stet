@@ -6,6 +6,7 @@ import ../portfolio
 import ../rules/address { opening_question, read_search }
 import ../rules/deadlines { Timing }
 import ../rules/family { Family }
+import ../rules/filing { full_id }
 import ../rules/findings { findings_for }
 import ../rules/search { Search }
 import ../rules/wording
@@ -20,7 +21,7 @@ view FamilyScreen(
   ask: Text = opening_question,
   due: Timing = :whenever,
 ) at "/families/{id}" in Frame {
-  live found = portfolio.families.first_where(it => it.has(id))
+  live found = portfolio.families.first_where(it => it.has(full_id(id)))
 
   <title>{@found?.title() else "No such family"}</title>
   <main class="screen">

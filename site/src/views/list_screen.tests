@@ -145,3 +145,16 @@ test "a pick stays ticked, and can be removed, once an earlier filing is recorde
   tab.click("Remove Sail")
   expect tab.is_visible("Nothing is on the list yet")
 }
+
+test "a pick and a bookmark that have a PCT number's short form still find their family" {
+  tab = open_tab("/records")
+  open_docket(tab, "PCT/US19/26513,Sail,Acme,,pending,2020-01-01,,")
+  tab.store(
+    :local,
+    "client-list",
+    `{"picks":[{"filing":"PCTUS1926513","conditions":"","timing":"whenever"}]}`,
+  )
+  tab.visit("/families/PCTUS1926513?ask=")
+  tab.click("On the client list")
+  expect tab.is_visible("Add to the client list")
+}
