@@ -426,3 +426,13 @@ test "whatever is typed beside a PCT link in any form, its family is whole or it
     "{header}{parent.text(forms.0)},,,,pending,2020-01-01,,\nJP 9,,,,pending,2021-01-01,\"{link}\","
   expect refusal(text) != "accepted" or families_of(read_docket(text)).size == 1
 }
+
+// A pending row for each number, all filed on one day.
+fn docket_of(numbers: [Text]) -> Text {
+  header + numbers.map(number => "\"{number}\",,Acme,,pending,2020-01-01,,").join("\n")
+}
+
+test "rows with and without a check digit aren't counted as two filings" {
+  expect refusal(docket_of(["EP 16735723.3", "EP 16735723"]))
+    .starts_with("“EP 16735723.3” and “EP 16735723” differ only by a check digit.")
+}
