@@ -436,3 +436,53 @@ test "rows with and without a check digit aren't counted as two filings" {
   expect refusal(docket_of(["EP 16735723.3", "EP 16735723"]))
     .starts_with("“EP 16735723.3” and “EP 16735723” differ only by a check digit.")
 }
+
+// Each is another application, though some begin as others do.
+table Stem | written: Str    | respelled: Str {
+  european | "EP 16735723"   | "ep16735723"
+  shorter  | "EP 1673572"    | "EP 1 673 572"
+  british  | "GB 16735723"   | "UK 16735723"
+  dotted   | "US 17.204.118" | "US 17/204,118"
+  neighbor | "US 17.204.119" | "US 17/204,119"
+}
+
+table Ending | written: Str | digit: Str {
+  bare       | ""           | ""
+  five       | ".5"         | "5"
+  spaced     | " . 5"       | "5"
+  wide       | "．５"       | "5"
+  four       | ".4"         | "4"
+  ten        | ".X"         | "X"
+  small_ten  | ".x"         | "X"
+}
+
+data Checked { stem: Stem, is_respelled: Bool, ending: Ending }
+
+fn Checked.text(self) -> Text {
+  "{if @is_respelled { @stem.respelled } else { @stem.written }}{@ending.written}"
+}
+
+test "an application is counted once whatever its check digits, or else two of its rows are named" (
+  a: Checked,
+  b: Checked,
+  c: Checked,
+) {
+  numbers = [a, b, c]
+  text = docket_of(numbers.map(it => it.text()))
+  said = refusal(text)
+  twins = numbers.filter(
+    it => numbers.any(other => other.stem == it.stem and other.ending.digit != it.ending.digit)
+  )
+  if twins.is_empty() {
+    expect all_filings(families_of(read_docket(text))).size
+      == Set.of(numbers.map(it => it.stem)).size
+  } else {
+    expect twins.any(
+      it => twins.any(
+        other => it.stem == other.stem
+          and it.ending.digit != other.ending.digit
+          and said.contains("“{it.text()}” and “{other.text()}”")
+      )
+    )
+  }
+}
