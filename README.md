@@ -44,6 +44,7 @@ Each of these can mislead a clerk or a client, and the brief doesn't settle it.
 - A family whose filings name several clients goes, whole, on the sheet of each. Removing it from one sheet removes it from all.
 - Names that differ only in capitals or spacing are one client. Any other difference, even a full stop, makes two.
 - One bad row refuses a whole docket. That includes two links or deadlines with a comma in place of a semicolon, wherever the page can tell. It also includes a link that has no row but nearly names another number, as when a note follows it or its check digit is left off.
+- A docket is also refused if two rows' numbers differ only by a check digit after a full stop, whether one lacks it or they have different ones.
 
 ## The rules, and what's proved
 

@@ -3,7 +3,7 @@ import csv
 import time { Date }
 import unicode
 import ./filing { Deadline, Filing, Number, Status }
-import ./lookalikes { clash, doubtful_link }
+import ./lookalikes { check_digit_twins, clash, doubtful_link }
 
 pub const sample: Str = embed "sample.csv"
 
@@ -33,6 +33,13 @@ fn check_numbers(rows: [Filing]) {
     fail Unreadable {
       why: "“{first.written}” and “{second.written}” would be read as one number. "
         + "If they're two applications, add a Latin letter to one, such as U for a utility model.",
+    }
+  }
+
+  if check_digit_twins(rows) is some((first, second)) {
+    fail Unreadable {
+      why: "“{first.written}” and “{second.written}” differ only by a check digit. "
+        + "Write a number the same way each time.",
     }
   }
 

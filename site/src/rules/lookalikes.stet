@@ -16,6 +16,26 @@ pub fn clash(rows: [Filing]) -> (Number, Number)? {
   none
 }
 
+// Returns the numbers of two rows that differ only by a check digit. Reading those as two would
+// count one filing twice.
+pub fn check_digit_twins(rows: [Filing]) -> (Number, Number)? {
+  var by_stem = Map<Text, Number>()
+  for row in rows {
+    known = by_stem.get_or_insert(id_before_check_digit(row.number) else row.id(), row.number)
+    if known.id != row.id() { return (known, row.number) }
+  }
+
+  none
+}
+
+// A check digit stands alone after the last full stop, and X is the one for ten.
+fn id_before_check_digit(number: Number) -> Text? {
+  written = number.written.replace("．", ".")
+  (stem, ending) = written.cut_last('.')
+  if groups_in(try ending).join("").bytes is not ['0'..='9' | 'X'] { return none }
+  Number.parse(stem)?.id
+}
+
 // Returns a link that has no row, and another number that it holds or is a part of. Those are very
 // likely one application, and reading them as two would split its family.
 pub fn doubtful_link(rows: [Filing]) -> (Number, Number)? {
