@@ -73,3 +73,25 @@ test "a docket of 5,000 filings is searched and listed" {
   tab.click(css(`nav a[href^="/list"]`))
   expect tab.count(css("article")) == 25
 }
+
+test "rows that may be one filing or two are refused, and the open docket stays as it was" {
+  (rows, why) = each(
+    (
+      "EP 16735723.3,Sail,Acme,,pending,2021-01-01,,\nEP 16735723,Sail,Acme,,pending,2021-01-01,,",
+      "“EP 16735723.3” and “EP 16735723” differ only by a check digit.",
+    ),
+    (
+      "\"US 17/204,118\",Sail,Acme,,pending,2021-01-01,,\n\"US 17/204,118\",Keel,Acme,,pending,2023-05-05,,",
+      "“US 17/204,118” was filed on 2021-01-01 in row 2, but on 2023-05-05 in row 3.",
+    ),
+  )
+  tab = open_tab("/records")
+  open_docket(tab, """
+    "US 17/204,118",Sail,Acme,,pending,2021-01-01,,
+    "US 17/204,118",Sail,Acme,,granted,2021-01-01,,
+    """)
+  open_docket(tab, rows)
+  expect tab.has_text(css("p.alert"), why)
+  tab.reload()
+  expect tally(tab) == "2 1 1 1 0" and tab.texts(css("tbody .labeled")) == ["Granted"]
+}
