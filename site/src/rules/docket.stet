@@ -18,6 +18,13 @@ pub data Unreadable { why: Text }
 
 // One bad row refuses the whole docket, since skipping it could show a gap where there's a filing.
 pub fn read_docket(text: Str) -> List<Filing> fails Unreadable {
+  // Applications that were filed on different days are never merged, whatever their numbers.
+  claim if succeeds {
+    every a in result {
+      every b in result { a.id() != b.id() or a.filed == b.filed }
+    }
+  }
+
   var rows = read_rows(text) catch csv.ParseError(problem) {
     fail Unreadable { why: "That isn't valid CSV ({problem})." }
   }

@@ -486,3 +486,42 @@ test "an application is counted once whatever its check digits, or else two of i
     )
   }
 }
+
+data Dated { serial: Serial, is_later: Bool, is_respelled: Bool, follows_blank_row: Bool }
+
+test "a docket is refused exactly when a filing has two dates, and two such rows are named" (
+  first: Dated,
+  others: List<Dated>,
+) {
+  // The header is row 1, and a title that has two lines is still in one row.
+  var text: Text = header, row_number = 1, placed = List<(Int, Dated)>()
+  for it in [first] + others {
+    if it.follows_blank_row { text.add(",,,,,,,\n") }
+    row_number += if it.follows_blank_row { 2 } else { 1 }
+    placed.push((row_number, it))
+    text.add("{it.number()},\"Sail\nand mast\",,,pending,{it.date()},,\n")
+  }
+
+  var right_answers = List<Text>()
+  for (here, a) in placed {
+    for (there, b) in placed {
+      if a.serial != b.serial or a.is_later == b.is_later { continue }
+      right_answers.push(
+        "“{a.number()}” was filed on {a.date()} in row {here}, but on {b.date()} in row {there}."
+      )
+    }
+  }
+
+  said = refusal(text)
+  expect if right_answers.is_empty() {
+    said == "accepted"
+  } else {
+    right_answers.any(it => said.starts_with(it))
+  }
+}
+
+fn Dated.number(self) -> Text { "{if @is_respelled { "us-" } else { "US " }}{@serial}" }
+
+fn Dated.date(self) -> Str {
+  if @is_later { "2021-01-02" } else { "2021-01-01" }
+}
