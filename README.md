@@ -37,7 +37,7 @@ Each of these can mislead a clerk or a client, and the brief doesn't settle it.
 - An application that's linked to but has no row joins a family and is drawn, but isn't counted or searched.
 - A number is known by its digits and Latin letters, so “JP 特願2024-1” is “JP 2024-1”. A docket that also has “JP 実願2024-1” is refused until a Latin letter tells them apart.
 - A PCT number is one number whether its year has two digits or four, and with or without the zero before a five-digit serial. So “PCT/US19/26513” is “PCT/US2019/026513”. The years 78 to 99 are 1978 to 1999.
-- If a filing has several rows, the last gives its status, client and other details, but a blank cell erases nothing. The links and deadlines of all are kept.
+- If a filing has several rows, the last gives its status, client and other details, so **the newest row goes last**. A blank cell erases nothing, and the links and deadlines of all are kept. If two of them have different Filed dates, the docket is refused.
 - A deadline is **missing** if a granted or pending filing has none, or if an action has no date.
 - The deadline filter can be met by any member of the family. A window has both today and its last day in it, and overdue deadlines are a choice of their own.
 - The sample counts from January 8, 2027, the date of its records. Your own docket counts from today.

@@ -3,7 +3,7 @@ import csv
 import time { Date }
 import unicode
 import ./filing { Deadline, Filing, Number, Status }
-import ./lookalikes { check_digit_twins, clash, doubtful_link }
+import ./lookalikes { check_digit_twins, clash, date_conflict, doubtful_link }
 
 pub const sample: Str = embed "sample.csv"
 
@@ -25,13 +25,20 @@ pub fn read_docket(text: Str) -> List<Filing> fails Unreadable {
     }
   }
 
-  var rows = read_rows(text) catch csv.ParseError(problem) {
+  var (rows, row_numbers) = read_rows(text) catch csv.ParseError(problem) {
     fail Unreadable { why: "That isn't valid CSV ({problem})." }
   }
 
   if rows.is_empty() { fail Unreadable { why: "It has no filings." } }
   check_numbers(rows)
   unify_clients(edit rows)
+  if date_conflict(rows) is some((at, later)) {
+    fail Unreadable {
+      why: "“{rows[at].number.written}” was filed on {rows[at].filed} in row {row_numbers[at]}, "
+        + "but on {rows[later].filed} in row {row_numbers[later]}. Check the number and date in each.",
+    }
+  }
+
   rows
 }
 
@@ -68,7 +75,8 @@ fn unify_clients(edit rows: List<Filing>) {
   }
 }
 
-fn read_rows(text: Str) -> List<Filing> {
+// Also returns the number that a spreadsheet shows beside each row.
+fn read_rows(text: Str) -> (List<Filing>, List<Int>) {
   // Only the header can be trusted to show the separator, since cells have semicolons of their own.
   var reader = csv.named_reader(text, csv.guess_separator(text.cut('\n').0))
   reader.rename_columns(name => name.trim().lower_ascii())
@@ -76,7 +84,7 @@ fn read_rows(text: Str) -> List<Filing> {
     fail Unreadable { why: "It has no “{name}” column." }
   }
 
-  var rows = List<Filing>()
+  var rows = List<Filing>(), row_numbers = List<Int>()
   while reader.next() {
     if reader.row.all(it => it.is_blank()) { continue }
     row = read_row(reader) catch problem {
@@ -84,9 +92,10 @@ fn read_rows(text: Str) -> List<Filing> {
     }
 
     rows.push(row)
+    row_numbers.push(reader.row_number)
   }
 
-  rows
+  (rows, row_numbers)
 }
 
 fn read_row(reader: csv.Reader) -> Filing {

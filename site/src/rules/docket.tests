@@ -94,7 +94,7 @@ test "one number with letters or commas in it isn't taken for two" {
 
 // There are few numbers, so that rows often repeat one.
 type Serial = Int where 0 <= it < 6
-data Written { serial: Serial, status: Status, filed: u16, earlier: List<Serial>, dues: List<u16?> }
+data Written { serial: Serial, status: Status, earlier: List<Serial>, dues: List<u16?> }
 
 fn date_after(days: u16) -> Date {
   day("1990-01-01").plus_days(days) else panic("that's a date")
@@ -107,6 +107,7 @@ fn number_of(serial: Serial) -> Number {
 test "every row reads back as it was written, in order, with no deadline added or lost" (
   first: Written,
   others: List<Written>,
+  filed: [u16; 6],
 ) {
   var text: Text = header, expected = List<Filing>()
   for at, it in [first] + others {
@@ -116,7 +117,7 @@ test "every row reads back as it was written, in order, with no deadline added o
       client: "Müller, Kiln & {at}",
       kind: "Kind {at}",
       status: it.status,
-      filed: date_after(it.filed),
+      filed: date_after(filed[it.serial]),
       earlier: it.earlier.map(number_of),
       deadlines: it.dues.map(days => Deadline { action: "Fee, late", due: days.map(date_after) }),
     }

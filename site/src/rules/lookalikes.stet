@@ -36,6 +36,27 @@ fn id_before_check_digit(number: Number) -> Text? {
   Number.parse(stem)?.id
 }
 
+// Returns the positions of two rows that have one number, and were filed on different days. One
+// number may be mistyped, and reading them as one filing would merge two inventions.
+pub fn date_conflict(rows: [Filing]) -> (Int, Int)? {
+  claim (result is none) == every a in rows {
+    every b in rows { a.id() != b.id() or a.filed == b.filed }
+  }
+
+  var first_rows = Map<Text, Int>()
+  for at, row in rows {
+    invariant every id, seen in first_rows { 0 <= seen < at and rows[seen].id() == id }
+    invariant every done in rows[..at] {
+      first_rows.get(done.id()) is some(seen) and rows[seen].filed == done.filed
+    }
+
+    first = first_rows.get_or_insert(row.id(), at)
+    if rows[first].filed != row.filed { return (first, at) }
+  }
+
+  none
+}
+
 // Returns a link that has no row, and another number that it holds or is a part of. Those are very
 // likely one application, and reading them as two would split its family.
 pub fn doubtful_link(rows: [Filing]) -> (Number, Number)? {

@@ -98,7 +98,7 @@ view FormatGuide() {
         </li>
       </ul>
       <p>
-        "If a filing has several rows, the last gives its status, and the links and deadlines of all are kept."
+        "If a filing has several rows, they need the same Filed date, and the newest goes last. That one gives its status and client, and the links and deadlines of all are kept."
       </p>
       <div>
         <button on.click={Files.download(File([docket.sample], "sample.csv"))}>
