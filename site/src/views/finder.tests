@@ -128,3 +128,18 @@ test "a family isn't missing from Japan because the link from there has a short 
   tab.visit("/?ask=none.JP")
   expect tab.texts(css("#count strong")) == ["0 of 1 family"]
 }
+
+test "a client's search finds its filings, though some have full stops or commas in its name" {
+  tab = open_tab("/records")
+  open_docket(tab, """
+    US 1,Sail,Acme Ltd,,pending,2020-01-01,,
+    US 2,Keel,Acme Ltd.,,pending,2020-01-01,,
+    US 3,Mast,"ACME, Ltd.",,pending,2020-01-01,,
+    US 4,Oar,Acme Inc,,pending,2020-01-01,,
+    """)
+  tab.visit("/?ask=&client={each("Acme+Ltd", "ACME%2C+Ltd.")}")
+  expect tab.texts(css("#matches .title")) == ["Sail", "Keel", "Mast"]
+  expect tab.texts(css(".pair label:first-of-type option"))
+    == ["All clients", "Acme Inc", "Acme Ltd"]
+  expect tab.value("Client") == "Acme Ltd"
+}
