@@ -147,7 +147,20 @@ table Firm | name: Str {
   joined   | "MüllerKiln"
 }
 
-data Typed { firm: Firm, is_capitals: Bool, is_decomposed: Bool, space: Space }
+data Typed {
+  firm: Firm,
+  is_capitals: Bool,
+  is_decomposed: Bool,
+  space: Space,
+  marks: List<(Mark, u8)>,
+}
+
+table Mark   | text: Str {
+  full_stop  | "."
+  comma      | ","
+  wide_stop  | "．"
+  wide_comma | "，"
+}
 
 table Space | text: Str {
   single    | " "
@@ -158,7 +171,16 @@ table Space | text: Str {
 
 fn Typed.text(self) -> Text {
   spaced = @firm.name.replace(" ", @space.text)
-  cased = if @is_capitals { unicode.upper(spaced) } else { spaced }
+  var marked = ""
+  for at, letter in "{spaced} ".chars.list() {
+    for (mark, place) in @marks {
+      if place % 16 == at { marked.add(mark.text) }
+    }
+
+    marked.push_char(letter)
+  }
+
+  cased = if @is_capitals { unicode.upper(marked) } else { marked }
   if @is_decomposed { unicode.nfd(cased) } else { cased }
 }
 
@@ -170,6 +192,13 @@ test "two rows have one client exactly when they name one firm, however it's typ
     "{header}US 1,,\"{a.text()}\",,pending,2020-01-01,,\nUS 2,,\"{b.text()}\",,pending,2020-01-01,,"
   )
   expect (rows[0].client == rows[1].client) == (a.firm == b.firm)
+}
+
+test "a name that's only punctuation is blank, and isn't given to the rows that have none" {
+  rows = read_docket(
+    "{header}US 1,,\"{each(".", ", .")}\",,pending,2020-01-01,,\nUS 2,,,,pending,2020-01-01,,"
+  )
+  expect rows.map(row => row.client) == ["", ""]
 }
 
 test "a link that nearly names a row is refused, since it would split the family" {
