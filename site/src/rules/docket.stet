@@ -2,6 +2,7 @@
 import csv
 import time { Date }
 import unicode
+import ./clients { client_key }
 import ./filing { Deadline, Filing, Number, Status }
 import ./lookalikes { check_digit_twins, clash, date_conflict, doubtful_link }
 
@@ -66,12 +67,13 @@ fn check_numbers(rows: [Filing]) {
   }
 }
 
-// Names that differ only in capitals or spacing are one client, spelled as in its first row.
+// A client is spelled as in its first row, and a name that's only punctuation is blank.
 fn unify_clients(edit rows: List<Filing>) {
   var spellings = Map<Text, Text>()
+  spellings[""] = ""
   for edit row in rows {
     name = unicode.words(row.client).join(" ")
-    row.client = spellings.get_or_insert(unicode.name_key(name), name)
+    row.client = spellings.get_or_insert(client_key(name), name)
   }
 }
 

@@ -2,6 +2,7 @@
 import ../client_list
 import ../portfolio
 import ../rules/address { opening_question, read_search, write_conditions }
+import ../rules/clients { spelling_among }
 import ../rules/deadlines { Timing }
 import ../rules/search { Search }
 import ../rules/wording
@@ -19,6 +20,7 @@ view Finder(
 ) at "/" in Frame {
   // On a narrow screen, the form is folded away until it's wanted.
   var is_editing = false
+  live known_client = spelling_among(portfolio.clients, @client)
 
   fn revise(revised: Search) {
     (@ask, @due, @client) = (write_conditions(revised.conditions), revised.timing, revised.client)
@@ -26,7 +28,7 @@ view Finder(
 
   <title>"Patent Families With Gaps"</title>
   <main class="screen">
-    if read_search(@ask, @due, @client) is some(asked) {
+    if read_search(@ask, @due, @known_client) is some(asked) {
       <div class="finder" class.is-editing={@is_editing}>
         <Examples search={asked} on.revise={revise(value)}/>
         <button class="toggle" aria-expanded={@is_editing} on.click={@is_editing = not @is_editing}>

@@ -7,6 +7,7 @@ import widgets/tabs
 import widgets/toasts
 import ../client_list
 import ../portfolio
+import ../rules/clients { spelling_among }
 import ../rules/picks { Entry, addressees, entries_of }
 import ../rules/report
 import ./family_tree { FamilyTree }
@@ -20,7 +21,7 @@ view ListScreen(client: Text = "") at "/list" in Frame {
 
   <title>"Client list"</title>
   <main class="screen sections" tabindex="-1">
-    if @clients.get(@clients.find(@chosen) else 0) is some(shown) {
+    if @clients.get(@clients.find(spelling_among(@clients, @chosen)) else 0) is some(shown) {
       <tabs.Tabs
         id="clients"
         class="screen-only"

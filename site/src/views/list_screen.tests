@@ -158,3 +158,10 @@ test "a pick and a bookmark that have a PCT number's short form still find their
   tab.click("On the client list")
   expect tab.is_visible("Add to the client list")
 }
+
+test "a link opens its client's sheet, however it spells the name" {
+  tab = open_mixed_deadlines("/?ask=")
+  tab.click("Add all to the client list")
+  tab.visit("/list?client=COLE.")
+  expect tab.texts(css("h1")) == ["Patent families for Cole"]
+}
