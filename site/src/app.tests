@@ -9,6 +9,13 @@ test "an address that leads nowhere offers a new search" {
   expect tab.count(css("#matches table")) == 1
 }
 
+test "a link with a damaged deadline choice doesn't run a wider search" {
+  tab = open_tab("/?ask=some.US&due=next_3")
+  expect tab.texts(css("h1")) == ["The search in this link can't be read."]
+  tab.visit("/?ask=some.US")
+  expect tab.texts(css("h1")) == ["Filed in the US"] and tab.value("Deadlines") == "whenever"
+}
+
 test "every screen fits a phone" {
   set_time_limit(120s)
   tab = open_tab("/")
