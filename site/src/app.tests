@@ -1,4 +1,6 @@
 import test_tabs { css, open_tab }
+import ./rules/deadlines { Timing }
+import ./rules/wording
 
 with test_tabs
 
@@ -14,6 +16,29 @@ test "a link with a damaged deadline choice doesn't run a wider search" {
   expect tab.texts(css("h1")) == ["The search in this link can't be read."]
   tab.visit("/?ask=some.US")
   expect tab.texts(css("h1")) == ["Filed in the US"] and tab.value("Deadlines") == "whenever"
+}
+
+test "on each screen that searches, a link's deadline choice is run as written, or refused" {
+  set_time_limit(120s)
+  screen = each("/", "/families/US63986673")
+  tab = open_tab(screen)
+  for timing in Timing.all {
+    tab.visit("{screen}?ask=&due={timing.name}")
+    asked = tab.texts(css("h1 span, .findings strong")).join("")
+    expect not tab.is_visible("The search in this link can't be read.")
+    expect timing == :whenever or asked.ends_with(wording.timing_phrase(timing))
+
+    cut_short = timing.name.first_bytes(timing.name.size - 1)
+    for damaged in ["{cut_short}", "{timing.name}.", timing.name.upper_ascii()] {
+      tab.visit("{screen}?ask=&due={damaged}")
+      expect tab.texts(css("h1")) == ["The search in this link can't be read."]
+    }
+  }
+
+  for damaged in ["", "%", "%FF", "1"] {
+    tab.visit("{screen}?ask=&due={damaged}")
+    expect tab.texts(css("h1")) == ["The search in this link can't be read."]
+  }
 }
 
 test "every screen fits a phone" {
