@@ -7,6 +7,11 @@ import ./search { Search }
 
 pub const opening_question = "some.US.granted_some.EP.pending_none.JP"
 
+// A screen takes `due` as text, since the router would swap a damaged Timing for the default.
+pub fn read_link(ask: Str, due: Str, client: Str) -> Search? {
+  read_search(ask, try Timing.from_name(due), client)
+}
+
 pub fn read_search(conditions: Str, timing: Timing, client: Str) -> Search? {
   Search { conditions: try read_conditions(conditions), timing, client }
 }

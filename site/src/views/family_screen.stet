@@ -3,7 +3,7 @@ import icons { Icon }
 import router
 import ../client_list
 import ../portfolio
-import ../rules/address { opening_question, read_search }
+import ../rules/address { opening_question, read_link }
 import ../rules/deadlines { Timing }
 import ../rules/family { Family }
 import ../rules/filing { full_id }
@@ -19,13 +19,13 @@ import ./frame { DeadEnd, Frame }
 view FamilyScreen(
   id: Text,
   ask: Text = opening_question,
-  due: Timing = :whenever,
+  due: Text = Timing.whenever.name,
 ) at "/families/{id}" in Frame {
   live found = portfolio.families.first_where(it => it.has(full_id(id)))
 
   <title>{@found?.title() else "No such family"}</title>
   <main class="screen">
-    match (@found, read_search(ask, due, "")) {
+    match (@found, read_link(ask, due, "")) {
       (some(opened), some(asked)) => <Details family={opened} search={asked}/>
       (none, _) => <DeadEnd why="That filing isn't in these records."/>
       (_, none) => <DeadEnd why="The search in this link can't be read."/>

@@ -1,7 +1,7 @@
 // The first screen: a search, and the families that answer it.
 import ../client_list
 import ../portfolio
-import ../rules/address { opening_question, read_search, write_conditions }
+import ../rules/address { opening_question, read_link, write_conditions }
 import ../rules/clients { spelling_among }
 import ../rules/deadlines { Timing }
 import ../rules/search { Search }
@@ -15,7 +15,7 @@ import ../rules/family { Family }
 
 view Finder(
   edit ask: Text = opening_question,
-  edit due: Timing = :whenever,
+  edit due: Text = Timing.whenever.name,
   edit client: Text = "",
 ) at "/" in Frame {
   // On a narrow screen, the form is folded away until it's wanted.
@@ -23,12 +23,13 @@ view Finder(
   live known_client = spelling_among(portfolio.clients, @client)
 
   fn revise(revised: Search) {
-    (@ask, @due, @client) = (write_conditions(revised.conditions), revised.timing, revised.client)
+    (@ask, @due, @client) =
+      (write_conditions(revised.conditions), revised.timing.name, revised.client)
   }
 
   <title>"Patent Families With Gaps"</title>
   <main class="screen">
-    if read_search(@ask, @due, @known_client) is some(asked) {
+    if read_link(@ask, @due, @known_client) is some(asked) {
       <div class="finder" class.is-editing={@is_editing}>
         <Examples search={asked} on.revise={revise(value)}/>
         <button class="toggle" aria-expanded={@is_editing} on.click={@is_editing = not @is_editing}>
