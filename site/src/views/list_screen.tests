@@ -165,3 +165,15 @@ test "a link opens its client's sheet, however it spells the name" {
   tab.visit("/list?client=COLE.")
   expect tab.texts(css("h1")) == ["Patent families for Cole"]
 }
+
+test "a saved list that can't be read says so, until a tick starts a new one" {
+  tab = open_tab("/")
+  tab.store(:local, "client-list", "garbage")
+  tab.visit("/list")
+  expect tab.texts(css("h1")) == ["Your saved client list couldn't be read"]
+  tab.click("Find families")
+  tab.click("List Bubble curtain for quiet pile driving")
+  tab.click(css(list_link))
+  expect tab.texts(css("h1")) == ["Patent families for Halyard Marine"]
+  expect tab.texts(css("article h2")) == ["1. Bubble curtain for quiet pile driving"]
+}
