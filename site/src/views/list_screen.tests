@@ -177,3 +177,26 @@ test "a saved list that can't be read says so, until a tick starts a new one" {
   expect tab.texts(css("h1")) == ["Patent families for Halyard Marine"]
   expect tab.texts(css("article h2")) == ["1. Bubble curtain for quiet pile driving"]
 }
+
+test "a saved list that's cut short or has a damaged name never passes for an empty one" {
+  set_time_limit(120s)
+  tab = open_tab("/")
+  tab.click("List Bubble curtain for quiet pile driving")
+  tab.click(css(list_link))
+  whole = tab.stored(:local, "client-list") else panic("a tick is saved")
+  var damaged: List<Text> = ["null", "[]", "7"]
+  for size in 1..whole.size by 5 { damaged.push(whole.first_bytes(size)) }
+  for name in ["picks", "filing", "conditions", "timing", "whenever"] {
+    damaged.push(whole.replace(name, "x{name}"))
+  }
+
+  for text in damaged {
+    tab.store(:local, "client-list", text)
+    tab.reload()
+    expect tab.texts(css("h1")) == ["Your saved client list couldn't be read"]
+  }
+
+  tab.store(:local, "client-list", whole)
+  tab.click("Empty this sheet")
+  expect tab.texts(css("h1")) == ["Nothing is on the list yet"]
+}
