@@ -25,7 +25,7 @@ Each of these can mislead a clerk or a client, and the brief doesn't settle it.
 
 - **Finder.** Tick countries and statuses, and mark each condition Some, All or None. Narrow by client or by deadline. Each result has a mark for every filing, and a dashed box for each gap that you asked for. Families that fail just one condition are listed apart. The search is in the address, so you can bookmark it, and a link whose conditions or deadline choice are damaged is refused.
 - **A family.** Click a title for its tree, with the filings that met the search in yellow. A gap gets a caution if a pending PCT application or a live European one may fill it.
-- **Client list.** Tick results, and they're written up on a sheet for each client, to copy, download or print. A tick belongs to the question that you asked, so one family can be listed with several answers.
+- **Client list.** Tick results, and they're written up on a sheet for each client, to copy, download or print. A tick belongs to the question that you asked, so one family can be listed with several answers. If the saved list can't be read, its screen says so, and the next tick starts a new one.
 - **Records.** Look up any filing, or open a CSV docket of your own. That and the client list stay in the browser. Opening another docket, or going back to the sample, discards the page's copy of yours, with no Undo.
 
 ## What the brief left open

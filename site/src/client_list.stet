@@ -13,13 +13,16 @@ Saved is Json
 
 live saved = storage.slot("client-list", Saved {}, from_text: read_saved)
 
-// A pick may have been saved under a PCT number's short form.
 fn read_saved(text: Str) -> Saved? {
-  var list = try json.try_decode<Saved>(text)
+  // This refuses a damaged name, which `try_decode` would skip along with all that's under it.
+  var list = json.decode_saved<Saved>(text) catch _ { return none }
+
+  // A pick may have been saved under a PCT number's short form.
   for edit pick in list.picks { pick.filing = full_id(pick.filing) }
   list
 }
 
+pub live is_unreadable = @saved.is_unreadable
 pub live entries = entries_for(@saved.value.picks, portfolio.families, portfolio.today)
 
 pub fn has(family: Family, search: Search) -> Bool {

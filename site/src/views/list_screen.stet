@@ -37,10 +37,15 @@ view ListScreen(client: Text = "") at "/list" in Frame {
       </tabs.Panel>
     } else {
       <div class="empty sheet">
-        <h1>"Nothing is on the list yet"</h1>
-        <p>
-          "Tick families in the finder, and they're written up here, on a sheet for each client."
-        </p>
+        if client_list.is_unreadable {
+          <h1>"Your saved client list couldn't be read"</h1>
+          <p>"Tick a family in the finder to start a new list."</p>
+        } else {
+          <h1>"Nothing is on the list yet"</h1>
+          <p>
+            "Tick families in the finder, and they're written up here, on a sheet for each client."
+          </p>
+        }
         <a class="button primary" href={router.with_current_query("/")}>"Find families"</a>
       </div>
     }
