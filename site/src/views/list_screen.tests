@@ -28,6 +28,7 @@ test "each client's sheet has only that client's families, on screen, copied and
   tab.click("Copy as text")
   expect (tab.copied() else "").lines() == [
     "Patent families for Kiln & Coil, as of 2027-01-08",
+    "The filings are made up.",
     "",
     "1. Sand battery with helical heat exchanger (4 filings)",
     "   Granted in the US: US 18/631,868 (granted).",
