@@ -1,5 +1,5 @@
 import csv
-import test_tabs { css, open_tab }
+import test_tabs { BrowserTab, css, open_tab }
 import ./helpers { open_docket, open_mixed_deadlines }
 
 with test_tabs
@@ -200,4 +200,28 @@ test "a saved list that's cut short or has a damaged name never passes for an em
   tab.store(:local, "client-list", whole)
   tab.click("Empty this sheet")
   expect tab.texts(css("h1")) == ["Nothing is on the list yet"]
+}
+
+// Lists some families, and checks each sheet that results.
+fn expect_made_up(tab: BrowserTab, is_made_up: Bool) {
+  tab.visit("/?ask=some.US.granted")
+  if tab.is_visible("Add all to the client list") { tab.click("Add all to the client list") }
+  tab.click(css(list_link))
+  expect tab.count(css("[role=tab]")) > 0
+  for name in tab.texts(css("[role=tab]")) {
+    tab.click(name)
+    tab.click("Copy as text")
+    expect tab.has_text(css(".letter"), "made up") == is_made_up
+    expect (tab.copied() else "").contains("made up") == is_made_up
+  }
+}
+
+test "every sheet and its text say that the filings are made up exactly when they are" {
+  set_time_limit(180s)
+  tab = open_mixed_deadlines("/")
+  expect_made_up(tab, false)
+
+  // The sample also stands in for a saved docket that can't be read.
+  tab.store(:local, "docket", each(`{"name":"","text":""}`, `{"name":"a.csv","text":"x"}`))
+  expect_made_up(tab, true)
 }
