@@ -40,7 +40,7 @@ Each of these can mislead a clerk or a client, and the brief doesn't settle it.
 - If a filing has several rows, the last gives its status, client and other details, so **the newest row goes last**. A blank cell erases nothing, and the links and deadlines of all are kept. If two of them have different Filed dates, the docket is refused.
 - A deadline is **missing** if a granted or pending filing has none, or if an action has no date.
 - The deadline filter can be met by any member of the family. A window has both today and its last day in it, and overdue deadlines are a choice of their own.
-- The sample counts from January 8, 2027, the date of its records. Your own docket counts from today.
+- The sample counts from January 8, 2027, the date of its records. Your own docket counts from today. The sample's sheets and copied text say that the filings are made up.
 - A family whose filings name several clients goes, whole, on the sheet of each. Removing it from one sheet removes it from all.
 - Names that differ only in capitals, spacing, full stops or commas are one client, in a docket or a link, and are spelled as in the first row. Any other difference makes two, even a missing space, as in “Co.,Ltd” and “Co., Ltd”.
 - One bad row refuses a whole docket. That includes two links or deadlines with a comma in place of a semicolon, wherever the page can tell. It also includes a link that has no row but nearly names another number, as when a note follows it or its check digit is left off.

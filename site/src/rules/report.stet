@@ -7,15 +7,16 @@ import ./findings { Finding }
 import ./picks { Entry }
 import ./wording
 
-pub fn as_text(client: Str, entries: [Entry], today: Date) -> Text {
-  "{text_lines(client, entries, today).join("\n")}\n"
+pub fn as_text(client: Str, entries: [Entry], today: Date, is_sample: Bool) -> Text {
+  "{text_lines(client, entries, today, is_sample).join("\n")}\n"
 }
 
-fn text_lines(client: Str, entries: [Entry], today: Date) -> List<Text> {
+fn text_lines(client: Str, entries: [Entry], today: Date, is_sample: Bool) -> List<Text> {
   // No deadline is lost on the way from an entry to the e-mail.
   claim every entry in entries { names_deadlines(result, entry, today) }
 
   var lines: List<Text> = ["Patent families for {client}, as of {today}"]
+  if is_sample { lines.push(wording.made_up) }
   for index, entry in entries {
     size = entry.family.filings.size.with_noun("filing", "filings")
     lines.push("")

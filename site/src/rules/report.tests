@@ -21,7 +21,7 @@ fn picked() -> List<Entry> {
 }
 
 test "the text has each finding once, the deadlines that matter, and the missing ones" {
-  expect as_text("Acme", picked(), day("2027-01-08")).lines() == [
+  expect as_text("Acme", picked(), day("2027-01-08"), false).lines() == [
     "Patent families for Acme, as of 2027-01-08",
     "",
     "1. Invention US 1 (3 filings)",
@@ -57,7 +57,7 @@ test "both exports have every family, each with its own deadlines" {
   ])
   picks = families.map(it => Pick { filing: it.id(), conditions: "", timing: :whenever })
   entries = entries_for(picks, families, day("2027-01-08"))
-  expect as_text("Acme", entries, day("2027-01-08")).lines()[2..] == [
+  expect as_text("Acme", entries, day("2027-01-08"), false).lines()[2..] == [
     "1. Invention US 1 (1 filing)",
     "   Fee for US 1: 2027-01-01 (7 days overdue)",
     "",

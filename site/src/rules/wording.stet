@@ -7,6 +7,8 @@ import ./family { Family }
 import ./filing { Country }
 import ./search { Search }
 
+pub const made_up = "The filings are made up."
+
 // A phrase for each part of the search.
 pub fn question(search: Search) -> List<Text> {
   var phrases = search.asked().map(condition_phrase)

@@ -10,6 +10,7 @@ import ../portfolio
 import ../rules/clients { spelling_among }
 import ../rules/picks { Entry, addressees, entries_of }
 import ../rules/report
+import ../rules/wording
 import ./family_tree { FamilyTree }
 import ./findings_list { Findings }
 import ./frame { Frame }
@@ -69,7 +70,7 @@ view Letter(client: Text, entries: List<Entry>) {
     <div class="row screen-only">
       <button
         class="primary"
-        on.click={copy_text(report.as_text(client, entries, portfolio.today))}
+        on.click={copy_text(report.as_text(client, entries, portfolio.today, portfolio.is_sample))}
       >
         <Icon name={icons.clipboard}/>"Copy as text"
       </button>
@@ -92,7 +93,7 @@ view Letter(client: Text, entries: List<Entry>) {
         <h1>"Patent families for {client}"</h1>
         <p>
           "{entries.size.with_noun("family", "families")}, as of {locale.date(portfolio.today)}. Deadlines are as recorded, and none is estimated."
-          if portfolio.is_sample { " The filings are made up." }
+          if portfolio.is_sample { " {wording.made_up}" }
         </p>
       </hgroup>
       for index, listed in entries key listed.family.first().number.id {
