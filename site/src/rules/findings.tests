@@ -1,5 +1,6 @@
 import ./address { read_search }
 import ./family { families_of }
+import ./filing { Status }
 import ./helpers { day, due, row }
 
 fn explained(conditions: Str, timing: Timing = :whenever) -> Text {
@@ -55,4 +56,15 @@ test "a caution names only the countries that its application can reach" {
   said = explained("none.DE.{code}")
   expect said.contains("EP 1 may cover Germany.")
   expect said.contains("may yet reach Germany{if is_pct { " and {code}" } else { "" }}.")
+}
+
+test "a None that's met has a caution exactly when a live EP or a pending PCT filing may fill it" {
+  status = each(Status.granted, Status.pending, Status.expired, Status.abandoned, Status.refused)
+  conditions = each("none.DE", "none.DE.granted", "none.DE.granted.pending", "none.DE.refused")
+  search = read_search(conditions, :whenever, "") else panic("that's a search")
+  families = families_of([row("EP 1", status: status), row("PCT 1", status: status)])
+  cautions = families.map(it => findings_for(it, search, day("2027-01-08"))[0].cautions.join(" "))
+  expect cautions[0] == if status is :granted | :pending { "EP 1 may cover Germany." } else { "" }
+  expect cautions[1]
+    == if status == :pending { "PCT 1 is pending, and may yet reach Germany." } else { "" }
 }

@@ -83,6 +83,9 @@ fn deadline_text(deadline: Deadline) -> Text {
 }
 
 fn sentence(finding: Finding) -> Text {
+  // Every caution reaches the client.
+  claim every caution in finding.cautions { result.contains(caution) }
+
   var text =
     "{if finding.is_met { "" } else { "Not met: " }}{finding.asked}: {finding.evidence.join("; ")}."
   for caution in finding.cautions { text.add(" {caution}") }

@@ -225,3 +225,41 @@ test "every sheet and its text say that the filings are made up exactly when the
   tab.store(:local, "docket", each(`{"name":"","text":""}`, `{"name":"a.csv","text":"x"}`))
   expect_made_up(tab, true)
 }
+
+test "a sheet says that a European filing may cover Germany only while it's alive" {
+  set_time_limit(120s)
+  tab = open_tab("/?ask={each("none.DE.granted.pending", "none.DE")}")
+  tab.click(css(`nav a[href^="/records"]`))
+  open_docket(tab, """
+    EP 1,Sail,Acme,,granted,2020-01-01,,
+    EP 2,Keel,Acme,,abandoned,2020-01-01,,
+    EP 3,Mast,Acme,,expired,2020-01-01,,
+    EP 4,Oar,Acme,,refused,2020-01-01,,
+    """)
+  tab.click("Finder")
+  tab.click("Add all to the client list")
+  tab.click(css(list_link))
+  expect tab.count(css("article")) == 4
+  expect tab.texts(css(".letter .caution")) == ["EP 1 may cover Germany."]
+}
+
+test "every caution is on the sheet, in its text and in its CSV" {
+  tab = open_tab("/records")
+  open_docket(tab, """
+    PCT/US2025/012345,Sail,Acme,,pending,2025-01-01,,
+    EP 1,Sail,Acme,,pending,2025-01-01,PCT/US2025/012345,
+    """)
+  tab.visit("/?ask=none.DE")
+  tab.click("List Sail")
+  tab.click(css(list_link))
+  tab.click("Copy as text")
+  tab.click("Download CSV")
+  cautions: List<Text> = [
+    "PCT/US2025/012345 is pending, and may yet reach Germany.",
+    "EP 1 may cover Germany.",
+  ]
+  said = "Missing from Germany: No filing on record in Germany. {cautions.join(" ")}"
+  expect tab.texts(css(".letter .caution")) == cautions
+  expect (tab.copied() else "").lines()[3] == "   {said}"
+  expect csv.rows(tab.downloads()[0].text(), ',')[1..].map(cells => cells[8]) == [said, said]
+}
