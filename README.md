@@ -9,24 +9,28 @@ Which inventions are granted in one country, pending in another and missing from
 
 Serve site/dist at the top of a site that answers unknown paths with index.html.
 
-## Questions for the owner
-
-Each of these can mislead a clerk or a client, and the brief doesn't settle it.
-
-1. **Should a sheet be checked before it shows another client's filings?** One link, even a mistyped one, puts the whole family on both clients' sheets, and the sheet doesn't say that it's shared. Removing it from one sheet removes it from both. The alternative is a list for each client, with a warning on shared families.
-2. **Should rows that contradict each other be refused?** The last row wins, so a docket that's sorted newest first gives old statuses, and a mistyped number merges two inventions. The page can't tell that from an update or a sale.
-3. **Should the finder show what puts a gap in doubt?** It draws a plain gap, even where the family links to an application in that country that has no row. Cautions appear only on the family's page and the sheet. A link such as "PCT/US19/26513" for "PCT/US2019/026513" still splits a family, and the other half gets no caution.
-4. **Should near spellings be queried?** Rows for "EP 16735723.3" and "EP 16735723" are two filings, and "Acme Ltd" and "Acme Ltd." are two clients. "JP 実願2024-1" and a bare "JP 2024-1" are one filing.
-5. **Does a past deadline count as having one?** A filing that's now granted, and has only its old reply date, shows as overdue and isn't flagged as missing its renewal. An abandoned filing's old date is overdue too. "Translate, Reply @ 2030-01-01" is one dated action, so it isn't flagged either.
-6. **Should every country have a tick?** Only those in the records or the address do, so "missing from Brazil" can't be ticked if nothing at all was filed there.
-7. **Are the treaty lists right?** The cautions rely on two in site/src/rules/countries.stet, which need checking against the EPO's and WIPO's. The list of states outside the PCT has only the larger ones, and other regional patents, such as the Eurasian, give no caution.
-
 ## Using it
 
-- **Finder.** Tick countries and statuses, and mark each condition Some, All or None. Narrow by client or by deadline. Each result has a mark for every filing, and a dashed box for each gap that you asked for. Families that fail just one condition are listed apart. The search is in the address, so you can bookmark it, and a link whose conditions or deadline choice are damaged is refused.
-- **A family.** Click a title for its tree, with the filings that met the search in yellow. A gap gets a caution if a pending PCT application or a live European one may fill it.
+- **Finder.** Tick countries and statuses, and mark each condition Some, All or None. Any country can be added to a condition by its code, though nothing was filed there. Narrow by client or by deadline. Each result has a mark for every filing, and a dashed box for each gap that you asked for. Families that fail just one condition are listed apart. The search is in the address, so you can bookmark it, and a link whose conditions or deadline choice are damaged is refused.
+- **A family.** Click a title for its tree, with the filings that met the search in yellow. A gap gets a caution if a pending PCT application or a live European one may fill it. Cautions are here and on the sheet, and the finder draws a plain gap.
 - **Client list.** Tick results, and they're written up on a sheet for each client, to copy, download or print. A tick belongs to the question that you asked, so one family can be listed with several answers. If the saved list can't be read, its screen says so, and the next tick starts a new one.
 - **Records.** Look up any filing, or open a CSV docket of your own. That and the client list stay in the browser. Opening another docket, or going back to the sample, discards the page's copy of yours, with no Undo.
+
+**The treaty lists haven't been checked against the official ones.** The cautions rely on two in site/src/rules/countries.stet. The list of states outside the PCT has only the larger ones, and other regional patents, such as the Eurasian, give no caution.
+
+## Shared families
+
+One mistyped link can put a client's unpublished application in another's family. So these always hold:
+
+- No sheet shows another client's filing unless the clerk included that family on that sheet.
+- A sheet that has a family has all of it, and each filing is counted once.
+
+A listed family whose filings name several clients is **held back** from each one's sheet: on screen, copied, downloaded and printed. A notice beside the sheet, which is never printed or exported, names the family, the other clients and their filings.
+
+- **Include,** in the notice, puts the whole family on that sheet alone. The choice is saved. It lapses if the family gains another client, and doesn't come back if that client later goes.
+- **"No client"** isn't a client, so a family of Acme's with a blank Client in it goes on Acme's sheet. The sheet headed "No client" holds that family back, since it would show Acme's filings.
+- **Remove** and **Empty this sheet** affect that sheet alone, held-back families included, and have Undo.
+- A family stays ticked while any sheet has it or holds it back. A new tick, under any question, starts it over on every sheet. "Add all" leaves alone a family that's already ticked.
 
 ## What the brief left open
 
@@ -39,9 +43,9 @@ Each of these can mislead a clerk or a client, and the brief doesn't settle it.
 - A PCT number is one number whether its year has two digits or four, and with or without the zero before a five-digit serial. So “PCT/US19/26513” is “PCT/US2019/026513”. The years 78 to 99 are 1978 to 1999.
 - If a filing has several rows, the last gives its status, client and other details, so **the newest row goes last**. A blank cell erases nothing, and the links and deadlines of all are kept. If two of them have different Filed dates, the docket is refused.
 - A deadline is **missing** if a granted or pending filing has none, or if an action has no date.
+- A past deadline stays overdue until the docket drops it, whatever the filing's status, and counts as having one.
 - The deadline filter can be met by any member of the family. A window has both today and its last day in it, and overdue deadlines are a choice of their own.
 - The sample counts from January 8, 2027, the date of its records. Your own docket counts from today. The sample's sheets and copied text say that the filings are made up.
-- A family whose filings name several clients goes, whole, on the sheet of each. Removing it from one sheet removes it from all.
 - Names that differ only in capitals, spacing, full stops or commas are one client, in a docket or a link, and are spelled as in the first row. Any other difference makes two, even a missing space, as in “Co.,Ltd” and “Co., Ltd”.
 - One bad row refuses a whole docket. That includes two links or deadlines with a comma in place of a semicolon, wherever the page can tell. It also includes a link that has no row but nearly names another number, as when a note follows it or its check digit is left off.
 - A docket is also refused if two rows' numbers differ only by a check digit after a full stop, whether one lacks it or they have different ones.
