@@ -89,5 +89,5 @@ site/src/rules has no vars or views. portfolio.stet and client_list.stet hold wh
 The page uses Stet's look, data_table, zoomable, tabs, toasts, tooltips, uploads and icons. It leaves these:
 
 - **tree_view,** since a filing can have several parents, and an outline allows one.
-- **MultiSelect,** since a dozen countries are quicker to tick when they're all in view.
+- **MultiSelect** and **combobox,** since a dozen countries are quicker to tick when they're all in view, and most of the rest have only a code to suggest.
 - **panes,** since the search form needs only one width, and **dialog,** since removals from the list have Undo.

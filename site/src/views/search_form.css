@@ -27,12 +27,17 @@ select { width: 100%; min-width: 0; background-color: var(--card); text-overflow
 /* The real checkbox lies unseen over its label, and takes the clicks and the keys. */
 .tick input { position: absolute; inset: 0; width: 100%; height: 100%; margin: 0; opacity: 0; cursor: pointer; }
 
+form { display: flex; flex-flow: row wrap; flex-basis: 100%; gap: 0.2rem; }
+form input { width: 7.5rem; }
+form :is(input, button) { height: auto; min-height: 0; padding: 0.15rem 0.45rem; border-radius: 6px; font-size: 0.8rem; }
+form small { flex-basis: 100%; }
+
 .reading { display: flex; justify-content: space-between; align-items: baseline; gap: 0.5rem; padding-top: 0.4rem; border-top: 1px solid var(--border); }
 .reading span { color: var(--tone); font: italic 1rem var(--font-heading); }
 .reading small { color: var(--muted-foreground); white-space: nowrap; }
 
 @media (pointer: coarse) {
-  .tick { padding-block: 0.45rem; }
+  .tick, form :is(input, button) { padding-block: 0.45rem; }
 }
 
 @media print {

@@ -1,10 +1,11 @@
 // Where the clerk ticks countries and statuses. It keeps nothing, and reports each new search.
 import icons { Icon }
+import unicode
 import ../portfolio
 import ../rules/condition { Condition, Quantifier }
 import ../rules/countries
 import ../rules/deadlines { Timing }
-import ../rules/filing { Status }
+import ../rules/filing { Country, Status }
 import ../rules/search { Search }
 import ../rules/wording
 
@@ -110,6 +111,7 @@ view ConditionCard(
           on.tick={on.revise(condition.with_country(code, value))}
         />
       }
+      <CountryField on.add={on.revise(condition.with_country(value, true))}/>
     </Ticks>
     <Ticks lead="are" label="Statuses">
       for status in Status.all {
@@ -125,6 +127,35 @@ view ConditionCard(
       if not condition.is_blank() { <small>{@count.with_noun("family", "families")}</small> }
     </p>
   </div>
+}
+
+// Takes a country that has no tick, because nothing was filed there.
+view CountryField(on.add: Country) {
+  var typed = ""
+  var problem = ""
+
+  fn add() {
+    code = unicode.trim(@typed).upper_ascii()
+    if countries.from_code(code) is some(country) {
+      (@typed, @problem) = ("", "")
+      on.add(country)
+    } else {
+      @problem = "“{code}” isn't a country's code. Type two letters, such as BR for Brazil."
+    }
+  }
+
+  <form on.submit={add()}>
+    <input
+      aria-label="Another country's code"
+      aria-invalid={@problem != ""}
+      placeholder="Another code"
+      autocomplete="off"
+      value={edit @typed}
+      on.input={@problem = ""}
+    />
+    <button class="small" aria-label="Add the country" disabled={@typed.is_blank()}>"Add"</button>
+    if @problem != "" { <small class="danger" role="alert">{@problem}</small> }
+  </form>
 }
 
 view Ticks(lead: Str, label: Str, children: view()) {

@@ -80,3 +80,36 @@ test "a link's country and client can be seen and undone, though the records hav
   tick(tab, 1, "BR")
   expect found(tab) == "32 of 32 families"
 }
+
+fn add_country(tab: BrowserTab, condition: Int, code: Str) {
+  tab.type(css("#condition-{condition} form input"), code)
+  tick(tab, condition, "Add")
+}
+
+test "a country where nothing was filed is added by its code, and a code that's none is refused" {
+  tab = open_tab("/")
+  tab.click("Clear all")
+  tab.click("Add a condition")
+  tick(tab, 1, "None")
+  add_country(tab, 1, "BR")
+  expect tab.texts(css("h1")) == ["Missing from Brazil"] and found(tab) == "32 of 32 families"
+  expect tab.texts(css(".tick:has(:checked)")) == ["BR"]
+    and tab.value("Another country's code") == ""
+
+  address = tab.address()
+  for code in ["EU", "B", "BRA", "GRANTED"] {
+    add_country(tab, 1, code)
+    expect tab.texts(css("form [role=alert]"))
+      == ["“{code}” isn't a country's code. Type two letters, such as BR for Brazil."]
+    expect tab.address() == address and tab.texts(css("h1")) == ["Missing from Brazil"]
+  }
+
+  tab.type("Another country's code", "A")
+  expect tab.count(css("form [role=alert]")) == 0
+}
+
+test "a typed code goes to its own condition, once, however it's typed" {
+  tab = open_tab("/?ask=some.US_none.JP")
+  for code in [" br ", "uk", "JP"] { add_country(tab, 2, code) }
+  expect tab.texts(css("h1 span")) == ["Filed in the US", "Missing from Brazil, the UK and Japan"]
+}
