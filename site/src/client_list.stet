@@ -5,6 +5,7 @@ import widgets/toasts
 import ./portfolio
 import ./rules/family { Family }
 import ./rules/filing { full_id }
+import ./rules/listing
 import ./rules/picks { Pick, entries_for }
 import ./rules/search { Search }
 
@@ -32,24 +33,21 @@ pub fn has(family: Family, search: Search) -> Bool {
 pub fn set_picked(families: [Family], search: Search, is_picked: Bool) {
   @saved.change(it => {
     for family in families {
-      it.picks.retain(pick => not pick.is_for(family, search))
-      if is_picked { it.picks.push(Pick(family, search)) }
+      if is_picked {
+        listing.tick(edit it.picks, family, search)
+      } else {
+        listing.untick(edit it.picks, family, search)
+      }
     }
   })
 }
 
-// Undo puts back just these picks, so it leaves alone whatever has been done since.
-pub action remove(families: List<Family>) {
+pub action remove(client: Text, families: List<Family>) {
   overlap if running
 
-  removed = @saved.change(it => {
-    going = it.picks.filter(pick => families.any(family => family.has(pick.filing)))
-    it.picks.retain(pick => not going.has(pick))
-    going
-  })
-
-  notice = "Removed {families.size.with_noun("family", "families")} from the list."
+  taken = @saved.change(it => listing.remove(edit it.picks, client, families))
+  notice = "Removed {families.size.with_noun("family", "families")} from the sheet for {client}."
   if await toasts.show_with_button(notice, "Undo") {
-    @saved.change(it => it.picks = it.picks.filter(pick => not removed.has(pick)) + removed)
+    @saved.change(it => listing.put_back(edit it.picks, client, taken))
   }
 }

@@ -2,14 +2,26 @@
 import json { Json }
 import time { Date }
 import ./address { read_search, write_conditions }
+import ./clients { client_key }
 import ./deadlines { Due, Timing, calendar, lacks_deadline, records }
-import ./family { Family, clients_of }
+import ./family { Family }
 import ./filing { Filing, Number }
 import ./findings { Finding, findings_for }
 import ./search { Search }
 
+// What the clerk has chosen for a family on one client's sheet.
+pub type Choice = unmade | removed
+pub Choice is Json
+
 // A pick keeps the question and not its answer, so the list follows any change in the records.
-pub data Pick { filing: Text, conditions: Text, timing: Timing }
+pub data Pick {
+  filing: Text,
+  conditions: Text,
+  timing: Timing,
+  // These are kept by each client's key, since the next docket may spell a name another way.
+  choices: Map<Text, Choice> = Map(),
+}
+
 pub Pick is Json
 
 pub fn Pick.new(family: Family, search: Search) -> Pick {
@@ -17,14 +29,28 @@ pub fn Pick.new(family: Family, search: Search) -> Pick {
 }
 
 pub fn Pick.is_for(self, family: Family, search: Search) -> Bool {
-  family.has(@filing)
-    and @timing == search.timing
-    and @conditions == write_conditions(search.asked())
+  @lists(family) and @timing == search.timing and @conditions == write_conditions(search.asked())
 }
+
+pub fn Pick.is_same_tick(self, other: Pick) -> Bool {
+  @filing == other.filing and @conditions == other.conditions and @timing == other.timing
+}
+
+// Whether the pick is this family's, and is still on one of its clients' sheets.
+pub fn Pick.lists(self, family: Family) -> Bool {
+  family.has(@filing) and family.filings.any(filing => @is_on(filing.client))
+}
+
+pub fn Pick.is_on(self, client: Str) -> Bool { @choice(client) != :removed }
+
+pub fn Pick.choice(self, client: Str) -> Choice { @choices.get(client_key(client)) else :unmade }
+
+pub fn Pick.choose(edit self, client: Str, choice: Choice) { @choices[client_key(client)] = choice }
 
 // `lit` has the ids of the filings that met a search, and `undated` those that lack a deadline.
 pub data Entry {
   family: Family,
+  picks: List<Pick>,
   findings: List<Finding>,
   lit: List<Text>,
   dues: List<Due>,
@@ -35,23 +61,26 @@ pub fn entries_for(picks: [Pick], families: [Family], today: Date) -> List<Entry
   // A picked family is listed once, however many searches it was picked from, and no other is.
   claim result.map(entry => entry.family) == families.filter(family => is_picked(family, picks))
   claim every entry in result { tells_deadlines(entry, today) }
+  claim every entry in result {
+    entry.picks == picks.filter(pick => is_live_pick(pick, entry.family))
+  }
 
   var entries = List<Entry>()
   for family in families {
-    own = picks.filter(pick => family.has(pick.filing))
-    if own.is_empty() { continue }
-    entries.push(
-      entry_for(family, own.filter_map(it => read_search(it.conditions, it.timing, "")), today)
-    )
+    own = picks.filter(pick => pick.lists(family))
+    if not own.is_empty() { entries.push(entry_for(family, own, today)) }
   }
 
   entries
 }
 
 spec fn is_picked(family: Family, picks: [Pick]) -> Bool {
-  any pick in picks {
-    family.filings.any(filing => filing.number.id == pick.filing)
-  }
+  any pick in picks { is_live_pick(pick, family) }
+}
+
+spec fn is_live_pick(pick: Pick, family: Family) -> Bool {
+  family.filings.any(filing => filing.number.id == pick.filing)
+    and family.filings.any(filing => pick.choice(filing.client) != :removed)
 }
 
 // Whether the entry has every missing, overdue and next deadline, and only dates on record.
@@ -74,9 +103,10 @@ spec fn is_next(date: Date, filings: [Filing], today: Date) -> Bool {
   }
 }
 
-fn entry_for(family: Family, searches: [Search], today: Date) -> Entry {
-  claim result.family == family and tells_deadlines(result, today)
+fn entry_for(family: Family, picks: List<Pick>, today: Date) -> Entry {
+  claim result.family == family and result.picks == picks and tells_deadlines(result, today)
 
+  searches = picks.filter_map(it => read_search(it.conditions, it.timing, ""))
   var findings = List<Finding>()
   for finding in searches.flat_map(search => findings_for(family, search, today)) {
     if not findings.has(finding) { findings.push(finding) }
@@ -84,6 +114,7 @@ fn entry_for(family: Family, searches: [Search], today: Date) -> Entry {
 
   Entry {
     family,
+    picks,
     findings,
     lit: searches.flat_map(search => search.highlighted_ids(family, today)),
     dues: worth_telling(calendar(family.filings), searches, today),
@@ -107,25 +138,4 @@ fn worth_telling(dues: [Due], searches: [Search], today: Date) -> List<Due> {
   }
 
   dues.filter(due => due.date <= next or searches.any(it => it.timing.has(due.date, today)))
-}
-
-// The clients who get a sheet.
-pub fn addressees(entries: [Entry]) -> List<Text> {
-  claim every client: Text {
-    result.has(client) == entries.any(entry => is_owner(client, entry.family))
-  }
-
-  clients_of(entries.flat_map(entry => entry.family.filings))
-}
-
-// What goes on one client's sheet.
-pub fn entries_of(client: Text, entries: [Entry]) -> List<Entry> {
-  // A family goes, whole, to each of its owners, and to nobody else.
-  claim result == entries.filter(entry => is_owner(client, entry.family))
-
-  entries.filter(entry => entry.family.clients().has(client))
-}
-
-spec fn is_owner(client: Str, family: Family) -> Bool {
-  any filing in family.filings { filing.client == client }
 }

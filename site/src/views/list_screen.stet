@@ -8,8 +8,9 @@ import widgets/toasts
 import ../client_list
 import ../portfolio
 import ../rules/clients { spelling_among }
-import ../rules/picks { Entry, addressees, entries_of }
+import ../rules/picks { Entry }
 import ../rules/report
+import ../rules/sheets { addressees, entries_of }
 import ../rules/wording
 import ./family_tree { FamilyTree }
 import ./findings_list { Findings }
@@ -84,7 +85,7 @@ view Letter(client: Text, entries: List<Entry>) {
       <label class="end">
         <input type="checkbox" role="switch" checked={edit @has_trees}/>"Show trees"
       </label>
-      <button class="ghost" on.click={client_list.remove(entries.map(it => it.family))}>
+      <button class="ghost" on.click={client_list.remove(client, entries.map(it => it.family))}>
         "Empty this sheet"
       </button>
     </div>
@@ -97,20 +98,25 @@ view Letter(client: Text, entries: List<Entry>) {
         </p>
       </hgroup>
       for index, listed in entries key listed.family.first().number.id {
-        <Item number={index + 1} entry={listed} has_tree={@has_trees}/>
+        <Item
+          number={index + 1}
+          entry={listed}
+          has_tree={@has_trees}
+          on.remove={client_list.remove(client, [listed.family])}
+        />
       }
     </div>
   </div>
 }
 
-view Item(number: Int, entry: Entry, has_tree: Bool) {
+view Item(number: Int, entry: Entry, has_tree: Bool, on.remove) {
   <article class="stack">
     <header>
       <h2>"{number}. {entry.family.title()}"</h2>
       <button
         class="ghost small screen-only"
         aria-label="Remove {entry.family.title()}"
-        on.click={client_list.remove([entry.family])}
+        on.click={on.remove()}
       >
         "Remove"
       </button>

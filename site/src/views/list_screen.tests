@@ -128,7 +128,9 @@ test "adding all takes only the matches, and emptying a sheet takes only its fam
   expect tab.texts(css("[role=tab]")) == ["Acme (2)", "Brill (1)"]
   tab.click("Brill (1)")
   tab.click("Empty this sheet")
-  expect tab.texts(css("article h2")) == ["1. Keel"]
+  expect tab.texts(css("[role=tab]")) == ["Acme (2)"]
+  tab.click("Undo")
+  expect tab.texts(css("[role=tab]")) == ["Acme (2)", "Brill (1)"]
 }
 
 test "a pick stays ticked, and can be removed, once an earlier filing is recorded" {
@@ -262,4 +264,21 @@ test "every caution is on the sheet, in its text and in its CSV" {
   expect tab.texts(css(".letter .caution")) == cautions
   expect (tab.copied() else "").lines()[3] == "   {said}"
   expect csv.rows(tab.downloads()[0].text(), ',')[1..].map(cells => cells[8]) == [said, said]
+}
+
+test "a family stays ticked until it's off every sheet, and a new tick starts it over" {
+  set_time_limit(120s)
+  finder = open_mixed_deadlines("/?ask=")
+  finder.click("List Sail")
+  list = open_tab("/list")
+  list.click("Remove Sail")
+  expect list.texts(css("h1")) == ["Patent families for Brill"] and finder.is_checked("List Sail")
+  finder.click("Add all to the client list")
+  expect list.texts(css("[role=tab]")) == ["Acme (1)", "Brill (1)", "Cole (1)"]
+
+  list.click("Brill (1)")
+  list.click("Remove Sail")
+  expect not finder.is_checked("List Sail") and list.texts(css("nav .badge")) == ["2"]
+  finder.click("List Sail")
+  expect list.texts(css("[role=tab]")) == ["Acme (2)", "Brill (1)", "Cole (1)"]
 }

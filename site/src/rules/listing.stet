@@ -1,0 +1,54 @@
+// How the clerk changes the client list.
+import ./family { Family }
+import ./picks { Pick }
+import ./search { Search }
+
+// A new tick starts the family over, on every sheet.
+pub fn tick(edit picks: List<Pick>, family: Family, search: Search) {
+  standing = picks.filter(pick => pick.lists(family))
+  if standing.any(pick => pick.is_for(family, search)) { return }
+
+  picks.retain(pick => not family.has(pick.filing))
+  for pick in standing { picks.push(Pick { ..pick, choices: Map() }) }
+  picks.push(Pick(family, search))
+}
+
+pub fn untick(edit picks: List<Pick>, family: Family, search: Search) {
+  picks.retain(pick => not pick.is_for(family, search))
+}
+
+// Returns the picks that were on this client's sheet, as `put_back` needs them.
+pub fn remove(edit picks: List<Pick>, client: Str, families: [Family]) -> List<Pick> {
+  var taken = List<Pick>()
+  for family in families {
+    for edit pick in picks {
+      if not (family.has(pick.filing) and pick.is_on(client)) { continue }
+      taken.push(only_on(pick, client, family))
+      pick.choose(client, :removed)
+    }
+
+    // A pick that's on no sheet has to go, or it would turn up on that of the family's next client.
+    picks.retain(pick => not family.has(pick.filing) or pick.lists(family))
+  }
+
+  taken
+}
+
+fn only_on(take pick: Pick, client: Str, family: Family) -> Pick {
+  for other in family.clients() {
+    if other != client { pick.choose(other, :removed) }
+  }
+
+  pick
+}
+
+// Undoes one removal, and leaves alone whatever has been done on other sheets since.
+pub fn put_back(edit picks: List<Pick>, client: Str, taken: [Pick]) {
+  for pick in taken {
+    if picks.find_where(it => it.is_same_tick(pick)) is some(at) {
+      if not picks[at].is_on(client) { picks[at].choose(client, pick.choice(client)) }
+    } else {
+      picks.push(pick)
+    }
+  }
+}
