@@ -42,11 +42,15 @@ pub fn set_picked(families: [Family], search: Search, is_picked: Bool) {
   })
 }
 
+pub fn include(client: Text, family: Family) {
+  @saved.change(it => listing.include(edit it.picks, client, family))
+}
+
 pub action remove(client: Text, families: List<Family>) {
   overlap if running
 
   taken = @saved.change(it => listing.remove(edit it.picks, client, families))
-  notice = "Removed {families.size.with_noun("family", "families")} from the sheet for {client}."
+  notice = "Removed {families.size.with_noun("family", "families")} from that sheet."
   if await toasts.show_with_button(notice, "Undo") {
     @saved.change(it => listing.put_back(edit it.picks, client, taken))
   }

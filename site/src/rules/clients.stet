@@ -1,6 +1,9 @@
 // Tells whether two names are one client's.
 import unicode
 
+// What stands for the client of a filing whose rows name none.
+pub const no_client = "No client"
+
 // Names have one key if they differ only in capitals, spacing, full stops or commas.
 pub fn client_key(name: Str) -> Text {
   var unmarked = ""

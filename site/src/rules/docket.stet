@@ -2,7 +2,7 @@
 import csv
 import time { Date }
 import unicode
-import ./clients { client_key }
+import ./clients { client_key, no_client }
 import ./filing { Deadline, Filing, Number, Status }
 import ./lookalikes { check_digit_twins, clash, date_conflict, doubtful_link }
 
@@ -71,6 +71,7 @@ fn check_numbers(rows: [Filing]) {
 fn unify_clients(edit rows: List<Filing>) {
   var spellings = Map<Text, Text>()
   spellings[""] = ""
+  spellings[client_key(no_client)] = no_client
   for edit row in rows {
     name = unicode.words(row.client).join(" ")
     row.client = spellings.get_or_insert(client_key(name), name)

@@ -1,4 +1,5 @@
 // How the clerk changes the client list.
+import ./clients { client_key }
 import ./family { Family }
 import ./picks { Pick }
 import ./search { Search }
@@ -15,6 +16,16 @@ pub fn tick(edit picks: List<Pick>, family: Family, search: Search) {
 
 pub fn untick(edit picks: List<Pick>, family: Family, search: Search) {
   picks.retain(pick => not pick.is_for(family, search))
+}
+
+// Lets a family on this client's sheet, though it has other clients' filings.
+pub fn include(edit picks: List<Pick>, client: Str, family: Family) {
+  clients = family.clients().map(name => client_key(name))
+  for edit pick in picks {
+    if family.has(pick.filing) and pick.is_on(client) {
+      pick.choose(client, :included(copy clients))
+    }
+  }
 }
 
 // Returns the picks that were on this client's sheet, as `put_back` needs them.

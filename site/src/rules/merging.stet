@@ -1,7 +1,6 @@
 // A docket may list a filing more than once. Here its rows become one filing.
+import ./clients { no_client }
 import ./filing { Filing }
-
-const no_client = "No client"
 
 // The cells that a row may leave blank.
 spec type Detail = title | client | kind

@@ -2,7 +2,7 @@
 import json { Json }
 import time { Date }
 import ./address { read_search, write_conditions }
-import ./clients { client_key }
+import ./clients { client_key, no_client }
 import ./deadlines { Due, Timing, calendar, lacks_deadline, records }
 import ./family { Family }
 import ./filing { Filing, Number }
@@ -10,8 +10,19 @@ import ./findings { Finding, findings_for }
 import ./search { Search }
 
 // What the clerk has chosen for a family on one client's sheet.
-pub type Choice = unmade | removed
+pub type Choice =
+  | unmade
+  | removed
+  // The clerk let it on the sheet when it named these clients, which are given by their keys.
+  | included(clients: List<Text>)
+
 pub Choice is Json
+
+// An inclusion doesn't reach a client that the family has gained since.
+pub fn Choice.includes(self, family: Family) -> Bool {
+  :included(clients) = self else return false
+  family.filings.all(it => it.client == no_client or clients.has(client_key(it.client)))
+}
 
 // A pick keeps the question and not its answer, so the list follows any change in the records.
 pub data Pick {

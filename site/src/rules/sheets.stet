@@ -1,5 +1,7 @@
 // Which of the listed families go on each client's sheet.
-import ./family { clients_of }
+import ./clients { client_key, no_client }
+import ./family { Family, clients_of }
+import ./filing { Filing }
 import ./picks { Entry }
 
 // The clients who get a sheet.
@@ -13,12 +15,40 @@ pub fn addressees(entries: [Entry]) -> List<Text> {
   )
 }
 
-// What goes on one client's sheet.
-pub fn entries_of(client: Text, entries: [Entry]) -> List<Entry> {
-  // A family goes, whole, to each of its owners that it wasn't removed from, and to nobody else.
-  claim result == entries.filter(entry => is_meant_for(client, entry))
+// `shown` is all that's drawn, copied, downloaded or printed. Only the clerk sees `held`.
+pub data Sheet { shown: List<Entry>, held: List<Entry> }
 
-  entries.filter(entry => entry.family.clients().has(client) and is_kept(entry, client))
+pub fn sheet_for(client: Text, entries: [Entry]) -> Sheet {
+  // A family goes, whole, to each owner that it wasn't removed from, and to nobody else.
+  claim result.shown == entries.filter(it => is_meant_for(client, it) and not must_hold(client, it))
+  claim result.held == entries.filter(it => is_meant_for(client, it) and must_hold(client, it))
+
+  // No sheet shows another client's filing unless the clerk included it there, knowing of that
+  // client.
+  claim every entry in result.shown {
+    every filing in entry.family.filings {
+      filing.client == client or filing.client == no_client or any pick in entry.picks {
+        pick.choices.get(client_key(client)) is some(:included(known))
+          and known.has(client_key(filing.client))
+      }
+    }
+  }
+
+  own = entries.filter(entry => entry.family.clients().has(client) and is_kept(entry, client))
+  Sheet {
+    shown: own.filter(it => not is_held(it, client)),
+    held: own.filter(it => is_held(it, client)),
+  }
+}
+
+// The filings that a family would give away on this client's sheet.
+pub fn others_filings(family: Family, client: Str) -> List<Filing> {
+  family.filings.filter(filing => filing.client != client and filing.client != no_client)
+}
+
+fn is_held(entry: Entry, client: Str) -> Bool {
+  not others_filings(entry.family, client).is_empty()
+    and not entry.picks.any(pick => pick.choice(client).includes(entry.family))
 }
 
 fn is_kept(entry: Entry, client: Str) -> Bool { entry.picks.any(pick => pick.is_on(client)) }
@@ -27,4 +57,16 @@ fn is_kept(entry: Entry, client: Str) -> Bool { entry.picks.any(pick => pick.is_
 spec fn is_meant_for(client: Str, entry: Entry) -> Bool {
   (any filing in entry.family.filings { filing.client == client })
     and any pick in entry.picks { pick.choice(client) != :removed }
+}
+
+// Whether the family names another client, and no inclusion on this sheet knew of all that it
+// names.
+spec fn must_hold(client: Str, entry: Entry) -> Bool {
+  filings = entry.family.filings
+  (any filing in filings { filing.client != client and filing.client != no_client })
+    and not any pick in entry.picks {
+      pick.choice(client) is :included(known) and every filing in filings {
+        filing.client == no_client or known.has(client_key(filing.client))
+      }
+    }
 }

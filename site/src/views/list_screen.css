@@ -6,6 +6,12 @@ header { display: flex; justify-content: space-between; align-items: baseline; g
 header button { flex: none; }
 .dues { display: grid; gap: 0.3rem; margin: 0; padding: 0; list-style: none; }
 
+.held { display: grid; gap: 0.75rem; padding: 1rem 1.25rem; border: 1px solid var(--gap-ink); border-radius: 10px; }
+.held h2 { color: var(--gap-ink); }
+.held .row { align-items: start; padding-top: 0.75rem; border-top: 1px solid var(--border); }
+.held .row > div { flex: 1 1 8rem; overflow-wrap: anywhere; }
+.held ul { margin: 0.2rem 0 0; padding: 0; list-style: none; }
+
 @media print {
   .letter { padding: 0; border: none; }
 }

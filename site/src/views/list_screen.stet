@@ -8,9 +8,10 @@ import widgets/toasts
 import ../client_list
 import ../portfolio
 import ../rules/clients { spelling_among }
+import ../rules/family { Family, clients_of }
 import ../rules/picks { Entry }
 import ../rules/report
-import ../rules/sheets { addressees, entries_of }
+import ../rules/sheets { addressees, others_filings, sheet_for }
 import ../rules/wording
 import ./family_tree { FamilyTree }
 import ./findings_list { Findings }
@@ -32,10 +33,11 @@ view ListScreen(client: Text = "") at "/list" in Frame {
         selected={shown}
         on.select={@chosen = value}
       >
-        view label(name) { "{name} ({entries_of(name, client_list.entries).size})" }
+        view label(name) { "{name} ({sheet_for(name, client_list.entries).shown.size})" }
       </tabs.Tabs>
       <tabs.Panel id="clients">
-        <Letter client={shown} entries={entries_of(shown, client_list.entries)}/>
+        sheet = sheet_for(shown, client_list.entries)
+        <Letter client={shown} entries={sheet.shown} held={sheet.held.map(it => it.family)}/>
       </tabs.Panel>
     } else {
       <div class="empty sheet">
@@ -64,7 +66,7 @@ action copy_text(text: Text) {
   }
 }
 
-view Letter(client: Text, entries: List<Entry>) {
+view Letter(client: Text, entries: List<Entry>, held: List<Family>) {
   var has_trees = true
 
   <div class="sections">
@@ -85,10 +87,14 @@ view Letter(client: Text, entries: List<Entry>) {
       <label class="end">
         <input type="checkbox" role="switch" checked={edit @has_trees}/>"Show trees"
       </label>
-      <button class="ghost" on.click={client_list.remove(client, entries.map(it => it.family))}>
+      <button
+        class="ghost"
+        on.click={client_list.remove(client, entries.map(it => it.family) + held)}
+      >
         "Empty this sheet"
       </button>
     </div>
+    if not held.is_empty() { <HeldBack client={client} families={held}/> }
     <div class="letter sheet">
       <hgroup>
         <h1>"Patent families for {client}"</h1>
@@ -107,6 +113,46 @@ view Letter(client: Text, entries: List<Entry>) {
       }
     </div>
   </div>
+}
+
+// This names other clients and their filings, so it's never printed.
+view HeldBack(client: Text, families: List<Family>) {
+  <aside class="held screen-only" aria-label="Held back" tabindex="-1">
+    <hgroup>
+      <h2>"{families.size.with_noun("family", "families")} held back from this sheet"</h2>
+      <p>
+        "Check the links before you include one, since its other clients' filings come with it."
+      </p>
+    </hgroup>
+    for family in families key family.first().number.id {
+      others = others_filings(family, client)
+      <div class="row">
+        <div>
+          <a href={router.with_current_query("/families/{family.id()}")}>{family.title()}</a>
+          <ul>
+            for other in clients_of(others) {
+              numbers = others.filter(it => it.client == other).map(it => it.number.written)
+              <li>"{other}: {numbers.join("; ")}"</li>
+            }
+          </ul>
+        </div>
+        <button
+          class="small end"
+          aria-label="Include {family.title()}"
+          on.click={client_list.include(client, family)}
+        >
+          "Include"
+        </button>
+        <button
+          class="ghost small"
+          aria-label="Remove {family.title()}"
+          on.click={client_list.remove(client, [family])}
+        >
+          "Remove"
+        </button>
+      </div>
+    }
+  </aside>
 }
 
 view Item(number: Int, entry: Entry, has_tree: Bool, on.remove) {

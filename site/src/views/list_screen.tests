@@ -83,7 +83,7 @@ test "a tick belongs to the question that it was made under" {
   expect not tab.is_checked(box)
 }
 
-test "a jointly owned family goes whole to each owner, and a sold one only to its buyer" {
+test "an included family goes whole to its owner, and a sold one only to its buyer" {
   set_time_limit(120s)
   tab = open_tab("/records")
   open_docket(tab, """
@@ -96,10 +96,12 @@ test "a jointly owned family goes whole to each owner, and a sold one only to it
   tab.visit("/?ask=")
   tab.click("Add all to the client list")
   tab.click(css(list_link))
-  expect tab.texts(css("[role=tab]")) == ["Acme (2)", "Brill (1)", "Cole (1)"]
+  tab.click("Include Sail")
+  expect tab.texts(css("[role=tab]")) == ["Acme (2)", "Brill (0)", "Cole (1)"]
   expect tab.texts(css("article h2")) == ["1. Sail", "2. Keel"]
 
-  tab.click("Brill (1)")
+  tab.click("Brill (0)")
+  tab.click("Include Sail")
   expect tab.texts(css("h1")) == ["Patent families for Brill"]
   expect tab.texts(css(".node .serial")) == ["US 1", "EP 1"]
   expect tab.texts(css(".dues li")).map(line => "{line.cut('(').0.trim()}")
@@ -118,6 +120,7 @@ test "taking back one question's tick leaves the family's other picks" {
   tab.click("List Sail")
   tab.click("List Sail")
   tab.click(css(list_link))
+  tab.click("Include Sail")
   expect tab.texts(css(".findings strong")) == ["Filed in Europe"]
 }
 
@@ -125,12 +128,12 @@ test "adding all takes only the matches, and emptying a sheet takes only its fam
   tab = open_mixed_deadlines("/?ask=&due=next_30")
   tab.click("Add all to the client list")
   tab.click(css(list_link))
-  expect tab.texts(css("[role=tab]")) == ["Acme (2)", "Brill (1)"]
-  tab.click("Brill (1)")
+  expect tab.texts(css("[role=tab]")) == ["Acme (1)", "Brill (0)"]
   tab.click("Empty this sheet")
-  expect tab.texts(css("[role=tab]")) == ["Acme (2)"]
+  expect tab.texts(css("[role=tab]")) == ["Brill (0)"] and tab.texts(css(".held a")) == ["Sail"]
   tab.click("Undo")
-  expect tab.texts(css("[role=tab]")) == ["Acme (2)", "Brill (1)"]
+  expect tab.texts(css("[role=tab]")) == ["Acme (1)", "Brill (0)"]
+  expect tab.texts(css(".held li")) == ["Brill: EP 1"]
 }
 
 test "a pick stays ticked, and can be removed, once an earlier filing is recorded" {
@@ -274,11 +277,108 @@ test "a family stays ticked until it's off every sheet, and a new tick starts it
   list.click("Remove Sail")
   expect list.texts(css("h1")) == ["Patent families for Brill"] and finder.is_checked("List Sail")
   finder.click("Add all to the client list")
-  expect list.texts(css("[role=tab]")) == ["Acme (1)", "Brill (1)", "Cole (1)"]
+  expect list.texts(css("[role=tab]")) == ["Acme (1)", "Brill (0)", "Cole (1)"]
+  expect list.count(css(".held")) == 0
 
-  list.click("Brill (1)")
+  list.click("Brill (0)")
   list.click("Remove Sail")
   expect not finder.is_checked("List Sail") and list.texts(css("nav .badge")) == ["2"]
   finder.click("List Sail")
-  expect list.texts(css("[role=tab]")) == ["Acme (2)", "Brill (1)", "Cole (1)"]
+  expect list.texts(css("[role=tab]")) == ["Acme (1)", "Brill (0)", "Cole (1)"]
+  list.click("Acme (1)")
+  expect list.texts(css(".held a")) == ["Sail"]
+}
+
+const shared_docket = """
+  "US 17/204,118",Sail,Acme,,pending,2020-01-01,,
+  "US 17/300,001",Keel,Acme,,pending,2020-01-01,,
+  JP 2026-100200,Oar,Brill,,pending,2020-01-01,"US 17/204,118",
+  """
+
+fn list_shared_docket() -> BrowserTab {
+  tab = open_tab("/records")
+  open_docket(tab, shared_docket)
+  tab.visit("/?ask=")
+  tab.click("Add all to the client list")
+  tab.click(css(list_link))
+  tab
+}
+
+// The sheet, its text and its CSV each have just these numbers. None of the filings has a deadline,
+// so the text names them all.
+fn expect_numbers(tab: BrowserTab, numbers: List<Text>) {
+  tab.click("Copy as text")
+  tab.click("Download CSV")
+  copied = (tab.copied() else "").lines()
+  download = tab.downloads().last() else panic("one was just made")
+  expect tab.texts(css(".letter .serial")) == numbers
+  expect copied.filter_map(it => it.strip_prefix("   Deadline missing for ").map(n => "{n}"))
+    == numbers
+  expect csv.rows(download.text(), ',')[1..].map(cells => cells[1]) == numbers
+}
+
+test "a shared family is held back from each sheet until it's included on that one" {
+  set_time_limit(120s)
+  tab = list_shared_docket()
+  expect_numbers(tab, ["US 17/300,001"])
+  expect tab.texts(css(".held :is(a, li)")) == ["Sail", "Brill: JP 2026-100200"]
+  tab.set_printing(true)
+  printed = tab.screen()
+  tab.set_printing(false)
+  for said in [printed, tab.copied() else "", tab.downloads()[0].text()] {
+    expect said.contains("Keel") and not said.contains("Sail") and not said.contains("Brill")
+  }
+
+  tab.click("Include Sail")
+  tab.reload()
+  expect_numbers(tab, ["US 17/204,118", "JP 2026-100200", "US 17/300,001"])
+  expect tab.count(css(".held")) == 0
+
+  tab.click("Brill (0)")
+  expect_numbers(tab, [])
+  expect tab.texts(css(".held :is(a, li)")) == ["Sail", "Acme: US 17/204,118"]
+  tab.click("Remove Sail")
+  expect tab.texts(css("[role=tab]")) == ["Acme (2)"]
+  tab.click("Finder")
+  expect tab.is_checked("List Sail")
+}
+
+test "an inclusion lapses if the family gains a client, but not for a blank or a new spelling" {
+  set_time_limit(120s)
+  (client, held) = each(("Cole", true), ("", false), ("NO CLIENT", false), ("BRILL.", false))
+  tab = list_shared_docket()
+  tab.click("Include Sail")
+  tab.visit("/records")
+  open_docket(
+    tab,
+    "CN 7,Sail,{client},,pending,2021-01-01,US17204118,\n{shared_docket.replace("Acme", "ACME")}",
+  )
+  tab.visit("/list")
+  expect tab.texts(css("article h2")) == if held { ["1. Keel"] } else { ["1. Sail", "2. Keel"] }
+  expect tab.texts(css(".held li"))
+    == if held { ["Brill: JP 2026-100200", "Cole: CN 7"] } else { [] }
+}
+
+test "a family that was listed before any was held back is held back too" {
+  tab = open_tab("/records")
+  open_docket(tab, shared_docket)
+  tab.store(
+    :local,
+    "client-list",
+    `{"picks":[{"filing":"US17204118","conditions":"","timing":"whenever"}]}`,
+  )
+  tab.visit("/list")
+  expect tab.texts(css("[role=tab]")) == ["Acme (0)", "Brill (0)"]
+  expect tab.texts(css(".held a")) == ["Sail"]
+}
+
+test "a blank client holds nothing back from a client, and its own sheet shows no client's filing" {
+  tab = open_tab("/records")
+  open_docket(tab, shared_docket.replace("Brill", ""))
+  tab.visit("/?ask=")
+  tab.click("List Sail")
+  tab.click(css(list_link))
+  expect tab.texts(css(".letter .serial")) == ["US 17/204,118", "JP 2026-100200"]
+  tab.click("No client (0)")
+  expect tab.texts(css(".held li")) == ["Acme: US 17/204,118"]
 }
