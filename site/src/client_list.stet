@@ -46,6 +46,13 @@ pub fn include(client: Text, family: Family) {
   @saved.change(it => listing.include(edit it.picks, client, family))
 }
 
+pub fn drop_lapsed() {
+  // A save would replace the list before the clerk has heard that it can't be read.
+  if @is_unreadable { return }
+  families = portfolio.families
+  @saved.change(it => listing.drop_lapsed(edit it.picks, families))
+}
+
 pub action remove(client: Text, families: List<Family>) {
   overlap if running
 
@@ -53,5 +60,6 @@ pub action remove(client: Text, families: List<Family>) {
   notice = "Removed {families.size.with_noun("family", "families")} from that sheet."
   if await toasts.show_with_button(notice, "Undo") {
     @saved.change(it => listing.put_back(edit it.picks, client, taken))
+    drop_lapsed()
   }
 }

@@ -63,3 +63,12 @@ pub fn put_back(edit picks: List<Pick>, client: Str, taken: [Pick]) {
     }
   }
 }
+
+// Forgets each inclusion whose family has gained a client, so that it can't come back later.
+pub fn drop_lapsed(edit picks: List<Pick>, families: [Family]) {
+  for edit pick in picks {
+    if pick.choices.is_empty() { continue }
+    family = families.first_where(it => it.has(pick.filing)) else continue
+    pick.choices.retain((_, choice) => choice is not :included(_) or choice.includes(family))
+  }
+}

@@ -382,3 +382,48 @@ test "a blank client holds nothing back from a client, and its own sheet shows n
   tab.click("No client (0)")
   expect tab.texts(css(".held li")) == ["Acme: US 17/204,118"]
 }
+
+test "a double click on Include doesn't include the family that moves up under the pointer" {
+  tab = open_tab("/records")
+  open_docket(tab, "{shared_docket}\nJP 2,Boom,Brill,,pending,2021-01-01,US17300001,")
+  tab.visit("/?ask=")
+  tab.click("Add all to the client list")
+  tab.click(css(list_link))
+  tab.resize(1200, 800)
+  tab.double_click("Include Sail")
+  expect tab.texts(css("article h2")) == ["1. Sail"] and tab.texts(css(".held a")) == ["Keel"]
+}
+
+test "an inclusion that has lapsed doesn't come back when the new client goes" {
+  set_time_limit(120s)
+  tab = list_shared_docket()
+  tab.click("Include Sail")
+  tab.visit("/records")
+  open_docket(tab, "{shared_docket}\nCN 7,Sail,Cole,,pending,2021-01-01,US17204118,")
+  open_docket(tab, shared_docket)
+  tab.visit("/list")
+  expect tab.texts(css("article h2")) == ["1. Keel"] and tab.texts(css(".held a")) == ["Sail"]
+}
+
+test "opening a docket doesn't hide that the saved list can't be read" {
+  tab = open_tab("/records")
+  tab.store(:local, "client-list", "garbage")
+  tab.reload()
+  open_docket(tab, shared_docket)
+  tab.visit("/list")
+  expect tab.texts(css("h1")) == ["Your saved client list couldn't be read"]
+}
+
+test "two tabs that work on two sheets at once each undo only their own removal" {
+  set_time_limit(120s)
+  (acme, brill) = (list_shared_docket(), open_tab("/list?client=Brill"))
+  acme.click("Include Sail")
+  acme.click("Empty this sheet")
+  brill.click("Include Sail")
+  brill.click("Remove Sail")
+  expect acme.is_visible("Nothing is on the list yet")
+  acme.click("Undo")
+  expect brill.texts(css("[role=tab]")) == ["Acme (2)"]
+  brill.click("Undo")
+  expect acme.texts(css("[role=tab]")) == ["Acme (2)", "Brill (1)"]
+}

@@ -2,6 +2,7 @@
 import browser
 import icons { Icon }
 import uploads
+import ../client_list
 import ../portfolio
 import ../rules/deadlines { lacks_deadline }
 import ../rules/docket
@@ -21,7 +22,12 @@ view RecordsScreen() at "/records" in Frame {
       return
     }
 
-    portfolio.open(name, text) catch refusal { @problem = "{name} wasn't opened. {refusal.why}" }
+    portfolio.open(name, text) catch refusal {
+      @problem = "{name} wasn't opened. {refusal.why}"
+      return
+    }
+
+    client_list.drop_lapsed()
   }
 
   fn close_docket() {
