@@ -1,0 +1,191 @@
+import ./address { read_search }
+import ./family { families_of }
+import ./filing { Filing }
+import ./helpers { day, row }
+import ./picks { entries_for }
+import ./sheets { addressees, sheet_for }
+
+table Owner | written: Str {
+  acme      | "Acme"
+  brill     | "Brill"
+  cole      | "Cole"
+  nobody    | "No client"
+}
+
+type Invention = sail | keel
+
+// Each invention has three filings, which these own.
+type Owners = (Owner, Owner, Owner)
+
+type Step =
+  | tick(Invention)
+  | untick(Invention)
+  | include(Owner, Invention)
+  | remove(Owner, Invention)
+  | empty(Owner)
+  | undo(u8)
+  | reopen(Invention, Owners)
+
+// The model is written from the ticket's words, for one invention and one question.
+type Standing = off | undecided | let_in(knowing: List<Owner>)
+
+data Model {
+  owners: List<Owner>,
+  is_listed: Bool = false,
+  sheets: List<Standing> = List.filled(4, Standing.off),
+}
+
+fn Model.is_on(self, owner: Owner) -> Bool { @owners.has(owner) and @sheets[Int(owner)] != :off }
+
+fn Model.is_ticked(self) -> Bool { Owner.all.any(owner => @is_on(owner)) }
+
+fn Model.is_held(self, owner: Owner) -> Bool {
+  @is_on(owner)
+    and @sheets[Int(owner)] == :undecided
+    and @owners.any(it => it != owner and it != :nobody)
+}
+
+fn Model.lapse(edit self) {
+  for edit standing in @sheets {
+    if standing is :let_in(knowing) and @owners.any(it => it != :nobody and not knowing.has(it)) {
+      standing = :undecided
+    }
+  }
+}
+
+fn Model.clear(edit self) {
+  (@is_listed, @sheets) = (false, List.filled(4, Standing.off))
+}
+
+fn docket(models: [Model]) -> List<Family> {
+  var rows = List<Filing>()
+  for at, model in models {
+    for place, owner in model.owners {
+      rows.push(row("US {at}{place}", earlier: ["US {at}0"], client: owner.written))
+    }
+  }
+
+  families_of(rows)
+}
+
+// `before` has each removed invention's place in the docket, and its model just before.
+data Removal { owner: Owner, taken: List<Pick>, before: List<(Int, Model)> }
+
+test "the sheets and the ticks follow a plain model through any steps" (
+  first: Owners,
+  steps: List<Step>,
+) {
+  var models: List<Model> = [
+    Model { owners: [first.0, first.1, first.2] },
+    Model { owners: [:acme, :acme, :brill] },
+  ]
+  var picks = List<Pick>(), removals = List<Removal>()
+  for step in [Step.tick(:sail), :tick(:keel)] + steps {
+    families = docket(models)
+    match step {
+      :tick(it) => {
+        tick(edit picks, families[Int(it)], Search {})
+        edit model = models[Int(it)]
+        if not model.is_ticked() {
+          (model.is_listed, model.sheets) = (true, List.filled(4, Standing.undecided))
+        }
+      }
+      :untick(it) => {
+        untick(edit picks, families[Int(it)], Search {})
+        if models[Int(it)].is_ticked() { models[Int(it)].clear() }
+      }
+      :include(owner, it) => if models[Int(it)].is_held(owner) {
+        include(edit picks, owner.written, families[Int(it)])
+        models[Int(it)].sheets[Int(owner)] = :let_in(models[Int(it)].owners)
+      }
+      :remove(owner, _) | :empty(owner) => {
+        chosen: List<Int> = if step is :remove(_, it) { [Int(it)] } else { [0, 1] }
+        going = chosen.filter(at => models[at].is_on(owner))
+        taken = remove(edit picks, owner.written, going.map(at => families[at]))
+        removals.push(Removal { owner, taken, before: going.map(at => (at, models[at])) })
+        for at in going {
+          models[at].sheets[Int(owner)] = :off
+          if not models[at].is_ticked() { models[at].clear() }
+        }
+      }
+      :undo(which) => if not removals.is_empty() {
+        removal = removals.remove(Int(which) % removals.size)
+        put_back(edit picks, removal.owner.written, removal.taken)
+        for (at, before) in removal.before {
+          edit model = models[at]
+          if not model.is_listed {
+            model.is_listed = true
+            model.sheets = Owner.all.map(it => if before.owners.has(it) {
+              Standing.off
+            } else {
+              before.sheets[Int(it)]
+            })
+          }
+
+          sheet = Int(removal.owner)
+          if model.sheets[sheet] == :off { model.sheets[sheet] = before.sheets[sheet] }
+        }
+      }
+      :reopen(it, owners) => models[Int(it)].owners = [owners.0, owners.1, owners.2]
+    }
+
+    if step is :undo(_) | :reopen(_, _) {
+      drop_lapsed(edit picks, docket(models))
+      for edit model in models { model.lapse() }
+    }
+
+    expect_agreement(picks, models)
+  }
+}
+
+fn expect_agreement(picks: [Pick], models: [Model]) {
+  families = docket(models)
+  entries = entries_for(picks, families, day("2027-01-08"))
+  places: List<Int> = [0, 1]
+  expect families.map(family => picks.any(it => it.is_for(family, Search {})))
+    == models.map(it => it.is_ticked())
+  expect addressees(entries)
+    == Owner.all.filter(owner => models.any(it => it.is_on(owner))).map(it => "{it.written}")
+  for owner in Owner.all {
+    sheet = sheet_for(owner.written, entries)
+    on_sheet = places.filter(at => models[at].is_on(owner))
+    expect sheet.held.map(it => it.family)
+      == on_sheet.filter(at => models[at].is_held(owner)).map(at => families[at])
+    expect sheet.shown.map(it => it.family)
+      == on_sheet.filter(at => not models[at].is_held(owner)).map(at => families[at])
+  }
+}
+
+// Says "shown", "held" or nothing for Acme's sheet, and then for Brill's.
+fn standings(picks: [Pick], family: Family) -> Text {
+  entries = entries_for(picks, [family], day("2027-01-08"))
+  sheets = [sheet_for("Acme", entries), sheet_for("Brill", entries)]
+  sheets.map(it => "shown".repeat(it.shown.size) + "held".repeat(it.held.size)).join(",")
+}
+
+test "a choice is for the family, whatever its questions, and only a new tick starts it over" {
+  family = docket([Model { owners: [:acme, :brill] }])[0]
+  other = read_search("some.US", :whenever, "") else panic("that's a search")
+  var picks = List<Pick>()
+  tick(edit picks, family, Search {})
+  tick(edit picks, family, other)
+  include(edit picks, "Acme", family)
+  _ = remove(edit picks, "Brill", [family])
+  untick(edit picks, family, Search {})
+  tick(edit picks, family, other)
+  expect standings(picks, family) == "shown,"
+  tick(edit picks, family, Search {})
+  expect standings(picks, family) == "held,held" and picks.size == 2
+}
+
+test "an inclusion and a removal hold once an earlier filing is recorded" {
+  later = [row("EP 1", earlier: ["US 1"]), row("JP 1", earlier: ["US 1"], client: "Brill")]
+  var picks = List<Pick>()
+  family = families_of(later)[0]
+  tick(edit picks, family, Search {})
+  include(edit picks, "Acme", family)
+  _ = remove(edit picks, "Brill", [family])
+  grown = families_of(later + [row("US 1", filed: "2020-01-01", client: "Brill")])
+  drop_lapsed(edit picks, grown)
+  expect standings(picks, grown[0]) == "shown,"
+}
