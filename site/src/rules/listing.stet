@@ -6,6 +6,9 @@ import ./search { Search }
 
 // A new tick starts the family over, on every sheet.
 pub fn tick(edit picks: List<Pick>, family: Family, search: Search) {
+  // Ticking never includes a family on a sheet.
+  claim every pick in picks { (old picks).has(pick) or pick.choices.is_empty() }
+
   standing = picks.filter(pick => pick.lists(family))
   if standing.any(pick => pick.is_for(family, search)) { return }
 
@@ -20,6 +23,14 @@ pub fn untick(edit picks: List<Pick>, family: Family, search: Search) {
 
 // Lets a family on this client's sheet, though it has other clients' filings.
 pub fn include(edit picks: List<Pick>, client: Str, family: Family) {
+  // Nothing changes for another family, or on another client's sheet.
+  claim picks.size == (old picks).size and every at in 0..picks.size {
+    (family.has((old picks)[at].filing) or picks[at] == (old picks)[at]) and every other: Text {
+      client_key(other) == client_key(client)
+        or picks[at].choice(other) == (old picks)[at].choice(other)
+    }
+  }
+
   clients = family.clients().map(name => client_key(name))
   for edit pick in picks {
     if family.has(pick.filing) and pick.is_on(client) {

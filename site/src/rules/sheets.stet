@@ -34,11 +34,13 @@ pub fn sheet_for(client: Text, entries: [Entry]) -> Sheet {
     }
   }
 
-  own = entries.filter(entry => entry.family.clients().has(client) and is_kept(entry, client))
-  Sheet {
-    shown: own.filter(it => not is_held(it, client)),
-    held: own.filter(it => is_held(it, client)),
+  var shown = List<Entry>(), held = List<Entry>()
+  for entry in entries {
+    if not is_for(entry, client) { continue }
+    if is_held(entry, client) { held.push(entry) } else { shown.push(entry) }
   }
+
+  Sheet { shown, held }
 }
 
 // The filings that a family would give away on this client's sheet.
@@ -46,7 +48,15 @@ pub fn others_filings(family: Family, client: Str) -> List<Filing> {
   family.filings.filter(filing => filing.client != client and filing.client != no_client)
 }
 
+fn is_for(entry: Entry, client: Str) -> Bool {
+  claim result == is_meant_for(client, entry)
+
+  entry.family.filings.any(filing => filing.client == client) and is_kept(entry, client)
+}
+
 fn is_held(entry: Entry, client: Str) -> Bool {
+  claim result == must_hold(client, entry)
+
   not others_filings(entry.family, client).is_empty()
     and not entry.picks.any(pick => pick.choice(client).includes(entry.family))
 }
