@@ -9,11 +9,14 @@ pub fn tick(edit picks: List<Pick>, family: Family, search: Search) {
   // Ticking never includes a family on a sheet.
   claim every pick in picks { (old picks).has(pick) or pick.choices.is_empty() }
 
-  standing = picks.filter(pick => pick.lists(family))
-  if standing.any(pick => pick.is_for(family, search)) { return }
+  own = picks.filter(pick => family.has(pick.filing))
+  if own.any(pick => pick.is_for(family, search)) { return }
 
-  picks.retain(pick => not family.has(pick.filing))
-  for pick in standing { picks.push(Pick { ..pick, choices: Map() }) }
+  if not own.is_empty() { picks.retain(pick => not family.has(pick.filing)) }
+  for pick in own {
+    if pick.lists(family) { picks.push(Pick { ..pick, choices: Map() }) }
+  }
+
   picks.push(Pick(family, search))
 }
 
