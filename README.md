@@ -52,10 +52,11 @@ A listed family whose filings name several clients is **held back** from each on
 
 ## The rules, and what's proved
 
-These are proved for any rows, in site/src/rules. The proofs begin once the CSV has been read into rows, and end at the values that the screens are given. Each is about calls that return: none shows that the code always finishes, or never panics. Indexes, sums and a few "can't happen" cases are checked at run time.
+These are proved for any rows, in site/src/rules. All but the first begin once the CSV has been read into rows. They end at the values that the screens are given. Each is about calls that return: none shows that the code always finishes, or never panics. Indexes, sums and a few "can't happen" cases are checked at run time.
 
 | Rule | Where |
 |-|-|
+| No docket is read in which two rows of one filing have different Filed dates. The message, and that other dockets are read, are only tested. | docket, lookalikes |
 | Two filings are in one family exactly when a chain of the rows' links joins them, in either direction. | family, kinship, chains |
 | Each filing is in exactly one family, once, however many rows repeat it. | family |
 | Merging a filing's rows loses no link or deadline, and makes none up. Its status and date are its last row's, and its title, client and kind each come from the last row that has one. | merging |
@@ -69,18 +70,21 @@ These are proved for any rows, in site/src/rules. The proofs begin once the CSV 
 | Only a recorded date can meet a deadline window. | deadlines |
 | A family's deadline is its earliest recorded date that the filter asks for, or else its earliest of all. It has none only if no date is recorded. | deadlines |
 | A filing is flagged exactly when a deadline of its is missing. | deadlines |
-| The client list has each picked family once, and no other. | picks |
+| The client list has each picked family once, unless it's been removed from all its clients' sheets, and has no other. | picks |
 | A listed family comes with every overdue deadline, all those on its next date, and every filing whose deadline is missing. It has no date that isn't recorded. | picks |
-| Each client with a filing in a listed family gets a sheet, which has exactly the listed families in which that client has one. | picks |
+| A client gets a sheet exactly when it has a filing in a listed family that wasn't removed from that sheet. Each such family is shown whole or held back, and no other is either. | sheets |
+| A family is held back exactly when it names another client, and has no inclusion saved for that sheet that covers every client it names. So no sheet shows another client's filing without one. | sheets |
+| Including a family changes nothing for another family or another sheet, and ticking includes nothing. | listing |
 | The copied text has a line for each deadline on the sheet, dated or missing. What those lines say, and their order, is only tested. | report |
+| A finding's sentence has all its cautions. Finding them, and that the text and the CSV have the sentence, are only tested. | report |
 
 The rest is only tested:
 
-- **Before the proofs:** reading the CSV, a number's country, telling that two spellings are one number or one client, and today's date. Generated dockets are read back.
-- **Between them:** the title and kind of a filing whose rows have none, the search in the address, and saving, unticking and removing picks. A pick's question is saved as text, so it's only tested that a sheet has that question's findings, highlights and later deadlines.
-- **After them:** the wording, evidence and cautions, applications that have no row, the tree's layout, the downloaded CSV, and all that the screens draw, including that they pass the right family, search and client to the rules.
+- **Before the proofs:** reading the CSV and its other refusals, a number's country, telling that two spellings are one number or one client, and today's date. Generated dockets are read back.
+- **Between them:** the title and kind of a filing whose rows have none, the search in the address, and saving, unticking and removing picks, Undo, starting over, and that a lapsed inclusion stays lapsed. Choices are saved under a key made from the client's name, and it's only tested that different clients have different keys. A pick's question is saved as text, so it's only tested that a sheet has that question's findings, highlights and later deadlines.
+- **After them:** the wording, evidence and which cautions are given, applications that have no row, the tree's layout, the downloaded CSV, and all that the screens draw, including that they pass the right family, search and client to the rules, and that a held-back family stays out of what's drawn on the sheet, exported or printed.
 
-The tests also compare searches with a slow model, read the screens back, and open a docket of 5,000 filings.
+The tests also compare searches and the client list with slow models, read the screens back, and open a docket of 5,000 filings.
 
 ## The code
 
