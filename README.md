@@ -74,7 +74,7 @@ These are proved for any rows, in site/src/rules. All but the first begin once t
 | A listed family comes with every overdue deadline, all those on its next date, and every filing whose deadline is missing. It has no date that isn't recorded. | picks |
 | A client gets a sheet exactly when it has a filing in a listed family that wasn't removed from that sheet. Each such family is shown whole or held back, and no other is either. | sheets |
 | A family is held back exactly when it names another client, and has no inclusion saved for that sheet that covers every client it names. So no sheet shows another client's filing without one. | sheets |
-| Including a family changes nothing for another family or another sheet, and ticking includes nothing. | listing |
+| Including a family changes no choice for another family or another sheet, and ticking includes nothing. | listing |
 | The copied text has a line for each deadline on the sheet, dated or missing. What those lines say, and their order, is only tested. | report |
 | A finding's sentence has all its cautions. Finding them, and that the text and the CSV have the sentence, are only tested. | report |
 
