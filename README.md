@@ -11,12 +11,45 @@ Serve site/dist at the top of a site that answers unknown paths with index.html.
 
 ## Using it
 
-- **Finder.** Tick countries and statuses, and mark each condition Some, All or None. Any country can be added to a condition by its code, though nothing was filed there. Narrow by client or by deadline. Each result has a mark for every filing, and a dashed box for each gap that you asked for. Families that fail just one condition are listed apart. The search is in the address, so you can bookmark it, and a link whose conditions or deadline choice are damaged is refused.
-- **A family.** Click a title for its tree, with the filings that met the search in yellow. A gap gets a caution if a pending PCT application or a live European one may fill it. Cautions are here and on the sheet, and the finder draws a plain gap.
+- **Finder.** Tick countries and statuses, and mark each condition Some, All or None. Any country can be added to a condition by its code, though nothing was filed there. Narrow by client, by deadline or by the outlook of a gap. Each result has a mark for every filing, and a box for each gap that you asked for. Families that fail just one condition are listed apart. The search is in the address, so you can bookmark it, and a link whose conditions, deadline choice or Gaps choice are damaged is refused.
+- **A family.** Click a title for its tree, with the filings that met the search in yellow. Each gap has its outlook and every reason for it. A None gets a caution if a pending PCT application or a live European one may fill it. Reasons and cautions are here and on the sheet.
 - **Client list.** Tick results, and they're written up on a sheet for each client, to copy, download or print. A tick belongs to the question that you asked, so one family can be listed with several answers. If the saved list can't be read, its screen says so, and the next tick starts a new one.
 - **Records.** Look up any filing, or open a CSV docket of your own. That and the client list stay in the browser. Opening another docket, or going back to the sample, discards the page's copy of yours, with no Undo.
 
-**The treaty lists haven't been checked against the official ones.** The cautions rely on two in site/src/rules/countries.stet. The list of states outside the PCT has only the larger ones, and other regional patents, such as the Eurasian, give no caution.
+**The treaty lists haven't been checked against the official ones.** The outlooks and cautions rely on two in site/src/rules/countries.stet. The list of states outside the PCT has only the larger ones, and other regional patents, such as the Eurasian, give no caution and cover no gap.
+
+## Gaps that can still be filled
+
+A **gap** is a country that a None names, and in which the family has no filing. These always hold:
+
+- A gap is Open only by the recorded date, not yet past, of a route into that country. No date is ever worked out.
+- A gap with a route, dated or not, is never "No route on record".
+- With Gaps at Any, outlooks have no say in which families are found.
+
+There are two kinds of **route**. A route's date is the earliest of those recorded, even if it's past, and it may have none.
+
+| Route | Reaches | Dated by deadlines whose action contains |
+|-|-|-|
+| A pending PCT application | where the PCT does | "national phase" or "national stage" |
+| A priority right. A filing of any status has one if it has such a deadline, or if it links to nothing and was filed at most 366 days ago | everywhere | "priority year" |
+
+**Only these words are understood,** in capitals or not. "30-month deadline" or "Paris Convention date" dates no route.
+
+A gap's **outlook** is the first of these that applies:
+
+1. **May be covered:** a live European filing reaches the country, or the family links to an application there that has no row.
+2. **Open:** a route's date is today or later. The earliest such date is the gap's.
+3. **Check:** a route's date is missing or past, or the family links to a PCT or European application that has no row and would reach the country.
+4. **No route on record.**
+
+The **Gaps** choice asks for an outlook, or for an Open gap that's closing in 30, 60, 90 or 180 days, both ends included.
+
+- A match or a near miss needs one gap that meets it. The routes of each such gap are highlighted, and so are the live European filings that reach it. Any highlights nothing.
+- Under Open or Closing, a family that has no such gap but has a Check one is in doubt. "Can't be ruled out" has the families that are in doubt on Gaps, deadlines or both, and meet the rest of the search. It says which.
+- It's ignored while no None names a country. It then stays in the form and the address, but is no part of the heading or a tick's question. Old links and ticks mean Any.
+- The finder counts all the gaps of the matches, including those that don't meet the choice.
+
+A sheet opens with a table of its families' gaps, each once. Open ones come first, soonest first, then Check, May be covered and No route on record. Ties keep the sheet's order, and then the finder's order of countries. The table is printed and copied too, and the CSV's last column has each family's gaps.
 
 ## Shared families
 
@@ -45,6 +78,7 @@ A listed family whose filings name several clients is **held back** from each on
 - A deadline is **missing** if a granted or pending filing has none, or if an action has no date.
 - A past deadline stays overdue until the docket drops it, whatever the filing's status, and counts as having one.
 - The deadline filter can be met by any member of the family. A window has both today and its last day in it, and overdue deadlines are a choice of their own.
+- A filing that links only to itself links to nothing, and one whose Filed date is still to come was filed at most 366 days ago. So each may have a priority right.
 - The sample counts from January 8, 2027, the date of its records. Your own docket counts from today. The sample's sheets and copied text say that the filings are made up.
 - Names that differ only in capitals, spacing, full stops or commas are one client, in a docket or a link, and are spelled as in the first row. Any other difference makes two, even a missing space, as in “Co.,Ltd” and “Co., Ltd”.
 - One bad row refuses a whole docket. That includes two links or deadlines with a comma in place of a semicolon, wherever the page can tell. It also includes a link that has no row but nearly names another number, as when a note follows it or its check digit is left off.
