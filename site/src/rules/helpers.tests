@@ -29,3 +29,10 @@ pub fn row(
     deadlines,
   }
 }
+
+// The day from which the tests of gaps count, which is the sample's.
+pub const today = Date { year: 2027, month: 1, day: 8 }
+
+pub fn in_days(days: Int) -> Date { today.plus_days(days) else panic("that's a near date") }
+
+pub fn due_in(action: Str, days: Int) -> Deadline { Deadline { action, due: in_days(days) } }
