@@ -5,6 +5,7 @@ import ./countries
 import ./deadlines { Timing, lacks_deadline }
 import ./family { Family }
 import ./filing { Country, Filing }
+import ./gaps { Gap, gap_in }
 
 // An empty `client` stands for every client.
 pub data Search { conditions: List<Condition> = [], timing: Timing = :whenever, client: Text = "" }
@@ -160,6 +161,15 @@ pub fn Search.finds_gap(self, family: Family, country: Str) -> Bool {
   }
 
   @conditions.any(it => it.quantifier == :none_of and it.unfiled(family.filings).has(country))
+}
+
+// The countries that a None names, each once, in the finder's order.
+pub fn Search.gap_countries(self) -> List<Country> {
+  countries.in_order(@conditions.filter(it => it.quantifier == :none_of).flat_map(it => it.countries))
+}
+
+pub fn Search.gaps_of(self, family: Family, today: Date) -> List<Gap> {
+  @gap_countries().filter(it => @finds_gap(family, it)).map(it => gap_in(family, it, today))
 }
 
 // The given countries and those that the search names, which a link may have brought.

@@ -16,6 +16,7 @@
 .title:hover { text-decoration: underline; }
 small { color: var(--muted-foreground); }
 .place { display: flex; flex-wrap: wrap; justify-content: center; gap: 1px; }
+.until { flex-basis: 100%; min-width: 3rem; color: var(--success); font-size: 0.75rem; font-weight: 600; line-height: 1.15; white-space: normal; }
 .unmet { color: var(--destructive); }
 
 /* On a phone each row folds into three lines, so that its gaps and its deadline stay in view. */
@@ -24,6 +25,8 @@ small { color: var(--muted-foreground); }
   .coverage :global(tr) { display: flex; flex-wrap: wrap; border-bottom: 1px solid var(--border); }
   .coverage :global(tr > :is(th, td):nth-child(n)) { position: static; flex: 1; width: auto; min-width: 1.6rem; height: auto; border: none; box-shadow: none; }
   .coverage :global(tr > td:is(:first-child, :last-child)) { flex-basis: 100%; max-width: none; }
+  .coverage :global(tr > td:nth-child(n)):has(.place) { padding-block: 0.35rem; }
+  .coverage :global(tr > td:nth-child(n)):has(.until) { min-width: 3.2rem; }
   .coverage :global(th:not(:first-child, :last-child)) { display: none; }
   .place::before { content: attr(data-country); flex-basis: 100%; color: var(--muted-foreground); font-size: 0.7rem; }
 }

@@ -1,5 +1,6 @@
 // A table of families, with a column for each country and a mark for each filing.
 import fields
+import locale
 import markup
 import router
 import time { Date }
@@ -9,9 +10,10 @@ import ../portfolio
 import ../rules/countries
 import ../rules/deadlines { Timing, lacks_deadline }
 import ../rules/family { Family }
+import ../rules/gaps { gap_in }
 import ../rules/search { Search }
 import ../rules/wording
-import ./marks { DueDate, Flag, Gap, Mark }
+import ./marks { DueDate, Flag, GapMark, Mark }
 
 // What the table sorts by. `position` is the family's place in the list that it was given.
 pub data Line { position: Int, id: Text, title: Text, due: Date? }
@@ -77,8 +79,10 @@ view Place(family: Family, country: Str, search: Search) {
       <Mark status={filing.status} is_lit={is_lit} role="img" aria-label={words} data-tip={words}/>
     }
     if search.finds_gap(family, country) {
-      words = "Nothing filed in {countries.name(country)}"
-      <Gap role="img" aria-label={words} data-tip={words}/>
+      gap = gap_in(family, country, portfolio.today)
+      words = "Nothing filed in {countries.name(country)}: {gap.outlook.label}"
+      <GapMark outlook={gap.outlook} role="img" aria-label={words} data-tip={words}/>
+      if gap.closing is some(closing) { <small class="until">"{locale.date(closing.date)}"</small> }
     }
   </div>
 }

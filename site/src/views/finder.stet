@@ -4,12 +4,13 @@ import ../portfolio
 import ../rules/address { opening_question, read_link, write_conditions }
 import ../rules/clients { spelling_among }
 import ../rules/deadlines { Timing }
+import ../rules/gaps { Outlook }
 import ../rules/search { Search }
 import ../rules/wording
 import ./coverage { Coverage }
 import ./examples { Examples }
 import ./frame { DeadEnd, Frame }
-import ./marks { Legend }
+import ./marks { Legend, OutlookLabel }
 import ./search_form { SearchForm }
 import ../rules/family { Family }
 
@@ -61,6 +62,7 @@ view Results(search: Search) {
         </p>
         if not @answer.matches.is_empty() { <AddAll families={@answer.matches} search={search}/> }
       </header>
+      <GapCounts families={@answer.matches} search={search}/>
       if @answer.matches.is_empty() {
         <p class="empty sheet">"No family meets all of that. Try taking a condition away."</p>
       } else {
@@ -93,6 +95,19 @@ view Results(search: Search) {
       </section>
     }
   </div>
+}
+
+view GapCounts(families: List<Family>, search: Search) {
+  live outlooks =
+    families.flat_map(family => search.gaps_of(family, portfolio.today).map(gap => gap.outlook))
+
+  if @outlooks.is_empty() { return }
+  <ul id="outlooks" aria-label="Gaps by outlook">
+    for outlook in Outlook.all {
+      count = @outlooks.count(it => it == outlook)
+      <li><OutlookLabel outlook={outlook}/>" "<strong>{count.with_commas()}</strong></li>
+    }
+  </ul>
 }
 
 view AddAll(families: List<Family>, search: Search) {

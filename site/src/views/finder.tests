@@ -1,5 +1,5 @@
 // The answers here were worked out from the records, without the page's code.
-import test_tabs { css, open_tab, wait }
+import test_tabs { BrowserTab, css, open_tab, wait }
 import ./helpers { open_docket, open_mixed_deadlines }
 
 with test_tabs
@@ -32,7 +32,8 @@ test "a row has a mark for each filing, under its country, and lights those that
   // China has two rows for one filing, and the later says that it's granted.
   expect tab.attribute(css("{turbine} [data-country=CN] .mark"), "data-tip")
     == "CN 202280096828, granted"
-  expect tab.attribute(css("{turbine} .gap"), "data-tip") == "Nothing filed in Japan"
+  expect tab.attribute(css("{turbine} .gap"), "data-tip")
+    == "Nothing filed in Japan: No route on record"
   expect tab.texts(css("{turbine} .badge")) == ["Missing for 1 filing"]
 }
 
@@ -142,4 +143,41 @@ test "a client's search finds its filings, though some have full stops or commas
   expect tab.texts(css(".pair label:first-of-type option"))
     == ["All clients", "Acme Inc", "Acme Ltd"]
   expect tab.value("Client") == "Acme Ltd"
+}
+
+const boat = "Kelp-seeding drone boat"
+const coating = "Ice-shedding deck coating"
+const probe = "Pocket ultrasound probe"
+const platform = "Self-leveling platform for hillsides"
+
+fn titles_with(tab: BrowserTab, outlook: Str) -> List<Text> {
+  tab.texts(css("#matches tr:has(.gap.is-{outlook}) .title"))
+}
+
+test "the sample's gaps are drawn and counted by outlook, and an open one shows its date" {
+  (country, found, open, covered, no_route) =
+    each(("JP", 21, 3, 0, 17), ("DE", 28, 3, 18, 6), ("TW", 32, 1, 0, 30))
+  tab = open_tab("/?ask=none.{country}")
+  expect tab.texts(css("#count strong")) == ["{found} of 32 families"]
+  expect tab.texts(css("#outlooks li"))
+    == ["Open {open}", "Check 1", "May be covered {covered}", "No route on record {no_route}"]
+
+  if found > 25 { tab.type("Rows per page", "50") }
+  expect titles_with(tab, "open") == if open == 3 { [boat, coating, probe] } else { [coating] }
+  expect tab.texts(css("#matches [data-country={country}] .until"))
+    == if open == 3 { ["Feb 19, 2027", "Mar 16, 2027", "May 4, 2027"] } else { ["Mar 16, 2027"] }
+  expect titles_with(tab, "check") == [platform]
+  expect titles_with(tab, "covered").size == covered
+  expect titles_with(tab, "no_route").size == no_route
+  expect tab.texts(css(".legend .labeled:has(.gap)"))
+    == ["Open", "Check", "May be covered", "No route on record"]
+}
+
+test "a gap is counted once though two conditions name it, and a near miss's isn't counted" {
+  tab = open_mixed_deadlines("/?ask=some.EP_none.DE.JP_none.DE.US.refused")
+  expect tab.count(css("#near-misses .gap")) == 4
+  expect tab.texts(css("#outlooks li"))
+    == ["Open 0", "Check 0", "May be covered 1", "No route on record 1"]
+  tab.visit("/?ask=some.EP")
+  expect tab.count(css("#outlooks")) == 0
 }

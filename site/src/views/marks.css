@@ -12,11 +12,26 @@
 .mark.lit { width: 1.4rem; background: var(--highlighter); }
 
 .gap, .swatch { display: inline-block; flex: none; width: 1.4rem; height: 1.4rem; border-radius: 5px; }
-.gap { border: 1.5px dashed var(--gap-ink); background: color-mix(in srgb, var(--gap-ink) 8%, transparent); }
+.gap {
+  --ink: var(--gap-ink);
+  display: inline-grid;
+  place-content: center;
+  border: 1.5px dashed var(--ink);
+  background: color-mix(in srgb, var(--ink) 8%, transparent);
+  color: var(--ink);
+  font: 700 1em / 1 var(--font-sans);
+}
+.gap.is-open { --ink: var(--success); }
+.gap.is-open::before { content: "→"; }
+.gap.is-check { --ink: var(--warning); }
+.gap.is-check::before { content: "?"; }
+.gap.is-covered { --ink: var(--muted-foreground); }
+.gap.is-covered::before { content: "≈"; }
 .swatch { background: var(--highlighter); }
 
 .labeled { display: inline-flex; align-items: center; gap: 0.35rem; white-space: nowrap; }
 .legend { display: flex; flex-wrap: wrap; gap: 0.1rem 1rem; color: var(--muted-foreground); font-size: 0.8rem; }
+.outlooks { display: flex; flex-basis: 100%; flex-wrap: wrap; gap: inherit; }
 .legend .gap, .legend .swatch { width: 1rem; height: 1rem; border-radius: 4px; }
 
 .due { white-space: nowrap; }

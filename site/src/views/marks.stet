@@ -4,6 +4,7 @@ import locale
 import time { Date }
 import ../portfolio
 import ../rules/filing { Status }
+import ../rules/gaps { Outlook }
 import ../rules/wording
 
 // Each status has a shape of its own, so that none is told by its color alone.
@@ -11,7 +12,12 @@ pub view Mark(status: Status, is_lit: Bool = false, ...span) {
   <span class="mark is-{status.name}" class.lit={is_lit} ...></span>
 }
 
-pub view Gap(...span) {<span class="gap" ...></span>}
+// So has each outlook.
+pub view GapMark(outlook: Outlook, ...span) {<span class="gap is-{outlook.name}" ...></span>}
+
+pub view OutlookLabel(outlook: Outlook) {
+  <span class="labeled"><GapMark outlook={outlook} aria-hidden="true"/>{outlook.label}</span>
+}
 
 pub view StatusLabel(status: Status) {
   <span class="labeled"><Mark status={status}/>{status.label}</span>
@@ -21,7 +27,10 @@ pub view Legend() {
   <div class="legend">
     for status in Status.all { <StatusLabel status={status}/> }
     <span class="labeled"><span class="swatch"></span>"Meets the search"</span>
-    <span class="labeled"><Gap/>"The gap you asked for"</span>
+    <span class="outlooks">
+      <span>"The gaps you asked for:"</span>
+      for outlook in Outlook.all { <OutlookLabel outlook={outlook}/> }
+    </span>
   </div>
 }
 
