@@ -7,6 +7,7 @@ import ./deadlines { Due, Timing, calendar, lacks_deadline, records }
 import ./family { Family }
 import ./filing { Filing, Number }
 import ./findings { Finding, findings_for }
+import ./gaps { Gap }
 import ./search { Search }
 
 // What the clerk has chosen for a family on one client's sheet.
@@ -63,6 +64,7 @@ pub data Entry {
   family: Family,
   picks: List<Pick>,
   findings: List<Finding>,
+  gaps: List<Gap>,
   lit: List<Text>,
   dues: List<Due>,
   undated: List<Number>,
@@ -123,10 +125,13 @@ fn entry_for(family: Family, picks: List<Pick>, today: Date) -> Entry {
     if not findings.has(finding) { findings.push(finding) }
   }
 
+  // Put together, the searches have each gap once.
+  together = Search { conditions: searches.flat_map(search => search.conditions) }
   Entry {
     family,
     picks,
     findings,
+    gaps: together.gaps_of(family, today),
     lit: searches.flat_map(search => search.highlighted_ids(family, today)),
     dues: worth_telling(calendar(family.filings), searches, today),
     undated: family.filings.filter(lacks_deadline).map(filing => filing.number),

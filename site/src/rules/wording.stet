@@ -5,6 +5,7 @@ import ./countries
 import ./deadlines { Timing }
 import ./family { Family }
 import ./filing { Country }
+import ./gaps { Gap, Route }
 import ./search { Search }
 
 pub const made_up = "The filings are made up."
@@ -40,6 +41,30 @@ pub fn timing_phrase(timing: Timing) -> Text {
     :overdue => "A deadline is overdue"
     else => "Due in the {timing.label.lower_ascii()}"
   }
+}
+
+// `date` is a route's, and follows the words.
+pub data Reason { words: Text, date: Date? = none }
+
+pub fn reasons(gap: Gap) -> List<Reason> {
+  place = countries.name(gap.country)
+  european = gap.european.map(it => Reason { words: "{it.written} is live, and reaches {place}" })
+  unrecorded = gap.unrecorded.map(it => {
+    relation = if it.country == gap.country { "is in" } else { "would reach" }
+    Reason { words: "{it.written}, which is linked to but has no row, {relation} {place}" }
+  })
+
+  european + gap.routes.map(route_reason) + unrecorded
+}
+
+fn route_reason(route: Route) -> Reason {
+  name = match route.way {
+    :pct => "National phase of {route.number.written}"
+    :priority => "Priority year of {route.number.written}"
+  }
+
+  if route.date is none { return Reason { words: "{name}: no date recorded" } }
+  Reason { words: "{name}:", date: route.date }
 }
 
 pub fn byline(family: Family) -> Text {

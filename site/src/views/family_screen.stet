@@ -12,7 +12,7 @@ import ../rules/search { Search }
 import ../rules/wording
 import ./family_tree { FamilyTree }
 import ./filing_table { FilingTable }
-import ./findings_list { Findings }
+import ./findings_list { Findings, Outlooks }
 import ./frame { DeadEnd, Frame }
 
 // Any member's id opens the family, so a link still works once an earlier filing is recorded.
@@ -61,6 +61,7 @@ view Details(family: Family, search: Search) {
       </div>
     </header>
     <Findings found={findings_for(family, search, portfolio.today)}/>
+    <Outlooks found={search.gaps_of(family, portfolio.today)}/>
     <section class="stack">
       <FamilyTree family={family} lit={@lit} timing={search.timing}/>
       <p class="muted">

@@ -1,5 +1,5 @@
 import test_tabs { css, open_tab }
-import ./helpers { open_mixed_deadlines }
+import ./helpers { in_days, open_mixed_deadlines, open_rows, two_routes }
 
 with test_tabs
 
@@ -74,4 +74,72 @@ test "a card shows the deadline that was asked for, and flags an undated one bes
   expect tab.texts(css(".deadlines small")) == ["(5 days overdue)", "(in 20 days)", "(in 99 days)"]
   tab.visit("/families/EP1?ask=")
   expect tab.texts(css(".node:has(.late) .serial")) == ["US 1"]
+}
+
+test "a gap's outlook comes with its route's number and date" {
+  tab = open_tab("/?ask=none.JP.TW")
+  tab.click("Kelp-seeding drone boat")
+  expect tab.texts(css(".gaps :is(strong, p)")) == [
+    "Gap in Japan: Open until Feb 19, 2027",
+    "National phase of PCT/US2025/033564: Feb 19, 2027 (in 42 days)",
+    "Gap in TW: No route on record",
+  ]
+  tab.visit("/families/US63905565?ask=none.JP")
+  expect tab.texts(css(".gaps :is(strong, p)"))
+    == ["Gap in Japan: Check", "Priority year of US 63/905,565: no date recorded"]
+}
+
+test "a gap has all its routes, and not just the one that dates it" {
+  tab = open_rows(two_routes(10), "/families/GB1?ask=none.JP")
+  expect tab.texts(css(".gaps small")) == ["(in 10 days)", "(in 500 days)"]
+}
+
+test "a past route is given, though it leaves one gap open by another and one to check" {
+  tab = open_rows(two_routes(-1), "/families/GB1?ask=none.JP.TW")
+  expect tab.texts(css(".gaps li:has(.is-open) small")) == ["(1 day overdue)", "(in 500 days)"]
+  expect tab.texts(css(".gaps li:has(.is-check) :is(strong, small)"))
+    == ["Gap in TW: Check", "(1 day overdue)"]
+}
+
+test "a gap names an application that has no row" {
+  tab = open_rows(
+    """
+      US 1,Sail,Acme,,granted,{in_days(-730)},JP 2019-1,
+      US 2,Keel,Acme,,granted,{in_days(-730)},PCT/US2019/026513,
+      """,
+    "/families/US1?ask=none.CA.JP",
+  )
+  expect tab.texts(css(".gaps :is(strong, p)")) == [
+    "Gap in Canada: No route on record",
+    "Gap in Japan: May be covered",
+    "JP 2019-1, which is linked to but has no row, is in Japan",
+  ]
+  tab.visit("/families/US2?ask=none.CA.JP.TW")
+  expect tab.texts(css(".gaps :is(strong, p)")) == [
+    "Gap in Canada: Check",
+    "PCT/US2019/026513, which is linked to but has no row, would reach Canada",
+    "Gap in Japan: Check",
+    "PCT/US2019/026513, which is linked to but has no row, would reach Japan",
+    "Gap in TW: No route on record",
+  ]
+}
+
+test "a gap that may be covered has its other reasons too, on its page and on the sheet" {
+  tab = open_rows(
+    """
+      PCT 1,Sail,Acme,,pending,{in_days(-730)},EP 70,File demand @ {in_days(10)}
+      EP 1,Sail,Acme,,granted,{in_days(-730)},PCT 1,
+      """,
+    "/families/PCT1?ask=none.DE",
+  )
+  said: List<Text> = [
+    "Gap in Germany: May be covered",
+    "EP 1 is live, and reaches Germany",
+    "National phase of PCT 1: no date recorded",
+    "EP 70, which is linked to but has no row, would reach Germany",
+  ]
+  expect tab.texts(css(".gaps :is(strong, p)")) == said
+  tab.click("Add to the client list")
+  tab.visit("/list")
+  expect tab.texts(css("article .gaps :is(strong, p)")) == said
 }

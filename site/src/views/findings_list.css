@@ -1,4 +1,4 @@
-.findings { display: flex; flex-wrap: wrap; gap: 0.75rem 2.5rem; margin: 0; padding: 0; list-style: none; }
+.findings, .gaps { display: flex; flex-wrap: wrap; gap: 0.75rem 2.5rem; margin: 0; padding: 0; list-style: none; }
 li { display: flex; gap: 0.5rem; margin: 0; color: var(--success); }
 li.unmet { color: var(--destructive); }
 li :global(svg) { flex: none; width: 1.15rem; height: 1.15rem; }

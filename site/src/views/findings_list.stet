@@ -1,6 +1,11 @@
-// How a family answers each part of the search.
+// How a family answers each part of the search, and what may be done about each of its gaps.
 import icons { Icon }
+import locale
+import ../rules/countries
 import ../rules/findings { Finding }
+import ../rules/gaps { Gap }
+import ../rules/wording
+import ./marks { DueDate, GapMark }
 
 pub view Findings(found: [Finding]) {
   if found.is_empty() { return }
@@ -14,6 +19,29 @@ pub view Findings(found: [Finding]) {
           </strong>
           for j, line in finding.evidence key j { <p>{line}</p> }
           for j, line in finding.cautions key j { <p class="caution">{line}</p> }
+        </div>
+      </li>
+    }
+  </ul>
+}
+
+pub view Outlooks(found: [Gap]) {
+  if found.is_empty() { return }
+  <ul class="gaps" aria-label="Gaps">
+    for gap in found key gap.country {
+      <li>
+        <GapMark outlook={gap.outlook} aria-hidden="true"/>
+        <div>
+          <strong>
+            "Gap in {countries.name(gap.country)}: {gap.outlook.label}"
+            if gap.closing is some(closing) { " until {locale.date(closing.date)}" }
+          </strong>
+          for i, reason in wording.reasons(gap) key i {
+            <p>
+              {reason.words}
+              if reason.date is some(date) { " " <DueDate date={date}/> }
+            </p>
+          }
         </div>
       </li>
     }

@@ -9,7 +9,7 @@ pub fn open_docket(tab: BrowserTab, rows: Str) {
   tab.type(css("input[type=file]"), "mine.csv")
 }
 
-fn in_days(days: Int) -> Text { "{time.date(Clock.now() + 24h * days)}" }
+pub fn in_days(days: Int) -> Text { "{time.date(Clock.now() + 24h * days)}" }
 
 // Sail has an overdue, a coming and an undated deadline, Keel a sooner one, and Mast none at all.
 pub fn open_mixed_deadlines(address: Str) -> BrowserTab {
@@ -22,4 +22,19 @@ pub fn open_mixed_deadlines(address: Str) -> BrowserTab {
     """)
   tab.visit(address)
   tab
+}
+
+pub fn open_rows(rows: Str, address: Str) -> BrowserTab {
+  tab = open_tab("/records")
+  open_docket(tab, rows)
+  tab.visit(address)
+  tab
+}
+
+// Sail's priority year ends in the given number of days, and its national phase is due in 500.
+pub fn two_routes(priority: Int) -> Text {
+  """
+    GB 1,Sail,Acme,,pending,{in_days(-730)},,Priority year ends @ {in_days(priority)}
+    PCT 1,Sail,Acme,,pending,{in_days(-730)},GB 1,Enter national phase @ {in_days(500)}
+    """
 }

@@ -14,7 +14,7 @@ import ../rules/report
 import ../rules/sheets { addressees, others_filings, sheet_for }
 import ../rules/wording
 import ./family_tree { FamilyTree }
-import ./findings_list { Findings }
+import ./findings_list { Findings, Outlooks }
 import ./frame { Frame }
 import ./marks { DueDate, Flag }
 
@@ -168,6 +168,7 @@ view Item(number: Int, entry: Entry, has_tree: Bool, on.remove) {
       </button>
     </header>
     <Findings found={entry.findings}/>
+    <Outlooks found={entry.gaps}/>
     if has_tree { <FamilyTree family={entry.family} lit={entry.lit}/> }
     <ul class="dues">
       for i, due in entry.dues key i {

@@ -106,6 +106,9 @@ view FormatGuide() {
       <p>
         "If a filing has several rows, they need the same Filed date, and the newest goes last. That one gives its status and client, and the links and deadlines of all are kept."
       </p>
+      <p id="route-words">
+        "A gap is dated only by a deadline whose action contains “national phase” or “national stage”, on a pending PCT application, or “priority year”, on any filing. Capitals don't matter. Only these words are understood, and no date is ever worked out."
+      </p>
       <div>
         <button on.click={Files.download(File([docket.sample], "sample.csv"))}>
           <Icon name={icons.download}/>"Download the sample"

@@ -95,3 +95,11 @@ test "rows that may be one filing or two are refused, and the open docket stays 
   tab.reload()
   expect tally(tab) == "2 1 1 1 0" and tab.texts(css("tbody .labeled")) == ["Granted"]
 }
+
+test "the guide says which words date a gap" {
+  tab = open_tab("/records")
+  tab.click("What the file needs")
+  for words in ["“national phase”", "“national stage”", "“priority year”", "Only these words"] {
+    expect tab.has_text(css("#route-words"), words)
+  }
+}
