@@ -1,11 +1,14 @@
 // A client's list as text for an e-mail, and as a spreadsheet.
 import csv
 import time { Date }
+import ./countries
 import ./deadlines { Due, lacks_deadline }
 import ./filing { Deadline, Filing, Number }
 import ./findings { Finding }
+import ./gaps { Gap }
 import ./picks { Entry }
-import ./wording
+import ./sheets { GapRow, gap_rows }
+import ./wording { Reason }
 
 pub fn as_text(client: Str, entries: [Entry], today: Date, is_sample: Bool) -> Text {
   "{text_lines(client, entries, today, is_sample).join("\n")}\n"
@@ -17,11 +20,13 @@ fn text_lines(client: Str, entries: [Entry], today: Date, is_sample: Bool) -> Li
 
   var lines: List<Text> = ["Patent families for {client}, as of {today}"]
   if is_sample { lines.push(wording.made_up) }
+  lines.extend(table_lines(gap_rows(entries)))
   for index, entry in entries {
     size = entry.family.filings.size.with_noun("filing", "filings")
     lines.push("")
     lines.push("{index + 1}. {entry.family.title()} ({size})")
     for finding in entry.findings { lines.push("   {sentence(finding)}") }
+    for gap in entry.gaps { lines.push("   {gap_sentence(gap)}") }
     for due in entry.dues { lines.push(due_line(due, today)) }
     for number in entry.undated { lines.push(missing_line(number)) }
   }
@@ -32,6 +37,19 @@ fn text_lines(client: Str, entries: [Entry], today: Date, is_sample: Bool) -> Li
 spec fn names_deadlines(lines: [Text], entry: Entry, today: Date) -> Bool {
   entry.dues.all(due => lines.has(due_line(due, today)))
     and entry.undated.all(number => lines.has(missing_line(number)))
+}
+
+fn table_lines(rows: [GapRow]) -> List<Text> {
+  if rows.is_empty() { return [] }
+  var lines: List<Text> = ["", "Gaps", "   Invention | Country | Outlook | Filing | Open until"]
+  lines.extend(rows.map(table_line))
+  lines
+}
+
+fn table_line(row: GapRow) -> Text {
+  line = "   {row.title} | {countries.name(row.gap.country)} | {row.gap.outlook.label}"
+  closing = row.gap.closing else return line
+  "{line} | {closing.number.written} | {closing.date}"
 }
 
 fn due_line(due: Due, today: Date) -> Text {
@@ -50,6 +68,7 @@ const header: List<Text> = [
   "Deadlines",
   "Deadline missing",
   "Findings for the family",
+  "Gaps in the family",
 ]
 
 // The byte-order mark tells Excel that the file is UTF-8.
@@ -74,6 +93,7 @@ fn cells(filing: Filing, entry: Entry) -> List<Text> {
     filing.deadlines.map(deadline_text).join("; "),
     if lacks_deadline(filing) { "Yes" } else { "No" },
     entry.findings.map(sentence).join(" "),
+    entry.gaps.map(gap_sentence).join(" "),
   ]
 }
 
@@ -90,4 +110,16 @@ fn sentence(finding: Finding) -> Text {
     "{if finding.is_met { "" } else { "Not met: " }}{finding.asked}: {finding.evidence.join("; ")}."
   for caution in finding.cautions { text.add(" {caution}") }
   text
+}
+
+fn gap_sentence(gap: Gap) -> Text {
+  var text = wording.gap_heading(gap)
+  if gap.closing is some(closing) { text.add(" until {closing.date}") }
+  for reason in wording.reasons(gap) { text.add(". {reason_text(reason)}") }
+  "{text}."
+}
+
+fn reason_text(reason: Reason) -> Text {
+  date = reason.date else return reason.words
+  "{reason.words} {date}"
 }

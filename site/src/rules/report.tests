@@ -1,5 +1,5 @@
 import ./family { families_of }
-import ./helpers { day, due, row, undated }
+import ./helpers { day, due, due_in, row, today, undated }
 import ./picks { Pick, entries_for }
 
 // One family is picked from two searches, which share a condition.
@@ -24,11 +24,16 @@ test "the text has each finding once, the deadlines that matter, and the missing
   expect as_text("Acme", picked(), day("2027-01-08"), false).lines() == [
     "Patent families for Acme, as of 2027-01-08",
     "",
+    "Gaps",
+    "   Invention | Country | Outlook | Filing | Open until",
+    "   Invention US 1 | Germany | May be covered",
+    "",
     "1. Invention US 1 (3 filings)",
     "   Granted in the US: US 1 (granted).",
     "   Missing from Germany: No filing on record in Germany. EP 1 may cover Germany.",
     "   Not met: Filed in Japan: No filing on record in Japan.",
     "   Due in the next 30 days: US 1; EP 1.",
+    "   Gap in Germany: May be covered. EP 1 is live, and reaches Germany.",
     "   Fee for US 1: 2027-01-07 (1 day overdue)",
     "   Fee for US 1: 2027-01-10 (in 2 days)",
     "   Fee for EP 1: 2027-02-01 (in 24 days)",
@@ -71,4 +76,50 @@ test "both exports have every family, each with its own deadlines" {
     "Invention US 2|US 2||Yes",
     "Invention US 2|EP 2|Reply: no date recorded; Fee: 2027-01-06|Yes",
   ]
+}
+
+// Each family is ticked under two questions, which share a country and name theirs out of order.
+fn with_gaps() -> List<Entry> {
+  families = families_of([
+    row("US 1", status: :expired),
+    row("EP 2"),
+    row("PCT 3", deadlines: [due_in("Enter national phase", 400)]),
+    row("PCT 4"),
+    row("GB 5", deadlines: [due_in("Priority year ends", 9)]),
+    row("PCT 5", earlier: ["GB 5"], deadlines: [due_in("Enter national phase", -1)]),
+    row("JP 6", deadlines: [due_in("Priority year ends", 9)]),
+  ])
+  var picks = List<Pick>()
+  for conditions in ["none.JP", "none.JP.granted_none.DE"] {
+    picks.extend(families.map(it => Pick { filing: it.id(), conditions, timing: :whenever }))
+  }
+
+  entries_for(picks, families, today)
+}
+
+test "the table has each gap once, by outlook, then date, then family, then country" {
+  expect as_text("Acme", with_gaps(), today, false).lines()[4..16] == [
+    "   Invention GB 5 | Germany | Open | GB 5 | 2027-01-17",
+    "   Invention GB 5 | Japan | Open | GB 5 | 2027-01-17",
+    "   Invention JP 6 | Germany | Open | JP 6 | 2027-01-17",
+    "   Invention PCT 3 | Germany | Open | PCT 3 | 2028-02-12",
+    "   Invention PCT 3 | Japan | Open | PCT 3 | 2028-02-12",
+    "   Invention PCT 4 | Germany | Check",
+    "   Invention PCT 4 | Japan | Check",
+    "   Invention EP 2 | Germany | May be covered",
+    "   Invention US 1 | Germany | No route on record",
+    "   Invention US 1 | Japan | No route on record",
+    "   Invention EP 2 | Japan | No route on record",
+    "",
+  ]
+}
+
+test "the spreadsheet's last column has the family's gaps, on each of its rows" {
+  rows = csv.rows(as_csv(with_gaps()), ',')
+  routes = "Priority year of GB 5: 2027-01-17. National phase of PCT 5: 2027-01-07."
+  said =
+    "Gap in Germany: Open until 2027-01-17. {routes} Gap in Japan: Open until 2027-01-17. {routes}"
+  expect rows.size == 8 and rows[0][9..] == ["Gaps in the family"]
+  expect rows[1][9] == "Gap in Germany: No route on record. Gap in Japan: No route on record."
+  expect rows[5][9..] == [said] and rows[6][9..] == [said]
 }

@@ -2,6 +2,7 @@
 import ./clients { client_key, no_client }
 import ./family { Family, clients_of }
 import ./filing { Filing }
+import ./gaps { Gap }
 import ./picks { Entry }
 
 // The clients who get a sheet.
@@ -41,6 +42,15 @@ pub fn sheet_for(client: Text, entries: [Entry]) -> Sheet {
   }
 
   Sheet { shown, held }
+}
+
+// A row of the table that opens a sheet.
+pub data GapRow { title: Text, gap: Gap }
+
+// The sort is stable, so ties keep the order of the entries, and then of each one's gaps.
+pub fn gap_rows(entries: [Entry]) -> List<GapRow> {
+  rows = entries.flat_map(entry => entry.gaps.map(gap => GapRow { title: entry.family.title(), gap }))
+  rows.sorted_by(row => (Int(row.gap.outlook), row.gap.closing?.date.day_number() else 0))
 }
 
 // The filings that a family would give away on this client's sheet.

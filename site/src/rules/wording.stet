@@ -43,6 +43,8 @@ pub fn timing_phrase(timing: Timing) -> Text {
   }
 }
 
+pub fn gap_heading(gap: Gap) -> Text { "Gap in {countries.name(gap.country)}: {gap.outlook.label}" }
+
 // `date` is a route's, and follows the words.
 pub data Reason { words: Text, date: Date? = none }
 

@@ -1,7 +1,6 @@
 // How a family answers each part of the search, and what may be done about each of its gaps.
 import icons { Icon }
 import locale
-import ../rules/countries
 import ../rules/findings { Finding }
 import ../rules/gaps { Gap }
 import ../rules/wording
@@ -33,7 +32,7 @@ pub view Outlooks(found: [Gap]) {
         <GapMark outlook={gap.outlook} aria-hidden="true"/>
         <div>
           <strong>
-            "Gap in {countries.name(gap.country)}: {gap.outlook.label}"
+            {wording.gap_heading(gap)}
             if gap.closing is some(closing) { " until {locale.date(closing.date)}" }
           </strong>
           for i, reason in wording.reasons(gap) key i {

@@ -1,6 +1,7 @@
 .screen { max-width: 62rem; }
 .sections { gap: 1rem; }
 .letter { padding: clamp(1rem, 4vw, 3rem); }
+.summary { margin-top: 1.5rem; }
 article { margin-top: 1.75rem; padding-top: 1.5rem; border-top: 1px solid var(--border); break-inside: avoid; }
 header { display: flex; justify-content: space-between; align-items: baseline; gap: 1rem; }
 header button { flex: none; }

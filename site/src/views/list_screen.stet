@@ -11,11 +11,12 @@ import ../rules/clients { spelling_among }
 import ../rules/family { Family, clients_of }
 import ../rules/picks { Entry }
 import ../rules/report
-import ../rules/sheets { addressees, others_filings, sheet_for }
+import ../rules/sheets { addressees, gap_rows, others_filings, sheet_for }
 import ../rules/wording
 import ./family_tree { FamilyTree }
 import ./findings_list { Findings, Outlooks }
 import ./frame { Frame }
+import ./gap_table { GapTable }
 import ./marks { DueDate, Flag }
 
 view ListScreen(client: Text = "") at "/list" in Frame {
@@ -68,6 +69,7 @@ action copy_text(text: Text) {
 
 view Letter(client: Text, entries: List<Entry>, held: List<Family>) {
   var has_trees = true
+  live gaps = gap_rows(entries)
 
   <div class="sections">
     <div class="row screen-only">
@@ -103,6 +105,9 @@ view Letter(client: Text, entries: List<Entry>, held: List<Family>) {
           if portfolio.is_sample { " {wording.made_up}" }
         </p>
       </hgroup>
+      if not @gaps.is_empty() {
+        <section class="summary stack"><h2>"Gaps"</h2><GapTable rows={@gaps}/></section>
+      }
       for index, listed in entries key listed.family.first().number.id {
         <Item
           number={index + 1}

@@ -1,6 +1,6 @@
 import csv
 import test_tabs { BrowserTab, css, open_tab }
-import ./helpers { open_docket, open_mixed_deadlines }
+import ./helpers { in_days, open_docket, open_mixed_deadlines, open_rows }
 
 with test_tabs
 
@@ -30,10 +30,15 @@ test "each client's sheet has only that client's families, on screen, copied and
     "Patent families for Kiln & Coil, as of 2027-01-08",
     "The filings are made up.",
     "",
+    "Gaps",
+    "   Invention | Country | Outlook | Filing | Open until",
+    "   Sand battery with helical heat exchanger | Japan | No route on record",
+    "",
     "1. Sand battery with helical heat exchanger (4 filings)",
     "   Granted in the US: US 18/631,868 (granted).",
     "   Pending in Europe: EP 22857623.1 (pending).",
     "   Missing from Japan: No filing on record in Japan.",
+    "   Gap in Japan: No route on record.",
     "   Reply to examiner for EP 22857623.1: 2027-03-24 (in 75 days)",
   ]
   tab.click("Download CSV")
@@ -108,8 +113,8 @@ test "an included family goes whole to its owner, and a sold one only to its buy
     == ["Fee for US 1: Jan 1, 2021", "Tax for US 1: Jan 1, 2022", "Deadline missing for EP 1"]
   tab.click("Download CSV")
   expect csv.rows(tab.downloads()[0].text(), ',')[1..].map(cells => cells.join(",")) == [
-    "Sail,US 1,US,Granted,2020-01-01,No,Fee: 2021-01-01; Tax: 2022-01-01,No,",
-    "Sail,EP 1,EP,Pending,2020-06-01,No,,Yes,",
+    "Sail,US 1,US,Granted,2020-01-01,No,Fee: 2021-01-01; Tax: 2022-01-01,No,,",
+    "Sail,EP 1,EP,Pending,2020-06-01,No,,Yes,,",
   ]
 }
 
@@ -265,7 +270,7 @@ test "every caution is on the sheet, in its text and in its CSV" {
   ]
   said = "Missing from Germany: No filing on record in Germany. {cautions.join(" ")}"
   expect tab.texts(css(".letter .caution")) == cautions
-  expect (tab.copied() else "").lines()[3] == "   {said}"
+  expect (tab.copied() else "").lines()[7] == "   {said}"
   expect csv.rows(tab.downloads()[0].text(), ',')[1..].map(cells => cells[8]) == [said, said]
 }
 
@@ -426,4 +431,64 @@ test "two tabs that work on two sheets at once each undo only their own removal"
   expect brill.texts(css("[role=tab]")) == ["Acme (2)"]
   brill.click("Undo")
   expect acme.texts(css("[role=tab]")) == ["Acme (2)", "Brill (1)"]
+}
+
+fn gap_column(tab: BrowserTab, at: Int) -> List<Text> {
+  tab.texts(css(".gap-table tbody tr > :nth-child({at})"))
+}
+
+// The rows of the copied text's table, each cut to its invention, country and outlook.
+fn copied_gaps(tab: BrowserTab) -> List<Text> {
+  tab.click("Copy as text")
+  lines = (tab.copied() else "").lines().filter(line => line.contains(" | "))
+  lines[1..].map(line => line.trim().split_text(" | ").list()[..3].join(", "))
+}
+
+test "a held-back family's gap is in no table, text or CSV until it's included" {
+  set_time_limit(120s)
+  tab = open_rows(
+    """
+      US 1,Keel,Acme,,granted,{in_days(-731)},,
+      PCT 2,Sail,Acme,,pending,{in_days(-730)},,Enter national phase @ {in_days(20)}
+      CN 3,Sail,Brill,,pending,{in_days(-730)},PCT 2,
+      """,
+    "/?ask=none.JP",
+  )
+  tab.click("Add all to the client list")
+  tab.click(css(list_link))
+  tab.click("Download CSV")
+  expect gap_column(tab, 1) == ["Keel"] and copied_gaps(tab) == ["Keel, Japan, No route on record"]
+  expect csv.rows(tab.downloads()[0].text(), ',')[1..].map(cells => cells[9])
+    == ["Gap in Japan: No route on record."]
+
+  tab.click("Include Sail")
+  expect gap_column(tab, 1) == ["Sail", "Keel"]
+  expect gap_column(tab, 3) == ["Open", "No route on record"]
+  expect copied_gaps(tab) == ["Sail, Japan, Open", "Keel, Japan, No route on record"]
+}
+
+test "a sheet's table has all its gaps, on screen and on paper, and a sheet with none has no table" {
+  set_time_limit(120s)
+  tab = open_tab("/?ask=some.US&client=Kiln+%26+Coil")
+  tab.click("Add all to the client list")
+  tab.click(css(list_link))
+  expect tab.count(css("article")) > 0 and tab.count(css(".gap-table")) == 0
+
+  tab.visit("/?ask=none.AR.BR.CL.CO.EG.ID.IL.MX.MY.NZ.PE.PH.SG.TH.TW.VN.ZA&client=Kiln+%26+Coil")
+  tab.click("Add all to the client list")
+  tab.click(css(list_link))
+  expect gap_column(tab, 1).size == 6 * 17
+  tab.set_printing(true)
+  expect gap_column(tab, 1).size == 6 * 17
+}
+
+test "an open gap's date fits on paper, beside a long country and number" {
+  set_time_limit(120s)
+  tab = open_tab("/?ask=none.NL")
+  tab.click("List Kelp-seeding drone boat")
+  tab.click(css(list_link))
+  tab.resize(660, 900)
+  tab.set_printing(true)
+  date = tab.bounding_box(css(".gap-table .due"))
+  expect date.x + date.width <= 660.0 and not tab.overflows_horizontally(css(".gap-table"))
 }

@@ -21,6 +21,7 @@
   color: var(--ink);
   font: 700 1em / 1 var(--font-sans);
 }
+.gap::before { content: "\a0"; }
 .gap.is-open { --ink: var(--success); }
 .gap.is-open::before { content: "→"; }
 .gap.is-check { --ink: var(--warning); }

@@ -1,0 +1,6 @@
+.gap-table { --row-background: var(--card); }
+
+/* Paper can't be scrolled, so the cells wrap sooner than lose the date. */
+@media print {
+  .gap-table :global(:is(td, .due, .labeled)) { white-space: normal; }
+}

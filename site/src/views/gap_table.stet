@@ -1,0 +1,44 @@
+// The table of gaps that opens a client's sheet.
+import fields
+import extra/data_table { Column, Query }
+import ../rules/countries
+import ../rules/sheets { GapRow }
+import ./marks { DueDate, OutlookLabel }
+
+// `position` is the gap's place in the list that the table was given.
+pub data Line { position: Int, title: Text, country: Text }
+pub Line is fields.Fields
+
+// It has one page and can't be sorted, so that it's printed whole, and in the copied text's order.
+pub view GapTable(rows: List<GapRow>) {
+  live lines = List.filled_by(rows.size, position => Line {
+    position,
+    title: rows[position].title,
+    country: countries.name(rows[position].gap.country),
+  })
+  live columns = gap_columns()
+  live query = Query { page_size: rows.size }
+  live table = data_table.table(@lines, line => "{line.position}", @columns, query: @query)
+
+  <data_table.Table table={@table} label="Gaps" class="gap-table">
+    view cell(line, field) {
+      gap = rows.get(line.position)?.gap else return
+      match (field, gap.closing) {
+        ("outlook", _) => <OutlookLabel outlook={gap.outlook}/>
+        ("filing", some(closing)) => "{closing.number.written}"
+        ("date", some(closing)) => <DueDate date={closing.date}/>
+        else => "{@table.cell_text(line, field)}"
+      }
+    }
+  </data_table.Table>
+}
+
+fn gap_columns() -> List<Column> {
+  [
+    data_table.column("title", "Invention", sortable: false, cell_class: "wrap"),
+    data_table.column("country", "Country", sortable: false),
+    data_table.column("outlook", "Outlook", has_data: false),
+    data_table.column("filing", "Filing", has_data: false),
+    data_table.column("date", "Open until", has_data: false),
+  ]
+}
