@@ -1,4 +1,5 @@
 // Whether a gap can still be filled, and by when. Every date here is one that the records give.
+import json { Json }
 import time { Date }
 import ./countries { is_under_ep, is_under_pct }
 import ./family { Family }
@@ -32,6 +33,28 @@ pub data Gap {
   unrecorded: List<Number>,
 }
 
+// A way to narrow a search by its gaps. No name begins another, so a link that's cut is refused.
+pub table GapChoice | label: Str | outlook: Outlook? | days: Int? {
+  whichever | "Any" | none | none
+  open | "Open" | :open | none
+  check | "Check" | :check | none
+  covered | "May be covered" | :covered | none
+  no_route | "No route on record" | :no_route | none
+  closing_30 | "Closing in 30 days" | :open | 30
+  closing_60 | "Closing in 60 days" | :open | 60
+  closing_90 | "Closing in 90 days" | :open | 90
+  closing_180 | "Closing in 180 days" | :open | 180
+}
+
+pub GapChoice is Json
+
+// Any asks for no gap, so none meets it.
+pub fn GapChoice.is_met_by(self, gap: Gap, today: Date) -> Bool {
+  if @outlook != gap.outlook { return false }
+  days = @days else return true
+  gap.closing is some(closing) and 0 <= time.days_between(today, closing.date) <= days
+}
+
 // A year, even one with a leap day in it.
 const priority_days = 366
 
@@ -53,6 +76,13 @@ pub fn gap_in(family: Family, country: Str, today: Date) -> Gap {
 
   closing = if outlook == :open { next } else { none }
   Gap { country, outlook, closing, european, routes, unrecorded }
+}
+
+// Whether the filing is a route into the country, or a live European filing that reaches it.
+pub fn may_fill(filing: Filing, country: Str, today: Date) -> Bool {
+  may_cover(filing, country)
+    or Way.pct.leads(filing, country, today)
+    or Way.priority.leads(filing, country, today)
 }
 
 // Whether the number is that of a PCT or a European application, and its treaty has the country.

@@ -5,23 +5,29 @@ import ./countries
 import ./deadlines { Timing, lacks_deadline }
 import ./family { Family }
 import ./filing { Country, Filing }
-import ./gaps { Gap, gap_in }
+import ./gaps { Gap, GapChoice, gap_in, may_fill }
 
 // An empty `client` stands for every client.
-pub data Search { conditions: List<Condition> = [], timing: Timing = :whenever, client: Text = "" }
+pub data Search {
+  conditions: List<Condition> = [],
+  timing: Timing = :whenever,
+  gaps: GapChoice = :whichever,
+  client: Text = "",
+}
+
+// How a family stands with the deadline filter, or with the Gaps choice.
+pub type Verdict = met | in_doubt | unmet
 
 pub data Answer {
   matches: List<Family>,
-  // Only the deadline filter leaves these out, and a deadline of theirs is missing.
+  // Only doubt about their gaps or their deadlines leaves these out.
   unsure: List<Family>,
   // These fail just one of several conditions.
   near_misses: List<Family>,
 }
 
 pub fn Search.answer(self, families: [Family], today: Date) -> Answer {
-  claim result.matches
-    == families.filter(family => is_wanted(self, family) and @timing.is_met(family.filings, today))
-
+  claim result.matches == families.filter(family => is_match(self, family, today))
   claim result.unsure == families.filter(family => cannot_be_ruled_out(self, family, today))
   claim result.near_misses == families.filter(family => is_one_condition_away(self, family, today))
 
@@ -32,7 +38,9 @@ pub fn Search.answer(self, families: [Family], today: Date) -> Answer {
 
   // A missing deadline never makes a family vanish from a search by deadline.
   claim every family in families {
-    if is_wanted(self, family) and family.filings.any(lacks_deadline) {
+    if is_wanted(self, family)
+        and family.filings.any(lacks_deadline)
+        and (meets_gaps(self, family, today) or doubts_gaps(self, family, today)) {
       result.matches.has(family) or result.unsure.has(family)
     }
   }
@@ -48,7 +56,13 @@ pub fn Search.answer(self, families: [Family], today: Date) -> Answer {
   }
 }
 
-// Whether a family meets every part of the search but its timing.
+spec fn is_match(search: Search, family: Family, today: Date) -> Bool {
+  is_wanted(search, family)
+    and search.timing.is_met(family.filings, today)
+    and meets_gaps(search, family, today)
+}
+
+// Whether a family meets the client and the conditions.
 spec fn is_wanted(search: Search, family: Family) -> Bool {
   is_within_client(search, family)
     and every condition in search.conditions { condition.is_met(family.filings) }
@@ -60,35 +74,87 @@ spec fn is_within_client(search: Search, family: Family) -> Bool {
 
 spec fn cannot_be_ruled_out(search: Search, family: Family, today: Date) -> Bool {
   is_wanted(search, family)
-    and not search.timing.is_met(family.filings, today)
-    and family.filings.any(lacks_deadline)
+    and not is_match(search, family, today)
+    and (search.timing.is_met(family.filings, today) or family.filings.any(lacks_deadline))
+    and (meets_gaps(search, family, today) or doubts_gaps(search, family, today))
+}
+
+spec fn meets_gaps(search: Search, family: Family, today: Date) -> Bool {
+  search.gaps == :whichever
+    or (every condition in search.conditions {
+      condition.quantifier != :none_of or condition.countries.size == 0
+    })
+    or any country: Country { is_chosen_gap(search, family, country, today) }
+}
+
+spec fn is_chosen_gap(search: Search, family: Family, country: Str, today: Date) -> Bool {
+  search.finds_gap(family, country) and search.gaps.is_met_by(gap_in(family, country, today), today)
+}
+
+spec fn doubts_gaps(search: Search, family: Family, today: Date) -> Bool {
+  search.gaps is :open | :closing_30 | :closing_60 | :closing_90 | :closing_180
+    and not meets_gaps(search, family, today)
+    and any country: Country {
+      search.finds_gap(family, country) and gap_in(family, country, today).outlook == :check
+    }
 }
 
 spec fn is_one_condition_away(search: Search, family: Family, today: Date) -> Bool {
   is_within_client(search, family)
     and search.timing.is_met(family.filings, today)
+    and meets_gaps(search, family, today)
     and search.conditions.count(it => not it.is_blank()) >= 2
     and search.conditions.count(it => not it.is_met(family.filings)) == 1
 }
 
 pub fn Search.matches(self, family: Family, today: Date) -> Bool {
-  claim result == (is_wanted(self, family) and @timing.is_met(family.filings, today))
+  claim result == is_match(self, family, today)
 
-  @is_for_client(family) and @unmet(family).is_empty() and @timing.is_met(family.filings, today)
+  @is_for_client(family) and @unmet(family).is_empty() and @meets_filters(family, today)
 }
 
 fn Search.is_unsure_of(self, family: Family, today: Date) -> Bool {
   claim result == cannot_be_ruled_out(self, family, today)
 
-  if @timing.is_met(family.filings, today) { return false }
-  @is_for_client(family) and @unmet(family).is_empty() and family.filings.any(lacks_deadline)
+  (timing, gaps) = (@timing_verdict(family, today), @gaps_verdict(family, today))
+  if timing == :unmet or gaps == :unmet or (timing == :met and gaps == :met) { return false }
+  @is_for_client(family) and @unmet(family).is_empty()
 }
 
 fn Search.nearly_matches(self, family: Family, today: Date) -> Bool {
   claim result == is_one_condition_away(self, family, today)
 
   if @asked().size < 2 { return false }
-  @is_for_client(family) and @unmet(family).size == 1 and @timing.is_met(family.filings, today)
+  @is_for_client(family) and @unmet(family).size == 1 and @meets_filters(family, today)
+}
+
+fn Search.meets_filters(self, family: Family, today: Date) -> Bool {
+  @timing.is_met(family.filings, today) and @gaps_verdict(family, today) == :met
+}
+
+pub fn Search.timing_verdict(self, family: Family, today: Date) -> Verdict {
+  if @timing.is_met(family.filings, today) { return :met }
+  if family.filings.any(lacks_deadline) { :in_doubt } else { :unmet }
+}
+
+pub fn Search.gaps_verdict(self, family: Family, today: Date) -> Verdict {
+  claim (result == :met) == meets_gaps(self, family, today)
+  claim (result == :in_doubt) == doubts_gaps(self, family, today)
+
+  if @asked_gaps() == :whichever { return :met }
+  found = @gaps_of(family, today)
+  if found.any(gap => @gaps.is_met_by(gap, today)) { return :met }
+  may_be_open = @gaps.outlook == :open and found.any(gap => gap.outlook == :check)
+  if may_be_open { :in_doubt } else { :unmet }
+}
+
+// The Gaps choice is ignored until this is true.
+pub fn Search.can_find_gaps(self) -> Bool {
+  @conditions.any(it => it.quantifier == :none_of and not it.countries.is_empty())
+}
+
+pub fn Search.asked_gaps(self) -> GapChoice {
+  if @can_find_gaps() { @gaps } else { :whichever }
 }
 
 pub fn Search.is_for_client(self, family: Family) -> Bool {
@@ -108,7 +174,18 @@ pub fn Search.unmet(self, family: Family) -> List<Condition> {
 pub fn Search.highlights(self, filing: Filing, family: Family, today: Date) -> Bool {
   claim if family.filings.has(filing) { result == satisfies(self, filing, family, today) }
 
-  @timing.is_met_by(filing, today) or @conditions.any(it => it.is_met_by(filing, family.filings))
+  @timing.is_met_by(filing, today)
+    or @conditions.any(it => it.is_met_by(filing, family.filings))
+    or @may_fill_chosen_gap(filing, family, today)
+}
+
+fn Search.may_fill_chosen_gap(self, filing: Filing, family: Family, today: Date) -> Bool {
+  @gaps != :whichever
+    and @gap_countries().any(
+      country => may_fill(filing, country, today)
+        and @finds_gap(family, country)
+        and @gaps.is_met_by(gap_in(family, country, today), today)
+    )
 }
 
 pub fn Search.highlighted_ids(self, family: Family, today: Date) -> List<Text> {
@@ -134,14 +211,19 @@ pub fn Search.highlighted_ids(self, family: Family, today: Date) -> List<Text> {
   family.filings.filter(it => @highlights(it, family, today)).map(it => it.number.id)
 }
 
-// Whether the filing meets the deadline filter, or fits a Some or an All that its family meets.
+// Whether the filing meets the deadline filter, fits a Some or an All that its family meets, or may
+// fill a gap that meets the Gaps choice.
 pub spec fn satisfies(search: Search, filing: Filing, family: Family, today: Date) -> Bool {
-  search.timing.is_met_by(filing, today) or any condition in search.conditions {
-    not condition.is_blank()
-      and condition.quantifier != :none_of
-      and condition.is_met(family.filings)
-      and fits(filing, condition)
-  }
+  search.timing.is_met_by(filing, today)
+    or (any country: Country {
+      is_chosen_gap(search, family, country, today) and may_fill(filing, country, today)
+    })
+    or any condition in search.conditions {
+      not condition.is_blank()
+        and condition.quantifier != :none_of
+        and condition.is_met(family.filings)
+        and fits(filing, condition)
+    }
 }
 
 spec fn fits(filing: Filing, condition: Condition) -> Bool {
@@ -165,7 +247,9 @@ pub fn Search.finds_gap(self, family: Family, country: Str) -> Bool {
 
 // The countries that a None names, each once, in the finder's order.
 pub fn Search.gap_countries(self) -> List<Country> {
-  countries.in_order(@conditions.filter(it => it.quantifier == :none_of).flat_map(it => it.countries))
+  countries.in_order(
+    @conditions.filter(it => it.quantifier == :none_of).flat_map(it => it.countries)
+  )
 }
 
 pub fn Search.gaps_of(self, family: Family, today: Date) -> List<Gap> {

@@ -1,8 +1,8 @@
-import ./address { read_search }
+import ./address { read_conditions, read_search }
 import ./condition { Quantifier }
 import ./family { families_of }
 import ./filing { Status }
-import ./helpers { day, due, row }
+import ./helpers { day, due, due_in, row, today }
 
 fn families() -> List<Family> {
   families_of([
@@ -122,4 +122,76 @@ test "a search of raw rows agrees with a slow model" (
 
     expect matches.count(family => family.has(id_of(record.serial))) == Int(is_expected)
   }
+}
+
+// The heading that the rows' one family is under, and the filings that are highlighted.
+fn heading(rows: [Filing], conditions: Str, gaps: GapChoice, timing: Timing = :whenever) -> Text {
+  search = Search { conditions: read_conditions(conditions) else panic("it's read"), timing, gaps }
+  families = families_of(rows)
+  answer = search.answer(families, today)
+  name = "match".repeat(answer.matches.size)
+    + "unsure".repeat(answer.unsure.size)
+    + "near".repeat(answer.near_misses.size)
+  if name == "" {
+    ""
+  } else {
+    "{name} {search.highlighted_ids(families[0], today).join(" ")}".trim()
+  }
+}
+
+test "Closing has both today and its last day in it" {
+  (gaps, days) = each(
+    (GapChoice.closing_30, 30),
+    (GapChoice.closing_60, 60),
+    (GapChoice.closing_90, 90),
+    (GapChoice.closing_180, 180),
+  )
+  (written, action, id) =
+    each(("PCT 1", "Enter National Stage", "PCT1"), ("GB 1", "Priority year ends", "GB1"))
+  status: Status = if id == "GB1" { :abandoned } else { :pending }
+  expect [-1, 0, days, days + 1].map(
+    it => heading([row(written, status: status, deadlines: [due_in(action, it)])], "none.JP", gaps)
+  ) == ["unsure", "match {id}", "match {id}", ""]
+}
+
+fn lapsed_priority() -> List<Filing> {
+  [
+    row("GB 1", deadlines: [due_in("Priority year ends", -1)]),
+    row("PCT 1", earlier: ["GB 1"], deadlines: [due_in("Enter national phase", 500)]),
+  ]
+}
+
+test "one gap is enough to meet the choice, and only its routes are highlighted" {
+  rows = lapsed_priority()
+  expect heading(rows, "none.JP.TW", :open) == "match GB1 PCT1"
+  expect heading(rows, "none.JP.TW", :check) == "match GB1"
+  expect heading(rows, "none.JP.TW", :whichever) == "match"
+  expect heading(rows, "none.JP.TW", :closing_180) == "unsure"
+  expect heading(rows, "none.JP.TW", :covered) == ""
+    and heading(rows, "none.JP", :closing_180) == ""
+}
+
+test "a near miss has to meet the choice, and not just be in doubt" {
+  rows = lapsed_priority()
+  expect heading(rows, "none.JP.TW_some.KR", :open) == "near GB1 PCT1"
+  expect heading(rows, "none.JP.TW_some.KR", each(GapChoice.no_route, GapChoice.closing_180)) == ""
+}
+
+test "a live European filing is highlighted for a gap that it may cover" {
+  rows = lapsed_priority()
+    + [row("EP 1", earlier: ["GB 1"]), row("EP 2", status: :refused, earlier: ["GB 1"])]
+  expect heading(rows, "none.DE.JP", :covered) == "match GB1 PCT1 EP1"
+  expect heading(rows, "none.DE.JP", :open) == "match GB1 PCT1"
+}
+
+test "doubt about one filter is no excuse for failing the other" {
+  expect heading(lapsed_priority(), "none.TW", :open, timing: :overdue) == "unsure GB1"
+  expect heading(lapsed_priority(), "none.TW", :open, timing: :next_30) == ""
+  expect heading([row("US 1")], "none.TW", :no_route, timing: :next_30) == "unsure"
+  expect heading([row("US 1")], "none.TW", :open, timing: :next_30) == ""
+}
+
+test "the choice is ignored only while no None names a country" {
+  expect heading([row("US 1")], each("", "none", "none.granted"), :open) == "match"
+  expect heading([row("US 1")], "none.US.granted", each(GapChoice.open, GapChoice.no_route)) == ""
 }
