@@ -41,6 +41,19 @@ test "on each screen that searches, a link's deadline choice is run as written, 
   }
 }
 
+test "on each screen that searches, a link's Gaps choice is run as written, or refused" {
+  set_time_limit(180s)
+  screen = each("/", "/families/US63986673")
+  tab = open_tab("{screen}?ask=none.JP&gaps=closing_60")
+  expect tab.has_text(css("main"), "A gap is closing in 60 days")
+
+  // It's refused even where it would be ignored.
+  for query in ["none.JP&gaps=ope", "none.JP&gaps=", "none.JP&gaps", "some.US&gaps=OPEN"] {
+    tab.visit("{screen}?ask={query}")
+    expect tab.texts(css("h1")) == ["The search in this link can't be read."]
+  }
+}
+
 test "every screen fits a phone" {
   set_time_limit(120s)
   tab = open_tab("/")

@@ -3,17 +3,24 @@ import ./condition { Condition, Quantifier }
 import ./countries
 import ./deadlines { Timing }
 import ./filing { Status }
+import ./gaps { GapChoice }
 import ./search { Search }
 
 pub const opening_question = "some.US.granted_some.EP.pending_none.JP"
 
-// A screen takes `due` as text, since the router would swap a damaged Timing for the default.
-pub fn read_link(ask: Str, due: Str, client: Str) -> Search? {
-  read_search(ask, try Timing.from_name(due), client)
+// A screen takes `due` and `gaps` as text, since the router would swap a damaged one for the
+// default.
+pub fn read_link(ask: Str, due: Str, gaps: Str, client: Str) -> Search? {
+  read_search(ask, try Timing.from_name(due), client, gaps: try GapChoice.from_name(gaps))
 }
 
-pub fn read_search(conditions: Str, timing: Timing, client: Str) -> Search? {
-  Search { conditions: try read_conditions(conditions), timing, client }
+pub fn read_search(
+  conditions: Str,
+  timing: Timing,
+  client: Str,
+  gaps: GapChoice = :whichever,
+) -> Search? {
+  Search { conditions: try read_conditions(conditions), timing, gaps, client }
 }
 
 pub fn write_conditions(conditions: [Condition]) -> Text {

@@ -22,3 +22,10 @@ test "a damaged address is refused whole" {
 }
 
 expect read_conditions("some.JP.US.JP") == read_conditions("some.US.JP")
+
+test "a Gaps choice reads back, and is refused wherever it's cut" (choice: GapChoice) {
+  expect read_link("none.JP", "whenever", choice.name, "")?.gaps == choice
+  for size in 0..choice.name.size {
+    expect read_link("none.JP", "whenever", choice.name.first_bytes(size), "") is none
+  }
+}

@@ -14,10 +14,15 @@ pub fn findings_for(family: Family, search: Search, today: Date) -> List<Finding
   spec asked = search.conditions.filter(condition => not condition.is_blank())
 
   // Each part of the search gets a finding, and the verdict is the finder's own.
-  claim result.size == asked.size + Int(search.timing != :whenever)
+  claim result.size
+    == asked.size + Int(search.timing != :whenever) + Int(search.asked_gaps() != :whichever)
   claim every at in 0..asked.size { result[at].is_met == asked[at].is_met(family.filings) }
   claim if search.timing != :whenever {
     result[asked.size].is_met == search.timing.is_met(family.filings, today)
+  }
+
+  claim if search.asked_gaps() != :whichever {
+    result[result.size - 1].is_met == (search.gaps_verdict(family, today) == :met)
   }
 
   var found = search.asked().map(condition => condition_finding(condition, family))
@@ -25,6 +30,7 @@ pub fn findings_for(family: Family, search: Search, today: Date) -> List<Finding
     found.push(timing_finding(search.timing, family.filings, today))
   }
 
+  if search.asked_gaps() != :whichever { found.push(gaps_finding(search, family, today)) }
   found
 }
 
@@ -92,4 +98,19 @@ fn timing_finding(timing: Timing, filings: [Filing], today: Date) -> Finding {
     is_met: timing.is_met(filings, today),
     evidence: if numbers.is_empty() { ["Not according to the records"] } else { numbers },
   }
+}
+
+// It names its countries either way, since a sheet may have this finding for several questions.
+fn gaps_finding(search: Search, family: Family, today: Date) -> Finding {
+  verdict = search.gaps_verdict(family, today)
+  found = search.gaps_of(family, today)
+  chosen = found.filter(gap => search.gaps.is_met_by(gap, today)).map(gap => gap.country)
+  doubted = found.filter(gap => gap.outlook == :check).map(gap => gap.country)
+  evidence = match verdict {
+    :met => "In {places(chosen, "and")}"
+    :in_doubt => "Can't be ruled out in {places(doubted, "or")}"
+    :unmet => "Not in {places(search.gap_countries(), "or")}, according to the records"
+  }
+
+  Finding { asked: wording.gaps_phrase(search.gaps), is_met: verdict == :met, evidence: [evidence] }
 }

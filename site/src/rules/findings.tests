@@ -1,7 +1,8 @@
 import ./address { read_search }
 import ./family { families_of }
 import ./filing { Status }
-import ./helpers { day, due, row }
+import ./gaps { GapChoice }
+import ./helpers { day, due, row, today }
 
 fn explained(conditions: Str, timing: Timing = :whenever) -> Text {
   families = families_of([
@@ -67,4 +68,20 @@ test "a None that's met has a caution exactly when a live EP or a pending PCT fi
   expect cautions[0] == if status is :granted | :pending { "EP 1 may cover Germany." } else { "" }
   expect cautions[1]
     == if status == :pending { "PCT 1 is pending, and may yet reach Germany." } else { "" }
+}
+
+test "the Gaps choice's finding names the countries that meet it, or may, or don't" {
+  (conditions, gaps, said) = each(
+    ("none.JP.TW.DE", GapChoice.check, "A gap needs a check true: In Germany and Japan"),
+    ("none.JP.TW", GapChoice.open, "A gap is open false: Can't be ruled out in Japan"),
+    (
+      "none.JP.TW",
+      GapChoice.covered,
+      "A gap may be covered false: Not in Japan or TW, according to the records",
+    ),
+    ("none.granted", GapChoice.open, ""),
+  )
+  search = read_search(conditions, :whenever, "", gaps: gaps) else panic("that's a search")
+  found = findings_for(families_of([row("PCT 1")])[0], search, today)
+  expect found[1..].map(it => "{it.asked} {it.is_met}: {it.evidence.join("")}").join("") == said
 }

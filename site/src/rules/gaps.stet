@@ -34,16 +34,16 @@ pub data Gap {
 }
 
 // A way to narrow a search by its gaps. No name begins another, so a link that's cut is refused.
-pub table GapChoice | label: Str | outlook: Outlook? | days: Int? {
-  whichever | "Any" | none | none
-  open | "Open" | :open | none
-  check | "Check" | :check | none
-  covered | "May be covered" | :covered | none
-  no_route | "No route on record" | :no_route | none
-  closing_30 | "Closing in 30 days" | :open | 30
-  closing_60 | "Closing in 60 days" | :open | 60
-  closing_90 | "Closing in 90 days" | :open | 90
-  closing_180 | "Closing in 180 days" | :open | 180
+pub table GapChoice | label: Str            | outlook: Outlook? | days: Int? {
+  whichever         | "Any"                 | none              | none
+  open              | "Open"                | :open             | none
+  check             | "Check"               | :check            | none
+  covered           | "May be covered"      | :covered          | none
+  no_route          | "No route on record"  | :no_route         | none
+  closing_30        | "Closing in 30 days"  | :open             | 30
+  closing_60        | "Closing in 60 days"  | :open             | 60
+  closing_90        | "Closing in 90 days"  | :open             | 90
+  closing_180       | "Closing in 180 days" | :open             | 180
 }
 
 pub GapChoice is Json

@@ -1,6 +1,7 @@
 import ./address { read_search }
 import ./family { families_of }
 import ./filing { Filing }
+import ./gaps { GapChoice }
 import ./helpers { day, row }
 import ./picks { entries_for }
 import ./sheets { addressees, sheet_for }
@@ -188,4 +189,20 @@ test "an inclusion and a removal hold once an earlier filing is recorded" {
   grown = families_of(later + [row("US 1", filed: "2020-01-01", client: "Brill")])
   drop_lapsed(edit picks, grown)
   expect standings(picks, grown[0]) == "shown,"
+}
+
+test "Undo brings back both of two ticks that differ only in their Gaps choice" {
+  family = docket([Model { owners: [:acme] }])[0]
+  var picks = List<Pick>()
+  for gaps in [GapChoice.whichever, GapChoice.open] {
+    tick(
+      edit picks,
+      family,
+      read_search("none.JP", :whenever, "", gaps: gaps) else panic("it's read"),
+    )
+  }
+
+  taken = remove(edit picks, "Acme", [family])
+  put_back(edit picks, "Acme", taken)
+  expect picks.map(it => it.gaps) == [:whichever, :open]
 }

@@ -7,7 +7,7 @@ import ./deadlines { Due, Timing, calendar, lacks_deadline, records }
 import ./family { Family }
 import ./filing { Filing, Number }
 import ./findings { Finding, findings_for }
-import ./gaps { Gap }
+import ./gaps { Gap, GapChoice }
 import ./search { Search }
 
 // What the clerk has chosen for a family on one client's sheet.
@@ -30,6 +30,7 @@ pub data Pick {
   filing: Text,
   conditions: Text,
   timing: Timing,
+  gaps: GapChoice = :whichever,
   // These are kept by each client's key, since the next docket may spell a name another way.
   choices: Map<Text, Choice> = Map(),
 }
@@ -37,15 +38,26 @@ pub data Pick {
 pub Pick is Json
 
 pub fn Pick.new(family: Family, search: Search) -> Pick {
-  Pick { filing: family.id(), conditions: write_conditions(search.asked()), timing: search.timing }
+  Pick {
+    filing: family.id(),
+    conditions: write_conditions(search.asked()),
+    timing: search.timing,
+    gaps: search.asked_gaps(),
+  }
 }
 
 pub fn Pick.is_for(self, family: Family, search: Search) -> Bool {
-  @lists(family) and @timing == search.timing and @conditions == write_conditions(search.asked())
+  @lists(family)
+    and @timing == search.timing
+    and @gaps == search.asked_gaps()
+    and @conditions == write_conditions(search.asked())
 }
 
 pub fn Pick.is_same_tick(self, other: Pick) -> Bool {
-  @filing == other.filing and @conditions == other.conditions and @timing == other.timing
+  @filing == other.filing
+    and @conditions == other.conditions
+    and @timing == other.timing
+    and @gaps == other.gaps
 }
 
 // Whether the pick is this family's, and is still on one of its clients' sheets.
@@ -119,7 +131,7 @@ spec fn is_next(date: Date, filings: [Filing], today: Date) -> Bool {
 fn entry_for(family: Family, picks: List<Pick>, today: Date) -> Entry {
   claim result.family == family and result.picks == picks and tells_deadlines(result, today)
 
-  searches = picks.filter_map(it => read_search(it.conditions, it.timing, ""))
+  searches = picks.filter_map(it => read_search(it.conditions, it.timing, "", gaps: it.gaps))
   var findings = List<Finding>()
   for finding in searches.flat_map(search => findings_for(family, search, today)) {
     if not findings.has(finding) { findings.push(finding) }

@@ -49,7 +49,8 @@ pub data GapRow { title: Text, gap: Gap }
 
 // The sort is stable, so ties keep the order of the entries, and then of each one's gaps.
 pub fn gap_rows(entries: [Entry]) -> List<GapRow> {
-  rows = entries.flat_map(entry => entry.gaps.map(gap => GapRow { title: entry.family.title(), gap }))
+  rows =
+    entries.flat_map(entry => entry.gaps.map(gap => GapRow { title: entry.family.title(), gap }))
   rows.sorted_by(row => (Int(row.gap.outlook), row.gap.closing?.date.day_number() else 0))
 }
 

@@ -5,7 +5,7 @@ import ./countries
 import ./deadlines { Timing }
 import ./family { Family }
 import ./filing { Country }
-import ./gaps { Gap, Route }
+import ./gaps { Gap, GapChoice, Route }
 import ./search { Search }
 
 pub const made_up = "The filings are made up."
@@ -14,6 +14,7 @@ pub const made_up = "The filings are made up."
 pub fn question(search: Search) -> List<Text> {
   var phrases = search.asked().map(condition_phrase)
   if search.timing != :whenever { phrases.push(timing_phrase(search.timing)) }
+  if search.asked_gaps() != :whichever { phrases.push(gaps_phrase(search.gaps)) }
   if phrases.is_empty() { ["Every family"] } else { phrases }
 }
 
@@ -40,6 +41,26 @@ pub fn timing_phrase(timing: Timing) -> Text {
     :missing => "A deadline is missing"
     :overdue => "A deadline is overdue"
     else => "Due in the {timing.label.lower_ascii()}"
+  }
+}
+
+pub fn gaps_phrase(gaps: GapChoice) -> Text {
+  match gaps {
+    :whichever => "Any gap or none"
+    :check => "A gap needs a check"
+    :covered => "A gap may be covered"
+    :no_route => "A gap has no route on record"
+    else => "A gap is {gaps.label.lower_ascii()}"
+  }
+}
+
+// Why a family can't be ruled out.
+pub fn doubt(search: Search, family: Family, today: Date) -> Text? {
+  match (search.gaps_verdict(family, today), search.timing_verdict(family, today)) {
+    (:in_doubt, :in_doubt) => "In doubt on gaps and deadlines"
+    (:in_doubt, _) => "In doubt on gaps"
+    (_, :in_doubt) => "In doubt on deadlines"
+    else => none
   }
 }
 

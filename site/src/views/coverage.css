@@ -17,6 +17,7 @@
 small { color: var(--muted-foreground); }
 .place { display: flex; flex-wrap: wrap; justify-content: center; gap: 1px; }
 .until { flex-basis: 100%; min-width: 3rem; color: var(--success); font-size: 0.75rem; font-weight: 600; line-height: 1.15; white-space: normal; }
+.doubt { color: var(--warning); }
 .unmet { color: var(--destructive); }
 
 /* On a phone each row folds into three lines, so that its gaps and its deadline stay in view. */

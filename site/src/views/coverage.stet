@@ -68,6 +68,9 @@ view Name(family: Family, search: Search) {
     for i, condition in search.unmet(family) key i {
       <small class="unmet">"Fails “{wording.condition_phrase(condition)}”"</small>
     }
+    if wording.doubt(search, family, portfolio.today) is some(why) {
+      <small class="doubt">{why}</small>
+    }
   </div>
 }
 

@@ -8,6 +8,7 @@ import ../rules/deadlines { Timing }
 import ../rules/family { Family }
 import ../rules/filing { full_id }
 import ../rules/findings { findings_for }
+import ../rules/gaps { GapChoice }
 import ../rules/search { Search }
 import ../rules/wording
 import ./family_tree { FamilyTree }
@@ -20,12 +21,13 @@ view FamilyScreen(
   id: Text,
   ask: Text = opening_question,
   due: Text = Timing.whenever.name,
+  gaps: Text = GapChoice.whichever.name,
 ) at "/families/{id}" in Frame {
   live found = portfolio.families.first_where(it => it.has(full_id(id)))
 
   <title>{@found?.title() else "No such family"}</title>
   <main class="screen">
-    match (@found, read_link(ask, due, "")) {
+    match (@found, read_link(ask, due, gaps, "")) {
       (some(opened), some(asked)) => <Details family={opened} search={asked}/>
       (none, _) => <DeadEnd why="That filing isn't in these records."/>
       (_, none) => <DeadEnd why="The search in this link can't be read."/>

@@ -4,7 +4,7 @@ import ../portfolio
 import ../rules/address { opening_question, read_link, write_conditions }
 import ../rules/clients { spelling_among }
 import ../rules/deadlines { Timing }
-import ../rules/gaps { Outlook }
+import ../rules/gaps { GapChoice, Outlook }
 import ../rules/search { Search }
 import ../rules/wording
 import ./coverage { Coverage }
@@ -17,6 +17,7 @@ import ../rules/family { Family }
 view Finder(
   edit ask: Text = opening_question,
   edit due: Text = Timing.whenever.name,
+  edit gaps: Text = GapChoice.whichever.name,
   edit client: Text = "",
 ) at "/" in Frame {
   // On a narrow screen, the form is folded away until it's wanted.
@@ -24,13 +25,13 @@ view Finder(
   live known_client = spelling_among(portfolio.clients, @client)
 
   fn revise(revised: Search) {
-    (@ask, @due, @client) =
-      (write_conditions(revised.conditions), revised.timing.name, revised.client)
+    (@ask, @due, @gaps, @client) =
+      (write_conditions(revised.conditions), revised.timing.name, revised.gaps.name, revised.client)
   }
 
   <title>"Patent Families With Gaps"</title>
   <main class="screen">
-    if read_link(@ask, @due, @known_client) is some(asked) {
+    if read_link(@ask, @due, @gaps, @known_client) is some(asked) {
       <div class="finder" class.is-editing={@is_editing}>
         <Examples search={asked} on.revise={revise(value)}/>
         <button class="toggle" aria-expanded={@is_editing} on.click={@is_editing = not @is_editing}>
@@ -75,7 +76,7 @@ view Results(search: Search) {
         <hgroup>
           <h2>"Can't be ruled out ({@answer.unsure.size})"</h2>
           <p>
-            "No recorded date fits, but a deadline is missing from the records. Check these before you answer."
+            "No recorded date fits, but a deadline is missing from the records, or a gap needs a check. Each says which. Check these before you answer."
           </p>
         </hgroup>
         <Coverage

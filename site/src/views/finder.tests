@@ -140,7 +140,7 @@ test "a client's search finds its filings, though some have full stops or commas
     """)
   tab.visit("/?ask=&client={each("Acme+Ltd", "ACME%2C+Ltd.")}")
   expect tab.texts(css("#matches .title")) == ["Sail", "Keel", "Mast"]
-  expect tab.texts(css(".pair label:first-of-type option"))
+  expect tab.texts(css(".pair > label:first-of-type option"))
     == ["All clients", "Acme Inc", "Acme Ltd"]
   expect tab.value("Client") == "Acme Ltd"
 }
@@ -180,4 +180,51 @@ test "a gap is counted once though two conditions name it, and a near miss's isn
     == ["Open 0", "Check 0", "May be covered 1", "No route on record 1"]
   tab.visit("/?ask=some.EP")
   expect tab.count(css("#outlooks")) == 0
+}
+
+test "Closing takes in the sample's open gaps one by one, and the platform can't be ruled out" {
+  set_time_limit(120s)
+  tab = open_tab("/?ask=none.JP")
+  titles: List<Text> = [boat, coating, probe]
+  for count, days in [30, 60, 90, 180] {
+    tab.type("Gaps", "Closing in {days} days")
+    expect tab.texts(css("h1 span")) == ["Missing from Japan", "A gap is closing in {days} days"]
+    expect tab.texts(css("#matches .title")) == titles[..count]
+    expect tab.texts(css("#unsure :is(.title, .doubt)")) == [platform, "In doubt on gaps"]
+  }
+
+  tab.type("Gaps", "Check")
+  tab.reload()
+  expect tab.texts(css(".name .title")) == [platform] and tab.count(css("#unsure, .doubt")) == 0
+  tab.type("Gaps", "No route on record")
+  expect tab.texts(css("#count strong")) == ["17 of 32 families"]
+  tab.visit("/?ask=none.DE&gaps=covered")
+  expect tab.texts(css("#count strong")) == ["18 of 32 families"]
+}
+
+test "Gaps narrows along with the deadline filter, and its route is highlighted" {
+  tab = open_tab("/?ask=none.JP&due=next_60")
+  expect Set.of(tab.texts(css(".doubt"))) == Set.of(["In doubt on deadlines"])
+  tab.type("Gaps", "Open")
+  expect tab.texts(css("#matches .title")) == [boat]
+  expect tab.attribute(css("#matches .lit"), "data-tip") == "PCT/US2025/033564, pending"
+  expect tab.texts(css("#unsure :is(.title, .doubt)"))
+    == [platform, "In doubt on gaps and deadlines"]
+
+  tab.type("Deadlines", "Any or none")
+  expect tab.count(css("#matches .lit")) == 3
+  tab.click(probe)
+  expect tab.texts(css(".node.lit .serial")) == ["PCT/US2025/029233"]
+  expect tab.texts(css(".findings li:last-child :is(strong, p)")) == ["A gap is open", "In Japan"]
+}
+
+test "once the None is removed, the Gaps choice is ignored, and is shown so" {
+  hint = "Ignored until a None names a country."
+  choice = each("open", "no_route", "closing_30")
+  tab = open_tab("/?ask=none.JP&gaps={choice}")
+  expect not tab.is_visible(hint)
+  tab.click("Remove condition 1")
+  expect tab.texts(css("#count strong")) == ["32 of 32 families"] and tab.count(css(".lit")) == 0
+  expect tab.texts(css("h1")) == ["Every family"]
+  expect tab.is_visible(hint) and tab.value("Gaps") == choice
 }

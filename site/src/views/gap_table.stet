@@ -16,6 +16,7 @@ pub view GapTable(rows: List<GapRow>) {
     title: rows[position].title,
     country: countries.name(rows[position].gap.country),
   })
+
   live columns = gap_columns()
   live query = Query { page_size: rows.size }
   live table = data_table.table(@lines, line => "{line.position}", @columns, query: @query)

@@ -197,7 +197,7 @@ test "a saved list that's cut short or has a damaged name never passes for an em
   whole = tab.stored(:local, "client-list") else panic("a tick is saved")
   var damaged: List<Text> = ["null", "[]", "7"]
   for size in 1..whole.size by 5 { damaged.push(whole.first_bytes(size)) }
-  for name in ["picks", "filing", "conditions", "timing", "whenever"] {
+  for name in ["picks", "filing", "conditions", "timing", "whenever", "gaps", "whichever"] {
     damaged.push(whole.replace(name, "x{name}"))
   }
 
@@ -491,4 +491,59 @@ test "an open gap's date fits on paper, beside a long country and number" {
   tab.set_printing(true)
   date = tab.bounding_box(css(".gap-table .due"))
   expect date.x + date.width <= 660.0 and not tab.overflows_horizontally(css(".gap-table"))
+}
+
+fn expect_halyards_gaps(tab: BrowserTab) {
+  titles: List<Text> = [
+    "Kelp-seeding drone boat",
+    "Ice-shedding deck coating",
+    "Wave-powered desalination buoy",
+    "Self-feathering tidal turbine blade",
+    "Folding wing sail for cargo ships",
+    "Bubble curtain for quiet pile driving",
+  ]
+  outlooks = List.filled_by(6, at => "{if at < 2 { "Open" } else { "No route on record" }}")
+  expect gap_column(tab, 1) == titles and gap_column(tab, 3) == outlooks
+  expect gap_column(tab, 2) == List.filled(6, "Japan")
+  expect gap_column(tab, 4).join("|") == "PCT/US2025/033564|GB 2612365.3||||"
+  expect gap_column(tab, 5).join("|") == "Feb 19, 2027 (in 42 days)|Mar 16, 2027 (in 67 days)||||"
+  expect copied_gaps(tab) == List.filled_by(6, at => "{titles[at]}, Japan, {outlooks[at]}")
+  expect tab.texts(css(".node.lit .serial")) == ["PCT/US2025/033564"]
+
+  tab.click("Download CSV")
+  download = tab.downloads().last() else panic("one was just made")
+  expect csv.rows(download.text(), ',')[1..].map(cells => cells[1]).sorted()
+    == tab.texts(css(".node:not(.unrecorded) .serial")).sorted()
+}
+
+test "a family that's ticked again under a Gaps choice has its gap in the table once" {
+  set_time_limit(120s)
+  tab = open_tab("/?ask=none.JP")
+  tab.click("Add all to the client list")
+  tab.type("Gaps", "Open")
+  link = tab.address()
+  expect not tab.is_checked("List Kelp-seeding drone boat")
+  tab.click("List Kelp-seeding drone boat")
+  tab.click(css(list_link))
+  expect_halyards_gaps(tab)
+  tab.reload()
+  expect_halyards_gaps(tab)
+  tab.visit(link.replace("gaps=open", "gaps=op"))
+  expect tab.texts(css("h1")) == ["The search in this link can't be read."]
+}
+
+test "an old tick means Any, and so does one whose Gaps choice is ignored" {
+  set_time_limit(120s)
+  box = "List Kelp-seeding drone boat"
+  tab = open_tab("/?ask=none.JP")
+  tab.store(
+    :local,
+    "client-list",
+    `{"picks":[{"filing":"US63285517","conditions":"none.JP","timing":"whenever"}]}`,
+  )
+  expect tab.is_checked(box)
+  tab.visit("/?ask=some.WO.pending&gaps=open")
+  tab.click(box)
+  tab.type("Gaps", "Any")
+  expect tab.is_checked(box)
 }

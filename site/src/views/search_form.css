@@ -1,6 +1,8 @@
 aside { --gap: 0.7rem; }
 .pair { display: grid; grid-template-columns: repeat(2, minmax(0, 1fr)); gap: 0.5rem; }
 select { width: 100%; min-width: 0; background-color: var(--card); text-overflow: ellipsis; }
+.gaps-field { display: grid; grid-column: 1 / -1; gap: 0.2rem; }
+.is-ignored select { border-style: dashed; background-color: transparent; color: var(--muted-foreground); }
 
 .condition { --tone: light-dark(#1f4e79, #9cc4f0); display: grid; gap: 0.45rem; padding: 0.6rem 0.7rem; }
 .condition.all_of { --tone: light-dark(#5d3f96, #c3abf2); }

@@ -6,6 +6,7 @@ import ../rules/condition { Condition, Quantifier }
 import ../rules/countries
 import ../rules/deadlines { Timing }
 import ../rules/filing { Country, Status }
+import ../rules/gaps { GapChoice }
 import ../rules/search { Search }
 import ../rules/wording
 
@@ -29,6 +30,7 @@ pub view SearchForm(search: Search, on.revise: Search) {
           for timing in Timing.all { <option value={timing.name}>{timing.label}</option> }
         </select>
       </label>
+      <GapsField search={search} on.pick={on.revise(Search { ..search, gaps: value })}/>
     </div>
     for at, ticked in search.conditions key at {
       <ConditionCard
@@ -62,6 +64,26 @@ view ClientField(client: Text, on.pick: Text) {
       }
     </select>
   </label>
+}
+
+view GapsField(search: Search, on.pick: GapChoice) {
+  live is_ignored = not search.can_find_gaps()
+
+  <div class="gaps-field" class.is-ignored={@is_ignored}>
+    <label>
+      "Gaps"
+      <select
+        value={search.gaps}
+        aria-describedby={if @is_ignored { "gaps-ignored" }}
+        on.change={on.pick(value)}
+      >
+        for choice in GapChoice.all { <option value={choice.name}>{choice.label}</option> }
+      </select>
+    </label>
+    if @is_ignored {
+      <small id="gaps-ignored" class="muted">"Ignored until a None names a country."</small>
+    }
+  </div>
 }
 
 view ConditionCard(
