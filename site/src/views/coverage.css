@@ -9,6 +9,24 @@
 .coverage :global(:is(th, td):first-child) { min-width: min(14.5rem, 42vw); }
 .coverage :global(th:last-child) { width: 13rem; }
 
+/* The countries scroll between the invention and its deadline, however many there are. */
+@media screen and (width > 50rem) {
+  .coverage { padding-inline: 0; container-type: scroll-state; }
+  .coverage :global(tr > :is(th, td):first-child) { inset-inline-start: 0; padding-inline-start: 0.6rem; }
+  .coverage :global(tr > :is(th, td):last-child) {
+    position: sticky;
+    inset-inline-end: 0;
+    padding-inline-end: 0.6rem;
+    background-color: var(--row-background);
+    white-space: normal;
+  }
+
+  /* A shadow says that more countries lie under the deadlines. */
+  @container scroll-state(scrollable: inline-end) {
+    .coverage :global(tr > :is(th, td):last-child) { box-shadow: -0.6rem 0 0.5rem -0.4rem color-mix(in srgb, var(--input) 45%, transparent); }
+  }
+}
+
 .name, .next { display: grid; gap: 0.1rem; justify-items: start; padding-block: 0.2rem; }
 .name { position: relative; padding-inline-start: 1.75rem; }
 .name input { position: absolute; inset: 0.3rem auto auto 0.2rem; margin: 0; }

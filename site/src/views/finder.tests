@@ -1,6 +1,7 @@
 // The answers here were worked out from the records, without the page's code.
 import test_tabs { BrowserTab, css, open_tab, wait }
-import ./helpers { open_docket, open_mixed_deadlines }
+import unicode
+import ./helpers { open_docket, open_mixed_deadlines, open_rows }
 
 with test_tabs
 
@@ -227,4 +228,29 @@ test "once the None is removed, the Gaps choice is ignored, and is shown so" {
   expect tab.texts(css("#count strong")) == ["32 of 32 families"] and tab.count(css(".lit")) == 0
   expect tab.texts(css("h1")) == ["Every family"]
   expect tab.is_visible(hint) and tab.value("Gaps") == choice
+}
+
+const forty_countries = """
+  WO US CA MX BR EP GB FR IT ES NL CH SE FI CN KR IN AU AR AT
+  BE CL CO CZ DK EG GR HU ID IE IL MY NO NZ PH PL PT SG TH ZA
+  """
+
+test "with 40 countries, the deadline stays in view, and the last country can be scrolled to" {
+  set_time_limit(120s)
+  width = each(1280, 1000, 390)
+  deadline = "{"Reply to the examiner ".repeat(5)}@ 2099-01-01"
+  rows =
+    unicode.words(forty_countries).map(it => "{it} 1,Sail,Acme,,pending,2020-01-01,US 1,{deadline}")
+  tab = open_rows(rows.join("\n"), "/?ask=")
+  tab.resize(width, 900)
+  for distance in [0.0, 5000.0] {
+    tab.scroll_by(css(".coverage"), distance, 0)
+    date = tab.bounding_box(css(".next .due"))
+    expect date.x >= 0.0 and date.x + date.width <= F64(width)
+  }
+
+  last = tab.bounding_box(css("[data-country=ZA] .mark"))
+  expect last.x + last.width <= F64(width)
+  expect not last.overlaps(tab.bounding_box(css("tbody td:last-child")))
+  expect not last.overlaps(tab.bounding_box(css(".name")))
 }
