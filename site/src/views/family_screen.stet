@@ -65,7 +65,7 @@ view Details(family: Family, search: Search) {
     <Findings found={findings_for(family, search, portfolio.today)}/>
     <Outlooks found={search.gaps_of(family, portfolio.today)}/>
     <section class="stack">
-      <FamilyTree family={family} lit={@lit} timing={search.timing}/>
+      <FamilyTree family={family} lit={@lit} timing={search.timing} key={family.id()}/>
       <p class="muted">
         "Each line leads from an earlier application, on the left, to a filing that links to it. Those in yellow meet a part of the search."
       </p>

@@ -1,4 +1,4 @@
-import test_tabs { css, open_tab }
+import test_tabs { BrowserTab, css, open_tab, wait }
 import ./helpers { in_days, open_mixed_deadlines, open_rows, two_routes }
 
 with test_tabs
@@ -142,4 +142,44 @@ test "a gap that may be covered has its other reasons too, on its page and on th
   tab.click("Add to the client list")
   tab.visit("/list")
   expect tab.texts(css("article .gaps :is(strong, p)")) == said
+}
+
+// Whether the cards are all wholly inside the tree's frame.
+fn are_in_view(tab: BrowserTab, cards: Str) -> Bool {
+  frame = tab.bounding_box(css(".board"))
+  tab.bounding_boxes(css("{cards} > rect")).all(
+    it => frame.x <= it.x
+      and it.x + it.width <= frame.x + frame.width
+      and frame.y <= it.y
+      and it.y + it.height <= frame.y + frame.height
+  )
+}
+
+test "on a phone, a tree starts at full size on a highlighted filing, and is printed whole" {
+  set_time_limit(120s)
+  (width, height) = each((390, 800), (844, 390))
+  tab = open_tab("/families/US63346876?ask=some.IN")
+  tab.click("Add to the client list")
+  tab.resize(width, height)
+  tab.visit(each("/families/US63346876?ask=some.IN", "/list"))
+  wait(1s)
+  expect 210.0 <= tab.bounding_box(css(".node.lit > rect")).width <= 216.0
+  expect are_in_view(tab, ".node.lit") and not are_in_view(tab, ".node")
+  tab.set_printing(true)
+  expect are_in_view(tab, ".node")
+}
+
+test "a tree starts whole on a wide screen, and can be shown whole on a phone" {
+  set_time_limit(120s)
+  tab = open_tab("/families/US63346876")
+  for width in [1000, 390, 1000] {
+    tab.resize(width, 800)
+    wait(1s)
+    expect are_in_view(tab, ".node") == (width == 1000)
+  }
+
+  tab.resize(390, 800)
+  tab.click("Show all")
+  wait(1s)
+  expect are_in_view(tab, ".node")
 }

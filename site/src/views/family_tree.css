@@ -4,6 +4,16 @@
 /* The padding keeps the zoom buttons off the last card. */
 svg { display: block; box-sizing: content-box; width: 100%; padding-block: 0.5rem 2.5rem; }
 
+/* An enlarged tree needs a taller frame. */
+@media screen {
+  .is-enlarged :global(.zoomable-frame) { height: var(--frame-height); }
+  .is-enlarged svg { padding-block: 0; }
+}
+
+@media print {
+  .is-enlarged :global(.zoomable-picture) { scale: none !important; translate: none !important; }
+}
+
 .tie { fill: none; stroke: var(--input); stroke-width: 1.5; }
 .node > rect { fill: var(--card); stroke: var(--input); }
 .node.closed > rect { fill: var(--muted); stroke: var(--border); }

@@ -1,6 +1,7 @@
 // Draws a family, with the filings that meet the search highlighted.
+import browser
 import locale
-import extra/zoomable { Zoomable }
+import extra/zoomable { Zoom, Zoomable }
 import ../portfolio
 import ../rules/deadlines { Timing, lacks_deadline }
 import ../rules/family { Family }
@@ -13,13 +14,51 @@ const column_gap = 52
 const row_gap = 20
 const margin = 24
 
+// A phone, held either way.
+const small_screen = "(max-width: 50rem), (max-height: 30rem)"
+
 // `lit` has the ids of the filings to highlight, and `timing` picks the deadline that a card shows.
 pub view FamilyTree(family: Family, lit: List<Text>, timing: Timing = :whenever) {
   live layout = Tree(family)
   live width = left(@layout.columns()) - column_gap + margin
   live height = top(@layout.rows()) - row_gap + margin
 
-  <Zoomable label="Family tree" class="sheet board">
+  var zoom = Zoom.new()
+  var opening_scale = 1.0
+  var frame_height = 0
+
+  // A whole tree is too small to read on a phone. So it starts at full size there, on its first
+  // highlighted filing, and starts again if the phone is turned.
+  fn fit(frame_width: F64) {
+    is_cramped = 0.0 < frame_width < F64(@width) and Window.matches_media(small_screen)
+    scale = if is_cramped { F64(@width) / frame_width } else { 1.0 }
+    if scale == @opening_scale or Window.matches_media("print") { return }
+    (@opening_scale, @zoom) = (scale, Zoom.new())
+    if not is_cramped { return }
+
+    // Some of the window is left over, to scroll the page by.
+    @frame_height = min(@height + 2 * margin, Window.size().1 * 3 / 5)
+    start = @layout.nodes.first_where(it => lit.has(it.number.id)) else @layout.nodes[0]
+    @zoom = Zoom.new(
+      scale: scale,
+      x: centered(left(start.column) + card_width / 2, frame_width, @width),
+      y: centered(top(start.row) + card_height / 2, F64(@frame_height), @height),
+    )
+  }
+
+  fn watch(board: HTMLElement) {
+    ResizeObserver(_ => fit(F64(board.client_width))).observe(board)
+  }
+
+  <Zoomable
+    label="Family tree"
+    class="sheet board"
+    class.is-enlarged={@opening_scale > 1.0}
+    style.--frame-height="{@frame_height}px"
+    zoom={edit @zoom}
+    most={8.0 * @opening_scale}
+    on.mount={watch(element)}
+  >
     <svg
       viewBox="0 0 {@width} {@height}"
       style.max-height="{@height * 11 / 10}px"
@@ -74,6 +113,12 @@ view Card(filing: Filing, timing: Timing, is_lit: Bool) {
       </g>
     }
   </g>
+}
+
+// The part of the way along a tree to put in its frame's middle, without going past either end.
+fn centered(point: Int, frame: F64, length: Int) -> F64 {
+  whole = F64(length)
+  if frame >= whole { 0.5 } else { F64(point).clamp(frame / 2.0, whole - frame / 2.0) / whole }
 }
 
 fn left(column: Int) -> Int { margin + column * (card_width + column_gap) }

@@ -76,7 +76,7 @@ view Results(search: Search) {
         <hgroup>
           <h2>"Can't be ruled out ({@answer.unsure.size})"</h2>
           <p>
-            "No recorded date fits, but a deadline is missing from the records, or a gap needs a check. Each says which. Check these before you answer."
+            "No recorded date fits, but a deadline is missing from the records, or a gap needs a check. Check these before you answer."
           </p>
         </hgroup>
         <Coverage
