@@ -109,7 +109,8 @@ pub fn Family.has(self, id: Str) -> Bool { @filings.any(filing => filing.id() ==
 
 // The applications that the family links to, and that have no row of their own.
 pub fn Family.unrecorded(self) -> List<Number> {
-  linked = @filings.flat_map(filing => filing.earlier).filter(number => not @has(number.id))
+  ids = Set.of(@filings.map(filing => filing.number.id))
+  linked = @filings.flat_map(filing => filing.earlier).filter(number => not ids.has(number.id))
   Map.of(linked, number => (number.id, number)).values()
 }
 

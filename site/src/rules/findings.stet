@@ -103,12 +103,12 @@ fn timing_finding(timing: Timing, filings: [Filing], today: Date) -> Finding {
 // It names its countries either way, since a sheet may have this finding for several questions.
 fn gaps_finding(search: Search, family: Family, today: Date) -> Finding {
   verdict = search.gaps_verdict(family, today)
-  found = search.gaps_of(family, today)
-  chosen = found.filter(gap => search.gaps.is_met_by(gap, today)).map(gap => gap.country)
-  doubted = found.filter(gap => gap.outlook == :check).map(gap => gap.country)
   evidence = match verdict {
-    :met => "In {places(chosen, "and")}"
-    :in_doubt => "Can't be ruled out in {places(doubted, "or")}"
+    :met => "In {places(search.chosen_countries(family, today), "and")}"
+    :in_doubt => {
+      doubted = search.gaps_of(family, today).filter(gap => gap.outlook == :check)
+      "Can't be ruled out in {places(doubted.map(gap => gap.country), "or")}"
+    }
     :unmet => "Not in {places(search.gap_countries(), "or")}, according to the records"
   }
 

@@ -170,22 +170,35 @@ pub fn Search.unmet(self, family: Family) -> List<Condition> {
   @conditions.filter(condition => not condition.is_met(family.filings))
 }
 
-// Whether the filing is one of those by which its family meets some part of the search.
-pub fn Search.highlights(self, filing: Filing, family: Family, today: Date) -> Bool {
-  claim if family.filings.has(filing) { result == satisfies(self, filing, family, today) }
+// The ids of those of `filings` by which their family meets some part of the search.
+pub fn Search.highlighted_among(
+  self,
+  filings: [Filing],
+  family: Family,
+  today: Date,
+) -> List<Text> {
+  claim if filings.all(it => family.filings.has(it)) {
+    result == filings.filter(it => satisfies(self, it, family, today)).map(it => it.number.id)
+  }
 
-  @timing.is_met_by(filing, today)
-    or @conditions.any(it => it.is_met_by(filing, family.filings))
-    or @may_fill_chosen_gap(filing, family, today)
+  chosen = @chosen_countries(family, today)
+  filings
+    .filter(
+      filing => @timing.is_met_by(filing, today)
+        or chosen.any(country => may_fill(filing, country, today))
+        or @conditions.any(it => it.is_met_by(filing, family.filings))
+    )
+    .map(it => it.number.id)
 }
 
-fn Search.may_fill_chosen_gap(self, filing: Filing, family: Family, today: Date) -> Bool {
-  @gaps != :whichever
-    and @gap_countries().any(
-      country => may_fill(filing, country, today)
-        and @finds_gap(family, country)
-        and @gaps.is_met_by(gap_in(family, country, today), today)
-    )
+// Where the family has a gap that meets the Gaps choice.
+pub fn Search.chosen_countries(self, family: Family, today: Date) -> List<Country> {
+  claim every country: Country {
+    result.has(country) == is_chosen_gap(self, family, country, today)
+  }
+
+  if @gaps == :whichever { return [] }
+  @gaps_of(family, today).filter(gap => @gaps.is_met_by(gap, today)).map(gap => gap.country)
 }
 
 pub fn Search.highlighted_ids(self, family: Family, today: Date) -> List<Text> {
@@ -208,7 +221,7 @@ pub fn Search.highlighted_ids(self, family: Family, today: Date) -> List<Text> {
     }
   }
 
-  family.filings.filter(it => @highlights(it, family, today)).map(it => it.number.id)
+  @highlighted_among(family.filings, family, today)
 }
 
 // Whether the filing meets the deadline filter, fits a Some or an All that its family meets, or may
@@ -242,7 +255,8 @@ pub fn Search.finds_gap(self, family: Family, country: Str) -> Bool {
     every filing in family.filings { filing.number.country != country }
   }
 
-  @conditions.any(it => it.quantifier == :none_of and it.unfiled(family.filings).has(country))
+  @conditions.any(it => it.quantifier == :none_of and it.countries.has(country))
+    and not family.filings.any(filing => filing.country() == country)
 }
 
 // The countries that a None names, each once, in the finder's order.

@@ -72,7 +72,7 @@ test "only a condition that the family meets lights a filing, and None lights no
 test "a filing is highlighted for a condition or for a deadline" {
   (timing, expected) = each((Timing.whenever, 2), (Timing.next_30, 3))
   (search, first) = (Search { ..question, timing }, families()[0])
-  expect first.filings.count(it => search.highlights(it, first, day("2027-01-08"))) == expected
+  expect search.highlighted_among(first.filings, first, day("2027-01-08")).size == expected
 }
 
 // There are only six applications, so that rows often repeat one and links often meet.

@@ -75,10 +75,17 @@ view Name(family: Family, search: Search) {
 }
 
 view Place(family: Family, country: Str, search: Search) {
+  live here = family.filings.filter(filing => filing.country() == country)
+  live lit: List<Text> = if @here.is_empty() {
+    []
+  } else {
+    search.highlighted_among(@here, family, portfolio.today)
+  }
+
   <div class="place" data-country={markup.attribute_text(country)}>
-    for filing in family.filings if filing.country() == country key filing.number.id {
+    for filing in @here key filing.number.id {
       words = "{filing.number.written}, {filing.status.name}"
-      is_lit = search.highlights(filing, family, portfolio.today)
+      is_lit = @lit.has(filing.number.id)
       <Mark status={filing.status} is_lit={is_lit} role="img" aria-label={words} data-tip={words}/>
     }
     if search.finds_gap(family, country) {

@@ -103,3 +103,12 @@ test "the guide says which words date a gap" {
     expect tab.has_text(css("#route-words"), words)
   }
 }
+
+test "a family of 1,500 filings in one chain is searched by its gaps" {
+  set_time_limit(120s)
+  tab = open_tab("/records")
+  rows = List.filled_by(1500, n => "EP {1000 + n},Sail,Acme,,pending,2020-01-01,EP {1001 + n},")
+  open_docket(tab, rows.join("\n"))
+  tab.visit("/?ask=none.DE.FR.IT.JP&gaps=covered")
+  expect tab.count(css("#matches .lit")) == 1500
+}
