@@ -1,8 +1,9 @@
 import ./address { read_conditions, read_search }
 import ./condition { Quantifier }
 import ./family { families_of }
-import ./filing { Status }
-import ./helpers { day, due, due_in, row, today }
+import ./filing { Deadline, Status }
+import ./gaps { Outlook }
+import ./helpers { day, due, due_in, in_days, row, today }
 
 fn families() -> List<Family> {
   families_of([
@@ -194,4 +195,126 @@ test "doubt about one filter is no excuse for failing the other" {
 test "the choice is ignored only while no None names a country" {
   expect heading([row("US 1")], each("", "none", "none.granted"), :open) == "match"
   expect heading([row("US 1")], "none.US.granted", each(GapChoice.open, GapChoice.no_route)) == ""
+}
+
+// The rest is a slow model of gaps, which is written from the ticket's words.
+table Place | code: Str | by_pct: Bool | by_ep: Bool {
+  wo        | "WO"      | false        | false
+  ep        | "EP"      | true         | false
+  de        | "DE"      | true         | true
+  jp        | "JP"      | true         | false
+  tw        | "TW"      | false        | false
+}
+
+table Action | written: Str {
+  phase      | "Enter National Phase"
+  stage      | "US national stage entry"
+  year       | "PRIORITY YEAR ends"
+  other      | "File priority document"
+}
+
+table When  | days: Int? {
+  undated   | none
+  yesterday | -1
+  now       | 0
+  day_30    | 30
+  day_31    | 31
+  day_180   | 180
+  far       | 900_000
+}
+
+// `link` is the country of an application that has no row.
+data Drawn {
+  place: Place,
+  status: Status,
+  is_recent: Bool,
+  link: Place?,
+  deadlines: List<(Action, When)>,
+}
+
+// Each filing after the first links to the one before it.
+fn drawn_rows(drawn: [Drawn]) -> List<Filing> {
+  List.filled_by(drawn.size, at => {
+    it = drawn[at]
+    var links = List<Text>()
+    if at > 0 { links.push("{drawn[at - 1].place.code} {at - 1}") }
+    if it.link is some(place) { links.push("{place.code} 999") }
+    row(
+      "{it.place.code} {at}",
+      status: it.status,
+      earlier: links.map(link => link[..]),
+      deadlines: it.deadlines.map(((action, when)) => Deadline {
+        action: action.written,
+        due: when.days.map(in_days),
+      }),
+      filed: "{in_days(if it.is_recent { -366 } else { -367 })}",
+    )
+  })
+}
+
+// `helpers` has the positions of the routes and the European filings.
+data Modeled { outlook: Outlook, days: Int?, helpers: List<Int> }
+
+fn model_gap(drawn: [Drawn], place: Place) -> Modeled {
+  var dates = List<Int?>(), helpers = List<Int>(), is_covered = false, has_link = false
+  for at, it in drawn {
+    years = it.deadlines.filter(one => one.0 == :year)
+    phases = it.deadlines.filter(one => one.0 is :phase | :stage)
+    is_pct = it.place == :wo and it.status == :pending and place.by_pct
+    is_priority = years.size > 0 or (at == 0 and it.link is none and it.is_recent)
+    is_european = it.place == :ep and it.status is :granted | :pending and place.by_ep
+    if is_pct { dates.push(phases.filter_map(one => one.1.days).min()) }
+    if is_priority { dates.push(years.filter_map(one => one.1.days).min()) }
+    if is_pct or is_priority or is_european { helpers.push(at) }
+    if is_european or it.link == place { is_covered = true }
+    if (it.link == :wo and place.by_pct) or (it.link == :ep and place.by_ep) { has_link = true }
+  }
+
+  days = dates.filter_map(it => it).filter(it => it >= 0).min()
+  if is_covered { return Modeled { outlook: :covered, days: none, helpers } }
+  if days is not none { return Modeled { outlook: :open, days, helpers } }
+  Modeled { outlook: if dates.size > 0 or has_link { :check } else { :no_route }, days, helpers }
+}
+
+fn model_meets(choice: GapChoice, gap: Modeled) -> Bool {
+  window = choice.name.strip_prefix("closing_") else return choice.name == gap.outlook.name
+  gap.days is some(days) and days <= (window.to_int() else panic("it's a number"))
+}
+
+test "outlooks, headings and highlights agree with a slow model" (
+  first: Drawn,
+  more: (Drawn?, Drawn?),
+  named: (Place, Place),
+) {
+  drawn = [first] + [more.0, more.1].filter_map(it => it)
+  rows = drawn_rows(drawn)
+  family = families_of(rows)[0]
+
+  // Where the family has a filing, this None has no gap, and is met unless that's refused.
+  asked = "none.{named.0.code}.refused_none.{named.1.code}.refused"
+  failed =
+    [named.0, named.1].count(place => drawn.any(it => it.place == place and it.status == :refused))
+  gaps = Place.all
+    .filter(place => (place == named.0 or place == named.1) and drawn.all(it => it.place != place))
+    .map(place => model_gap(drawn, place))
+  search = read_search(asked, :whenever, "") else panic("that's a search")
+  expect search.gaps_of(family, today).map(it => (it.outlook, it.closing?.date))
+    == gaps.map(it => (it.outlook, it.days.map(in_days)))
+
+  for choice in GapChoice.all {
+    chosen = gaps.filter(gap => model_meets(choice, gap))
+    is_met = choice == :whichever or chosen.size > 0
+    asks_open = choice == :open or choice.name.starts_with("closing")
+    is_doubted = not is_met and asks_open and gaps.any(it => it.outlook == :check)
+    narrowed = Search { ..search, gaps: choice }
+    answer = narrowed.answer([family], today)
+    expect answer.matches.size == Int(failed == 0 and is_met)
+    expect answer.unsure.size == Int(failed == 0 and is_doubted)
+    expect answer.near_misses.size == Int(failed == 1 and is_met)
+
+    lit = narrowed.highlighted_ids(family, today)
+    for at, filing in rows {
+      expect lit.has(filing.number.id) == chosen.any(gap => gap.helpers.has(at))
+    }
+  }
 }
