@@ -71,6 +71,8 @@ fn lists(list: Str, code: Str) -> Bool {
 
 // Each country once, with neighbors side by side and those that have no name last.
 pub fn in_order(countries: [Country]) -> List<Country> {
+  claim every country: Country { result.count_of(country) == Int(countries.has(country)) }
+
   var listed = List<Country>()
   for country in Set.of(countries) { listed.push(country) }
   listed.sorted_by(it => (office(it).map(known => Int(known)) else Office.all.size, it))

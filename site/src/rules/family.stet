@@ -109,6 +109,14 @@ pub fn Family.has(self, id: Str) -> Bool { @filings.any(filing => filing.id() ==
 
 // The applications that the family links to, and that have no row of their own.
 pub fn Family.unrecorded(self) -> List<Number> {
+  claim every number in result {
+    not @has(number.id) and @filings.any(it => it.earlier.has(number))
+  }
+
+  claim every filing in @filings {
+    every number in filing.earlier { @has(number.id) or result.any(it => it.id == number.id) }
+  }
+
   ids = Set.of(@filings.map(filing => filing.number.id))
   linked = @filings.flat_map(filing => filing.earlier).filter(number => not ids.has(number.id))
   Map.of(linked, number => (number.id, number)).values()

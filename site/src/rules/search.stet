@@ -45,6 +45,17 @@ pub fn Search.answer(self, families: [Family], today: Date) -> Answer {
     }
   }
 
+  // Under Any, a search finds what it did before there were outlooks.
+  claim if @gaps == :whichever {
+    every family in families {
+      is_timely = @timing.is_met(family.filings, today)
+      result.matches.has(family) == (is_wanted(self, family) and is_timely)
+        and result.unsure.has(family)
+          == (is_wanted(self, family) and not is_timely and family.filings.any(lacks_deadline))
+        and result.near_misses.has(family) == (is_timely and fails_just_one(self, family))
+    }
+  }
+
   claim every family in result.matches {
     not result.unsure.has(family) and not result.near_misses.has(family)
   }
@@ -100,9 +111,13 @@ spec fn doubts_gaps(search: Search, family: Family, today: Date) -> Bool {
 }
 
 spec fn is_one_condition_away(search: Search, family: Family, today: Date) -> Bool {
-  is_within_client(search, family)
+  fails_just_one(search, family)
     and search.timing.is_met(family.filings, today)
     and meets_gaps(search, family, today)
+}
+
+spec fn fails_just_one(search: Search, family: Family) -> Bool {
+  is_within_client(search, family)
     and search.conditions.count(it => not it.is_blank()) >= 2
     and search.conditions.count(it => not it.is_met(family.filings)) == 1
 }
@@ -182,13 +197,25 @@ pub fn Search.highlighted_among(
   }
 
   chosen = @chosen_countries(family, today)
-  filings
-    .filter(
-      filing => @timing.is_met_by(filing, today)
-        or chosen.any(country => may_fill(filing, country, today))
-        or @conditions.any(it => it.is_met_by(filing, family.filings))
-    )
-    .map(it => it.number.id)
+  var ids = List<Text>()
+  for filing in filings {
+    if @highlights(filing, family, chosen, today) { ids.push(filing.number.id) }
+  }
+
+  ids
+}
+
+// `chosen` is passed in, since finding it for each filing would make a large family slow.
+fn Search.highlights(self, filing: Filing, family: Family, chosen: [Country], today: Date) -> Bool {
+  proved require every country: Country {
+    chosen.has(country) == is_chosen_gap(self, family, country, today)
+  }
+
+  claim if family.filings.has(filing) { result == satisfies(self, filing, family, today) }
+
+  @timing.is_met_by(filing, today)
+    or @conditions.any(it => it.is_met_by(filing, family.filings))
+    or chosen.any(country => may_fill(filing, country, today))
 }
 
 // Where the family has a gap that meets the Gaps choice.
@@ -261,13 +288,36 @@ pub fn Search.finds_gap(self, family: Family, country: Str) -> Bool {
 
 // The countries that a None names, each once, in the finder's order.
 pub fn Search.gap_countries(self) -> List<Country> {
+  claim every country: Country {
+    result.count_of(country)
+      == Int(@conditions.any(it => it.quantifier == :none_of and it.countries.has(country)))
+  }
+
   countries.in_order(
     @conditions.filter(it => it.quantifier == :none_of).flat_map(it => it.countries)
   )
 }
 
 pub fn Search.gaps_of(self, family: Family, today: Date) -> List<Gap> {
-  @gap_countries().filter(it => @finds_gap(family, it)).map(it => gap_in(family, it, today))
+  // Each gap is there once, however many conditions name its country.
+  claim every country: Country {
+    result.count(gap => gap.country == country) == Int(@finds_gap(family, country))
+  }
+
+  claim every gap in result { gap == gap_in(family, gap.country, today) }
+
+  named = @gap_countries()
+  var found = List<Gap>()
+  for at, place in named {
+    invariant every country: Country {
+      found.count(gap => gap.country == country)
+        == if @finds_gap(family, country) { named[..at].count_of(country) } else { 0 }
+    }
+
+    if @finds_gap(family, place) { found.push(gap_in(family, place, today)) }
+  }
+
+  found
 }
 
 // The given countries and those that the search names, which a link may have brought.

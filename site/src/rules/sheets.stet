@@ -49,9 +49,28 @@ pub data GapRow { title: Text, gap: Gap }
 
 // The sort is stable, so ties keep the order of the entries, and then of each one's gaps.
 pub fn gap_rows(entries: [Entry]) -> List<GapRow> {
+  claim is_permutation(result, entries.flat_map(entry => entry.gaps.map(gap => GapRow {
+    title: entry.family.title(),
+    gap,
+  })))
+
+  claim every i in 1..result.size { may_precede(result[i - 1].gap, result[i].gap) }
+
   rows =
     entries.flat_map(entry => entry.gaps.map(gap => GapRow { title: entry.family.title(), gap }))
   rows.sorted_by(row => (Int(row.gap.outlook), row.gap.closing?.date.day_number() else 0))
+}
+
+// Open gaps come first, soonest first, then Check, May be covered and No route on record.
+spec fn may_precede(gap: Gap, next: Gap) -> Bool {
+  match (gap.outlook, next.outlook) {
+    (:open, :open) => if gap.closing is some(first) and next.closing is some(second) {
+      first.date.day_number() <= second.date.day_number()
+    }
+    (:open, _) | (_, :no_route) | (:check, :check) | (:check, :covered) | (:covered, :covered) =>
+      true
+    else => false
+  }
 }
 
 // The filings that a family would give away on this client's sheet.
