@@ -11,8 +11,8 @@ Serve site/dist at the top of a site that answers unknown paths with index.html.
 
 ## Using it
 
-- **Finder.** Tick countries and statuses, and mark each condition Some, All or None. Any country can be added to a condition by its code, though nothing was filed there. Narrow by client, by deadline or by the outlook of a gap. Each result has a mark for every filing, and a box for each gap that you asked for. Families that fail just one condition are listed apart. The search is in the address, so you can bookmark it, and a link whose conditions, deadline choice or Gaps choice are damaged is refused.
-- **A family.** Click a title for its tree, with the filings that met the search in yellow. Each gap has its outlook and every reason for it. A None gets a caution if a pending PCT application or a live European one may fill it. Reasons and cautions are here and on the sheet.
+- **Finder.** Tick countries and statuses, and mark each condition Some, All or None. Any country can be added to a condition by its code, though nothing was filed there. Narrow by client, by deadline or by the outlook of a gap. Each result has a mark for every filing, and a box for each gap that you asked for. If the countries don't fit, they scroll sideways between the invention and its deadline. Families that fail just one condition are listed apart. The search is in the address, so you can bookmark it, and a link whose conditions, deadline choice or Gaps choice are damaged is refused.
+- **A family.** Click a title for its tree, with the filings that met the search in yellow. On a phone, a tree starts at full size on its first highlighted filing, and Show all fits it in. Each gap has its outlook and every reason for it. A None gets a caution if a pending PCT application or a live European one may fill it. Reasons and cautions are here and on the sheet.
 - **Client list.** Tick results, and they're written up on a sheet for each client, to copy, download or print. A tick belongs to the question that you asked, so one family can be listed with several answers. If the saved list can't be read, its screen says so, and the next tick starts a new one.
 - **Records.** Look up any filing, or open a CSV docket of your own. That and the client list stay in the browser. Opening another docket, or going back to the sample, discards the page's copy of yours, with no Undo.
 
@@ -33,7 +33,7 @@ There are two kinds of **route**. A route's date is the earliest of those record
 | A pending PCT application | where the PCT does | "national phase" or "national stage" |
 | A priority right. A filing of any status has one if it has such a deadline, or if it links to nothing and was filed at most 366 days ago | everywhere | "priority year" |
 
-**Only these words are understood,** in capitals or not. "30-month deadline" or "Paris Convention date" dates no route.
+**Only these words are understood,** in capitals or not. "30-month deadline" or "Paris Convention date" dates no route. They count wherever they stand, so "International phase" on a pending PCT application does date one.
 
 A gap's **outlook** is the first of these that applies:
 
@@ -95,11 +95,16 @@ These are proved for any rows, in site/src/rules. All but the first begin once t
 | Each filing is in exactly one family, once, however many rows repeat it. | family |
 | Merging a filing's rows loses no link or deadline, and makes none up. Its status and date are its last row's, and its title, client and kind each come from the last row that has one. | merging |
 | A condition's country and status are met by the same filing, and Some, All and None mean what's said above. | condition |
-| The matches are exactly the families that meet the client, every condition and the deadline filter. The near misses are exactly those that fail just one of several conditions. | search |
-| "Can't be ruled out" has exactly the families that fail only the deadline filter and have a deadline missing. So a family that meets every condition never vanishes because its deadline is missing. A near miss can. | search |
+| The matches are exactly the families that meet the client, every condition, the deadline filter and the Gaps choice. The near misses are exactly those that fail just one of several conditions. | search |
+| "Can't be ruled out" has exactly the families that are in doubt on Gaps, deadlines or both, and meet the rest. So a family that meets every condition never vanishes from the deadline filter because its deadline is missing. A near miss can. Saying which doubt it is, is only tested. | search |
+| With Gaps at Any, each of those three headings goes by the client, the conditions and the deadline filter alone. | search |
 | A search for one client finds only families in which that client has a filing, under any of those three headings. | search |
-| A filing is highlighted exactly when it meets the deadline filter, or fits a Some or an All that its family meets. In a match, each Some, All and deadline filter highlights at least one. | search |
-| A gap is found exactly where a None names a country in which the family has no filing. | search |
+| A filing is highlighted exactly when it meets the deadline filter, fits a Some or an All that its family meets, or is a route or a live European filing for a gap that meets the Gaps choice. In a match, each Some, All and deadline filter highlights at least one. | search |
+| A gap is found exactly where a None names a country in which the family has no filing, and once for each search. | search |
+| A gap has all its routes and other reasons, and no more. Each route has its earliest recorded date, the outlook is the first that applies, and an open gap's date is its routes' earliest that isn't past. Which countries a treaty reaches is only tested. | gaps |
+| A gap is Open only by a date, today or later, that's recorded for a route into that country. One with a route is never "No route on record". | gaps |
+| A gap meets Closing exactly when it's Open with its date in the window, both ends included. | gaps |
+| The applications with no row are exactly those that a family links to and has no filing for. | family |
 | Each part of a search gets a finding, which counts as met exactly when that part is. | findings |
 | Only a recorded date can meet a deadline window. | deadlines |
 | A family's deadline is its earliest recorded date that the filter asks for, or else its earliest of all. It has none only if no date is recorded. | deadlines |
@@ -108,6 +113,7 @@ These are proved for any rows, in site/src/rules. All but the first begin once t
 | A listed family comes with every overdue deadline, all those on its next date, and every filing whose deadline is missing. It has no date that isn't recorded. | picks |
 | A client gets a sheet exactly when it has a filing in a listed family that wasn't removed from that sheet. Each such family is shown whole or held back, and no other is either. | sheets |
 | A family is held back exactly when it names another client, and has no inclusion saved for that sheet that covers every client it names. So no sheet shows another client's filing without one. | sheets |
+| A sheet's table has exactly the gaps of the entries that it's given, by outlook and with open ones soonest first. The order of ties is only tested. | sheets |
 | Including a family changes no choice for another family or another sheet, and ticking includes nothing. | listing |
 | The copied text has a line for each deadline on the sheet, dated or missing. What those lines say, and their order, is only tested. | report |
 | A finding's sentence has all its cautions. Finding them, and that the text and the CSV have the sentence, are only tested. | report |
@@ -115,10 +121,10 @@ These are proved for any rows, in site/src/rules. All but the first begin once t
 The rest is only tested:
 
 - **Before the proofs:** reading the CSV and its other refusals, a number's country, telling that two spellings are one number or one client, and today's date. Generated dockets are read back.
-- **Between them:** the title and kind of a filing whose rows have none, the search in the address, and saving, unticking and removing picks, Undo, starting over, and that a lapsed inclusion stays lapsed. Choices are saved under a key made from the client's name, and it's only tested that different clients have different keys. A pick's question is saved as text, so it's only tested that a sheet has that question's findings, highlights and later deadlines.
-- **After them:** the wording, evidence and which cautions are given, applications that have no row, the tree's layout, the downloaded CSV, and all that the screens draw, including that they pass the right family, search and client to the rules, and that a held-back family stays out of what's drawn on the sheet, exported or printed.
+- **Between them:** the title and kind of a filing whose rows have none, the search in the address, and saving, unticking and removing picks, Undo, starting over, and that a lapsed inclusion stays lapsed. Choices are saved under a key made from the client's name, and it's only tested that different clients have different keys. A pick's question is saved as text, so it's only tested that a sheet has that question's findings, gaps, highlights and later deadlines.
+- **After them:** the wording, evidence and which cautions are given, the counts of gaps, the tree's layout, the gaps in the copied text, the downloaded CSV, and all that the screens draw, including that they pass the right family, search and client to the rules, and that a held-back family stays out of what's drawn on the sheet, exported or printed.
 
-The tests also compare searches and the client list with slow models, read the screens back, and open a docket of 5,000 filings.
+The tests also compare searches, outlooks and the client list with slow models, read the screens back, and open a docket of 5,000 filings.
 
 ## The code
 
