@@ -11,7 +11,7 @@ Serve site/dist at the top of a site that answers unknown paths with index.html.
 
 ## Using it
 
-- **Finder.** Tick countries and statuses, and mark each condition Some, All or None. Any country can be added to a condition by its code, though nothing was filed there. Narrow by client, by deadline or by the outlook of a gap. Each result has a mark for every filing, and a box for each gap that you asked for. If the countries don't fit, they scroll sideways between the invention and its deadline. Families that fail just one condition are listed apart. The search is in the address, so you can bookmark it, and a link whose conditions, deadline choice or Gaps choice are damaged is refused.
+- **Finder.** Tick countries and statuses, and mark each condition Some, All or None. Any country can be added to a condition by its code, though nothing was filed there. Narrow by client, by deadline or by the outlook of a gap, and choose whether to ignore spent applications. Each result has a mark for every filing, and a box for each gap that you asked for. If the countries don't fit, they scroll sideways between the invention and its deadline. Families that fail just one condition are listed apart. The search is in the address, so you can bookmark it, and a link whose conditions, deadline choice, Gaps choice or switch are damaged is refused.
 - **A family.** Click a title for its tree, with the filings that met the search in yellow. On a phone, a tree starts at full size on its first highlighted filing, and Show all fits it in. Each gap has its outlook and every reason for it. A None gets a caution if a pending PCT application or a live European one may fill it. Reasons and cautions are here and on the sheet.
 - **Client list.** Tick results, and they're written up on a sheet for each client, to copy, download or print. A tick belongs to the question that you asked, so one family can be listed with several answers. If the saved list can't be read, its screen says so, and the next tick starts a new one.
 - **Records.** Look up any filing, or open a CSV docket of your own. That and the client list stay in the browser. Opening another docket, or going back to the sample, discards the page's copy of yours, with no Undo.
@@ -20,7 +20,7 @@ Serve site/dist at the top of a site that answers unknown paths with index.html.
 
 ## Gaps that can still be filled
 
-A **gap** is a country that a None names, and in which the family has no filing. These always hold:
+A **gap** is a country that a None names, and in which the family has no filing, or only spent ones that the search ignores. These always hold:
 
 - A gap is Open only by the recorded date, not yet past, of a route into that country. No date is ever worked out.
 - A gap with a route, dated or not, is never "No route on record".
@@ -51,6 +51,23 @@ The **Gaps** choice asks for an outlook, or for an Open gap that's closing in 30
 
 A sheet opens with a table of its families' gaps, each once. Open ones come first, soonest first, then Check, May be covered and No route on record. Ties keep the sheet's order, and then the finder's order of countries. The table is printed and copied too, and the CSV's last column has each family's gaps.
 
+## Spent applications
+
+Provisionals and PCT applications are meant to expire. A filing is **spent** when it's expired, another filing links to it, and either it's a PCT application or its Kind begins with "provisional", in capitals or not. **No other Kind is understood,** so "US provisional" isn't one. The switch **Ignore spent applications** is off at first. These always hold:
+
+- With the switch off, a spent application counts like any other filing, in every search and on every sheet.
+- A client is never told that a country has no filing on record when it has a spent one. That application is named, as spent.
+
+While the switch is on:
+
+- Conditions go by a family's other filings, so a spent application neither meets nor spoils a Some, All or None. If links run in a circle and leave no other filing, the family meets no All.
+- A country whose only filings are spent is a gap if a None names it, with an outlook like any other.
+- **A spent application can still be a route,** by a priority right, since a gap with a route is never "No route on record". Its links still count too, and so do its client and its deadlines. So it can be highlighted as a route or for a deadline, but never for a condition.
+- The finder fades spent applications' marks, and the legend says why.
+- On a family's page and its sheet entry, copied and downloaded too, the answer to each condition and to the Gaps choice says that it ignores spent applications. A condition's answer names those in its countries. A gap names those in its country, in the sheet's table too.
+
+The switch is part of the heading, the address and a tick's question, even with no conditions. Old links and ticks mean off, and an example or Clear all turns it off. A family with several ticks has the gaps that each finds by its own switch.
+
 ## Shared families
 
 One mistyped link can put a client's unpublished application in another's family. So these always hold:
@@ -69,7 +86,7 @@ A listed family whose filings name several clients is **held back** from each on
 
 - **All** means that every filing in the ticked countries has a ticked status, *and* that each of those countries has a filing. So "all granted in Japan" isn't true of a family that never filed there.
 - Ticking no countries means any country, and likewise for statuses. A condition with nothing ticked is ignored.
-- **Missing from** a country means that no filing there is on record, not even an abandoned one. To find where nothing is alive, tick None with Granted and Pending.
+- **Missing from** a country means that no filing there is on record, not even an abandoned one, apart from spent ones that the search ignores. To find where nothing is alive, tick None with Granted and Pending.
 - EP and WO count as countries. A European grant isn't taken to be a German one. UK is read as GB, and a code that's no country's, such as EU, is refused.
 - An application that's linked to but has no row joins a family and is drawn, but isn't counted or searched.
 - A number is known by its digits and Latin letters, so “JP 特願2024-1” is “JP 2024-1”. A docket that also has “JP 実願2024-1” is refused until a Latin letter tells them apart.
