@@ -17,17 +17,23 @@ pub fn row(
   deadlines: List<Deadline> = [],
   filed: Str = "2024-01-01",
   client: Str = "Acme",
+  kind: Str = "",
 ) -> Filing {
   Filing {
     number: number(written),
     title: "Invention {written}",
     client,
-    kind: "",
+    kind,
     status,
     filed: day(filed),
     earlier: earlier.map(number),
     deadlines,
   }
+}
+
+// It's spent once another filing links to it.
+pub fn provisional(written: Str, earlier: [Str] = [], deadlines: List<Deadline> = []) -> Filing {
+  row(written, status: :expired, earlier: earlier, deadlines: deadlines, kind: "Provisional")
 }
 
 // The day from which the tests of gaps count, which is the sample's.

@@ -109,6 +109,9 @@ view FormatGuide() {
       <p id="route-words">
         "A gap is dated only by a deadline whose action contains “national phase” or “national stage”, on a pending PCT application, or “priority year”, on any filing. Capitals don't matter. Only these words are understood, and no date is ever worked out."
       </p>
+      <p id="spent-words">
+        "A search can ignore spent applications. A filing is spent when it's expired, another filing links to it, and either it's a PCT application or its Kind begins with “provisional”, in capitals or not. No other Kind is understood."
+      </p>
       <div>
         <button on.click={Files.download(File([docket.sample], "sample.csv"))}>
           <Icon name={icons.download}/>"Download the sample"

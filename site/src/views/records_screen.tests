@@ -104,6 +104,14 @@ test "the guide says which words date a gap" {
   }
 }
 
+test "the guide says which filings are spent" {
+  tab = open_tab("/records")
+  tab.click("What the file needs")
+  for words in ["expired", "links to it", "PCT", "begins with “provisional”", "No other Kind"] {
+    expect tab.has_text(css("#spent-words"), words)
+  }
+}
+
 test "a family of 1,500 filings in one chain is searched by its gaps" {
   set_time_limit(120s)
   tab = open_tab("/records")
