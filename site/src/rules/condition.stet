@@ -69,9 +69,10 @@ pub fn Condition.is_met(self, filings: [Filing]) -> Bool {
     == (@is_blank() or match @quantifier {
       :some_of => any filing in filings { @covers(filing) and @accepts(filing) }
       :none_of => every filing in filings { not (@covers(filing) and @accepts(filing)) }
-      :all_of => (every filing in filings {
-        if @covers(filing) { @accepts(filing) }
-      })
+      :all_of => filings.size > 0
+        and (every filing in filings {
+          if @covers(filing) { @accepts(filing) }
+        })
         and (every country in @countries {
           any filing in filings { filing.country() == country }
         })
@@ -84,11 +85,17 @@ pub fn Condition.is_met(self, filings: [Filing]) -> Bool {
     }
   }
 
+  // Nor "all granted" of one that has no grant anywhere, as when its filings are all left out.
+  claim if result and @quantifier == :all_of and not @is_blank() {
+    any filing in filings { @covers(filing) and @accepts(filing) }
+  }
+
   if @is_blank() { return true }
   match @quantifier {
     :some_of => not @fitting(filings).is_empty()
     :none_of => @fitting(filings).is_empty()
-    :all_of => @exceptions(filings).is_empty() and @unfiled(filings).is_empty()
+    :all_of =>
+      not filings.is_empty() and @exceptions(filings).is_empty() and @unfiled(filings).is_empty()
   }
 }
 

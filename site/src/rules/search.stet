@@ -6,6 +6,7 @@ import ./deadlines { Timing, lacks_deadline }
 import ./family { Family }
 import ./filing { Country, Filing }
 import ./gaps { Gap, GapChoice, gap_in, may_fill }
+import ./spent { is_spent, unspent_in }
 
 // An empty `client` stands for every client.
 pub data Search {
@@ -13,6 +14,7 @@ pub data Search {
   timing: Timing = :whenever,
   gaps: GapChoice = :whichever,
   client: Text = "",
+  ignores_spent: Bool = false,
 }
 
 // How a family stands with the deadline filter, or with the Gaps choice.
@@ -76,7 +78,7 @@ spec fn is_match(search: Search, family: Family, today: Date) -> Bool {
 // Whether a family meets the client and the conditions.
 spec fn is_wanted(search: Search, family: Family) -> Bool {
   is_within_client(search, family)
-    and every condition in search.conditions { condition.is_met(family.filings) }
+    and every condition in search.conditions { condition.is_met(search.counted(family)) }
 }
 
 spec fn is_within_client(search: Search, family: Family) -> Bool {
@@ -119,7 +121,7 @@ spec fn is_one_condition_away(search: Search, family: Family, today: Date) -> Bo
 spec fn fails_just_one(search: Search, family: Family) -> Bool {
   is_within_client(search, family)
     and search.conditions.count(it => not it.is_blank()) >= 2
-    and search.conditions.count(it => not it.is_met(family.filings)) == 1
+    and search.conditions.count(it => not it.is_met(search.counted(family))) == 1
 }
 
 pub fn Search.matches(self, family: Family, today: Date) -> Bool {
@@ -181,8 +183,23 @@ pub fn Search.asked(self) -> List<Condition> {
   @conditions.filter(condition => not condition.is_blank())
 }
 
+// The filings that conditions go by. Deadlines, clients and outlooks go by the whole family.
+pub fn Search.counted(self, family: Family) -> List<Filing> {
+  claim result == family.filings.filter(filing => not ignores(self, filing, family))
+
+  // With the switch off, nothing is left out.
+  claim if not @ignores_spent { result == family.filings }
+
+  if @ignores_spent { unspent_in(family) } else { family.filings }
+}
+
+pub spec fn ignores(search: Search, filing: Filing, family: Family) -> Bool {
+  search.ignores_spent and is_spent(filing, family)
+}
+
 pub fn Search.unmet(self, family: Family) -> List<Condition> {
-  @conditions.filter(condition => not condition.is_met(family.filings))
+  counted = @counted(family)
+  @conditions.filter(condition => not condition.is_met(counted))
 }
 
 // The ids of those of `filings` by which their family meets some part of the search.
@@ -196,17 +213,26 @@ pub fn Search.highlighted_among(
     result == filings.filter(it => satisfies(self, it, family, today)).map(it => it.number.id)
   }
 
-  chosen = @chosen_countries(family, today)
+  (counted, chosen) = (@counted(family), @chosen_countries(family, today))
   var ids = List<Text>()
   for filing in filings {
-    if @highlights(filing, family, chosen, today) { ids.push(filing.number.id) }
+    if @highlights(filing, family, counted, chosen, today) { ids.push(filing.number.id) }
   }
 
   ids
 }
 
-// `chosen` is passed in, since finding it for each filing would make a large family slow.
-fn Search.highlights(self, filing: Filing, family: Family, chosen: [Country], today: Date) -> Bool {
+// `counted` and `chosen` are passed in, since finding them for each filing would make a large
+// family slow.
+fn Search.highlights(
+  self,
+  filing: Filing,
+  family: Family,
+  counted: [Filing],
+  chosen: [Country],
+  today: Date,
+) -> Bool {
+  proved require counted == @counted(family)
   proved require every country: Country {
     chosen.has(country) == is_chosen_gap(self, family, country, today)
   }
@@ -214,7 +240,8 @@ fn Search.highlights(self, filing: Filing, family: Family, chosen: [Country], to
   claim if family.filings.has(filing) { result == satisfies(self, filing, family, today) }
 
   @timing.is_met_by(filing, today)
-    or @conditions.any(it => it.is_met_by(filing, family.filings))
+    or (@conditions.any(it => it.is_met_by(filing, counted))
+      and (not @ignores_spent or counted.has(filing)))
     or chosen.any(country => may_fill(filing, country, today))
 }
 
@@ -251,8 +278,8 @@ pub fn Search.highlighted_ids(self, family: Family, today: Date) -> List<Text> {
   @highlighted_among(family.filings, family, today)
 }
 
-// Whether the filing meets the deadline filter, fits a Some or an All that its family meets, or may
-// fill a gap that meets the Gaps choice.
+// Whether the filing meets the deadline filter, may fill a gap that meets the Gaps choice, or isn't
+// ignored and fits a Some or an All that its family meets.
 pub spec fn satisfies(search: Search, filing: Filing, family: Family, today: Date) -> Bool {
   search.timing.is_met_by(filing, today)
     or (any country: Country {
@@ -261,7 +288,8 @@ pub spec fn satisfies(search: Search, filing: Filing, family: Family, today: Dat
     or any condition in search.conditions {
       not condition.is_blank()
         and condition.quantifier != :none_of
-        and condition.is_met(family.filings)
+        and condition.is_met(search.counted(family))
+        and not ignores(search, filing, family)
         and fits(filing, condition)
     }
 }
@@ -271,19 +299,25 @@ spec fn fits(filing: Filing, condition: Condition) -> Bool {
     and (condition.statuses.size == 0 or condition.statuses.has(filing.status))
 }
 
-// Whether the search asks for none of something in a country where the family has nothing at all.
+// Whether the search asks for none of something in a country where the family has nothing that
+// counts.
 pub fn Search.finds_gap(self, family: Family, country: Str) -> Bool {
   claim result
     == (@conditions.any(it => it.quantifier == :none_of and it.countries.has(country))
-      and family.filings.all(filing => filing.number.country != country))
+      and family.filings.all(
+        filing => filing.number.country != country or ignores(self, filing, family)
+      ))
 
-  // A gap is never shown where the family has a filing.
+  // A gap is never shown where the family has a filing, unless that's spent and the switch is on.
   claim if result {
-    every filing in family.filings { filing.number.country != country }
+    every filing in family.filings {
+      filing.number.country != country
+        or (@ignores_spent and filing.status == :expired and is_spent(filing, family))
+    }
   }
 
   @conditions.any(it => it.quantifier == :none_of and it.countries.has(country))
-    and not family.filings.any(filing => filing.country() == country)
+    and not @counted(family).any(filing => filing.country() == country)
 }
 
 // The countries that a None names, each once, in the finder's order.

@@ -3,7 +3,7 @@ import ./condition { Quantifier }
 import ./family { families_of }
 import ./filing { Deadline, Status }
 import ./gaps { Outlook }
-import ./helpers { day, due, due_in, in_days, row, today }
+import ./helpers { day, due, due_in, in_days, provisional, row, today }
 
 fn families() -> List<Family> {
   families_of([
@@ -126,8 +126,20 @@ test "a search of raw rows agrees with a slow model" (
 }
 
 // The heading that the rows' one family is under, and the filings that are highlighted.
-fn heading(rows: [Filing], conditions: Str, gaps: GapChoice, timing: Timing = :whenever) -> Text {
-  search = Search { conditions: read_conditions(conditions) else panic("it's read"), timing, gaps }
+fn heading(
+  rows: [Filing],
+  conditions: Str,
+  gaps: GapChoice,
+  timing: Timing = :whenever,
+  ignores_spent: Bool = false,
+) -> Text {
+  search = Search {
+    conditions: read_conditions(conditions) else panic("it's read"),
+    timing,
+    gaps,
+    ignores_spent,
+  }
+
   families = families_of(rows)
   answer = search.answer(families, today)
   name = "match".repeat(answer.matches.size)
@@ -197,6 +209,76 @@ test "the choice is ignored only while no None names a country" {
   expect heading([row("US 1")], "none.US.granted", each(GapChoice.open, GapChoice.no_route)) == ""
 }
 
+// The heading and highlights with the switch off, and then with it on.
+fn off_and_on(
+  rows: [Filing],
+  conditions: Str,
+  gaps: GapChoice = :whichever,
+  timing: Timing = :whenever,
+) -> Text {
+  [false, true]
+    .map(is_on => heading(rows, conditions, gaps, timing: timing, ignores_spent: is_on))
+    .join("|")
+}
+
+test "an earlier US filing spoils All granted, unless it's a provisional that expired" {
+  (kind, status, said) = each(
+    ("PROVISIONAL application", Status.expired, "|match US2"),
+    ("Non-provisional", Status.expired, "|"),
+    ("", Status.expired, "|"),
+    ("Provisional", Status.abandoned, "|"),
+  )
+  rows = [row("US 1", status: status, kind: kind), row("US 2", status: :granted, earlier: ["US 1"])]
+  expect off_and_on(rows, "all.US.granted") == said
+}
+
+test "an expired PCT application is a lost right until another filing links to it" {
+  pct = row("PCT 1", status: :expired)
+  expect off_and_on([pct], "some.expired") == "match PCT1|match PCT1"
+  expect off_and_on([pct, row("JP 1", status: :granted, earlier: ["PCT 1"])], "some.expired")
+    == "match PCT1|"
+}
+
+test "a spent application neither meets nor spoils a condition, and isn't lit by one" {
+  (conditions, said) = each(
+    ("some.US", "match US1|"),
+    ("all.US", "match US1|"),
+    ("none.US", "|match"),
+    ("none.expired", "|match"),
+    ("all.pending", "|match JP1"),
+    ("some.US.JP", "match US1 JP1|match JP1"),
+    ("some.US_some.JP", "match US1 JP1|near JP1"),
+  )
+  expect off_and_on([provisional("US 1"), row("JP 1", earlier: ["US 1"])], conditions) == said
+}
+
+test "a family of only spent applications isn't all granted, or all expired" {
+  rows = [provisional("US 1", earlier: ["US 2"]), provisional("US 2", earlier: ["US 1"])]
+  expect off_and_on(rows, "all.granted") == "|"
+  expect off_and_on(rows, "all.expired") == "match US1 US2|"
+  expect off_and_on(rows, "none.US", gaps: :no_route) == "|match"
+}
+
+test "a spent application keeps its priority right, its deadlines and its links" {
+  rows = [
+    provisional("US 1", earlier: ["FR 7"], deadlines: [due_in("Priority year ends", 9)]),
+    row("GB 1", status: :refused, earlier: ["US 1"]),
+  ]
+  expect off_and_on(rows, "none.JP", gaps: :open) == "match US1|match US1"
+  expect off_and_on(rows, "none.US", gaps: :open) == "|match US1"
+  expect off_and_on(rows, "none.FR", gaps: :covered) == "match US1|match US1"
+  expect off_and_on(rows, "", timing: :next_30) == "match US1|match US1"
+}
+
+test "a spent application isn't taken for one that has no row" {
+  rows = [
+    provisional("US 1"),
+    row("PCT 1", status: :expired, earlier: ["US 1"]),
+    row("JP 1", earlier: ["PCT 1"]),
+  ]
+  expect off_and_on(rows, each("none.US", "none.WO"), gaps: :no_route) == "|match"
+}
+
 // The rest is a slow model of gaps, which is written from the ticket's words.
 table Place | code: Str | by_pct: Bool | by_ep: Bool {
   wo        | "WO"      | false        | false
@@ -227,6 +309,7 @@ table When  | days: Int? {
 data Drawn {
   place: Place,
   status: Status,
+  is_provisional: Bool,
   is_recent: Bool,
   link: Place?,
   deadlines: List<(Action, When)>,
@@ -248,8 +331,21 @@ fn drawn_rows(drawn: [Drawn]) -> List<Filing> {
         due: when.days.map(in_days),
       }),
       filed: "{in_days(if it.is_recent { -366 } else { -367 })}",
+      kind: if it.is_provisional { "Provisional filing" } else { "Non-provisional" },
     )
   })
+}
+
+// The positions of the filings that a search goes by. Only the last has no link to it.
+fn model_counted(drawn: [Drawn], ignores_spent: Bool) -> List<Int> {
+  var counted = List<Int>()
+  for at, it in drawn {
+    was_spent =
+      it.status == :expired and at < drawn.size - 1 and (it.place == :wo or it.is_provisional)
+    if not (ignores_spent and was_spent) { counted.push(at) }
+  }
+
+  counted
 }
 
 // `helpers` has the positions of the routes and the European filings.
@@ -285,8 +381,23 @@ test "outlooks, headings and highlights agree with a slow model" (
   first: Drawn,
   more: (Drawn?, Drawn?),
   named: (Place, Place),
+  ignores_spent: Bool,
 ) {
   drawn = [first] + [more.0, more.1].filter_map(it => it)
+  expect_modeled_gaps(drawn, named, ignores_spent)
+}
+
+// Few drawn filings are spent, so here the first is expired, has a link to it and is in a None.
+test "they agree with it too where a None names an expired filing's country" (
+  first: Drawn,
+  second: Drawn,
+  other: Place,
+) {
+  expect_modeled_gaps([Drawn { ..first, status: :expired }, second], (first.place, other), true)
+}
+
+fn expect_modeled_gaps(drawn: [Drawn], named: (Place, Place), ignores_spent: Bool) {
+  counted = model_counted(drawn, ignores_spent).map(at => drawn[at])
   rows = drawn_rows(drawn)
   family = families_of(rows)[0]
 
@@ -295,9 +406,11 @@ test "outlooks, headings and highlights agree with a slow model" (
   failed =
     [named.0, named.1].count(place => drawn.any(it => it.place == place and it.status == :refused))
   gaps = Place.all
-    .filter(place => (place == named.0 or place == named.1) and drawn.all(it => it.place != place))
+    .filter(
+      place => (place == named.0 or place == named.1) and counted.all(it => it.place != place)
+    )
     .map(place => model_gap(drawn, place))
-  search = read_search(asked, :whenever, "") else panic("that's a search")
+  search = Search { conditions: read_conditions(asked) else panic("it's read"), ignores_spent }
   expect search.gaps_of(family, today).map(it => (it.outlook, it.closing?.date))
     == gaps.map(it => (it.outlook, it.days.map(in_days)))
 
@@ -315,6 +428,42 @@ test "outlooks, headings and highlights agree with a slow model" (
     lit = narrowed.highlighted_ids(family, today)
     for at, filing in rows {
       expect lit.has(filing.number.id) == chosen.any(gap => gap.helpers.has(at))
+    }
+  }
+}
+
+test "conditions agree with a slow model, with the switch on or off" (
+  first: Drawn,
+  more: (Drawn?, Drawn?),
+  quantifier: Quantifier,
+  place: Place?,
+  status: Status,
+) {
+  drawn = [Drawn { ..first, status: :expired }] + [more.0, more.1].filter_map(it => it)
+  rows = drawn_rows(drawn)
+  family = families_of(rows)[0]
+  statuses: List<Status> = each([status], [status, Status.expired])
+  condition = Condition {
+    quantifier,
+    countries: [place].filter_map(it => it.map(one => "{one.code}")),
+    statuses,
+  }
+
+  for ignores_spent in [false, true] {
+    there =
+      model_counted(drawn, ignores_spent).filter(at => place is none or place == drawn[at].place)
+    fitting = there.filter(at => statuses.has(drawn[at].status))
+    is_expected = match quantifier {
+      :some_of => fitting.size > 0
+      :none_of => fitting.size == 0
+      :all_of => there.size > 0 and fitting == there
+    }
+
+    search = Search { conditions: [condition], ignores_spent }
+    expect search.answer([family], today).matches.size == Int(is_expected)
+    lit = search.highlighted_ids(family, today)
+    for at, filing in rows {
+      expect lit.has(filing.number.id) == (is_expected and fitting.has(at))
     }
   }
 }
