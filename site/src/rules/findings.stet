@@ -4,8 +4,8 @@ import ./condition { Condition }
 import ./countries
 import ./deadlines { Timing }
 import ./family { Family }
-import ./filing { Filing }
-import ./search { Search }
+import ./filing { Country, Filing }
+import ./search { Search, ignores }
 import ./wording { places }
 
 pub data Finding { asked: Text, is_met: Bool, evidence: List<Text>, cautions: List<Text> = [] }
@@ -16,7 +16,19 @@ pub fn findings_for(family: Family, search: Search, today: Date) -> List<Finding
   // Each part of the search gets a finding, and the verdict is the finder's own.
   claim result.size
     == asked.size + Int(search.timing != :whenever) + Int(search.asked_gaps() != :whichever)
-  claim every at in 0..asked.size { result[at].is_met == asked[at].is_met(family.filings) }
+  claim every at in 0..asked.size {
+    result[at].is_met == asked[at].is_met(search.counted(family))
+  }
+
+  // A condition's finding names, as spent, each application that it ignores in its countries.
+  claim every at in 0..asked.size {
+    every filing in family.filings {
+      if ignores(search, filing, family) and asked[at].covers(filing) {
+        result[at].evidence.has(cite_spent(filing))
+      }
+    }
+  }
+
   claim if search.timing != :whenever {
     result[asked.size].is_met == search.timing.is_met(family.filings, today)
   }
@@ -25,7 +37,7 @@ pub fn findings_for(family: Family, search: Search, today: Date) -> List<Finding
     result[result.size - 1].is_met == (search.gaps_verdict(family, today) == :met)
   }
 
-  var found = search.asked().map(condition => condition_finding(condition, family))
+  var found = search.asked().map(condition => condition_finding(condition, family, search))
   if search.timing != :whenever {
     found.push(timing_finding(search.timing, family.filings, today))
   }
@@ -34,31 +46,40 @@ pub fn findings_for(family: Family, search: Search, today: Date) -> List<Finding
   found
 }
 
-fn condition_finding(condition: Condition, family: Family) -> Finding {
-  is_met = condition.is_met(family.filings)
+fn condition_finding(condition: Condition, family: Family, search: Search) -> Finding {
+  is_met = condition.is_met(search.counted(family))
   is_gap = is_met and condition.quantifier == :none_of
   Finding {
-    asked: wording.condition_phrase(condition),
+    asked: wording.qualified(wording.condition_phrase(condition), search),
     is_met,
-    evidence: evidence_for(condition, family.filings),
+    evidence: evidence_for(condition, family, search),
     cautions: if is_gap { cautions_for(condition, family) } else { [] },
   }
 }
 
-// The filings that settle the condition either way, and the empty countries where those matter.
-fn evidence_for(condition: Condition, filings: [Filing]) -> List<Text> {
-  fitting = condition.fitting(filings)
-  falls_short = condition.quantifier == :all_of and not condition.is_met(filings)
-  if not fitting.is_empty() and not falls_short { return fitting.map(cite) }
-
-  var evidence = condition.exceptions(filings).map(cite)
-  unfiled = condition.unfiled(filings)
-  if not unfiled.is_empty() {
-    evidence.push("No filing on record in {places(unfiled, "or")}")
+// The filings that settle the condition either way, the spent ones that it ignores, and the empty
+// countries where those matter.
+fn evidence_for(condition: Condition, family: Family, search: Search) -> List<Text> {
+  // A client is never told that a country has no filing on record when it has one, spent or not.
+  claim before nothing_on_record(empty) {
+    every filing in family.filings { not empty.has(filing.number.country) }
   }
 
+  counted = search.counted(family)
+  spent = search.ignored(family).filter(it => condition.covers(it)).map(cite_spent)
+  fitting = condition.fitting(counted)
+  falls_short = condition.quantifier == :all_of and not condition.is_met(counted)
+  if not fitting.is_empty() and not falls_short { return fitting.map(cite) + spent }
+
+  var evidence = condition.exceptions(counted).map(cite) + spent
+  unfiled = condition.unfiled(family.filings)
+  if not unfiled.is_empty() { evidence.push(nothing_on_record(unfiled)) }
   evidence
 }
+
+fn nothing_on_record(empty: [Country]) -> Text { "No filing on record in {places(empty, "or")}" }
+
+fn cite_spent(filing: Filing) -> Text { "{filing.number.written} (spent, so ignored)" }
 
 fn cite(filing: Filing) -> Text { "{filing.number.written} ({filing.status.name})" }
 
@@ -112,5 +133,6 @@ fn gaps_finding(search: Search, family: Family, today: Date) -> Finding {
     :unmet => "Not in {places(search.gap_countries(), "or")}, according to the records"
   }
 
-  Finding { asked: wording.gaps_phrase(search.gaps), is_met: verdict == :met, evidence: [evidence] }
+  asked = wording.qualified(wording.gaps_phrase(search.gaps), search)
+  Finding { asked, is_met: verdict == :met, evidence: [evidence] }
 }

@@ -2,7 +2,7 @@ import ./address { read_search }
 import ./family { families_of }
 import ./filing { Status }
 import ./gaps { GapChoice }
-import ./helpers { day, due, row, today }
+import ./helpers { day, due, provisional, row, today }
 
 fn explained(conditions: Str, timing: Timing = :whenever) -> Text {
   families = families_of([
@@ -84,4 +84,44 @@ test "the Gaps choice's finding names the countries that meet it, or may, or don
   search = read_search(conditions, :whenever, "", gaps: gaps) else panic("that's a search")
   found = findings_for(families_of([row("PCT 1")])[0], search, today)
   expect found[1..].map(it => "{it.asked} {it.is_met}: {it.evidence.join("")}").join("") == said
+}
+
+// The family's one filing in the US is spent, and so is one of its two in Australia.
+fn ignoring_spent(
+  conditions: Str,
+  timing: Timing = :whenever,
+  gaps: GapChoice = :whichever,
+) -> List<Finding> {
+  families = families_of([
+    provisional("US 1"),
+    provisional("AU 1"),
+    row("AU 2", status: :granted, earlier: ["US 1", "AU 1"]),
+  ])
+  search = read_search(conditions, timing, "", gaps: gaps) else panic("that's a search")
+  findings_for(families[0], Search { ..search, ignores_spent: true }, today)
+}
+
+test "a country with a spent application is never said to have no filing on record" {
+  (conditions, said) = each(
+    ("none.US", "true: US 1 (spent, so ignored)"),
+    ("none.US.JP", "true: US 1 (spent, so ignored) | No filing on record in Japan"),
+    ("none.US.granted", "true: US 1 (spent, so ignored)"),
+    ("some.US", "false: US 1 (spent, so ignored)"),
+    ("all.US.JP.granted", "false: US 1 (spent, so ignored) | No filing on record in Japan"),
+    ("all.AU.granted", "true: AU 2 (granted) | AU 1 (spent, so ignored)"),
+    ("some.expired", "false: AU 2 (granted) | US 1 (spent, so ignored) | AU 1 (spent, so ignored)"),
+    ("none.JP", "true: No filing on record in Japan"),
+  )
+  finding = ignoring_spent(conditions)[0]
+  expect "{finding.is_met}: {finding.evidence.join(" | ")}" == said
+}
+
+test "each answer that ignores spent applications says so, and one about deadlines doesn't" {
+  expect ignoring_spent("none.US_some.AU", timing: :missing, gaps: :no_route).map(it => it.asked)
+    == [
+      "Missing from the US (ignoring spent applications)",
+      "Filed in Australia (ignoring spent applications)",
+      "A deadline is missing",
+      "A gap has no route on record (ignoring spent applications)",
+    ]
 }

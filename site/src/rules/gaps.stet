@@ -24,6 +24,8 @@ pub data Closing { number: Number, date: Date }
 pub data Gap {
   country: Country,
   outlook: Outlook,
+  // The family's filings in the country, which can only be spent ones that the search ignores.
+  spent: List<Number>,
   // Only an open gap has this.
   closing: Closing?,
   // The rest are the reasons, including those that an earlier outlook outranks.
@@ -76,6 +78,7 @@ spec fn closes_within(gap: Gap, days: Int, today: Date) -> Bool {
 // A year, even one with a leap day in it.
 const priority_days = 366
 
+// The outlook goes by the whole family, since even a spent application can have a priority right.
 pub fn gap_in(family: Family, country: Str, today: Date) -> Gap {
   spec filings = family.filings
   spec is_covered = filings.any(it => is_european_cover(it, country))
@@ -89,6 +92,8 @@ pub fn gap_in(family: Family, country: Str, today: Date) -> Gap {
   claim result.european == filings.filter(it => is_european_cover(it, country)).map(it => it.number)
   claim result.unrecorded
     == family.unrecorded().filter(it => it.country == country or would_reach(it, country))
+
+  claim result.spent == filings.filter(it => it.number.country == country).map(it => it.number)
 
   // The outlook is the first that applies.
   claim (result.outlook == :covered) == is_covered
@@ -131,7 +136,8 @@ pub fn gap_in(family: Family, country: Str, today: Date) -> Gap {
   }
 
   closing = if outlook == :open { next } else { none }
-  Gap { country, outlook, closing, european, routes, unrecorded }
+  spent = family.filings.filter(it => it.country() == country).map(it => it.number)
+  Gap { country, outlook, spent, closing, european, routes, unrecorded }
 }
 
 // Whether the filing is a route into the country, or a live European filing that reaches it.

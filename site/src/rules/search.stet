@@ -6,7 +6,7 @@ import ./deadlines { Timing, lacks_deadline }
 import ./family { Family }
 import ./filing { Country, Filing }
 import ./gaps { Gap, GapChoice, gap_in, may_fill }
-import ./spent { is_spent, unspent_in }
+import ./spent { is_spent, spent_in, unspent_in }
 
 // An empty `client` stands for every client.
 pub data Search {
@@ -193,6 +193,12 @@ pub fn Search.counted(self, family: Family) -> List<Filing> {
   if @ignores_spent { unspent_in(family) } else { family.filings }
 }
 
+pub fn Search.ignored(self, family: Family) -> List<Filing> {
+  claim result == family.filings.filter(filing => ignores(self, filing, family))
+
+  if @ignores_spent { spent_in(family) } else { [] }
+}
+
 pub spec fn ignores(search: Search, filing: Filing, family: Family) -> Bool {
   search.ignores_spent and is_spent(filing, family)
 }
@@ -339,6 +345,15 @@ pub fn Search.gaps_of(self, family: Family, today: Date) -> List<Gap> {
   }
 
   claim every gap in result { gap == gap_in(family, gap.country, today) }
+
+  // A gap names each filing in its country as spent, and each of those is.
+  claim every gap in result {
+    every filing in family.filings {
+      if filing.number.country == gap.country {
+        gap.spent.has(filing.number) and ignores(self, filing, family)
+      }
+    }
+  }
 
   named = @gap_countries()
   var found = List<Gap>()

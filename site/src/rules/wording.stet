@@ -9,13 +9,21 @@ import ./gaps { Gap, GapChoice, Route }
 import ./search { Search }
 
 pub const made_up = "The filings are made up."
+const ignoring_spent = "ignoring spent applications"
 
 // A phrase for each part of the search.
 pub fn question(search: Search) -> List<Text> {
   var phrases = search.asked().map(condition_phrase)
   if search.timing != :whenever { phrases.push(timing_phrase(search.timing)) }
   if search.asked_gaps() != :whichever { phrases.push(gaps_phrase(search.gaps)) }
-  if phrases.is_empty() { ["Every family"] } else { phrases }
+  if phrases.is_empty() { phrases.push("Every family") }
+  if search.ignores_spent { phrases.push(capitalized(ignoring_spent)) }
+  phrases
+}
+
+// An answer says so itself, since a sheet may have others beside it that count spent applications.
+pub fn qualified(phrase: Str, search: Search) -> Text {
+  if search.ignores_spent { "{phrase} ({ignoring_spent})" } else { phrase }
 }
 
 pub fn condition_phrase(condition: Condition) -> Text {
@@ -77,7 +85,8 @@ pub fn reasons(gap: Gap) -> List<Reason> {
     Reason { words: "{it.written}, which is linked to but has no row, {relation} {place}" }
   })
 
-  european + gap.routes.map(route_reason) + unrecorded
+  spent = gap.spent.map(it => Reason { words: "{it.written} is spent, so this gap ignores it" })
+  spent + european + gap.routes.map(route_reason) + unrecorded
 }
 
 fn route_reason(route: Route) -> Reason {

@@ -1,5 +1,7 @@
 import ./address { read_conditions }
-import ./helpers { day }
+import ./family { families_of }
+import ./gaps { gap_in }
+import ./helpers { day, due_in, provisional, row, today }
 
 test "each kind of condition has its own phrase" {
   (written, phrase) = each(
@@ -16,6 +18,22 @@ test "each kind of condition has its own phrase" {
   )
   expect question(Search { conditions: read_conditions(written) else [] }) == [phrase]
 }
+
+test "a gap names the spent applications in its country, before its routes" {
+  family = families_of([
+    provisional("US 1"),
+    provisional("US 2"),
+    row("PCT 1", earlier: ["US 1", "US 2"], deadlines: [due_in("National phase", 42)]),
+  ])[0]
+  expect reasons(gap_in(family, "US", today)).map(it => it.words) == [
+    "US 1 is spent, so this gap ignores it",
+    "US 2 is spent, so this gap ignores it",
+    "National phase of PCT 1:",
+  ]
+  expect reasons(gap_in(family, "JP", today)).map(it => it.words) == ["National phase of PCT 1:"]
+}
+
+expect question(Search { ignores_spent: true }) == ["Every family", "Ignoring spent applications"]
 
 expect time_left(day("2027-01-08"), day("2027-01-08")) == "today"
 expect time_left(day("2027-01-09"), day("2027-01-08")) == "in 1 day"
