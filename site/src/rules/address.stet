@@ -19,8 +19,9 @@ pub fn read_search(
   timing: Timing,
   client: Str,
   gaps: GapChoice = :whichever,
+  ignores_spent: Bool = false,
 ) -> Search? {
-  Search { conditions: try read_conditions(conditions), timing, gaps, client }
+  Search { conditions: try read_conditions(conditions), timing, gaps, client, ignores_spent }
 }
 
 pub fn write_conditions(conditions: [Condition]) -> Text {

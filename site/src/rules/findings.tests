@@ -97,8 +97,9 @@ fn ignoring_spent(
     provisional("AU 1"),
     row("AU 2", status: :granted, earlier: ["US 1", "AU 1"]),
   ])
-  search = read_search(conditions, timing, "", gaps: gaps) else panic("that's a search")
-  findings_for(families[0], Search { ..search, ignores_spent: true }, today)
+  search = read_search(conditions, timing, "", gaps: gaps, ignores_spent: true)
+    else panic("that's a search")
+  findings_for(families[0], search, today)
 }
 
 test "a country with a spent application is never said to have no filing on record" {

@@ -206,3 +206,14 @@ test "Undo brings back both of two ticks that differ only in their Gaps choice" 
   put_back(edit picks, "Acme", taken)
   expect picks.map(it => it.gaps) == [:whichever, :open]
 }
+
+test "two ticks that differ only in the switch are unticked apart, and both come back on Undo" {
+  family = docket([Model { owners: [:acme] }])[0]
+  var picks = List<Pick>()
+  for ignores_spent in [false, true] { tick(edit picks, family, Search { ignores_spent }) }
+  taken = remove(edit picks, "Acme", [family])
+  put_back(edit picks, "Acme", taken)
+  expect picks.map(it => it.ignores_spent) == [false, true]
+  untick(edit picks, family, Search {})
+  expect picks.map(it => it.ignores_spent) == [true]
+}

@@ -3,11 +3,12 @@ import json { Json }
 import time { Date }
 import ./address { read_search, write_conditions }
 import ./clients { client_key, no_client }
+import ./countries { in_order }
 import ./deadlines { Due, Timing, calendar, lacks_deadline, records }
 import ./family { Family }
-import ./filing { Filing, Number }
+import ./filing { Country, Filing, Number }
 import ./findings { Finding, findings_for }
-import ./gaps { Gap, GapChoice }
+import ./gaps { Gap, GapChoice, gap_in }
 import ./search { Search }
 
 // What the clerk has chosen for a family on one client's sheet.
@@ -31,6 +32,7 @@ pub data Pick {
   conditions: Text,
   timing: Timing,
   gaps: GapChoice = :whichever,
+  ignores_spent: Bool = false,
   // These are kept by each client's key, since the next docket may spell a name another way.
   choices: Map<Text, Choice> = Map(),
 }
@@ -43,6 +45,7 @@ pub fn Pick.new(family: Family, search: Search) -> Pick {
     conditions: write_conditions(search.asked()),
     timing: search.timing,
     gaps: search.asked_gaps(),
+    ignores_spent: search.ignores_spent,
   }
 }
 
@@ -50,6 +53,7 @@ pub fn Pick.is_for(self, family: Family, search: Search) -> Bool {
   @lists(family)
     and @timing == search.timing
     and @gaps == search.asked_gaps()
+    and @ignores_spent == search.ignores_spent
     and @conditions == write_conditions(search.asked())
 }
 
@@ -58,6 +62,7 @@ pub fn Pick.is_same_tick(self, other: Pick) -> Bool {
     and @conditions == other.conditions
     and @timing == other.timing
     and @gaps == other.gaps
+    and @ignores_spent == other.ignores_spent
 }
 
 // Whether the pick is this family's, and is still on one of its clients' sheets.
@@ -131,23 +136,38 @@ spec fn is_next(date: Date, filings: [Filing], today: Date) -> Bool {
 fn entry_for(family: Family, picks: List<Pick>, today: Date) -> Entry {
   claim result.family == family and result.picks == picks and tells_deadlines(result, today)
 
-  searches = picks.filter_map(it => read_search(it.conditions, it.timing, "", gaps: it.gaps))
+  searches = picks.filter_map(
+    it => read_search(it.conditions, it.timing, "", gaps: it.gaps, ignores_spent: it.ignores_spent)
+  )
   var findings = List<Finding>()
   for finding in searches.flat_map(search => findings_for(family, search, today)) {
     if not findings.has(finding) { findings.push(finding) }
   }
 
-  // Put together, the searches have each gap once.
-  together = Search { conditions: searches.flat_map(search => search.conditions) }
   Entry {
     family,
     picks,
     findings,
-    gaps: together.gaps_of(family, today),
+    gaps: gaps_found_by(searches, family, today),
     lit: searches.flat_map(search => search.highlighted_ids(family, today)),
     dues: worth_telling(calendar(family.filings), searches, today),
     undated: family.filings.filter(lacks_deadline).map(filing => filing.number),
   }
+}
+
+// Each search goes by its own switch, so their conditions can't be put together as one.
+fn gaps_found_by(searches: [Search], family: Family, today: Date) -> List<Gap> {
+  // Each gap is there once, however many searches find it.
+  claim every country: Country {
+    result.count(gap => gap.country == country)
+      == Int(searches.any(it => it.finds_gap(family, country)))
+  }
+
+  claim every gap in result { gap == gap_in(family, gap.country, today) }
+
+  named = in_order(searches.flat_map(search => search.gap_countries()))
+  found = named.filter(country => searches.any(it => it.finds_gap(family, country)))
+  found.map(country => gap_in(family, country, today))
 }
 
 // A client hears of what's overdue, what's next, and whatever else a search asked about.

@@ -1,5 +1,5 @@
 import ./family { families_of }
-import ./helpers { day, due, row, undated }
+import ./helpers { day, due, provisional, row, undated }
 
 fn families() -> List<Family> {
   families_of([
@@ -51,4 +51,19 @@ test "an entry answers each of its own family's picks, and no other's" {
 test "a pick whose question can't be read still lists its family's deadlines" {
   entries = entries_for([picked("US1", conditions: "garbage")], families(), day("2027-01-08"))
   expect entries.map(it => "{it.findings.size} {it.dues.size} {it.undated.size}") == ["0 4 2"]
+}
+
+test "an entry has the gaps that each pick finds by its own switch, once and in order" {
+  (on, off, gaps) = each(
+    ("none.US", "none.JP", "US JP"),
+    ("none.JP", "none.US", "JP"),
+    ("none.JP.US", "none.DE.JP.US", "US DE JP"),
+    ("some.WO", "none.US", ""),
+  )
+  picks = [
+    picked("US1", conditions: off),
+    Pick { ..picked("US1", conditions: on), ignores_spent: true },
+  ]
+  boat = families_of([provisional("US 1"), row("PCT 1", earlier: ["US 1"])])
+  expect entries_for(picks, boat, day("2027-01-08"))[0].gaps.map(it => it.country).join(" ") == gaps
 }

@@ -47,7 +47,9 @@ fn table_lines(rows: [GapRow]) -> List<Text> {
 }
 
 fn table_line(row: GapRow) -> Text {
-  line = "   {row.title} | {countries.name(row.gap.country)} | {row.gap.outlook.label}"
+  var place = countries.name(row.gap.country)
+  if wording.spent_note(row.gap) is some(note) { place.add(" ({note})") }
+  line = "   {row.title} | {place} | {row.gap.outlook.label}"
   closing = row.gap.closing else return line
   "{line} | {closing.number.written} | {closing.date}"
 }

@@ -1,5 +1,5 @@
 import ./family { families_of }
-import ./helpers { day, due, due_in, row, today, undated }
+import ./helpers { day, due, due_in, provisional, row, today, undated }
 import ./picks { Pick, entries_for }
 
 // One family is picked from two searches, which share a condition.
@@ -122,4 +122,28 @@ test "the spreadsheet's last column has the family's gaps, on each of its rows" 
   expect rows.size == 8 and rows[0][9..] == ["Gaps in the family"]
   expect rows[1][9] == "Gap in Germany: No route on record. Gap in Japan: No route on record."
   expect rows[5][9..] == [said] and rows[6][9..] == [said]
+}
+
+test "one question that's ticked with the switch off and on has two answers, which say which is which" {
+  families = families_of([provisional("US 1"), row("GB 1", status: :refused, earlier: ["US 1"])])
+  picks = [false, true].map(ignores_spent => Pick {
+    filing: "US1",
+    conditions: "none.US",
+    timing: :whenever,
+    ignores_spent,
+  })
+
+  entries = entries_for(picks, families, today)
+  off = "Not met: Missing from the US: US 1 (expired)."
+  on = "Missing from the US (ignoring spent applications): US 1 (spent, so ignored)."
+  gap = "Gap in the US: No route on record. US 1 is spent, so this gap ignores it."
+  expect as_text("Acme", entries, today, false).lines()[4..] == [
+    "   Invention US 1 | the US (ignoring spent US 1) | No route on record",
+    "",
+    "1. Invention US 1 (2 filings)",
+    "   {off}",
+    "   {on}",
+    "   {gap}",
+  ]
+  expect csv.rows(as_csv(entries), ',')[1][8..] == ["{off} {on}", gap]
 }

@@ -74,6 +74,12 @@ pub fn doubt(search: Search, family: Family, today: Date) -> Text? {
 
 pub fn gap_heading(gap: Gap) -> Text { "Gap in {countries.name(gap.country)}: {gap.outlook.label}" }
 
+// What a sheet's table says beside the country, if the gap is one only while they're ignored.
+pub fn spent_note(gap: Gap) -> Text? {
+  if gap.spent.is_empty() { return none }
+  "ignoring spent {series(gap.spent.map(it => it.written), "and")}"
+}
+
 // `date` is a route's, and follows the words.
 pub data Reason { words: Text, date: Date? = none }
 

@@ -3,6 +3,7 @@ import fields
 import extra/data_table { Column, Query }
 import ../rules/countries
 import ../rules/sheets { GapRow }
+import ../rules/wording
 import ./marks { DueDate, OutlookLabel }
 
 // `position` is the gap's place in the list that the table was given.
@@ -25,6 +26,9 @@ pub view GapTable(rows: List<GapRow>) {
     view cell(line, field) {
       gap = rows.get(line.position)?.gap else return
       match (field, gap.closing) {
+        ("country", _) if wording.spent_note(gap) is some(note) => <span>
+          "{line.country} "<small>"({note})"</small>
+        </span>
         ("outlook", _) => <OutlookLabel outlook={gap.outlook}/>
         ("filing", some(closing)) => "{closing.number.written}"
         ("date", some(closing)) => <DueDate date={closing.date}/>
