@@ -54,6 +54,24 @@ test "on each screen that searches, a link's Gaps choice is run as written, or r
   }
 }
 
+test "on each screen that searches, a link's switch is run as written, or refused" {
+  set_time_limit(180s)
+  screen = each("/", "/families/US63285517")
+  tab = open_tab("/?ask=none.US")
+  tab.click("Ignore spent applications")
+  expect tab.address() == "/?ask=none.US&spent=ignored"
+  tab.visit("{screen}?ask=none.US&spent=ignored")
+  expect tab.has_text(css("main"), "gnoring spent applications")
+  tab.visit("{screen}?ask=none.US")
+  expect tab.has_text(css("main"), "Missing from the US")
+    and not tab.has_text(css("main"), "gnoring")
+
+  for damaged in ["spent=ignore", "spent=ignored.", "spent=IGNORED", "spent=", "spent"] {
+    tab.visit("{screen}?ask=none.US&{damaged}")
+    expect tab.texts(css("h1")) == ["The search in this link can't be read."]
+  }
+}
+
 test "every screen fits a phone" {
   set_time_limit(120s)
   tab = open_tab("/")

@@ -8,10 +8,19 @@ import ./search { Search }
 
 pub const opening_question = "some.US.granted_some.EP.pending_none.JP"
 
-// A screen takes `due` and `gaps` as text, since the router would swap a damaged one for the
-// default.
-pub fn read_link(ask: Str, due: Str, gaps: Str, client: Str) -> Search? {
-  read_search(ask, try Timing.from_name(due), client, gaps: try GapChoice.from_name(gaps))
+// The switch's two settings, as a link spells them.
+pub type Spent = counted | ignored
+
+pub fn write_spent(search: Search) -> Text {
+  if search.ignores_spent { Spent.ignored.name } else { Spent.counted.name }
+}
+
+// A screen takes `due`, `gaps` and `spent` as text, since the router would swap a damaged one for
+// the default.
+pub fn read_link(ask: Str, due: Str, gaps: Str, spent: Str, client: Str) -> Search? {
+  (timing, choice) = (try Timing.from_name(due), try GapChoice.from_name(gaps))
+  setting = try Spent.from_name(spent)
+  read_search(ask, timing, client, gaps: choice, ignores_spent: setting == :ignored)
 }
 
 pub fn read_search(

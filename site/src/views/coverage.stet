@@ -82,15 +82,30 @@ view Place(family: Family, country: Str, search: Search) {
     search.highlighted_among(@here, family, portfolio.today)
   }
 
+  live spent: List<Text> = if @here.is_empty() {
+    []
+  } else {
+    search.ignored(family).map(filing => filing.number.id)
+  }
+
   <div class="place" data-country={markup.attribute_text(country)}>
     for filing in @here key filing.number.id {
-      words = "{filing.number.written}, {filing.status.name}"
+      is_spent = @spent.has(filing.number.id)
+      words = "{filing.number.written}, {if is_spent { "spent" } else { filing.status.name }}"
       is_lit = @lit.has(filing.number.id)
-      <Mark status={filing.status} is_lit={is_lit} role="img" aria-label={words} data-tip={words}/>
+      <Mark
+        status={filing.status}
+        is_lit={is_lit}
+        is_faded={is_spent}
+        role="img"
+        aria-label={words}
+        data-tip={words}
+      />
     }
     if search.finds_gap(family, country) {
       gap = gap_in(family, country, portfolio.today)
-      words = "Nothing filed in {countries.name(country)}: {gap.outlook.label}"
+      lack = if gap.spent.is_empty() { "Nothing filed" } else { "Only spent applications" }
+      words = "{lack} in {countries.name(country)}: {gap.outlook.label}"
       <GapMark outlook={gap.outlook} role="img" aria-label={words} data-tip={words}/>
       if gap.closing is some(closing) { <small class="until">"{locale.date(closing.date)}"</small> }
     }

@@ -3,7 +3,7 @@ import icons { Icon }
 import router
 import ../client_list
 import ../portfolio
-import ../rules/address { opening_question, read_link }
+import ../rules/address { Spent, opening_question, read_link }
 import ../rules/deadlines { Timing }
 import ../rules/family { Family }
 import ../rules/filing { full_id }
@@ -22,12 +22,13 @@ view FamilyScreen(
   ask: Text = opening_question,
   due: Text = Timing.whenever.name,
   gaps: Text = GapChoice.whichever.name,
+  spent: Text = Spent.counted.name,
 ) at "/families/{id}" in Frame {
   live found = portfolio.families.first_where(it => it.has(full_id(id)))
 
   <title>{@found?.title() else "No such family"}</title>
   <main class="screen">
-    match (@found, read_link(ask, due, gaps, "")) {
+    match (@found, read_link(ask, due, gaps, spent, "")) {
       (some(opened), some(asked)) => <Details family={opened} search={asked}/>
       (none, _) => <DeadEnd why="That filing isn't in these records."/>
       (_, none) => <DeadEnd why="The search in this link can't be read."/>

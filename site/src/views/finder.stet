@@ -1,7 +1,7 @@
 // The first screen: a search, and the families that answer it.
 import ../client_list
 import ../portfolio
-import ../rules/address { opening_question, read_link, write_conditions }
+import ../rules/address { Spent, opening_question, read_link, write_conditions, write_spent }
 import ../rules/clients { spelling_among }
 import ../rules/deadlines { Timing }
 import ../rules/gaps { GapChoice, Outlook }
@@ -18,6 +18,7 @@ view Finder(
   edit ask: Text = opening_question,
   edit due: Text = Timing.whenever.name,
   edit gaps: Text = GapChoice.whichever.name,
+  edit spent: Text = Spent.counted.name,
   edit client: Text = "",
 ) at "/" in Frame {
   // On a narrow screen, the form is folded away until it's wanted.
@@ -25,13 +26,18 @@ view Finder(
   live known_client = spelling_among(portfolio.clients, @client)
 
   fn revise(revised: Search) {
-    (@ask, @due, @gaps, @client) =
-      (write_conditions(revised.conditions), revised.timing.name, revised.gaps.name, revised.client)
+    (@ask, @due, @gaps, @spent, @client) = (
+      write_conditions(revised.conditions),
+      revised.timing.name,
+      revised.gaps.name,
+      write_spent(revised),
+      revised.client,
+    )
   }
 
   <title>"Patent Families With Gaps"</title>
   <main class="screen">
-    if read_link(@ask, @due, @gaps, @known_client) is some(asked) {
+    if read_link(@ask, @due, @gaps, @spent, @known_client) is some(asked) {
       <div class="finder" class.is-editing={@is_editing}>
         <Examples search={asked} on.revise={revise(value)}/>
         <button class="toggle" aria-expanded={@is_editing} on.click={@is_editing = not @is_editing}>
@@ -69,7 +75,7 @@ view Results(search: Search) {
       } else {
         <Coverage families={@answer.matches} search={search} label="Matching families"/>
       }
-      <Legend/>
+      <Legend has_spent={search.ignores_spent}/>
     </section>
     if not @answer.unsure.is_empty() {
       <section id="unsure" class="stack">

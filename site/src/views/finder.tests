@@ -230,6 +230,87 @@ test "once the None is removed, the Gaps choice is ignored, and is shown so" {
   expect tab.is_visible(hint) and tab.value("Gaps") == choice
 }
 
+const switch = "Ignore spent applications"
+const tile = "Roof tile that radiates heat to the sky"
+const buoy = "Wave-powered desalination buoy"
+
+test "All granted in the US gains four families once spent applications are ignored" {
+  set_time_limit(120s)
+  tab = open_tab("/?ask=all.US.granted")
+  before = tab.texts(css("#matches .title"))
+  expect before.size == 10 and not tab.is_checked(switch)
+  tab.click(switch)
+  expect tab.texts(css("h1 span"))
+    == ["Filed in the US, with every filing there granted", "Ignoring spent applications"]
+  expect tab.texts(css("#count strong, .reading small")).sorted()
+    == ["14 families", "14 of 32 families"]
+  expect tab.texts(css("#matches .title")).filter(it => not before.has(it)).sorted() == [
+    "Barnacle-resistant hull film",
+    "Dissolving stent of magnesium braid",
+    "Microneedle patch with dose indicator",
+    tile,
+  ]
+  tab.click(tile)
+  expect tab.texts(css(".node.lit .serial")) == ["US 16/374,804"]
+  tab.click("Back to the search")
+  expect tab.is_checked(switch)
+}
+
+test "only three of the sample's families have lost anything by expiry" {
+  set_time_limit(120s)
+  tab = open_tab("/?ask=all.granted.pending")
+  expect tab.texts(css("#count strong")) == ["9 of 32 families"]
+  tab.click(switch)
+  expect tab.texts(css("#count strong")) == ["22 of 32 families"]
+  tab.visit("/?ask=some.expired")
+  expect tab.texts(css("#count strong")) == ["21 of 32 families"]
+  tab.click(switch)
+  expect tab.texts(css("#matches .title")).sorted()
+    == ["Bruise-free apple conveyor", "Pill bottle with a weighing cap", buoy]
+  tab.click(buoy)
+  expect tab.texts(css(".node.lit .serial")) == ["AU 2018334925"]
+}
+
+test "the boat is missing from the US once its provisional is ignored, and its page says why" {
+  set_time_limit(120s)
+  tab = open_tab("/?ask=none.US")
+  expect tab.texts(css("#matches .title")) == [coating]
+  tab.click(switch)
+  expect tab.texts(css("#matches .title")) == [boat, coating]
+  us = "#matches tbody tr:first-of-type [data-country=US]"
+  expect tab.attribute(css("{us} .gap"), "data-tip") == "Only spent applications in the US: Open"
+  expect tab.texts(css("{us} .until")) == ["Feb 19, 2027"]
+  tab.type("Gaps", "Closing in 60 days")
+  expect tab.texts(css("#matches .title")) == [boat]
+  tab.click(boat)
+  expect tab.texts(css(":is(.findings, .gaps) :is(strong, p)")) == [
+    "Missing from the US (ignoring spent applications)",
+    "US 63/285,517 (spent, so ignored)",
+    "PCT/US2025/033564 is pending, and may yet reach the US.",
+    "A gap is closing in 60 days (ignoring spent applications)",
+    "In the US",
+    "Gap in the US: Open until Feb 19, 2027",
+    "US 63/285,517 is spent, so this gap ignores it",
+    "National phase of PCT/US2025/033564: Feb 19, 2027 (in 42 days)",
+  ]
+}
+
+test "a spent application's mark is faded only while the switch is on, and the legend says why" {
+  tab = open_rows(
+    """
+      US 1,Sail,Acme,PROVISIONAL application,expired,2020-01-01,,
+      US 2,Sail,Acme,,expired,2020-06-01,US 1,
+      PCT 3,Keel,Acme,,expired,2020-06-01,,
+      """,
+    "/?ask=",
+  )
+  expect tab.count(css(".faded")) == 0 and not tab.has_text(css(".legend"), "spent")
+  tab.click(switch)
+  expect tab.count(css(".place .mark")) == 3
+  expect tab.attribute(css(".place .faded"), "data-tip") == "US 1, spent"
+  expect tab.has_text(css(".legend .labeled:has(.faded)"), "spent, so ignored")
+}
+
 const forty_countries = """
   WO US CA MX BR EP GB FR IT ES NL CH SE FI CN KR IN AU AR AT
   BE CL CO CZ DK EG GR HU ID IE IL MY NO NZ PH PL PT SG TH ZA

@@ -197,7 +197,10 @@ test "a saved list that's cut short or has a damaged name never passes for an em
   whole = tab.stored(:local, "client-list") else panic("a tick is saved")
   var damaged: List<Text> = ["null", "[]", "7"]
   for size in 1..whole.size by 5 { damaged.push(whole.first_bytes(size)) }
-  for name in ["picks", "filing", "conditions", "timing", "whenever", "gaps", "whichever"] {
+  for name in [
+    "picks", "filing", "conditions", "timing", "whenever", "gaps", "whichever", "ignores_spent",
+    "false",
+  ] {
     damaged.push(whole.replace(name, "x{name}"))
   }
 
@@ -546,4 +549,62 @@ test "an old tick means Any, and so does one whose Gaps choice is ignored" {
   tab.click(box)
   tab.type("Gaps", "Any")
   expect tab.is_checked(box)
+}
+
+fn expect_boats_answers(tab: BrowserTab) {
+  route = "National phase of PCT/US2025/033564: 2027-02-19."
+  findings: List<Text> = [
+    "Missing from the US (ignoring spent applications): US 63/285,517 (spent, so ignored). PCT/US2025/033564 is pending, and may yet reach the US.",
+    "Missing from Japan: No filing on record in Japan. PCT/US2025/033564 is pending, and may yet reach Japan.",
+  ]
+  gaps: List<Text> = [
+    "Gap in the US: Open until 2027-02-19. US 63/285,517 is spent, so this gap ignores it. {route}",
+    "Gap in Japan: Open until 2027-02-19. {route}",
+  ]
+  us = "the US (ignoring spent US 63/285,517)"
+  expect gap_column(tab, 2) == [us, "Japan"] and gap_column(tab, 3) == ["Open", "Open"]
+  expect gap_column(tab, 5) == List.filled(2, "Feb 19, 2027 (in 42 days)")
+  expect tab.texts(css(".findings :is(strong, p:not(.caution))")) == [
+    "Missing from the US (ignoring spent applications)",
+    "US 63/285,517 (spent, so ignored)",
+    "Missing from Japan",
+    "No filing on record in Japan",
+  ]
+
+  expect copied_gaps(tab) == [us, "Japan"].map(it => "Kelp-seeding drone boat, {it}, Open")
+  expect (tab.copied() else "").lines()[9..13].map(line => "{line.trim()}") == findings + gaps
+  tab.click("Download CSV")
+  download = tab.downloads().last() else panic("one was just made")
+  expect csv.rows(download.text(), ',')[1][8..] == [findings.join(" "), gaps.join(" ")]
+}
+
+test "a sheet says which of a family's answers ignore spent applications" {
+  set_time_limit(120s)
+  tab = open_tab("/?ask=none.US&spent=ignored")
+  tab.click("List Kelp-seeding drone boat")
+  tab.visit("/?ask=none.JP")
+  tab.click("List Kelp-seeding drone boat")
+  tab.click(css(list_link))
+  expect tab.texts(css("h1")) == ["Patent families for Halyard Marine"]
+  expect_boats_answers(tab)
+  tab.reload()
+  expect_boats_answers(tab)
+
+  tab.visit("/families/US63285517?ask=none.US")
+  expect tab.is_visible("Add to the client list")
+  tab.visit("/families/US63285517?ask=none.US&spent=ignored")
+  expect tab.is_visible("On the client list")
+}
+
+test "an old tick means that the switch is off" {
+  box = "List Kelp-seeding drone boat"
+  tab = open_tab("/?ask=none.JP")
+  tab.store(
+    :local,
+    "client-list",
+    `{"picks":[{"filing":"US63285517","conditions":"none.JP","timing":"whenever","gaps":"whichever"}]}`,
+  )
+  expect tab.is_checked(box)
+  tab.click("Ignore spent applications")
+  expect not tab.is_checked(box)
 }

@@ -9,6 +9,7 @@
   border-radius: 0;
   clip-path: polygon(15% 0, 50% 35%, 85% 0, 100% 15%, 65% 50%, 100% 85%, 85% 100%, 50% 65%, 15% 100%, 0 85%, 35% 50%, 0 15%);
 }
+.mark.faded::before { border-style: dashed; opacity: 0.45; }
 .mark.lit { width: 1.4rem; background: var(--highlighter); }
 
 .gap, .swatch { display: inline-block; flex: none; width: 1.4rem; height: 1.4rem; border-radius: 5px; }
@@ -32,6 +33,7 @@
 
 .labeled { display: inline-flex; align-items: center; gap: 0.35rem; white-space: nowrap; }
 .legend { display: flex; flex-wrap: wrap; gap: 0.1rem 1rem; color: var(--muted-foreground); font-size: 0.8rem; }
+.spent { flex-basis: 100%; white-space: normal; }
 .outlooks { display: flex; flex-basis: 100%; flex-wrap: wrap; gap: inherit; }
 .legend .gap, .legend .swatch { width: 1rem; height: 1rem; border-radius: 4px; }
 

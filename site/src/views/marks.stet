@@ -8,8 +8,8 @@ import ../rules/gaps { Outlook }
 import ../rules/wording
 
 // Each status has a shape of its own, so that none is told by its color alone.
-pub view Mark(status: Status, is_lit: Bool = false, ...span) {
-  <span class="mark is-{status.name}" class.lit={is_lit} ...></span>
+pub view Mark(status: Status, is_lit: Bool = false, is_faded: Bool = false, ...span) {
+  <span class="mark is-{status.name}" class.lit={is_lit} class.faded={is_faded} ...></span>
 }
 
 // So has each outlook.
@@ -23,10 +23,16 @@ pub view StatusLabel(status: Status) {
   <span class="labeled"><Mark status={status}/>{status.label}</span>
 }
 
-pub view Legend() {
+pub view Legend(has_spent: Bool) {
   <div class="legend">
     for status in Status.all { <StatusLabel status={status}/> }
     <span class="labeled"><span class="swatch"></span>"Meets the search"</span>
+    if has_spent {
+      <span class="labeled spent">
+        <Mark status={Status.expired} is_faded={true}/>
+        "Faded: spent, so ignored. It's an expired provisional or PCT application that another filing links to."
+      </span>
+    }
     <span class="outlooks">
       <span>"The gaps you asked for:"</span>
       for outlook in Outlook.all { <OutlookLabel outlook={outlook}/> }

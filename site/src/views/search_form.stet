@@ -32,6 +32,15 @@ pub view SearchForm(search: Search, on.revise: Search) {
       </label>
       <GapsField search={search} on.pick={on.revise(Search { ..search, gaps: value })}/>
     </div>
+    <label>
+      <input
+        type="checkbox"
+        role="switch"
+        checked={search.ignores_spent}
+        on.change={on.revise(Search { ..search, ignores_spent: checked })}
+      />
+      "Ignore spent applications"
+    </label>
     for at, ticked in search.conditions key at {
       <ConditionCard
         number={at + 1}
@@ -93,8 +102,9 @@ view ConditionCard(
   on.revise: Condition,
   on.remove,
 ) {
-  live count =
-    portfolio.families.count(it => search.is_for_client(it) and condition.is_met(it.filings))
+  live count = portfolio.families.count(
+    it => search.is_for_client(it) and condition.is_met(search.counted(it))
+  )
 
   <div
     id="condition-{number}"

@@ -113,3 +113,14 @@ test "a typed code goes to its own condition, once, however it's typed" {
   for code in [" br ", "uk", "JP"] { add_country(tab, 2, code) }
   expect tab.texts(css("h1 span")) == ["Filed in the US", "Missing from Brazil, the UK and Japan"]
 }
+
+test "the switch outlasts other changes to the search, but not an example or Clear all" {
+  set_time_limit(120s)
+  tab = open_tab("/")
+  tab.click("Ignore spent applications")
+  tab.click("Remove condition 2")
+  tab.type("Deadlines", "Next 30 days")
+  expect tab.is_checked("Ignore spent applications")
+  tab.click(each("Due soon", "Clear all"))
+  expect not tab.is_checked("Ignore spent applications")
+}
