@@ -322,8 +322,13 @@ pub fn Search.finds_gap(self, family: Family, country: Str) -> Bool {
     }
   }
 
-  @conditions.any(it => it.quantifier == :none_of and it.countries.has(country))
-    and not @counted(family).any(filing => filing.country() == country)
+  if not @conditions.any(it => it.quantifier == :none_of and it.countries.has(country)) {
+    return false
+  }
+
+  // Sorting out the spent ones for every empty country would make a long None slow.
+  if not family.filings.any(filing => filing.country() == country) { return true }
+  @ignores_spent and not @counted(family).any(filing => filing.country() == country)
 }
 
 // The countries that a None names, each once, in the finder's order.
