@@ -166,8 +166,25 @@ fn gaps_found_by(searches: [Search], family: Family, today: Date) -> List<Gap> {
   claim every gap in result { gap == gap_in(family, gap.country, today) }
 
   named = in_order(searches.flat_map(search => search.gap_countries()))
-  found = named.filter(country => searches.any(it => it.finds_gap(family, country)))
-  found.map(country => gap_in(family, country, today))
+  prove every country: Country {
+    if searches.any(it => it.finds_gap(family, country)) { named.count_of(country) == 1 }
+  }
+
+  var found = List<Gap>()
+  for at, place in named {
+    invariant every country: Country {
+      found.count(gap => gap.country == country)
+        == if searches.any(it => it.finds_gap(family, country)) {
+          named[..at].count_of(country)
+        } else {
+          0
+        }
+    }
+
+    if searches.any(it => it.finds_gap(family, place)) { found.push(gap_in(family, place, today)) }
+  }
+
+  found
 }
 
 // A client hears of what's overdue, what's next, and whatever else a search asked about.

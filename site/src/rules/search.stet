@@ -69,7 +69,9 @@ pub fn Search.answer(self, families: [Family], today: Date) -> Answer {
   }
 }
 
+// The three headings are opaque, since the proof of `answer` gets lost in their details.
 spec fn is_match(search: Search, family: Family, today: Date) -> Bool {
+  opaque
   is_wanted(search, family)
     and search.timing.is_met(family.filings, today)
     and meets_gaps(search, family, today)
@@ -86,6 +88,7 @@ spec fn is_within_client(search: Search, family: Family) -> Bool {
 }
 
 spec fn cannot_be_ruled_out(search: Search, family: Family, today: Date) -> Bool {
+  opaque
   is_wanted(search, family)
     and not is_match(search, family, today)
     and (search.timing.is_met(family.filings, today) or family.filings.any(lacks_deadline))
@@ -113,6 +116,7 @@ spec fn doubts_gaps(search: Search, family: Family, today: Date) -> Bool {
 }
 
 spec fn is_one_condition_away(search: Search, family: Family, today: Date) -> Bool {
+  opaque
   fails_just_one(search, family)
     and search.timing.is_met(family.filings, today)
     and meets_gaps(search, family, today)
@@ -204,6 +208,8 @@ pub spec fn ignores(search: Search, filing: Filing, family: Family) -> Bool {
 }
 
 pub fn Search.unmet(self, family: Family) -> List<Condition> {
+  claim result.size == @conditions.count(it => not it.is_met(@counted(family)))
+
   counted = @counted(family)
   @conditions.filter(condition => not condition.is_met(counted))
 }
