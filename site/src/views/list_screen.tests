@@ -496,6 +496,17 @@ test "an open gap's date fits on paper, beside a long country and number" {
   expect date.x + date.width <= 660.0 and not tab.overflows_horizontally(css(".gap-table"))
 }
 
+test "a table that names spent applications fits on paper" {
+  set_time_limit(120s)
+  tab = open_tab("/?ask=none.US.WO.granted&spent=ignored&client=Halyard+Marine")
+  tab.click("Add all to the client list")
+  tab.click(css(list_link))
+  tab.resize(660, 900)
+  tab.set_printing(true)
+  expect tab.has_text(css(".gap-table"), "ignoring spent PCT/AU2017/021898")
+  expect not tab.overflows_horizontally(css(".gap-table"))
+}
+
 fn expect_halyards_gaps(tab: BrowserTab) {
   titles: List<Text> = [
     "Kelp-seeding drone boat",
