@@ -111,18 +111,21 @@ These are proved for any rows, in site/src/rules. All but the first begin once t
 | Two filings are in one family exactly when a chain of the rows' links joins them, in either direction. | family, kinship, chains |
 | Each filing is in exactly one family, once, however many rows repeat it. | family |
 | Merging a filing's rows loses no link or deadline, and makes none up. Its status and date are its last row's, and its title, client and kind each come from the last row that has one. | merging |
-| A condition's country and status are met by the same filing, and Some, All and None mean what's said above. | condition |
+| A condition's country and status are met by the same filing, and Some, All and None mean what's said above. An All is never met without a filing that fits it. | condition |
+| The spent filings are exactly those described above. Conditions go by all of a family's filings while the switch is off, and by exactly those that aren't spent while it's on. | spent, search |
 | The matches are exactly the families that meet the client, every condition, the deadline filter and the Gaps choice. The near misses are exactly those that fail just one of several conditions. | search |
 | "Can't be ruled out" has exactly the families that are in doubt on Gaps, deadlines or both, and meet the rest. So a family that meets every condition never vanishes from the deadline filter because its deadline is missing. A near miss can. Saying which doubt it is, is only tested. | search |
 | With Gaps at Any, each of those three headings goes by the client, the conditions and the deadline filter alone. | search |
 | A search for one client finds only families in which that client has a filing, under any of those three headings. | search |
-| A filing is highlighted exactly when it meets the deadline filter, fits a Some or an All that its family meets, or is a route or a live European filing for a gap that meets the Gaps choice. In a match, each Some, All and deadline filter highlights at least one. | search |
-| A gap is found exactly where a None names a country in which the family has no filing, and once for each search. | search |
+| A filing is highlighted exactly when it meets the deadline filter, fits a Some or an All that its family meets without being ignored as spent, or is a route or a live European filing for a gap that meets the Gaps choice. In a match, each Some, All and deadline filter highlights at least one. | search |
+| A gap is found exactly where a None names a country in which the family has no filing, apart from spent ones while the switch is on. It's found once for each search, and lists every spent application there. | search |
+| Several searches of a family together have exactly the gaps that each finds by its own switch, each once. | picks |
 | A gap has all its routes and other reasons, and no more. Each route has its earliest recorded date, the outlook is the first that applies, and an open gap's date is its routes' earliest that isn't past. Which countries a treaty reaches is only tested. | gaps |
 | A gap is Open only by a date, today or later, that's recorded for a route into that country. One with a route is never "No route on record". | gaps |
 | A gap meets Closing exactly when it's Open with its date in the window, both ends included. | gaps |
 | The applications with no row are exactly those that a family links to and has no filing for. | family |
 | Each part of a search gets a finding, which counts as met exactly when that part is. | findings |
+| A condition's finding names, as spent, each application that it ignores in its countries. Its line "No filing on record" is given no country that has a filing, spent or not. The words themselves, and those for a gap, are only tested. | findings |
 | Only a recorded date can meet a deadline window. | deadlines |
 | A family's deadline is its earliest recorded date that the filter asks for, or else its earliest of all. It has none only if no date is recorded. | deadlines |
 | A filing is flagged exactly when a deadline of its is missing. | deadlines |
@@ -138,8 +141,8 @@ These are proved for any rows, in site/src/rules. All but the first begin once t
 The rest is only tested:
 
 - **Before the proofs:** reading the CSV and its other refusals, a number's country, telling that two spellings are one number or one client, and today's date. Generated dockets are read back.
-- **Between them:** the title and kind of a filing whose rows have none, the search in the address, and saving, unticking and removing picks, Undo, starting over, and that a lapsed inclusion stays lapsed. Choices are saved under a key made from the client's name, and it's only tested that different clients have different keys. A pick's question is saved as text, so it's only tested that a sheet has that question's findings, gaps, highlights and later deadlines.
-- **After them:** the wording, evidence and which cautions are given, the counts of gaps, the tree's layout, the gaps in the copied text, the downloaded CSV, and all that the screens draw, including that they pass the right family, search and client to the rules, and that a held-back family stays out of what's drawn on the sheet, exported or printed.
+- **Between them:** the title and kind of a filing whose rows have none, the search and its switch in the address, and saving, unticking and removing picks, Undo, starting over, and that a lapsed inclusion stays lapsed. Choices are saved under a key made from the client's name, and it's only tested that different clients have different keys. A pick's question is saved as text, so it's only tested that a sheet has that question's findings, gaps, highlights and later deadlines.
+- **After them:** the wording, including which answers say that they ignore spent applications, the other evidence and which cautions are given, the counts of gaps, the tree's layout, the gaps in the copied text, the downloaded CSV, and all that the screens draw, including that they pass the right family, search and client to the rules, and that a held-back family stays out of what's drawn on the sheet, exported or printed.
 
 The tests also compare searches, outlooks and the client list with slow models, read the screens back, and open a docket of 5,000 filings.
 
