@@ -103,48 +103,80 @@ A listed family whose filings name several clients is **held back** from each on
 
 ## The rules, and what's proved
 
-These are proved for any rows, in site/src/rules. All but the first begin once the CSV has been read into rows. They end at the values that the screens are given. Each is about calls that return: none shows that the code always finishes, or never panics. Indexes, sums and a few "can't happen" cases are checked at run time.
+The rules in these tables are proved, in the named files of site/src/rules. The proofs begin once a docket has been read into rows, and don't cover the wording, the screens or the exports. They don't show that the page always finishes, or never stops with an error. What they leave out is under [What's only tested](#whats-only-tested).
+
+### Families
+
+These go by each number as it was read. A misspelled link that isn't refused can still split a family, and show a false gap.
 
 | Rule | Where |
 |-|-|
-| No docket is read in which two rows of one filing have different Filed dates. The message, and that other dockets are read, are only tested. | docket, lookalikes |
-| Two filings are in one family exactly when a chain of the rows' links joins them, in either direction. | family, kinship, chains |
+| Two filings are in one family exactly when a chain of links joins them, in either direction. | family, kinship, chains |
 | Each filing is in exactly one family, once, however many rows repeat it. | family |
-| Merging a filing's rows loses no link or deadline, and makes none up. Its status and date are its last row's, and its title, client and kind each come from the last row that has one. | merging |
-| A condition's country and status are met by the same filing, and Some, All and None mean what's said above. An All is never met without a filing that fits it. | condition |
-| The spent filings are exactly those described above. Conditions go by all of a family's filings while the switch is off, and by exactly those that aren't spent while it's on. | spent, search |
-| The matches are exactly the families that meet the client, every condition, the deadline filter and the Gaps choice. The near misses are exactly those that fail just one of several conditions. | search |
-| "Can't be ruled out" has exactly the families that are in doubt on Gaps, deadlines or both, and meet the rest. So a family that meets every condition never vanishes from the deadline filter because its deadline is missing. A near miss can. Saying which doubt it is, is only tested. | search |
-| With Gaps at Any, each of those three headings goes by the client, the conditions and the deadline filter alone. | search |
-| A search for one client finds only families in which that client has a filing, under any of those three headings. | search |
-| A filing is highlighted exactly when it meets the deadline filter, fits a Some or an All that its family meets without being ignored as spent, or is a route or a live European filing for a gap that meets the Gaps choice. In a match, each Some, All and deadline filter highlights at least one. | search |
-| A gap is found exactly where a None names a country in which the family has no filing, apart from spent ones while the switch is on. It's found once for each search, and lists every spent application there. | search |
-| Several searches of a family together have exactly the gaps that each finds by its own switch, each once. | picks |
-| A gap has all its routes and other reasons, and no more. Each route has its earliest recorded date, the outlook is the first that applies, and an open gap's date is its routes' earliest that isn't past. Which countries a treaty reaches is only tested. | gaps |
-| A gap is Open only by a date, today or later, that's recorded for a route into that country. One with a route is never "No route on record". | gaps |
-| A gap meets Closing exactly when it's Open with its date in the window, both ends included. | gaps |
+| Merging a filing's rows loses no link or deadline, and makes none up. Its status and date are its last row's. Its title, client and kind each come from the last row that has one. | merging |
+| A docket never opens if two rows of one filing have different Filed dates. | docket, lookalikes |
 | The applications with no row are exactly those that a family links to and has no filing for. | family |
-| Each part of a search gets a finding, which counts as met exactly when that part is. | findings |
-| A condition's finding names, as spent, each application that it ignores in its countries. Its line "No filing on record" is given no country that has a filing, spent or not. The words themselves, and those for a gap, are only tested. | findings |
+
+### Searches
+
+| Rule | Where |
+|-|-|
+| A condition's country and status are met by the same filing, and Some, All and None mean what's said above. An All is never met without a filing that fits it. | condition |
+| The spent filings are exactly those described above. Conditions leave out just those while the switch is on, and nothing while it's off. | spent, search |
+| The matches are exactly the families that meet the client, every condition, the deadline filter and the Gaps choice. | search |
+| The near misses are exactly the families that fail just one of several conditions, and meet the rest of the search. | search |
+| "Can't be ruled out" has exactly the families that are in doubt on Gaps, deadlines or both, and meet the rest. So the deadline filter never hides a would-be match whose deadline is missing. It can hide a near miss. | search |
+| With Gaps at Any, outlooks have no say in which families are found. | search |
+| A search for one client finds only families in which that client has a filing. | search |
+| A filing is highlighted exactly when it meets the deadline filter, fits a Some or an All that its family meets, or is a route or a live European filing for a gap that meets the Gaps choice. An ignored spent application fits no condition. | search |
+| In a match, each Some, All and deadline filter highlights at least one filing. | search |
+| Each condition, deadline filter and Gaps choice gets an answer, which counts as met exactly when the family meets it. | findings |
+| A condition's answer has a line for each spent application that it ignores in its countries. It never counts a country as having no filing when there's one, spent or not. | findings |
+
+### Gaps
+
+These take the two treaty lists as given, and those are unchecked.
+
+| Rule | Where |
+|-|-|
+| A search finds a gap exactly where a None names a country in which the family has no filing, or only spent ones while the switch is on. Each gap is found once, and lists those spent applications. | search |
+| Several searches of a family together have exactly the gaps that each finds by its own switch, each once. | picks |
+| A gap has all its routes and other reasons, and no more. Its outlook and dates are as described above. | gaps |
+| A gap is Open only by a recorded date, today or later, of a route into that country. One with a route is never "No route on record". | gaps |
+| A gap meets Closing exactly when it's Open with its date in the window, both ends included. | gaps |
+
+### Deadlines
+
+| Rule | Where |
+|-|-|
 | Only a recorded date can meet a deadline window. | deadlines |
 | A family's deadline is its earliest recorded date that the filter asks for, or else its earliest of all. It has none only if no date is recorded. | deadlines |
-| A filing is flagged exactly when a deadline of its is missing. | deadlines |
-| The client list has each picked family once, unless it's been removed from all its clients' sheets, and has no other. | picks |
+| A filing is flagged exactly when it has a missing deadline. | deadlines |
+
+### The client list
+
+A ticked family should stay on the list until it's removed, but less than that is proved. These rules go by the saved ticks, removals and inclusions, and a tick is saved under its family's earliest filing. **If a later docket drops or renumbers that filing, or splits it off, the rest of the family leaves the list with no warning.** That's a known bug.
+
+| Rule | Where |
+|-|-|
+| The list has each family that holds a tick's filing, once, unless it's been removed from all its clients' sheets. It has no other. | picks |
 | A listed family comes with every overdue deadline, all those on its next date, and every filing whose deadline is missing. It has no date that isn't recorded. | picks |
-| A client gets a sheet exactly when it has a filing in a listed family that wasn't removed from that sheet. Each such family is shown whole or held back, and no other is either. | sheets |
-| A family is held back exactly when it names another client, and has no inclusion saved for that sheet that covers every client it names. So no sheet shows another client's filing without one. | sheets |
-| A sheet's table has exactly the gaps of the entries that it's given, by outlook and with open ones soonest first. The order of ties is only tested. | sheets |
+| A listed family goes to the sheet of each client that has a filing in it, unless it was removed there, and to no other. It's either shown whole or held back. | sheets |
+| A family is held back exactly when it names another client, and that sheet has no saved inclusion that covers all its clients. | sheets |
 | Including a family changes no choice for another family or another sheet, and ticking includes nothing. | listing |
-| The copied text has a line for each deadline on the sheet, dated or missing. What those lines say, and their order, is only tested. | report |
-| A finding's sentence has all its cautions. Finding them, and that the text and the CSV have the sentence, are only tested. | report |
+| A sheet's table loses none of the gaps that it's given, and adds none. They're in order of outlook, with open ones soonest first. | sheets |
+| A line of text is written for each deadline on a sheet, dated or missing, and an answer's sentence has all its cautions. | report |
 
-The rest is only tested:
+### What's only tested
 
-- **Before the proofs:** reading the CSV and its other refusals, a number's country, telling that two spellings are one number or one client, and today's date. Generated dockets are read back.
-- **Between them:** the title and kind of a filing whose rows have none, the search and its switch in the address, and saving, unticking and removing picks, Undo, starting over, and that a lapsed inclusion stays lapsed. Choices are saved under a key made from the client's name, and it's only tested that different clients have different keys. A pick's question is saved as text, so it's only tested that a sheet has that question's findings, gaps, highlights and later deadlines.
-- **After them:** the wording, including which answers say that they ignore spent applications, the other evidence and which cautions are given, the counts of gaps, the tree's layout, the gaps in the copied text, the downloaded CSV, and all that the screens draw, including that they pass the right family, search and client to the rules, and that a held-back family stays out of what's drawn on the sheet, exported or printed.
+- **Reading a docket:** the CSV, its other refusals, and that a good one opens. Also a number's country, whether two spellings are one number or one client, and the title and kind of a filing whose rows have none.
+- **The question:** today's date, and the search and its switch in the address.
+- **Saving the clerk's choices:** that Tick, Include, Remove, Undo and starting over do what they say, that only Include makes an inclusion, and that a lapsed one stays lapsed. Also that different clients' choices are kept apart.
+- **A sheet's answers:** that a listed family gets the answers, gaps, highlights and later deadlines of the question that it was ticked under.
+- **All wording:** including that a spent application is named as spent, and which answers say that they ignore those. Also the other filings that an answer cites, which cautions it gets, which condition a near miss fails, and which doubt a family is in.
+- **All that's drawn, copied, downloaded or printed:** including that it's for the right family, search and client, that it has every deadline, gap and caution, and **that a held-back family stays out of it**. Also the counts of gaps, the order of ties and the tree's layout.
 
-The tests also compare searches, outlooks and the client list with slow models, read the screens back, and open a docket of 5,000 filings.
+The tests also compare searches, outlooks and the client list with slow models, read generated dockets and the screens back, and open a docket of 5,000 filings. REVIEWS.md has the bugs that are known.
 
 ## The code
 
