@@ -1,0 +1,101 @@
+#!/usr/bin/env node
+// Prints sheets and families' pages, and reads the paper back. A page test can't split a page into
+// sheets, which is where things get lost.
+import { mkdirSync, writeFileSync } from "node:fs";
+import { withPage } from "./support/chromium.mjs";
+import { textRuns } from "./support/pdf.mjs";
+
+const papers = { Letter: [8.5, 11], A4: [8.27, 11.69] };
+const countries = "US CA MX BR EP GB DE FR IT ES NL CH SE FI CN KR IN AU NZ ZA".split(" ");
+const pct = "PCT/US2019/026513";
+
+function sail(number, earlier, deadline = "Fee @ 2027-09-01") {
+  return `${number},Sail,Acme,,granted,2020-10-01,${earlier},${deadline}`;
+}
+
+function nationals(count) {
+  const rows = countries.slice(-count).map(it => sail(`${it} 2020100`, pct, it == "ZA" ? "Reply @ 2027-01-20" : undefined));
+  return [`${pct},Sail,Acme,,expired,2019-04-01,,`, ...rows];
+}
+
+function chain(count) {
+  return Array.from({ length: count }, (_, at) => sail(`US ${16000100 + at}`, at ? `US ${16000099 + at}` : ""));
+}
+
+const squeezed = text => text.replace(/\s/g, "");
+
+// What the screen shows, from top to bottom. A tree's cards are one group, since they're side by side.
+function groupsOnScreen() {
+  return [...document.querySelectorAll("article h2, .board, .dues li, .board ~ p, section > h2")].map(it =>
+    (it.matches(".board") ? [...it.querySelectorAll(".node")] : [it]).map(part => part.textContent));
+}
+
+// The phrases that aren't on the paper, begin in less than 5 points, or lie over the group before.
+function lostFrom(pdf, groups) {
+  const runs = textRuns(pdf).filter(run => run.x > 0 && run.y > 0);
+  const text = runs.map(run => squeezed(run.text)).join("");
+  const runAt = runs.flatMap(run => Array(squeezed(run.text).length).fill(run));
+  const lost = [];
+  let reached = -Infinity;
+  for (const group of groups) {
+    const above = reached;
+    for (const phrase of group) {
+      const depth = run => run.sheet * 1000 - run.y;
+      const starts = runAt.filter((_, at) => text.startsWith(squeezed(phrase), at));
+      const run = starts.find(it => it.size >= 5 && depth(it) > above);
+      if (run) reached = Math.max(reached, depth(run));
+      else lost.push(phrase);
+    }
+  }
+
+  return lost;
+}
+
+// `count` is how many cards the screen should have. A failed print is kept, and so is each with KEEP=1.
+async function expectPrinted(page, name, count) {
+  const cards = await page.run(() => document.querySelectorAll(".node").length);
+  if (cards != count) throw new Error(`${name}: the screen has ${cards} cards, and not ${count}`);
+  const groups = await page.run(groupsOnScreen);
+  for (const [paper, size] of Object.entries(papers)) {
+    const pdf = await page.print(...size), lost = lostFrom(pdf, groups), path = `tmp/paper/${name}, ${paper}.pdf`;
+    if (lost.length > 0 || process.env.KEEP) {
+      mkdirSync("tmp/paper", { recursive: true });
+      writeFileSync(path, pdf);
+    }
+
+    if (lost.length > 0) {
+      console.error(`${path} has lost: ${lost.join(" | ")}`);
+      process.exitCode = 1;
+    }
+  }
+}
+
+// Lists Sail and then Keel, and prints Acme's sheet and Sail's page.
+async function expectFamily(page, name, rows, count = rows.length) {
+  const keel = "US 17300001,Keel,Acme,,granted,2021-01-01,,Fee @ 2027-10-01";
+  const text = ["Number,Title,Client,Kind,Status,Filed,Earlier,Deadlines", ...rows, keel].join("\n");
+  await page.run(docket => {
+    localStorage.clear();
+    localStorage.setItem("docket", docket);
+  }, JSON.stringify({ name: "mine.csv", text }));
+  await page.visit("/?ask=none.JP", "#matches");
+  await page.click("#matches header button");
+  await page.visit("/list", "article .node");
+  await expectPrinted(page, `${name}, sheet`, count + 1);
+  await page.visit(`/families/${rows[0].split(",")[0].replace(/\W/g, "")}?ask=none.JP`, ".node");
+  await expectPrinted(page, `${name}, page`, count);
+}
+
+await withPage(process.env.SITE, async page => {
+  await page.visit("/", "#matches");
+  await page.click("[aria-label='List Bubble curtain for quiet pile driving']");
+  await page.visit("/list", "article .node");
+  for (const _ of [1, 2]) await page.click("[aria-label='Zoom in']");
+  await page.waitFor("[aria-label='Show all']:not(:disabled, [aria-disabled=true])");
+  await new Promise(done => setTimeout(done, 1000));
+  await expectPrinted(page, "zoomed", 6);
+
+  await expectFamily(page, "20 nationals", nationals(20));
+  await expectFamily(page, "9 nationals", nationals(9));
+  await expectFamily(page, "12 continuations", chain(13));
+});
