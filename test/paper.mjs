@@ -22,12 +22,25 @@ function chain(count) {
   return Array.from({ length: count }, (_, at) => sail(`US ${16000100 + at}`, at ? `US ${16000099 + at}` : ""));
 }
 
+// A family whose tree has this many columns and rows, and whose filings have `fees` overdue fees.
+function shaped(columns, rows, fees = 1) {
+  const number = (column, row) => `US ${columns}-${rows}-${fees}/${10 + column},${100 + row}`;
+  const deadlines = Array.from({ length: fees }, (_, at) => `Fee ${at} @ ${1900 + at}-01-01`).join("; ");
+  const trunk = Array.from({ length: columns - 1 }, (_, column) => [column, 0]);
+  const leaves = Array.from({ length: rows }, (_, row) => [columns - 1, row]);
+  return [...trunk, ...leaves].map(([column, row]) =>
+    sail(`"${number(column, row)}"`, column ? `"${number(column - 1, 0)}"` : "", deadlines));
+}
+
 const squeezed = text => text.replace(/\s/g, "");
 
 // What the screen shows, from top to bottom. A tree's cards are one group, since they're side by side.
+// A card cuts a long number short, but paper has to have all of it.
 function groupsOnScreen() {
+  const numbers = JSON.parse(localStorage.docket ?? "{}").text?.match(/^[^,]+/gm);
+  const whole = text => text.replace(/^(.*)…/, (_, start) => numbers.find(it => it.startsWith(start)));
   return [...document.querySelectorAll("article h2, .board, .dues li, .board ~ p, section > h2")].map(it =>
-    (it.matches(".board") ? [...it.querySelectorAll(".node")] : [it]).map(part => part.textContent));
+    (it.matches(".board") ? [...it.querySelectorAll(".node")] : [it]).map(part => whole(part.textContent)));
 }
 
 // The phrases that aren't on the paper, begin in less than 5 points, or lie over the group before.
@@ -35,16 +48,16 @@ function lostFrom(pdf, groups) {
   const runs = textRuns(pdf).filter(run => run.x > 0 && run.y > 0);
   const text = runs.map(run => squeezed(run.text)).join("");
   const runAt = runs.flatMap(run => Array(squeezed(run.text).length).fill(run));
+  const depth = run => run.sheet * 1000 - run.y;
   const lost = [];
   let reached = -Infinity;
   for (const group of groups) {
     const above = reached;
     for (const phrase of group) {
-      const depth = run => run.sheet * 1000 - run.y;
-      const starts = runAt.filter((_, at) => text.startsWith(squeezed(phrase), at));
-      const run = starts.find(it => it.size >= 5 && depth(it) > above);
-      if (run) reached = Math.max(reached, depth(run));
-      else lost.push(phrase);
+      let at = text.indexOf(squeezed(phrase));
+      while (at >= 0 && (runAt[at].size < 5 || depth(runAt[at]) <= above)) at = text.indexOf(squeezed(phrase), at + 1);
+      if (at < 0) lost.push(phrase);
+      else reached = Math.max(reached, depth(runAt[at]));
     }
   }
 
@@ -70,8 +83,8 @@ async function expectPrinted(page, name, count) {
   }
 }
 
-// Lists Sail and then Keel, and prints Acme's sheet and Sail's page.
-async function expectFamily(page, name, rows, count = rows.length) {
+// Lists the rows' families and then Keel, and prints Acme's sheet. `unrecorded` links have no row.
+async function expectSheet(page, name, rows, unrecorded = 0) {
   const keel = "US 17300001,Keel,Acme,,granted,2021-01-01,,Fee @ 2027-10-01";
   const text = ["Number,Title,Client,Kind,Status,Filed,Earlier,Deadlines", ...rows, keel].join("\n");
   await page.run(docket => {
@@ -81,9 +94,14 @@ async function expectFamily(page, name, rows, count = rows.length) {
   await page.visit("/?ask=none.JP", "#matches");
   await page.click("#matches header button");
   await page.visit("/list", "article .node");
-  await expectPrinted(page, `${name}, sheet`, count + 1);
-  await page.visit(`/families/${rows[0].split(",")[0].replace(/\W/g, "")}?ask=none.JP`, ".node");
-  await expectPrinted(page, `${name}, page`, count);
+  await expectPrinted(page, `${name}, sheet`, rows.length + unrecorded + 1);
+}
+
+// The same for one family, and then its own page.
+async function expectFamily(page, name, rows, unrecorded = 0) {
+  await expectSheet(page, name, rows, unrecorded);
+  await page.visit(`/families/${rows[0].split(",Sail")[0].replace(/\W/g, "").toUpperCase()}?ask=none.JP`, ".node");
+  await expectPrinted(page, `${name}, page`, rows.length + unrecorded);
 }
 
 await withPage(process.env.SITE, async page => {
@@ -98,4 +116,17 @@ await withPage(process.env.SITE, async page => {
   await expectFamily(page, "20 nationals", nationals(20));
   await expectFamily(page, "9 nationals", nationals(9));
   await expectFamily(page, "12 continuations", chain(13));
+
+  // Whatever a tree's shape, and wherever on a sheet of paper it falls, nothing on screen is lost.
+  for (const columns of [2, 3, 4, 5, 6, 7]) {
+    const rows = Array.from({ length: 16 }, (_, at) => shaped(columns, at + 1));
+    await expectSheet(page, `${columns} columns`, rows.flat());
+  }
+
+  for (const [columns, rows, fees] of [[5, 6, 1], [5, 13, 1], [2, 90, 1], [30, 2, 1], [2, 2, 70]]) {
+    await expectFamily(page, `${columns} by ${rows} with ${fees} fees`, shaped(columns, rows, fees));
+  }
+
+  await expectFamily(page, "a long number", [sail("IT MI2010A001234 (divisional)", "")]);
+  await expectFamily(page, "no row and no date", [...nationals(20).slice(1), sail("SG 1", pct, "Reply")], 1);
 });

@@ -183,3 +183,23 @@ test "a tree starts whole on a wide screen, and can be shown whole on a phone" {
   wait(1s)
   expect are_in_view(tab, ".node")
 }
+
+test "paper has the screen's numbers and highlights, whatever a tree's size and zoom" {
+  set_time_limit(120s)
+  count = each(3, 30)
+  rows = List.filled_by(
+    count,
+    n => "{if n % 3 == 0 { "EP" } else { "US" }} {n},,,,granted,2020-01-01,CA 1,",
+  )
+  tab = open_rows(rows.join("\n"), "/families/EP0?ask=some.EP")
+  tab.click("Add to the client list")
+  tab.visit(each("/families/EP0?ask=some.EP", "/list"))
+  (numbers, lit) = (tab.texts(css(".serial")), tab.texts(css(".lit .serial")))
+  expect numbers.size == count + 1 and lit.size == count / 3
+  tab.click("Zoom in")
+  wait(1s)
+  tab.resize(660, 900)
+  tab.set_printing(true)
+  expect tab.texts(css(".serial")) == numbers and tab.texts(css(".lit .serial")) == lit
+  expect not tab.is_visible(css(".board")) or are_in_view(tab, ".node")
+}
