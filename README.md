@@ -4,6 +4,7 @@ Which inventions are granted in one country, pending in another and missing from
 
     stet run --watch    # serves it, and prints the address
     stet test           # needs Node 22.15 or later, and Chromium
+    stet test --scripts # also prints the built site, and reads the PDFs back
     stet prove
     stet release        # writes site/dist
 
@@ -17,6 +18,14 @@ Serve site/dist at the top of a site that answers unknown paths with index.html.
 - **Records.** Look up any filing, or open a CSV docket of your own. That and the client list stay in the browser. Opening another docket, or going back to the sample, discards the page's copy of yours, with no Undo.
 
 **The treaty lists haven't been checked against the official ones.** The outlooks and cautions rely on two in site/src/rules/countries.stet. The list of states outside the PCT has only the larger ones, and other regional patents, such as the Eurasian, give no caution and cover no gap.
+
+## On paper
+
+This always holds:
+
+- A printed sheet has every filing and deadline that it has on screen.
+
+On Letter and A4, a sheet or a family's page prints each tree whole, however it was zoomed, with its numbers in 5 points or more. A tree that's over 5 cards wide or 13 tall is printed as a list of its filings and their links, with the same statuses, dates and highlights. So is one that has a number too long for its card.
 
 ## Gaps that can still be filled
 
@@ -176,7 +185,7 @@ A ticked family should stay on the list until it's removed, but less than that i
 - **All wording:** including that a spent application is named as spent, and which answers say that they ignore those. Also the other filings that an answer cites, which cautions it gets, which condition a near miss fails, and which doubt a family is in.
 - **All that's drawn, copied, downloaded or printed:** including that it's for the right family, search and client, that it has every deadline, gap and caution, and **that a held-back family stays out of it**. Also the counts of gaps, the order of ties and the tree's layout.
 
-The tests also compare searches, outlooks and the client list with slow models, read generated dockets and the screens back, and open a docket of 5,000 filings. REVIEWS.md has the bugs that are known.
+The tests also compare searches, outlooks and the client list with slow models, read generated dockets and the screens back, and open a docket of 5,000 filings. test/paper.mjs has Chromium print trees of about a hundred shapes, and compares the paper with the screen. REVIEWS.md has the bugs that are known.
 
 ## The code
 

@@ -39,7 +39,7 @@ const squeezed = text => text.replace(/\s/g, "");
 function groupsOnScreen() {
   const numbers = JSON.parse(localStorage.docket ?? "{}").text?.match(/^[^,]+/gm);
   const whole = text => text.replace(/^(.*)…/, (_, start) => numbers.find(it => it.startsWith(start)));
-  return [...document.querySelectorAll("article h2, .board, .dues li, .board ~ p, section > h2")].map(it =>
+  return [...document.querySelectorAll("article h2, .board, .dues li, section > h2, .deadlines > div")].map(it =>
     (it.matches(".board") ? [...it.querySelectorAll(".node")] : [it]).map(part => whole(part.textContent)));
 }
 
@@ -84,14 +84,14 @@ async function expectPrinted(page, name, count) {
 }
 
 // Lists the rows' families and then Keel, and prints Acme's sheet. `unrecorded` links have no row.
-async function expectSheet(page, name, rows, unrecorded = 0) {
+async function expectSheet(page, name, rows, unrecorded = 0, ask = "none.JP") {
   const keel = "US 17300001,Keel,Acme,,granted,2021-01-01,,Fee @ 2027-10-01";
   const text = ["Number,Title,Client,Kind,Status,Filed,Earlier,Deadlines", ...rows, keel].join("\n");
   await page.run(docket => {
     localStorage.clear();
     localStorage.setItem("docket", docket);
   }, JSON.stringify({ name: "mine.csv", text }));
-  await page.visit("/?ask=none.JP", "#matches");
+  await page.visit(`/?ask=${ask}`, "#matches");
   await page.click("#matches header button");
   await page.visit("/list", "article .node");
   await expectPrinted(page, `${name}, sheet`, rows.length + unrecorded + 1);
@@ -113,6 +113,10 @@ await withPage(process.env.SITE, async page => {
   await new Promise(done => setTimeout(done, 1000));
   await expectPrinted(page, "zoomed", 6);
 
+  // The sample's widest tree, whose table has kinds and long links too.
+  await page.visit("/families/US63346876", ".node");
+  await expectPrinted(page, "sample page", await page.run(() => document.querySelectorAll(".node").length));
+
   await expectFamily(page, "20 nationals", nationals(20));
   await expectFamily(page, "9 nationals", nationals(9));
   await expectFamily(page, "12 continuations", chain(13));
@@ -122,6 +126,9 @@ await withPage(process.env.SITE, async page => {
     const rows = Array.from({ length: 16 }, (_, at) => shaped(columns, at + 1));
     await expectSheet(page, `${columns} columns`, rows.flat());
   }
+
+  const gaps = "none.AR.BD.CL.CO.EG.ID.IL.MY.PE.PH.PK.SG.TH.TR.TW.UA.VN.AE.KE.MA.NG.SA";
+  await expectSheet(page, "many gaps", [6, 9, 13, 20].flatMap(rows => shaped(2, rows)), 0, gaps);
 
   for (const [columns, rows, fees] of [[5, 6, 1], [5, 13, 1], [2, 90, 1], [30, 2, 1], [2, 2, 70]]) {
     await expectFamily(page, `${columns} by ${rows} with ${fees} fees`, shaped(columns, rows, fees));

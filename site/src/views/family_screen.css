@@ -4,5 +4,5 @@ section { min-width: 0; }
 .back { display: inline-flex; align-items: center; gap: 0.3rem; margin-bottom: 0.5rem; }
 
 @media print {
-  .back { display: none; }
+  .back, :global(.printed) ~ p .lines { display: none; }
 }

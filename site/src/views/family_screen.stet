@@ -68,7 +68,10 @@ view Details(family: Family, search: Search) {
     <section class="stack">
       <FamilyTree family={family} lit={@lit} timing={search.timing} key={family.id()}/>
       <p class="muted">
-        "Each line leads from an earlier application, on the left, to a filing that links to it. Those in yellow meet a part of the search."
+        <span class="lines">
+          "Each line leads from an earlier application, on the left, to a filing that links to it. "
+        </span>
+        "Those in yellow meet a part of the search."
       </p>
     </section>
     <section class="stack">

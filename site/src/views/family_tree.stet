@@ -1,18 +1,25 @@
 // Draws a family, with the filings that meet the search highlighted.
 import browser
 import locale
+import time { Date }
 import extra/zoomable { Zoom, Zoomable }
 import ../portfolio
 import ../rules/deadlines { Timing, lacks_deadline }
 import ../rules/family { Family }
 import ../rules/filing { Filing }
 import ../rules/tree { Node, Tree }
+import ./marks { Flag }
 
 const card_width = 212
 const card_height = 72
 const column_gap = 52
 const row_gap = 20
 const margin = 24
+const longest_number = 22
+
+// The room for a tree on Letter or A4, either way up. At half size, its numbers have 5.25 points.
+const paper_width = 660
+const paper_height = 640
 
 // A phone, held either way.
 const small_screen = "(max-width: 50rem), (max-height: 30rem)"
@@ -22,6 +29,11 @@ pub view FamilyTree(family: Family, lit: List<Text>, timing: Timing = :whenever)
   live layout = Tree(family)
   live width = left(@layout.columns()) - column_gap + margin
   live height = top(@layout.rows()) - row_gap + margin
+
+  // A browser loses whatever of a picture doesn't fit on one sheet of paper, but a list runs on.
+  live prints_as_list = @width > 2 * paper_width
+    or @height > 2 * paper_height
+    or @layout.nodes.any(node => node.number.written.size > longest_number)
 
   var zoom = Zoom.new()
   var opening_scale = 1.0
@@ -54,6 +66,7 @@ pub view FamilyTree(family: Family, lit: List<Text>, timing: Timing = :whenever)
     label="Family tree"
     class="sheet board"
     class.is-enlarged={@opening_scale > 1.0}
+    class.screen-only={@prints_as_list}
     style.--frame-height="{@frame_height}px"
     zoom={edit @zoom}
     most={8.0 * @opening_scale}
@@ -61,7 +74,8 @@ pub view FamilyTree(family: Family, lit: List<Text>, timing: Timing = :whenever)
   >
     <svg
       viewBox="0 0 {@width} {@height}"
-      style.max-height="{@height * 11 / 10}px"
+      style.--tallest="{@height * 11 / 10}px"
+      style.--paper-height="{paper_height}px"
       role="img"
       aria-label="The links between the filings for {family.title()}"
     >
@@ -75,7 +89,9 @@ pub view FamilyTree(family: Family, lit: List<Text>, timing: Timing = :whenever)
           } else {
             <g class="node unrecorded">
               <rect width={card_width} height={card_height} rx="8"/>
-              <text class="serial" x="14" y="32">{shortened(node.number.written, 22)}</text>
+              <text class="serial" x="14" y="32">
+                {shortened(node.number.written, longest_number)}
+              </text>
               <text x="14" y="50">"Not in the records"</text>
             </g>
           }
@@ -83,6 +99,34 @@ pub view FamilyTree(family: Family, lit: List<Text>, timing: Timing = :whenever)
       }
     </svg>
   </Zoomable>
+  if @prints_as_list {
+    <ul class="printed">
+      for node in @layout.nodes key node.number.id {
+        <Line node={node} timing={timing} is_lit={lit.has(node.number.id)}/>
+      }
+    </ul>
+  }
+}
+
+// All that a card says, and its links.
+view Line(node: Node, timing: Timing, is_lit: Bool) {
+  <li class.lit={is_lit}>
+    <span class="serial">{node.number.written}</span>
+    if node.filing is some(filing) {
+      (when, is_late) = date_line(filing, timing, portfolio.today)
+      <span class="is-{filing.status.name}">
+        <span class="standing">{filing.status.label}</span>
+        if filing.kind != "" { " · {filing.kind}" }
+      </span>
+      <span class.late={is_late}>{when}</span>
+      if lacks_deadline(filing) { <Flag>"Deadline missing"</Flag> }
+      if not filing.earlier.is_empty() {
+        <span>"Links to {filing.earlier.map(it => it.written).join("; ")}"</span>
+      }
+    } else {
+      <span>"Not in the records"</span>
+    }
+  </li>
 }
 
 view Card(filing: Filing, timing: Timing, is_lit: Bool) {
@@ -93,19 +137,13 @@ view Card(filing: Filing, timing: Timing, is_lit: Bool) {
   >
     <rect width={card_width} height={card_height} rx="8"/>
     <path class="stripe" d="M0 12 V{card_height - 12}"/>
-    <text class="serial" x="14" y="22">{shortened(filing.number.written, 22)}</text>
+    <text class="serial" x="14" y="22">{shortened(filing.number.written, longest_number)}</text>
     <text x="14" y="41">
       <tspan class="standing">{filing.status.label}</tspan>
       if filing.kind != "" { " · {shortened(filing.kind, 20)}" }
     </text>
-    if timing.first_due([filing], portfolio.today) is some(due) {
-      is_late = due.date < portfolio.today
-      <text class="when" class.late={is_late} x="14" y="59">
-        "{if is_late { "Was due" } else { "Due" }} {locale.date(due.date)}"
-      </text>
-    } else {
-      <text class="when" x="14" y="59">"Filed {locale.date(filing.filed)}"</text>
-    }
+    (when, is_late) = date_line(filing, timing, portfolio.today)
+    <text class="when" class.late={is_late} x="14" y="59">{when}</text>
     if lacks_deadline(filing) {
       <g class="flag" transform="translate({card_width - 112} {card_height - 8})">
         <rect width="104" height="16" rx="8"/>
@@ -113,6 +151,13 @@ view Card(filing: Filing, timing: Timing, is_lit: Bool) {
       </g>
     }
   </g>
+}
+
+// Also returns whether the date is an overdue deadline.
+fn date_line(filing: Filing, timing: Timing, today: Date) -> (Text, Bool) {
+  due = timing.first_due([filing], today) else return ("Filed {locale.date(filing.filed)}", false)
+  is_late = due.date < today
+  ("{if is_late { "Was due" } else { "Due" }} {locale.date(due.date)}", is_late)
 }
 
 // The part of the way along a tree to put in its frame's middle, without going past either end.
