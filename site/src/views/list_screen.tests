@@ -619,3 +619,53 @@ test "an old tick means that the switch is off" {
   tab.click("Ignore spent applications")
   expect not tab.is_checked(box)
 }
+
+// Opens another docket, and comes back to the client list.
+fn reopen(tab: BrowserTab, rows: [Str]) {
+  tab.click(css(`nav a[href^="/records"]`))
+  open_docket(tab, rows.join("\n"))
+  tab.click(css(list_link))
+}
+
+const acmes_sail = "US 17/1,Sail,Acme,,pending,2021-01-01,,"
+const brills_first = "DE 1,Sail,Brill,,pending,2022-01-01,US 17/1,"
+const brills_second = "DE 2,Sail,Brill,,pending,2022-01-01,US 17/1,"
+
+fn include_sail() -> BrowserTab {
+  tab = open_rows("{acmes_sail}\n{brills_first}", "/?ask=none.JP")
+  tab.click("List Sail")
+  tab.click(css(list_link))
+  tab.click("Include Sail")
+  tab
+}
+
+test "an inclusion lapses for good at a further filing of another client's, and not at its own" {
+  set_time_limit(120s)
+  tab = include_sail()
+  reopen(tab, [acmes_sail, brills_first, "CN 1,Sail,Acme,,pending,2022-01-01,US 17/1,"])
+  expect tab.texts(css(".letter .serial")) == ["US 17/1", "DE 1", "CN 1"]
+  reopen(tab, [acmes_sail, brills_first, brills_second])
+  expect tab.count(css("article")) == 0 and tab.texts(css(".held li")) == ["Brill: DE 1; DE 2"]
+  reopen(tab, [acmes_sail, brills_first])
+  expect tab.count(css("article")) == 0 and tab.texts(css(".held li")) == ["Brill: DE 1"]
+}
+
+test "an inclusion doesn't pass to a filing that takes the included one's place" {
+  set_time_limit(120s)
+  tab = include_sail()
+  if each(false, true) { reopen(tab, [acmes_sail]) }
+  reopen(tab, [acmes_sail, brills_second])
+  expect tab.count(css("article")) == 0 and tab.texts(css(".held li")) == ["Brill: DE 2"]
+}
+
+test "an inclusion that was saved without its filings has lapsed, but a removal beside it stands" {
+  tab = open_rows("{acmes_sail}\n{brills_first}", "/list")
+  tab.store(
+    :local,
+    "client-list",
+    `{"picks":[{"filing":"US171","conditions":"","timing":"whenever","choices":{"acme":{"included":["acme","brill"]},"brill":"removed"}}]}`,
+  )
+  expect tab.texts(css("[role=tab]")) == ["Acme (0)"]
+  tab.click("Include Sail")
+  expect tab.texts(css("[role=tab]")) == ["Acme (1)"]
+}
