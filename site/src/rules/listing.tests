@@ -28,6 +28,7 @@ type Step =
   | reopen(Invention, Owners)
 
 // The model is written from the ticket's words, for one invention and one question.
+// An inclusion remembers who owned each filing when the clerk made it.
 type Standing = off | undecided | let_in(knowing: List<Owner>)
 
 data Model {
@@ -47,10 +48,13 @@ fn Model.is_held(self, owner: Owner) -> Bool {
 }
 
 fn Model.lapse(edit self) {
-  for edit standing in @sheets {
-    if standing is :let_in(knowing) and @owners.any(it => it != :nobody and not knowing.has(it)) {
-      standing = :undecided
-    }
+  for sheet in Owner.all {
+    :let_in(knowing) = @sheets[Int(sheet)] else continue
+    is_further = List.filled_by(
+      @owners.size,
+      at => @owners[at] != sheet and @owners[at] != :nobody and @owners[at] != knowing[at],
+    )
+    if is_further.has(true) { @sheets[Int(sheet)] = :undecided }
   }
 }
 
@@ -80,7 +84,7 @@ test "the sheets and the ticks follow a plain model through any steps" (
     Model { owners: [first.0, first.1, first.2] },
     Model { owners: [:acme, :acme, :brill] },
   ]
-  var picks = List<Pick>(), removals = List<Removal>()
+  var picks = List<Pick>(), removals = List<Removal>(), ever_included = Set<Text>()
   for step in [Step.tick(:sail), :tick(:keel)] + steps {
     families = docket(models)
     match step {
@@ -98,6 +102,7 @@ test "the sheets and the ticks follow a plain model through any steps" (
       :include(owner, it) => if models[Int(it)].is_held(owner) {
         include(edit picks, owner.written, families[Int(it)])
         models[Int(it)].sheets[Int(owner)] = :let_in(models[Int(it)].owners)
+        ever_included.extend(disclosures(owner, families[Int(it)]))
       }
       :remove(owner, _) | :empty(owner) => {
         chosen: List<Int> = if step is :remove(_, it) { [Int(it)] } else { [0, 1] }
@@ -135,7 +140,23 @@ test "the sheets and the ticks follow a plain model through any steps" (
       for edit model in models { model.lapse() }
     }
 
+    expect_nothing_given_away(picks, docket(models), ever_included)
     expect_agreement(picks, models)
+  }
+}
+
+// What the family would tell this client of other clients' filings.
+fn disclosures(sheet: Owner, family: Family) -> List<Text> {
+  others = family.filings.filter(it => it.client != sheet.written and it.client != "No client")
+  others.map(it => "{it.client}'s {it.number.written} on {sheet.written}'s sheet")
+}
+
+// No sheet shows another client's filing unless the clerk included that very filing there.
+fn expect_nothing_given_away(picks: [Pick], families: [Family], ever_included: Set<Text>) {
+  entries = entries_for(picks, families, day("2027-01-08"))
+  for owner in Owner.all {
+    told = sheet_for(owner.written, entries).shown.flat_map(it => disclosures(owner, it.family))
+    expect told.filter(it => not ever_included.has(it)) == []
   }
 }
 
