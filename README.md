@@ -81,12 +81,12 @@ The switch is part of the heading, the address and a tick's question, even with 
 
 One mistyped link can put a client's unpublished application in another's family. So these always hold:
 
-- No sheet shows another client's filing unless the clerk included that family on that sheet.
+- No sheet shows another client's filing unless the clerk included that very filing there.
 - A sheet that has a family has all of it, and each filing is counted once.
 
 A listed family whose filings name several clients is **held back** from each one's sheet: on screen, copied, downloaded and printed. A notice beside the sheet, which is never printed or exported, names the family, the other clients and their filings.
 
-- **Include,** in the notice, puts the whole family on that sheet alone. The choice is saved. It lapses if the family gains another client, and doesn't come back if that client later goes.
+- **Include,** in the notice, puts the whole family on that sheet alone. The choice is saved, and covers only the other clients' filings that the notice named. It lapses for good if the family gains a further one, or if one of those passes to yet another client. The sheet's own client's filings, and those with no client, never lapse it. Inclusions that were saved without their filings, by an older page, have lapsed.
 - **"No client"** isn't a client, so a family of Acme's with a blank Client in it goes on Acme's sheet. The sheet headed "No client" holds that family back, since it would show Acme's filings.
 - **Remove** and **Empty this sheet** affect that sheet alone, held-back families included, and have Undo.
 - A family stays ticked while any sheet has it or holds it back. A new tick, under any question, starts it over on every sheet. "Add all" leaves alone a family that's already ticked.
@@ -171,7 +171,7 @@ A ticked family should stay on the list until it's removed, but less than that i
 | The list has each family that holds a tick's filing, once, unless it's been removed from all its clients' sheets. It has no other. | picks |
 | A listed family comes with every overdue deadline, all those on its next date, and every filing whose deadline is missing. It has no date that isn't recorded. | picks |
 | A listed family goes to the sheet of each client that has a filing in it, unless it was removed there, and to no other. It's either shown whole or held back. | sheets |
-| A family is held back exactly when it names another client, and that sheet has no saved inclusion that covers all its clients. | sheets |
+| A family is held back exactly when it has other clients' filings, and that sheet has no saved inclusion that names each of them, with its client. | sheets |
 | Including a family changes no choice for another family or another sheet, and ticking includes nothing. | listing |
 | A sheet's table loses none of the gaps that it's given, and adds none. They're in order of outlook, with open ones soonest first. | sheets |
 | A line of text is written for each deadline on a sheet, dated or missing, and an answer's sentence has all its cautions. | report |
@@ -180,7 +180,7 @@ A ticked family should stay on the list until it's removed, but less than that i
 
 - **Reading a docket:** the CSV, its other refusals, and that a good one opens. Also a number's country, whether two spellings are one number or one client, and the title and kind of a filing whose rows have none.
 - **The question:** today's date, and the search and its switch in the address.
-- **Saving the clerk's choices:** that Tick, Include, Remove, Undo and starting over do what they say, that only Include makes an inclusion, and that a lapsed one stays lapsed. Also that different clients' choices are kept apart.
+- **Saving the clerk's choices:** that Tick, Include, Remove, Undo and starting over do what they say, that only Include makes an inclusion, that it names just the notice's filings, and that a lapsed one stays lapsed. Also that different clients' choices are kept apart.
 - **A sheet's answers:** that a listed family gets the answers, gaps, highlights and later deadlines of the question that it was ticked under.
 - **All wording:** including that a spent application is named as spent, and which answers say that they ignore those. Also the other filings that an answer cites, which cautions it gets, which condition a near miss fails, and which doubt a family is in.
 - **All that's drawn, copied, downloaded or printed:** including that it's for the right family, search and client, that it has every deadline, gap and caution, and **that a held-back family stays out of it**. Also the counts of gaps, the order of ties and the tree's layout.

@@ -1,7 +1,7 @@
 // How the clerk changes the client list.
-import ./clients { client_key }
+import ./clients { client_key, no_client }
 import ./family { Family }
-import ./picks { Pick }
+import ./picks { Choice, Pick, others_filings }
 import ./search { Search }
 
 // A new tick starts the family over, on every sheet.
@@ -34,11 +34,9 @@ pub fn include(edit picks: List<Pick>, client: Str, family: Family) {
     }
   }
 
-  clients = family.clients().map(name => client_key(name))
+  named = Map.of(others_filings(family, client), it => (it.number.id, client_key(it.client)))
   for edit pick in picks {
-    if family.has(pick.filing) and pick.is_on(client) {
-      pick.choose(client, :included(copy clients))
-    }
+    if family.has(pick.filing) and pick.is_on(client) { pick.choose(client, :covering(copy named)) }
   }
 }
 
@@ -78,11 +76,18 @@ pub fn put_back(edit picks: List<Pick>, client: Str, taken: [Pick]) {
   }
 }
 
-// Forgets each inclusion whose family has gained a client, so that it can't come back later.
+// Forgets each inclusion whose family has a further filing of another client's, so that it can't
+// come back later.
 pub fn drop_lapsed(edit picks: List<Pick>, families: [Family]) {
   for edit pick in picks {
     if pick.choices.is_empty() { continue }
     family = families.first_where(it => it.has(pick.filing)) else continue
-    pick.choices.retain((_, choice) => choice is not :included(_) or choice.includes(family))
+    pick.choices.retain((key, choice) => not has_lapsed(choice, key, family))
   }
+}
+
+fn has_lapsed(choice: Choice, sheet_key: Str, family: Family) -> Bool {
+  if choice is :unmade | :removed { return false }
+  client = family.clients().first_where(it => client_key(it) == sheet_key) else no_client
+  not choice.includes(family, client)
 }

@@ -200,16 +200,17 @@ test "a choice is for the family, whatever its questions, and only a new tick st
   expect standings(picks, family) == "held,held" and picks.size == 2
 }
 
-test "an inclusion and a removal hold once an earlier filing is recorded" {
+test "a removal holds once an earlier filing is recorded, and an inclusion if that's its client's" {
+  (client, expected) = each(("Acme", "shown,"), ("Brill", "held,"))
   later = [row("EP 1", earlier: ["US 1"]), row("JP 1", earlier: ["US 1"], client: "Brill")]
   var picks = List<Pick>()
   family = families_of(later)[0]
   tick(edit picks, family, Search {})
   include(edit picks, "Acme", family)
   _ = remove(edit picks, "Brill", [family])
-  grown = families_of(later + [row("US 1", filed: "2020-01-01", client: "Brill")])
+  grown = families_of(later + [row("US 1", filed: "2020-01-01", client: client)])
   drop_lapsed(edit picks, grown)
-  expect standings(picks, grown[0]) == "shown,"
+  expect standings(picks, grown[0]) == expected
 }
 
 test "Undo brings back both of two ticks that differ only in their Gaps choice" {

@@ -15,15 +15,22 @@ import ./search { Search }
 pub type Choice =
   | unmade
   | removed
-  // The clerk let it on the sheet when it named these clients, which are given by their keys.
+  // The clerk let these filings of other clients on the sheet. Each id has its client's key.
+  | covering(filings: Map<Text, Text>)
+  // An inclusion that an older page saved. It names no filing, so it has lapsed.
   | included(clients: List<Text>)
 
 pub Choice is Json
 
-// An inclusion doesn't reach a client that the family has gained since.
-pub fn Choice.includes(self, family: Family) -> Bool {
-  :included(clients) = self else return false
-  family.filings.all(it => it.client == no_client or clients.has(client_key(it.client)))
+// Whether the family has nothing for this client's sheet to give away but what was included.
+pub fn Choice.includes(self, family: Family, client: Str) -> Bool {
+  :covering(named) = self else return false
+  others_filings(family, client).all(it => named.get(it.id()) == client_key(it.client))
+}
+
+// The filings that a family would give away on this client's sheet.
+pub fn others_filings(family: Family, client: Str) -> List<Filing> {
+  family.filings.filter(filing => filing.client != client and filing.client != no_client)
 }
 
 // A pick keeps the question and not its answer, so the list follows any change in the records.

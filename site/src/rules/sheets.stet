@@ -1,9 +1,8 @@
 // Which of the listed families go on each client's sheet.
 import ./clients { client_key, no_client }
-import ./family { Family, clients_of }
-import ./filing { Filing }
+import ./family { clients_of }
 import ./gaps { Gap }
-import ./picks { Entry }
+import ./picks { Entry, others_filings }
 
 // The clients who get a sheet.
 pub fn addressees(entries: [Entry]) -> List<Text> {
@@ -24,13 +23,13 @@ pub fn sheet_for(client: Text, entries: [Entry]) -> Sheet {
   claim result.shown == entries.filter(it => is_meant_for(client, it) and not must_hold(client, it))
   claim result.held == entries.filter(it => is_meant_for(client, it) and must_hold(client, it))
 
-  // No sheet shows another client's filing unless the clerk included it there, knowing of that
-  // client.
+  // No sheet shows another client's filing unless the clerk included that very filing there,
+  // knowing whose it was.
   claim every entry in result.shown {
     every filing in entry.family.filings {
       filing.client == client or filing.client == no_client or any pick in entry.picks {
-        pick.choices.get(client_key(client)) is some(:included(known))
-          and known.has(client_key(filing.client))
+        pick.choices.get(client_key(client)) is some(:covering(named))
+          and named.get(filing.number.id) == client_key(filing.client)
       }
     }
   }
@@ -73,11 +72,6 @@ spec fn may_precede(gap: Gap, next: Gap) -> Bool {
   }
 }
 
-// The filings that a family would give away on this client's sheet.
-pub fn others_filings(family: Family, client: Str) -> List<Filing> {
-  family.filings.filter(filing => filing.client != client and filing.client != no_client)
-}
-
 fn is_for(entry: Entry, client: Str) -> Bool {
   claim result == is_meant_for(client, entry)
 
@@ -88,7 +82,7 @@ fn is_held(entry: Entry, client: Str) -> Bool {
   claim result == must_hold(client, entry)
 
   not others_filings(entry.family, client).is_empty()
-    and not entry.picks.any(pick => pick.choice(client).includes(entry.family))
+    and not entry.picks.any(pick => pick.choice(client).includes(entry.family, client))
 }
 
 fn is_kept(entry: Entry, client: Str) -> Bool { entry.picks.any(pick => pick.is_on(client)) }
@@ -99,14 +93,15 @@ spec fn is_meant_for(client: Str, entry: Entry) -> Bool {
     and any pick in entry.picks { pick.choice(client) != :removed }
 }
 
-// Whether the family names another client, and no inclusion on this sheet knew of all that it
-// names.
+// Whether the family has other clients' filings, and no inclusion on this sheet named them all.
 spec fn must_hold(client: Str, entry: Entry) -> Bool {
   filings = entry.family.filings
   (any filing in filings { filing.client != client and filing.client != no_client })
     and not any pick in entry.picks {
-      pick.choice(client) is :included(known) and every filing in filings {
-        filing.client == no_client or known.has(client_key(filing.client))
+      pick.choice(client) is :covering(named) and every filing in filings {
+        filing.client == client
+          or filing.client == no_client
+          or named.get(filing.number.id) == client_key(filing.client)
       }
     }
 }

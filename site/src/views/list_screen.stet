@@ -9,9 +9,9 @@ import ../client_list
 import ../portfolio
 import ../rules/clients { spelling_among }
 import ../rules/family { Family, clients_of }
-import ../rules/picks { Entry }
+import ../rules/picks { Entry, others_filings }
 import ../rules/report
-import ../rules/sheets { addressees, gap_rows, others_filings, sheet_for }
+import ../rules/sheets { addressees, gap_rows, sheet_for }
 import ../rules/wording
 import ./family_tree { FamilyTree }
 import ./findings_list { Findings, Outlooks }

@@ -353,18 +353,16 @@ test "a shared family is held back from each sheet until it's included on that o
 
 test "an inclusion lapses if the family gains a client, but not for a blank or a new spelling" {
   set_time_limit(120s)
-  (client, held) = each(("Cole", true), ("", false), ("NO CLIENT", false), ("BRILL.", false))
+  (client, held) = each(("Cole", true), ("", false), ("NO CLIENT", false), ("Acme.", false))
   tab = list_shared_docket()
   tab.click("Include Sail")
   tab.visit("/records")
-  open_docket(
-    tab,
-    "CN 7,Sail,{client},,pending,2021-01-01,US17204118,\n{shared_docket.replace("Acme", "ACME")}",
-  )
+  respelled = shared_docket.replace("Acme", "ACME").replace("Brill", "BRILL.")
+  open_docket(tab, "CN 7,Sail,{client},,pending,2021-01-01,US17204118,\n{respelled}")
   tab.visit("/list")
   expect tab.texts(css("article h2")) == if held { ["1. Keel"] } else { ["1. Sail", "2. Keel"] }
   expect tab.texts(css(".held li"))
-    == if held { ["Brill: JP 2026-100200", "Cole: CN 7"] } else { [] }
+    == if held { ["BRILL.: JP 2026-100200", "Cole: CN 7"] } else { [] }
 }
 
 test "a family that was listed before any was held back is held back too" {
