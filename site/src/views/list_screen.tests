@@ -667,3 +667,59 @@ test "an inclusion that was saved without its filings has lapsed, but a removal 
   tab.click("Include Sail")
   expect tab.texts(css("[role=tab]")) == ["Acme (1)"]
 }
+
+const provisional = `"US 63/100,200",Sail,Acme,Provisional,expired,2024-01-10,,`
+const european = `EP 25100200.1,Sail,Acme,,pending,2025-01-06,"US 63/100,200",Reply @ 2027-01-20`
+
+fn tick_in(rows: [Str], title: Str) -> BrowserTab {
+  tab = open_rows(rows.join("\n"), "/?ask=none.JP")
+  tab.click("List {title}")
+  tab.click(css(list_link))
+  tab
+}
+
+test "a ticked family stays listed when its earliest filing is dropped or renumbered" {
+  set_time_limit(120s)
+  tab = tick_in([provisional, european], "Sail")
+  reopen(tab, [each(european, "{provisional}\n{european}".replace("100,200", "100,201"))])
+  expect tab.texts(css("article h2")) == ["1. Sail"]
+  expect tab.has_text(css(".dues"), "Reply for EP 25100200.1: Jan 20, 2027")
+  tab.click("Finder")
+  expect tab.is_checked("List Sail")
+}
+
+const brills_keel = "US 15/1,Keel,Brill,,granted,2016-01-01,,Fee @ 2027-09-01"
+const linked_sail = "US 17/1,Sail,Acme,,pending,2021-01-01,US 15/1,Reply @ 2027-09-01"
+
+test "each part of a family that splits is listed, except where it was removed" {
+  set_time_limit(120s)
+  is_removed = each(false, true)
+  tab = tick_in([brills_keel, linked_sail], "Keel")
+  expect tab.texts(css("[role=tab]")) == ["Acme (0)", "Brill (0)"]
+  if is_removed {
+    tab.click("Brill (0)")
+    tab.click("Remove Keel")
+  }
+
+  reopen(tab, [brills_keel, acmes_sail])
+  expect tab.texts(css("[role=tab]"))
+    == if is_removed { ["Acme (1)"] } else { ["Acme (1)", "Brill (1)"] }
+  expect tab.texts(css("article h2")) == ["1. Sail"] and tab.count(css("main aside")) == 0
+  if is_removed { return }
+  tab.click("Brill (1)")
+  expect tab.texts(css("article h2")) == ["1. Keel"] and tab.count(css("main aside")) == 0
+}
+
+test "one part of a family that split is removed alone" {
+  set_time_limit(120s)
+  keel = brills_keel.replace("Brill", "Acme")
+  tab = tick_in([keel, linked_sail], "Keel")
+  reopen(tab, [keel, acmes_sail])
+  expect tab.texts(css("article h2")) == ["1. Keel", "2. Sail"]
+  tab.click("Remove Keel")
+  expect tab.texts(css("article h2")) == ["1. Sail"]
+  tab.click("Undo")
+  tab.click("Remove Sail")
+  tab.reload()
+  expect tab.texts(css("article h2")) == ["1. Keel"] and tab.count(css("main aside")) == 0
+}
