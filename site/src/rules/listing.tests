@@ -239,3 +239,127 @@ test "two ticks that differ only in the switch are unticked apart, and both come
   untick(edit picks, family, Search {})
   expect picks.map(it => it.ignores_spent) == [true]
 }
+
+// In the next test, each docket may drop any of four filings, link them anew, or sell them.
+type Place = Int where 0 <= it < 4
+type Cluster = Int where 0 <= it < 3
+data Record { is_dropped: Bool, cluster: Cluster, owner: Owner }
+
+type Move =
+  | tick(Place, ignores_spent: Bool)
+  | untick(Place)
+  | include(Place)
+  | remove(Place)
+  | open([Record; 4])
+  | amend(Place, Record)
+  // The removal is undone once the docket has changed.
+  | regret(Place, Place, Record)
+
+fn families_in(records: [Record]) -> List<Family> {
+  var rows = List<Filing>()
+  for at, it in records {
+    if it.is_dropped { continue }
+    rows.push(row("US {at}", earlier: ["WO {it.cluster}"], client: it.owner.written))
+  }
+
+  families_of(rows)
+}
+
+// For each filing, the sheets that have to list its family if it's their client's, and those that
+// may. They differ for a filing that was out of the docket, or on no sheet, when the clerk acted.
+data Promises { owed: Set<(Text, Owner)> = Set(), allowed: Set<(Text, Owner)> = Set() }
+
+fn is_on_sheet(owner: Owner, family: Family, picks: [Pick]) -> Bool {
+  sheet = sheet_for(owner.written, entries_for(picks, [family], day("2027-01-08")))
+  not (sheet.shown + sheet.held).is_empty()
+}
+
+fn is_listed(id: Str, families: [Family], picks: [Pick]) -> Bool {
+  families.any(it => it.has(id) and Owner.all.any(owner => is_on_sheet(owner, it, picks)))
+}
+
+fn Promises.expect_kept(self, families: [Family], picks: [Pick]) {
+  for family in families {
+    for owner in Owner.all.filter(it => family.clients().has(it.written)) {
+      is_on = is_on_sheet(owner, family, picks)
+      expect is_on or not family.filings.any(it => @owed.has((it.number.id, owner)))
+      expect not is_on or family.filings.any(it => @allowed.has((it.number.id, owner)))
+    }
+  }
+}
+
+// The clerk has taken the family off these sheets.
+fn Promises.release(edit self, sheets: [Owner], family: Family, families: [Family]) {
+  @allowed.retain(((id, owner)) => not (family.has(id) and sheets.has(owner)))
+  @owed.retain(((id, owner)) => families.any(it => it.has(id)) and @allowed.has((id, owner)))
+}
+
+test "whatever the dockets do, a ticked filing's family stays on each sheet until it's removed" (
+  first: [Record; 4],
+  moves: List<Move>,
+) {
+  var records = first, picks = List<Pick>(), promises = Promises {}, ever_included = Set<Text>()
+  for move in [Move.tick(0, false), :tick(3, false)] + moves {
+    families = families_in(records)
+    place = match move {
+      :tick(at, _) | :untick(at) | :include(at) | :remove(at) | :regret(at, _, _) => at
+      :open(_) | :amend(_, _) => 0
+    }
+
+    owner = records[place].owner
+    family = families.first_where(it => it.has("US{place}"))
+    is_on = family is some(it) and is_on_sheet(owner, it, picks)
+    match (move, family) {
+      (:open(next), _) => records = copy next
+      (:amend(at, record), _) => records[at] = record
+      (:tick(_, ignores_spent), some(ticked)) => {
+        search = Search { ignores_spent }
+        if picks.any(it => it.is_for(ticked, search)) { continue }
+        tick(edit picks, ticked, search)
+        for sheet in Owner.all {
+          promises.owed.extend(ticked.filings.map(it => (it.number.id, sheet)))
+          promises.allowed.extend(ticked.filings.map(it => (it.number.id, sheet)))
+
+          // Starting a family over includes those of its filings that are away.
+          for at in 0..4 {
+            if records[at].is_dropped { promises.allowed.add(("US{at}", sheet)) }
+          }
+        }
+      }
+      (:untick(_), some(unticked)) => if is_on {
+        for ignores_spent in [false, true] {
+          untick(edit picks, unticked, Search { ignores_spent })
+        }
+
+        promises.release(
+          Owner.all.filter(it => unticked.clients().has(it.written)),
+          unticked,
+          families,
+        )
+      }
+      (:include(_), some(held)) => if is_on {
+        include(edit picks, owner.written, held)
+        ever_included.extend(disclosures(owner, held))
+      }
+      (:remove(_), some(removed)) => if is_on {
+        _ = remove(edit picks, owner.written, [removed])
+        promises.release([owner], removed, families)
+      }
+      (:regret(_, at, record), some(removed)) => if is_on {
+        taken = remove(edit picks, owner.written, [removed])
+        records[at] = record
+        drop_lapsed(edit picks, families_in(records))
+        put_back(edit picks, owner.written, taken)
+      }
+      else => {}
+    }
+
+    now = families_in(records)
+    drop_lapsed(edit picks, now)
+    promises.expect_kept(now, picks)
+    expect_nothing_given_away(picks, now, ever_included)
+
+    // A family that's on no sheet is no longer ticked, and isn't owed to its next client.
+    promises.owed.retain(((id, _)) => is_listed(id, now, picks) or not now.any(it => it.has(id)))
+  }
+}
