@@ -77,6 +77,12 @@ While the switch is on:
 
 The switch is part of the heading, the address and a tick's question, even with no conditions. Old links and ticks mean off, and an example or Clear all turns it off. A family with several ticks has the gaps that each finds by its own switch.
 
+## From one docket to the next
+
+- A tick lists every family that holds any filing that its family had when it was ticked. A tick that an older page saved goes by its one filing.
+- After a split, each part is listed, and can be removed alone. Earlier removals stand. If parts join again, the family is on each sheet that any of them would put it on.
+- A filing that's out of the docket stays ticked, until the rest of its family has been removed.
+
 ## Shared families
 
 One mistyped link can put a client's unpublished application in another's family. So these always hold:
@@ -164,11 +170,12 @@ These take the two treaty lists as given, and those are unchecked.
 
 ### The client list
 
-A ticked family should stay on the list until it's removed, but less than that is proved. These rules go by the saved ticks, removals and inclusions, and a tick is saved under its family's earliest filing. **If a later docket drops or renumbers that filing, or splits it off, the rest of the family leaves the list with no warning.** That's a known bug.
+These go by the saved ticks, removals and inclusions. Dividing those among the parts of a family that has split is only tested.
 
 | Rule | Where |
 |-|-|
-| The list has each family that holds a tick's filing, once, unless it's been removed from all its clients' sheets. It has no other. | picks |
+| A new tick saves every filing of its family. | listing |
+| The list has each family that holds any of a tick's filings, once, unless it's been removed from all its clients' sheets. It has no other. | picks |
 | A listed family comes with every overdue deadline, all those on its next date, and every filing whose deadline is missing. It has no date that isn't recorded. | picks |
 | A listed family goes to the sheet of each client that has a filing in it, unless it was removed there, and to no other. It's either shown whole or held back. | sheets |
 | A family is held back exactly when it has other clients' filings, and that sheet has no saved inclusion that names each of them, with its client. | sheets |

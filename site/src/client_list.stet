@@ -5,6 +5,7 @@ import widgets/toasts
 import ./portfolio
 import ./rules/family { Family }
 import ./rules/filing { full_id }
+import ./rules/following { follow }
 import ./rules/listing
 import ./rules/picks { Pick, entries_for }
 import ./rules/search { Search }
@@ -18,48 +19,58 @@ fn read_saved(text: Str) -> Saved? {
   // This refuses a damaged name, which `try_decode` would skip along with all that's under it.
   var list = json.decode_saved<Saved>(text) catch _ { return none }
 
-  // A pick may have been saved under a PCT number's short form.
-  for edit pick in list.picks { pick.filing = full_id(pick.filing) }
+  // An older page saved only one filing, and maybe in a PCT number's short form.
+  for edit pick in list.picks {
+    if pick.filings.is_empty() { pick.filings.add(full_id(pick.origin)) }
+  }
+
   list
 }
 
 pub live is_unreadable = @saved.is_unreadable
 pub live entries = entries_for(@saved.value.picks, portfolio.families, portfolio.today)
+live picks_by_family = Map.of(@entries, entry => (entry.family.first().number.id, entry.picks))
 
 pub fn has(family: Family, search: Search) -> Bool {
-  @saved.value.picks.any(pick => pick.is_for(family, search))
+  picks = @picks_by_family.get(family.id()) else return false
+  picks.any(pick => pick.is_for(family, search))
 }
 
 pub fn set_picked(families: [Family], search: Search, is_picked: Bool) {
-  @saved.change(it => {
-    for family in families {
-      if is_picked {
-        listing.tick(edit it.picks, family, search)
-      } else {
-        listing.untick(edit it.picks, family, search)
-      }
-    }
+  change(picks => if is_picked {
+    listing.tick_all(edit picks, families, search)
+  } else {
+    for family in families { listing.untick(edit picks, family, search) }
   })
 }
 
 pub fn include(client: Text, family: Family) {
-  @saved.change(it => listing.include(edit it.picks, client, family))
+  change(picks => listing.include(edit picks, client, family))
 }
 
-pub fn drop_lapsed() {
+pub fn follow_docket() {
   // A save would replace the list before the clerk has heard that it can't be read.
-  if @is_unreadable { return }
-  families = portfolio.families
-  @saved.change(it => listing.drop_lapsed(edit it.picks, families))
+  if not @is_unreadable {
+    change(_ => {})
+  }
 }
 
 pub action remove(client: Text, families: List<Family>) {
   overlap if running
 
-  taken = @saved.change(it => listing.remove(edit it.picks, client, families))
+  taken = change(picks => listing.remove(edit picks, client, families))
   notice = "Removed {families.size.with_noun("family", "families")} from that sheet."
   if await toasts.show_with_button(notice, "Undo") {
-    @saved.change(it => listing.put_back(edit it.picks, client, taken))
-    drop_lapsed()
+    change(picks => listing.put_back(edit picks, client, taken))
+    follow_docket()
   }
+}
+
+// The docket can change with no chance to save, so the picks catch up with it before each change.
+fn change<R: Owned>(make_change: pure fn(edit List<Pick>) -> R) -> R {
+  families = portfolio.families
+  @saved.change(it => {
+    follow(edit it.picks, families)
+    make_change(edit it.picks)
+  })
 }

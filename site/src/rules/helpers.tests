@@ -1,6 +1,8 @@
 // Short ways to write filings in tests.
 import time { Date }
+import ./deadlines { Timing }
 import ./filing { Deadline, Filing, Number, Status }
+import ./picks { Pick }
 
 pub fn day(text: Str) -> Date { Date.parse(text) else panic("that's a date") }
 
@@ -42,3 +44,8 @@ pub const today = Date { year: 2027, month: 1, day: 8 }
 pub fn in_days(days: Int) -> Date { today.plus_days(days) else panic("that's a near date") }
 
 pub fn due_in(action: Str, days: Int) -> Deadline { Deadline { action, due: in_days(days) } }
+
+// A tick that has one filing, which is given by its id.
+pub fn pick_of(filing: Text, conditions: Str = "", timing: Timing = :whenever) -> Pick {
+  Pick { origin: filing, filings: Set.of([filing]), conditions, timing }
+}

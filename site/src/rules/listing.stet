@@ -1,7 +1,9 @@
-// How the clerk changes the client list.
-import ./clients { client_key, no_client }
+// How the clerk changes the client list. These expect picks that have followed the open docket, so
+// that none is for two families.
+import ./clients { client_key }
 import ./family { Family }
-import ./picks { Choice, Pick, others_filings }
+import ./homes { Homes }
+import ./picks { Pick, others_filings }
 import ./search { Search }
 
 // A new tick starts the family over, on every sheet.
@@ -9,15 +11,41 @@ pub fn tick(edit picks: List<Pick>, family: Family, search: Search) {
   // Ticking never includes a family on a sheet.
   claim every pick in picks { (old picks).has(pick) or pick.choices.is_empty() }
 
-  own = picks.filter(pick => family.has(pick.filing))
+  // A new tick keeps every filing of its family, so that it can outlast any of them.
+  claim picks == old picks or any pick in picks {
+    pick.choices.is_empty() and family.filings.all(it => pick.filings.has(it.number.id))
+  }
+
+  own = picks.filter(pick => pick.reaches(family))
   if own.any(pick => pick.is_for(family, search)) { return }
 
-  if not own.is_empty() { picks.retain(pick => not family.has(pick.filing)) }
+  if not own.is_empty() { picks.retain(pick => not pick.reaches(family)) }
   for pick in own {
-    if pick.lists(family) { picks.push(Pick { ..pick, choices: Map() }) }
+    if pick.lists(family) {
+      picks.push(Pick { ..pick, choices: Map() })
+    } else if pick.filings.any(id => not family.has(id)) {
+      picks.push(pick)
+    }
   }
 
   picks.push(Pick(family, search))
+}
+
+// Each family is ticked among its own picks, since there may be thousands of each.
+pub fn tick_all(edit picks: List<Pick>, families: [Family], search: Search) {
+  homes = Homes(families)
+  var own = List.filled(families.size, List<Pick>()), rest = List<Pick>()
+  for pick in picks {
+    reached = homes.holding(pick.filings)
+    if reached.is_empty() { rest.push(pick) } else { own[reached.key_at(0)].push(pick) }
+  }
+
+  for home, family in families {
+    tick(edit own[home], family, search)
+    rest.extend(own[home])
+  }
+
+  picks = rest
 }
 
 pub fn untick(edit picks: List<Pick>, family: Family, search: Search) {
@@ -28,7 +56,7 @@ pub fn untick(edit picks: List<Pick>, family: Family, search: Search) {
 pub fn include(edit picks: List<Pick>, client: Str, family: Family) {
   // Nothing changes for another family, or on another client's sheet.
   claim picks.size == (old picks).size and every at in 0..picks.size {
-    (family.has((old picks)[at].filing) or picks[at] == (old picks)[at]) and every other: Text {
+    ((old picks)[at].reaches(family) or picks[at] == (old picks)[at]) and every other: Text {
       client_key(other) == client_key(client)
         or picks[at].choice(other) == (old picks)[at].choice(other)
     }
@@ -36,7 +64,7 @@ pub fn include(edit picks: List<Pick>, client: Str, family: Family) {
 
   named = Map.of(others_filings(family, client), it => (it.number.id, client_key(it.client)))
   for edit pick in picks {
-    if family.has(pick.filing) and pick.is_on(client) { pick.choose(client, :covering(copy named)) }
+    if pick.reaches(family) and pick.is_on(client) { pick.choose(client, :covering(copy named)) }
   }
 }
 
@@ -45,15 +73,16 @@ pub fn remove(edit picks: List<Pick>, client: Str, families: [Family]) -> List<P
   var taken = List<Pick>()
   for family in families {
     for edit pick in picks {
-      if not (family.has(pick.filing) and pick.is_on(client)) { continue }
+      if not (pick.reaches(family) and pick.is_on(client)) { continue }
       taken.push(only_on(pick, client, family))
       pick.choose(client, :removed)
-    }
 
-    // A pick that's on no sheet has to go, or it would turn up on that of the family's next client.
-    picks.retain(pick => not family.has(pick.filing) or pick.lists(family))
+      // One that's on no sheet has to go, or it would turn up on that of the family's next client.
+      if not pick.lists(family) { pick.filings.clear() }
+    }
   }
 
+  picks.retain(pick => not pick.filings.is_empty())
   taken
 }
 
@@ -68,26 +97,10 @@ fn only_on(take pick: Pick, client: Str, family: Family) -> Pick {
 // Undoes one removal, and leaves alone whatever has been done on other sheets since.
 pub fn put_back(edit picks: List<Pick>, client: Str, taken: [Pick]) {
   for pick in taken {
-    if picks.find_where(it => it.is_same_tick(pick)) is some(at) {
+    if picks.find_where(it => it.is_same_tick(pick) and it.filings == pick.filings) is some(at) {
       if not picks[at].is_on(client) { picks[at].choose(client, pick.choice(client)) }
     } else {
       picks.push(pick)
     }
   }
-}
-
-// Forgets each inclusion whose family has a further filing of another client's, so that it can't
-// come back later.
-pub fn drop_lapsed(edit picks: List<Pick>, families: [Family]) {
-  for edit pick in picks {
-    if pick.choices.is_empty() { continue }
-    family = families.first_where(it => it.has(pick.filing)) else continue
-    pick.choices.retain((key, choice) => not has_lapsed(choice, key, family))
-  }
-}
-
-fn has_lapsed(choice: Choice, sheet_key: Str, family: Family) -> Bool {
-  if choice is :unmade | :removed { return false }
-  client = family.clients().first_where(it => client_key(it) == sheet_key) else no_client
-  not choice.includes(family, client)
 }

@@ -1,6 +1,7 @@
 import ./address { read_search }
 import ./family { families_of }
 import ./filing { Filing }
+import ./following { follow }
 import ./gaps { GapChoice }
 import ./helpers { day, row }
 import ./picks { entries_for }
@@ -136,7 +137,7 @@ test "the sheets and the ticks follow a plain model through any steps" (
     }
 
     if step is :undo(_) | :reopen(_, _) {
-      drop_lapsed(edit picks, docket(models))
+      follow(edit picks, docket(models))
       for edit model in models { model.lapse() }
     }
 
@@ -209,7 +210,7 @@ test "a removal holds once an earlier filing is recorded, and an inclusion if th
   include(edit picks, "Acme", family)
   _ = remove(edit picks, "Brill", [family])
   grown = families_of(later + [row("US 1", filed: "2020-01-01", client: client)])
-  drop_lapsed(edit picks, grown)
+  follow(edit picks, grown)
   expect standings(picks, grown[0]) == expected
 }
 
@@ -265,33 +266,55 @@ fn families_in(records: [Record]) -> List<Family> {
   families_of(rows)
 }
 
-// For each filing, the sheets that have to list its family if it's their client's, and those that
-// may. They differ for a filing that was out of the docket, or on no sheet, when the clerk acted.
-data Promises { owed: Set<(Text, Owner)> = Set(), allowed: Set<(Text, Owner)> = Set() }
+// A tick's word that it will list this filing's family, if the sheet's client has a filing in it.
+data Promise { tick: Int, id: Text, sheet: Owner }
+
+fn Promise.lists(self, family: Family) -> Bool {
+  family.has(@id) and family.clients().has(@sheet.written)
+}
+
+// `allowed` has the sheets that may list each filing's family. It has more than `owed`, for a
+// filing that was out of the docket, or on no sheet, when the clerk acted.
+data Promises { owed: List<Promise> = [], allowed: Set<(Text, Owner)> = Set() }
 
 fn is_on_sheet(owner: Owner, family: Family, picks: [Pick]) -> Bool {
   sheet = sheet_for(owner.written, entries_for(picks, [family], day("2027-01-08")))
   not (sheet.shown + sheet.held).is_empty()
 }
 
-fn is_listed(id: Str, families: [Family], picks: [Pick]) -> Bool {
-  families.any(it => it.has(id) and Owner.all.any(owner => is_on_sheet(owner, it, picks)))
-}
-
 fn Promises.expect_kept(self, families: [Family], picks: [Pick]) {
   for family in families {
     for owner in Owner.all.filter(it => family.clients().has(it.written)) {
       is_on = is_on_sheet(owner, family, picks)
-      expect is_on or not family.filings.any(it => @owed.has((it.number.id, owner)))
+      expect is_on or not @owed.any(it => it.sheet == owner and it.lists(family))
       expect not is_on or family.filings.any(it => @allowed.has((it.number.id, owner)))
     }
+  }
+}
+
+// The clerk has put the family on this sheet, with whatever has joined it or may come back to it.
+fn Promises.allow(edit self, sheet: Owner, family: Family, records: [Record]) {
+  others = families_in(records).filter(it => not it.filings.any(filing => family.has(filing.id())))
+  for at in 0..records.size {
+    if not others.any(it => it.has("US{at}")) { @allowed.add(("US{at}", sheet)) }
   }
 }
 
 // The clerk has taken the family off these sheets.
 fn Promises.release(edit self, sheets: [Owner], family: Family, families: [Family]) {
   @allowed.retain(((id, owner)) => not (family.has(id) and sheets.has(owner)))
-  @owed.retain(((id, owner)) => families.any(it => it.has(id)) and @allowed.has((id, owner)))
+  @owed.retain(it => families.any(other => other.has(it.id)) and @allowed.has((it.id, it.sheet)))
+}
+
+// A tick that has a filing on no sheet is over for it, and isn't owed to its family's next client.
+fn Promises.end_idle(edit self, families: [Family]) {
+  for family in families {
+    listing = @owed.filter(it => it.lists(family))
+    @owed.retain(
+      it => not family.has(it.id)
+        or listing.any(other => other.tick == it.tick and other.id == it.id)
+    )
+  }
 }
 
 test "whatever the dockets do, a ticked filing's family stays on each sheet until it's removed" (
@@ -299,7 +322,7 @@ test "whatever the dockets do, a ticked filing's family stays on each sheet unti
   moves: List<Move>,
 ) {
   var records = first, picks = List<Pick>(), promises = Promises {}, ever_included = Set<Text>()
-  for move in [Move.tick(0, false), :tick(3, false)] + moves {
+  for turn, move in [Move.tick(0, false), :tick(3, false)] + moves {
     families = families_in(records)
     place = match move {
       :tick(at, _) | :untick(at) | :include(at) | :remove(at) | :regret(at, _, _) => at
@@ -315,15 +338,10 @@ test "whatever the dockets do, a ticked filing's family stays on each sheet unti
       (:tick(_, ignores_spent), some(ticked)) => {
         search = Search { ignores_spent }
         if picks.any(it => it.is_for(ticked, search)) { continue }
-        tick(edit picks, ticked, search)
+        tick_all(edit picks, [ticked], search)
         for sheet in Owner.all {
-          promises.owed.extend(ticked.filings.map(it => (it.number.id, sheet)))
-          promises.allowed.extend(ticked.filings.map(it => (it.number.id, sheet)))
-
-          // Starting a family over includes those of its filings that are away.
-          for at in 0..4 {
-            if records[at].is_dropped { promises.allowed.add(("US{at}", sheet)) }
-          }
+          promises.owed.extend(ticked.filings.map(it => Promise { tick: turn, id: it.id(), sheet }))
+          promises.allow(sheet, ticked, records)
         }
       }
       (:untick(_), some(unticked)) => if is_on {
@@ -346,20 +364,26 @@ test "whatever the dockets do, a ticked filing's family stays on each sheet unti
         promises.release([owner], removed, families)
       }
       (:regret(_, at, record), some(removed)) => if is_on {
+        undone = promises.owed.filter(it => it.sheet == owner and it.lists(removed))
         taken = remove(edit picks, owner.written, [removed])
+        promises.release([owner], removed, families)
+        promises.end_idle(families)
         records[at] = record
-        drop_lapsed(edit picks, families_in(records))
+        follow(edit picks, families_in(records))
+        promises.end_idle(families_in(records))
+
+        // Undo is for that sheet alone.
         put_back(edit picks, owner.written, taken)
+        promises.owed.extend(undone.map(it => Promise { ..it, tick: turn }))
+        promises.allow(owner, removed, records)
       }
       else => {}
     }
 
     now = families_in(records)
-    drop_lapsed(edit picks, now)
+    follow(edit picks, now)
     promises.expect_kept(now, picks)
     expect_nothing_given_away(picks, now, ever_included)
-
-    // A family that's on no sheet is no longer ticked, and isn't owed to its next client.
-    promises.owed.retain(((id, _)) => is_listed(id, now, picks) or not now.any(it => it.has(id)))
+    promises.end_idle(now)
   }
 }

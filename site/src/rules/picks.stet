@@ -9,6 +9,7 @@ import ./family { Family }
 import ./filing { Country, Filing, Number }
 import ./findings { Finding, findings_for }
 import ./gaps { Gap, GapChoice, gap_in }
+import ./homes { Homes }
 import ./search { Search }
 
 // What the clerk has chosen for a family on one client's sheet.
@@ -35,7 +36,10 @@ pub fn others_filings(family: Family, client: Str) -> List<Filing> {
 
 // A pick keeps the question and not its answer, so the list follows any change in the records.
 pub data Pick {
-  filing: Text,
+  // The id of the family's earliest filing when it was ticked, which a pick's parts share.
+  origin: Text,
+  // The ids of the filings that it had then, less any that have split off since.
+  filings: Set<Text> = Set(),
   conditions: Text,
   timing: Timing,
   gaps: GapChoice = :whichever,
@@ -44,11 +48,12 @@ pub data Pick {
   choices: Map<Text, Choice> = Map(),
 }
 
-pub Pick is Json
+pub Pick is Json { origin as "filing" }
 
 pub fn Pick.new(family: Family, search: Search) -> Pick {
   Pick {
-    filing: family.id(),
+    origin: family.id(),
+    filings: Set.of(family.filings.map(filing => filing.number.id)),
     conditions: write_conditions(search.asked()),
     timing: search.timing,
     gaps: search.asked_gaps(),
@@ -65,16 +70,20 @@ pub fn Pick.is_for(self, family: Family, search: Search) -> Bool {
 }
 
 pub fn Pick.is_same_tick(self, other: Pick) -> Bool {
-  @filing == other.filing
+  @origin == other.origin
     and @conditions == other.conditions
     and @timing == other.timing
     and @gaps == other.gaps
     and @ignores_spent == other.ignores_spent
 }
 
+pub fn Pick.reaches(self, family: Family) -> Bool {
+  family.filings.any(filing => @filings.has(filing.id()))
+}
+
 // Whether the pick is this family's, and is still on one of its clients' sheets.
 pub fn Pick.lists(self, family: Family) -> Bool {
-  family.has(@filing) and family.filings.any(filing => @is_on(filing.client))
+  @reaches(family) and family.filings.any(filing => @is_on(filing.client))
 }
 
 pub fn Pick.is_on(self, client: Str) -> Bool { @choice(client) != :removed }
@@ -102,10 +111,17 @@ pub fn entries_for(picks: [Pick], families: [Family], today: Date) -> List<Entry
     entry.picks == picks.filter(pick => is_live_pick(pick, entry.family))
   }
 
+  homes = Homes(families)
+  var own = List.filled(families.size, List<Pick>())
+  for pick in picks {
+    for home in homes.holding(pick.filings) {
+      if pick.lists(families[home]) { own[home].push(pick) }
+    }
+  }
+
   var entries = List<Entry>()
-  for family in families {
-    own = picks.filter(pick => pick.lists(family))
-    if not own.is_empty() { entries.push(entry_for(family, own, today)) }
+  for home, family in families {
+    if not own[home].is_empty() { entries.push(entry_for(family, own[home], today)) }
   }
 
   entries
@@ -116,7 +132,7 @@ spec fn is_picked(family: Family, picks: [Pick]) -> Bool {
 }
 
 spec fn is_live_pick(pick: Pick, family: Family) -> Bool {
-  family.filings.any(filing => filing.number.id == pick.filing)
+  family.filings.any(filing => pick.filings.has(filing.number.id))
     and family.filings.any(filing => pick.choice(filing.client) != :removed)
 }
 

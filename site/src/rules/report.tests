@@ -1,5 +1,5 @@
 import ./family { families_of }
-import ./helpers { day, due, due_in, provisional, row, today, undated }
+import ./helpers { day, due, due_in, pick_of, provisional, row, today, undated }
 import ./picks { Pick, entries_for }
 
 // One family is picked from two searches, which share a condition.
@@ -13,9 +13,9 @@ fn picked() -> List<Entry> {
     row("US 2"),
   ])
   picks = [
-    Pick { filing: "US1", conditions: "some.US.granted_none.DE", timing: :whenever },
-    Pick { filing: "EP1", conditions: "some.US.granted_some.JP", timing: :next_30 },
-    Pick { filing: "GB9", conditions: "", timing: :whenever },
+    pick_of("US1", conditions: "some.US.granted_none.DE"),
+    pick_of("EP1", conditions: "some.US.granted_some.JP", timing: :next_30),
+    pick_of("GB9"),
   ]
   entries_for(picks, families, day("2027-01-08"))
 }
@@ -60,7 +60,7 @@ test "both exports have every family, each with its own deadlines" {
     row("US 2"),
     row("EP 2", earlier: ["US 2"], deadlines: [undated, due("2027-01-06")]),
   ])
-  picks = families.map(it => Pick { filing: it.id(), conditions: "", timing: :whenever })
+  picks = families.map(it => pick_of(it.id()))
   entries = entries_for(picks, families, day("2027-01-08"))
   expect as_text("Acme", entries, day("2027-01-08"), false).lines()[2..] == [
     "1. Invention US 1 (1 filing)",
@@ -91,7 +91,7 @@ fn with_gaps() -> List<Entry> {
   ])
   var picks = List<Pick>()
   for conditions in ["none.JP", "none.JP.granted_none.DE"] {
-    picks.extend(families.map(it => Pick { filing: it.id(), conditions, timing: :whenever }))
+    picks.extend(families.map(it => pick_of(it.id(), conditions: conditions)))
   }
 
   entries_for(picks, families, today)
@@ -127,9 +127,7 @@ test "the spreadsheet's last column has the family's gaps, on each of its rows" 
 test "one question that's ticked with the switch off and on has two answers, which say which is which" {
   families = families_of([provisional("US 1"), row("GB 1", status: :refused, earlier: ["US 1"])])
   picks = [false, true].map(ignores_spent => Pick {
-    filing: "US1",
-    conditions: "none.US",
-    timing: :whenever,
+    ..pick_of("US1", conditions: "none.US"),
     ignores_spent,
   })
 

@@ -27,12 +27,13 @@ view RecordsScreen() at "/records" in Frame {
       return
     }
 
-    client_list.drop_lapsed()
+    client_list.follow_docket()
   }
 
   fn close_docket() {
     @problem = ""
     portfolio.use_sample()
+    client_list.follow_docket()
   }
 
   <title>"Records"</title>

@@ -1,0 +1,65 @@
+// How the client list follows its families from one docket to the next.
+import ./clients { client_key, no_client }
+import ./family { Family }
+import ./homes { Homes }
+import ./picks { Choice, Pick }
+
+// Lapses inclusions, and gives each part of a family that has split a pick of its own.
+pub fn follow(edit picks: List<Pick>, families: [Family]) {
+  homes = Homes(families)
+  drop_lapsed(edit picks, families, homes)
+
+  var followed = List<Pick>(), by_home = Map<Int, List<Int>>()
+  for pick in picks {
+    var listed = homes.holding(pick.filings)
+    listed.retain(home => pick.lists(families[home]))
+
+    // One that lists nothing waits for its family to come back.
+    if listed.is_empty() { followed.push(pick) }
+
+    // A filing that's out of the docket stays with every part, since it may come back to any.
+    var away = copy pick.filings
+    away.retain(id => not homes.has(id))
+    for home in listed {
+      here = families[home].filings.map(it => it.number.id).filter(id => pick.filings.has(id))
+      part = Pick { ..pick, filings: Set.of(here).union(away) }
+
+      // Parts that have joined again are one pick again.
+      edit beside = by_home.get_or_insert(home, [])
+      if beside.first_where(at => is_other_part(followed[at], part)) is some(at) {
+        followed[at].filings.add_all(part.filings)
+      } else {
+        beside.push(followed.size)
+        followed.push(part)
+      }
+    }
+  }
+
+  picks = followed
+}
+
+fn is_other_part(pick: Pick, part: Pick) -> Bool {
+  pick.is_same_tick(part) and pick.choices == part.choices
+}
+
+// An inclusion lapses in every part of its family, so that it can't come back when they join.
+fn drop_lapsed(edit picks: List<Pick>, families: [Family], homes: Homes) {
+  var lapsed = List<(Text, Choice)>()
+  for pick in picks {
+    for key, choice in pick.choices {
+      if choice is :unmade | :removed { continue }
+      if homes.holding(pick.filings).any(home => not covers(choice, key, families[home])) {
+        lapsed.push((key, choice))
+      }
+    }
+  }
+
+  for edit pick in picks {
+    pick.choices.retain((key, choice) => not lapsed.any(it => it.0 == key and it.1 == choice))
+  }
+}
+
+fn covers(inclusion: Choice, sheet_key: Str, family: Family) -> Bool {
+  client = family.clients().first_where(it => client_key(it) == sheet_key) else no_client
+  inclusion.includes(family, client)
+}
