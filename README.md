@@ -79,9 +79,17 @@ The switch is part of the heading, the address and a tick's question, even with 
 
 ## From one docket to the next
 
+This always holds:
+
+- A ticked family stays on the list until the clerk removes it, or is told that it's gone.
+
+When another docket is opened:
+
 - A tick lists every family that holds any filing that its family had when it was ticked. A tick that an older page saved goes by its one filing.
 - After a split, each part is listed, and can be removed alone. Earlier removals stand. If parts join again, the family is on each sheet that any of them would put it on.
 - A filing that's out of the docket stays ticked, until the rest of its family has been removed.
+- If none of a tick's filings is left, the client list names the family in a **notice,** which is never printed or exported. That stays until the family is back, or until **Dismiss,** which forgets the tick and has no Undo. The sample's ticks get notices too, while your own docket is open.
+- A part that was listed after a split gets its own notice if it goes. So does a family whose remaining filings are all of clients whose sheets it was removed from.
 
 ## Shared families
 
@@ -176,6 +184,8 @@ These go by the saved ticks, removals and inclusions. Dividing those among the p
 |-|-|
 | A new tick saves every filing of its family. | listing |
 | The list has each family that holds any of a tick's filings, once, unless it's been removed from all its clients' sheets. It has no other. | picks |
+| Each tick lists a family or is named in a notice, and each notice is for a tick that lists none. | following |
+| Dismiss forgets just the ticks that its notice is about, and so takes no family off the list. | following |
 | A listed family comes with every overdue deadline, all those on its next date, and every filing whose deadline is missing. It has no date that isn't recorded. | picks |
 | A listed family goes to the sheet of each client that has a filing in it, unless it was removed there, and to no other. It's either shown whole or held back. | sheets |
 | A family is held back exactly when it has other clients' filings, and that sheet has no saved inclusion that names each of them, with its client. | sheets |

@@ -5,9 +5,9 @@ import widgets/toasts
 import ./portfolio
 import ./rules/family { Family }
 import ./rules/filing { full_id }
-import ./rules/following { follow }
+import ./rules/following { follow, lost_for }
 import ./rules/listing
-import ./rules/picks { Pick, entries_for }
+import ./rules/picks { Name, Pick, entries_for }
 import ./rules/search { Search }
 
 data Saved { picks: List<Pick> = [] }
@@ -29,6 +29,7 @@ fn read_saved(text: Str) -> Saved? {
 
 pub live is_unreadable = @saved.is_unreadable
 pub live entries = entries_for(@saved.value.picks, portfolio.families, portfolio.today)
+pub live lost = lost_for(@saved.value.picks, portfolio.families)
 live picks_by_family = Map.of(@entries, entry => (entry.family.first().number.id, entry.picks))
 
 pub fn has(family: Family, search: Search) -> Bool {
@@ -48,6 +49,12 @@ pub fn include(client: Text, family: Family) {
   change(picks => listing.include(edit picks, client, family))
 }
 
+pub fn dismiss(name: Name) {
+  families = portfolio.families
+  change(picks => following.dismiss(edit picks, name, families))
+}
+
+// This is called after the docket changes, and also before, when an older tick can still be named.
 pub fn follow_docket() {
   // A save would replace the list before the clerk has heard that it can't be read.
   if not @is_unreadable {

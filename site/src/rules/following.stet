@@ -2,7 +2,7 @@
 import ./clients { client_key, no_client }
 import ./family { Family }
 import ./homes { Homes }
-import ./picks { Choice, Pick }
+import ./picks { Choice, Name, Pick, is_live_pick }
 
 // Lapses inclusions, and gives each part of a family that has split a pick of its own.
 pub fn follow(edit picks: List<Pick>, families: [Family]) {
@@ -22,7 +22,7 @@ pub fn follow(edit picks: List<Pick>, families: [Family]) {
     away.retain(id => not homes.has(id))
     for home in listed {
       here = families[home].filings.map(it => it.number.id).filter(id => pick.filings.has(id))
-      part = Pick { ..pick, filings: Set.of(here).union(away) }
+      part = Pick { ..pick, filings: Set.of(here).union(away), last_seen: Name(families[home]) }
 
       // Parts that have joined again are one pick again.
       edit beside = by_home.get_or_insert(home, [])
@@ -62,4 +62,47 @@ fn drop_lapsed(edit picks: List<Pick>, families: [Family], homes: Homes) {
 fn covers(inclusion: Choice, sheet_key: Str, family: Family) -> Bool {
   client = family.clients().first_where(it => client_key(it) == sheet_key) else no_client
   inclusion.includes(family, client)
+}
+
+// A ticked family that has left the list, though the clerk didn't remove it. If any of it is still
+// recorded, that's only for sheets that it was removed from.
+pub data Lost { name: Name, is_recorded: Bool }
+
+pub fn lost_for(picks: [Pick], families: [Family]) -> List<Lost> {
+  // No tick vanishes without a word: it lists a family, or else a notice names it.
+  claim every pick in picks {
+    families.any(family => is_live_pick(pick, family)) or result.any(it => it.name == pick.name())
+  }
+
+  // Nor is there a notice for a tick that lists one.
+  claim every lost in result {
+    any pick in picks {
+      pick.name() == lost.name and not families.any(family => is_live_pick(pick, family))
+    }
+  }
+
+  homes = Homes(families)
+  var lost = Map<Name, Lost>()
+  for pick in picks {
+    if not is_lost(pick, families, homes) { continue }
+    is_recorded = pick.filings.any(id => homes.has(id))
+    lost[pick.name()] = Lost { name: pick.name(), is_recorded }
+  }
+
+  lost.values()
+}
+
+// Forgets the ticks that a notice is about.
+pub fn dismiss(edit picks: List<Pick>, name: Name, families: [Family]) {
+  // No family leaves the list, and no other notice goes.
+  claim every pick in old picks {
+    picks.has(pick) == (pick.name() != name or families.any(family => is_live_pick(pick, family)))
+  }
+
+  homes = Homes(families)
+  picks.retain(pick => pick.name() != name or not is_lost(pick, families, homes))
+}
+
+fn is_lost(pick: Pick, families: [Family], homes: Homes) -> Bool {
+  not homes.holding(pick.filings).any(home => pick.lists(families[home]))
 }

@@ -90,3 +90,33 @@ test "ticking several families at once is like ticking each" (
   for family in families[..2] { tick(edit picks, family, Search { ignores_spent }) }
   expect at_once.sorted_by(it => it.origin) == picks.sorted_by(it => it.origin)
 }
+
+fn notices(picks: [Pick], numbers: [Str]) -> Text {
+  lost = lost_for(picks, docket(numbers))
+  lost.map(it => "{it.name.number} {if it.is_recorded { "removed" } else { "gone" }}").join(", ")
+}
+
+test "a family has one notice for all its questions, and a part that was listed has its own" {
+  var picks = ticked("US1 US2")
+  tick(edit picks, docket(["US1 US2"])[0], Search { ignores_spent: true })
+  expect notices(picks, ["US2"]) == "" and notices(picks, ["US3"]) == "US1 gone"
+  _ = open(edit picks, ["US1", "US2"])
+  expect notices(picks, ["US1"]) == "US2 gone"
+  dismiss(edit picks, lost_for(picks, docket(["US1"]))[0].name, docket(["US1"]))
+  expect open(edit picks, ["US1", "US2"]) == "US1"
+}
+
+test "a family that's left with only a removed client's filing has a notice, until it's back" {
+  var picks = ticked("US1 DE1")
+  _ = remove(edit picks, "Brill", docket(["US1 DE1"]))
+  expect open(edit picks, ["DE1"]) == "" and notices(picks, ["DE1"]) == "US1 removed"
+  if each(false, true) { tick(edit picks, docket(["DE1"])[0], Search {}) }
+  expect open(edit picks, ["US1", "DE1"]) == "US1" and notices(picks, ["US1", "DE1"]) == ""
+}
+
+test "a family that the clerk removed leaves no notice for its filings that were away" {
+  var picks = ticked("US1 US2")
+  _ = open(edit picks, ["US2"])
+  _ = remove(edit picks, "Acme", docket(["US2"]))
+  expect notices(picks, ["US2"]) == "" and open(edit picks, ["US1 US2"]) == ""
+}

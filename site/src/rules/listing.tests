@@ -1,7 +1,7 @@
 import ./address { read_search }
-import ./family { families_of }
+import ./family { all_filings, families_of }
 import ./filing { Filing }
-import ./following { follow }
+import ./following { follow, lost_for }
 import ./gaps { GapChoice }
 import ./helpers { day, row }
 import ./picks { entries_for }
@@ -332,6 +332,7 @@ test "whatever the dockets do, a ticked filing's family stays on each sheet unti
     owner = records[place].owner
     family = families.first_where(it => it.has("US{place}"))
     is_on = family is some(it) and is_on_sheet(owner, it, picks)
+    listed_before = entries_for(picks, families, day("2027-01-08")).map(it => it.family)
     match (move, family) {
       (:open(next), _) => records = copy next
       (:amend(at, record), _) => records[at] = record
@@ -384,6 +385,18 @@ test "whatever the dockets do, a ticked filing's family stays on each sheet unti
     follow(edit picks, now)
     promises.expect_kept(now, picks)
     expect_nothing_given_away(picks, now, ever_included)
+    if move is :open(_) | :amend(_, _) { expect_told(listed_before, now, picks) }
     promises.end_idle(now)
+  }
+}
+
+// A family that was listed still is, at least in part, or else the clerk is told that it's gone. A
+// filing that comes back to the list may be standing for it.
+fn expect_told(before: [Family], now: [Family], picks: [Pick]) {
+  listed = all_filings(entries_for(picks, now, day("2027-01-08")).map(it => it.family))
+  told = lost_for(picks, now).map(it => it.name.title)
+  for family in before {
+    expect told.has(family.title())
+      or listed.any(it => family.has(it.id()) or not before.any(other => other.has(it.id())))
   }
 }

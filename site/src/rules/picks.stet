@@ -34,12 +34,22 @@ pub fn others_filings(family: Family, client: Str) -> List<Filing> {
   family.filings.filter(filing => filing.client != client and filing.client != no_client)
 }
 
+// What the clerk knows a family by: its title, and its earliest filing's number.
+pub data Name { title: Text, number: Text }
+pub Name is Json
+
+pub fn Name.new(family: Family) -> Name {
+  Name { title: family.title(), number: family.first().number.written }
+}
+
 // A pick keeps the question and not its answer, so the list follows any change in the records.
 pub data Pick {
   // The id of the family's earliest filing when it was ticked, which a pick's parts share.
   origin: Text,
   // The ids of the filings that it had then, less any that have split off since.
   filings: Set<Text> = Set(),
+  // The family as it was last listed. An older page didn't save this.
+  last_seen: Name? = none,
   conditions: Text,
   timing: Timing,
   gaps: GapChoice = :whichever,
@@ -54,11 +64,16 @@ pub fn Pick.new(family: Family, search: Search) -> Pick {
   Pick {
     origin: family.id(),
     filings: Set.of(family.filings.map(filing => filing.number.id)),
+    last_seen: Name(family),
     conditions: write_conditions(search.asked()),
     timing: search.timing,
     gaps: search.asked_gaps(),
     ignores_spent: search.ignores_spent,
   }
+}
+
+pub fn Pick.name(self) -> Name {
+  @last_seen else Name { title: "The family of {@origin}", number: @origin }
 }
 
 pub fn Pick.is_for(self, family: Family, search: Search) -> Bool {
@@ -131,7 +146,7 @@ spec fn is_picked(family: Family, picks: [Pick]) -> Bool {
   any pick in picks { is_live_pick(pick, family) }
 }
 
-spec fn is_live_pick(pick: Pick, family: Family) -> Bool {
+pub spec fn is_live_pick(pick: Pick, family: Family) -> Bool {
   family.filings.any(filing => pick.filings.has(filing.number.id))
     and family.filings.any(filing => pick.choice(filing.client) != :removed)
 }

@@ -9,6 +9,7 @@ import ../client_list
 import ../portfolio
 import ../rules/clients { spelling_among }
 import ../rules/family { Family, clients_of }
+import ../rules/following { Lost }
 import ../rules/picks { Entry, others_filings }
 import ../rules/report
 import ../rules/sheets { addressees, gap_rows, sheet_for }
@@ -25,6 +26,7 @@ view ListScreen(client: Text = "") at "/list" in Frame {
 
   <title>"Client list"</title>
   <main class="screen sections" tabindex="-1">
+    if not client_list.lost.is_empty() { <LostFamilies families={client_list.lost}/> }
     if @clients.get(@clients.find(spelling_among(@clients, @chosen)) else 0) is some(shown) {
       <tabs.Tabs
         id="clients"
@@ -55,6 +57,37 @@ view ListScreen(client: Text = "") at "/list" in Frame {
       </div>
     }
   </main>
+}
+
+// These may be any client's, so this is never printed.
+view LostFamilies(families: List<Lost>) {
+  <aside class="lost screen-only" aria-label="Gone from the list" tabindex="-1">
+    <hgroup>
+      <h2>"{families.size.with_noun("ticked family is", "ticked families are")} gone"</h2>
+      <p>"A family is listed again if a later docket has it, unless you dismiss it."</p>
+    </hgroup>
+    for lost in families key lost.name {
+      <div class="row">
+        <div>
+          <p>
+            if lost.is_recorded {
+              "{lost.name.title} now belongs only on sheets that you removed it from."
+            } else {
+              "{lost.name.title} is no longer in the records."
+            }
+          </p>
+          <small class="muted">"Last listed as {lost.name.number}"</small>
+        </div>
+        <button
+          class="ghost small end"
+          aria-label="Dismiss {lost.name.title}"
+          on.click={client_list.dismiss(lost.name)}
+        >
+          "Dismiss"
+        </button>
+      </div>
+    }
+  </aside>
 }
 
 action copy_text(text: Text) {

@@ -723,3 +723,56 @@ test "one part of a family that split is removed alone" {
   tab.reload()
   expect tab.texts(css("article h2")) == ["1. Keel"] and tab.count(css("main aside")) == 0
 }
+
+const acmes_mast = "US 3,Mast,Acme,,granted,2022-01-01,,"
+
+test "a family with no filing left has a notice, until it's back or dismissed" {
+  set_time_limit(120s)
+  is_dismissed = each(false, true)
+  tab = tick_in([provisional, european], "Sail")
+  reopen(tab, [acmes_mast])
+  tab.reload()
+  expect tab.texts(css(".lost .row :is(p, small)"))
+    == ["Sail is no longer in the records.", "Last listed as US 63/100,200"]
+  if is_dismissed { tab.click("Dismiss Sail") }
+  expect tab.is_visible(css(".lost")) != is_dismissed
+  reopen(tab, [provisional, european])
+  expect tab.count(css(".lost")) == 0
+  expect tab.texts(css("h1, article h2"))
+    == if is_dismissed { ["Nothing is on the list yet"] } else { ["Patent families for Acme", "1. Sail"] }
+}
+
+test "the notice of a family that's gone is never printed, copied or downloaded" {
+  set_time_limit(120s)
+  tab = tick_in([brills_keel, acmes_mast], "Keel")
+  tab.click("Finder")
+  tab.click("List Mast")
+  reopen(tab, [acmes_mast])
+  expect tab.is_visible("Keel is no longer in the records.")
+  tab.click("Copy as text")
+  tab.click("Download CSV")
+  tab.set_printing(true)
+  for said in [tab.screen(), tab.copied() else "", tab.downloads()[0].text()] {
+    expect said.contains("Mast") and not said.contains("Keel") and not said.contains("US 15/1")
+  }
+}
+
+test "an older tick is named by its title if the page has seen it, or else by its filing" {
+  tab = open_rows(acmes_sail, "/list")
+  tab.store(
+    :local,
+    "client-list",
+    `{"picks":[{"filing":"US171","conditions":"","timing":"whenever"},{"filing":"US9","conditions":"","timing":"whenever"}]}`,
+  )
+  reopen(tab, [acmes_mast])
+  expect tab.texts(css(".lost .row p"))
+    == ["Sail is no longer in the records.", "The family of US9 is no longer in the records."]
+}
+
+test "a family that's sold to a client whose sheet it was removed from has a notice" {
+  set_time_limit(120s)
+  tab = tick_in([brills_keel, linked_sail], "Keel")
+  tab.click("Remove Keel")
+  reopen(tab, [brills_keel.replace("Brill", "Acme"), linked_sail])
+  expect tab.texts(css(".lost .row p")) == ["Keel now belongs only on sheets that you removed it from."]
+}

@@ -22,6 +22,7 @@ view RecordsScreen() at "/records" in Frame {
       return
     }
 
+    client_list.follow_docket()
     portfolio.open(name, text) catch refusal {
       @problem = "{name} wasn't opened. {refusal.why}"
       return
@@ -32,6 +33,7 @@ view RecordsScreen() at "/records" in Frame {
 
   fn close_docket() {
     @problem = ""
+    client_list.follow_docket()
     portfolio.use_sample()
     client_list.follow_docket()
   }
