@@ -555,3 +555,37 @@ fn Dated.number(self) -> Text { "{if @is_respelled { "us-" } else { "US " }}{@se
 fn Dated.date(self) -> Str {
   if @is_later { "2021-01-02" } else { "2021-01-01" }
 }
+
+// A docket with a row for each of `rows`, and then a filing of its own for each link.
+fn docket_with(rows: [Text], links: [Text]) -> Text {
+  var text = docket_of(rows)
+  for at, link in links { text.add("\nAU {at},,Acme,,pending,2021-01-01,\"{link}\",") }
+  text
+}
+
+test "numbers that differ only by a note, a kind code or a check digit are refused, and named" {
+  (a, b, row_count) = each(
+    ("EP 18837778.2", "EP 18837778.3", 1),
+    ("EP 18837778.2", "EP 18837778 (parent)", 1),
+    ("EP 3456789 B1", "EP 3456789 A1", 1),
+    ("EP 3456789 B1", "EP 3456789 A1", 2),
+    ("US 17/204,118", "US 17/204,118 (granted)", 2),
+    ("US 62/810,909 (provisional)", "US 62/810,909 (priority)", 0),
+  )
+  numbers: List<Text> = [a, b]
+  said = refusal(docket_with(numbers[..row_count], numbers[row_count..]))
+  expect said.contains("“{a}”") and said.contains("“{b}”")
+}
+
+test "a number may have a kind code, and may differ from another by a letter or a digit" {
+  (a, b, row_count, family_count) = each(
+    ("EP 3456789 B1", "EP 3456789 B1", 1, 1),
+    ("JP 2024-1", "JP 2024-1 U", 2, 2),
+    ("US 62/810,909", "US 62/810,908", 1, 2),
+  )
+  numbers: List<Text> = [a, b]
+  rows = read_docket(docket_with(numbers[..row_count], numbers[row_count..]))
+  expect families_of(rows).size == family_count
+}
+
+expect all_filings(families_of(read_docket(sample))).size == 168
