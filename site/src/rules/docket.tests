@@ -589,3 +589,62 @@ test "a number may have a kind code, and may differ from another by a letter or 
 }
 
 expect all_filings(families_of(read_docket(sample))).size == 168
+
+// Each is another application, though some differ only in a letter, or in how many digits follow
+// it.
+table Base      | written: Str        | respelled: Str {
+  european      | "EP 3456789"        | "ep3456789"
+  neighbor      | "EP 3456788"        | "EP 3 456 788"
+  british       | "GB 3456789"        | "UK 3456789"
+  international | "PCT/US2019/026513" | "PCT/US19/26513"
+  patent        | "JP 2024-1"         | "jp20241"
+  model         | "JP 2024-1 U1"      | "JP 2024-1U1"
+  italian       | "IT 2010A12"        | "IT 2010 A 12"
+  next_italian  | "IT 2010A13"        | "IT 2010 A 13"
+}
+
+table KindCode | written: Str | code: Str {
+  bare         | ""           | ""
+  published    | " A1"        | "A1"
+  close        | "a1"         | "A1"
+  granted      | " B1"        | "B1"
+  wide         | " Ｂ２"      | "B2"
+}
+
+table Note | written: Str       | words: Str {
+  bare     | ""                 | ""
+  parent   | " (parent)"        | "parent"
+  wide     | "（Parent）"       | "parent"
+  dotted   | " (div. 2)"        | "div2"
+  nested   | " (see (a) above)" | "seeaabove"
+}
+
+type RowCount = Int where 0 <= it <= 2
+data Dressed { base: Base, is_respelled: Bool, ending: Ending, kind: KindCode, note: Note }
+
+fn Dressed.text(self) -> Text {
+  base = if @is_respelled { @base.respelled } else { @base.written }
+  "{base}{@ending.written}{@kind.written}{@note.written}"
+}
+
+test "however two rows or links dress an application's number, it's never read as two" (
+  a: Dressed,
+  drawn: Dressed,
+  row_count: RowCount,
+) {
+  for b in [drawn, Dressed { ..drawn, base: a.base }] {
+    numbers = [a.text(), b.text()]
+    text = docket_with(numbers[..row_count], numbers[row_count..])
+    said = refusal(text)
+    is_alike =
+      (a.ending.digit, a.kind.code, a.note.words) == (b.ending.digit, b.kind.code, b.note.words)
+    if a.base == b.base and is_alike {
+      expect families_of(read_docket(text)).size == 1
+    } else if a.base == b.base {
+      expect said.contains("“{a.text()}”") and said.contains("“{b.text()}”")
+    } else if row_count == 2 {
+      // A link may be refused for holding another number, but two applications' rows always open.
+      expect families_of(read_docket(text)).size == 2
+    }
+  }
+}
