@@ -19,6 +19,10 @@ Serve site/dist at the top of a site that answers unknown paths with index.html.
 
 **The treaty lists haven't been checked against the official ones.** The outlooks and cautions rely on two in site/src/rules/countries.stet. The list of states outside the PCT has only the larger ones, and other regional patents, such as the Eurasian, give no caution and cover no gap.
 
+**Take care with what goes in a docket:**
+
+- **Other slips in a number can still split a family,** and show a false gap. Dropped zeros do, as in “JP 2020-1234” for “JP 2020-001234”, and so can a check digit with no full stop.
+
 ## On paper
 
 This always holds:
@@ -122,7 +126,7 @@ A listed family whose filings name several clients is **held back** from each on
 - The sample counts from January 8, 2027, the date of its records. Your own docket counts from today. The sample's sheets and copied text say that the filings are made up.
 - Names that differ only in capitals, spacing, full stops or commas are one client, in a docket or a link, and are spelled as in the first row. Any other difference makes two, even a missing space, as in “Co.,Ltd” and “Co., Ltd”.
 - One bad row refuses a whole docket. That includes two links or deadlines with a comma in place of a semicolon, wherever the page can tell. It also includes a link that has no row but nearly names another number, as when a note follows it or its check digit is left off.
-- A docket is also refused if two rows' numbers differ only by a check digit after a full stop, whether one lacks it or they have different ones.
+- A docket is also refused, with both numbers named, if two different numbers in its rows or links are the same without these: a note in round brackets, a closing kind code (A or B with one digit), and a check digit after a full stop. A saved docket that's now refused gives way to the sample, with a warning, and opening its file again says why.
 
 ## The rules, and what's proved
 

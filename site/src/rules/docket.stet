@@ -4,7 +4,7 @@ import time { Date }
 import unicode
 import ./clients { client_key, no_client }
 import ./filing { Deadline, Filing, Number, Status }
-import ./lookalikes { check_digit_twins, clash, date_conflict, doubtful_link }
+import ./lookalikes { Slip, clash, date_conflict, doubtful_link, twins }
 
 pub const sample: Str = embed "sample.csv"
 
@@ -51,18 +51,19 @@ fn check_numbers(rows: [Filing]) {
     }
   }
 
-  if check_digit_twins(rows) is some((first, second)) {
-    fail Unreadable {
-      why: "“{first.written}” and “{second.written}” differ only by a check digit. "
-        + "Write a number the same way each time.",
-    }
-  }
-
   if doubtful_link(rows) is some((link, other)) {
     fail Unreadable {
       why: "The link “{link.written}” has no row, but looks like “{other.written}”. "
         + "Write a number the same way each time, with semicolons between links. "
         + "If it's another application, give it a row.",
+    }
+  }
+
+  for slip in Slip.all {
+    (first, second) = twins(rows, slip) else continue
+    fail Unreadable {
+      why: "“{first.written}” and “{second.written}” differ only by {slip.words}. "
+        + "Write a number the same way each time.",
     }
   }
 }

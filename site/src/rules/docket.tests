@@ -567,6 +567,7 @@ test "numbers that differ only by a note, a kind code or a check digit are refus
   (a, b, row_count) = each(
     ("EP 18837778.2", "EP 18837778.3", 1),
     ("EP 18837778.2", "EP 18837778 (parent)", 1),
+    ("EP 18837778.2", "EP 188377782 A1", 2),
     ("EP 3456789 B1", "EP 3456789 A1", 1),
     ("EP 3456789 B1", "EP 3456789 A1", 2),
     ("US 17/204,118", "US 17/204,118 (granted)", 2),
@@ -581,6 +582,8 @@ test "a number may have a kind code, and may differ from another by a letter or 
   (a, b, row_count, family_count) = each(
     ("EP 3456789 B1", "EP 3456789 B1", 1, 1),
     ("JP 2024-1", "JP 2024-1 U", 2, 2),
+    ("GB 1", "GB 2", 2, 2),
+    ("EP 1673572.3", "EP 16735723.5", 2, 2),
     ("US 62/810,909", "US 62/810,908", 1, 2),
   )
   numbers: List<Text> = [a, b]
@@ -638,7 +641,10 @@ test "however two rows or links dress an application's number, it's never read a
     said = refusal(text)
     is_alike =
       (a.ending.digit, a.kind.code, a.note.words) == (b.ending.digit, b.kind.code, b.note.words)
-    if a.base == b.base and is_alike {
+
+    // A PCT number's two forms are one number only when nothing follows them.
+    has_two_forms = a.base == :international and a.is_respelled != b.is_respelled
+    if a.base == b.base and is_alike and not (has_two_forms and said != "accepted") {
       expect families_of(read_docket(text)).size == 1
     } else if a.base == b.base {
       expect said.contains("“{a.text()}”") and said.contains("“{b.text()}”")

@@ -5,7 +5,7 @@ import ./filing { Filing, Number, full_id, groups_in }
 // would lose a filing, or join two families.
 pub fn clash(rows: [Filing]) -> (Number, Number)? {
   var fullest = Map<Text, Number>()
-  for number in rows.flat_map(row => [row.number] + row.earlier) {
+  for number in numbers_in(rows) {
     edit known = fullest.get_or_insert(number.id, number)
     (letters, known_letters) = (number.unread_letters(), known.unread_letters())
     if known_letters.contains(letters) { continue }
@@ -16,25 +16,60 @@ pub fn clash(rows: [Filing]) -> (Number, Number)? {
   none
 }
 
-// Returns the numbers of two rows that differ only by a check digit. Reading those as two would
-// count one filing twice.
-pub fn check_digit_twins(rows: [Filing]) -> (Number, Number)? {
+// What two spellings of one number may differ by. Each is tried in turn, since “EP 1234.5” and
+// “EP 12345 A1” are only alike while the check digit stays.
+pub table Slip | words: Str                                  | has_check_digit: Bool | has_extras: Bool {
+  check_digit  | "a check digit"                             | true                  | false
+  extras       | "a kind code or a note in brackets"         | false                 | true
+  both         | "a check digit, and a kind code or a note"  | true                  | true
+}
+
+// Returns two numbers, in rows or links, that differ only by such a slip. Reading those as two would
+// count one filing twice, or split its family.
+pub fn twins(rows: [Filing], slip: Slip) -> (Number, Number)? {
   var by_stem = Map<Text, Number>()
-  for row in rows {
-    known = by_stem.get_or_insert(id_before_check_digit(row.number) else row.id(), row.number)
-    if known.id != row.id() { return (known, row.number) }
+  for number in numbers_in(rows) {
+    known = by_stem.get_or_insert(id_without(slip, number), number)
+    if known.id != number.id { return (known, number) }
   }
 
   none
 }
 
-// A check digit stands alone after the last full stop, and X is the one for ten.
-fn id_before_check_digit(number: Number) -> Text? {
-  written = number.written.replace("．", ".")
-  (stem, ending) = written.cut_last('.')
-  if groups_in(try ending).join("").bytes is not ['0'..='9' | 'X'] { return none }
-  Number.parse(stem)?.id
+fn id_without(slip: Slip, number: Number) -> Text {
+  // Most numbers have nothing to leave out.
+  is_plain = number.written.bytes.all(it => it is '0'..='9' | 'C'..='Z' | ' ' | '/' | ',' | '-')
+  if is_plain { return number.id }
+
+  written = if slip.has_extras { without_notes(number.written) } else { number.written }
+  pieces = written.replace("．", ".").split('.').list().map(piece => groups_in(piece).join(" "))
+  var stem = pieces.filter(piece => piece != "").join(".")
+  if slip.has_extras and stem.bytes is [.., 'A' | 'B', ' ', '0'..='9'] {
+    stem.truncate(stem.size - "A 1".size)
+    if stem.bytes is [.., ' ' | '.'] { stem.truncate(stem.size - 1) }
+  }
+
+  // A check digit stands alone after the last full stop, and X is the one for ten.
+  if slip.has_check_digit and stem.bytes is [.., '.', '0'..='9' | 'X'] {
+    stem.truncate(stem.size - ".1".size)
+  }
+
+  // If no digit is left, what was left out was the number itself.
+  Number.parse(stem)?.id else number.id
 }
+
+fn without_notes(written: Str) -> Text {
+  var kept = "", depth = 0
+  for letter in written.chars {
+    if letter is '(' | '（' { depth += 1 }
+    kept.push_char(if depth == 0 { letter } else { ' ' })
+    if letter is ')' | '）' and depth > 0 { depth -= 1 }
+  }
+
+  kept
+}
+
+fn numbers_in(rows: [Filing]) -> List<Number> { rows.flat_map(row => [row.number] + row.earlier) }
 
 // Returns the positions of two rows that have one number, and were filed on different days. One
 // number may be mistyped, and reading them as one filing would merge two inventions.
