@@ -739,7 +739,11 @@ test "a family with no filing left has a notice, until it's back or dismissed" {
   reopen(tab, [provisional, european])
   expect tab.count(css(".lost")) == 0
   expect tab.texts(css("h1, article h2"))
-    == if is_dismissed { ["Nothing is on the list yet"] } else { ["Patent families for Acme", "1. Sail"] }
+    == if is_dismissed {
+      ["Nothing is on the list yet"]
+    } else {
+      ["Patent families for Acme", "1. Sail"]
+    }
 }
 
 test "the notice of a family that's gone is never printed, copied or downloaded" {
@@ -774,5 +778,23 @@ test "a family that's sold to a client whose sheet it was removed from has a not
   tab = tick_in([brills_keel, linked_sail], "Keel")
   tab.click("Remove Keel")
   reopen(tab, [brills_keel.replace("Brill", "Acme"), linked_sail])
-  expect tab.texts(css(".lost .row p")) == ["Keel now belongs only on sheets that you removed it from."]
+  expect tab.texts(css(".lost .row p"))
+    == ["Keel now belongs only on sheets that you removed it from."]
+}
+
+test "a double click on Empty this sheet empties one sheet, and its notice names the client" {
+  set_time_limit(120s)
+  tab = open_tab("/?ask=none.JP")
+  tab.click("Add all to the client list")
+  tab.click(css(list_link))
+  tab.resize(1200, 800)
+  tab.double_click("Empty this sheet")
+  expect tab.texts(css("[role=tab]"))
+    == ["Kiln & Coil (4)", "Meridian Medical (5)", "Orchard Robotics (6)"]
+  expect tab.is_visible("Removed 6 families from the sheet for “Halyard Marine”.")
+  expect tab.count("Undo") == 1
+
+  // The next sheet may be printed while that notice shows.
+  tab.set_printing(true)
+  expect tab.screen().contains("Kiln & Coil") and not tab.screen().contains("Halyard")
 }

@@ -124,3 +124,10 @@ test "the switch outlasts other changes to the search, but not an example or Cle
   tab.click(each("Due soon", "Clear all"))
   expect not tab.is_checked("Ignore spent applications")
 }
+
+test "a double click on a condition's × removes that condition alone" {
+  tab = open_tab("/")
+  tab.resize(1200, 800)
+  tab.double_click("Remove condition 1")
+  expect tab.texts(css("h1 span")) == ["Pending in Europe", "Missing from Japan"]
+}
