@@ -1,6 +1,7 @@
-import test_tabs { css, open_tab }
+import test_tabs { BrowserTab, css, open_tab }
 import ./rules/deadlines { Timing }
 import ./rules/wording
+import ./views/helpers { open_docket, open_rows }
 
 with test_tabs
 
@@ -92,4 +93,61 @@ test "random use breaks nothing" {
   set_time_limit(180s)
   tab = open_tab(each("/", "/families/US63346876"))
   tab.run_random_steps(40)
+}
+
+// Two families of both Acme's and Brill's, and two that have left the records. Acme's sheet is the
+// first, and each sheet has the families at the same places.
+fn list_for_two(is_included: Bool, count: Int) -> BrowserTab {
+  tab = open_rows(
+    "CN 8,Oar,Cole,,expired,2020-01-01,,\nCN 9,Boom,Cole,,expired,2020-01-01,,",
+    "/?ask=",
+  )
+  if count > 1 { tab.click("Add all to the client list") }
+  tab.click("Records")
+  rows = List.filled_by(
+    count,
+    n => "US {n},Sail {n},Acme,,expired,2020-01-01,,\nDE {n},Sail {n},Brill,,expired,2021-01-01,US {n},",
+  )
+  open_docket(tab, rows.join("\n"))
+  tab.visit("/?ask=none.JP_none.CN")
+  tab.click("Add all to the client list")
+  for client in if is_included { ["Acme", "Brill"][..] } else { [] } {
+    tab.visit("/list?client={client}")
+    for n in 0..count { tab.press_in("Include Sail {n}", "enter") }
+  }
+
+  tab
+}
+
+test "a double click on anything that removes does just what a click does" {
+  set_time_limit(240s)
+  (address, control, is_included, count) = each(
+    ("/list", "Empty this sheet", false, 1),
+    ("/list", "Remove Sail 0", false, 1),
+    ("/list", "Remove Sail 0", true, 1),
+    ("/list", "Remove Sail 0", false, 2),
+    ("/list", "Remove Sail 0", true, 2),
+    ("/list", "Dismiss Oar", false, 2),
+    ("/?ask=none.JP_none.CN", "Remove condition 1", false, 1),
+    ("/?ask=none.JP_none.CN", "Remove condition 2", false, 1),
+    ("/?ask=none.JP_none.CN", "Clear all", false, 1),
+    ("/?ask=none.JP_none.CN", "List Sail 0", false, 1),
+    ("/families/US0?ask=none.JP_none.CN", "On the client list", false, 1),
+    ("/records", "Go back to the sample", false, 1),
+  )
+  tab = list_for_two(is_included, count)
+  saved =
+    ["client-list", "docket"].map(key => (key, tab.stored(:local, key) else panic("it's saved")))
+  tab.resize(1200, 900)
+  var outcomes = List<Text>()
+  for is_double in [false, true] {
+    for (key, text) in saved { tab.store(:local, key, text) }
+    tab.visit(address)
+    if is_double { tab.double_click(control) } else { tab.click(control) }
+    outcomes.push(
+      "{tab.address()} {tab.stored(:local, "client-list") else ""} {tab.texts(css("h1"))}"
+    )
+  }
+
+  expect outcomes[1] == outcomes[0]
 }
