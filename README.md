@@ -17,6 +17,8 @@ Serve site/dist at the top of a site that answers unknown paths with index.html.
 - **Client list.** Tick results, and they're written up on a sheet for each client, to copy, download or print. A tick belongs to the question that you asked, so one family can be listed with several answers. If the saved list can't be read, its screen says so, and the next tick starts a new one.
 - **Records.** Look up any filing, or open a CSV docket of your own. That and the client list stay in the browser. Opening another docket, or going back to the sample, discards the page's copy of yours, with no Undo.
 
+A double click on anything that removes acts once. That includes a family's tick, but a tick in the search form is a plain checkbox.
+
 **The treaty lists haven't been checked against the official ones.** The outlooks and cautions rely on two in site/src/rules/countries.stet. The list of states outside the PCT has only the larger ones, and other regional patents, such as the Eurasian, give no caution and cover no gap.
 
 **Take care with what goes in a docket:**
@@ -106,7 +108,7 @@ A listed family whose filings name several clients is **held back** from each on
 
 - **Include,** in the notice, puts the whole family on that sheet alone. The choice is saved, and covers only the other clients' filings that the notice named. It lapses for good if the family gains a further one, or if one of those passes to yet another client. The sheet's own client's filings, and those with no client, never lapse it. Inclusions that were saved without their filings, by an older page, have lapsed.
 - **"No client"** isn't a client, so a family of Acme's with a blank Client in it goes on Acme's sheet. The sheet headed "No client" holds that family back, since it would show Acme's filings.
-- **Remove** and **Empty this sheet** affect that sheet alone, held-back families included, and have Undo.
+- **Remove** and **Empty this sheet** affect that sheet alone, held-back families included. Their notice names the client, and has Undo.
 - A family stays ticked while any sheet has it or holds it back. A new tick, under any question, starts it over on every sheet. "Add all" leaves alone a family that's already ticked.
 
 ## What the brief left open

@@ -66,7 +66,8 @@ pub action remove(client: Text, families: List<Family>) {
   overlap if running
 
   taken = change(picks => listing.remove(edit picks, client, families))
-  notice = "Removed {families.size.with_noun("family", "families")} from that sheet."
+  count = families.size.with_noun("family", "families")
+  notice = "Removed {count} from the sheet for “{client}”."
   if await toasts.show_with_button(notice, "Undo") {
     change(picks => listing.put_back(edit picks, client, taken))
     follow_docket()

@@ -18,14 +18,14 @@ pub fn clash(rows: [Filing]) -> (Number, Number)? {
 
 // What two spellings of one number may differ by. Each is tried in turn, since “EP 1234.5” and
 // “EP 12345 A1” are only alike while the check digit stays.
-pub table Slip | words: Str                                  | has_check_digit: Bool | has_extras: Bool {
-  check_digit  | "a check digit"                             | true                  | false
-  extras       | "a kind code or a note in brackets"         | false                 | true
-  both         | "a check digit, and a kind code or a note"  | true                  | true
+pub table Slip | words: Str                                 | has_check_digit: Bool | has_extras: Bool {
+  check_digit  | "a check digit"                            | true                  | false
+  extras       | "a kind code or a note in brackets"        | false                 | true
+  both         | "a check digit, and a kind code or a note" | true                  | true
 }
 
-// Returns two numbers, in rows or links, that differ only by such a slip. Reading those as two would
-// count one filing twice, or split its family.
+// Returns two numbers, in rows or links, that differ only by such a slip. Reading those as two
+// would count one filing twice, or split its family.
 pub fn twins(rows: [Filing], slip: Slip) -> (Number, Number)? {
   var by_stem = Map<Text, Number>()
   for number in numbers_in(rows) {

@@ -54,11 +54,13 @@ fn columns_for(codes: [Text]) -> List<Column> {
 
 view Name(family: Family, search: Search) {
   <div class="name">
+    // A double click acts once, since ticking again would forget the family's removals.
     <input
       type="checkbox"
       aria-label="List {family.title()}"
       data-tip="Put it on the client list"
       checked={client_list.has(family, search)}
+      on.click={if event.click_count > 1 { event.prevent_default() }}
       on.change={client_list.set_picked([family], search, checked)}
     />
     <a class="title" href={router.with_current_query("/families/{family.id()}")}>

@@ -53,7 +53,9 @@ view Details(family: Family, search: Search) {
         <button
           class="end screen-only"
           class.primary={not @is_listed}
-          on.click={client_list.set_picked([family], search, not @is_listed)}
+          on.click={
+            if event.click_count <= 1 { client_list.set_picked([family], search, not @is_listed) }
+          }
         >
           if @is_listed {
             <Icon name={icons.check}/> "On the client list"

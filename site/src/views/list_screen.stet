@@ -22,6 +22,7 @@ import ./marks { DueDate, Flag }
 
 view ListScreen(client: Text = "") at "/list" in Frame {
   var chosen: Text = client
+  var has_trees = true
   live clients = addressees(client_list.entries)
 
   <title>"Client list"</title>
@@ -40,7 +41,15 @@ view ListScreen(client: Text = "") at "/list" in Frame {
       </tabs.Tabs>
       <tabs.Panel id="clients">
         sheet = sheet_for(shown, client_list.entries)
-        <Letter client={shown} entries={sheet.shown} held={sheet.held.map(it => it.family)}/>
+        // Each sheet has its own buttons, so that the page drops a double click's second half when
+        // the first has brought up the next client's.
+        <Letter
+          key={shown}
+          client={shown}
+          entries={sheet.shown}
+          held={sheet.held.map(it => it.family)}
+          has_trees={edit @has_trees}
+        />
       </tabs.Panel>
     } else {
       <div class="empty sheet">
@@ -100,8 +109,7 @@ action copy_text(text: Text) {
   }
 }
 
-view Letter(client: Text, entries: List<Entry>, held: List<Family>) {
-  var has_trees = true
+view Letter(client: Text, entries: List<Entry>, held: List<Family>, edit has_trees: Bool) {
   live gaps = gap_rows(entries)
 
   <div class="sections">

@@ -798,3 +798,12 @@ test "a double click on Empty this sheet empties one sheet, and its notice names
   tab.set_printing(true)
   expect tab.screen().contains("Kiln & Coil") and not tab.screen().contains("Halyard")
 }
+
+test "Show trees stays as it's set, from one sheet to the next" {
+  tab = open_mixed_deadlines("/?ask=")
+  tab.click("Add all to the client list")
+  tab.click(css(list_link))
+  tab.click("Show trees")
+  tab.click("Cole (1)")
+  expect tab.count(css("article")) == 1 and tab.count(css(".node")) == 0
+}

@@ -125,7 +125,9 @@ view ConditionCard(
         }
       </div>
       <span class="muted">"of its filings"</span>
+      // The next condition gets a new button, so that the page drops a double click's second half.
       <button
+        key={search.conditions.size}
         class="ghost icon small end"
         aria-label="Remove condition {number}"
         on.click={on.remove()}
