@@ -120,3 +120,15 @@ test "a family of 1,500 filings in one chain is searched by its gaps" {
   tab.visit("/?ask=none.DE.FR.IT.JP&gaps=covered")
   expect tab.count(css("#matches .lit")) == 1500
 }
+
+// The numbers in the table, once this has been typed in its search box.
+fn search_for(tab: BrowserTab, text: Str) -> List<Text> {
+  tab.type(css("input[type=search]"), text)
+  tab.texts(css("tbody tr > :first-child"))
+}
+
+test "a filing is found by its number's other form" {
+  tab = open_tab("/records")
+  expect search_for(tab, "PCT/US25/33564") == ["PCT/US2025/033564"]
+  expect search_for(tab, "UK 2612365.3") == ["GB 2612365.3"]
+}
