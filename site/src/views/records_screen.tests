@@ -132,3 +132,29 @@ test "a filing is found by its number's other form" {
   expect search_for(tab, "PCT/US25/33564") == ["PCT/US2025/033564"]
   expect search_for(tab, "UK 2612365.3") == ["GB 2612365.3"]
 }
+
+test "each spelling that a docket reads as a filing's number finds that filing, and no other" {
+  set_time_limit(180s)
+  numbers: List<Text> = [
+    "PCT/US2019/026513", "PCT/GB99/01234", "UK 2612365.3", "JP 特願2024-77", "GB 5550001",
+  ]
+  tab = open_tab("/records")
+  open_docket(tab, numbers.map(it => "{it},Sail,Acme,,expired,2020-01-01,,").join("\n"))
+  respellings: List<(Text, Text)> = [
+    ("2019/0", "19/"), ("99/", "1999/0"), ("UK", "GB"), ("GB ", "UK"), ("特願", ""),
+    ("JP ", "JP 第"), ("/", " - "), (" ", "."), ("5", "５"), ("", "\u{a0}"),
+  ]
+  for number in numbers {
+    for (from, to) in respellings {
+      typed = if from == "" { "{to}{number}" } else { number.replace(from, to) }
+      if typed == number { continue }
+      linked = docket.read_docket(
+        "Number,Title,Client,Kind,Status,Filed,Earlier,Deadlines\n{number},,,,expired,2020-01-01,{typed},"
+      )[0]
+      expect linked.earlier.map(it => it.id) == [linked.number.id]
+      expect search_for(tab, typed.lower_ascii()) == [number]
+    }
+  }
+
+  expect search_for(tab, "sail").size == numbers.size
+}
