@@ -15,7 +15,7 @@ Serve site/dist at the top of a site that answers unknown paths with index.html.
 - **Finder.** Tick countries and statuses, and mark each condition Some, All or None. Any country can be added to a condition by its code, though nothing was filed there. Narrow by client, by deadline or by the outlook of a gap, and choose whether to ignore spent applications. Each result has a mark for every filing, and a box for each gap that you asked for. If the countries don't fit, they scroll sideways between the invention and its deadline. Families that fail just one condition are listed apart. The search is in the address, so you can bookmark it, and a link whose conditions, deadline choice, Gaps choice or switch are damaged is refused.
 - **A family.** Click a title for its tree, with the filings that met the search in yellow. On a phone, a tree starts at full size on its first highlighted filing, and Show all fits it in. Each gap has its outlook and every reason for it. A None gets a caution if a pending PCT application or a live European one may fill it. Reasons and cautions are here and on the sheet.
 - **Client list.** Tick results, and they're written up on a sheet for each client, to copy, download or print. A tick belongs to the question that you asked, so one family can be listed with several answers. If the saved list can't be read, its screen says so, and the next tick starts a new one.
-- **Records.** Look up any filing, or open a CSV docket of your own. That and the client list stay in the browser. Opening another docket, or going back to the sample, discards the page's copy of yours, with no Undo.
+- **Records.** Look up any filing, by any spelling that a docket reads as its number, or open a CSV docket of your own. That and the client list stay in the browser. Opening another docket, or going back to the sample, discards the page's copy of yours, with no Undo.
 
 A double click on anything that removes acts once. That includes a family's tick, but a tick in the search form is a plain checkbox.
 

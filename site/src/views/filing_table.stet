@@ -3,9 +3,10 @@ import fields
 import locale
 import router
 import time { Date }
-import extra/data_table { Column }
+import unicode
+import extra/data_table { Column, Query }
 import ../rules/deadlines { lacks_deadline }
-import ../rules/filing { Filing }
+import ../rules/filing { Filing, Number }
 import ./marks { DueDate, Flag, StatusLabel }
 
 // What the table sorts and searches. `position` is the filing's place in the list that it was
@@ -14,6 +15,8 @@ pub data Line {
   position: Int,
   id: Text,
   number: Text,
+  // What's in the search box, if that's a way to write this number.
+  sought_as: Text = "",
   title: Text,
   client: Text,
   kind: Text,
@@ -45,9 +48,20 @@ pub view FilingTable(filings: List<Filing>, lit: List<Text>) {
 
 // The same for a whole docket, with a search box and a link to each filing's family.
 pub view DocketTable(filings: List<Filing>) {
-  live lines = lines_for(filings)
+  var query = Query {}
+  live sought = Number.parse(unicode.trim(@query.search))?.id
+  live found =
+    filings.find_where(filing => @sought == filing.number.id).map(at => (at, @query.search))
+  live lines = with_spelling(lines_for(filings), @found)
   live columns = docket_columns()
-  live table = data_table.table(@lines, line => line.id, @columns, default_sort: "-filed")
+  live table = data_table.table(
+    @lines,
+    line => line.id,
+    @columns,
+    query: @query,
+    default_sort: "-filed",
+    on.query: @query = value,
+  )
 
   <data_table.DataTable table={@table} label="Filings" class="filings sheet">
     view cell(line, field) {
@@ -73,9 +87,15 @@ fn lines_for(filings: [Filing]) -> List<Line> {
   })
 }
 
+// The table only matches text, so the filing that was found by its number is given that text.
+fn with_spelling(take lines: List<Line>, found: (Int, Text)?) -> List<Line> {
+  if found is some((at, spelling)) { lines[at].sought_as = spelling }
+  lines
+}
+
 fn family_columns() -> List<Column> {
   [
-    data_table.column("number", "Number", also_shows: ["id"]),
+    data_table.column("number", "Number", also_shows: ["id", "sought_as"]),
     data_table.column("kind", "Kind"),
     data_table.column("status", "Status", filter: true),
     data_table.column("filed", "Filed"),
