@@ -807,3 +807,25 @@ test "Show trees stays as it's set, from one sheet to the next" {
   tab.click("Cole (1)")
   expect tab.count(css("article")) == 1 and tab.count(css(".node")) == 0
 }
+
+test "a gap that's dated by its own spent provisional doesn't say that it ignores it" {
+  set_time_limit(120s)
+  tab = open_rows(
+    """
+      US 63/1,Sail,Acme,Provisional,expired,{in_days(-355)},,Priority year ends @ {in_days(10)}
+      JP 2,Sail,Acme,,pending,{in_days(-30)},US 63/1,Fee @ {in_days(99)}
+      """,
+    "/families/JP2?ask=none.US&spent=ignored",
+  )
+  said: List<Text> = [
+    "Gap in the US: Open until Mar 11, 2027",
+    "US 63/1 is spent, and doesn't count as a filing there",
+    "Priority year of US 63/1: Mar 11, 2027 (in 10 days)",
+  ]
+  expect tab.texts(css(".gaps :is(strong, p)")) == said
+  tab.click("Add to the client list")
+  tab.click(css(list_link))
+  expect tab.texts(css("article .gaps :is(strong, p)")) == said
+  place = "the US (spent US 63/1 doesn't count as a filing there)"
+  expect gap_column(tab, 2) == [place] and copied_gaps(tab) == ["Sail, {place}, Open"]
+}
