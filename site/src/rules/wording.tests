@@ -1,7 +1,8 @@
 import ./address { read_conditions }
 import ./family { families_of }
+import ./filing { Deadline }
 import ./gaps { gap_in }
-import ./helpers { day, due_in, provisional, row, today }
+import ./helpers { day, due_in, in_days, provisional, row, today }
 
 test "each kind of condition has its own phrase" {
   (written, phrase) = each(
@@ -38,3 +39,26 @@ expect question(Search { ignores_spent: true }) == ["Every family", "Ignoring sp
 expect time_left(day("2027-01-08"), day("2027-01-08")) == "today"
 expect time_left(day("2027-01-09"), day("2027-01-08")) == "in 1 day"
 expect time_left(day("2026-12-30"), day("2027-01-08")) == "9 days overdue"
+
+test "a gap names each spent application, and only says it ignores those that are no route" (
+  priority_years: [i8??; 3],
+) {
+  numbers: List<Text> = ["US 1", "US 2", "US 3"]
+  var rows = List.filled_by(3, at => provisional(numbers[at]))
+  for at, year in priority_years {
+    days = year else continue
+    rows[at].deadlines.push(Deadline { action: "Priority year", due: days.map(it => in_days(it)) })
+  }
+
+  gap = gap_in(
+    families_of(rows + [row("JP 9", earlier: numbers.map(it => it[..]))])[0],
+    "US",
+    today,
+  )
+  phrases =
+    reasons(gap).map(it => it.words) + (spent_note(gap) else "").split(';').list().map(it => "{it}")
+  for at, number in numbers {
+    naming = phrases.filter(it => it.contains(number) and it.contains("spent"))
+    expect naming.map(it => it.contains("ignor")) == List.filled(2, priority_years[at] is none)
+  }
+}
