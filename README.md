@@ -79,7 +79,7 @@ While the switch is on:
 - A country whose only filings are spent is a gap if a None names it, with an outlook like any other.
 - **A spent application can still be a route,** by a priority right, since a gap with a route is never "No route on record". Its links still count too, and so do its client and its deadlines. So it can be highlighted as a route or for a deadline, but never for a condition.
 - The finder fades spent applications' marks, and the legend says why.
-- On a family's page and its sheet entry, copied and downloaded too, the answer to each condition and to the Gaps choice says that it ignores spent applications. A condition's answer names those in its countries. A gap names those in its country, in the sheet's table too.
+- On a family's page and its sheet entry, copied and downloaded too, the answer to each condition and to the Gaps choice says that it ignores spent applications. A condition's answer names those in its countries. A gap names those in its country, in the sheet's table too. If one of them is a route, the gap says that it doesn't count as a filing there, and not that it's ignored.
 
 The switch is part of the heading, the address and a tick's question, even with no conditions. Old links and ticks mean off, and an example or Clear all turns it off. A family with several ticks has the gaps that each finds by its own switch.
 

@@ -4,12 +4,13 @@ import ./condition { Condition }
 import ./countries
 import ./deadlines { Timing }
 import ./family { Family }
-import ./filing { Country }
+import ./filing { Country, Number }
 import ./gaps { Gap, GapChoice, Route }
 import ./search { Search }
 
 pub const made_up = "The filings are made up."
 const ignoring_spent = "ignoring spent applications"
+const uncounted = "doesn't count as a filing there"
 
 // A phrase for each part of the search.
 pub fn question(search: Search) -> List<Text> {
@@ -74,11 +75,18 @@ pub fn doubt(search: Search, family: Family, today: Date) -> Text? {
 
 pub fn gap_heading(gap: Gap) -> Text { "Gap in {countries.name(gap.country)}: {gap.outlook.label}" }
 
-// What a sheet's table says beside the country, if the gap is one only while they're ignored.
+// What a sheet's table says beside the country, if its only filings are spent.
 pub fn spent_note(gap: Gap) -> Text? {
   if gap.spent.is_empty() { return none }
-  "ignoring spent {series(gap.spent.map(it => it.written), "and")}"
+  ignored = gap.spent.filter(it => is_ignored(it, gap)).map(it => it.written)
+  var notes =
+    gap.spent.filter(it => not is_ignored(it, gap)).map(it => "spent {it.written} {uncounted}")
+  if not ignored.is_empty() { notes.push("ignoring spent {series(ignored, "and")}") }
+  notes.join("; ")
 }
+
+// A spent application can still be a route into its own country.
+fn is_ignored(spent: Number, gap: Gap) -> Bool { not gap.routes.any(it => it.number == spent) }
 
 // `date` is a route's, and follows the words.
 pub data Reason { words: Text, date: Date? = none }
@@ -91,7 +99,11 @@ pub fn reasons(gap: Gap) -> List<Reason> {
     Reason { words: "{it.written}, which is linked to but has no row, {relation} {place}" }
   })
 
-  spent = gap.spent.map(it => Reason { words: "{it.written} is spent, so this gap ignores it" })
+  spent = gap.spent.map(it => {
+    effect = if is_ignored(it, gap) { "so this gap ignores it" } else { "and {uncounted}" }
+    Reason { words: "{it.written} is spent, {effect}" }
+  })
+
   spent + european + gap.routes.map(route_reason) + unrecorded
 }
 
