@@ -11,10 +11,8 @@ pub fn follow(edit picks: List<Pick>, families: [Family]) {
 
   var followed = List<Pick>(), by_home = Map<Int, List<Int>>()
   for pick in picks {
-    var listed = homes.holding(pick.filings)
-    listed.retain(home => pick.lists(families[home]))
-
     // One that lists nothing waits for its family to come back.
+    listed = pick.listed(families, homes)
     if listed.is_empty() { followed.push(pick) }
 
     // A filing that's out of the docket stays with every part, since it may come back to any.
@@ -83,7 +81,17 @@ pub fn lost_for(picks: [Pick], families: [Family]) -> List<Lost> {
 
   homes = Homes(families)
   var lost = Map<Name, Lost>()
-  for pick in picks {
+  for at, pick in picks {
+    invariant every done in picks[..at] {
+      families.any(family => is_live_pick(done, family)) or lost.has(done.name())
+    }
+
+    invariant every name, it in lost {
+      it.name == name and any other in picks {
+        other.name() == name and not families.any(family => is_live_pick(other, family))
+      }
+    }
+
     if not is_lost(pick, families, homes) { continue }
     is_recorded = pick.filings.any(id => homes.has(id))
     lost[pick.name()] = Lost { name: pick.name(), is_recorded }
@@ -95,14 +103,20 @@ pub fn lost_for(picks: [Pick], families: [Family]) -> List<Lost> {
 // Forgets the ticks that a notice is about.
 pub fn dismiss(edit picks: List<Pick>, name: Name, families: [Family]) {
   // No family leaves the list, and no other notice goes.
-  claim every pick in old picks {
-    picks.has(pick) == (pick.name() != name or families.any(family => is_live_pick(pick, family)))
-  }
+  claim identical(
+    picks,
+    (old picks).filter(
+      pick => pick.name() != name or families.any(family => is_live_pick(pick, family))
+    ),
+  )
 
   homes = Homes(families)
   picks.retain(pick => pick.name() != name or not is_lost(pick, families, homes))
 }
 
 fn is_lost(pick: Pick, families: [Family], homes: Homes) -> Bool {
-  not homes.holding(pick.filings).any(home => pick.lists(families[home]))
+  proved require homes.is_of(families)
+  claim result == not families.any(family => is_live_pick(pick, family))
+
+  pick.listed(families, homes).is_empty()
 }

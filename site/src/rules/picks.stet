@@ -101,6 +101,18 @@ pub fn Pick.lists(self, family: Family) -> Bool {
   @reaches(family) and family.filings.any(filing => @is_on(filing.client))
 }
 
+// The positions of the families that the pick lists.
+pub fn Pick.listed(self, families: [Family], homes: Homes) -> Set<Int> {
+  proved require homes.is_of(families)
+  claim every home: Int {
+    result.has(home) == (0 <= home < families.size and is_live_pick(self, families[home]))
+  }
+
+  var listed = homes.holding(@filings)
+  listed.retain(home => @lists(families[home]))
+  listed
+}
+
 pub fn Pick.is_on(self, client: Str) -> Bool { @choice(client) != :removed }
 
 pub fn Pick.choice(self, client: Str) -> Choice { @choices.get(client_key(client)) else :unmade }
@@ -126,20 +138,45 @@ pub fn entries_for(picks: [Pick], families: [Family], today: Date) -> List<Entry
     entry.picks == picks.filter(pick => is_live_pick(pick, entry.family))
   }
 
-  homes = Homes(families)
-  var own = List.filled(families.size, List<Pick>())
-  for pick in picks {
-    for home in homes.holding(pick.filings) {
-      if pick.lists(families[home]) { own[home].push(pick) }
-    }
-  }
-
+  own = picks_by_family(picks, families)
   var entries = List<Entry>()
   for home, family in families {
+    invariant entries.map(entry => entry.family)
+      == families[..home].filter(it => is_picked(it, picks))
+
     if not own[home].is_empty() { entries.push(entry_for(family, own[home], today)) }
   }
 
   entries
+}
+
+fn picks_by_family(picks: [Pick], families: [Family]) -> List<List<Pick>> {
+  claim result.size == families.size and every at in 0..families.size {
+    identical(result[at], picks.filter(pick => is_live_pick(pick, families[at])))
+  }
+
+  homes = Homes(families)
+  var own = List.filled(families.size, List<Pick>())
+  for done, pick in picks {
+    invariant own.size == families.size and every at in 0..families.size {
+      identical(own[at], picks[..done].filter(it => is_live_pick(it, families[at])))
+    }
+
+    spec before = own
+    listed = pick.listed(families, homes)
+    for home in listed {
+      invariant own.size == families.size and every at in 0..families.size {
+        identical(
+          own[at],
+          if listed.has(at) and not _rest.has(at) { before[at] + [pick] } else { before[at] },
+        )
+      }
+
+      own[home].push(pick)
+    }
+  }
+
+  own
 }
 
 spec fn is_picked(family: Family, picks: [Pick]) -> Bool {
@@ -172,7 +209,9 @@ spec fn is_next(date: Date, filings: [Filing], today: Date) -> Bool {
 }
 
 fn entry_for(family: Family, picks: List<Pick>, today: Date) -> Entry {
-  claim result.family == family and result.picks == picks and tells_deadlines(result, today)
+  claim result.family == family
+    and identical(result.picks, picks)
+    and tells_deadlines(result, today)
 
   searches = picks.filter_map(
     it => read_search(it.conditions, it.timing, "", gaps: it.gaps, ignores_spent: it.ignores_spent)
