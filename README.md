@@ -184,11 +184,12 @@ These take the two treaty lists as given, and those are unchecked.
 
 ### The client list
 
-These go by the saved ticks, removals and inclusions. Dividing those among the parts of a family that has split is only tested.
+These go by the saved ticks, removals and inclusions. That the page saves them, and brings them up to date when a docket opens, is only tested.
 
 | Rule | Where |
 |-|-|
-| A new tick saves every filing of its family. | listing |
+| Ticking one family keeps every one of its filings, unless it's already ticked under that question. | listing |
+| When ticks are divided among a new docket's families, each family that a tick lists keeps those filings, for the same sheets. A tick that lists none keeps all its filings. | following |
 | The list has each family that holds any of a tick's filings, once, unless it's been removed from all its clients' sheets. It has no other. | picks |
 | Each tick lists a family or is named in a notice, and each notice is for a tick that lists none. | following |
 | Dismiss forgets just the ticks that its notice is about, and so takes no family off the list. | following |
@@ -203,7 +204,7 @@ These go by the saved ticks, removals and inclusions. Dividing those among the p
 
 - **Reading a docket:** the CSV, its other refusals, and that a good one opens. Also a number's country, whether two spellings are one number or one client, and the title and kind of a filing whose rows have none.
 - **The question:** today's date, and the search and its switch in the address.
-- **Saving the clerk's choices:** that Tick, Include, Remove, Undo and starting over do what they say, that only Include makes an inclusion, that it names just the notice's filings, and that a lapsed one stays lapsed. Also that different clients' choices are kept apart.
+- **Saving the clerk's choices:** that Tick, Include, Remove, Undo and starting over do what they say, that only Include makes an inclusion, that it names just the notice's filings, and that a lapsed one stays lapsed. Also that different clients' choices are kept apart, that a tick's part brings back no removed family, that parts are removed alone and join again, and that each tick is handed its own family's saved choices.
 - **A sheet's answers:** that a listed family gets the answers, gaps, highlights and later deadlines of the question that it was ticked under.
 - **All wording:** including that a spent application is named as spent, and which answers say that they ignore those. Also the other filings that an answer cites, which cautions it gets, which condition a near miss fails, and which doubt a family is in.
 - **All that's drawn, copied, downloaded or printed:** including that it's for the right family, search and client, that it has every deadline, gap and caution, and **that a held-back family stays out of it**. Also the counts of gaps, the order of ties and the tree's layout.

@@ -6,34 +6,69 @@ import ./picks { Choice, Name, Pick, is_live_pick }
 
 // Lapses inclusions, and gives each part of a family that has split a pick of its own.
 pub fn follow(edit picks: List<Pick>, families: [Family]) {
+  // No tick is lost on the way, from any sheet.
+  claim every pick in old picks { is_carried(pick, picks, families) }
+
   homes = Homes(families)
   drop_lapsed(edit picks, families, homes)
+  picks = divided(picks, families, homes)
+}
 
-  var followed = List<Pick>(), by_home = Map<Int, List<Int>>()
-  for pick in picks {
+fn divided(picks: [Pick], families: [Family], homes: Homes) -> List<Pick> {
+  proved require homes.is_of(families)
+  claim every pick in picks { is_carried(pick, result, families) }
+
+  var parts = List<Pick>(), by_home = Map<Int, List<Int>>()
+  for at, pick in picks {
+    invariant every done in picks[..at] { is_carried(done, parts, families) }
+
     // One that lists nothing waits for its family to come back.
     listed = pick.listed(families, homes)
-    if listed.is_empty() { followed.push(pick) }
+    if listed.is_empty() { parts.push(pick) }
 
     // A filing that's out of the docket stays with every part, since it may come back to any.
     var away = copy pick.filings
     away.retain(id => not homes.has(id))
     for home in listed {
-      here = families[home].filings.map(it => it.number.id).filter(id => pick.filings.has(id))
-      part = Pick { ..pick, filings: Set.of(here).union(away), last_seen: Name(families[home]) }
-
-      // Parts that have joined again are one pick again.
-      edit beside = by_home.get_or_insert(home, [])
-      if beside.first_where(at => is_other_part(followed[at], part)) is some(at) {
-        followed[at].filings.add_all(part.filings)
-      } else {
-        beside.push(followed.size)
-        followed.push(part)
+      invariant every done in picks[..at] { is_carried(done, parts, families) }
+      invariant if listed.is_empty() { is_carried(pick, parts, families) }
+      invariant every done in listed {
+        _rest.has(done) or is_carried_in(families[done], pick, parts)
       }
+
+      add_part(
+        edit parts,
+        edit by_home.get_or_insert(home, []),
+        part_of(pick, families[home], away),
+      )
     }
   }
 
-  picks = followed
+  parts
+}
+
+fn part_of(pick: Pick, family: Family, away: Set<Text>) -> Pick {
+  claim stands_for(result, pick, family)
+
+  here = family.filings.map(it => it.number.id).filter(id => pick.filings.has(id))
+  Pick { ..pick, filings: Set.of(here).union(away), last_seen: Name(family) }
+}
+
+// Parts that have joined again are one pick again. `beside` has the positions of the family's
+// others.
+fn add_part(edit parts: List<Pick>, edit beside: List<Int>, part: Pick) {
+  claim every before in old parts {
+    any after in parts { extends(after, before) }
+  }
+
+  claim any after in parts { extends(after, part) }
+
+  if beside.first_where(at => is_other_part(parts[at], part)) is some(at) {
+    parts[at].filings.add_all(part.filings)
+  } else {
+    beside.push(parts.size)
+    parts.push(part)
+  }
 }
 
 fn is_other_part(pick: Pick, part: Pick) -> Bool {
@@ -42,6 +77,11 @@ fn is_other_part(pick: Pick, part: Pick) -> Bool {
 
 // An inclusion lapses in every part of its family, so that it can't come back when they join.
 fn drop_lapsed(edit picks: List<Pick>, families: [Family], homes: Homes) {
+  claim picks.size == (old picks).size and every at in 0..picks.size {
+    identical(picks[at].filings, (old picks)[at].filings)
+      and has_same_sheets(picks[at], (old picks)[at])
+  }
+
   var lapsed = List<(Text, Choice)>()
   for pick in picks {
     for key, choice in pick.choices {
@@ -53,7 +93,9 @@ fn drop_lapsed(edit picks: List<Pick>, families: [Family], homes: Homes) {
   }
 
   for edit pick in picks {
-    pick.choices.retain((key, choice) => not lapsed.any(it => it.0 == key and it.1 == choice))
+    pick.choices.retain(
+      (key, choice) => choice is :removed or not lapsed.any(it => it.0 == key and it.1 == choice)
+    )
   }
 }
 
@@ -119,4 +161,34 @@ fn is_lost(pick: Pick, families: [Family], homes: Homes) -> Bool {
   claim result == not families.any(family => is_live_pick(pick, family))
 
   pick.listed(families, homes).is_empty()
+}
+
+// Whether each family that the pick lists still has its ticked filings, for the same sheets. If it
+// lists none, it has to keep them all.
+spec fn is_carried(pick: Pick, picks: [Pick], families: [Family]) -> Bool {
+  (every family in families {
+    not is_live_pick(pick, family) or is_carried_in(family, pick, picks)
+  })
+    and (families.any(family => is_live_pick(pick, family))
+      or any kept in picks { extends(kept, pick) })
+}
+
+spec fn is_carried_in(family: Family, pick: Pick, picks: [Pick]) -> Bool {
+  any part in picks { stands_for(part, pick, family) }
+}
+
+spec fn stands_for(part: Pick, pick: Pick, family: Family) -> Bool {
+  has_same_sheets(part, pick) and every filing in family.filings {
+    not pick.filings.has(filing.number.id) or part.filings.has(filing.number.id)
+  }
+}
+
+spec fn has_same_sheets(one: Pick, other: Pick) -> Bool {
+  every key: Text {
+    (one.choices.get(key) is some(:removed)) == (other.choices.get(key) is some(:removed))
+  }
+}
+
+spec fn extends(after: Pick, before: Pick) -> Bool {
+  has_same_sheets(after, before) and every id in before.filings { after.filings.has(id) }
 }

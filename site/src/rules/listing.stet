@@ -12,7 +12,7 @@ pub fn tick(edit picks: List<Pick>, family: Family, search: Search) {
   claim every pick in picks { (old picks).has(pick) or pick.choices.is_empty() }
 
   // A new tick keeps every filing of its family, so that it can outlast any of them.
-  claim picks == old picks or any pick in picks {
+  claim (old picks).any(pick => pick.is_for(family, search)) or any pick in picks {
     pick.choices.is_empty() and family.filings.all(it => pick.filings.has(it.number.id))
   }
 
