@@ -8,11 +8,7 @@ pub fn Homes.new(families: [Family]) -> Homes {
   claim result.is_of(families)
 
   var homes = Homes { by_id: Map() }
-  for home, family in families {
-    invariant homes.is_of(families[..home])
-
-    homes.add(family, home)
-  }
+  for home, family in families { homes.add(family, home) }
 
   homes
 }
