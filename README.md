@@ -23,6 +23,9 @@ A double click on anything that removes acts once. That includes a family's tick
 
 **Take care with what goes in a docket:**
 
+- **Only application numbers will do.** A patent's or a publication's number can be taken for an unrelated application's, as “US 10,123,456” is for “US 10/123,456”, and join two families.
+- **A date inside an action isn't a deadline.** “Reply 20 Jan 2027, Fee @ 2027-09-01” is one deadline, in September, and isn't flagged. Give each its own @, with semicolons between them.
+- **One national phase date counts for every country** that the PCT reaches. A date that's meant for Europe's 31 months also makes the US Open until then.
 - **Other slips in a number can still split a family,** and show a false gap. Dropped zeros do, as in “JP 2020-1234” for “JP 2020-001234”, and so can a check digit with no full stop.
 
 ## On paper
@@ -207,9 +210,9 @@ These go by the saved ticks, removals and inclusions. That the page saves them, 
 - **Saving the clerk's choices:** that Tick, Include, Remove, Undo and starting over do what they say, that only Include makes an inclusion, that it names just the notice's filings, and that a lapsed one stays lapsed. Also that different clients' choices are kept apart, that a tick's part brings back no removed family, that parts are removed alone and join again, and that each tick is handed its own family's saved choices.
 - **A sheet's answers:** that a listed family gets the answers, gaps, highlights and later deadlines of the question that it was ticked under.
 - **All wording:** including that a spent application is named as spent, and which answers say that they ignore those. Also the other filings that an answer cites, which cautions it gets, which condition a near miss fails, and which doubt a family is in.
-- **All that's drawn, copied, downloaded or printed:** including that it's for the right family, search and client, that it has every deadline, gap and caution, and **that a held-back family stays out of it**. Also the counts of gaps, the order of ties and the tree's layout.
+- **All that's drawn, copied, downloaded or printed:** including that it's for the right family, search and client, that a notice is on screen and nowhere else, that a double click acts once, that it has every deadline, gap and caution, and **that a held-back family stays out of it**. Also the counts of gaps, the order of ties and the tree's layout.
 
-The tests also compare searches, outlooks and the client list with slow models, read generated dockets and the screens back, and open a docket of 5,000 filings. test/paper.mjs has Chromium print trees of about a hundred shapes, and compares the paper with the screen. REVIEWS.md has the bugs that are known.
+The tests also compare searches, outlooks and the client list with slow models, read generated dockets and the screens back, and open a docket of 5,000 filings. test/paper.mjs has Chromium print trees of about a hundred shapes, and compares the paper with the screen. REVIEWS.md has what the reviews found, and which of that still stands.
 
 ## The code
 
@@ -219,4 +222,5 @@ The page uses Stet's look, data_table, zoomable, tabs, toasts, tooltips, uploads
 
 - **tree_view,** since a filing can have several parents, and an outline allows one.
 - **MultiSelect** and **combobox,** since a dozen countries are quicker to tick when they're all in view, and most of the rest have only a code to suggest.
-- **panes,** since the search form needs only one width, and **dialog,** since removals from the list have Undo.
+- **panes,** since the search form needs only one width, and **dialog,** since removals from a sheet have Undo.
+- **data_table** for a tree's printed list, since that's only on paper, and its lines have to wrap.

@@ -1,5 +1,7 @@
 # Reviews
 
+Bugs 2 to 5 have since been mended, and so has bug 1 for notes, kind codes and check digits after a full stop. Its other inputs can still split a family, as README.md warns. Questions 1, 5, 8, 11 and 12 led to changes, and so did the first half of 14. On the rest, the owner has chosen to leave the page as it is, and README.md warns of 2, 6, 10 and 13.
+
 ## 2027-01-08, of de53a6a
 
 Three bugs, each seen in the built page in Chromium.
