@@ -23,6 +23,14 @@ export async function withPage(site, use) {
   const browser = spawn(program, flags, { stdio: ["ignore", "ignore", "ignore", "pipe", "pipe"] });
   const exited = new Promise(done => browser.on("exit", done));
   const send = connect(browser);
+
+  // A browser that hangs mustn't keep the script waiting for ever.
+  setTimeout(() => {
+    console.error("Chromium didn't finish in ten minutes.");
+    browser.kill();
+    process.exit(1);
+  }, 600_000).unref();
+
   try {
     const { targetId } = await send("Target.createTarget", { url: "about:blank" });
     const { sessionId } = await send("Target.attachToTarget", { targetId, flatten: true });
