@@ -207,7 +207,7 @@ These go by the saved ticks, removals and inclusions. That the page saves them, 
 
 - **Reading a docket:** the CSV, its other refusals, and that a good one opens. Also a number's country, whether two spellings are one number or one client, and the title and kind of a filing whose rows have none.
 - **The question:** today's date, and the search and its switch in the address.
-- **Saving the clerk's choices:** that Tick, Include, Remove, Undo and starting over do what they say, that only Include makes an inclusion, that it names just the notice's filings, and that a lapsed one stays lapsed. Also that different clients' choices are kept apart, that a tick's part brings back no removed family, that parts are removed alone and join again, and that each tick is handed its own family's saved choices.
+- **Saving the clerk's choices:** that Tick, Include, Remove, Undo and starting over do what they say, that only Include makes an inclusion, that it names just the notice's filings, and that a lapsed one stays lapsed. Also that different clients' choices are kept apart, that a tick's part brings back no removed family, that parts are removed alone and join again, and that ticking several families at once is like ticking each.
 - **A sheet's answers:** that a listed family gets the answers, gaps, highlights and later deadlines of the question that it was ticked under.
 - **All wording:** including that a spent application is named as spent, and which answers say that they ignore those. Also the other filings that an answer cites, which cautions it gets, which condition a near miss fails, and which doubt a family is in.
 - **All that's drawn, copied, downloaded or printed:** including that it's for the right family, search and client, that a notice is on screen and nowhere else, that a double click acts once, that it has every deadline, gap and caution, and **that a held-back family stays out of it**. Also the counts of gaps, the order of ties and the tree's layout.
