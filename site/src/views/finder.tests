@@ -1,7 +1,7 @@
 // The answers here were worked out from the records, without the page's code.
 import test_tabs { BrowserTab, css, open_tab, wait }
 import unicode
-import ./helpers { open_docket, open_mixed_deadlines, open_rows }
+import ./helpers { open_mixed_deadlines, open_rows }
 
 with test_tabs
 
@@ -89,57 +89,62 @@ test "a family with no date at all is flagged, and is set aside only for its own
 }
 
 test "a second row with blank cells leaves a filing with its client and title" {
-  tab = open_tab("/records")
-  open_docket(tab, """
-    US 1,Sail,Acme,,granted,2020-01-01,,Fee @ 2021-01-01
-    US 1,,,,granted,2020-01-01,,Tax @ 2022-01-01
-    """)
-  tab.visit("/?ask=&due=overdue&client=Acme")
+  tab = open_rows(
+    """
+      US 1,Sail,Acme,,granted,2020-01-01,,Fee @ 2021-01-01
+      US 1,,,,granted,2020-01-01,,Tax @ 2022-01-01
+      """,
+    "/?ask=&due=overdue&client=Acme",
+  )
   expect tab.texts(css("#matches .title")) == ["Sail"]
 }
 
 test "a client's search finds its filings, though one has its name in capitals" {
-  tab = open_tab("/records")
-  open_docket(tab, """
-    US 1,Sail,Acme Ltd,,granted,2020-01-01,,Fee @ 2021-01-01
-    US 2,Keel,ACME LTD,,granted,2020-01-01,,Fee @ 2022-01-01
-    US 3,Mast,Acme  Ltd,,granted,2020-01-01,,Fee @ 2023-01-01
-    """)
-  tab.visit("/?ask=&due=overdue&client=Acme+Ltd")
+  tab = open_rows(
+    """
+      US 1,Sail,Acme Ltd,,granted,2020-01-01,,Fee @ 2021-01-01
+      US 2,Keel,ACME LTD,,granted,2020-01-01,,Fee @ 2022-01-01
+      US 3,Mast,Acme  Ltd,,granted,2020-01-01,,Fee @ 2023-01-01
+      """,
+    "/?ask=&due=overdue&client=Acme+Ltd",
+  )
   expect tab.texts(css("#matches .title")) == ["Sail", "Keel", "Mast"]
 }
 
 test "a filing that's numbered UK isn't missing from the UK" {
-  tab = open_tab("/records")
-  open_docket(tab, """
-    UK 2016437.3,Sail,Acme,,granted,2020-01-01,,
-    GB 2019711.4,Keel,Acme,,granted,2020-01-01,,
-    US 1,Mast,Acme,,granted,2020-01-01,,
-    """)
-  tab.visit(each("/?ask=none.GB", "/?ask=none.UK"))
+  tab = open_rows(
+    """
+      UK 2016437.3,Sail,Acme,,granted,2020-01-01,,
+      GB 2019711.4,Keel,Acme,,granted,2020-01-01,,
+      US 1,Mast,Acme,,granted,2020-01-01,,
+      """,
+    each("/?ask=none.GB", "/?ask=none.UK"),
+  )
   expect tab.texts(css("#matches .title")) == ["Mast"]
 }
 
 test "a family isn't missing from Japan because the link from there has a short PCT number" {
-  tab = open_tab("/records")
-  open_docket(tab, """
-    PCT/US2019/026513,Sail,Acme,,pending,2020-01-01,,
-    "US 17/204,118",Sail,Acme,,granted,2020-01-01,PCT/US2019/026513,
-    JP 2020-555001,Sail,Acme,,pending,2020-01-01,PCT/US19/26513,
-    """)
-  tab.visit("/?ask=none.JP")
+  tab = open_rows(
+    """
+      PCT/US2019/026513,Sail,Acme,,pending,2020-01-01,,
+      "US 17/204,118",Sail,Acme,,granted,2020-01-01,PCT/US2019/026513,
+      JP 2020-555001,Sail,Acme,,pending,2020-01-01,PCT/US19/26513,
+      """,
+    "/?ask=none.JP",
+  )
   expect tab.texts(css("#count strong")) == ["0 of 1 family"]
 }
 
 test "a client's search finds its filings, though some have full stops or commas in its name" {
-  tab = open_tab("/records")
-  open_docket(tab, """
-    US 1,Sail,Acme Ltd,,pending,2020-01-01,,
-    US 2,Keel,Acme Ltd.,,pending,2020-01-01,,
-    US 3,Mast,"ACME, Ltd.",,pending,2020-01-01,,
-    US 4,Oar,Acme Inc,,pending,2020-01-01,,
-    """)
-  tab.visit("/?ask=&client={each("Acme+Ltd", "ACME%2C+Ltd.")}")
+  tab = open_rows(
+    """
+      US 1,Sail,Acme Ltd,,pending,2020-01-01,,
+      US 2,Keel,Acme Ltd.,,pending,2020-01-01,,
+      US 3,Mast,"ACME, Ltd.",,pending,2020-01-01,,
+      US 4,Oar,Acme Inc,,pending,2020-01-01,,
+      """,
+    "/?ask=&client={each("Acme+Ltd", "ACME%2C+Ltd.")}",
+  )
   expect tab.texts(css("#matches .title")) == ["Sail", "Keel", "Mast"]
   expect tab.texts(css(".pair > label:first-of-type option"))
     == ["All clients", "Acme Inc", "Acme Ltd"]

@@ -9,26 +9,44 @@ pub fn open_docket(tab: BrowserTab, rows: Str) {
   tab.type(css("input[type=file]"), "mine.csv")
 }
 
-pub fn in_days(days: Int) -> Text { "{time.date(Clock.now() + 24h * days)}" }
-
-// Sail has an overdue, a coming and an undated deadline, Keel a sooner one, and Mast none at all.
-pub fn open_mixed_deadlines(address: Str) -> BrowserTab {
-  tab = open_tab("/records")
-  open_docket(tab, """
-    US 1,Sail,Acme,,granted,2020-01-01,,Fee @ {in_days(-5)}; Tax @ {in_days(20)}
-    EP 1,Sail,Brill,,pending,2020-06-01,us-1,Fee @ {in_days(99)}; Reply
-    US 2,Keel,Acme,,granted,2021-01-01,,Fee @ {in_days(10)}
-    US 3,Mast,Cole,,granted,2022-01-01,,
-    """)
-  tab.visit(address)
-  tab
-}
-
+// Opens a docket in a new tab, and then the address.
 pub fn open_rows(rows: Str, address: Str) -> BrowserTab {
   tab = open_tab("/records")
   open_docket(tab, rows)
   tab.visit(address)
   tab
+}
+
+pub fn go_to_list(tab: BrowserTab) { tab.click(css(`nav a[href^="/list"]`)) }
+
+// Opens a docket, ticks the family with that title or else every match, and shows the client list.
+pub fn list_rows(rows: Str, title: Str? = none, ask: Str = "none.JP") -> BrowserTab {
+  tab = open_rows(rows, "/?ask={ask}")
+  tab.click(if title is some(one) { "List {one}" } else { "Add all to the client list" })
+  go_to_list(tab)
+  tab
+}
+
+// Opens another docket, and comes back to the client list.
+pub fn reopen(tab: BrowserTab, rows: [Str]) {
+  tab.click(css(`nav a[href^="/records"]`))
+  open_docket(tab, rows.join("\n"))
+  go_to_list(tab)
+}
+
+pub fn in_days(days: Int) -> Text { "{time.date(Clock.now() + 24h * days)}" }
+
+// Sail has an overdue, a coming and an undated deadline, Keel a sooner one, and Mast none at all.
+pub fn open_mixed_deadlines(address: Str) -> BrowserTab {
+  open_rows(
+    """
+      US 1,Sail,Acme,,granted,2020-01-01,,Fee @ {in_days(-5)}; Tax @ {in_days(20)}
+      EP 1,Sail,Brill,,pending,2020-06-01,us-1,Fee @ {in_days(99)}; Reply
+      US 2,Keel,Acme,,granted,2021-01-01,,Fee @ {in_days(10)}
+      US 3,Mast,Cole,,granted,2022-01-01,,
+      """,
+    address,
+  )
 }
 
 // Sail's priority year ends in the given number of days, and its national phase is due in 500.

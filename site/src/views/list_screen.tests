@@ -1,17 +1,27 @@
 import csv
 import test_tabs { BrowserTab, css, open_tab }
-import ./helpers { in_days, open_docket, open_mixed_deadlines, open_rows }
+import ./helpers {
+  go_to_list, in_days, list_rows, open_docket, open_mixed_deadlines, open_rows, reopen,
+}
 
 with test_tabs
 
-const list_link = `nav a[href^="/list"]`
+// A tick as the first pages saved it. `more` has any JSON members that a later page added.
+fn old_tick(filing: Str, ask: Str = "", more: Str? = none) -> Text {
+  first = `"filing":"` + filing + `","conditions":"` + ask + `","timing":"whenever"`
+  if more is some(members) { "\{{first},{members}}" } else { "\{{first}}" }
+}
+
+fn store_ticks(tab: BrowserTab, ticks: [Text]) {
+  tab.store(:local, "client-list", `{"picks":[` + ticks.join(",") + "]}")
+}
 
 test "each client's sheet has only that client's families, on screen, copied and downloaded" {
   set_time_limit(120s)
   tab = open_tab("/")
   tab.click("Add all to the client list")
   expect tab.is_disabled("All are on the client list") and tab.texts(css("nav .badge")) == ["7"]
-  tab.click(css(list_link))
+  go_to_list(tab)
   expect tab.texts(css("[role=tab]"))
     == ["Halyard Marine (2)", "Kiln & Coil (1)", "Meridian Medical (2)", "Orchard Robotics (2)"]
   expect tab.texts(css("article h2"))
@@ -61,14 +71,14 @@ test "a second click takes a pick back" {
   tab.click("List Sand battery with helical heat exchanger")
   tab.click("Sand battery with helical heat exchanger")
   tab.click("On the client list")
-  tab.click(css(list_link))
+  go_to_list(tab)
   expect tab.is_visible("Nothing is on the list yet")
 }
 
 test "undo brings a sheet back, and keeps what another tab picked meanwhile" {
   (first, second) = (open_tab("/"), open_tab("/"))
   first.click("List Bubble curtain for quiet pile driving")
-  first.click(css(list_link))
+  go_to_list(first)
   first.click("Empty this sheet")
   expect not second.is_checked("List Bubble curtain for quiet pile driving")
   second.click("List Self-feathering tidal turbine blade")
@@ -90,17 +100,16 @@ test "a tick belongs to the question that it was made under" {
 
 test "an included family goes whole to its owner, and a sold one only to its buyer" {
   set_time_limit(120s)
-  tab = open_tab("/records")
-  open_docket(tab, """
-    US 1,Sail,Acme,,granted,2020-01-01,,Fee @ 2021-01-01; Tax @ 2022-01-01
-    EP 1,Sail,Brill,,pending,2020-06-01,US 1,
-    US 2,Keel,Acme,,expired,2021-01-01,,
-    US 3,Mast,Acme,,expired,2022-01-01,,
-    US 3,Mast,Cole,,expired,2022-01-01,,
-    """)
-  tab.visit("/?ask=")
-  tab.click("Add all to the client list")
-  tab.click(css(list_link))
+  tab = list_rows(
+    """
+      US 1,Sail,Acme,,granted,2020-01-01,,Fee @ 2021-01-01; Tax @ 2022-01-01
+      EP 1,Sail,Brill,,pending,2020-06-01,US 1,
+      US 2,Keel,Acme,,expired,2021-01-01,,
+      US 3,Mast,Acme,,expired,2022-01-01,,
+      US 3,Mast,Cole,,expired,2022-01-01,,
+      """,
+    ask: "",
+  )
   tab.click("Include Sail")
   expect tab.texts(css("[role=tab]")) == ["Acme (2)", "Brill (0)", "Cole (1)"]
   expect tab.texts(css("article h2")) == ["1. Sail", "2. Keel"]
@@ -124,7 +133,7 @@ test "taking back one question's tick leaves the family's other picks" {
   tab.visit("/?ask=none.JP")
   tab.click("List Sail")
   tab.click("List Sail")
-  tab.click(css(list_link))
+  go_to_list(tab)
   tab.click("Include Sail")
   expect tab.texts(css(".findings strong")) == ["Filed in Europe"]
 }
@@ -132,7 +141,7 @@ test "taking back one question's tick leaves the family's other picks" {
 test "adding all takes only the matches, and emptying a sheet takes only its families" {
   tab = open_mixed_deadlines("/?ask=&due=next_30")
   tab.click("Add all to the client list")
-  tab.click(css(list_link))
+  go_to_list(tab)
   expect tab.texts(css("[role=tab]")) == ["Acme (1)", "Brill (0)"]
   tab.click("Empty this sheet")
   expect tab.texts(css("[role=tab]")) == ["Brill (0)"] and tab.texts(css(".held a")) == ["Sail"]
@@ -144,27 +153,20 @@ test "adding all takes only the matches, and emptying a sheet takes only its fam
 test "a pick stays ticked, and can be removed, once an earlier filing is recorded" {
   set_time_limit(120s)
   later = "EP 1,Sail,Acme,,pending,2021-01-01,US 1,"
-  tab = open_tab("/records")
-  open_docket(tab, later)
-  tab.visit("/?ask=")
+  tab = open_rows(later, "/?ask=")
   tab.click("List Sail")
   tab.visit("/records")
   open_docket(tab, "{later}\nUS 1,Sail,Acme,,granted,2020-01-01,,")
   tab.visit("/?ask=")
   expect tab.is_checked("List Sail")
-  tab.click(css(list_link))
+  go_to_list(tab)
   tab.click("Remove Sail")
   expect tab.is_visible("Nothing is on the list yet")
 }
 
 test "a pick and a bookmark that have a PCT number's short form still find their family" {
-  tab = open_tab("/records")
-  open_docket(tab, "PCT/US19/26513,Sail,Acme,,pending,2020-01-01,,")
-  tab.store(
-    :local,
-    "client-list",
-    `{"picks":[{"filing":"PCTUS1926513","conditions":"","timing":"whenever"}]}`,
-  )
+  tab = open_rows("PCT/US19/26513,Sail,Acme,,pending,2020-01-01,,", "/list")
+  store_ticks(tab, [old_tick("PCTUS1926513")])
   tab.visit("/families/PCTUS1926513?ask=")
   tab.click("On the client list")
   expect tab.is_visible("Add to the client list")
@@ -184,7 +186,7 @@ test "a saved list that can't be read says so, until a tick starts a new one" {
   expect tab.texts(css("h1")) == ["Your saved client list couldn't be read"]
   tab.click("Find families")
   tab.click("List Bubble curtain for quiet pile driving")
-  tab.click(css(list_link))
+  go_to_list(tab)
   expect tab.texts(css("h1")) == ["Patent families for Halyard Marine"]
   expect tab.texts(css("article h2")) == ["1. Bubble curtain for quiet pile driving"]
 }
@@ -193,7 +195,7 @@ test "a saved list that's cut short or has a damaged name never passes for an em
   set_time_limit(120s)
   tab = open_tab("/")
   tab.click("List Bubble curtain for quiet pile driving")
-  tab.click(css(list_link))
+  go_to_list(tab)
   whole = tab.stored(:local, "client-list") else panic("a tick is saved")
   var damaged: List<Text> = ["null", "[]", "7"]
   for size in 1..whole.size by 5 { damaged.push(whole.first_bytes(size)) }
@@ -219,7 +221,7 @@ test "a saved list that's cut short or has a damaged name never passes for an em
 fn expect_made_up(tab: BrowserTab, is_made_up: Bool) {
   tab.visit("/?ask=some.US.granted")
   if tab.is_visible("Add all to the client list") { tab.click("Add all to the client list") }
-  tab.click(css(list_link))
+  go_to_list(tab)
   expect tab.count(css("[role=tab]")) > 0
   for name in tab.texts(css("[role=tab]")) {
     tab.click(name)
@@ -251,20 +253,20 @@ test "a sheet says that a European filing may cover Germany only while it's aliv
     """)
   tab.click("Finder")
   tab.click("Add all to the client list")
-  tab.click(css(list_link))
+  go_to_list(tab)
   expect tab.count(css("article")) == 4
   expect tab.texts(css(".letter .caution")) == ["EP 1 may cover Germany."]
 }
 
 test "every caution is on the sheet, in its text and in its CSV" {
-  tab = open_tab("/records")
-  open_docket(tab, """
-    PCT/US2025/012345,Sail,Acme,,pending,2025-01-01,,
-    EP 1,Sail,Acme,,pending,2025-01-01,PCT/US2025/012345,
-    """)
-  tab.visit("/?ask=none.DE")
-  tab.click("List Sail")
-  tab.click(css(list_link))
+  tab = list_rows(
+    """
+      PCT/US2025/012345,Sail,Acme,,pending,2025-01-01,,
+      EP 1,Sail,Acme,,pending,2025-01-01,PCT/US2025/012345,
+      """,
+    title: "Sail",
+    ask: "none.DE",
+  )
   tab.click("Copy as text")
   tab.click("Download CSV")
   cautions: List<Text> = [
@@ -303,15 +305,6 @@ const shared_docket = """
   JP 2026-100200,Oar,Brill,,pending,2020-01-01,"US 17/204,118",
   """
 
-fn list_shared_docket() -> BrowserTab {
-  tab = open_tab("/records")
-  open_docket(tab, shared_docket)
-  tab.visit("/?ask=")
-  tab.click("Add all to the client list")
-  tab.click(css(list_link))
-  tab
-}
-
 // The sheet, its text and its CSV each have just these numbers. None of the filings has a deadline,
 // so the text names them all.
 fn expect_numbers(tab: BrowserTab, numbers: List<Text>) {
@@ -327,7 +320,7 @@ fn expect_numbers(tab: BrowserTab, numbers: List<Text>) {
 
 test "a shared family is held back from each sheet until it's included on that one" {
   set_time_limit(120s)
-  tab = list_shared_docket()
+  tab = list_rows(shared_docket, ask: "")
   expect_numbers(tab, ["US 17/300,001"])
   expect tab.texts(css(".held :is(a, li)")) == ["Sail", "Brill: JP 2026-100200"]
   tab.set_printing(true)
@@ -354,7 +347,7 @@ test "a shared family is held back from each sheet until it's included on that o
 test "an inclusion lapses if the family gains a client, but not for a blank or a new spelling" {
   set_time_limit(120s)
   (client, held) = each(("Cole", true), ("", false), ("NO CLIENT", false), ("Acme.", false))
-  tab = list_shared_docket()
+  tab = list_rows(shared_docket, ask: "")
   tab.click("Include Sail")
   tab.visit("/records")
   respelled = shared_docket.replace("Acme", "ACME").replace("Brill", "BRILL.")
@@ -366,35 +359,21 @@ test "an inclusion lapses if the family gains a client, but not for a blank or a
 }
 
 test "a family that was listed before any was held back is held back too" {
-  tab = open_tab("/records")
-  open_docket(tab, shared_docket)
-  tab.store(
-    :local,
-    "client-list",
-    `{"picks":[{"filing":"US17204118","conditions":"","timing":"whenever"}]}`,
-  )
-  tab.visit("/list")
+  tab = open_rows(shared_docket, "/list")
+  store_ticks(tab, [old_tick("US17204118")])
   expect tab.texts(css("[role=tab]")) == ["Acme (0)", "Brill (0)"]
   expect tab.texts(css(".held a")) == ["Sail"]
 }
 
 test "a blank client holds nothing back from a client, and its own sheet shows no client's filing" {
-  tab = open_tab("/records")
-  open_docket(tab, shared_docket.replace("Brill", ""))
-  tab.visit("/?ask=")
-  tab.click("List Sail")
-  tab.click(css(list_link))
+  tab = list_rows(shared_docket.replace("Brill", ""), title: "Sail", ask: "")
   expect tab.texts(css(".letter .serial")) == ["US 17/204,118", "JP 2026-100200"]
   tab.click("No client (0)")
   expect tab.texts(css(".held li")) == ["Acme: US 17/204,118"]
 }
 
 test "a double click on Include doesn't include the family that moves up under the pointer" {
-  tab = open_tab("/records")
-  open_docket(tab, "{shared_docket}\nJP 2,Boom,Brill,,pending,2021-01-01,US17300001,")
-  tab.visit("/?ask=")
-  tab.click("Add all to the client list")
-  tab.click(css(list_link))
+  tab = list_rows("{shared_docket}\nJP 2,Boom,Brill,,pending,2021-01-01,US17300001,", ask: "")
   tab.resize(1200, 800)
   tab.double_click("Include Sail")
   expect tab.texts(css("article h2")) == ["1. Sail"] and tab.texts(css(".held a")) == ["Keel"]
@@ -402,7 +381,7 @@ test "a double click on Include doesn't include the family that moves up under t
 
 test "an inclusion that has lapsed doesn't come back when the new client goes" {
   set_time_limit(120s)
-  tab = list_shared_docket()
+  tab = list_rows(shared_docket, ask: "")
   tab.click("Include Sail")
   tab.visit("/records")
   open_docket(tab, "{shared_docket}\nCN 7,Sail,Cole,,pending,2021-01-01,US17204118,")
@@ -422,7 +401,7 @@ test "opening a docket doesn't hide that the saved list can't be read" {
 
 test "two tabs that work on two sheets at once each undo only their own removal" {
   set_time_limit(120s)
-  (acme, brill) = (list_shared_docket(), open_tab("/list?client=Brill"))
+  (acme, brill) = (list_rows(shared_docket, ask: ""), open_tab("/list?client=Brill"))
   acme.click("Include Sail")
   acme.click("Empty this sheet")
   brill.click("Include Sail")
@@ -447,16 +426,11 @@ fn copied_gaps(tab: BrowserTab) -> List<Text> {
 
 test "a held-back family's gap is in no table, text or CSV until it's included" {
   set_time_limit(120s)
-  tab = open_rows(
-    """
-      US 1,Keel,Acme,,granted,{in_days(-731)},,
-      PCT 2,Sail,Acme,,pending,{in_days(-730)},,Enter national phase @ {in_days(20)}
-      CN 3,Sail,Brill,,pending,{in_days(-730)},PCT 2,
-      """,
-    "/?ask=none.JP",
-  )
-  tab.click("Add all to the client list")
-  tab.click(css(list_link))
+  tab = list_rows("""
+    US 1,Keel,Acme,,granted,{in_days(-731)},,
+    PCT 2,Sail,Acme,,pending,{in_days(-730)},,Enter national phase @ {in_days(20)}
+    CN 3,Sail,Brill,,pending,{in_days(-730)},PCT 2,
+    """)
   tab.click("Download CSV")
   expect gap_column(tab, 1) == ["Keel"] and copied_gaps(tab) == ["Keel, Japan, No route on record"]
   expect csv.rows(tab.downloads()[0].text(), ',')[1..].map(cells => cells[9])
@@ -472,12 +446,12 @@ test "a sheet's table has all its gaps, on screen and on paper, and a sheet with
   set_time_limit(120s)
   tab = open_tab("/?ask=some.US&client=Kiln+%26+Coil")
   tab.click("Add all to the client list")
-  tab.click(css(list_link))
+  go_to_list(tab)
   expect tab.count(css("article")) > 0 and tab.count(css(".gap-table")) == 0
 
   tab.visit("/?ask=none.AR.BR.CL.CO.EG.ID.IL.MX.MY.NZ.PE.PH.SG.TH.TW.VN.ZA&client=Kiln+%26+Coil")
   tab.click("Add all to the client list")
-  tab.click(css(list_link))
+  go_to_list(tab)
   expect gap_column(tab, 1).size == 6 * 17
   tab.set_printing(true)
   expect gap_column(tab, 1).size == 6 * 17
@@ -487,7 +461,7 @@ test "an open gap's date fits on paper, beside a long country and number" {
   set_time_limit(120s)
   tab = open_tab("/?ask=none.NL")
   tab.click("List Kelp-seeding drone boat")
-  tab.click(css(list_link))
+  go_to_list(tab)
   tab.resize(660, 900)
   tab.set_printing(true)
   date = tab.bounding_box(css(".gap-table .due"))
@@ -498,7 +472,7 @@ test "a table that names spent applications fits on paper" {
   set_time_limit(120s)
   tab = open_tab("/?ask=none.US.WO.granted&spent=ignored&client=Halyard+Marine")
   tab.click("Add all to the client list")
-  tab.click(css(list_link))
+  go_to_list(tab)
   tab.resize(660, 900)
   tab.set_printing(true)
   expect tab.has_text(css(".gap-table"), "ignoring spent PCT/AU2017/021898")
@@ -536,7 +510,7 @@ test "a family that's ticked again under a Gaps choice has its gap in the table 
   link = tab.address()
   expect not tab.is_checked("List Kelp-seeding drone boat")
   tab.click("List Kelp-seeding drone boat")
-  tab.click(css(list_link))
+  go_to_list(tab)
   expect_halyards_gaps(tab)
   tab.reload()
   expect_halyards_gaps(tab)
@@ -548,11 +522,7 @@ test "an old tick means Any, and so does one whose Gaps choice is ignored" {
   set_time_limit(120s)
   box = "List Kelp-seeding drone boat"
   tab = open_tab("/?ask=none.JP")
-  tab.store(
-    :local,
-    "client-list",
-    `{"picks":[{"filing":"US63285517","conditions":"none.JP","timing":"whenever"}]}`,
-  )
+  store_ticks(tab, [old_tick("US63285517", ask: "none.JP")])
   expect tab.is_checked(box)
   tab.visit("/?ask=some.WO.pending&gaps=open")
   tab.click(box)
@@ -593,7 +563,7 @@ test "a sheet says which of a family's answers ignore spent applications" {
   tab.click("List Kelp-seeding drone boat")
   tab.visit("/?ask=none.JP")
   tab.click("List Kelp-seeding drone boat")
-  tab.click(css(list_link))
+  go_to_list(tab)
   expect tab.texts(css("h1")) == ["Patent families for Halyard Marine"]
   expect_boats_answers(tab)
   tab.reload()
@@ -608,38 +578,20 @@ test "a sheet says which of a family's answers ignore spent applications" {
 test "an old tick means that the switch is off" {
   box = "List Kelp-seeding drone boat"
   tab = open_tab("/?ask=none.JP")
-  tab.store(
-    :local,
-    "client-list",
-    `{"picks":[{"filing":"US63285517","conditions":"none.JP","timing":"whenever","gaps":"whichever"}]}`,
-  )
+  store_ticks(tab, [old_tick("US63285517", ask: "none.JP", more: `"gaps":"whichever"`)])
   expect tab.is_checked(box)
   tab.click("Ignore spent applications")
   expect not tab.is_checked(box)
-}
-
-// Opens another docket, and comes back to the client list.
-fn reopen(tab: BrowserTab, rows: [Str]) {
-  tab.click(css(`nav a[href^="/records"]`))
-  open_docket(tab, rows.join("\n"))
-  tab.click(css(list_link))
 }
 
 const acmes_sail = "US 17/1,Sail,Acme,,pending,2021-01-01,,"
 const brills_first = "DE 1,Sail,Brill,,pending,2022-01-01,US 17/1,"
 const brills_second = "DE 2,Sail,Brill,,pending,2022-01-01,US 17/1,"
 
-fn include_sail() -> BrowserTab {
-  tab = open_rows("{acmes_sail}\n{brills_first}", "/?ask=none.JP")
-  tab.click("List Sail")
-  tab.click(css(list_link))
-  tab.click("Include Sail")
-  tab
-}
-
 test "an inclusion lapses for good at a further filing of another client's, and not at its own" {
   set_time_limit(120s)
-  tab = include_sail()
+  tab = list_rows("{acmes_sail}\n{brills_first}", title: "Sail")
+  tab.click("Include Sail")
   reopen(tab, [acmes_sail, brills_first, "CN 1,Sail,Acme,,pending,2022-01-01,US 17/1,"])
   expect tab.texts(css(".letter .serial")) == ["US 17/1", "DE 1", "CN 1"]
   reopen(tab, [acmes_sail, brills_first, brills_second])
@@ -650,7 +602,8 @@ test "an inclusion lapses for good at a further filing of another client's, and 
 
 test "an inclusion doesn't pass to a filing that takes the included one's place" {
   set_time_limit(120s)
-  tab = include_sail()
+  tab = list_rows("{acmes_sail}\n{brills_first}", title: "Sail")
+  tab.click("Include Sail")
   if each(false, true) { reopen(tab, [acmes_sail]) }
   reopen(tab, [acmes_sail, brills_second])
   expect tab.count(css("article")) == 0 and tab.texts(css(".held li")) == ["Brill: DE 2"]
@@ -658,11 +611,9 @@ test "an inclusion doesn't pass to a filing that takes the included one's place"
 
 test "an inclusion that was saved without its filings has lapsed, but a removal beside it stands" {
   tab = open_rows("{acmes_sail}\n{brills_first}", "/list")
-  tab.store(
-    :local,
-    "client-list",
-    `{"picks":[{"filing":"US171","conditions":"","timing":"whenever","choices":{"acme":{"included":["acme","brill"]},"brill":"removed"}}]}`,
-  )
+  store_ticks(tab, [
+    old_tick("US171", more: `"choices":{"acme":{"included":["acme","brill"]},"brill":"removed"}`),
+  ])
   expect tab.texts(css("[role=tab]")) == ["Acme (0)"]
   tab.click("Include Sail")
   expect tab.texts(css("[role=tab]")) == ["Acme (1)"]
@@ -671,16 +622,9 @@ test "an inclusion that was saved without its filings has lapsed, but a removal 
 const provisional = `"US 63/100,200",Sail,Acme,Provisional,expired,2024-01-10,,`
 const european = `EP 25100200.1,Sail,Acme,,pending,2025-01-06,"US 63/100,200",Reply @ 2027-01-20`
 
-fn tick_in(rows: [Str], title: Str) -> BrowserTab {
-  tab = open_rows(rows.join("\n"), "/?ask=none.JP")
-  tab.click("List {title}")
-  tab.click(css(list_link))
-  tab
-}
-
 test "a ticked family stays listed when its earliest filing is dropped or renumbered" {
   set_time_limit(120s)
-  tab = tick_in([provisional, european], "Sail")
+  tab = list_rows("{provisional}\n{european}", title: "Sail")
   reopen(tab, [each(european, "{provisional}\n{european}".replace("100,200", "100,201"))])
   expect tab.texts(css("article h2")) == ["1. Sail"]
   expect tab.has_text(css(".dues"), "Reply for EP 25100200.1: Jan 20, 2027")
@@ -694,7 +638,7 @@ const linked_sail = "US 17/1,Sail,Acme,,pending,2021-01-01,US 15/1,Reply @ 2027-
 test "each part of a family that splits is listed, except where it was removed" {
   set_time_limit(120s)
   is_removed = each(false, true)
-  tab = tick_in([brills_keel, linked_sail], "Keel")
+  tab = list_rows("{brills_keel}\n{linked_sail}", title: "Keel")
   expect tab.texts(css("[role=tab]")) == ["Acme (0)", "Brill (0)"]
   if is_removed {
     tab.click("Brill (0)")
@@ -713,7 +657,7 @@ test "each part of a family that splits is listed, except where it was removed" 
 test "one part of a family that split is removed alone" {
   set_time_limit(120s)
   keel = brills_keel.replace("Brill", "Acme")
-  tab = tick_in([keel, linked_sail], "Keel")
+  tab = list_rows("{keel}\n{linked_sail}", title: "Keel")
   reopen(tab, [keel, acmes_sail])
   expect tab.texts(css("article h2")) == ["1. Keel", "2. Sail"]
   tab.click("Remove Keel")
@@ -729,7 +673,7 @@ const acmes_mast = "US 3,Mast,Acme,,granted,2022-01-01,,"
 test "a family with no filing left has a notice, until it's back or dismissed" {
   set_time_limit(120s)
   is_dismissed = each(false, true)
-  tab = tick_in([provisional, european], "Sail")
+  tab = list_rows("{provisional}\n{european}", title: "Sail")
   reopen(tab, [acmes_mast])
   tab.reload()
   expect tab.texts(css(".lost .row :is(p, small)"))
@@ -748,7 +692,7 @@ test "a family with no filing left has a notice, until it's back or dismissed" {
 
 test "the notice of a family that's gone is never printed, copied or downloaded" {
   set_time_limit(120s)
-  tab = tick_in([brills_keel, acmes_mast], "Keel")
+  tab = list_rows("{brills_keel}\n{acmes_mast}", title: "Keel")
   tab.click("Finder")
   tab.click("List Mast")
   reopen(tab, [acmes_mast])
@@ -763,11 +707,7 @@ test "the notice of a family that's gone is never printed, copied or downloaded"
 
 test "an older tick is named by its title if the page has seen it, or else by its filing" {
   tab = open_rows(acmes_sail, "/list")
-  tab.store(
-    :local,
-    "client-list",
-    `{"picks":[{"filing":"US171","conditions":"","timing":"whenever"},{"filing":"US9","conditions":"","timing":"whenever"}]}`,
-  )
+  store_ticks(tab, [old_tick("US171"), old_tick("US9")])
   reopen(tab, [acmes_mast])
   expect tab.texts(css(".lost .row p"))
     == ["Sail is no longer in the records.", "The family of US9 is no longer in the records."]
@@ -775,7 +715,7 @@ test "an older tick is named by its title if the page has seen it, or else by it
 
 test "a family that's sold to a client whose sheet it was removed from has a notice" {
   set_time_limit(120s)
-  tab = tick_in([brills_keel, linked_sail], "Keel")
+  tab = list_rows("{brills_keel}\n{linked_sail}", title: "Keel")
   tab.click("Remove Keel")
   reopen(tab, [brills_keel.replace("Brill", "Acme"), linked_sail])
   expect tab.texts(css(".lost .row p"))
@@ -786,7 +726,7 @@ test "a double click on Empty this sheet empties one sheet, and its notice names
   set_time_limit(120s)
   tab = open_tab("/?ask=none.JP")
   tab.click("Add all to the client list")
-  tab.click(css(list_link))
+  go_to_list(tab)
   tab.resize(1200, 800)
   tab.double_click("Empty this sheet")
   expect tab.texts(css("[role=tab]"))
@@ -802,7 +742,7 @@ test "a double click on Empty this sheet empties one sheet, and its notice names
 test "Show trees stays as it's set, from one sheet to the next" {
   tab = open_mixed_deadlines("/?ask=")
   tab.click("Add all to the client list")
-  tab.click(css(list_link))
+  go_to_list(tab)
   tab.click("Show trees")
   tab.click("Cole (1)")
   expect tab.count(css("article")) == 1 and tab.count(css(".node")) == 0
@@ -824,7 +764,7 @@ test "a gap that's dated by its own spent provisional doesn't say that it ignore
   ]
   expect tab.texts(css(".gaps :is(strong, p)")) == said
   tab.click("Add to the client list")
-  tab.click(css(list_link))
+  go_to_list(tab)
   expect tab.texts(css("article .gaps :is(strong, p)")) == said
   place = "the US (spent US 63/1 doesn't count as a filing there)"
   expect gap_column(tab, 2) == [place] and copied_gaps(tab) == ["Sail, {place}, Open"]

@@ -1,6 +1,6 @@
 import test_tabs { BrowserTab, css, open_tab, role, wait }
 import time
-import ./helpers { open_docket }
+import ./helpers { go_to_list, open_docket, open_rows }
 
 with test_tabs
 
@@ -38,9 +38,7 @@ test "the sample's picks are put aside while another docket is open" {
 
 test "a clerk's own deadline falls overdue while the page is open" {
   set_time_limit(120s)
-  tab = open_tab("/records")
-  open_docket(tab, "US 1,Sail,Acme,,granted,2020-01-01,,Fee @ {time.date(Clock.now())}")
-  tab.visit("/?ask=")
+  tab = open_rows("US 1,Sail,Acme,,granted,2020-01-01,,Fee @ {time.date(Clock.now())}", "/?ask=")
   expect tab.texts(css(".due small")) == ["(today)"]
   wait(24h)
   expect tab.texts(css(".due small")) == ["(1 day overdue)"]
@@ -70,7 +68,7 @@ test "a docket of 5,000 filings is searched and listed" {
   expect tab.texts(css("#count strong")) == ["750 of 1,000 families"]
   tab.click("Add all to the client list")
   expect tab.texts(css("nav .badge")) == ["750"]
-  tab.click(css(`nav a[href^="/list"]`))
+  go_to_list(tab)
   expect tab.count(css("article")) == 25
 }
 
@@ -114,10 +112,8 @@ test "the guide says which filings are spent" {
 
 test "a family of 1,500 filings in one chain is searched by its gaps" {
   set_time_limit(120s)
-  tab = open_tab("/records")
   rows = List.filled_by(1500, n => "EP {1000 + n},Sail,Acme,,pending,2020-01-01,EP {1001 + n},")
-  open_docket(tab, rows.join("\n"))
-  tab.visit("/?ask=none.DE.FR.IT.JP&gaps=covered")
+  tab = open_rows(rows.join("\n"), "/?ask=none.DE.FR.IT.JP&gaps=covered")
   expect tab.count(css("#matches .lit")) == 1500
 }
 
