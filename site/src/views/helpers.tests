@@ -56,3 +56,15 @@ pub fn two_routes(priority: Int) -> Text {
     PCT 1,Sail,Acme,,pending,{in_days(-730)},GB 1,Enter national phase @ {in_days(500)}
     """
 }
+
+// Rows that several tests of the client list share. Brill's filing links to Acme's Sail.
+pub const acmes_sail = "US 17/1,Sail,Acme,,pending,2021-01-01,,"
+pub const brills_first = "DE 1,Sail,Brill,,pending,2022-01-01,US 17/1,"
+pub const acmes_mast = "US 3,Mast,Acme,,granted,2022-01-01,,"
+
+// Brill's Oar links to Acme's Sail, as it might by mistake.
+pub const shared_docket = """
+  "US 17/204,118",Sail,Acme,,pending,2020-01-01,,
+  "US 17/300,001",Keel,Acme,,pending,2020-01-01,,
+  JP 2026-100200,Oar,Brill,,pending,2020-01-01,"US 17/204,118",
+  """
