@@ -1,6 +1,7 @@
 // Short ways to write filings in tests.
 import time { Date }
 import ./deadlines { Timing }
+import ./docket { read_docket }
 import ./filing { Deadline, Filing, Number, Status }
 import ./picks { Pick }
 
@@ -38,7 +39,7 @@ pub fn provisional(written: Str, earlier: [Str] = [], deadlines: List<Deadline> 
   row(written, status: :expired, earlier: earlier, deadlines: deadlines, kind: "Provisional")
 }
 
-// The day from which the tests of gaps count, which is the sample's.
+// The day from which the tests count, which is the sample's.
 pub const today = Date { year: 2027, month: 1, day: 8 }
 
 pub fn in_days(days: Int) -> Date { today.plus_days(days) else panic("that's a near date") }
@@ -48,4 +49,20 @@ pub fn due_in(action: Str, days: Int) -> Deadline { Deadline { action, due: in_d
 // A tick that has one filing, which is given by its id.
 pub fn pick_of(filing: Text, conditions: Str = "", timing: Timing = :whenever) -> Pick {
   Pick { origin: filing, filings: Set.of([filing]), conditions, timing }
+}
+
+pub const header = "Number,Title,Client,Kind,Status,Filed,Earlier,Deadlines\n"
+
+// A docket with a row for each of `numbers`, and then a filing of its own for each link.
+pub fn docket_of(numbers: [Text], links: [Text] = []) -> Text {
+  var text: Text = header
+  for number in numbers { text.add("\"{number}\",,Acme,,pending,2020-01-01,,\n") }
+  for at, link in links { text.add("AU {at},,Acme,,pending,2021-01-01,\"{link}\",\n") }
+  text
+}
+
+// Why the docket is refused, or else "accepted".
+pub fn refusal(text: Str) -> Text {
+  _ = read_docket(text) catch problem { return problem.why }
+  "accepted"
 }
