@@ -1,8 +1,7 @@
 import ./filing { Status }
-import ./helpers { day, due, row, undated }
+import ./helpers { day, due, row, today, undated }
 
 test "a window runs from today to its last day" {
-  today = day("2027-01-08")
   expect Timing.next_30.has(day(each("2027-01-08", "2027-02-07")), today)
   expect not Timing.next_30.has(day(each("2027-01-07", "2027-02-08", "9999-12-31")), today)
   expect Timing.overdue.has(day("2027-01-07"), today) and not Timing.overdue.has(today, today)
@@ -39,6 +38,6 @@ test "the deadline shown is the earliest that was asked for, or else the earlies
     (Timing.overdue, "2026-12-01"),
     (Timing.whenever, "2026-12-01"),
   )
-  expect timing.first_due(filings, day("2027-01-08"))?.date == day(shown)
-  expect timing.first_due([row("JP 1", deadlines: [undated])], day("2027-01-08")) is none
+  expect timing.first_due(filings, today)?.date == day(shown)
+  expect timing.first_due([row("JP 1", deadlines: [undated])], today) is none
 }

@@ -2,7 +2,7 @@ import ./address { read_search }
 import ./family { families_of }
 import ./filing { Status }
 import ./gaps { GapChoice }
-import ./helpers { day, due, provisional, row, today }
+import ./helpers { due, provisional, row, today }
 
 fn explained(conditions: Str, timing: Timing = :whenever) -> Text {
   families = families_of([
@@ -12,7 +12,7 @@ fn explained(conditions: Str, timing: Timing = :whenever) -> Text {
     row("EP 1", status: :granted, earlier: ["PCT 1"]),
   ])
   search = read_search(conditions, timing, "") else panic("that's a search")
-  finding = findings_for(families[0], search, day("2027-01-08"))[0]
+  finding = findings_for(families[0], search, today)[0]
   "{finding.is_met}: {(finding.evidence + finding.cautions).join(" | ")}"
 }
 
@@ -64,7 +64,7 @@ test "a None that's met has a caution exactly when a live EP or a pending PCT fi
   conditions = each("none.DE", "none.DE.granted", "none.DE.granted.pending", "none.DE.refused")
   search = read_search(conditions, :whenever, "") else panic("that's a search")
   families = families_of([row("EP 1", status: status), row("PCT 1", status: status)])
-  cautions = families.map(it => findings_for(it, search, day("2027-01-08"))[0].cautions.join(" "))
+  cautions = families.map(it => findings_for(it, search, today)[0].cautions.join(" "))
   expect cautions[0] == if status is :granted | :pending { "EP 1 may cover Germany." } else { "" }
   expect cautions[1]
     == if status == :pending { "PCT 1 is pending, and may yet reach Germany." } else { "" }

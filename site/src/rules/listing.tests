@@ -3,7 +3,7 @@ import ./family { all_filings, families_of }
 import ./filing { Filing }
 import ./following { follow, lost_for }
 import ./gaps { GapChoice }
-import ./helpers { day, row }
+import ./helpers { row, today }
 import ./picks { entries_for }
 import ./sheets { addressees, sheet_for }
 
@@ -154,7 +154,7 @@ fn disclosures(sheet: Owner, family: Family) -> List<Text> {
 
 // No sheet shows another client's filing unless the clerk included that very filing there.
 fn expect_nothing_given_away(picks: [Pick], families: [Family], ever_included: Set<Text>) {
-  entries = entries_for(picks, families, day("2027-01-08"))
+  entries = entries_for(picks, families, today)
   for owner in Owner.all {
     told = sheet_for(owner.written, entries).shown.flat_map(it => disclosures(owner, it.family))
     expect told.filter(it => not ever_included.has(it)) == []
@@ -163,7 +163,7 @@ fn expect_nothing_given_away(picks: [Pick], families: [Family], ever_included: S
 
 fn expect_agreement(picks: [Pick], models: [Model]) {
   families = docket(models)
-  entries = entries_for(picks, families, day("2027-01-08"))
+  entries = entries_for(picks, families, today)
   places: List<Int> = [0, 1]
   expect families.map(family => picks.any(it => it.is_for(family, Search {})))
     == models.map(it => it.is_ticked())
@@ -181,7 +181,7 @@ fn expect_agreement(picks: [Pick], models: [Model]) {
 
 // Says "shown", "held" or nothing for Acme's sheet, and then for Brill's.
 fn standings(picks: [Pick], family: Family) -> Text {
-  entries = entries_for(picks, [family], day("2027-01-08"))
+  entries = entries_for(picks, [family], today)
   sheets = [sheet_for("Acme", entries), sheet_for("Brill", entries)]
   sheets.map(it => "shown".repeat(it.shown.size) + "held".repeat(it.held.size)).join(",")
 }
@@ -278,7 +278,7 @@ fn Promise.lists(self, family: Family) -> Bool {
 data Promises { owed: List<Promise> = [], allowed: Set<(Text, Owner)> = Set() }
 
 fn is_on_sheet(owner: Owner, family: Family, picks: [Pick]) -> Bool {
-  sheet = sheet_for(owner.written, entries_for(picks, [family], day("2027-01-08")))
+  sheet = sheet_for(owner.written, entries_for(picks, [family], today))
   not (sheet.shown + sheet.held).is_empty()
 }
 
@@ -332,7 +332,7 @@ test "whatever the dockets do, a ticked filing's family stays on each sheet unti
     owner = records[place].owner
     family = families.first_where(it => it.has("US{place}"))
     is_on = family is some(it) and is_on_sheet(owner, it, picks)
-    listed_before = entries_for(picks, families, day("2027-01-08")).map(it => it.family)
+    listed_before = entries_for(picks, families, today).map(it => it.family)
     match (move, family) {
       (:open(next), _) => records = copy next
       (:amend(at, record), _) => records[at] = record
@@ -393,7 +393,7 @@ test "whatever the dockets do, a ticked filing's family stays on each sheet unti
 // A family that was listed still is, at least in part, or else the clerk is told that it's gone. A
 // filing that comes back to the list may be standing for it.
 fn expect_told(before: [Family], now: [Family], picks: [Pick]) {
-  listed = all_filings(entries_for(picks, now, day("2027-01-08")).map(it => it.family))
+  listed = all_filings(entries_for(picks, now, today).map(it => it.family))
   told = lost_for(picks, now).map(it => it.name.title)
   for family in before {
     expect told.has(family.title())

@@ -1,5 +1,5 @@
 import ./family { families_of }
-import ./helpers { day, due, due_in, pick_of, provisional, row, today, undated }
+import ./helpers { due, due_in, pick_of, provisional, row, today, undated }
 import ./picks { Pick, entries_for }
 
 // One family is picked from two searches, which share a condition.
@@ -17,11 +17,11 @@ fn picked() -> List<Entry> {
     pick_of("EP1", conditions: "some.US.granted_some.JP", timing: :next_30),
     pick_of("GB9"),
   ]
-  entries_for(picks, families, day("2027-01-08"))
+  entries_for(picks, families, today)
 }
 
 test "the text has each finding once, the deadlines that matter, and the missing ones" {
-  expect as_text("Acme", picked(), day("2027-01-08"), false).lines() == [
+  expect as_text("Acme", picked(), today, false).lines() == [
     "Patent families for Acme, as of 2027-01-08",
     "",
     "Gaps",
@@ -61,8 +61,8 @@ test "both exports have every family, each with its own deadlines" {
     row("EP 2", earlier: ["US 2"], deadlines: [undated, due("2027-01-06")]),
   ])
   picks = families.map(it => pick_of(it.id()))
-  entries = entries_for(picks, families, day("2027-01-08"))
-  expect as_text("Acme", entries, day("2027-01-08"), false).lines()[2..] == [
+  entries = entries_for(picks, families, today)
+  expect as_text("Acme", entries, today, false).lines()[2..] == [
     "1. Invention US 1 (1 filing)",
     "   Fee for US 1: 2027-01-01 (7 days overdue)",
     "",

@@ -3,7 +3,7 @@ import ./condition { Quantifier }
 import ./family { families_of }
 import ./filing { Deadline, Status }
 import ./gaps { Outlook }
-import ./helpers { day, due, due_in, in_days, provisional, row, today }
+import ./helpers { due, due_in, in_days, provisional, row, today }
 
 fn families() -> List<Family> {
   families_of([
@@ -27,7 +27,7 @@ const question = Search {
 }
 
 fn answered(search: Search) -> List<Text> {
-  answer = search.answer(families(), day("2027-01-08"))
+  answer = search.answer(families(), today)
   [answer.matches, answer.unsure, answer.near_misses].map(
     it => it.map(one => "{one.id()}").join(" ")
   )
@@ -67,13 +67,13 @@ test "only a condition that the family meets lights a filing, and None lights no
     ("", Timing.missing, "US2"),
   )
   search = read_search(conditions, timing, "") else panic("that's a search")
-  expect search.highlighted_ids(families()[1], day("2027-01-08")).join(" ") == lit
+  expect search.highlighted_ids(families()[1], today).join(" ") == lit
 }
 
 test "a filing is highlighted for a condition or for a deadline" {
   (timing, expected) = each((Timing.whenever, 2), (Timing.next_30, 3))
   (search, first) = (Search { ..question, timing }, families()[0])
-  expect search.highlighted_among(first.filings, first, day("2027-01-08")).size == expected
+  expect search.highlighted_among(first.filings, first, today).size == expected
 }
 
 // There are only six applications, so that rows often repeat one and links often meet.
@@ -106,7 +106,7 @@ test "a search of raw rows agrees with a slow model" (
     id_of(it.earlier else it.serial),
   ]))
   search = Search { conditions: [Condition { quantifier, countries: ["US"], statuses: [status] }] }
-  matches = search.answer(families_of(rows), day("2027-01-08")).matches
+  matches = search.answer(families_of(rows), today).matches
   for record in records {
     related = relatives(record.serial, records)
     in_us = Map

@@ -36,9 +36,9 @@ test "a gap names the spent applications in its country, before its routes" {
 
 expect question(Search { ignores_spent: true }) == ["Every family", "Ignoring spent applications"]
 
-expect time_left(day("2027-01-08"), day("2027-01-08")) == "today"
-expect time_left(day("2027-01-09"), day("2027-01-08")) == "in 1 day"
-expect time_left(day("2026-12-30"), day("2027-01-08")) == "9 days overdue"
+expect time_left(today, today) == "today"
+expect time_left(day("2027-01-09"), today) == "in 1 day"
+expect time_left(day("2026-12-30"), today) == "9 days overdue"
 
 test "a gap names each spent application, and only says it ignores those that are no route" (
   priority_years: [i8??; 3],
