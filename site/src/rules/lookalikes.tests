@@ -277,6 +277,14 @@ test "a number may have a kind code, and may differ from another by a letter or 
   expect families_of(rows).size == family_count
 }
 
+test "only A or B with one digit is a kind code, and only round brackets hold a note" {
+  expect refusal(docket_of(["DE 1234567", "DE 1234567-B2"])).starts_with(
+    "“DE 1234567” and “DE 1234567-B2” differ only by a kind code or a note in brackets."
+  )
+  other = each("DE 1234567 C1", "DE 1234567 B", "DE 1234567.12", "DE 1234567 [parent]")
+  expect families_of(read_docket(docket_of(["DE 1234567", other]))).size == 2
+}
+
 // Each is another application, though some differ only in a letter, or in how many digits follow
 // it.
 table Base      | written: Str        | respelled: Str {
@@ -376,4 +384,24 @@ test "a docket is refused exactly when a filing has two dates, and two such rows
   } else {
     right_answers.any(it => said.starts_with(it))
   }
+}
+
+test "of several mistakes, the clerk hears of a clash, then a link, then twins, and then dates" {
+  dates = """
+    EP 18837778.2,Sail,Acme,,granted,2018-01-01,,
+    EP 18837778.2,Sail,Acme,,granted,2018-01-01,,
+    US 1,Keel,Acme,,granted,2019-01-01,,
+    US 1,Keel,Acme,,granted,2019-01-02,,
+    """
+  with_twins = dates.replace("\nEP 18837778.2", "\nEP 18837778.3")
+  with_link = "{with_twins}\nJP 9,Mast,Acme,,granted,2020-01-01,US 1 (parent),"
+  with_clash = "{with_link}\nJP 特願7,Oar,Acme,,granted,2020-01-01,JP 実願7,"
+  expect refusal(header + with_clash)
+    .starts_with("“JP 特願7” and “JP 実願7” would be read as one number.")
+  expect refusal(header + with_link)
+    .starts_with("The link “US 1 (parent)” has no row, but looks like “US 1”.")
+  expect refusal(header + with_twins)
+    .starts_with("“EP 18837778.2” and “EP 18837778.3” differ only by a check digit.")
+  expect refusal(header + dates)
+    .starts_with("“US 1” was filed on 2019-01-01 in row 4, but on 2019-01-02 in row 5.")
 }

@@ -65,6 +65,24 @@ test "a gap that a pending international application may fill has a caution" {
   expect tab.texts(css(".caution")) == ["PCT/US2025/033564 is pending, and may yet reach Japan."]
 }
 
+test "a None has its filings' cautions and then its links', and gaps only where nothing was filed" {
+  tab = open_rows(
+    """
+      PCT/US2024/012345,Sail,Acme,,pending,2024-03-01,JP 2023-7,
+      EP 2,Sail,Acme,,granted,2024-06-01,PCT/US2024/012345,
+      JP 2024-8,Sail,Acme,,refused,2024-07-01,PCT/US2024/012345,
+      """,
+    "/families/EP2?ask=none.DE.JP.TW.granted",
+  )
+  expect tab.texts(css(".caution")) == [
+    "PCT/US2024/012345 is pending, and may yet reach Germany and Japan.",
+    "EP 2 may cover Germany.",
+    "JP 2023-7 is linked to, but isn't in the records.",
+  ]
+  expect tab.texts(css(".gaps strong"))
+    == ["Gap in Germany: May be covered", "Gap in TW: No route on record"]
+}
+
 test "a card shows the deadline that was asked for, and flags an undated one beside a dated" {
   tab = open_mixed_deadlines("/families/EP1?ask=&due=next_30")
   expect tab.texts(css(".node .serial")) == ["US 1", "EP 1"]
@@ -202,4 +220,19 @@ test "paper has the screen's numbers and highlights, whatever a tree's size and 
   tab.set_printing(true)
   expect tab.texts(css(".serial")) == numbers and tab.texts(css(".lit .serial")) == lit
   expect not tab.is_visible(css(".board")) or are_in_view(tab, ".node")
+}
+
+test "a tree prints as a list once it's over 5 cards wide or 13 tall" {
+  set_time_limit(120s)
+  (is_chain, later_count, line_count) =
+    each((true, 4, 0), (true, 5, 6), (false, 13, 0), (false, 14, 15))
+  rows = List.filled_by(later_count + 1, n => {
+    link = if n == 0 { "" } else { "US {if is_chain { n - 1 } else { 0 }}" }
+    "US {n},Sail,Acme,,granted,2020-01-01,{link},"
+  })
+
+  tab = open_rows(rows.join("\n"), "/families/US0?ask=")
+  tab.set_printing(true)
+  expect tab.count(css(".printed li")) == line_count
+  expect tab.is_visible(css(".board")) == (line_count == 0)
 }

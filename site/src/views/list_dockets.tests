@@ -67,6 +67,18 @@ test "one part of a family that split is removed alone" {
   expect tab.texts(css("article h2")) == ["1. Keel"] and tab.count(css("main aside")) == 0
 }
 
+test "a removed part comes back inside the joined family, and is gone again at the next split" {
+  set_time_limit(120s)
+  keel = brills_keel.replace("Brill", "Acme")
+  tab = list_rows("{keel}\n{linked_sail}", title: "Keel")
+  reopen(tab, [keel, acmes_sail])
+  tab.click("Remove Keel")
+  reopen(tab, [keel, linked_sail])
+  expect tab.texts(css("article :is(h2, .serial)")) == ["1. Keel", "US 15/1", "US 17/1"]
+  reopen(tab, [keel, acmes_sail])
+  expect tab.texts(css("article h2")) == ["1. Sail"] and tab.count(css("main aside")) == 0
+}
+
 test "a family with no filing left has a notice, until it's back or dismissed" {
   set_time_limit(120s)
   is_dismissed = each(false, true)

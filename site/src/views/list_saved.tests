@@ -1,10 +1,53 @@
-// Saved client lists that an older page wrote, or that can't be read.
+// Saved client lists: today's, those that an older page wrote, and those that can't be read.
 import test_tabs { BrowserTab, css, open_tab }
 import ./helpers {
   acmes_mast, acmes_sail, brills_first, go_to_list, open_docket, open_rows, reopen, shared_docket,
 }
 
 with test_tabs
+
+const joint_sail = """
+  US 63/1,Sail,Acme,Provisional,expired,2020-01-01,,
+  DE 1,Sail,Brill,,pending,2020-06-01,US 63/1,
+  """
+
+// Sail is ticked under `full_query`, included on Acme's sheet, and removed from Brill's.
+const full_query = "ask=none.US&due=missing&gaps=no_route&spent=ignored"
+const full_list = `{"picks":[{"filing":"US631","filings":["US631","DE1"],"last_seen":{"title":"Sail","number":"US 63/1"},"conditions":"none.US","timing":"missing","gaps":"no_route","ignores_spent":true,"choices":{"acme":{"covering":{"DE1":"brill"}},"brill":"removed"}}]}`
+
+test "a tick, an inclusion and a removal are saved under the names that every page has used" {
+  set_time_limit(120s)
+  tab = open_rows(joint_sail, "/?{full_query}")
+  tab.click("List Sail")
+  go_to_list(tab)
+  tab.click("Include Sail")
+  tab.click("Brill (0)")
+  tab.click("Remove Sail")
+  expect tab.stored(:local, "client-list") == full_list
+}
+
+test "a saved list opens with its choices, and is ticked only under its whole question" {
+  set_time_limit(120s)
+  tab = open_rows(joint_sail, "/list")
+  tab.store(:local, "client-list", full_list)
+  expect tab.texts(css("[role=tab], article h2")) == ["Acme (1)", "1. Sail"]
+  expect tab.count(css(".held")) == 0
+  expect tab.texts(css(".findings strong")) == [
+    "Missing from the US (ignoring spent applications)",
+    "A deadline is missing",
+    "A gap has no route on record (ignoring spent applications)",
+  ]
+  tab.visit("/?{full_query}")
+  expect tab.is_checked("List Sail")
+
+  changes: List<(Text, Text)> = [
+    ("&due=missing", ""), ("&gaps=no_route", ""), ("&spent=ignored", ""), ("none.US", "none.US.JP"),
+  ]
+  for (from, to) in changes {
+    tab.visit("/families/US631?{full_query.replace(from, to)}")
+    expect tab.is_visible("Add to the client list")
+  }
+}
 
 // A tick as the first pages saved it. `more` has any JSON members that a later page added.
 fn old_tick(filing: Str, ask: Str = "", more: Str? = none) -> Text {
@@ -51,6 +94,19 @@ test "an older tick is named by its title if the page has seen it, or else by it
   reopen(tab, [acmes_mast])
   expect tab.texts(css(".lost .row p"))
     == ["Sail is no longer in the records.", "The family of US9 is no longer in the records."]
+}
+
+test "an older tick is named when the sample comes back, and is listed again with its docket" {
+  set_time_limit(120s)
+  tab = open_rows(acmes_sail, "/records")
+  store_ticks(tab, [old_tick("US171", ask: "none.JP")])
+  tab.click("Go back to the sample")
+  go_to_list(tab)
+  expect tab.texts(css(".lost .row :is(p, small)"))
+    == ["Sail is no longer in the records.", "Last listed as US 17/1"]
+  reopen(tab, [acmes_sail])
+  expect tab.texts(css("h1, article h2")) == ["Patent families for Acme", "1. Sail"]
+  expect tab.count(css(".lost")) == 0
 }
 
 test "a family that was listed before any was held back is held back too" {

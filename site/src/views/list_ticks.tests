@@ -1,6 +1,8 @@
 // Ticking and unticking families, removing them from a sheet, and Undo.
 import test_tabs { css, open_tab }
-import ./helpers { go_to_list, list_rows, open_mixed_deadlines, shared_docket }
+import ./helpers {
+  acmes_sail, go_to_list, list_rows, open_mixed_deadlines, open_rows, reopen, shared_docket,
+}
 
 with test_tabs
 
@@ -87,6 +89,25 @@ test "undo brings a sheet back, and keeps what another tab picked meanwhile" {
   expect first.count(css("article")) == 2
   first.click("Remove Self-feathering tidal turbine blade")
   expect first.texts(css("article h2")) == ["1. Bubble curtain for quiet pile driving"]
+}
+
+test "two ticks that differ only in their deadline choice outlast Undo and a new docket" {
+  set_time_limit(120s)
+  tab = open_rows(acmes_sail, "/?ask=none.JP")
+  tab.click("List Sail")
+  tab.type("Deadlines", "Missing")
+  tab.click("List Sail")
+  go_to_list(tab)
+  tab.click("Remove Sail")
+  tab.click("Undo")
+  reopen(tab, [acmes_sail])
+  expect tab.texts(css("article :is(h2, .findings strong)"))
+    == ["1. Sail", "Missing from Japan", "A deadline is missing"]
+
+  tab.visit("/?ask=none.JP&due=missing")
+  tab.click("List Sail")
+  go_to_list(tab)
+  expect tab.texts(css("article :is(h2, .findings strong)")) == ["1. Sail", "Missing from Japan"]
 }
 
 test "two tabs that work on two sheets at once each undo only their own removal" {

@@ -129,6 +129,19 @@ test "a filing is found by its number's other form" {
   expect search_for(tab, "UK 2612365.3") == ["GB 2612365.3"]
 }
 
+test "a filing that's found by its number is listed beside the rows that have those words" {
+  tab = open_rows(
+    """
+      GB 7,Sail,Acme,,expired,2020-01-03,,
+      US 7,Keel,Duke,,expired,2020-01-02,,
+      JP 7,Mast,Acme,,expired,2020-01-01,,
+      """,
+    "/records",
+  )
+  expect search_for(tab, "UK 7") == ["GB 7", "US 7"]
+  expect tab.value(css("input[type=search]")) == "UK 7"
+}
+
 test "each spelling that a docket reads as a filing's number finds that filing, and no other" {
   set_time_limit(180s)
   numbers: List<Text> = [
