@@ -8,6 +8,7 @@ import ./rules/filing { full_id }
 import ./rules/following { follow, lost_for }
 import ./rules/listing
 import ./rules/picks { Name, Pick, entries_for }
+import ./rules/question { Question }
 import ./rules/search { Search }
 
 data Saved { picks: List<Pick> = [] }
@@ -34,14 +35,16 @@ live picks_by_family = Map.of(@entries, entry => (entry.family.first().number.id
 
 pub fn has(family: Family, search: Search) -> Bool {
   picks = @picks_by_family.get(family.id()) else return false
-  picks.any(pick => pick.is_for(family, search))
+  question = Question(search)
+  picks.any(pick => pick.is_for(family, question))
 }
 
 pub fn set_picked(families: [Family], search: Search, is_picked: Bool) {
+  question = Question(search)
   change(picks => if is_picked {
-    listing.tick_all(edit picks, families, search)
+    listing.tick_all(edit picks, families, question)
   } else {
-    for family in families { listing.untick(edit picks, family, search) }
+    for family in families { listing.untick(edit picks, family, question) }
   })
 }
 

@@ -1,8 +1,7 @@
-import ./address { read_search }
 import ./family { families_of }
 import ./filing { Status }
 import ./gaps { GapChoice }
-import ./helpers { due, provisional, row, today }
+import ./helpers { due, provisional, row, search_of, today }
 
 fn explained(conditions: Str, timing: Timing = :whenever) -> Text {
   families = families_of([
@@ -11,7 +10,7 @@ fn explained(conditions: Str, timing: Timing = :whenever) -> Text {
     row("US 2", status: :refused, earlier: ["US 1"]),
     row("EP 1", status: :granted, earlier: ["PCT 1"]),
   ])
-  search = read_search(conditions, timing, "") else panic("that's a search")
+  search = search_of(conditions, timing: timing)
   finding = findings_for(families[0], search, today)[0]
   "{finding.is_met}: {(finding.evidence + finding.cautions).join(" | ")}"
 }
@@ -62,7 +61,7 @@ test "a caution names only the countries that its application can reach" {
 test "a None that's met has a caution exactly when a live EP or a pending PCT filing may fill it" {
   status = each(Status.granted, Status.pending, Status.expired, Status.abandoned, Status.refused)
   conditions = each("none.DE", "none.DE.granted", "none.DE.granted.pending", "none.DE.refused")
-  search = read_search(conditions, :whenever, "") else panic("that's a search")
+  search = search_of(conditions)
   families = families_of([row("EP 1", status: status), row("PCT 1", status: status)])
   cautions = families.map(it => findings_for(it, search, today)[0].cautions.join(" "))
   expect cautions[0] == if status is :granted | :pending { "EP 1 may cover Germany." } else { "" }
@@ -81,7 +80,7 @@ test "the Gaps choice's finding names the countries that meet it, or may, or don
     ),
     ("none.granted", GapChoice.open, ""),
   )
-  search = read_search(conditions, :whenever, "", gaps: gaps) else panic("that's a search")
+  search = search_of(conditions, gaps: gaps)
   found = findings_for(families_of([row("PCT 1")])[0], search, today)
   expect found[1..].map(it => "{it.asked} {it.is_met}: {it.evidence.join("")}").join("") == said
 }
@@ -97,8 +96,7 @@ fn ignoring_spent(
     provisional("AU 1"),
     row("AU 2", status: :granted, earlier: ["US 1", "AU 1"]),
   ])
-  search = read_search(conditions, timing, "", gaps: gaps, ignores_spent: true)
-    else panic("that's a search")
+  search = search_of(conditions, timing: timing, gaps: gaps, ignores_spent: true)
   findings_for(families[0], search, today)
 }
 

@@ -1,9 +1,8 @@
 import ./family { families_of }
 import ./filing { Filing }
-import ./helpers { pick_of, row, today }
+import ./helpers { anything, pick_of, row, today }
 import ./listing { include, remove, tick, tick_all }
 import ./picks { entries_for }
-import ./search { Search }
 import ./sheets { sheet_for }
 
 // Each text is a family's numbers. The German filings are Brill's, and the rest Acme's.
@@ -22,7 +21,7 @@ fn docket(families: [Str]) -> List<Family> {
 
 fn ticked(numbers: Str) -> List<Pick> {
   var picks = List<Pick>()
-  tick(edit picks, docket([numbers])[0], Search {})
+  tick(edit picks, docket([numbers])[0], anything())
   picks
 }
 
@@ -60,7 +59,7 @@ test "a part's removal outlasts a join, and a new tick of another part" {
   var picks = ticked("US1 US2")
   _ = open(edit picks, ["US1", "US2"])
   _ = remove(edit picks, "Acme", docket(["US1"]))
-  tick(edit picks, docket(["US2"])[0], Search { ignores_spent: true })
+  tick(edit picks, docket(["US2"])[0], anything(ignores_spent: true))
   expect open(edit picks, ["US1 US2"]) == "US1" and open(edit picks, ["US1", "US2"]) == "US2"
 }
 
@@ -81,13 +80,16 @@ test "ticking several families at once is like ticking each" (
   var picks = ticked("US9")
   for (is_first, is_removed, ignored) in before {
     family = families[if is_first { 0 } else { 2 }]
-    tick(edit picks, family, Search { ignores_spent: ignored })
+    tick(edit picks, family, anything(ignores_spent: ignored))
     if is_removed { _ = remove(edit picks, "Brill", [family]) }
   }
 
   var at_once = copy picks
-  tick_all(edit at_once, families[..2], Search { ignores_spent })
-  for family in families[..2] { tick(edit picks, family, Search { ignores_spent }) }
+  tick_all(edit at_once, families[..2], anything(ignores_spent: ignores_spent))
+  for family in families[..2] {
+    tick(edit picks, family, anything(ignores_spent: ignores_spent))
+  }
+
   expect at_once.sorted_by(it => it.origin) == picks.sorted_by(it => it.origin)
 }
 
@@ -98,7 +100,7 @@ fn notices(picks: [Pick], numbers: [Str]) -> Text {
 
 test "a family has one notice for all its questions, and a part that was listed has its own" {
   var picks = ticked("US1 US2")
-  tick(edit picks, docket(["US1 US2"])[0], Search { ignores_spent: true })
+  tick(edit picks, docket(["US1 US2"])[0], anything(ignores_spent: true))
   expect notices(picks, ["US2"]) == "" and notices(picks, ["US3"]) == "US1 gone"
   _ = open(edit picks, ["US1", "US2"])
   expect notices(picks, ["US1"]) == "US2 gone"
@@ -110,7 +112,7 @@ test "a family that's left with only a removed client's filing has a notice, unt
   var picks = ticked("US1 DE1")
   _ = remove(edit picks, "Brill", docket(["US1 DE1"]))
   expect open(edit picks, ["DE1"]) == "" and notices(picks, ["DE1"]) == "US1 removed"
-  if each(false, true) { tick(edit picks, docket(["DE1"])[0], Search {}) }
+  if each(false, true) { tick(edit picks, docket(["DE1"])[0], anything()) }
   expect open(edit picks, ["US1", "DE1"]) == "US1" and notices(picks, ["US1", "DE1"]) == ""
 }
 

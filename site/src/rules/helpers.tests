@@ -1,9 +1,13 @@
 // Short ways to write filings in tests.
+import format { Flat }
 import time { Date }
 import ./deadlines { Timing }
 import ./docket { read_docket }
 import ./filing { Deadline, Filing, Number, Status }
+import ./gaps { GapChoice }
 import ./picks { Pick }
+import ./question { Question }
+import ./search { Search }
 
 pub fn day(text: Str) -> Date { Date.parse(text) else panic("that's a date") }
 
@@ -46,9 +50,30 @@ pub fn in_days(days: Int) -> Date { today.plus_days(days) else panic("that's a n
 
 pub fn due_in(action: Str, days: Int) -> Deadline { Deadline { action, due: in_days(days) } }
 
+pub fn search_of(
+  conditions: Str,
+  timing: Timing = :whenever,
+  gaps: GapChoice = :whichever,
+  ignores_spent: Bool = false,
+) -> Search {
+  Question { conditions, timing, gaps, ignores_spent }.search() else panic("that's a search")
+}
+
+// The question that every family answers. The switch makes a second question of it.
+pub fn anything(ignores_spent: Bool = false) -> Question { Question(Search { ignores_spent }) }
+
 // A tick that has one filing, which is given by its id.
-pub fn pick_of(filing: Text, conditions: Str = "", timing: Timing = :whenever) -> Pick {
-  Pick { origin: filing, filings: Set.of([filing]), conditions, timing }
+pub fn pick_of(
+  filing: Text,
+  conditions: Str = "",
+  timing: Timing = :whenever,
+  ignores_spent: Bool = false,
+) -> Pick {
+  Pick {
+    origin: filing,
+    filings: Set.of([filing]),
+    question: Flat(Question { conditions, timing, ignores_spent }),
+  }
 }
 
 pub const header = "Number,Title,Client,Kind,Status,Filed,Earlier,Deadlines\n"

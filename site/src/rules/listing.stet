@@ -4,20 +4,20 @@ import ./clients { client_key }
 import ./family { Family }
 import ./homes { Homes }
 import ./picks { Pick, others_filings }
-import ./search { Search }
+import ./question { Question }
 
 // A new tick starts the family over, on every sheet.
-pub fn tick(edit picks: List<Pick>, family: Family, search: Search) {
+pub fn tick(edit picks: List<Pick>, family: Family, question: Question) {
   // Ticking never includes a family on a sheet.
   claim every pick in picks { (old picks).has(pick) or pick.choices.is_empty() }
 
   // A new tick keeps every filing of its family, so that it can outlast any of them.
-  claim (old picks).any(pick => pick.is_for(family, search)) or any pick in picks {
+  claim (old picks).any(pick => pick.is_for(family, question)) or any pick in picks {
     pick.choices.is_empty() and family.filings.all(it => pick.filings.has(it.number.id))
   }
 
   own = picks.filter(pick => pick.reaches(family))
-  if own.any(pick => pick.is_for(family, search)) { return }
+  if own.any(pick => pick.is_for(family, question)) { return }
 
   if not own.is_empty() { picks.retain(pick => not pick.reaches(family)) }
   for pick in own {
@@ -28,11 +28,11 @@ pub fn tick(edit picks: List<Pick>, family: Family, search: Search) {
     }
   }
 
-  picks.push(Pick(family, search))
+  picks.push(Pick(family, question))
 }
 
 // Each family is ticked among its own picks, since there may be thousands of each.
-pub fn tick_all(edit picks: List<Pick>, families: [Family], search: Search) {
+pub fn tick_all(edit picks: List<Pick>, families: [Family], question: Question) {
   homes = Homes(families)
   var own = List.filled(families.size, List<Pick>()), rest = List<Pick>()
   for pick in picks {
@@ -41,15 +41,15 @@ pub fn tick_all(edit picks: List<Pick>, families: [Family], search: Search) {
   }
 
   for home, family in families {
-    tick(edit own[home], family, search)
+    tick(edit own[home], family, question)
     rest.extend(own[home])
   }
 
   picks = rest
 }
 
-pub fn untick(edit picks: List<Pick>, family: Family, search: Search) {
-  picks.retain(pick => not pick.is_for(family, search))
+pub fn untick(edit picks: List<Pick>, family: Family, question: Question) {
+  picks.retain(pick => not pick.is_for(family, question))
 }
 
 // Lets a family on this client's sheet, though it has other clients' filings.

@@ -1,9 +1,7 @@
-import ./address { read_search }
 import ./family { all_filings, families_of }
 import ./filing { Filing }
 import ./following { follow, lost_for }
-import ./gaps { GapChoice }
-import ./helpers { row, today }
+import ./helpers { anything, row, search_of, today }
 import ./picks { entries_for }
 import ./sheets { addressees, sheet_for }
 
@@ -90,14 +88,14 @@ test "the sheets and the ticks follow a plain model through any steps" (
     families = docket(models)
     match step {
       :tick(it) => {
-        tick(edit picks, families[Int(it)], Search {})
+        tick(edit picks, families[Int(it)], anything())
         edit model = models[Int(it)]
         if not model.is_ticked() {
           (model.is_listed, model.sheets) = (true, List.filled(4, Standing.undecided))
         }
       }
       :untick(it) => {
-        untick(edit picks, families[Int(it)], Search {})
+        untick(edit picks, families[Int(it)], anything())
         if models[Int(it)].is_ticked() { models[Int(it)].clear() }
       }
       :include(owner, it) => if models[Int(it)].is_held(owner) {
@@ -165,7 +163,7 @@ fn expect_agreement(picks: [Pick], models: [Model]) {
   families = docket(models)
   entries = entries_for(picks, families, today)
   places: List<Int> = [0, 1]
-  expect families.map(family => picks.any(it => it.is_for(family, Search {})))
+  expect families.map(family => picks.any(it => it.is_for(family, anything())))
     == models.map(it => it.is_ticked())
   expect addressees(entries)
     == Owner.all.filter(owner => models.any(it => it.is_on(owner))).map(it => "{it.written}")
@@ -188,16 +186,16 @@ fn standings(picks: [Pick], family: Family) -> Text {
 
 test "a choice is for the family, whatever its questions, and only a new tick starts it over" {
   family = docket([Model { owners: [:acme, :brill] }])[0]
-  other = read_search("some.US", :whenever, "") else panic("that's a search")
+  other = Question(search_of("some.US"))
   var picks = List<Pick>()
-  tick(edit picks, family, Search {})
+  tick(edit picks, family, anything())
   tick(edit picks, family, other)
   include(edit picks, "Acme", family)
   _ = remove(edit picks, "Brill", [family])
-  untick(edit picks, family, Search {})
+  untick(edit picks, family, anything())
   tick(edit picks, family, other)
   expect standings(picks, family) == "shown,"
-  tick(edit picks, family, Search {})
+  tick(edit picks, family, anything())
   expect standings(picks, family) == "held,held" and picks.size == 2
 }
 
@@ -206,7 +204,7 @@ test "a removal holds once an earlier filing is recorded, and an inclusion if th
   later = [row("EP 1", earlier: ["US 1"]), row("JP 1", earlier: ["US 1"], client: "Brill")]
   var picks = List<Pick>()
   family = families_of(later)[0]
-  tick(edit picks, family, Search {})
+  tick(edit picks, family, anything())
   include(edit picks, "Acme", family)
   _ = remove(edit picks, "Brill", [family])
   grown = families_of(later + [row("US 1", filed: "2020-01-01", client: client)])
@@ -214,31 +212,23 @@ test "a removal holds once an earlier filing is recorded, and an inclusion if th
   expect standings(picks, grown[0]) == expected
 }
 
-test "Undo brings back both of two ticks that differ only in their Gaps choice" {
+test "two ticks that differ in one part of their question outlast Undo, and are unticked apart" {
+  first = Question(search_of("none.JP"))
+  second = each(
+    Question { ..first, conditions: "none.US" },
+    Question { ..first, timing: :missing },
+    Question { ..first, gaps: :open },
+    Question { ..first, ignores_spent: true },
+  )
   family = docket([Model { owners: [:acme] }])[0]
   var picks = List<Pick>()
-  for gaps in [GapChoice.whichever, GapChoice.open] {
-    tick(
-      edit picks,
-      family,
-      read_search("none.JP", :whenever, "", gaps: gaps) else panic("it's read"),
-    )
-  }
-
+  for question in [first, second] { tick(edit picks, family, question) }
   taken = remove(edit picks, "Acme", [family])
   put_back(edit picks, "Acme", taken)
-  expect picks.map(it => it.gaps) == [:whichever, :open]
-}
-
-test "two ticks that differ only in the switch are unticked apart, and both come back on Undo" {
-  family = docket([Model { owners: [:acme] }])[0]
-  var picks = List<Pick>()
-  for ignores_spent in [false, true] { tick(edit picks, family, Search { ignores_spent }) }
-  taken = remove(edit picks, "Acme", [family])
-  put_back(edit picks, "Acme", taken)
-  expect picks.map(it => it.ignores_spent) == [false, true]
-  untick(edit picks, family, Search {})
-  expect picks.map(it => it.ignores_spent) == [true]
+  follow(edit picks, [family])
+  expect picks.map(it => it.question.value) == [first, second]
+  untick(edit picks, family, first)
+  expect picks.map(it => it.question.value) == [second]
 }
 
 // In the next test, each docket may drop any of four filings, link them anew, or sell them.
@@ -337,9 +327,9 @@ test "whatever the dockets do, a ticked filing's family stays on each sheet unti
       (:open(next), _) => records = copy next
       (:amend(at, record), _) => records[at] = record
       (:tick(_, ignores_spent), some(ticked)) => {
-        search = Search { ignores_spent }
-        if picks.any(it => it.is_for(ticked, search)) { continue }
-        tick_all(edit picks, [ticked], search)
+        question = anything(ignores_spent: ignores_spent)
+        if picks.any(it => it.is_for(ticked, question)) { continue }
+        tick_all(edit picks, [ticked], question)
         for sheet in Owner.all {
           promises.owed.extend(ticked.filings.map(it => Promise { tick: turn, id: it.id(), sheet }))
           promises.allow(sheet, ticked, records)
@@ -347,7 +337,7 @@ test "whatever the dockets do, a ticked filing's family stays on each sheet unti
       }
       (:untick(_), some(unticked)) => if is_on {
         for ignores_spent in [false, true] {
-          untick(edit picks, unticked, Search { ignores_spent })
+          untick(edit picks, unticked, anything(ignores_spent: ignores_spent))
         }
 
         promises.release(

@@ -1,15 +1,16 @@
 // The families that a clerk has picked for clients, and what's to be said about each.
+import format { Flat }
 import json { Json }
 import time { Date }
-import ./address { read_search, write_conditions }
 import ./clients { client_key, no_client }
 import ./countries { in_order }
-import ./deadlines { Due, Timing, calendar, lacks_deadline, records }
+import ./deadlines { Due, calendar, lacks_deadline, records }
 import ./family { Family }
 import ./filing { Country, Filing, Number }
 import ./findings { Finding, findings_for }
-import ./gaps { Gap, GapChoice, gap_in }
+import ./gaps { Gap, gap_in }
 import ./homes { Homes }
+import ./question { Question }
 import ./search { Search }
 
 // What the clerk has chosen for a family on one client's sheet.
@@ -50,25 +51,20 @@ pub data Pick {
   filings: Set<Text> = Set(),
   // The family as it was last listed. An older page didn't save this.
   last_seen: Name? = none,
-  conditions: Text,
-  timing: Timing,
-  gaps: GapChoice = :whichever,
-  ignores_spent: Bool = false,
+  // Its parts are saved as if they were the pick's own fields.
+  question: Flat<Question>,
   // These are kept by each client's key, since the next docket may spell a name another way.
   choices: Map<Text, Choice> = Map(),
 }
 
 pub Pick is Json { origin as "filing" }
 
-pub fn Pick.new(family: Family, search: Search) -> Pick {
+pub fn Pick.new(family: Family, question: Question) -> Pick {
   Pick {
     origin: family.id(),
     filings: Set.of(family.filings.map(filing => filing.number.id)),
     last_seen: Name(family),
-    conditions: write_conditions(search.asked()),
-    timing: search.timing,
-    gaps: search.asked_gaps(),
-    ignores_spent: search.ignores_spent,
+    question: Flat(question),
   }
 }
 
@@ -76,20 +72,12 @@ pub fn Pick.name(self) -> Name {
   @last_seen else Name { title: "The family of {@origin}", number: @origin }
 }
 
-pub fn Pick.is_for(self, family: Family, search: Search) -> Bool {
-  @lists(family)
-    and @timing == search.timing
-    and @gaps == search.asked_gaps()
-    and @ignores_spent == search.ignores_spent
-    and @conditions == write_conditions(search.asked())
+pub fn Pick.is_for(self, family: Family, question: Question) -> Bool {
+  @question.value == question and @lists(family)
 }
 
 pub fn Pick.is_same_tick(self, other: Pick) -> Bool {
-  @origin == other.origin
-    and @conditions == other.conditions
-    and @timing == other.timing
-    and @gaps == other.gaps
-    and @ignores_spent == other.ignores_spent
+  @origin == other.origin and @question == other.question
 }
 
 pub fn Pick.reaches(self, family: Family) -> Bool {
@@ -213,9 +201,7 @@ fn entry_for(family: Family, picks: List<Pick>, today: Date) -> Entry {
     and identical(result.picks, picks)
     and tells_deadlines(result, today)
 
-  searches = picks.filter_map(
-    it => read_search(it.conditions, it.timing, "", gaps: it.gaps, ignores_spent: it.ignores_spent)
-  )
+  searches = picks.filter_map(it => it.question.value.search())
   var findings = List<Finding>()
   for finding in searches.flat_map(search => findings_for(family, search, today)) {
     if not findings.has(finding) { findings.push(finding) }

@@ -1,3 +1,4 @@
+import ./deadlines { Timing }
 import ./family { families_of }
 import ./helpers { day, due, pick_of, provisional, row, today, undated }
 
@@ -56,10 +57,7 @@ test "an entry has the gaps that each pick finds by its own switch, once and in 
     ("none.JP.US", "none.DE.JP.US", "US DE JP"),
     ("some.WO", "none.US", ""),
   )
-  picks = [
-    pick_of("US1", conditions: off),
-    Pick { ..pick_of("US1", conditions: on), ignores_spent: true },
-  ]
+  picks = [pick_of("US1", conditions: off), pick_of("US1", conditions: on, ignores_spent: true)]
   boat = families_of([provisional("US 1"), row("PCT 1", earlier: ["US 1"])])
   expect entries_for(picks, boat, today)[0].gaps.map(it => it.country).join(" ") == gaps
 }

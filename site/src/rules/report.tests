@@ -126,11 +126,9 @@ test "the spreadsheet's last column has the family's gaps, on each of its rows" 
 
 test "one question that's ticked with the switch off and on has two answers, which say which is which" {
   families = families_of([provisional("US 1"), row("GB 1", status: :refused, earlier: ["US 1"])])
-  picks = [false, true].map(ignores_spent => Pick {
-    ..pick_of("US1", conditions: "none.US"),
-    ignores_spent,
-  })
-
+  picks = [false, true].map(
+    ignores_spent => pick_of("US1", conditions: "none.US", ignores_spent: ignores_spent)
+  )
   entries = entries_for(picks, families, today)
   off = "Not met: Missing from the US: US 1 (expired)."
   on = "Missing from the US (ignoring spent applications): US 1 (spent, so ignored)."

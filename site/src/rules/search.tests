@@ -1,9 +1,8 @@
-import ./address { read_conditions, read_search }
 import ./condition { Quantifier }
 import ./family { families_of }
 import ./filing { Deadline, Status }
 import ./gaps { Outlook }
-import ./helpers { due, due_in, in_days, provisional, row, today }
+import ./helpers { due, due_in, in_days, provisional, row, search_of, today }
 
 fn families() -> List<Family> {
   families_of([
@@ -66,7 +65,7 @@ test "only a condition that the family meets lights a filing, and None lights no
     ("none.US_none.JP_some", Timing.whenever, ""),
     ("", Timing.missing, "US2"),
   )
-  search = read_search(conditions, timing, "") else panic("that's a search")
+  search = search_of(conditions, timing: timing)
   expect search.highlighted_ids(families()[1], today).join(" ") == lit
 }
 
@@ -133,13 +132,7 @@ fn heading(
   timing: Timing = :whenever,
   ignores_spent: Bool = false,
 ) -> Text {
-  search = Search {
-    conditions: read_conditions(conditions) else panic("it's read"),
-    timing,
-    gaps,
-    ignores_spent,
-  }
-
+  search = search_of(conditions, timing: timing, gaps: gaps, ignores_spent: ignores_spent)
   families = families_of(rows)
   answer = search.answer(families, today)
   name = "match".repeat(answer.matches.size)
@@ -410,7 +403,7 @@ fn expect_modeled_gaps(drawn: [Drawn], named: (Place, Place), ignores_spent: Boo
       place => (place == named.0 or place == named.1) and counted.all(it => it.place != place)
     )
     .map(place => model_gap(drawn, place))
-  search = Search { conditions: read_conditions(asked) else panic("it's read"), ignores_spent }
+  search = search_of(asked, ignores_spent: ignores_spent)
   expect search.gaps_of(family, today).map(it => (it.outlook, it.closing?.date))
     == gaps.map(it => (it.outlook, it.days.map(in_days)))
 

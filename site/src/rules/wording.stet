@@ -13,7 +13,7 @@ const ignoring_spent = "ignoring spent applications"
 const uncounted = "doesn't count as a filing there"
 
 // A phrase for each part of the search.
-pub fn question(search: Search) -> List<Text> {
+pub fn search_phrases(search: Search) -> List<Text> {
   var phrases = search.asked().map(condition_phrase)
   if search.timing != :whenever { phrases.push(timing_phrase(search.timing)) }
   if search.asked_gaps() != :whichever { phrases.push(gaps_phrase(search.gaps)) }

@@ -1,8 +1,7 @@
-import ./address { read_conditions }
 import ./family { families_of }
 import ./filing { Deadline }
 import ./gaps { gap_in }
-import ./helpers { day, due_in, in_days, provisional, row, today }
+import ./helpers { day, due_in, in_days, provisional, row, search_of, today }
 
 test "each kind of condition has its own phrase" {
   (written, phrase) = each(
@@ -17,7 +16,7 @@ test "each kind of condition has its own phrase" {
     ("none.US.JP", "Missing from the US and Japan"),
     ("none", "Every family"),
   )
-  expect question(Search { conditions: read_conditions(written) else [] }) == [phrase]
+  expect search_phrases(search_of(written)) == [phrase]
 }
 
 test "a gap names the spent applications in its country, before its routes" {
@@ -34,7 +33,8 @@ test "a gap names the spent applications in its country, before its routes" {
   expect reasons(gap_in(family, "JP", today)).map(it => it.words) == ["National phase of PCT 1:"]
 }
 
-expect question(Search { ignores_spent: true }) == ["Every family", "Ignoring spent applications"]
+expect search_phrases(Search { ignores_spent: true })
+  == ["Every family", "Ignoring spent applications"]
 
 expect time_left(today, today) == "today"
 expect time_left(day("2027-01-09"), today) == "in 1 day"

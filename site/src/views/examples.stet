@@ -1,10 +1,11 @@
 // Questions that clients often ask, each a click away.
-import ../rules/address { opening_question, read_search }
+import ../rules/address { opening_conditions }
 import ../rules/deadlines { Timing }
+import ../rules/question { Question }
 import ../rules/search { Search }
 
 table Example | label: Str                         | conditions: Str        | timing: Timing {
-  japan       | "A gap in Japan"                   | opening_question       | :whenever
+  japan       | "A gap in Japan"                   | opening_conditions     | :whenever
   asia        | "Unprotected in Asia"              | "some.granted_none.JP.CN.KR.IN.granted.pending" | :whenever
   settled     | "All granted in the US and Europe" | "all.US.EP.granted"    | :whenever
   soon        | "Due soon"                         | ""                     | :next_30
@@ -16,8 +17,8 @@ pub view Examples(search: Search, on.revise: Search) {
   <div class="examples" role="group" aria-label="Example searches">
     <span class="eyebrow">"Try"</span>
     for example in Example.all {
-      offered = read_search(example.conditions, example.timing, search.client)
-        else panic("the examples are tested")
+      question = Question { conditions: example.conditions, timing: example.timing }
+      offered = question.search(client: search.client) else panic("the examples are tested")
       <button class="small" aria-pressed={offered == search} on.click={on.revise(offered)}>
         {example.label}
       </button>

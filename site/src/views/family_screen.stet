@@ -3,7 +3,7 @@ import icons { Icon }
 import router
 import ../client_list
 import ../portfolio
-import ../rules/address { Spent, opening_question, read_link }
+import ../rules/address { opening_conditions, read_link, write_switch }
 import ../rules/deadlines { Timing }
 import ../rules/family { Family }
 import ../rules/filing { full_id }
@@ -19,10 +19,10 @@ import ./frame { DeadEnd, Frame }
 // Any member's id opens the family, so a link still works once an earlier filing is recorded.
 view FamilyScreen(
   id: Text,
-  ask: Text = opening_question,
+  ask: Text = opening_conditions,
   due: Text = Timing.whenever.name,
   gaps: Text = GapChoice.whichever.name,
-  spent: Text = Spent.counted.name,
+  spent: Text = write_switch(false),
 ) at "/families/{id}" in Frame {
   live found = portfolio.families.first_where(it => it.has(full_id(id)))
 

@@ -1,10 +1,12 @@
 // The first screen: a search, and the families that answer it.
 import ../client_list
 import ../portfolio
-import ../rules/address { Spent, opening_question, read_link, write_conditions, write_spent }
+import ../rules/address { opening_conditions, read_link, write_switch }
 import ../rules/clients { spelling_among }
 import ../rules/deadlines { Timing }
+import ../rules/family { Family }
 import ../rules/gaps { GapChoice, Outlook }
+import ../rules/question { write_conditions }
 import ../rules/search { Search }
 import ../rules/wording
 import ./coverage { Coverage }
@@ -12,13 +14,12 @@ import ./examples { Examples }
 import ./frame { DeadEnd, Frame }
 import ./marks { Legend, OutlookLabel }
 import ./search_form { SearchForm }
-import ../rules/family { Family }
 
 view Finder(
-  edit ask: Text = opening_question,
+  edit ask: Text = opening_conditions,
   edit due: Text = Timing.whenever.name,
   edit gaps: Text = GapChoice.whichever.name,
-  edit spent: Text = Spent.counted.name,
+  edit spent: Text = write_switch(false),
   edit client: Text = "",
 ) at "/" in Frame {
   // On a narrow screen, the form is folded away until it's wanted.
@@ -30,7 +31,7 @@ view Finder(
       write_conditions(revised.conditions),
       revised.timing.name,
       revised.gaps.name,
-      write_spent(revised),
+      write_switch(revised.ignores_spent),
       revised.client,
     )
   }
@@ -61,7 +62,7 @@ view Results(search: Search) {
     <section id="matches" class="stack">
       <header>
         <h1>
-          for i, phrase in wording.question(search) key i { <span>{phrase}</span> " " }
+          for i, phrase in wording.search_phrases(search) key i { <span>{phrase}</span> " " }
         </h1>
         <p id="count" role="status">
           <strong>"{@answer.matches.size} of {@searched.with_noun("family", "families")}"</strong>
