@@ -1,4 +1,4 @@
-// The picks, which this browser keeps.
+// The ticks, which this browser keeps.
 import json { Json }
 import storage
 import widgets/toasts
@@ -7,12 +7,12 @@ import ./rules/family { Family }
 import ./rules/filing { full_id }
 import ./rules/following { follow, lost_for }
 import ./rules/listing
-import ./rules/picks { Name, Pick, entries_for }
+import ./rules/ticks { Name, Tick, entries_for }
 import ./rules/question { Question }
 import ./rules/search { Search }
 
-data Saved { picks: List<Pick> = [] }
-Saved is Json
+data Saved { ticks: List<Tick> = [] }
+Saved is Json { ticks as "picks" }
 
 live saved = storage.slot("client-list", Saved {}, from_text: read_saved)
 
@@ -21,40 +21,40 @@ fn read_saved(text: Str) -> Saved? {
   var list = json.decode_saved<Saved>(text) catch _ { return none }
 
   // An older page saved only one filing, and maybe in a PCT number's short form.
-  for edit pick in list.picks {
-    if pick.filings.is_empty() { pick.filings.add(full_id(pick.origin)) }
+  for edit tick in list.ticks {
+    if tick.filings.is_empty() { tick.filings.add(full_id(tick.origin)) }
   }
 
   list
 }
 
 pub live is_unreadable = @saved.is_unreadable
-pub live entries = entries_for(@saved.value.picks, portfolio.families, portfolio.today)
-pub live lost = lost_for(@saved.value.picks, portfolio.families)
-live picks_by_family = Map.of(@entries, entry => (entry.family.first().number.id, entry.picks))
+pub live entries = entries_for(@saved.value.ticks, portfolio.families, portfolio.today)
+pub live lost = lost_for(@saved.value.ticks, portfolio.families)
+live ticks_by_family = Map.of(@entries, entry => (entry.family.first().number.id, entry.ticks))
 
 pub fn has(family: Family, search: Search) -> Bool {
-  picks = @picks_by_family.get(family.id()) else return false
+  ticks = @ticks_by_family.get(family.id()) else return false
   question = Question(search)
-  picks.any(pick => pick.is_for(family, question))
+  ticks.any(tick => tick.is_for(family, question))
 }
 
-pub fn set_picked(families: [Family], search: Search, is_picked: Bool) {
+pub fn set_ticked(families: [Family], search: Search, is_ticked: Bool) {
   question = Question(search)
-  change(picks => if is_picked {
-    listing.tick_all(edit picks, families, question)
+  change(ticks => if is_ticked {
+    listing.tick_all(edit ticks, families, question)
   } else {
-    for family in families { listing.untick(edit picks, family, question) }
+    for family in families { listing.untick_family(edit ticks, family, question) }
   })
 }
 
 pub fn include(client: Text, family: Family) {
-  change(picks => listing.include(edit picks, client, family))
+  change(ticks => listing.include(edit ticks, client, family))
 }
 
 pub fn dismiss(name: Name) {
   families = portfolio.families
-  change(picks => following.dismiss(edit picks, name, families))
+  change(ticks => following.dismiss(edit ticks, name, families))
 }
 
 // This is called after the docket changes, and also before, when an older tick can still be named.
@@ -68,20 +68,20 @@ pub fn follow_docket() {
 pub action remove(client: Text, families: List<Family>) {
   overlap if running
 
-  taken = change(picks => listing.remove(edit picks, client, families))
+  taken = change(ticks => listing.remove(edit ticks, client, families))
   count = families.size.with_noun("family", "families")
   notice = "Removed {count} from the sheet for “{client}”."
   if await toasts.show_with_button(notice, "Undo") {
-    change(picks => listing.put_back(edit picks, client, taken))
+    change(ticks => listing.put_back(edit ticks, client, taken))
     follow_docket()
   }
 }
 
-// The docket can change with no chance to save, so the picks catch up with it before each change.
-fn change<R: Owned>(make_change: pure fn(edit List<Pick>) -> R) -> R {
+// The docket can change with no chance to save, so the ticks catch up with it before each change.
+fn change<R: Owned>(make_change: pure fn(edit List<Tick>) -> R) -> R {
   families = portfolio.families
   @saved.change(it => {
-    follow(edit it.picks, families)
-    make_change(edit it.picks)
+    follow(edit it.ticks, families)
+    make_change(edit it.ticks)
   })
 }

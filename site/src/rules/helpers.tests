@@ -5,7 +5,7 @@ import ./deadlines { Timing }
 import ./docket { read_docket }
 import ./filing { Deadline, Filing, Number, Status }
 import ./gaps { GapChoice }
-import ./picks { Pick }
+import ./ticks { Tick }
 import ./question { Question }
 import ./search { Search }
 
@@ -63,13 +63,13 @@ pub fn search_of(
 pub fn anything(ignores_spent: Bool = false) -> Question { Question(Search { ignores_spent }) }
 
 // A tick that has one filing, which is given by its id.
-pub fn pick_of(
+pub fn tick_of(
   filing: Text,
   conditions: Str = "",
   timing: Timing = :whenever,
   ignores_spent: Bool = false,
-) -> Pick {
-  Pick {
+) -> Tick {
+  Tick {
     origin: filing,
     filings: Set.of([filing]),
     question: Flat(Question { conditions, timing, ignores_spent }),

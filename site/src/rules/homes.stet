@@ -1,4 +1,4 @@
-// Finds families by their filings, since trying every pick on every family takes seconds.
+// Finds families by their filings, since trying every tick on every family takes seconds.
 import ./family { Family }
 
 // A filing's home is its family's position among those that this was made from.

@@ -1,106 +1,106 @@
-// How the clerk changes the client list. These expect picks that have followed the open docket, so
+// How the clerk changes the client list. These expect ticks that have followed the open docket, so
 // that none is for two families.
 import ./clients { client_key }
 import ./family { Family }
 import ./homes { Homes }
-import ./picks { Pick, others_filings }
+import ./ticks { Tick, others_filings }
 import ./question { Question }
 
 // A new tick starts the family over, on every sheet.
-pub fn tick(edit picks: List<Pick>, family: Family, question: Question) {
+pub fn tick_family(edit ticks: List<Tick>, family: Family, question: Question) {
   // Ticking never includes a family on a sheet.
-  claim every pick in picks { (old picks).has(pick) or pick.choices.is_empty() }
+  claim every tick in ticks { (old ticks).has(tick) or tick.choices.is_empty() }
 
   // A new tick keeps every filing of its family, so that it can outlast any of them.
-  claim (old picks).any(pick => pick.is_for(family, question)) or any pick in picks {
-    pick.choices.is_empty() and family.filings.all(it => pick.filings.has(it.number.id))
+  claim (old ticks).any(tick => tick.is_for(family, question)) or any tick in ticks {
+    tick.choices.is_empty() and family.filings.all(it => tick.filings.has(it.number.id))
   }
 
-  own = picks.filter(pick => pick.reaches(family))
-  if own.any(pick => pick.is_for(family, question)) { return }
+  own = ticks.filter(tick => tick.reaches(family))
+  if own.any(tick => tick.is_for(family, question)) { return }
 
-  if not own.is_empty() { picks.retain(pick => not pick.reaches(family)) }
-  for pick in own {
-    if pick.lists(family) {
-      picks.push(Pick { ..pick, choices: Map() })
-    } else if pick.filings.any(id => not family.has(id)) {
-      picks.push(pick)
+  if not own.is_empty() { ticks.retain(tick => not tick.reaches(family)) }
+  for tick in own {
+    if tick.lists(family) {
+      ticks.push(Tick { ..tick, choices: Map() })
+    } else if tick.filings.any(id => not family.has(id)) {
+      ticks.push(tick)
     }
   }
 
-  picks.push(Pick(family, question))
+  ticks.push(Tick(family, question))
 }
 
-// Each family is ticked among its own picks, since there may be thousands of each.
-pub fn tick_all(edit picks: List<Pick>, families: [Family], question: Question) {
+// Each family is ticked among its own ticks, since there may be thousands of each.
+pub fn tick_all(edit ticks: List<Tick>, families: [Family], question: Question) {
   homes = Homes(families)
-  var own = List.filled(families.size, List<Pick>()), rest = List<Pick>()
-  for pick in picks {
-    reached = homes.holding(pick.filings)
-    if reached.is_empty() { rest.push(pick) } else { own[reached.key_at(0)].push(pick) }
+  var own = List.filled(families.size, List<Tick>()), rest = List<Tick>()
+  for tick in ticks {
+    reached = homes.holding(tick.filings)
+    if reached.is_empty() { rest.push(tick) } else { own[reached.key_at(0)].push(tick) }
   }
 
   for home, family in families {
-    tick(edit own[home], family, question)
+    tick_family(edit own[home], family, question)
     rest.extend(own[home])
   }
 
-  picks = rest
+  ticks = rest
 }
 
-pub fn untick(edit picks: List<Pick>, family: Family, question: Question) {
-  picks.retain(pick => not pick.is_for(family, question))
+pub fn untick_family(edit ticks: List<Tick>, family: Family, question: Question) {
+  ticks.retain(tick => not tick.is_for(family, question))
 }
 
 // Lets a family on this client's sheet, though it has other clients' filings.
-pub fn include(edit picks: List<Pick>, client: Str, family: Family) {
+pub fn include(edit ticks: List<Tick>, client: Str, family: Family) {
   // Nothing changes for another family, or on another client's sheet.
-  claim picks.size == (old picks).size and every at in 0..picks.size {
-    ((old picks)[at].reaches(family) or picks[at] == (old picks)[at]) and every other: Text {
+  claim ticks.size == (old ticks).size and every at in 0..ticks.size {
+    ((old ticks)[at].reaches(family) or ticks[at] == (old ticks)[at]) and every other: Text {
       client_key(other) == client_key(client)
-        or picks[at].choice(other) == (old picks)[at].choice(other)
+        or ticks[at].choice(other) == (old ticks)[at].choice(other)
     }
   }
 
   named = Map.of(others_filings(family, client), it => (it.number.id, client_key(it.client)))
-  for edit pick in picks {
-    if pick.reaches(family) and pick.is_on(client) { pick.choose(client, :covering(copy named)) }
+  for edit tick in ticks {
+    if tick.reaches(family) and tick.is_on(client) { tick.choose(client, :covering(copy named)) }
   }
 }
 
-// Returns the picks that were on this client's sheet, as `put_back` needs them.
-pub fn remove(edit picks: List<Pick>, client: Str, families: [Family]) -> List<Pick> {
-  var taken = List<Pick>()
+// Returns the ticks that were on this client's sheet, as `put_back` needs them.
+pub fn remove(edit ticks: List<Tick>, client: Str, families: [Family]) -> List<Tick> {
+  var taken = List<Tick>()
   for family in families {
-    for edit pick in picks {
-      if not (pick.reaches(family) and pick.is_on(client)) { continue }
-      taken.push(only_on(pick, client, family))
-      pick.choose(client, :removed)
+    for edit tick in ticks {
+      if not (tick.reaches(family) and tick.is_on(client)) { continue }
+      taken.push(only_on(tick, client, family))
+      tick.choose(client, :removed)
 
       // One that's on no sheet has to go, or it would turn up on that of the family's next client.
-      if not pick.lists(family) { pick.filings.clear() }
+      if not tick.lists(family) { tick.filings.clear() }
     }
   }
 
-  picks.retain(pick => not pick.filings.is_empty())
+  ticks.retain(tick => not tick.filings.is_empty())
   taken
 }
 
-fn only_on(take pick: Pick, client: Str, family: Family) -> Pick {
+fn only_on(take tick: Tick, client: Str, family: Family) -> Tick {
   for other in family.clients() {
-    if other != client { pick.choose(other, :removed) }
+    if other != client { tick.choose(other, :removed) }
   }
 
-  pick
+  tick
 }
 
 // Undoes one removal, and leaves alone whatever has been done on other sheets since.
-pub fn put_back(edit picks: List<Pick>, client: Str, taken: [Pick]) {
-  for pick in taken {
-    if picks.find_where(it => it.is_same_tick(pick) and it.filings == pick.filings) is some(at) {
-      if not picks[at].is_on(client) { picks[at].choose(client, pick.choice(client)) }
+pub fn put_back(edit ticks: List<Tick>, client: Str, taken: [Tick]) {
+  for tick in taken {
+    if ticks.find_where(it => it.is_same_tick(tick) and it.filings == tick.filings) is some(at) {
+      if not ticks[at].is_on(client) { ticks[at].choose(client, tick.choice(client)) }
     } else {
-      picks.push(pick)
+      ticks.push(tick)
     }
   }
 }

@@ -2,7 +2,7 @@ import ./family { all_filings, families_of }
 import ./filing { Filing }
 import ./following { follow, lost_for }
 import ./helpers { anything, row, search_of, today }
-import ./picks { entries_for }
+import ./ticks { entries_for }
 import ./sheets { addressees, sheet_for }
 
 table Owner | written: Str {
@@ -73,7 +73,7 @@ fn docket(models: [Model]) -> List<Family> {
 }
 
 // `before` has each removed invention's place in the docket, and its model just before.
-data Removal { owner: Owner, taken: List<Pick>, before: List<(Int, Model)> }
+data Removal { owner: Owner, taken: List<Tick>, before: List<(Int, Model)> }
 
 test "the sheets and the ticks follow a plain model through any steps" (
   first: Owners,
@@ -83,30 +83,30 @@ test "the sheets and the ticks follow a plain model through any steps" (
     Model { owners: [first.0, first.1, first.2] },
     Model { owners: [:acme, :acme, :brill] },
   ]
-  var picks = List<Pick>(), removals = List<Removal>(), ever_included = Set<Text>()
+  var ticks = List<Tick>(), removals = List<Removal>(), ever_included = Set<Text>()
   for step in [Step.tick(:sail), :tick(:keel)] + steps {
     families = docket(models)
     match step {
       :tick(it) => {
-        tick(edit picks, families[Int(it)], anything())
+        tick_family(edit ticks, families[Int(it)], anything())
         edit model = models[Int(it)]
         if not model.is_ticked() {
           (model.is_listed, model.sheets) = (true, List.filled(4, Standing.undecided))
         }
       }
       :untick(it) => {
-        untick(edit picks, families[Int(it)], anything())
+        untick_family(edit ticks, families[Int(it)], anything())
         if models[Int(it)].is_ticked() { models[Int(it)].clear() }
       }
       :include(owner, it) => if models[Int(it)].is_held(owner) {
-        include(edit picks, owner.written, families[Int(it)])
+        include(edit ticks, owner.written, families[Int(it)])
         models[Int(it)].sheets[Int(owner)] = :let_in(models[Int(it)].owners)
         ever_included.extend(disclosures(owner, families[Int(it)]))
       }
       :remove(owner, _) | :empty(owner) => {
         chosen: List<Int> = if step is :remove(_, it) { [Int(it)] } else { [0, 1] }
         going = chosen.filter(at => models[at].is_on(owner))
-        taken = remove(edit picks, owner.written, going.map(at => families[at]))
+        taken = remove(edit ticks, owner.written, going.map(at => families[at]))
         removals.push(Removal { owner, taken, before: going.map(at => (at, models[at])) })
         for at in going {
           models[at].sheets[Int(owner)] = :off
@@ -115,7 +115,7 @@ test "the sheets and the ticks follow a plain model through any steps" (
       }
       :undo(which) => if not removals.is_empty() {
         removal = removals.remove(Int(which) % removals.size)
-        put_back(edit picks, removal.owner.written, removal.taken)
+        put_back(edit ticks, removal.owner.written, removal.taken)
         for (at, before) in removal.before {
           edit model = models[at]
           if not model.is_listed {
@@ -135,12 +135,12 @@ test "the sheets and the ticks follow a plain model through any steps" (
     }
 
     if step is :undo(_) | :reopen(_, _) {
-      follow(edit picks, docket(models))
+      follow(edit ticks, docket(models))
       for edit model in models { model.lapse() }
     }
 
-    expect_nothing_given_away(picks, docket(models), ever_included)
-    expect_agreement(picks, models)
+    expect_nothing_given_away(ticks, docket(models), ever_included)
+    expect_agreement(ticks, models)
   }
 }
 
@@ -151,19 +151,19 @@ fn disclosures(sheet: Owner, family: Family) -> List<Text> {
 }
 
 // No sheet shows another client's filing unless the clerk included that very filing there.
-fn expect_nothing_given_away(picks: [Pick], families: [Family], ever_included: Set<Text>) {
-  entries = entries_for(picks, families, today)
+fn expect_nothing_given_away(ticks: [Tick], families: [Family], ever_included: Set<Text>) {
+  entries = entries_for(ticks, families, today)
   for owner in Owner.all {
     told = sheet_for(owner.written, entries).shown.flat_map(it => disclosures(owner, it.family))
     expect told.filter(it => not ever_included.has(it)) == []
   }
 }
 
-fn expect_agreement(picks: [Pick], models: [Model]) {
+fn expect_agreement(ticks: [Tick], models: [Model]) {
   families = docket(models)
-  entries = entries_for(picks, families, today)
+  entries = entries_for(ticks, families, today)
   places: List<Int> = [0, 1]
-  expect families.map(family => picks.any(it => it.is_for(family, anything())))
+  expect families.map(family => ticks.any(it => it.is_for(family, anything())))
     == models.map(it => it.is_ticked())
   expect addressees(entries)
     == Owner.all.filter(owner => models.any(it => it.is_on(owner))).map(it => "{it.written}")
@@ -178,8 +178,8 @@ fn expect_agreement(picks: [Pick], models: [Model]) {
 }
 
 // Says "shown", "held" or nothing for Acme's sheet, and then for Brill's.
-fn standings(picks: [Pick], family: Family) -> Text {
-  entries = entries_for(picks, [family], today)
+fn standings(ticks: [Tick], family: Family) -> Text {
+  entries = entries_for(ticks, [family], today)
   sheets = [sheet_for("Acme", entries), sheet_for("Brill", entries)]
   sheets.map(it => "shown".repeat(it.shown.size) + "held".repeat(it.held.size)).join(",")
 }
@@ -187,29 +187,29 @@ fn standings(picks: [Pick], family: Family) -> Text {
 test "a choice is for the family, whatever its questions, and only a new tick starts it over" {
   family = docket([Model { owners: [:acme, :brill] }])[0]
   other = Question(search_of("some.US"))
-  var picks = List<Pick>()
-  tick(edit picks, family, anything())
-  tick(edit picks, family, other)
-  include(edit picks, "Acme", family)
-  _ = remove(edit picks, "Brill", [family])
-  untick(edit picks, family, anything())
-  tick(edit picks, family, other)
-  expect standings(picks, family) == "shown,"
-  tick(edit picks, family, anything())
-  expect standings(picks, family) == "held,held" and picks.size == 2
+  var ticks = List<Tick>()
+  tick_family(edit ticks, family, anything())
+  tick_family(edit ticks, family, other)
+  include(edit ticks, "Acme", family)
+  _ = remove(edit ticks, "Brill", [family])
+  untick_family(edit ticks, family, anything())
+  tick_family(edit ticks, family, other)
+  expect standings(ticks, family) == "shown,"
+  tick_family(edit ticks, family, anything())
+  expect standings(ticks, family) == "held,held" and ticks.size == 2
 }
 
 test "a removal holds once an earlier filing is recorded, and an inclusion if that's its client's" {
   (client, expected) = each(("Acme", "shown,"), ("Brill", "held,"))
   later = [row("EP 1", earlier: ["US 1"]), row("JP 1", earlier: ["US 1"], client: "Brill")]
-  var picks = List<Pick>()
+  var ticks = List<Tick>()
   family = families_of(later)[0]
-  tick(edit picks, family, anything())
-  include(edit picks, "Acme", family)
-  _ = remove(edit picks, "Brill", [family])
+  tick_family(edit ticks, family, anything())
+  include(edit ticks, "Acme", family)
+  _ = remove(edit ticks, "Brill", [family])
   grown = families_of(later + [row("US 1", filed: "2020-01-01", client: client)])
-  follow(edit picks, grown)
-  expect standings(picks, grown[0]) == expected
+  follow(edit ticks, grown)
+  expect standings(ticks, grown[0]) == expected
 }
 
 test "two ticks that differ in one part of their question outlast Undo, and are unticked apart" {
@@ -221,14 +221,14 @@ test "two ticks that differ in one part of their question outlast Undo, and are 
     Question { ..first, ignores_spent: true },
   )
   family = docket([Model { owners: [:acme] }])[0]
-  var picks = List<Pick>()
-  for question in [first, second] { tick(edit picks, family, question) }
-  taken = remove(edit picks, "Acme", [family])
-  put_back(edit picks, "Acme", taken)
-  follow(edit picks, [family])
-  expect picks.map(it => it.question.value) == [first, second]
-  untick(edit picks, family, first)
-  expect picks.map(it => it.question.value) == [second]
+  var ticks = List<Tick>()
+  for question in [first, second] { tick_family(edit ticks, family, question) }
+  taken = remove(edit ticks, "Acme", [family])
+  put_back(edit ticks, "Acme", taken)
+  follow(edit ticks, [family])
+  expect ticks.map(it => it.question.value) == [first, second]
+  untick_family(edit ticks, family, first)
+  expect ticks.map(it => it.question.value) == [second]
 }
 
 // In the next test, each docket may drop any of four filings, link them anew, or sell them.
@@ -267,15 +267,15 @@ fn Promise.lists(self, family: Family) -> Bool {
 // filing that was out of the docket, or on no sheet, when the clerk acted.
 data Promises { owed: List<Promise> = [], allowed: Set<(Text, Owner)> = Set() }
 
-fn is_on_sheet(owner: Owner, family: Family, picks: [Pick]) -> Bool {
-  sheet = sheet_for(owner.written, entries_for(picks, [family], today))
+fn is_on_sheet(owner: Owner, family: Family, ticks: [Tick]) -> Bool {
+  sheet = sheet_for(owner.written, entries_for(ticks, [family], today))
   not (sheet.shown + sheet.held).is_empty()
 }
 
-fn Promises.expect_kept(self, families: [Family], picks: [Pick]) {
+fn Promises.expect_kept(self, families: [Family], ticks: [Tick]) {
   for family in families {
     for owner in Owner.all.filter(it => family.clients().has(it.written)) {
-      is_on = is_on_sheet(owner, family, picks)
+      is_on = is_on_sheet(owner, family, ticks)
       expect is_on or not @owed.any(it => it.sheet == owner and it.lists(family))
       expect not is_on or family.filings.any(it => @allowed.has((it.number.id, owner)))
     }
@@ -311,7 +311,7 @@ test "whatever the dockets do, a ticked filing's family stays on each sheet unti
   first: [Record; 4],
   moves: List<Move>,
 ) {
-  var records = first, picks = List<Pick>(), promises = Promises {}, ever_included = Set<Text>()
+  var records = first, ticks = List<Tick>(), promises = Promises {}, ever_included = Set<Text>()
   for turn, move in [Move.tick(0, false), :tick(3, false)] + moves {
     families = families_in(records)
     place = match move {
@@ -321,15 +321,15 @@ test "whatever the dockets do, a ticked filing's family stays on each sheet unti
 
     owner = records[place].owner
     family = families.first_where(it => it.has("US{place}"))
-    is_on = family is some(it) and is_on_sheet(owner, it, picks)
-    listed_before = entries_for(picks, families, today).map(it => it.family)
+    is_on = family is some(it) and is_on_sheet(owner, it, ticks)
+    listed_before = entries_for(ticks, families, today).map(it => it.family)
     match (move, family) {
       (:open(next), _) => records = copy next
       (:amend(at, record), _) => records[at] = record
       (:tick(_, ignores_spent), some(ticked)) => {
         question = anything(ignores_spent: ignores_spent)
-        if picks.any(it => it.is_for(ticked, question)) { continue }
-        tick_all(edit picks, [ticked], question)
+        if ticks.any(it => it.is_for(ticked, question)) { continue }
+        tick_all(edit ticks, [ticked], question)
         for sheet in Owner.all {
           promises.owed.extend(ticked.filings.map(it => Promise { tick: turn, id: it.id(), sheet }))
           promises.allow(sheet, ticked, records)
@@ -337,7 +337,7 @@ test "whatever the dockets do, a ticked filing's family stays on each sheet unti
       }
       (:untick(_), some(unticked)) => if is_on {
         for ignores_spent in [false, true] {
-          untick(edit picks, unticked, anything(ignores_spent: ignores_spent))
+          untick_family(edit ticks, unticked, anything(ignores_spent: ignores_spent))
         }
 
         promises.release(
@@ -347,24 +347,24 @@ test "whatever the dockets do, a ticked filing's family stays on each sheet unti
         )
       }
       (:include(_), some(held)) => if is_on {
-        include(edit picks, owner.written, held)
+        include(edit ticks, owner.written, held)
         ever_included.extend(disclosures(owner, held))
       }
       (:remove(_), some(removed)) => if is_on {
-        _ = remove(edit picks, owner.written, [removed])
+        _ = remove(edit ticks, owner.written, [removed])
         promises.release([owner], removed, families)
       }
       (:regret(_, at, record), some(removed)) => if is_on {
         undone = promises.owed.filter(it => it.sheet == owner and it.lists(removed))
-        taken = remove(edit picks, owner.written, [removed])
+        taken = remove(edit ticks, owner.written, [removed])
         promises.release([owner], removed, families)
         promises.end_idle(families)
         records[at] = record
-        follow(edit picks, families_in(records))
+        follow(edit ticks, families_in(records))
         promises.end_idle(families_in(records))
 
         // Undo is for that sheet alone.
-        put_back(edit picks, owner.written, taken)
+        put_back(edit ticks, owner.written, taken)
         promises.owed.extend(undone.map(it => Promise { ..it, tick: turn }))
         promises.allow(owner, removed, records)
       }
@@ -372,19 +372,19 @@ test "whatever the dockets do, a ticked filing's family stays on each sheet unti
     }
 
     now = families_in(records)
-    follow(edit picks, now)
-    promises.expect_kept(now, picks)
-    expect_nothing_given_away(picks, now, ever_included)
-    if move is :open(_) | :amend(_, _) { expect_told(listed_before, now, picks) }
+    follow(edit ticks, now)
+    promises.expect_kept(now, ticks)
+    expect_nothing_given_away(ticks, now, ever_included)
+    if move is :open(_) | :amend(_, _) { expect_told(listed_before, now, ticks) }
     promises.end_idle(now)
   }
 }
 
 // A family that was listed still is, at least in part, or else the clerk is told that it's gone. A
 // filing that comes back to the list may be standing for it.
-fn expect_told(before: [Family], now: [Family], picks: [Pick]) {
-  listed = all_filings(entries_for(picks, now, today).map(it => it.family))
-  told = lost_for(picks, now).map(it => it.name.title)
+fn expect_told(before: [Family], now: [Family], ticks: [Tick]) {
+  listed = all_filings(entries_for(ticks, now, today).map(it => it.family))
+  told = lost_for(ticks, now).map(it => it.name.title)
   for family in before {
     expect told.has(family.title())
       or listed.any(it => family.has(it.id()) or not before.any(other => other.has(it.id())))

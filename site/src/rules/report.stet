@@ -6,7 +6,7 @@ import ./deadlines { Due, lacks_deadline }
 import ./filing { Deadline, Filing, Number }
 import ./findings { Finding }
 import ./gaps { Gap }
-import ./picks { Entry }
+import ./ticks { Entry }
 import ./sheets { GapRow, gap_rows }
 import ./wording { Reason }
 

@@ -1,9 +1,9 @@
 import ./family { families_of }
-import ./helpers { due, due_in, pick_of, provisional, row, today, undated }
-import ./picks { Pick, entries_for }
+import ./helpers { due, due_in, tick_of, provisional, row, today, undated }
+import ./ticks { Tick, entries_for }
 
-// One family is picked from two searches, which share a condition.
-fn picked() -> List<Entry> {
+// One family is ticked from two searches, which share a condition.
+fn ticked() -> List<Entry> {
   families = families_of([
     row("US 1", status: :granted, deadlines: [
       due("2027-01-07"), due("2027-01-10"), due("2028-01-01"),
@@ -12,16 +12,16 @@ fn picked() -> List<Entry> {
     row("CN 1", status: :refused, earlier: ["US 1"]),
     row("US 2"),
   ])
-  picks = [
-    pick_of("US1", conditions: "some.US.granted_none.DE"),
-    pick_of("EP1", conditions: "some.US.granted_some.JP", timing: :next_30),
-    pick_of("GB9"),
+  ticks = [
+    tick_of("US1", conditions: "some.US.granted_none.DE"),
+    tick_of("EP1", conditions: "some.US.granted_some.JP", timing: :next_30),
+    tick_of("GB9"),
   ]
-  entries_for(picks, families, today)
+  entries_for(ticks, families, today)
 }
 
 test "the text has each finding once, the deadlines that matter, and the missing ones" {
-  expect as_text("Acme", picked(), today, false).lines() == [
+  expect as_text("Acme", ticked(), today, false).lines() == [
     "Patent families for Acme, as of 2027-01-08",
     "",
     "Gaps",
@@ -42,7 +42,7 @@ test "the text has each finding once, the deadlines that matter, and the missing
 }
 
 test "the spreadsheet has a row for each filing" {
-  rows = csv.rows(as_csv(picked()), ',')
+  rows = csv.rows(as_csv(ticked()), ',')
   expect rows[1..].map(it => "{it[1]} {it[5]} {it[7]}")
     == ["US 1 Yes No", "EP 1 Yes Yes", "CN 1 No No"]
   expect rows[2][..7].join("|")
@@ -60,8 +60,8 @@ test "both exports have every family, each with its own deadlines" {
     row("US 2"),
     row("EP 2", earlier: ["US 2"], deadlines: [undated, due("2027-01-06")]),
   ])
-  picks = families.map(it => pick_of(it.id()))
-  entries = entries_for(picks, families, today)
+  ticks = families.map(it => tick_of(it.id()))
+  entries = entries_for(ticks, families, today)
   expect as_text("Acme", entries, today, false).lines()[2..] == [
     "1. Invention US 1 (1 filing)",
     "   Fee for US 1: 2027-01-01 (7 days overdue)",
@@ -89,12 +89,12 @@ fn with_gaps() -> List<Entry> {
     row("PCT 5", earlier: ["GB 5"], deadlines: [due_in("Enter national phase", -1)]),
     row("JP 6", deadlines: [due_in("Priority year ends", 9)]),
   ])
-  var picks = List<Pick>()
+  var ticks = List<Tick>()
   for conditions in ["none.JP", "none.JP.granted_none.DE"] {
-    picks.extend(families.map(it => pick_of(it.id(), conditions: conditions)))
+    ticks.extend(families.map(it => tick_of(it.id(), conditions: conditions)))
   }
 
-  entries_for(picks, families, today)
+  entries_for(ticks, families, today)
 }
 
 test "the table has each gap once, by outlook, then date, then family, then country" {
@@ -126,10 +126,10 @@ test "the spreadsheet's last column has the family's gaps, on each of its rows" 
 
 test "one question that's ticked with the switch off and on has two answers, which say which is which" {
   families = families_of([provisional("US 1"), row("GB 1", status: :refused, earlier: ["US 1"])])
-  picks = [false, true].map(
-    ignores_spent => pick_of("US1", conditions: "none.US", ignores_spent: ignores_spent)
+  ticks = [false, true].map(
+    ignores_spent => tick_of("US1", conditions: "none.US", ignores_spent: ignores_spent)
   )
-  entries = entries_for(picks, families, today)
+  entries = entries_for(ticks, families, today)
   off = "Not met: Missing from the US: US 1 (expired)."
   on = "Missing from the US (ignoring spent applications): US 1 (spent, so ignored)."
   gap = "Gap in the US: No route on record. US 1 is spent, so this gap ignores it."

@@ -2,7 +2,7 @@
 import ./clients { client_key, no_client }
 import ./family { clients_of }
 import ./gaps { Gap }
-import ./picks { Entry, others_filings }
+import ./ticks { Entry, others_filings }
 
 // The clients who get a sheet.
 pub fn addressees(entries: [Entry]) -> List<Text> {
@@ -27,8 +27,8 @@ pub fn sheet_for(client: Text, entries: [Entry]) -> Sheet {
   // knowing whose it was.
   claim every entry in result.shown {
     every filing in entry.family.filings {
-      filing.client == client or filing.client == no_client or any pick in entry.picks {
-        pick.choices.get(client_key(client)) is some(:covering(named))
+      filing.client == client or filing.client == no_client or any tick in entry.ticks {
+        tick.choices.get(client_key(client)) is some(:covering(named))
           and named.get(filing.number.id) == client_key(filing.client)
       }
     }
@@ -82,23 +82,23 @@ fn is_held(entry: Entry, client: Str) -> Bool {
   claim result == must_hold(client, entry)
 
   not others_filings(entry.family, client).is_empty()
-    and not entry.picks.any(pick => pick.choice(client).includes(entry.family, client))
+    and not entry.ticks.any(tick => tick.choice(client).includes(entry.family, client))
 }
 
-fn is_kept(entry: Entry, client: Str) -> Bool { entry.picks.any(pick => pick.is_on(client)) }
+fn is_kept(entry: Entry, client: Str) -> Bool { entry.ticks.any(tick => tick.is_on(client)) }
 
 // Whether the client has a filing in the family, and the clerk hasn't removed it from that sheet.
 spec fn is_meant_for(client: Str, entry: Entry) -> Bool {
   (any filing in entry.family.filings { filing.client == client })
-    and any pick in entry.picks { pick.choice(client) != :removed }
+    and any tick in entry.ticks { tick.choice(client) != :removed }
 }
 
 // Whether the family has other clients' filings, and no inclusion on this sheet named them all.
 spec fn must_hold(client: Str, entry: Entry) -> Bool {
   filings = entry.family.filings
   (any filing in filings { filing.client != client and filing.client != no_client })
-    and not any pick in entry.picks {
-      pick.choice(client) is :covering(named) and every filing in filings {
+    and not any tick in entry.ticks {
+      tick.choice(client) is :covering(named) and every filing in filings {
         filing.client == client
           or filing.client == no_client
           or named.get(filing.number.id) == client_key(filing.client)

@@ -61,7 +61,7 @@ view Name(family: Family, search: Search) {
       data-tip="Put it on the client list"
       checked={client_list.has(family, search)}
       on.click={if event.click_count > 1 { event.prevent_default() }}
-      on.change={client_list.set_picked([family], search, checked)}
+      on.change={client_list.set_ticked([family], search, checked)}
     />
     <a class="title" href={router.with_current_query("/families/{family.id()}")}>
       {family.title()}

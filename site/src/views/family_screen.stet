@@ -54,7 +54,7 @@ view Details(family: Family, search: Search) {
           class="end screen-only"
           class.primary={not @is_listed}
           on.click={
-            if event.click_count <= 1 { client_list.set_picked([family], search, not @is_listed) }
+            if event.click_count <= 1 { client_list.set_ticked([family], search, not @is_listed) }
           }
         >
           if @is_listed {

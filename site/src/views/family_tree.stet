@@ -24,7 +24,7 @@ const paper_height = 640
 // A phone, held either way.
 const small_screen = "(max-width: 50rem), (max-height: 30rem)"
 
-// `lit` has the ids of the filings to highlight, and `timing` picks the deadline that a card shows.
+// `lit` has the ids of the filings to highlight, and `timing` says which deadline a card shows.
 pub view FamilyTree(family: Family, lit: List<Text>, timing: Timing = :whenever) {
   live layout = Tree(family)
   live width = left(@layout.columns()) - column_gap + margin

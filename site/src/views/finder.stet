@@ -124,7 +124,7 @@ view AddAll(families: List<Family>, search: Search) {
   <button
     class="primary screen-only"
     disabled={@is_done}
-    on.click={client_list.set_picked(families, search, true)}
+    on.click={client_list.set_ticked(families, search, true)}
   >
     if @is_done { "All are on the client list" } else { "Add all to the client list" }
   </button>

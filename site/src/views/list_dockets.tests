@@ -10,7 +10,7 @@ const european = `EP 25100200.1,Sail,Acme,,pending,2025-01-06,"US 63/100,200",Re
 const brills_keel = "US 15/1,Keel,Brill,,granted,2016-01-01,,Fee @ 2027-09-01"
 const linked_sail = "US 17/1,Sail,Acme,,pending,2021-01-01,US 15/1,Reply @ 2027-09-01"
 
-test "a pick stays ticked, and can be removed, once an earlier filing is recorded" {
+test "a family stays ticked, and can be removed, once an earlier filing is recorded" {
   set_time_limit(120s)
   later = "EP 1,Sail,Acme,,pending,2021-01-01,US 1,"
   tab = open_rows(later, "/?ask=")

@@ -80,7 +80,7 @@ test "an old tick means that the switch is off" {
   expect not tab.is_checked(box)
 }
 
-test "a pick and a bookmark that have a PCT number's short form still find their family" {
+test "a tick and a bookmark that have a PCT number's short form still find their family" {
   tab = open_rows("PCT/US19/26513,Sail,Acme,,pending,2020-01-01,,", "/list")
   store_ticks(tab, [old_tick("PCTUS1926513")])
   tab.visit("/families/PCTUS1926513?ask=")

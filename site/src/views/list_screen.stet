@@ -1,4 +1,4 @@
-// The picked families, on a sheet for each client, so that none is sent another's inventions.
+// The ticked families, on a sheet for each client, so that none is sent another's inventions.
 import browser
 import icons { Icon }
 import locale
@@ -10,7 +10,7 @@ import ../portfolio
 import ../rules/clients { spelling_among }
 import ../rules/family { Family, clients_of }
 import ../rules/following { Lost }
-import ../rules/picks { Entry, others_filings }
+import ../rules/ticks { Entry, others_filings }
 import ../rules/report
 import ../rules/sheets { addressees, gap_rows, sheet_for }
 import ../rules/wording

@@ -6,7 +6,7 @@ import ./helpers {
 
 with test_tabs
 
-test "a pick keeps its question, and a family that's picked twice is listed once" {
+test "a tick keeps its question, and a family that's ticked twice is listed once" {
   tab = open_tab("/?ask=some.CA.pending")
   tab.click("List Sand battery with helical heat exchanger")
   tab.visit("/families/DE102022129220?ask=none.JP")
@@ -26,7 +26,7 @@ test "a tick belongs to the question that it was made under" {
   expect not tab.is_checked(box)
 }
 
-test "a second click takes a pick back" {
+test "a second click takes a tick back" {
   tab = open_tab("/")
   tab.click("List Sand battery with helical heat exchanger")
   tab.click("Sand battery with helical heat exchanger")
@@ -35,7 +35,7 @@ test "a second click takes a pick back" {
   expect tab.is_visible("Nothing is on the list yet")
 }
 
-test "taking back one question's tick leaves the family's other picks" {
+test "taking back one question's tick leaves the family's other ticks" {
   tab = open_mixed_deadlines("/?ask=some.EP")
   tab.click("List Sail")
   tab.visit("/?ask=none.JP")
@@ -78,7 +78,7 @@ test "a family stays ticked until it's off every sheet, and a new tick starts it
   expect list.texts(css(".held a")) == ["Sail"]
 }
 
-test "undo brings a sheet back, and keeps what another tab picked meanwhile" {
+test "undo brings a sheet back, and keeps what another tab ticked meanwhile" {
   (first, second) = (open_tab("/"), open_tab("/"))
   first.click("List Bubble curtain for quiet pile driving")
   go_to_list(first)

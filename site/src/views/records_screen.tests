@@ -26,7 +26,7 @@ test "a docket with a mistake changes nothing, and opens once it's mended" {
   expect tab.texts(css("#count")) == ["1 of 1 family, with 2 filings"]
 }
 
-test "the sample's picks are put aside while another docket is open" {
+test "the sample's ticks are put aside while another docket is open" {
   tab = open_tab("/")
   tab.click("Add all to the client list")
   tab.click(role(:link, "Records"))

@@ -23,14 +23,17 @@ pub view SearchForm(search: Search, on.revise: Search) {
 
   <aside class="stack" aria-label="Search" tabindex="-1">
     <div class="pair">
-      <ClientField client={search.client} on.pick={on.revise(Search { ..search, client: value })}/>
+      <ClientField
+        client={search.client}
+        on.choose={on.revise(Search { ..search, client: value })}
+      />
       <label>
         "Deadlines"
         <select value={search.timing} on.change={on.revise(Search { ..search, timing: value })}>
           for timing in Timing.all { <option value={timing.name}>{timing.label}</option> }
         </select>
       </label>
-      <GapsField search={search} on.pick={on.revise(Search { ..search, gaps: value })}/>
+      <GapsField search={search} on.choose={on.revise(Search { ..search, gaps: value })}/>
     </div>
     <label>
       <input
@@ -61,10 +64,10 @@ pub view SearchForm(search: Search, on.revise: Search) {
   </aside>
 }
 
-view ClientField(client: Text, on.pick: Text) {
+view ClientField(client: Text, on.choose: Text) {
   <label>
     "Client"
-    <select value={client} on.change={on.pick(value)}>
+    <select value={client} on.change={on.choose(value)}>
       <option value="">"All clients"</option>
       for name in portfolio.clients { <option value={name}>{name}</option> }
       // A link may name a client from other records.
@@ -75,7 +78,7 @@ view ClientField(client: Text, on.pick: Text) {
   </label>
 }
 
-view GapsField(search: Search, on.pick: GapChoice) {
+view GapsField(search: Search, on.choose: GapChoice) {
   live is_ignored = not search.can_find_gaps()
 
   <div class="gaps-field" class.is-ignored={@is_ignored}>
@@ -84,7 +87,7 @@ view GapsField(search: Search, on.pick: GapChoice) {
       <select
         value={search.gaps}
         aria-describedby={if @is_ignored { "gaps-ignored" }}
-        on.change={on.pick(value)}
+        on.change={on.choose(value)}
       >
         for choice in GapChoice.all { <option value={choice.name}>{choice.label}</option> }
       </select>
@@ -135,9 +138,9 @@ view ConditionCard(
         <Icon name={icons.x}/>
       </button>
     </div>
-    <Ticks lead="in" label="Countries">
+    <Checkboxes lead="in" label="Countries">
       for code in search.countries_with(portfolio.country_codes) {
-        <Tick
+        <Checkbox
           class="code"
           label={code}
           data-tip={countries.name(code)}
@@ -146,16 +149,16 @@ view ConditionCard(
         />
       }
       <CountryField on.add={on.revise(condition.with_country(value, true))}/>
-    </Ticks>
-    <Ticks lead="are" label="Statuses">
+    </Checkboxes>
+    <Checkboxes lead="are" label="Statuses">
       for status in Status.all {
-        <Tick
+        <Checkbox
           label={status.label}
           is_ticked={condition.statuses.has(status)}
           on.tick={on.revise(condition.with_status(status, value))}
         />
       }
-    </Ticks>
+    </Checkboxes>
     <p class="reading">
       <span>{wording.condition_phrase(condition)}</span>
       if not condition.is_blank() { <small>{@count.with_noun("family", "families")}</small> }
@@ -192,14 +195,14 @@ view CountryField(on.add: Country) {
   </form>
 }
 
-view Ticks(lead: Str, label: Str, children: view()) {
+view Checkboxes(lead: Str, label: Str, children: view()) {
   <div class="ticks" role="group" aria-label={label}>
     <span class="muted">{lead}</span>
     <div>children()</div>
   </div>
 }
 
-view Tick(label: Str, is_ticked: Bool, on.tick: Bool, ...label) {
+view Checkbox(label: Str, is_ticked: Bool, on.tick: Bool, ...label) {
   <label class="tick" ...>
     <input type="checkbox" checked={is_ticked} on.change={on.tick(checked)}/>
     {label}

@@ -1,4 +1,4 @@
-// The families that a clerk has picked for clients, and what's to be said about each.
+// The families that a clerk has ticked for clients, and what's to be said about each.
 import format { Flat }
 import json { Json }
 import time { Date }
@@ -43,24 +43,24 @@ pub fn Name.new(family: Family) -> Name {
   Name { title: family.title(), number: family.first().number.written }
 }
 
-// A pick keeps the question and not its answer, so the list follows any change in the records.
-pub data Pick {
-  // The id of the family's earliest filing when it was ticked, which a pick's parts share.
+// A tick keeps the question and not its answer, so the list follows any change in the records.
+pub data Tick {
+  // The id of the family's earliest filing when it was ticked, which a tick's parts share.
   origin: Text,
   // The ids of the filings that it had then, less any that have split off since.
   filings: Set<Text> = Set(),
   // The family as it was last listed. An older page didn't save this.
   last_seen: Name? = none,
-  // Its parts are saved as if they were the pick's own fields.
+  // Its parts are saved as if they were the tick's own fields.
   question: Flat<Question>,
   // These are kept by each client's key, since the next docket may spell a name another way.
   choices: Map<Text, Choice> = Map(),
 }
 
-pub Pick is Json { origin as "filing" }
+pub Tick is Json { origin as "filing" }
 
-pub fn Pick.new(family: Family, question: Question) -> Pick {
-  Pick {
+pub fn Tick.new(family: Family, question: Question) -> Tick {
+  Tick {
     origin: family.id(),
     filings: Set.of(family.filings.map(filing => filing.number.id)),
     last_seen: Name(family),
@@ -68,32 +68,32 @@ pub fn Pick.new(family: Family, question: Question) -> Pick {
   }
 }
 
-pub fn Pick.name(self) -> Name {
+pub fn Tick.name(self) -> Name {
   @last_seen else Name { title: "The family of {@origin}", number: @origin }
 }
 
-pub fn Pick.is_for(self, family: Family, question: Question) -> Bool {
+pub fn Tick.is_for(self, family: Family, question: Question) -> Bool {
   @question.value == question and @lists(family)
 }
 
-pub fn Pick.is_same_tick(self, other: Pick) -> Bool {
+pub fn Tick.is_same_tick(self, other: Tick) -> Bool {
   @origin == other.origin and @question == other.question
 }
 
-pub fn Pick.reaches(self, family: Family) -> Bool {
+pub fn Tick.reaches(self, family: Family) -> Bool {
   family.filings.any(filing => @filings.has(filing.id()))
 }
 
-// Whether the pick is this family's, and is still on one of its clients' sheets.
-pub fn Pick.lists(self, family: Family) -> Bool {
+// Whether the tick is this family's, and is still on one of its clients' sheets.
+pub fn Tick.lists(self, family: Family) -> Bool {
   @reaches(family) and family.filings.any(filing => @is_on(filing.client))
 }
 
-// The positions of the families that the pick lists.
-pub fn Pick.listed(self, families: [Family], homes: Homes) -> Set<Int> {
+// The positions of the families that the tick lists.
+pub fn Tick.listed(self, families: [Family], homes: Homes) -> Set<Int> {
   proved require homes.is_of(families)
   claim every home: Int {
-    result.has(home) == (0 <= home < families.size and is_live_pick(self, families[home]))
+    result.has(home) == (0 <= home < families.size and is_live_tick(self, families[home]))
   }
 
   var listed = homes.holding(@filings)
@@ -101,16 +101,16 @@ pub fn Pick.listed(self, families: [Family], homes: Homes) -> Set<Int> {
   listed
 }
 
-pub fn Pick.is_on(self, client: Str) -> Bool { @choice(client) != :removed }
+pub fn Tick.is_on(self, client: Str) -> Bool { @choice(client) != :removed }
 
-pub fn Pick.choice(self, client: Str) -> Choice { @choices.get(client_key(client)) else :unmade }
+pub fn Tick.choice(self, client: Str) -> Choice { @choices.get(client_key(client)) else :unmade }
 
-pub fn Pick.choose(edit self, client: Str, choice: Choice) { @choices[client_key(client)] = choice }
+pub fn Tick.choose(edit self, client: Str, choice: Choice) { @choices[client_key(client)] = choice }
 
 // `lit` has the ids of the filings that met a search, and `undated` those that lack a deadline.
 pub data Entry {
   family: Family,
-  picks: List<Pick>,
+  ticks: List<Tick>,
   findings: List<Finding>,
   gaps: List<Gap>,
   lit: List<Text>,
@@ -118,19 +118,19 @@ pub data Entry {
   undated: List<Number>,
 }
 
-pub fn entries_for(picks: [Pick], families: [Family], today: Date) -> List<Entry> {
-  // A picked family is listed once, however many searches it was picked from, and no other is.
-  claim result.map(entry => entry.family) == families.filter(family => is_picked(family, picks))
+pub fn entries_for(ticks: [Tick], families: [Family], today: Date) -> List<Entry> {
+  // A ticked family is listed once, however many searches it was ticked from, and no other is.
+  claim result.map(entry => entry.family) == families.filter(family => is_ticked(family, ticks))
   claim every entry in result { tells_deadlines(entry, today) }
   claim every entry in result {
-    entry.picks == picks.filter(pick => is_live_pick(pick, entry.family))
+    entry.ticks == ticks.filter(tick => is_live_tick(tick, entry.family))
   }
 
-  own = picks_by_family(picks, families)
+  own = ticks_by_family(ticks, families)
   var entries = List<Entry>()
   for home, family in families {
     invariant entries.map(entry => entry.family)
-      == families[..home].filter(it => is_picked(it, picks))
+      == families[..home].filter(it => is_ticked(it, ticks))
 
     if not own[home].is_empty() { entries.push(entry_for(family, own[home], today)) }
   }
@@ -138,42 +138,42 @@ pub fn entries_for(picks: [Pick], families: [Family], today: Date) -> List<Entry
   entries
 }
 
-fn picks_by_family(picks: [Pick], families: [Family]) -> List<List<Pick>> {
+fn ticks_by_family(ticks: [Tick], families: [Family]) -> List<List<Tick>> {
   claim result.size == families.size and every at in 0..families.size {
-    identical(result[at], picks.filter(pick => is_live_pick(pick, families[at])))
+    identical(result[at], ticks.filter(tick => is_live_tick(tick, families[at])))
   }
 
   homes = Homes(families)
-  var own = List.filled(families.size, List<Pick>())
-  for done, pick in picks {
+  var own = List.filled(families.size, List<Tick>())
+  for done, tick in ticks {
     invariant own.size == families.size and every at in 0..families.size {
-      identical(own[at], picks[..done].filter(it => is_live_pick(it, families[at])))
+      identical(own[at], ticks[..done].filter(it => is_live_tick(it, families[at])))
     }
 
     spec before = own
-    listed = pick.listed(families, homes)
+    listed = tick.listed(families, homes)
     for home in listed {
       invariant own.size == families.size and every at in 0..families.size {
         identical(
           own[at],
-          if listed.has(at) and not _rest.has(at) { before[at] + [pick] } else { before[at] },
+          if listed.has(at) and not _rest.has(at) { before[at] + [tick] } else { before[at] },
         )
       }
 
-      own[home].push(pick)
+      own[home].push(tick)
     }
   }
 
   own
 }
 
-spec fn is_picked(family: Family, picks: [Pick]) -> Bool {
-  any pick in picks { is_live_pick(pick, family) }
+spec fn is_ticked(family: Family, ticks: [Tick]) -> Bool {
+  any tick in ticks { is_live_tick(tick, family) }
 }
 
-pub spec fn is_live_pick(pick: Pick, family: Family) -> Bool {
-  family.filings.any(filing => pick.filings.has(filing.number.id))
-    and family.filings.any(filing => pick.choice(filing.client) != :removed)
+pub spec fn is_live_tick(tick: Tick, family: Family) -> Bool {
+  family.filings.any(filing => tick.filings.has(filing.number.id))
+    and family.filings.any(filing => tick.choice(filing.client) != :removed)
 }
 
 // Whether the entry has every missing, overdue and next deadline, and only dates on record.
@@ -196,12 +196,12 @@ spec fn is_next(date: Date, filings: [Filing], today: Date) -> Bool {
   }
 }
 
-fn entry_for(family: Family, picks: List<Pick>, today: Date) -> Entry {
+fn entry_for(family: Family, ticks: List<Tick>, today: Date) -> Entry {
   claim result.family == family
-    and identical(result.picks, picks)
+    and identical(result.ticks, ticks)
     and tells_deadlines(result, today)
 
-  searches = picks.filter_map(it => it.question.value.search())
+  searches = ticks.filter_map(it => it.question.value.search())
   var findings = List<Finding>()
   for finding in searches.flat_map(search => findings_for(family, search, today)) {
     if not findings.has(finding) { findings.push(finding) }
@@ -209,7 +209,7 @@ fn entry_for(family: Family, picks: List<Pick>, today: Date) -> Entry {
 
   Entry {
     family,
-    picks,
+    ticks,
     findings,
     gaps: gaps_found_by(searches, family, today),
     lit: searches.flat_map(search => search.highlighted_ids(family, today)),
