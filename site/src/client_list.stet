@@ -3,13 +3,14 @@ import json { Json }
 import storage
 import widgets/toasts
 import ./portfolio
+import ./rules/entries { entries_for }
 import ./rules/family { Family }
 import ./rules/filing { full_id }
 import ./rules/following { follow, lost_for }
 import ./rules/listing
-import ./rules/ticks { Name, Tick, entries_for }
 import ./rules/question { Question }
 import ./rules/search { Search }
+import ./rules/ticks { Name, Tick }
 
 data Saved { ticks: List<Tick> = [] }
 Saved is Json { ticks as "picks" }

@@ -1,8 +1,8 @@
+import ./entries { entries_for }
 import ./family { families_of }
 import ./filing { Filing }
 import ./helpers { anything, tick_of, row, today }
 import ./listing { include, remove, tick_all, tick_family }
-import ./ticks { entries_for }
 import ./sheets { sheet_for }
 
 // Each text is a family's numbers. The German filings are Brill's, and the rest Acme's.

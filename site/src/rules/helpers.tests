@@ -5,9 +5,9 @@ import ./deadlines { Timing }
 import ./docket { read_docket }
 import ./filing { Deadline, Filing, Number, Status }
 import ./gaps { GapChoice }
-import ./ticks { Tick }
 import ./question { Question }
 import ./search { Search }
+import ./ticks { Tick }
 
 pub fn day(text: Str) -> Date { Date.parse(text) else panic("that's a date") }
 

@@ -3,8 +3,8 @@
 import ./clients { client_key }
 import ./family { Family }
 import ./homes { Homes }
-import ./ticks { Tick, others_filings }
 import ./question { Question }
+import ./ticks { Tick, others_filings }
 
 // A new tick starts the family over, on every sheet.
 pub fn tick_family(edit ticks: List<Tick>, family: Family, question: Question) {

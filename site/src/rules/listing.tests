@@ -1,8 +1,8 @@
+import ./entries { entries_for }
 import ./family { all_filings, families_of }
 import ./filing { Filing }
 import ./following { follow, lost_for }
 import ./helpers { anything, row, search_of, today }
-import ./ticks { entries_for }
 import ./sheets { addressees, sheet_for }
 
 table Owner | written: Str {

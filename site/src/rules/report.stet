@@ -3,10 +3,10 @@ import csv
 import time { Date }
 import ./countries
 import ./deadlines { Due, lacks_deadline }
+import ./entries { Entry }
 import ./filing { Deadline, Filing, Number }
 import ./findings { Finding }
 import ./gaps { Gap }
-import ./ticks { Entry }
 import ./sheets { GapRow, gap_rows }
 import ./wording { Reason }
 

@@ -1,6 +1,7 @@
+import ./entries { entries_for }
 import ./family { families_of }
 import ./helpers { due, due_in, tick_of, provisional, row, today, undated }
-import ./ticks { Tick, entries_for }
+import ./ticks { Tick }
 
 // One family is ticked from two searches, which share a condition.
 fn ticked() -> List<Entry> {

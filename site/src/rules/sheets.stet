@@ -1,8 +1,9 @@
 // Which of the listed families go on each client's sheet.
 import ./clients { client_key, no_client }
+import ./entries { Entry }
 import ./family { clients_of }
 import ./gaps { Gap }
-import ./ticks { Entry, others_filings }
+import ./ticks { others_filings }
 
 // The clients who get a sheet.
 pub fn addressees(entries: [Entry]) -> List<Text> {

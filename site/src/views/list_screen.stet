@@ -8,11 +8,12 @@ import widgets/toasts
 import ../client_list
 import ../portfolio
 import ../rules/clients { spelling_among }
+import ../rules/entries { Entry }
 import ../rules/family { Family, clients_of }
 import ../rules/following { Lost }
-import ../rules/ticks { Entry, others_filings }
 import ../rules/report
 import ../rules/sheets { addressees, gap_rows, sheet_for }
+import ../rules/ticks { others_filings }
 import ../rules/wording
 import ./family_tree { FamilyTree }
 import ./findings_list { Findings, Outlooks }
