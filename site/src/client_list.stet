@@ -5,7 +5,6 @@ import widgets/toasts
 import ./portfolio
 import ./rules/entries { entries_for }
 import ./rules/family { Family }
-import ./rules/filing { full_id }
 import ./rules/following { follow, lost_for }
 import ./rules/listing
 import ./rules/question { Question }
@@ -13,6 +12,8 @@ import ./rules/search { Search }
 import ./rules/ticks { Name, Tick }
 
 data Saved { ticks: List<Tick> = [] }
+
+// Saved lists have the name that the field had when it was first saved.
 Saved is Json { ticks as "picks" }
 
 live saved = storage.slot("client-list", Saved {}, from_text: read_saved)
@@ -20,12 +21,7 @@ live saved = storage.slot("client-list", Saved {}, from_text: read_saved)
 fn read_saved(text: Str) -> Saved? {
   // This refuses a damaged name, which `try_decode` would skip along with all that's under it.
   var list = json.decode_saved<Saved>(text) catch _ { return none }
-
-  // An older page saved only one filing, and maybe in a PCT number's short form.
-  for edit tick in list.ticks {
-    if tick.filings.is_empty() { tick.filings.add(full_id(tick.origin)) }
-  }
-
+  for edit tick in list.ticks { tick.upgrade_older() }
   list
 }
 

@@ -24,6 +24,8 @@ pub fn tick_family(edit ticks: List<Tick>, family: Family, question: Question) {
     if tick.lists(family) {
       ticks.push(Tick { ..tick, choices: Map() })
     } else if tick.filings.any(id => not family.has(id)) {
+      // This one was removed from all the family's sheets, but it also has filings that are
+      // elsewhere. It's kept as it is, with its notice, since it lists those if they come back.
       ticks.push(tick)
     }
   }
@@ -64,25 +66,27 @@ pub fn include(edit ticks: List<Tick>, client: Str, family: Family) {
 
   named = Map.of(others_filings(family, client), it => (it.number.id, client_key(it.client)))
   for edit tick in ticks {
-    if tick.reaches(family) and tick.is_on(client) { tick.choose(client, :covering(copy named)) }
+    if tick.reaches(family) and tick.is_on(client) { tick.choose(client, :inclusion(copy named)) }
   }
 }
 
 // Returns the ticks that were on this client's sheet, as `put_back` needs them.
 pub fn remove(edit ticks: List<Tick>, client: Str, families: [Family]) -> List<Tick> {
-  var taken = List<Tick>()
+  var taken = List<Tick>(), on_no_sheet = Set<Int>()
   for family in families {
-    for edit tick in ticks {
+    for at, edit tick in ticks {
       if not (tick.reaches(family) and tick.is_on(client)) { continue }
       taken.push(only_on(tick, client, family))
       tick.choose(client, :removed)
-
-      // One that's on no sheet has to go, or it would turn up on that of the family's next client.
-      if not tick.lists(family) { tick.filings.clear() }
+      if not tick.lists(family) { on_no_sheet.add(at) }
     }
   }
 
-  ticks.retain(tick => not tick.filings.is_empty())
+  // Those have to go, or they would turn up on the sheet of their family's next client.
+  for at, tick in take replace(edit ticks, []) {
+    if not on_no_sheet.has(at) { ticks.push(tick) }
+  }
+
   taken
 }
 

@@ -29,7 +29,7 @@ pub fn sheet_for(client: Text, entries: [Entry]) -> Sheet {
   claim every entry in result.shown {
     every filing in entry.family.filings {
       filing.client == client or filing.client == no_client or any tick in entry.ticks {
-        tick.choices.get(client_key(client)) is some(:covering(named))
+        tick.choices.get(client_key(client)) is some(:inclusion(named))
           and named.get(filing.number.id) == client_key(filing.client)
       }
     }
@@ -99,7 +99,7 @@ spec fn must_hold(client: Str, entry: Entry) -> Bool {
   filings = entry.family.filings
   (any filing in filings { filing.client != client and filing.client != no_client })
     and not any tick in entry.ticks {
-      tick.choice(client) is :covering(named) and every filing in filings {
+      tick.choice(client) is :inclusion(named) and every filing in filings {
         filing.client == client
           or filing.client == no_client
           or named.get(filing.number.id) == client_key(filing.client)

@@ -3,7 +3,7 @@ import format { Flat }
 import json { Json }
 import ./clients { client_key, no_client }
 import ./family { Family }
-import ./filing { Filing }
+import ./filing { Filing, full_id }
 import ./homes { Homes }
 import ./question { Question }
 
@@ -12,15 +12,19 @@ pub type Choice =
   | unmade
   | removed
   // The clerk let these filings of other clients on the sheet. Each id has its client's key.
-  | covering(filings: Map<Text, Text>)
-  // An inclusion that an older page saved. It names no filing, so it has lapsed.
-  | included(clients: List<Text>)
+  | inclusion(filings: Map<Text, Text>)
+  // An inclusion that an older page saved. It names no filing, so it includes nothing.
+  | lapsed_inclusion(clients: List<Text>)
 
-pub Choice is Json
+// Saved lists have the names that the cases had when they were first saved.
+pub Choice is Json {
+  inclusion as "covering"
+  lapsed_inclusion as "included"
+}
 
 // Whether the family has nothing for this client's sheet to give away but what was included.
 pub fn Choice.includes(self, family: Family, client: Str) -> Bool {
-  :covering(named) = self else return false
+  :inclusion(named) = self else return false
   others_filings(family, client).all(it => named.get(it.id()) == client_key(it.client))
 }
 
@@ -41,7 +45,8 @@ pub fn Name.new(family: Family) -> Name {
 pub data Tick {
   // The id of the family's earliest filing when it was ticked, which a tick's parts share.
   origin: Text,
-  // The ids of the filings that it had then, less any that have split off since.
+  // The ids of the filings that it had then, less any that have split off since. There's always
+  // one, once `upgrade_older` has seen to an older page's tick.
   filings: Set<Text> = Set(),
   // The family as it was last listed. An older page didn't save this.
   last_seen: Name? = none,
@@ -62,6 +67,12 @@ pub fn Tick.new(family: Family, question: Question) -> Tick {
   }
 }
 
+// An older page saved no `filings`, so its tick goes by its origin. That may have been saved in a
+// PCT number's short form.
+pub fn Tick.upgrade_older(edit self) {
+  if @filings.is_empty() { @filings.add(full_id(@origin)) }
+}
+
 pub fn Tick.name(self) -> Name {
   @last_seen else Name { title: "The family of {@origin}", number: @origin }
 }
@@ -70,6 +81,7 @@ pub fn Tick.is_for(self, family: Family, question: Question) -> Bool {
   @question.value == question and @lists(family)
 }
 
+// The parts of a family that has split each have a copy of the same tick.
 pub fn Tick.is_same_tick(self, other: Tick) -> Bool {
   @origin == other.origin and @question == other.question
 }
