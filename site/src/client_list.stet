@@ -54,12 +54,12 @@ pub fn dismiss(name: Name) {
   change(ticks => following.dismiss(edit ticks, name, families))
 }
 
-// This is called after the docket changes, and also before, when an older tick can still be named.
-pub fn follow_docket() {
+// Saves the ticks as they stand in the open docket: named, divided, and with inclusions lapsed.
+pub fn catch_up() {
   // A save would replace the list before the clerk has heard that it can't be read.
-  if not @is_unreadable {
-    change(_ => {})
-  }
+  if @is_unreadable { return }
+  families = portfolio.families
+  @saved.change(it => follow(edit it.ticks, families))
 }
 
 pub action remove(client: Text, families: List<Family>) {
@@ -70,7 +70,9 @@ pub action remove(client: Text, families: List<Family>) {
   notice = "Removed {count} from the sheet for “{client}”."
   if await toasts.show_with_button(notice, "Undo") {
     change(ticks => listing.put_back(edit ticks, client, taken))
-    follow_docket()
+
+    // The docket may have changed while the notice was showing.
+    catch_up()
   }
 }
 

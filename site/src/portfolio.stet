@@ -3,6 +3,7 @@ import json { Json }
 import locale
 import storage
 import time { Date }
+import ./client_list
 import ./rules/countries { in_order }
 import ./rules/docket { Unreadable, read_docket }
 import ./rules/family { all_filings, clients_of, families_of }
@@ -40,10 +41,18 @@ task follow_calendar {
 // A docket that's refused leaves the open one as it was.
 pub fn open(name: Str, text: Str) fails Unreadable {
   _ = read_docket(text)
-  @own.set(OwnDocket { name, text })
+  change_to(OwnDocket { name, text })
 }
 
-pub fn use_sample() { @own.set(OwnDocket {}) }
+pub fn use_sample() { change_to(OwnDocket {}) }
+
+// The client list sees both dockets. The old one is its last chance to learn the title of an older
+// page's tick, and an inclusion that the new one lapses has to stay lapsed in the next.
+fn change_to(next: OwnDocket) {
+  client_list.catch_up()
+  @own.set(next)
+  client_list.catch_up()
+}
 
 fn rows_in(text: Str) -> List<Filing>? {
   read_docket(text) catch _ { return none }

@@ -2,7 +2,6 @@
 import browser
 import icons { Icon }
 import uploads
-import ../client_list
 import ../portfolio
 import ../rules/deadlines { lacks_deadline }
 import ../rules/docket
@@ -22,20 +21,12 @@ view RecordsScreen() at "/records" in Frame {
       return
     }
 
-    client_list.follow_docket()
-    portfolio.open(name, text) catch refusal {
-      @problem = "{name} wasn't opened. {refusal.why}"
-      return
-    }
-
-    client_list.follow_docket()
+    portfolio.open(name, text) catch refusal { @problem = "{name} wasn't opened. {refusal.why}" }
   }
 
   fn close_docket() {
     @problem = ""
-    client_list.follow_docket()
     portfolio.use_sample()
-    client_list.follow_docket()
   }
 
   <title>"Records"</title>
