@@ -5,7 +5,7 @@ import ./deadlines { Due, calendar, lacks_deadline, records }
 import ./family { Family }
 import ./filing { Country, Filing, Number }
 import ./findings { Finding, findings_for }
-import ./gaps { Gap, gap_in }
+import ./gaps { Gap, gap_in, gaps_in }
 import ./homes { Homes }
 import ./search { Search }
 import ./ticks { Tick, is_live_tick }
@@ -126,26 +126,7 @@ fn gaps_found_by(searches: [Search], family: Family, today: Date) -> List<Gap> {
 
   claim every gap in result { gap == gap_in(family, gap.country, today) }
 
-  named = in_order(searches.flat_map(search => search.gap_countries()))
-  prove every country: Country {
-    if searches.any(it => it.finds_gap(family, country)) { named.count_of(country) == 1 }
-  }
-
-  var found = List<Gap>()
-  for at, place in named {
-    invariant every country: Country {
-      found.count(gap => gap.country == country)
-        == if searches.any(it => it.finds_gap(family, country)) {
-          named[..at].count_of(country)
-        } else {
-          0
-        }
-    }
-
-    if searches.any(it => it.finds_gap(family, place)) { found.push(gap_in(family, place, today)) }
-  }
-
-  found
+  gaps_in(family, in_order(searches.flat_map(it => it.gap_countries(family))), today)
 }
 
 // A client hears of what's overdue, what's next, and whatever else a search asked about.

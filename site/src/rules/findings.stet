@@ -1,10 +1,10 @@
 // Says how a family answers each part of a search, and by which filings.
 import time { Date }
 import ./condition { Condition }
-import ./countries
 import ./deadlines { Timing }
 import ./family { Family }
 import ./filing { Country, Filing }
+import ./gaps { may_cover, may_yet_reach }
 import ./search { Search, ignores }
 import ./wording { places }
 
@@ -97,19 +97,13 @@ fn cautions_for(gap: Condition, family: Family) -> List<Text> {
 
 fn wider_reach(filing: Filing, gap: Condition) -> Text? {
   number = filing.number.written
-  if filing.country() == "WO" and filing.status == :pending {
-    reached = gap.countries.filter(country => countries.is_under_pct(country))
-    if not reached.is_empty() {
-      return "{number} is pending, and may yet reach {places(reached, "and")}."
-    }
+  reached = gap.countries.filter(country => may_yet_reach(filing, country))
+  if not reached.is_empty() {
+    return "{number} is pending, and may yet reach {places(reached, "and")}."
   }
 
-  if filing.country() == "EP" and filing.status.is_live {
-    covered = gap.countries.filter(country => countries.is_under_ep(country))
-    if not covered.is_empty() { return "{number} may cover {places(covered, "and")}." }
-  }
-
-  none
+  covered = gap.countries.filter(country => may_cover(filing, country))
+  if covered.is_empty() { none } else { "{number} may cover {places(covered, "and")}." }
 }
 
 fn timing_finding(timing: Timing, filings: [Filing], today: Date) -> Finding {
@@ -130,7 +124,7 @@ fn gaps_finding(search: Search, family: Family, today: Date) -> Finding {
       doubted = search.gaps_of(family, today).filter(gap => gap.outlook == :check)
       "Can't be ruled out in {places(doubted.map(gap => gap.country), "or")}"
     }
-    :unmet => "Not in {places(search.gap_countries(), "or")}, according to the records"
+    :unmet => "Not in {places(search.none_countries(), "or")}, according to the records"
   }
 
   asked = wording.qualified(wording.gaps_phrase(search.gaps), search)

@@ -78,6 +78,17 @@ spec fn closes_within(gap: Gap, days: Int, today: Date) -> Bool {
 // A year, even one with a leap day in it.
 const priority_days = 366
 
+// A gap for each of the countries, in their order.
+pub fn gaps_in(family: Family, places: [Country], today: Date) -> List<Gap> {
+  claim every country: Country {
+    result.count(gap => gap.country == country) == places.count_of(country)
+  }
+
+  claim every gap in result { gap == gap_in(family, gap.country, today) }
+
+  places.map(country => gap_in(family, country, today))
+}
+
 // The outlook goes by the whole family, since even a spent application can have a priority right.
 pub fn gap_in(family: Family, country: Str, today: Date) -> Gap {
   spec filings = family.filings
@@ -157,7 +168,13 @@ fn reaches(number: Number, country: Str) -> Bool {
     or (number.country == "EP" and is_under_ep(country))
 }
 
-fn may_cover(filing: Filing, country: Str) -> Bool {
+// Whether the filing is a pending PCT application that can still lead to the country.
+pub fn may_yet_reach(filing: Filing, country: Str) -> Bool {
+  filing.country() == "WO" and filing.status == :pending and is_under_pct(country)
+}
+
+// Whether the filing is a live European one that can take effect in the country.
+pub fn may_cover(filing: Filing, country: Str) -> Bool {
   filing.country() == "EP" and filing.status.is_live and is_under_ep(country)
 }
 
@@ -177,7 +194,7 @@ fn Way.leads(self, filing: Filing, country: Str, today: Date) -> Bool {
   claim result == is_route(filing, self, country, today)
 
   match self {
-    :pct => filing.country() == "WO" and filing.status == :pending and is_under_pct(country)
+    :pct => may_yet_reach(filing, country)
     :priority => filing.deadlines.any(it => @is_dated_by(it)) or is_recent_first(filing, today)
   }
 }

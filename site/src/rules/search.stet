@@ -5,7 +5,7 @@ import ./countries
 import ./deadlines { Timing, lacks_deadline }
 import ./family { Family }
 import ./filing { Country, Filing }
-import ./gaps { Gap, GapChoice, gap_in, may_fill }
+import ./gaps { Gap, GapChoice, gap_in, gaps_in, may_fill }
 import ./spent { is_spent, spent_in, unspent_in }
 
 // An empty `client` stands for every client.
@@ -338,7 +338,7 @@ pub fn Search.finds_gap(self, family: Family, country: Str) -> Bool {
 }
 
 // The countries that a None names, each once, in the finder's order.
-pub fn Search.gap_countries(self) -> List<Country> {
+pub fn Search.none_countries(self) -> List<Country> {
   claim every country: Country {
     result.count_of(country)
       == Int(@conditions.any(it => it.quantifier == :none_of and it.countries.has(country)))
@@ -347,6 +347,13 @@ pub fn Search.gap_countries(self) -> List<Country> {
   countries.in_order(
     @conditions.filter(it => it.quantifier == :none_of).flat_map(it => it.countries)
   )
+}
+
+// Those of them in which the family has a gap.
+pub fn Search.gap_countries(self, family: Family) -> List<Country> {
+  claim every country: Country { result.count_of(country) == Int(@finds_gap(family, country)) }
+
+  @none_countries().filter(country => @finds_gap(family, country))
 }
 
 pub fn Search.gaps_of(self, family: Family, today: Date) -> List<Gap> {
@@ -366,18 +373,7 @@ pub fn Search.gaps_of(self, family: Family, today: Date) -> List<Gap> {
     }
   }
 
-  named = @gap_countries()
-  var found = List<Gap>()
-  for at, place in named {
-    invariant every country: Country {
-      found.count(gap => gap.country == country)
-        == if @finds_gap(family, country) { named[..at].count_of(country) } else { 0 }
-    }
-
-    if @finds_gap(family, place) { found.push(gap_in(family, place, today)) }
-  }
-
-  found
+  gaps_in(family, @gap_countries(family), today)
 }
 
 // The given countries and those that the search names, which a link may have brought.
