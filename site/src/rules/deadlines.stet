@@ -1,7 +1,8 @@
 // Deadlines are only ever read from the records. Nothing here works one out from a filing date.
 import json { Json }
 import time { Date }
-import ./filing { Filing, Number }
+import ./filing { Filing }
+import ./numbers { Number }
 
 // A way to narrow a search by its deadlines.
 pub table Timing | label: Str      | days: Int? {

@@ -2,8 +2,9 @@
 import csv
 import time { Date }
 import unicode
+import ./cells { items_in, read_date, read_deadline, read_number, read_status }
 import ./clients { client_key, no_client }
-import ./filing { Deadline, Filing, Number, Status }
+import ./filing { Filing }
 import ./lookalikes { Slip, clash, date_conflict, doubtful_link, twins }
 
 pub const sample: Str = embed "sample.csv"
@@ -110,90 +111,11 @@ fn read_row(reader: csv.Reader) -> Filing {
     kind: cell(reader, "kind"),
     status: read_status(cell(reader, "status")),
     filed: read_date(cell(reader, "filed")),
-    earlier: parts(cell(reader, "earlier")).map(part => read_number(part)),
-    deadlines: parts(cell(reader, "deadlines")).map(part => read_deadline(part)),
+    earlier: items_in(cell(reader, "earlier")).map(item => read_number(item)),
+    deadlines: items_in(cell(reader, "deadlines")).map(item => read_deadline(item)),
   }
 }
 
 fn cell(reader: csv.Reader, name: Str) -> Text {
   unicode.trim(reader.get(name) else panic("the header has every column"))
-}
-
-fn parts(text: Str) -> List<Text> {
-  var found = List<Text>()
-  for part in text.split(';') {
-    found.extend(part.lines().map(line => "{unicode.trim(line)}"))
-  }
-
-  found.filter(part => not part.is_empty())
-}
-
-fn read_number(text: Str) -> Number {
-  // Two numbers that were read as one would link to nothing, and split their family.
-  if has_second_country(text) or has_second_serial(text) {
-    fail Unreadable { why: "“{text}” looks like two numbers. Put a semicolon between them." }
-  }
-
-  Number.parse(text) else fail Unreadable {
-    why: "“{text}” isn't a number that begins with its country, as US 17/204,118 does.",
-  }
-}
-
-// Whether a second code and serial follow the first. "1234/DEL/2015" has only a year there.
-fn has_second_country(text: Str) -> Bool {
-  bytes = text.upper_ascii().into_bytes()
-  tail = bytes[(bytes.find_where(it => it.is_digit()) else return false)..]
-
-  // A single letter isn't a code. It may end the first number, as in "CN 201880015200.X".
-  for at in 0..tail.size {
-    if tail[at..] is ['A'..='Z', 'A'..='Z', ..] { return has_serial(tail[at..]) }
-  }
-
-  false
-}
-
-// In "US 17/204,118, 17/204,119", the second number leaves out its country.
-fn has_second_serial(text: Str) -> Bool {
-  text.split_text(", ").count(part => has_serial(part)) > 1
-}
-
-fn has_serial(bytes: [u8]) -> Bool { bytes.count(it => it.is_digit()) > 4 }
-
-fn read_status(text: Str) -> Status {
-  Status.from_name(text.lower_ascii())
-    else fail Unreadable { why: "“{text}” isn't granted, pending, expired, abandoned or refused." }
-}
-
-fn read_date(text: Str) -> Date {
-  Date.parse(text) else fail Unreadable { why: "“{text}” isn't a date such as 2027-03-01." }
-}
-
-// Reads "Renewal fee @ 2027-03-01", or either half of it.
-fn read_deadline(text: Str) -> Deadline {
-  (before, after) = if Date.parse(text) is none { text.cut('@') } else { ("", some(text)) }
-  if holds_deadline(before) {
-    fail Unreadable { why: "“{text}” looks like two deadlines. Put a semicolon between them." }
-  }
-
-  date = (after else "").trim()
-  Deadline {
-    action: if before.is_blank() { "Deadline" } else { before.trim() },
-    due: if date.is_empty() { none } else { read_date(date) },
-  }
-}
-
-const date_size = "2027-03-01".size
-const list_marks: List<Text> = [",", "/", "&", "|", "+", "\r", "，", "、", "；"]
-
-// An action may mention a date. But if that's all it has, or a list goes on from there, the date is
-// a deadline of its own.
-fn holds_deadline(action: Str) -> Bool {
-  if Date.parse(action.trim()) is not none { return true }
-  for end in date_size..=action.size {
-    if Date.parse(action.bytes[end - date_size..end]) is not none {
-      return list_marks.any(mark => action.bytes[end..].contains(mark))
-    }
-  }
-
-  false
 }

@@ -3,10 +3,11 @@ import time { Date }
 import ./countries { in_order }
 import ./deadlines { Due, calendar, lacks_deadline, records }
 import ./family { Family }
-import ./filing { Country, Filing, Number }
+import ./filing { Country, Filing }
 import ./findings { Finding, findings_for }
 import ./gaps { Gap, gap_in, gaps_in }
 import ./homes { Homes }
+import ./numbers { Number }
 import ./search { Search }
 import ./ticks { Tick, is_live_tick }
 

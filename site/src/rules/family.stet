@@ -1,8 +1,9 @@
 // Gathers a docket's rows into families.
 import ./chains { Link, are_joined }
-import ./filing { Filing, Number }
+import ./filing { Filing }
 import ./kinship { Kinship }
 import ./merging { merge_rows }
+import ./numbers { Number }
 
 // The filings are in the order in which they were filed.
 pub data Family { filings: List<Filing> } where filings.size > 0

@@ -3,7 +3,8 @@ import json { Json }
 import time { Date }
 import ./countries { is_under_ep, is_under_pct }
 import ./family { Family }
-import ./filing { Country, Deadline, Filing, Number }
+import ./filing { Country, Deadline, Filing }
+import ./numbers { Number }
 
 // These are in the order in which a sheet lists them.
 pub table Outlook | label: Str {

@@ -3,8 +3,9 @@ import format { Flat }
 import time { Date }
 import ./deadlines { Timing }
 import ./docket { read_docket }
-import ./filing { Deadline, Filing, Number, Status }
+import ./filing { Deadline, Filing, Status }
 import ./gaps { GapChoice }
+import ./numbers { Number }
 import ./question { Question }
 import ./search { Search }
 import ./ticks { Tick }

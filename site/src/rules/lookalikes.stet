@@ -1,5 +1,6 @@
 // Compares a docket's numbers with each other, to find mistakes that no one row would show.
-import ./filing { Filing, Number, full_id, groups_in }
+import ./filing { Filing }
+import ./numbers { Number, full_id, groups_in }
 
 // Returns two numbers that share an id, though their other letters disagree. Reading those as one
 // would lose a filing, or join two families.

@@ -4,9 +4,10 @@ import time { Date }
 import ./countries
 import ./deadlines { Due, lacks_deadline }
 import ./entries { Entry }
-import ./filing { Deadline, Filing, Number }
+import ./filing { Deadline, Filing }
 import ./findings { Finding }
 import ./gaps { Gap }
+import ./numbers { Number }
 import ./sheets { GapRow, gap_rows }
 import ./wording { Reason }
 

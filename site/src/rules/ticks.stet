@@ -3,8 +3,9 @@ import format { Flat }
 import json { Json }
 import ./clients { client_key, no_client }
 import ./family { Family }
-import ./filing { Filing, full_id }
+import ./filing { Filing }
 import ./homes { Homes }
+import ./numbers { full_id }
 import ./question { Question }
 
 // What the clerk has chosen for a family on one client's sheet.

@@ -1,7 +1,8 @@
 // Lays a family out on a grid, with each filing to the right of the applications that it links to.
 import graph { Graph }
 import ./family { Family }
-import ./filing { Filing, Number }
+import ./filing { Filing }
+import ./numbers { Number }
 
 // `filing` is none for an application that's linked to, but isn't in the records.
 pub data Node { number: Number, filing: Filing?, column: Int = 0, row: Int = 0 }

@@ -4,8 +4,9 @@ import ./condition { Condition }
 import ./countries
 import ./deadlines { Timing }
 import ./family { Family }
-import ./filing { Country, Number }
+import ./filing { Country }
 import ./gaps { Gap, GapChoice, Route }
+import ./numbers { Number }
 import ./search { Search }
 
 pub const made_up = "The filings are made up."

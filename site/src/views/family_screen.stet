@@ -6,9 +6,9 @@ import ../portfolio
 import ../rules/address { opening_conditions, read_link, write_switch }
 import ../rules/deadlines { Timing }
 import ../rules/family { Family }
-import ../rules/filing { full_id }
 import ../rules/findings { findings_for }
 import ../rules/gaps { GapChoice }
+import ../rules/numbers { full_id }
 import ../rules/search { Search }
 import ../rules/wording
 import ./family_tree { FamilyTree }

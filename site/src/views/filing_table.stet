@@ -6,7 +6,8 @@ import time { Date }
 import unicode
 import extra/data_table { Column, Query }
 import ../rules/deadlines { lacks_deadline }
-import ../rules/filing { Filing, Number }
+import ../rules/filing { Filing }
+import ../rules/numbers { Number }
 import ./marks { DueDate, Flag, StatusLabel }
 
 // What the table sorts and searches. `position` is the filing's place in the list that it was
