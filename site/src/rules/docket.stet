@@ -5,7 +5,7 @@ import unicode
 import ./cells { items_in, read_date, read_deadline, read_number, read_status }
 import ./clients { client_key, no_client }
 import ./filing { Filing }
-import ./lookalikes { Slip, clash, date_conflict, doubtful_link, twins }
+import ./lookalikes { first_mistake }
 
 pub const sample: Str = embed "sample.csv"
 
@@ -32,41 +32,9 @@ pub fn read_docket(text: Str) -> List<Filing> fails Unreadable {
   }
 
   if rows.is_empty() { fail Unreadable { why: "It has no filings." } }
-  check_numbers(rows)
   unify_clients(edit rows)
-  if date_conflict(rows) is some((at, later)) {
-    fail Unreadable {
-      why: "“{rows[at].number.written}” was filed on {rows[at].filed} in row {row_numbers[at]}, "
-        + "but on {rows[later].filed} in row {row_numbers[later]}. Check the number and date in each.",
-    }
-  }
-
+  if first_mistake(rows, row_numbers) is some(why) { fail Unreadable { why } }
   rows
-}
-
-fn check_numbers(rows: [Filing]) {
-  if clash(rows) is some((first, second)) {
-    fail Unreadable {
-      why: "“{first.written}” and “{second.written}” would be read as one number. "
-        + "If they're two applications, add a Latin letter to one, such as U for a utility model.",
-    }
-  }
-
-  if doubtful_link(rows) is some((link, other)) {
-    fail Unreadable {
-      why: "The link “{link.written}” has no row, but looks like “{other.written}”. "
-        + "Write a number the same way each time, with semicolons between links. "
-        + "If it's another application, give it a row.",
-    }
-  }
-
-  for slip in Slip.all {
-    (first, second) = twins(rows, slip) else continue
-    fail Unreadable {
-      why: "“{first.written}” and “{second.written}” differ only by {slip.words}. "
-        + "Write a number the same way each time.",
-    }
-  }
 }
 
 // A client is spelled as in its first row, and a name that's only punctuation is blank.

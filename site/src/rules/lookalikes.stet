@@ -2,9 +2,49 @@
 import ./filing { Filing }
 import ./numbers { Number, full_id, groups_in }
 
+// Says why the docket has to be refused, if it has. Four checks divide the work:
+//
+// 1. `clash`: two applications would be read as one, since their ids leave out what differs.
+// 2. `doubtful_link`: one would be read as two, since a link with no row has more or less than its
+//    number. This goes by no rule about what's extra, so giving the link a row overrules it.
+// 3. `twins`: one would be read as two, since a known kind of slip sets its spellings apart. This
+//    applies to rows too, and nothing overrules it.
+// 4. `date_conflict`: two would be read as one, since one of their numbers was mistyped.
+//
+// A docket can fail several, even by one pair of numbers, and the clerk is told only of the first.
+// So their order decides which refusal is seen.
+pub fn first_mistake(rows: [Filing], row_numbers: [Int]) -> Text? {
+  claim if result is none {
+    every a in rows {
+      every b in rows { a.id() != b.id() or a.filed == b.filed }
+    }
+  }
+
+  if clash(rows) is some((first, second)) {
+    return "“{first.written}” and “{second.written}” would be read as one number. "
+      + "If they're two applications, add a Latin letter to one, such as U for a utility model."
+  }
+
+  if doubtful_link(rows) is some((link, other)) {
+    return "The link “{link.written}” has no row, but looks like “{other.written}”. "
+      + "Write a number the same way each time, with semicolons between links. "
+      + "If it's another application, give it a row."
+  }
+
+  for slip in Slip.all {
+    (first, second) = twins(rows, slip) else continue
+    return "“{first.written}” and “{second.written}” differ only by {slip.words}. "
+      + "Write a number the same way each time."
+  }
+
+  (at, later) = try date_conflict(rows)
+  "“{rows[at].number.written}” was filed on {rows[at].filed} in row {row_numbers[at]}, "
+    + "but on {rows[later].filed} in row {row_numbers[later]}. Check the number and date in each."
+}
+
 // Returns two numbers that share an id, though their other letters disagree. Reading those as one
 // would lose a filing, or join two families.
-pub fn clash(rows: [Filing]) -> (Number, Number)? {
+fn clash(rows: [Filing]) -> (Number, Number)? {
   var fullest = Map<Text, Number>()
   for number in numbers_in(rows) {
     edit known = fullest.get_or_insert(number.id, number)
@@ -17,85 +57,9 @@ pub fn clash(rows: [Filing]) -> (Number, Number)? {
   none
 }
 
-// What two spellings of one number may differ by. Each is tried in turn, since “EP 1234.5” and
-// “EP 12345 A1” are only alike while the check digit stays.
-pub table Slip | words: Str                                 | has_check_digit: Bool | has_extras: Bool {
-  check_digit  | "a check digit"                            | true                  | false
-  extras       | "a kind code or a note in brackets"        | false                 | true
-  both         | "a check digit, and a kind code or a note" | true                  | true
-}
-
-// Returns two numbers, in rows or links, that differ only by such a slip. Reading those as two
-// would count one filing twice, or split its family.
-pub fn twins(rows: [Filing], slip: Slip) -> (Number, Number)? {
-  var by_stem = Map<Text, Number>()
-  for number in numbers_in(rows) {
-    known = by_stem.get_or_insert(id_without(slip, number), number)
-    if known.id != number.id { return (known, number) }
-  }
-
-  none
-}
-
-fn id_without(slip: Slip, number: Number) -> Text {
-  // Most numbers have nothing to leave out.
-  is_plain = number.written.bytes.all(it => it is '0'..='9' | 'C'..='Z' | ' ' | '/' | ',' | '-')
-  if is_plain { return number.id }
-
-  written = if slip.has_extras { without_notes(number.written) } else { number.written }
-  pieces = written.replace("．", ".").split('.').list().map(piece => groups_in(piece).join(" "))
-  var stem = pieces.filter(piece => piece != "").join(".")
-  if slip.has_extras and stem.bytes is [.., 'A' | 'B', ' ', '0'..='9'] {
-    stem.truncate(stem.size - "A 1".size)
-    if stem.bytes is [.., ' ' | '.'] { stem.truncate(stem.size - 1) }
-  }
-
-  // A check digit stands alone after the last full stop, and X is the one for ten.
-  if slip.has_check_digit and stem.bytes is [.., '.', '0'..='9' | 'X'] {
-    stem.truncate(stem.size - ".1".size)
-  }
-
-  // If no digit is left, what was left out was the number itself.
-  Number.parse(stem)?.id else number.id
-}
-
-fn without_notes(written: Str) -> Text {
-  var kept = "", depth = 0
-  for letter in written.chars {
-    if letter is '(' | '（' { depth += 1 }
-    kept.push_char(if depth == 0 { letter } else { ' ' })
-    if letter is ')' | '）' and depth > 0 { depth -= 1 }
-  }
-
-  kept
-}
-
-fn numbers_in(rows: [Filing]) -> List<Number> { rows.flat_map(row => [row.number] + row.earlier) }
-
-// Returns the positions of two rows that have one number, and were filed on different days. One
-// number may be mistyped, and reading them as one filing would merge two inventions.
-pub fn date_conflict(rows: [Filing]) -> (Int, Int)? {
-  claim (result is none) == every a in rows {
-    every b in rows { a.id() != b.id() or a.filed == b.filed }
-  }
-
-  var first_rows = Map<Text, Int>()
-  for at, row in rows {
-    invariant every id, seen in first_rows { 0 <= seen < at and rows[seen].id() == id }
-    invariant every done in rows[..at] {
-      first_rows.get(done.id()) is some(seen) and rows[seen].filed == done.filed
-    }
-
-    first = first_rows.get_or_insert(row.id(), at)
-    if rows[first].filed != row.filed { return (first, at) }
-  }
-
-  none
-}
-
 // Returns a link that has no row, and another number that it holds or is a part of. Those are very
 // likely one application, and reading them as two would split its family.
-pub fn doubtful_link(rows: [Filing]) -> (Number, Number)? {
+fn doubtful_link(rows: [Filing]) -> (Number, Number)? {
   recorded = Map.of(rows, row => (row.number.id, row.number))
   links = rows.flat_map(row => row.earlier).filter(link => not recorded.has(link.id))
   unrecorded = Map.of(links, link => (link.id, link))
@@ -139,3 +103,79 @@ fn ids_within(number: Number) -> List<Text> {
 
   ids.map(id => full_id(id)).filter(id => id != number.id)
 }
+
+// What two spellings of one number may differ by. Each is tried in turn, since “EP 1234.5” and
+// “EP 12345 A1” are only alike while the check digit stays.
+table Slip    | words: Str                                 | has_check_digit: Bool | has_extras: Bool {
+  check_digit | "a check digit"                            | true                  | false
+  extras      | "a kind code or a note in brackets"        | false                 | true
+  both        | "a check digit, and a kind code or a note" | true                  | true
+}
+
+// Returns two numbers, in rows or links, that differ only by such a slip. Reading those as two
+// would count one filing twice, or split its family.
+fn twins(rows: [Filing], slip: Slip) -> (Number, Number)? {
+  var by_stem = Map<Text, Number>()
+  for number in numbers_in(rows) {
+    known = by_stem.get_or_insert(id_without(slip, number), number)
+    if known.id != number.id { return (known, number) }
+  }
+
+  none
+}
+
+fn id_without(slip: Slip, number: Number) -> Text {
+  // Most numbers have nothing to leave out.
+  is_plain = number.written.bytes.all(it => it is '0'..='9' | 'C'..='Z' | ' ' | '/' | ',' | '-')
+  if is_plain { return number.id }
+
+  written = if slip.has_extras { without_notes(number.written) } else { number.written }
+  pieces = written.replace("．", ".").split('.').list().map(piece => groups_in(piece).join(" "))
+  var stem = pieces.filter(piece => piece != "").join(".")
+  if slip.has_extras and stem.bytes is [.., 'A' | 'B', ' ', '0'..='9'] {
+    stem.truncate(stem.size - "A 1".size)
+    if stem.bytes is [.., ' ' | '.'] { stem.truncate(stem.size - 1) }
+  }
+
+  // A check digit stands alone after the last full stop, and X is the one for ten.
+  if slip.has_check_digit and stem.bytes is [.., '.', '0'..='9' | 'X'] {
+    stem.truncate(stem.size - ".1".size)
+  }
+
+  // If no digit is left, what was left out was the number itself.
+  Number.parse(stem)?.id else number.id
+}
+
+fn without_notes(written: Str) -> Text {
+  var kept = "", depth = 0
+  for letter in written.chars {
+    if letter is '(' | '（' { depth += 1 }
+    kept.push_char(if depth == 0 { letter } else { ' ' })
+    if letter is ')' | '）' and depth > 0 { depth -= 1 }
+  }
+
+  kept
+}
+
+// Returns the positions of two rows that have one number, and were filed on different days. One
+// number may be mistyped, and reading them as one filing would merge two inventions.
+fn date_conflict(rows: [Filing]) -> (Int, Int)? {
+  claim (result is none) == every a in rows {
+    every b in rows { a.id() != b.id() or a.filed == b.filed }
+  }
+
+  var first_rows = Map<Text, Int>()
+  for at, row in rows {
+    invariant every id, seen in first_rows { 0 <= seen < at and rows[seen].id() == id }
+    invariant every done in rows[..at] {
+      first_rows.get(done.id()) is some(seen) and rows[seen].filed == done.filed
+    }
+
+    first = first_rows.get_or_insert(row.id(), at)
+    if rows[first].filed != row.filed { return (first, at) }
+  }
+
+  none
+}
+
+fn numbers_in(rows: [Filing]) -> List<Number> { rows.flat_map(row => [row.number] + row.earlier) }
