@@ -125,25 +125,55 @@ fn twins(rows: [Filing], slip: Slip) -> (Number, Number)? {
 }
 
 fn id_without(slip: Slip, number: Number) -> Text {
-  // Most numbers have nothing to leave out.
-  is_plain = number.written.bytes.all(it => it is '0'..='9' | 'C'..='Z' | ' ' | '/' | ',' | '-')
-  if is_plain { return number.id }
+  // Most numbers have no slip, and reading each again would make a large docket slow to open.
+  if not number.written.bytes.any(may_mark_slip) { return number.id }
 
-  written = if slip.has_extras { without_notes(number.written) } else { number.written }
-  pieces = written.replace("．", ".").split('.').list().map(piece => groups_in(piece).join(" "))
-  var stem = pieces.filter(piece => piece != "").join(".")
-  if slip.has_extras and stem.bytes is [.., 'A' | 'B', ' ', '0'..='9'] {
-    stem.truncate(stem.size - "A 1".size)
-    if stem.bytes is [.., ' ' | '.'] { stem.truncate(stem.size - 1) }
-  }
-
-  // A check digit stands alone after the last full stop, and X is the one for ten.
-  if slip.has_check_digit and stem.bytes is [.., '.', '0'..='9' | 'X'] {
-    stem.truncate(stem.size - ".1".size)
-  }
+  var groups =
+    stopped_groups(if slip.has_extras { without_notes(number.written) } else { number.written })
+  if slip.has_extras { drop_kind_code(edit groups) }
+  if slip.has_check_digit { drop_check_digit(edit groups) }
 
   // If no digit is left, what was left out was the number itself.
-  Number.parse(stem)?.id else number.id
+  Number.parse(groups.map(it => it.text).join(" "))?.id else number.id
+}
+
+// A check digit needs a full stop, a note a bracket, and a kind code its letter. Each of those has
+// a full-width form too, which isn't ASCII.
+fn may_mark_slip(byte: u8) -> Bool { byte is '.' | '(' or is_kind_letter(byte) or byte > 127 }
+
+// A run of letters or of digits, and whether a full stop parts it from the one before.
+data Group { text: Text, follows_stop: Bool }
+
+fn stopped_groups(written: Str) -> List<Group> {
+  var groups = List<Group>()
+  for piece in written.replace("．", ".").split('.') {
+    for at, text in groups_in(piece) {
+      groups.push(Group { text, follows_stop: at == 0 and not groups.is_empty() })
+    }
+  }
+
+  groups
+}
+
+// A kind code is A or B and then one digit, as in “EP 3456789 B1”.
+fn is_kind_letter(byte: u8) -> Bool { byte is 'A' | 'B' | 'a' | 'b' }
+
+fn drop_kind_code(edit groups: List<Group>) {
+  [.., letters, digit] = groups else return
+  if digit.follows_stop or digit.text.bytes is not ['0'..='9'] { return }
+  last = letters.text.size - 1
+  if not is_kind_letter(letters.text[last]) { return }
+
+  // The code's letter may run on from others, as in “CN 201880015200.XA1”, and those stay.
+  kept = Group { ..letters, text: letters.text.first_bytes(last) }
+  groups.truncate(groups.size - 2)
+  if kept.text != "" { groups.push(kept) }
+}
+
+// A check digit stands alone after the last full stop, and X is the one for ten.
+fn drop_check_digit(edit groups: List<Group>) {
+  last = groups.last() else return
+  if last.follows_stop and last.text.bytes is ['0'..='9' | 'X'] { _ = groups.pop() }
 }
 
 fn without_notes(written: Str) -> Text {
