@@ -13,6 +13,7 @@ import ../rules/family { Family }
 import ../rules/gaps { gap_in }
 import ../rules/search { Search }
 import ../rules/wording
+import ./double_click { is_second_click }
 import ./marks { DueDate, Flag, GapMark, Mark }
 
 // What the table sorts by. `position` is the family's place in the list that it was given.
@@ -54,13 +55,13 @@ fn columns_for(codes: [Text]) -> List<Column> {
 
 view Name(family: Family, search: Search) {
   <div class="name">
-    // A double click acts once, since ticking again would forget the family's removals.
+    // A second click would tick the family again, and so forget its removals.
     <input
       type="checkbox"
       aria-label="List {family.title()}"
       data-tip="Put it on the client list"
       checked={client_list.has(family, search)}
-      on.click={if event.click_count > 1 { event.prevent_default() }}
+      on.click={if is_second_click(event.click_count) { event.prevent_default() }}
       on.change={client_list.set_ticked([family], search, checked)}
     />
     <a class="title" href={router.with_current_query("/families/{family.id()}")}>

@@ -11,6 +11,7 @@ import ../rules/gaps { GapChoice }
 import ../rules/numbers { full_id }
 import ../rules/search { Search }
 import ../rules/wording
+import ./double_click { is_second_click }
 import ./family_tree { FamilyTree }
 import ./filing_table { FilingTable }
 import ./findings_list { Findings, Outlooks }
@@ -50,11 +51,14 @@ view Details(family: Family, search: Search) {
           <h1>{family.title()}</h1>
           <p>{wording.byline(family)}</p>
         </hgroup>
+        // A second click would tick the family again, and so forget its removals.
         <button
           class="end screen-only"
           class.primary={not @is_listed}
           on.click={
-            if event.click_count <= 1 { client_list.set_ticked([family], search, not @is_listed) }
+            if not is_second_click(event.click_count) {
+              client_list.set_ticked([family], search, not @is_listed)
+            }
           }
         >
           if @is_listed {

@@ -42,8 +42,7 @@ view ListScreen(client: Text = "") at "/list" in Frame {
       </tabs.Tabs>
       <tabs.Panel id="clients">
         sheet = sheet_for(shown, client_list.entries)
-        // Each sheet has its own buttons, so that the page drops a double click's second half when
-        // the first has brought up the next client's.
+        // The key stops a double click from emptying the next client's sheet (double_click.stet).
         <Letter
           key={shown}
           client={shown}

@@ -128,7 +128,7 @@ view ConditionCard(
         }
       </div>
       <span class="muted">"of its filings"</span>
-      // The next condition gets a new button, so that the page drops a double click's second half.
+      // The key stops a double click from removing the next condition (double_click.stet).
       <button
         key={search.conditions.size}
         class="ghost icon small end"
