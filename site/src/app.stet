@@ -5,6 +5,6 @@ import ./views/frame { DeadEnd, Frame }
 import ./views/list_screen
 import ./views/records_screen
 
-view Lost(error: CallError) at else in Frame {
+view BadAddress(error: CallError) at else in Frame {
   <main class="screen"><DeadEnd why={error.message}/></main>
 }

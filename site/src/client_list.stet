@@ -9,7 +9,7 @@ import ./rules/following { follow, lost_for }
 import ./rules/listing
 import ./rules/question { Question }
 import ./rules/search { Search }
-import ./rules/ticks { Name, Tick }
+import ./rules/ticks { FamilyName, Tick }
 
 data Saved { ticks: List<Tick> = [] }
 
@@ -49,7 +49,7 @@ pub fn include(client: Text, family: Family) {
   change(ticks => listing.include(edit ticks, client, family))
 }
 
-pub fn dismiss(name: Name) {
+pub fn dismiss(name: FamilyName) {
   families = portfolio.families
   change(ticks => following.dismiss(edit ticks, name, families))
 }

@@ -2,7 +2,7 @@
 import ./clients { client_key, no_client }
 import ./family { Family }
 import ./homes { Homes }
-import ./ticks { Choice, Name, Tick, is_live_tick }
+import ./ticks { Choice, FamilyName, Tick, is_live_tick }
 
 // Lapses inclusions, and gives each part of a family that has split a tick of its own.
 pub fn follow(edit ticks: List<Tick>, families: [Family]) {
@@ -51,7 +51,7 @@ fn part_of(tick: Tick, family: Family, away: Set<Text>) -> Tick {
   claim stands_for(result, tick, family)
 
   here = family.filings.map(it => it.number.id).filter(id => tick.filings.has(id))
-  Tick { ..tick, filings: Set.of(here).union(away), last_seen: Name(family) }
+  Tick { ..tick, filings: Set.of(here).union(away), last_seen: FamilyName(family) }
 }
 
 // Parts that have joined again are one tick again. `beside` has the positions of the family's
@@ -106,9 +106,9 @@ fn covers(inclusion: Choice, sheet_key: Str, family: Family) -> Bool {
 
 // A ticked family that has left the list, though the clerk didn't remove it. If any of it is still
 // recorded, that's only for sheets that it was removed from.
-pub data Lost { name: Name, is_recorded: Bool }
+pub data LostFamily { name: FamilyName, is_recorded: Bool }
 
-pub fn lost_for(ticks: [Tick], families: [Family]) -> List<Lost> {
+pub fn lost_for(ticks: [Tick], families: [Family]) -> List<LostFamily> {
   // No tick vanishes without a word: it lists a family, or else a notice names it.
   claim every tick in ticks {
     families.any(family => is_live_tick(tick, family)) or result.any(it => it.name == tick.name())
@@ -122,7 +122,7 @@ pub fn lost_for(ticks: [Tick], families: [Family]) -> List<Lost> {
   }
 
   homes = Homes(families)
-  var lost = Map<Name, Lost>()
+  var lost = Map<FamilyName, LostFamily>()
   for at, tick in ticks {
     invariant every done in ticks[..at] {
       families.any(family => is_live_tick(done, family)) or lost.has(done.name())
@@ -136,14 +136,14 @@ pub fn lost_for(ticks: [Tick], families: [Family]) -> List<Lost> {
 
     if not is_lost(tick, families, homes) { continue }
     is_recorded = tick.filings.any(id => homes.has(id))
-    lost[tick.name()] = Lost { name: tick.name(), is_recorded }
+    lost[tick.name()] = LostFamily { name: tick.name(), is_recorded }
   }
 
   lost.values()
 }
 
 // Forgets the ticks that a notice is about.
-pub fn dismiss(edit ticks: List<Tick>, name: Name, families: [Family]) {
+pub fn dismiss(edit ticks: List<Tick>, name: FamilyName, families: [Family]) {
   // No family leaves the list, and no other notice goes.
   claim identical(
     ticks,

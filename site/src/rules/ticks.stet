@@ -35,11 +35,11 @@ pub fn others_filings(family: Family, client: Str) -> List<Filing> {
 }
 
 // What the clerk knows a family by: its title, and its earliest filing's number.
-pub data Name { title: Text, number: Text }
-pub Name is Json
+pub data FamilyName { title: Text, number: Text }
+pub FamilyName is Json
 
-pub fn Name.new(family: Family) -> Name {
-  Name { title: family.title(), number: family.first().number.written }
+pub fn FamilyName.new(family: Family) -> FamilyName {
+  FamilyName { title: family.title(), number: family.first().number.written }
 }
 
 // A tick keeps the question and not its answer, so the list follows any change in the records.
@@ -50,7 +50,7 @@ pub data Tick {
   // one, once `upgrade_older` has seen to an older page's tick.
   filings: Set<Text> = Set(),
   // The family as it was last listed. An older page didn't save this.
-  last_seen: Name? = none,
+  last_seen: FamilyName? = none,
   // Its parts are saved as if they were the tick's own fields.
   question: Flat<Question>,
   // These are kept by each client's key, since the next docket may spell a name another way.
@@ -63,7 +63,7 @@ pub fn Tick.new(family: Family, question: Question) -> Tick {
   Tick {
     origin: family.id(),
     filings: Set.of(family.filings.map(filing => filing.number.id)),
-    last_seen: Name(family),
+    last_seen: FamilyName(family),
     question: Flat(question),
   }
 }
@@ -74,8 +74,8 @@ pub fn Tick.upgrade_older(edit self) {
   if @filings.is_empty() { @filings.add(full_id(@origin)) }
 }
 
-pub fn Tick.name(self) -> Name {
-  @last_seen else Name { title: "The family of {@origin}", number: @origin }
+pub fn Tick.name(self) -> FamilyName {
+  @last_seen else FamilyName { title: "The family of {@origin}", number: @origin }
 }
 
 pub fn Tick.is_for(self, family: Family, question: Question) -> Bool {

@@ -17,20 +17,20 @@ import ./double_click { is_second_click }
 import ./marks { DueDate, Flag, GapMark, Mark }
 
 // What the table sorts by. `position` is the family's place in the list that it was given.
-pub data Line { position: Int, id: Text, title: Text, due: Date? }
-pub Line is fields.Fields
+pub data FamilyRow { position: Int, id: Text, title: Text, due: Date? }
+pub FamilyRow is fields.Fields
 
 pub view Coverage(families: List<Family>, search: Search, label: Str) {
-  live lines =
-    List.filled_by(families.size, at => line_for(at, families[at], search, portfolio.today))
+  live rows =
+    List.filled_by(families.size, at => row_for(at, families[at], search, portfolio.today))
   live columns = columns_for(search.countries_with(portfolio.country_codes))
-  live table = data_table.table(@lines, line => line.id, @columns, default_sort: "due")
+  live table = data_table.table(@rows, row => row.id, @columns, default_sort: "due")
 
   <data_table.Table table={@table} label={label} cards={false} class="coverage sheet pin-first">
-    view cell(line, field) {
-      shown = families.get(line.position) else return
+    view cell(row, field) {
+      shown = families.get(row.position) else return
       match field {
-        "title" => <Name family={shown} search={search}/>
+        "title" => <Invention family={shown} search={search}/>
         "due" => <NextDeadline family={shown} timing={search.timing}/>
         else => <Place family={shown} country={field} search={search}/>
       }
@@ -41,9 +41,9 @@ pub view Coverage(families: List<Family>, search: Search, label: Str) {
   }
 }
 
-fn line_for(position: Int, family: Family, search: Search, today: Date) -> Line {
+fn row_for(position: Int, family: Family, search: Search, today: Date) -> FamilyRow {
   due = search.timing.first_due(family.filings, today)?.date
-  Line { position, id: family.id(), title: family.title(), due }
+  FamilyRow { position, id: family.id(), title: family.title(), due }
 }
 
 fn columns_for(codes: [Text]) -> List<Column> {
@@ -53,7 +53,7 @@ fn columns_for(codes: [Text]) -> List<Column> {
   columns
 }
 
-view Name(family: Family, search: Search) {
+view Invention(family: Family, search: Search) {
   <div class="name">
     // A second click would tick the family again, and so forget its removals.
     <input

@@ -102,14 +102,14 @@ pub view FamilyTree(family: Family, lit: List<Text>, timing: Timing = :whenever)
   if @prints_as_list {
     <ul class="printed">
       for node in @layout.nodes key node.number.id {
-        <Line node={node} timing={timing} is_lit={lit.has(node.number.id)}/>
+        <PrintedCard node={node} timing={timing} is_lit={lit.has(node.number.id)}/>
       }
     </ul>
   }
 }
 
 // All that a card says, and its links.
-view Line(node: Node, timing: Timing, is_lit: Bool) {
+view PrintedCard(node: Node, timing: Timing, is_lit: Bool) {
   <li class.lit={is_lit}>
     <span class="serial">{node.number.written}</span>
     if node.filing is some(filing) {

@@ -23,7 +23,12 @@ pub view FilingTable(filings: List<Filing>, lit: List<Text>) {
   <data_table.Table table={@table} label="Filings" class="filings sheet">
     view cell(row, field) {
       shown = filings.get(row.position) else return
-      <Cell filing={shown} field={field} plain={@table.cell_text(row, field)} is_lit={lit.has(row.id)}/>
+      <Cell
+        filing={shown}
+        field={field}
+        plain={@table.cell_text(row, field)}
+        is_lit={lit.has(row.id)}
+      />
     }
   </data_table.Table>
   if filings.size > data_table.Query {}.page_size { <data_table.Footer table={@table}/> }

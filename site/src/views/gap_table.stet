@@ -6,13 +6,13 @@ import ../rules/sheets { GapRow }
 import ../rules/wording
 import ./marks { DueDate, OutlookLabel }
 
-// `position` is the gap's place in the list that the table was given.
-pub data Line { position: Int, title: Text, country: Text }
-pub Line is fields.Fields
+// A row's plain cells. `position` is the gap's place in the list that the table was given.
+pub data GapCells { position: Int, title: Text, country: Text }
+pub GapCells is fields.Fields
 
 // It has one page and can't be sorted, so that it's printed whole, and in the copied text's order.
 pub view GapTable(rows: List<GapRow>) {
-  live lines = List.filled_by(rows.size, position => Line {
+  live cells = List.filled_by(rows.size, position => GapCells {
     position,
     title: rows[position].title,
     country: countries.name(rows[position].gap.country),
@@ -20,19 +20,19 @@ pub view GapTable(rows: List<GapRow>) {
 
   live columns = gap_columns()
   live query = Query { page_size: rows.size }
-  live table = data_table.table(@lines, line => "{line.position}", @columns, query: @query)
+  live table = data_table.table(@cells, row => "{row.position}", @columns, query: @query)
 
   <data_table.Table table={@table} label="Gaps" class="gap-table">
-    view cell(line, field) {
-      gap = rows.get(line.position)?.gap else return
+    view cell(row, field) {
+      gap = rows.get(row.position)?.gap else return
       match (field, gap.closing) {
         ("country", _) if wording.spent_note(gap) is some(note) => <span>
-          "{line.country} "<small>"({note})"</small>
+          "{row.country} "<small>"({note})"</small>
         </span>
         ("outlook", _) => <OutlookLabel outlook={gap.outlook}/>
         ("filing", some(closing)) => "{closing.number.written}"
         ("date", some(closing)) => <DueDate date={closing.date}/>
-        else => "{@table.cell_text(line, field)}"
+        else => "{@table.cell_text(row, field)}"
       }
     }
   </data_table.Table>

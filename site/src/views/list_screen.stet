@@ -10,7 +10,7 @@ import ../portfolio
 import ../rules/clients { spelling_among }
 import ../rules/entries { Entry }
 import ../rules/family { Family, clients_of }
-import ../rules/following { Lost }
+import ../rules/following { LostFamily }
 import ../rules/report
 import ../rules/sheets { addressees, gap_rows, sheet_for }
 import ../rules/ticks { others_filings }
@@ -69,7 +69,7 @@ view ListScreen(client: Text = "") at "/list" in Frame {
 }
 
 // These may be any client's, so this is never printed.
-view LostFamilies(families: List<Lost>) {
+view LostFamilies(families: List<LostFamily>) {
   <aside class="lost screen-only" aria-label="Gone from the list" tabindex="-1">
     <hgroup>
       <h2>"{families.size.with_noun("ticked family is", "ticked families are")} gone"</h2>
