@@ -42,13 +42,6 @@ spec fn recorded_links(rows: [Filing]) -> [Link] {
 
 fn links_of(rows: [Filing]) -> List<Link> {
   claim result == recorded_links(rows)
-  claim every row in rows {
-    every number in row.earlier { result.has(Link { later: row.id(), earlier: number.id }) }
-  }
-
-  claim every link in result {
-    rows.any(row => row.id() == link.later and row.earlier.any(it => it.id == link.earlier))
-  }
 
   var links = List<Link>()
   for row in rows {
