@@ -26,7 +26,7 @@ type Step =
   | undo(u8)
   | reopen(Invention, Owners)
 
-// The model is written from the ticket's words, for one invention and one question.
+// The model follows README.md's rules for shared families, for one invention and one question.
 // An inclusion remembers who owned each filing when the clerk made it.
 type Standing = off | undecided | let_in(knowing: List<Owner>)
 

@@ -272,7 +272,7 @@ test "a spent application isn't taken for one that has no row" {
   expect off_and_on(rows, each("none.US", "none.WO"), gaps: :no_route) == "|match"
 }
 
-// The rest is a slow model of gaps, which is written from the ticket's words.
+// The rest is a slow model of gaps, which follows README.md and shares no code with the rules.
 table Place | code: Str | by_pct: Bool | by_ep: Bool {
   wo        | "WO"      | false        | false
   ep        | "EP"      | true         | false

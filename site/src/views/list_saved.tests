@@ -109,7 +109,7 @@ test "an older tick is named when the sample comes back, and is listed again wit
   expect tab.count(css(".lost")) == 0
 }
 
-test "a family that was listed before any was held back is held back too" {
+test "an older tick, which has no choices saved, has its shared family held back" {
   tab = open_rows(shared_docket, "/list")
   store_ticks(tab, [old_tick("US17204118")])
   expect tab.texts(css("[role=tab]")) == ["Acme (0)", "Brill (0)"]
