@@ -36,11 +36,22 @@ fn divided(ticks: [Tick], families: [Family], homes: Homes) -> List<Tick> {
         _rest.has(done) or is_carried_in(families[done], tick, parts)
       }
 
-      add_part(
-        edit parts,
-        edit by_home.get_or_insert(home, []),
-        part_of(tick, families[home], away),
-      )
+      spec before = parts
+      part = part_of(tick, families[home], away)
+      add_part(edit parts, edit by_home.get_or_insert(home, []), part)
+      prove every done in ticks[..at] { is_carried(done, parts, families) } by {
+        stays_carried(done, before, parts, families)
+      }
+
+      prove every done in listed {
+        if is_carried_in(families[done], tick, before) {
+          is_carried_in(families[done], tick, parts)
+        }
+      } by {
+        stays_carried_in(families[done], tick, before, parts)
+      }
+
+      prove is_carried_in(families[home], tick, parts)
     }
   }
 
@@ -191,4 +202,27 @@ spec fn has_same_sheets(one: Tick, other: Tick) -> Bool {
 
 spec fn extends(after: Tick, before: Tick) -> Bool {
   has_same_sheets(after, before) and every id in before.filings { after.filings.has(id) }
+}
+
+// Ticks that only grow still carry whatever they carried.
+proof fn stays_carried(tick: Tick, before: [Tick], after: [Tick], families: [Family]) {
+  require every one in before {
+    any grown in after { extends(grown, one) }
+  }
+
+  claim if is_carried(tick, before, families) { is_carried(tick, after, families) }
+
+  prove every family in families {
+    if is_carried_in(family, tick, before) { is_carried_in(family, tick, after) }
+  } by {
+    stays_carried_in(family, tick, before, after)
+  }
+}
+
+proof fn stays_carried_in(family: Family, tick: Tick, before: [Tick], after: [Tick]) {
+  require every one in before {
+    any grown in after { extends(grown, one) }
+  }
+
+  claim if is_carried_in(family, tick, before) { is_carried_in(family, tick, after) }
 }

@@ -63,7 +63,13 @@ pub fn Search.gaps_of(self, family: Family, today: Date) -> List<Gap> {
     }
   }
 
-  gaps_in(family, @gap_countries(family), today)
+  found = gaps_in(family, @gap_countries(family), today)
+  prove every gap in found { @finds_gap(family, gap.country) }
+  prove every gap in found {
+    gap.spent == family.filings.filter(it => it.number.country == gap.country).map(it => it.number)
+  }
+
+  found
 }
 
 // Where the family has a gap that meets the Gaps choice.
