@@ -1,9 +1,34 @@
 import test_tabs { BrowserTab, css, open_tab }
 import ./rules/deadlines { Timing }
 import ./rules/wording
-import ./views/helpers { open_docket, open_rows }
+import ./views/helpers { go_to_list, open_docket, open_rows }
 
 with test_tabs
+
+const readme: Str = embed "../../README.md"
+
+// What's in README.md's block of this kind.
+fn readme_block(kind: Str) -> Text {
+  rest = readme.cut_text("```{kind}\n").1 else panic("it has that block")
+  rest.cut_text("```").0
+}
+
+test "README.md's example runs as it's shown" {
+  set_time_limit(120s)
+  tab = open_tab("/")
+  tab.click("Records")
+  tab.add_file("docket.csv", "text/csv", readme_block("csv").bytes)
+  tab.type(css("input[type=file]"), "docket.csv")
+  tab.click("Finder")
+  expect tab.texts(css("#matches .title")) == ["Folding sail"]
+  expect tab.texts(css("#near-misses .title")) == ["Lifting keel"]
+  tab.click("Folding sail")
+  expect tab.texts(css(".node.lit .serial")) == ["US 17/204,118", "EP 22100200.1"]
+  tab.click("Add to the client list")
+  go_to_list(tab)
+  tab.click("Copy as text")
+  expect tab.copied() == readme_block("text")
+}
 
 test "an address that leads nowhere offers a new search" {
   tab = open_tab(each("/nowhere", "/?ask=some.US.grant"))
