@@ -214,8 +214,6 @@ proof fn stays_carried(tick: Tick, before: [Tick], after: [Tick], families: [Fam
 
   prove every family in families {
     if is_carried_in(family, tick, before) { is_carried_in(family, tick, after) }
-  } by {
-    stays_carried_in(family, tick, before, after)
   }
 }
 
