@@ -204,7 +204,7 @@ In site/src, portfolio.stet and client_list.stet hold what's saved, views/ has t
 | Reading a docket | docket, cells, numbers, lookalikes |
 | Making families | merging, kinship, family |
 | Searching | question, search, condition, deadlines, gaps, spent |
-| Keeping the client list | ticks, listing, following |
+| Keeping the client list | ticks, saved_tick, listing, following |
 | Writing a sheet | entries, findings, sheets, report, wording |
 
 A spec function or a slow model repeats its rule on purpose, so never merge one with the code that it checks. Before you add a control that removes something, read views/double_click.stet.

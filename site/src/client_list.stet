@@ -20,9 +20,7 @@ live saved = storage.slot("client-list", Saved {}, from_text: read_saved)
 
 fn read_saved(text: Str) -> Saved? {
   // This refuses a damaged name, which `try_decode` would skip along with all that's under it.
-  var list = json.decode_saved<Saved>(text) catch _ { return none }
-  for edit tick in list.ticks { tick.upgrade_older() }
-  list
+  json.decode_saved<Saved>(text) catch _ { return none }
 }
 
 pub live is_unreadable = @saved.is_unreadable

@@ -100,7 +100,7 @@ fn entry_for(family: Family, ticks: List<Tick>, today: Date) -> Entry {
     and identical(result.ticks, ticks)
     and tells_deadlines(result, today)
 
-  searches = ticks.filter_map(it => it.question.value.search())
+  searches = ticks.filter_map(it => it.question.search())
   var findings = List<Finding>()
   for finding in searches.flat_map(search => findings_for(family, search, today)) {
     if not findings.has(finding) { findings.push(finding) }

@@ -1,5 +1,4 @@
 // Short ways to write filings in tests.
-import format { Flat }
 import time { Date }
 import ./deadlines { Timing }
 import ./docket { read_docket }
@@ -73,7 +72,7 @@ pub fn tick_of(
   Tick {
     origin: filing,
     filings: Set.of([filing]),
-    question: Flat(Question { conditions, timing, ignores_spent }),
+    question: Question { conditions, timing, ignores_spent },
   }
 }
 

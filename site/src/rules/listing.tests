@@ -226,9 +226,9 @@ test "two ticks that differ in one part of their question outlast Undo, and are 
   taken = remove(edit ticks, "Acme", [family])
   put_back(edit ticks, "Acme", taken)
   follow(edit ticks, [family])
-  expect ticks.map(it => it.question.value) == [first, second]
+  expect ticks.map(it => it.question) == [first, second]
   untick_family(edit ticks, family, first)
-  expect ticks.map(it => it.question.value) == [second]
+  expect ticks.map(it => it.question) == [second]
 }
 
 // In the next test, each docket may drop any of four filings, link them anew, or sell them.

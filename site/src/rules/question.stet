@@ -1,5 +1,4 @@
 // What a search asks, in the form that's written down in a link and saved with a tick.
-import json { Json }
 import ./condition { Condition, Quantifier }
 import ./countries
 import ./deadlines { Timing }
@@ -7,8 +6,7 @@ import ./filing { Status }
 import ./gaps { GapChoice }
 import ./search { Search }
 
-// Two ticks are under one question exactly when these are equal. The client is no part of it. The
-// defaults are what a tick means if an older page saved it without them.
+// Two ticks are under one question exactly when these are equal. The client is no part of it.
 pub data Question {
   // Such as "some.US.granted_none.JP". They stay as text, so that a saved tick still lists its
   // family if they can't be read.
@@ -17,8 +15,6 @@ pub data Question {
   gaps: GapChoice = :whichever,
   ignores_spent: Bool = false,
 }
-
-pub Question is Json
 
 // This leaves out what the search ignores: its blank conditions, and an idle Gaps choice.
 pub fn Question.new(search: Search) -> Question {

@@ -1,12 +1,11 @@
 // What's saved when the clerk ticks a family, and which families that lists.
-import format { Flat }
 import json { Json }
 import ./clients { client_key, no_client }
 import ./family { Family }
 import ./filing { Filing }
 import ./homes { Homes }
-import ./numbers { full_id }
 import ./question { Question }
+import ./saved_tick { SavedTick }
 
 // What the clerk has chosen for a family on one client's sheet.
 pub type Choice =
@@ -46,32 +45,27 @@ pub fn FamilyName.new(family: Family) -> FamilyName {
 pub data Tick {
   // The id of the family's earliest filing when it was ticked, which a tick's parts share.
   origin: Text,
-  // The ids of the filings that it had then, less any that have split off since. There's always
-  // one, once `upgrade_older` has seen to an older page's tick.
-  filings: Set<Text> = Set(),
+  // The ids of the filings that it had then, less any that have split off since.
+  filings: Set<Text>,
   // The family as it was last listed. An older page didn't save this.
   last_seen: FamilyName? = none,
-  // Its parts are saved as if they were the tick's own fields.
-  question: Flat<Question>,
+  question: Question,
   // These are kept by each client's key, since the next docket may spell a name another way.
   choices: Map<Text, Choice> = Map(),
 }
 
-pub Tick is Json { origin as "filing" }
+pub Tick is StandIn {
+  fn stand_in(self) -> SavedTick { SavedTick(self) }
+  fn from_stand_in(take saved: SavedTick) -> Tick? { saved.into_tick() }
+}
 
 pub fn Tick.new(family: Family, question: Question) -> Tick {
   Tick {
     origin: family.id(),
     filings: Set.of(family.filings.map(filing => filing.number.id)),
     last_seen: FamilyName(family),
-    question: Flat(question),
+    question,
   }
-}
-
-// An older page saved no `filings`, so its tick goes by its origin. That may have been saved in a
-// PCT number's short form.
-pub fn Tick.upgrade_older(edit self) {
-  if @filings.is_empty() { @filings.add(full_id(@origin)) }
 }
 
 pub fn Tick.name(self) -> FamilyName {
@@ -79,7 +73,7 @@ pub fn Tick.name(self) -> FamilyName {
 }
 
 pub fn Tick.is_for(self, family: Family, question: Question) -> Bool {
-  @question.value == question and @lists(family)
+  @question == question and @lists(family)
 }
 
 // The parts of a family that has split each have a copy of the same tick.

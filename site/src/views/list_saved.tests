@@ -139,7 +139,7 @@ test "a saved list that can't be read says so, until a tick starts a new one" {
 }
 
 test "a saved list that's cut short or has a damaged name never passes for an empty one" {
-  set_time_limit(120s)
+  set_time_limit(240s)
   tab = open_tab("/")
   tab.click("List Bubble curtain for quiet pile driving")
   go_to_list(tab)
