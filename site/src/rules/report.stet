@@ -23,15 +23,23 @@ fn text_lines(client: Str, entries: [Entry], today: Date, is_sample: Bool) -> Li
   if is_sample { lines.push(wording.made_up) }
   lines.extend(table_lines(gap_rows(entries)))
   for index, entry in entries {
-    size = entry.family.filings.size.with_noun("filing", "filings")
-    lines.push("")
-    lines.push("{index + 1}. {entry.family.title()} ({size})")
-    for finding in entry.findings { lines.push("   {sentence(finding)}") }
-    for gap in entry.gaps { lines.push("   {gap_sentence(gap)}") }
-    for due in entry.dues { lines.push(due_line(due, today)) }
-    for number in entry.undated { lines.push(missing_line(number)) }
+    invariant every done in entries[..index] { names_deadlines(lines, done, today) }
+
+    lines.extend(entry_lines(index + 1, entry, today))
   }
 
+  lines
+}
+
+fn entry_lines(position: Int, entry: Entry, today: Date) -> List<Text> {
+  claim names_deadlines(result, entry, today)
+
+  size = entry.family.filings.size.with_noun("filing", "filings")
+  var lines: List<Text> = ["", "{position}. {entry.family.title()} ({size})"]
+  for finding in entry.findings { lines.push("   {sentence(finding)}") }
+  for gap in entry.gaps { lines.push("   {gap_sentence(gap)}") }
+  for due in entry.dues { lines.push(due_line(due, today)) }
+  for number in entry.undated { lines.push(missing_line(number)) }
   lines
 }
 
