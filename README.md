@@ -172,7 +172,7 @@ Stet proves the following for every input, by the claims in site/src/rules. The 
 
 - **Families.** Rule 1 is proved, and so are the merging of a filing's rows and which applications have no row. A docket never opens with two Filed dates for one filing.
 - **Searches.** Rules 2 and 6 are proved, and for rule 7, conditions leave out no filing while the switch is off. Conditions, spent filings, the three groups of results and the highlights are exactly as described. So the deadline filter never hides a would-be match whose deadline is missing, though it can hide a near miss. In a match, each Some, All and deadline filter highlights a filing.
-- **Answers.** Each part of a search gets an answer, which counts as met exactly when the family meets it. For rule 8, a condition's answer has a line for each spent application that it ignores, and never counts a country as empty when it has a filing.
+- **Answers.** Each condition, deadline filter and Gaps choice gets an answer, which counts as met exactly when the family meets it. For rule 8, a condition's answer has a line for each spent application that it ignores, and never counts a country as empty when it has a filing.
 - **Gaps.** Rules 4 and 5 are proved. A search, or several together, finds exactly the gaps described, each once, with its routes, outlook and date. The Gaps choice is met as described. A sheet's table loses and adds none, and is in order of outlook and date.
 - **Deadlines.** For rule 3, only a recorded date meets a window, and a filing is flagged exactly when it has a missing deadline. The finder's deadline for a family is chosen as described. A listed family comes with its overdue, next and missing deadlines. Its text has a line for each, and an answer's sentence has all its cautions.
 - **Ticks.** For rule 9, a new tick keeps all its family's filings, and dividing ticks among a new docket's families loses none from any sheet. The list has exactly the families that the ticks list. A tick has a notice if it lists none, each notice is for such a tick, and Dismiss forgets only those.
@@ -197,7 +197,7 @@ The tests compare searches, outlooks and the client list with slow models, read 
 
 Serve site/dist at the top of a site that answers unknown paths with index.html.
 
-In site/src, portfolio.stet and client_list.stet hold what's saved, views/ has the screens, and rules/ has no vars or views. These are its main modules, in the order that a docket goes through them:
+In site/src, portfolio.stet and client_list.stet hold what's saved, and views/ has the screens. The rules are in rules/, which has no vars or views. These are its main modules, in the order that a docket goes through them:
 
 | Job | Start with |
 |-|-|
